@@ -1,0 +1,34 @@
+# Notes
+
+## Open questions
+SPEC.md is silent on these. Each says what the program does until the owner decides.
+
+- **Are leftover cents given out in one round or two?** In one round among all payers, a
+  household that moves out could shift a cent to a neighbor, which SPEC.md forbids. So there are
+  two: first among the apartments, whoever lives there, and then among those who had each
+  apartment. Both go by the largest remainders.
+- **Which year's bill has an invoice whose period crosses New Year?** All of it is on the bill of
+  the year in which its period ends. It's still shared among those who lived there in that period.
+- **Who pays for the day of a move?** A household pays for the day it moves in and the day it moves
+  out, so the next one can move in on the day after at the earliest.
+- **What if a meter wasn't read on the day of a move, or at the edge of an invoice's period?** Use
+  between the two nearest readings is spread evenly over the days, and shown as an estimate. Nothing
+  is estimated before the first reading or after the last.
+- **Can a sharing rule or a floor area change from one year to the next?** No. The files give one of
+  each, and it applies to every year in them.
+
+## Rules that must always hold
+1. The shares of an invoice add up to it exactly.
+2. My share is my exact fraction of the invoice, rounded to the cent below or above, and leftover
+   cents go to the largest remainders.
+3. I never pay for a day before I moved in or after I moved out.
+4. An empty apartment's share falls to the cooperative. My bill is the same, to the cent, whether or
+   not my neighbors' apartments are empty.
+5. Every total that I'm shown is the sum of the lines below it, and an invoice shows the same share
+   for me as my bill does.
+6. I'm never shown a bill made from records that are incomplete or contradict each other.
+
+## Other rules
+- Of equal remainders, the apartment that's listed first gets the cent, and within an apartment, the
+  earlier days do.
+- A credit note is shared just as an invoice of the same size would be, with the sign turned round.
