@@ -1,0 +1,97 @@
+// Who lived in an apartment when, and so who pays for each of its days.
+import ./calendar { Day, Period, tile }
+
+// A household is known by its position in the list of households.
+pub type Payer = household(Size) | cooperative
+
+// The household lives there on both days. `moved_out` is none while it still does.
+pub data Stay { household: Size, moved_in: Day, moved_out: Day? }
+  where moved_out is not some(last) or moved_in <= last
+
+// A run of days that one payer answers for.
+pub data Spell { payer: Payer, period: Period }
+
+pub data Overlap { earlier: Stay }
+
+// The stays in one apartment.
+pub type Occupancy { pub readonly stays: List<Stay> = [] }
+  // They're in order, and no two share a day.
+  claim every j in 0..@stays.size {
+    every i in 0..j { @stays[i].ends_before(@stays[j].moved_in) }
+  }
+
+pub fn Stay.ends_before(self, day: Day) -> Bool { @moved_out is some(last) and last < day }
+
+// Whether the household lived there on every day of the period.
+pub spec fn Stay.covers(self, period: Period) -> Bool {
+  @moved_in <= period.first and (@moved_out is not some(last) or period.last <= last)
+}
+
+// Whether the household lived there on no day of the period.
+pub spec fn Stay.misses(self, period: Period) -> Bool {
+  period.last < @moved_in or (@moved_out is some(last) and last < period.first)
+}
+
+// A household answers only for days on which it lived there, and the cooperative only for days on
+// which nobody did.
+pub spec fn answers_for(payer: Payer, period: Period, stays: [Stay]) -> Bool {
+  match payer {
+    :household(id) => stays.any(stay => stay.household == id and stay.covers(period))
+    :cooperative => stays.all(stay => stay.misses(period))
+  }
+}
+
+pub fn Occupancy.new() -> Occupancy { Occupancy {} }
+
+// Adds the next stay, which has to begin after the latest one has ended.
+pub fn Occupancy.add(edit self, stay: Stay) {
+  claim fails == ((old @stays).last() is some(latest) and not latest.ends_before(stay.moved_in))
+  claim @stays == if succeeds { old @stays + [stay] } else { old @stays }
+
+  if @stays.last() is some(earlier) and not earlier.ends_before(stay.moved_in) {
+    fail Overlap { earlier }
+  }
+
+  @stays.push(stay)
+}
+
+// Cuts the period wherever someone moves in or out.
+pub fn Occupancy.spells(self, period: Period) -> List<Spell> {
+  claim tile(result.map(spell => spell.period), period)
+  claim every spell in result { answers_for(spell.payer, spell.period, @stays) }
+
+  var spells = List<Spell>(), next: Int = period.first
+  while next <= period.last {
+    invariant period.first <= next <= period.last + 1
+    invariant if spells.is_empty() {
+      next == period.first
+    } else {
+      spells[0].period.first == period.first and spells[spells.size - 1].period.last == next - 1
+    }
+
+    invariant every i in 1..spells.size { spells[i].period.first == spells[i - 1].period.last + 1 }
+    invariant every spell in spells { answers_for(spell.payer, spell.period, @stays) }
+
+    spell = @first_spell(Period { first: next, last: period.last })
+    spells.push(spell)
+    next = spell.period.last + 1
+  }
+
+  spells
+}
+
+// Returns the spell with which the period begins.
+fn Occupancy.first_spell(self, period: Period) -> Spell {
+  claim result.period.first == period.first and result.period.last <= period.last
+  claim answers_for(result.payer, result.period, @stays)
+
+  stay = @stays.first_where(each => not each.ends_before(period.first))
+    else return Spell { payer: :cooperative, period }
+  if stay.moved_in > period.first {
+    last_empty = min(stay.moved_in - 1, period.last)
+    return Spell { payer: :cooperative, period: Period { ..period, last: last_empty } }
+  }
+
+  last = min(stay.moved_out else period.last, period.last)
+  Spell { payer: :household(stay.household), period: Period { ..period, last } }
+}
