@@ -1,0 +1,52 @@
+// A meter's readings, and what it showed on the days between them.
+import ./calendar { Day }
+
+// What the meter showed at the end of a day, in thousandths of its unit.
+pub data Reading { day: Day, level: Size }
+
+pub type Conflict = same_day | runs_backward(earlier: Reading)
+
+pub type Meter { pub readonly readings: List<Reading> = [] }
+  // The readings are in order of their days, and never go down.
+  claim every j in 0..@readings.size {
+    every i in 0..j {
+      @readings[i].day < @readings[j].day and @readings[i].level <= @readings[j].level
+    }
+  }
+
+pub fn Meter.new() -> Meter { Meter {} }
+
+// Adds the next reading. They have to come in order of their days.
+pub fn Meter.add(edit self, reading: Reading) {
+  if @readings.last() is some(earlier) {
+    if reading.day <= earlier.day { fail Conflict.same_day }
+    if reading.level < earlier.level { fail Conflict.runs_backward(earlier) }
+  }
+
+  @readings.push(reading)
+}
+
+pub fn Meter.was_read_on(self, day: Int) -> Bool { @readings.get(@count_before(day))?.day == day }
+
+// Returns what the meter showed at the end of the day, or none if that's before its first reading
+// or after its last. Use between two readings is spread evenly over the days, and rounded down.
+pub fn Meter.level_on(self, day: Int) -> Size? {
+  claim (result is not none)
+    == (@readings.any(each => each.day <= day) and @readings.any(each => each.day >= day))
+
+  // An estimate never contradicts a reading, so on the day of one it's that reading.
+  claim if result is some(level) {
+    every each in @readings {
+      (each.day > day or each.level <= level) and (each.day < day or each.level >= level)
+    }
+  }
+
+  at = @count_before(day)
+  next = try @readings.get(at)
+  if next.day == day { return next.level }
+  previous = try @readings.get(at - 1)
+  used = i128(next.level - previous.level) * (day - previous.day) / (next.day - previous.day)
+  previous.level + Int(used)
+}
+
+fn Meter.count_before(self, day: Int) -> Size { @readings.partition_point(each => each.day < day) }
