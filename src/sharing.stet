@@ -1,0 +1,239 @@
+// Shares a cost among those who pay for the apartments.
+//
+// It takes two rounds. The first shares the cost among the apartments, without knowing who lives in
+// them. The second divides each apartment's part among its own payers. In a single round, one
+// household's move could shift a leftover cent to a neighbor.
+import ./calendar { Period, tile }
+import ./meter { Meter }
+import ./occupancy { Occupancy, Payer, answers_for }
+import ./rounding { favors_largest_remainders, is_rounding, round_shares }
+
+pub type Cents = Int
+
+// In hundredths of a square meter. The limit keeps an area times any number of days in range.
+pub type Area = Int where 1 <= it < 10_000_000_000
+
+// The meters are known by what they measure, such as "water".
+pub data Apartment { name: Text, area: Area, meters: Map<Text, Meter> = Map() }
+
+pub type Rule = equally | by_area | by_meter(Text)
+
+pub data Cost { amount: Cents, period: Period, rule: Rule }
+
+// What one payer is charged for a run of days in one apartment.
+pub data Share { payer: Payer, period: Period, weight: Size, cents: Cents }
+
+// What falls on one apartment.
+pub data Part { weight: Size, cents: Cents, shares: List<Share> }
+
+// There's a part for each apartment, in their order. A share's fraction is its weight over `whole`.
+pub data Split { whole: Size, parts: List<Part> }
+
+pub type Unshareable = lacks_readings(apartment: Size) | nothing_used | too_large
+
+// Returns how much the apartment counts for over the period: its days, its area times its days, or
+// what its meter measured. It's none if the meter's readings don't reach over the period.
+pub fn weight_of(rule: Rule, apartment: Apartment, period: Period) -> Int? {
+  match rule {
+    :equally => period.days()
+    :by_area => apartment.area * period.days()
+    :by_meter(name) => {
+      meter = try apartment.meters.get(name)
+      (try meter.level_on(period.last)) - (try meter.level_on(period.first - 1))
+    }
+  }
+}
+
+// `occupancies` says who lived in each of the apartments.
+pub fn split(cost: Cost, apartments: [Apartment], occupancies: [Occupancy]) -> Split {
+  require occupancies.size == apartments.size
+  claim succeeds == can_be_shared(cost, apartments)
+  claim if succeeds { result.parts.size == apartments.size }
+
+  // The shares add up to the cost exactly.
+  claim if succeeds {
+    result.parts.sum(part => part.shares.sum(share => share.cents)) == cost.amount
+  }
+
+  // Each apartment has its fraction by the rule, and leftover cents go to the largest remainders.
+  claim if succeeds {
+    result.whole == result.parts.sum(part => part.weight)
+      and favors_largest_remainders(
+        result.parts.map(part => part.cents),
+        cost.amount,
+        result.parts.map(part => part.weight),
+        result.whole,
+      )
+  }
+
+  claim if succeeds {
+    every at, part in result.parts {
+      weight_of(cost.rule, apartments[at], cost.period) == part.weight
+        and is_rounding(part.cents, cost.amount * part.weight, result.whole)
+        and is_divided(part, cost, result.whole, occupancies[at])
+        and every share in part.shares {
+          weight_of(cost.rule, apartments[at], share.period) == share.weight
+        }
+    }
+  }
+
+  // A part depends on no occupancy but its own.
+  claim if succeeds {
+    weigh(cost, apartments) returns weighed and every at, part in result.parts {
+      part == divide(
+        cost,
+        apartments[at],
+        occupancies[at],
+        weighed.0[at],
+        weighed.1,
+        round_shares(cost.amount, weighed.0, weighed.1, cost.amount)[at],
+      )
+    }
+  }
+
+  (weights, whole) = weigh(cost, apartments)
+  totals = round_shares(cost.amount, weights, whole, cost.amount)
+  var parts = List<Part>()
+  for at, apartment in apartments {
+    invariant parts.size == at
+    invariant every i, part in parts {
+      part == divide(cost, apartments[i], occupancies[i], weights[i], whole, totals[i])
+    }
+
+    invariant parts.map(part => part.weight) == weights[..at]
+      and parts.map(part => part.cents) == totals[..at]
+    invariant parts.sum(part => part.shares.sum(share => share.cents)) == totals[..at].sum()
+    invariant parts.sum(part => part.weight) == weights[..at].sum()
+    invariant every i, part in parts {
+      part.weight == weights[i]
+        and part.cents == totals[i]
+        and is_divided(part, cost, whole, occupancies[i])
+        and every share in part.shares {
+          weight_of(cost.rule, apartments[i], share.period) == share.weight
+        }
+    }
+
+    parts.push(divide(cost, apartment, occupancies[at], weights[at], whole, totals[at]))
+  }
+
+  Split { whole, parts }
+}
+
+// Whoever moves in or out of the other apartments, an apartment's payers have the same shares.
+pub proof fn neighbors_never_matter(
+  cost: Cost,
+  apartments: [Apartment],
+  before: [Occupancy],
+  after: [Occupancy],
+  at: Size,
+) {
+  require before.size == apartments.size and after.size == apartments.size
+  require at < apartments.size and before[at] == after[at]
+  claim if split(cost, apartments, before) returns one
+      and split(cost, apartments, after) returns other {
+    one.parts[at] == other.parts[at]
+  }
+}
+
+// Whether every apartment has a weight, and their sum is above nothing and in range.
+pub spec fn can_be_shared(cost: Cost, apartments: [Apartment]) -> Bool {
+  apartments.all(each => weight_of(cost.rule, each, cost.period) is not none)
+    and 0 < apartments.sum(each => weight_of(cost.rule, each, cost.period) else 0) <= Size.largest()
+}
+
+// Whether the part is divided, without loss, among those who answer for its days.
+pub spec fn is_divided(part: Part, cost: Cost, whole: Int, occupancy: Occupancy) -> Bool {
+  part.shares.sum(share => share.cents) == part.cents
+    and tile(part.shares.map(share => share.period), cost.period)
+    and favors_largest_remainders(
+      part.shares.map(share => share.cents),
+      cost.amount,
+      part.shares.map(share => share.weight),
+      whole,
+    )
+    and every share in part.shares {
+      answers_for(share.payer, share.period, occupancy.stays)
+        and is_rounding(share.cents, cost.amount * share.weight, whole)
+    }
+}
+
+// Returns each apartment's weight, and their sum.
+fn weigh(cost: Cost, apartments: [Apartment]) -> (List<Size>, Size) {
+  claim succeeds == can_be_shared(cost, apartments)
+  claim if succeeds {
+    result.0.size == apartments.size and 0 < result.1 == result.0.sum()
+  }
+
+  claim if succeeds {
+    every at, weight in result.0 { weight_of(cost.rule, apartments[at], cost.period) == weight }
+  }
+
+  var weights = List<Size>(), sum: i128 = 0
+  for at, apartment in apartments {
+    invariant weights.size == at and sum == weights.sum()
+    invariant sum == apartments[..at].sum(each => weight_of(cost.rule, each, cost.period) else 0)
+    invariant every i, weight in weights {
+      weight_of(cost.rule, apartments[i], cost.period) == weight
+    }
+
+    weight = weight_of(cost.rule, apartment, cost.period) else fail Unshareable.lacks_readings(at)
+    weights.push(weight)
+    sum += weight
+  }
+
+  if sum == 0 { fail Unshareable.nothing_used }
+  whole = Size.of(sum) else fail Unshareable.too_large
+  (weights, whole)
+}
+
+fn divide(
+  cost: Cost,
+  apartment: Apartment,
+  occupancy: Occupancy,
+  weight: Size,
+  whole: Size,
+  cents: Cents,
+) -> Part {
+  proved require weight_of(cost.rule, apartment, cost.period) == weight
+  proved require 0 < whole and weight <= whole and is_rounding(cents, cost.amount * weight, whole)
+  claim result.weight == weight and result.cents == cents
+  claim is_divided(result, cost, whole, occupancy)
+  claim every share in result.shares {
+    weight_of(cost.rule, apartment, share.period) == share.weight
+  }
+
+  spells = occupancy.spells(cost.period)
+  var weights = List<Size>()
+  for at, spell in spells {
+    invariant weights.size == at
+    invariant every i in 0..at {
+      weight_of(cost.rule, apartment, spells[i].period) == weights[i]
+    }
+
+    invariant if at > 0 {
+      cost.period.first <= spells[at - 1].period.last
+        and weight_of(cost.rule, apartment, Period {
+          first: cost.period.first,
+          last: spells[at - 1].period.last,
+        }) == weights.sum()
+    }
+
+    weights.push(
+      weight_of(cost.rule, apartment, spell.period)
+        else panic("readings that reach over a period reach over its spells")
+    )
+  }
+
+  amounts = round_shares(cost.amount, weights, whole, cents)
+  shares = List.filled_by(spells.size, i => Share {
+    payer: spells[i].payer,
+    period: spells[i].period,
+    weight: weights[i],
+    cents: amounts[i],
+  })
+
+  prove shares.map(share => share.cents) == amounts
+  prove shares.map(share => share.weight) == weights
+  prove shares.map(share => share.period) == spells.map(spell => spell.period)
+  Part { weight, cents, shares }
+}
