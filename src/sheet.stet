@@ -1,0 +1,93 @@
+// Reads the CSV files that a spreadsheet saves, and says where a cell is wrong.
+import csv
+import time
+import unicode
+import ./calendar { Day }
+
+// This keeps a number in range even when it's counted in thousandths.
+const max_whole_digits = 12
+
+// Something for the clerk to mend, at a line of a file.
+pub data Problem { file: Text, line: Int, message: Text }
+
+pub Problem is Shown {
+  fn text(self) -> Text { "{@file}, line {@line}: {@message}" }
+}
+
+pub type Row { file: Text, pub readonly line: Int, cells: Map<Text, Text>, decimal_mark: Str }
+
+// Calls `handle` with each row that isn't blank. It goes on after a row fails, so that the clerk
+// hears of all her mistakes at once.
+pub fn each_row(
+  file: Str,
+  text: Str,
+  columns: [Str],
+  edit problems: List<Problem>,
+  handle: fn(Row) fails Problem,
+) {
+  separator = csv.guess_separator(text)
+  {
+    var reader = csv.named_reader(text, separator)
+    reader.rename_columns(name => unicode.name_key(name))
+    missing = columns.filter(column => not reader.names.has(column))
+    if not missing.is_empty() {
+      message = "the first row has no column named {missing.join(" or ")}"
+      return problems.push(Problem { file, line: 1, message })
+    }
+
+    while reader.next() {
+      var cells = Map<Text, Text>()
+      for at, name in reader.names { cells[name] = unicode.words(reader.row[at]).join(" ") }
+      if cells.all((_, cell) => cell.is_empty()) { continue }
+
+      // Spreadsheets use semicolons where a comma is the decimal mark.
+      decimal_mark = if separator == ';' { "," } else { "." }
+      handle(Row { file, line: reader.line, cells, decimal_mark }) catch problem {
+        problems.push(problem)
+      }
+    }
+  } catch e {
+    problems.push(Problem { file, line: e.line, message: "{e.kind.message()}" })
+  }
+}
+
+pub fn Row.problem(self, message: Str) -> Problem { Problem { file: @file, line: @line, message } }
+
+// Returns the cell, which is empty if the file has no such column.
+pub fn Row.optional_text(self, column: Str) -> Text { @cells.get(column) else "" }
+
+pub fn Row.text(self, column: Str) -> Text {
+  cell = @optional_text(column)
+  if cell.is_empty() { fail @problem("{column} is blank") }
+  cell
+}
+
+pub fn Row.day(self, column: Str) -> Day {
+  cell = @text(column)
+  date = time.Date.parse(cell)
+    else fail @problem("{column} is \"{cell}\", which isn't a date written like 2026-12-31")
+  date.day_number()
+}
+
+// Returns the number in units of its last decimal place. Thousands can't be marked, since 1.500
+// could then mean two things.
+pub fn Row.number(self, column: Str, places: Size) -> Int {
+  cell = @text(column)
+  (whole, after_mark) = cell.trim_prefix("-").cut_text(@decimal_mark)
+  fraction = after_mark else "0"
+  if not is_digits(whole) or not is_digits(fraction) {
+    fail @problem("{column} is \"{cell}\", which isn't a number written like 1234{@decimal_mark}5")
+  }
+
+  if fraction.size > places {
+    fail @problem("{column} has more than {places} decimal places")
+  }
+
+  if whole.size > max_whole_digits { fail @problem("{column} is too large") }
+  units = "{whole}{fraction.pad_end(places, '0')}".to_int() else panic("these digits fit an Int")
+  if cell.starts_with("-") { -units } else { units }
+}
+
+fn is_digits(text: Str) -> Bool {
+  not text.is_empty() and text.bytes.all(byte => byte.is_digit())
+}

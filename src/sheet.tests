@@ -1,0 +1,56 @@
+// Returns the amounts that were read, in cents, and the problems.
+fn read_amounts(text: Str) -> (List<Int>, List<Text>) {
+  var amounts = List<Int>(), problems = List<Problem>()
+  each_row(
+    "a.csv",
+    text,
+    ["name", "amount"],
+    edit problems,
+    row => amounts.push(row.number("amount", 2)),
+  )
+  (amounts, problems.map(problem => "{problem}"))
+}
+
+test "columns are found by name, and blank rows are skipped" {
+  expect read_amounts("\u{feff}Note, Amount ,NAME\r\nx, 12.5 ,a\r\n,,\r\n\r\n,-3,b\r\n")
+    == ([1250, -300], [])
+}
+
+test "a file with semicolons has decimal commas" {
+  expect read_amounts("name;amount\na;12,50\nb;1.500\n")
+    == ([1250], [`a.csv, line 3: amount is "1.500", which isn't a number written like 1234,5`])
+}
+
+test "a number that could be misread is refused" {
+  cell = each("", "1.500", `"1,500"`, "1.5E+11", "--1", "-", "1.", "€5", "1 500", "1000000000000")
+  (amounts, problems) = read_amounts("name,amount\na,{cell}\n")
+  expect amounts.is_empty() and problems.size == 1
+}
+
+test "every bad row is reported with its line" {
+  expect read_amounts("name,amount\na,\nb,1\nc,0.001\nd,1,2\n").1 == [
+    "a.csv, line 2: amount is blank",
+    "a.csv, line 4: amount has more than 2 decimal places",
+    "a.csv, line 5: a row has a different number of cells than the header",
+  ]
+}
+
+test "a missing column is reported once" {
+  expect read_amounts("name,amuont\na,1\nb,2\n").1
+    == ["a.csv, line 1: the first row has no column named amount"]
+  expect read_amounts("").1 == ["a.csv, line 1: the first row has no column named name or amount"]
+}
+
+test "a date has to exist" {
+  var days = List<Day>(), problems = List<Problem>()
+  each_row(
+    "a.csv",
+    "on\n1970-01-03\n2026-02-29\n1/2/2026\n",
+    ["on"],
+    edit problems,
+    row => days.push(row.day("on")),
+  )
+  expect days == [2] and problems.map(problem => problem.line) == [3, 4]
+}
+
+test "no cell causes a panic" (cell: Text) { _ = read_amounts("name,amount\na,{cell}\n") }
