@@ -1,0 +1,37 @@
+// The cooperative's records, with every invoice already shared.
+import ./calendar
+import ./occupancy { Occupancy }
+import ./sharing { Apartment, Cost, Rule, Split }
+
+// Two households can have the same name, so it's the member number that tells them apart.
+pub data Household { member: Text, name: Text }
+
+// `unit` is what the rule's meter counts, and is empty if there's none.
+pub data Category { name: Text, rule: Rule, unit: Text }
+
+// What's written on an invoice, apart from its cost.
+pub data Heading { number: Text, supplier: Text, description: Text, category: Size }
+
+pub type Invoice {
+  pub readonly heading: Heading,
+  pub readonly cost: Cost,
+  pub readonly split: Split,
+}
+  // The shares of an invoice add up to it exactly.
+  claim @split.parts.sum(part => part.shares.sum(share => share.cents)) == @cost.amount
+
+// There's an occupancy for each apartment. Records refer to each other by their positions here.
+pub data Books {
+  apartments: List<Apartment> = [],
+  occupancies: List<Occupancy> = [],
+  households: List<Household> = [],
+  categories: List<Category> = [],
+  invoices: List<Invoice> = [],
+}
+
+pub fn Invoice.new(take heading: Heading, take cost: Cost, books: Books) -> Invoice {
+  Invoice { heading, cost, split: sharing.split(cost, books.apartments, books.occupancies) }
+}
+
+// The year whose bills have this invoice.
+pub fn Invoice.year(self) -> Int { calendar.date(@cost.period.last).year }

@@ -1,0 +1,131 @@
+import ./fixture
+import ./occupancy { Payer }
+
+// Returns the problems after these lines are added to the fixture's files.
+fn problems_with(
+  apartments: Str = "",
+  moves: Str = "",
+  readings: Str = "",
+  rules: Str = "",
+  invoices: Str = "",
+) -> List<Text> {
+  var files = fixture.files()
+  files.apartments += apartments
+  files.moves += moves
+  files.readings += readings
+  files.rules += rules
+  files.invoices += invoices
+  _ = load(files) catch rejected { return rejected.problems.map(problem => "{problem}") }
+  []
+}
+
+fn shares_of(invoice: Invoice) -> List<(Payer, Int)> {
+  invoice.split.parts.flat_map(part => part.shares.map(share => (share.payer, share.cents)))
+}
+
+test "the files can be in any order, and each invoice is shared by its category's rule" {
+  books = load(fixture.files())
+  expect books.households.map(household => household.name) == ["Levi", "Müller", "Chen", "Okafor"]
+  expect shares_of(books.invoices[0])
+    == [(:household(1), 100_000), (:household(3), 140_000), (:household(0), 160_000)]
+  expect shares_of(books.invoices[4]) == [
+    (:household(1), 15_000),
+    (:household(3), 5000),
+    (:cooperative, 3050),
+    (:household(2), 10_700),
+    (:household(0), 16_250),
+  ]
+}
+
+test "an invoice is billed in the year in which its period ends" {
+  var files = fixture.files()
+  files.invoices += "X,Fibernet,internet,2026-07-01,2027-06-30,10,"
+  expect load(files).invoices.map(invoice => invoice.year())
+    == [2025, 2025, 2026, 2026, 2026, 2026, 2027]
+}
+
+test "households with the same name are told apart by their member numbers" {
+  var files = fixture.files()
+  files.moves += "105,Levi,1A,2010-01-01,2010-12-31\n104,LEVI,1a,2011-01-01,2011-12-31"
+  expect load(files).households.size == 5
+}
+
+test "bad apartments are refused" {
+  expect problems_with(apartments: "1a,40\n3A,0\n") == [
+    "apartments.csv, line 5: apartment 1a is listed twice",
+    "apartments.csv, line 6: area has to be above 0 and below 100 million",
+  ]
+}
+
+test "bad moves are refused" {
+  moves = """
+    105,Park,1B,2026-03-31,2026-04-30
+    106,Diaz,9Z,2026-01-01,
+    107,Roux,1B,2026-05-02,2026-05-01
+    101,Miller,1B,2026-05-10,2026-05-11
+    108,Sato,2A,2030-01-01,
+    """
+  expect problems_with(moves: moves) == [
+    "moves.csv, line 6: Okafor still has apartment 1B on 2026-03-31",
+    "moves.csv, line 7: apartment 9Z isn't in apartments.csv",
+    "moves.csv, line 8: moved_out is before moved_in",
+    "moves.csv, line 9: member 101 is named Müller in an earlier row",
+    "moves.csv, line 10: Levi still has apartment 2A on 2030-01-01",
+  ]
+}
+
+test "bad readings are refused" {
+  expect problems_with(
+    readings: "1A,Water,2026-12-31,131\n1A,water,2026-06-30,99\n1A,heat,2026-06-30,-1"
+  )
+    == [
+      "readings.csv, line 9: this meter has two readings on 2026-12-31",
+      "readings.csv, line 10: reading is lower than this meter's on 2025-12-31",
+      "readings.csv, line 11: reading is negative",
+    ]
+}
+
+test "bad rules are refused" {
+  expect problems_with(rules: "water,area,\nLift,aera,") == [
+    "rules.csv, line 5: category water is listed twice",
+    `rules.csv, line 6: shared_by is "aera", which isn't area, equal or a meter in readings.csv`,
+  ]
+}
+
+test "bad invoices are refused" {
+  invoices = """
+    h-26,city heat,Heating,2026-01-01,2026-12-31,5000.00,
+    A,Gardeners,Garden,2026-01-01,2026-12-31,1,
+    B,City Heat,Heating,2026-02-01,2026-01-31,1,
+    C,Waterworks,Water,2025-12-31,2026-12-31,1,
+    """
+  expect problems_with(invoices: invoices) == [
+    "invoices.csv, line 8: invoice h-26 from city heat is listed twice",
+    "invoices.csv, line 9: category Garden isn't in rules.csv",
+    "invoices.csv, line 10: to is before from",
+    "invoices.csv, line 11: apartment 1A needs a water reading before 2025-12-31, and one on or after 2026-12-31",
+  ]
+}
+
+test "an empty apartment without readings doesn't pass its water to the neighbors" {
+  expect problems_with(apartments: "3A,40") == [
+    "invoices.csv, line 6: apartment 3A needs a water reading before 2026-01-01, and one on or after 2026-12-31",
+  ]
+}
+
+test "there has to be an invoice" {
+  files = Files { ..fixture.files(), invoices: "invoice,supplier,category,from,to,amount\n" }
+  expect load(files) fails Rejected { .. }
+}
+
+test "invoices that couldn't be added up are refused" {
+  var invoices = ""
+  for number in 0..10_001 {
+    invoices.add("{number},X,Internet,2026-01-01,2026-01-01,-999999999999.99,\n")
+  }
+
+  expect problems_with(invoices: invoices) == [
+    "invoices.csv, line 10007: the invoices are too large to add up",
+    "invoices.csv, line 10008: the invoices are too large to add up",
+  ]
+}
