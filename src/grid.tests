@@ -1,0 +1,27 @@
+fn row_at(room: Int, cells: [Text]) -> Text {
+  var grid = Grid([
+    Column { title: "Name", content: :name },
+    Column { title: "Supplier", content: :name },
+    Column { title: "Amount", content: :number },
+  ])
+  grid.make_room_for(cells)
+  narrowed = grid.narrowed(room)
+  List.filled_by(cells.size, at => narrowed.cell(at, cells[at])).join(gap)
+}
+
+test "names go to the left and numbers to the right" {
+  expect row_at(80, ["Li", "Gas", "1.00"]) == "Li    Gas         1.00"
+}
+
+test "the widest name gives way first" {
+  expect row_at(30, ["Okafor", "Northern Heat and Power", "1.00"])
+    == "Okafor  Northern Heat…    1.00"
+}
+
+test "a number is never narrowed" {
+  expect row_at(0, ["Okafor-Smith", "Gas", "1,000,000.00"]) == "Okafo…  Gas     1,000,000.00"
+}
+
+test "wide characters are measured in columns" {
+  expect row_at(80, ["田中太郎", "Gas", "1.00"]) == "田中太郎  Gas         1.00"
+}
