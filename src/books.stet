@@ -1,6 +1,6 @@
 // The cooperative's records, with every invoice already shared.
 import ./calendar
-import ./occupancy { Occupancy }
+import ./occupancy { Occupancy, Payer }
 import ./sharing { Apartment, Cost, Rule, Split }
 
 // Two households can have the same name, so it's the member number that tells them apart.
@@ -35,3 +35,10 @@ pub fn Invoice.new(take heading: Heading, take cost: Cost, books: Books) -> Invo
 
 // The year whose bills have this invoice.
 pub fn Invoice.year(self) -> Int { calendar.date(@cost.period.last).year }
+
+pub fn Books.payer_name(self, payer: Payer) -> Text {
+  match payer {
+    :household(id) => @households[id].name
+    :cooperative => "The cooperative"
+  }
+}

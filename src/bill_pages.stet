@@ -1,0 +1,93 @@
+// The pages that lead down from the list of households.
+import unicode
+import ./calendar { date }
+import ./display { money_if_any, signed_money }
+import ./grid { Column }
+import ./ledger { Ledger, total_of }
+import ./occupancy { Payer }
+import ./page { Page, Row, Table }
+import ./sharing { Cents }
+
+// A total in some year, and in the year before it.
+data Totals { before: Cents?, now: Cents? }
+
+data Line { labels: List<Text>, totals: Totals }
+
+fn Totals.change(self) -> Cents { (@now else 0) - (@before else 0) }
+
+// Builds a table whose rows each have some labels and then their totals. The year before is left
+// out if the books don't have it, since everything would seem to have gone up.
+fn comparison(ledger: Ledger, year: Int, label_titles: [Text], lines: [Line]) -> Table {
+  compares = ledger.years.has(year - 1)
+  var columns = label_titles.map(title => Column { title, content: :name })
+  if compares {
+    columns.push(Column { title: "{year - 1}", content: :number })
+  }
+
+  columns.push(Column { title: "{year}", content: :number })
+  if compares { columns.push(Column { title: "Change", content: :change }) }
+
+  rows = lines.map(line => Row { cells: line.labels + line.totals.cells(compares) })
+  var labels = List.filled(label_titles.size, Text())
+  labels[0] = "Total"
+  Table(columns, rows, labels + sum_of(lines).cells(compares))
+}
+
+fn Totals.cells(self, compares: Bool) -> List<Text> {
+  if not compares { return [money_if_any(@now)] }
+  change = if @before is none and @now is none { "" } else { signed_money(@change()) }
+  [money_if_any(@before), money_if_any(@now), change]
+}
+
+fn sum_of(lines: [Line]) -> Totals {
+  Totals {
+    before: total_of(lines.map(line => line.totals.before)),
+    now: total_of(lines.map(line => line.totals.now)),
+  }
+}
+
+pub fn households(ledger: Ledger, year: Int) -> Page {
+  books = ledger.books
+  homes = apartments_by_household(ledger, year)
+  by_name = List
+    .filled_by(books.households.size, id => id)
+    .sorted_by(id => unicode.nfd(unicode.name_key(books.households[id].name)))
+  var lines = List<Line>()
+  for payer in by_name.map(id => Payer.household(id)) + [Payer.cooperative] {
+    totals = Totals {
+      before: ledger.bill_total(payer, year - 1),
+      now: ledger.bill_total(payer, year),
+    }
+
+    labels: List<Text> = match payer {
+      :household(id) => [
+        books.households[id].name,
+        books.households[id].member,
+        homes[id].join(", "),
+      ]
+      :cooperative => [books.payer_name(payer), "", "empty ones"]
+    }
+
+    lines.push(Line { labels, totals })
+  }
+
+  Page {
+    path: ["Households {year}"],
+    table: comparison(ledger, year, ["Household", "Member", "Apartment"], lines),
+  }
+}
+
+// Returns the names of the apartments that each household had in the two years that are compared.
+fn apartments_by_household(ledger: Ledger, year: Int) -> List<List<Text>> {
+  var homes = List.filled(ledger.books.households.size, List<Text>())
+  for at, occupancy in ledger.books.occupancies {
+    for stay in occupancy.stays {
+      had_left = stay.moved_out is some(last) and date(last).year < year - 1
+      if not had_left and date(stay.moved_in).year <= year {
+        homes[stay.household].push_unique(ledger.books.apartments[at].name)
+      }
+    }
+  }
+
+  homes
+}

@@ -1,0 +1,22 @@
+// What one screen says, apart from how it's drawn.
+import ./grid { Column, Grid }
+
+// A row has a cell for each column.
+pub data Row { cells: List<Text> }
+
+// `totals` is a last row, which adds up the others.
+pub type Table {
+  pub readonly grid: Grid,
+  pub readonly rows: List<Row>,
+  pub readonly totals: List<Text>,
+}
+
+// `path` leads from the widest heading down to this page, and `notes` are paragraphs at its top.
+pub data Page { path: List<Text>, notes: List<Text> = [], table: Table }
+
+pub fn Table.new(columns: [Column], take rows: List<Row>, take totals: List<Text>) -> Table {
+  var grid = Grid(copy columns)
+  for row in rows { grid.make_room_for(row.cells) }
+  grid.make_room_for(totals)
+  Table { grid, rows, totals }
+}
