@@ -1,17 +1,17 @@
 // The pages that lead down from the list of households.
 import unicode
 import ./calendar { date }
-import ./display { money_if_any, signed_money }
+import ./display { money, money_if_any, percent, short_period, signed_money }
 import ./grid { Column }
 import ./ledger { Ledger, total_of }
 import ./occupancy { Payer }
-import ./page { Page, Row, Table }
+import ./page { Page, Place, Row, Table }
 import ./sharing { Cents }
 
 // A total in some year, and in the year before it.
 data Totals { before: Cents?, now: Cents? }
 
-data Line { labels: List<Text>, totals: Totals }
+data Line { labels: List<Text>, totals: Totals, link: Place }
 
 fn Totals.change(self) -> Cents { (@now else 0) - (@before else 0) }
 
@@ -27,7 +27,8 @@ fn comparison(ledger: Ledger, year: Int, label_titles: [Text], lines: [Line]) ->
   columns.push(Column { title: "{year}", content: :number })
   if compares { columns.push(Column { title: "Change", content: :change }) }
 
-  rows = lines.map(line => Row { cells: line.labels + line.totals.cells(compares) })
+  rows =
+    lines.map(line => Row { cells: line.labels + line.totals.cells(compares), link: line.link })
   var labels = List.filled(label_titles.size, Text())
   labels[0] = "Total"
   Table(columns, rows, labels + sum_of(lines).cells(compares))
@@ -68,7 +69,7 @@ pub fn households(ledger: Ledger, year: Int) -> Page {
       :cooperative => [books.payer_name(payer), "", "empty ones"]
     }
 
-    lines.push(Line { labels, totals })
+    lines.push(Line { labels, totals, link: :bill(payer, year) })
   }
 
   Page {
@@ -90,4 +91,81 @@ fn apartments_by_household(ledger: Ledger, year: Int) -> List<List<Text>> {
   }
 
   homes
+}
+
+pub fn bill(ledger: Ledger, payer: Payer, year: Int) -> Page {
+  var lines = List<Line>()
+  for id, each in ledger.books.categories {
+    totals = category_totals(ledger, payer, year, id)
+    if totals.before is none and totals.now is none { continue }
+    labels: List<Text> = [each.name, display.rule(each.rule)]
+    lines.push(Line { labels, totals, link: :category(payer, year, id) })
+  }
+
+  Page {
+    path: [ledger.books.payer_name(payer), "{year}"],
+    notes: [describe_payer(ledger, payer)],
+    table: comparison(ledger, year, ["Category", "Shared"], lines),
+  }
+}
+
+fn category_totals(ledger: Ledger, payer: Payer, year: Int, id: Size) -> Totals {
+  Totals {
+    before: ledger.category_total(payer, year - 1, id),
+    now: ledger.category_total(payer, year, id),
+  }
+}
+
+fn describe_payer(ledger: Ledger, payer: Payer) -> Text {
+  :household(id) = payer else return "The cooperative pays for the days when an apartment is empty."
+  var stays = List<(Int, Text)>()
+  for at, apartment in ledger.books.apartments {
+    for stay in ledger.books.occupancies[at].stays.filter(each => each.household == id) {
+      dates = if stay.moved_out is some(last) {
+        "from {date(stay.moved_in)} to {date(last)}"
+      } else {
+        "since {date(stay.moved_in)}"
+      }
+
+      stays.push((stay.moved_in, "{apartment.name} ({display.area(apartment.area)} m²) {dates}"))
+    }
+  }
+
+  homes = stays.sorted().map(((_, words)) => words).join(", and ")
+  "Member {ledger.books.households[id].member}, in {homes}."
+}
+
+pub fn category(ledger: Ledger, payer: Payer, year: Int, id: Size) -> Page {
+  books = ledger.books
+  charges = ledger.charges(payer, year, id).sorted_by(charge => ledger.share(charge).period.first)
+  rows = charges.map(charge => {
+    invoice = books.invoices[charge.invoice]
+    share = ledger.share(charge)
+    cells: List<Text> = [
+      invoice.heading.number,
+      invoice.heading.supplier,
+      books.apartments[charge.apartment].name,
+      short_period(share.period, year),
+      money(invoice.cost.amount),
+      percent(share.weight, invoice.split.whole),
+      money(share.cents),
+    ]
+    Row { cells, link: none }
+  })
+
+  columns = [
+    Column { title: "Invoice", content: :name },
+    Column { title: "Supplier", content: :name },
+    Column { title: "Apt", content: :name },
+    Column { title: "Days", content: :dates },
+    Column { title: "Amount", content: :number },
+    Column { title: "Fraction", content: :number },
+    Column { title: "Charged", content: :number },
+  ]
+  total = money_if_any(ledger.category_total(payer, year, id))
+  Page {
+    path: [books.payer_name(payer), "{year}", books.categories[id].name],
+    notes: ["Shared {display.rule(books.categories[id].rule)}."],
+    table: Table(columns, rows, ["Total", "", "", "", "", "", total]),
+  }
 }

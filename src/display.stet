@@ -1,7 +1,7 @@
 // How amounts, fractions and days are written on the screen.
 import zone
 import ./calendar { Day, Period, date }
-import ./sharing { Cents }
+import ./sharing { Cents, Rule }
 
 type TwoPlaces = Decimal(2)
 type FourPlaces = Decimal(4)
@@ -22,6 +22,19 @@ pub fn percent(weight: Size, whole: Size) -> Text {
   "{FourPlaces.units(units)}%"
 }
 
+pub fn area(hundredths: Int) -> Text {
+  TwoPlaces.units(hundredths).text().without_trailing_zeros().with_commas()
+}
+
+// These words follow "shared".
+pub fn rule(how: Rule) -> Text {
+  match how {
+    :equally => "equally"
+    :by_area => "by floor area"
+    :by_meter(name) => "by {name} used"
+  }
+}
+
 // Leaves out the year where it's `year`, the one that the page is about.
 pub fn short_period(period: Period, year: Int) -> Text {
   first = short_date(period.first, year)
@@ -36,6 +49,7 @@ fn short_date(day: Day, year: Int) -> Text {
 expect money(123_456_789) == "1,234,567.89" and money(-5) == "-0.05"
 expect money_if_any(0) == "0.00" and money_if_any(none) == "–"
 expect signed_money(100) == "+1.00" and signed_money(0) == "0.00" and signed_money(-1) == "-0.01"
+expect area(4850) == "48.5" and area(100_000) == "1,000"
 expect percent(2, 3) == "66.6667%" and percent(3, 3) == "100.0000%"
 expect short_period(Period { first: -1, last: 31 }, 1970) == "31 Dec 1969–1 Feb"
 expect short_period(Period { first: 0, last: 0 }, 1970) == "1 Jan"

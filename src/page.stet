@@ -1,8 +1,15 @@
 // What one screen says, apart from how it's drawn.
 import ./grid { Column, Grid }
+import ./occupancy { Payer }
 
-// A row has a cell for each column.
-pub data Row { cells: List<Text> }
+// Names a page.
+pub type Place =
+  | households(year: Int)
+  | bill(payer: Payer, year: Int)
+  | category(payer: Payer, year: Int, category: Size)
+
+// A row has a cell for each column, and opens the page that `link` names.
+pub data Row { cells: List<Text>, link: Place? }
 
 // `totals` is a last row, which adds up the others.
 pub type Table {

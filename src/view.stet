@@ -13,17 +13,28 @@ const scrollbar_width = 1
 
 // This runs again after every key, so the state changes only inside a handler.
 pub fn show(edit app: App) {
-  page = copy app.page
+  page = copy app.visit.page
   ui.column(height: :fill, padding: (1, 0), () => {
     ui.label(page.path.join(" › "), style: title_style)
     ui.separator()
     for note in page.notes { ui.text(note) }
     if not page.notes.is_empty() { ui.label("") }
-    show_table(edit app, page.table)
+
+    // Each page scrolls by itself.
+    ui.component("{app.visit.place}", () => show_table(edit app, page.table))
     ui.key_help()
   })
 
+  if app.can_open() and (ui.is_pressed(:enter, help: "open") or ui.is_pressed(:right)) {
+    app.open()
+  }
+
+  if app.can_go_back() and is_back_pressed() { app.go_back() }
   if ui.is_pressed(:char('q'), help: "quit") { ui.quit() }
+}
+
+fn is_back_pressed() -> Bool {
+  ui.is_pressed(:escape, help: "back") or ui.is_pressed(:left) or ui.is_pressed(:backspace)
 }
 
 fn show_table(edit app: App, table: Table) {
@@ -33,13 +44,14 @@ fn show_table(edit app: App, table: Table) {
 
     // The totals come right under the rows, unless those fill the screen.
     list_height = min(table.rows.size, max(height - 3, 1))
-    app.selected = ui.list(
+    selected = ui.list(
       "rows",
       table.rows.size,
-      app.selected,
+      app.visit.selected,
       height: :fixed(list_height),
-      at => { show_row(grid, table.rows[at].cells, Style {}) },
+      at => show_row(grid, table.rows[at].cells, Style {}),
     )
+    app.select(selected)
     show_row(grid, table.totals, strong)
   })
 }

@@ -3,6 +3,9 @@ import ./fixture
 import ./ledger { Ledger }
 import ./load { Files, load }
 
+const down = "\x1b[B"
+const escape = "\x1b"
+
 fn render(edit session: ui.Session, edit app: App) -> tui.Frame {
   session.render((edit provider) => with ui.View = edit provider { show(edit app) })
 }
@@ -34,3 +37,33 @@ test "it starts with every household's bill for the latest year" {
     Total                                4,300.00  5,500.00  +1,200.00
     """
 }
+
+test "a household opens to its categories" {
+  expect screen_after("{down}{down}\r") == """
+    Müller › 2026
+    Member 101, in 1A (50 m²) since 2020-05-01.
+    Category  Shared             2025      2026   Change
+    Heating   by floor area  1,000.00  1,225.00  +225.00
+    Water     by water used         –    150.00  +150.00
+    Internet  equally          100.00     33.34   -66.66
+    Total                    1,100.00  1,408.34  +308.34
+    """
+}
+
+test "a category opens to its invoices, for just the days that the household lived there" {
+  expect screen_after("{down}{down}{down}\r\r") == """
+    Okafor › 2026 › Heating
+    Shared by floor area.
+    Invoice  Supplier   Apt  Days            Amount  Fraction  Charged
+    H-26     City Heat  1B   1 Jan–31 Mar  5,000.00   8.6301%   431.51
+    H-26c    City Heat  1B   1 Jan–31 Jan   -100.00  35.0000%   -35.00
+    Total                                                       396.51
+    """
+}
+
+test "going back returns to the row that was opened" {
+  frame = frame_after("{down}{down}\r{down}\r\x7f{escape}")
+  expect ui.highlighted_text(frame).contains("Müller")
+}
+
+test "there's no going back from the first page" { expect screen_after(escape) == screen_after("") }
