@@ -1,5 +1,6 @@
 // Where the clerk is, and where she can go from there. This module doesn't draw or read keys.
 import ./bill_pages
+import ./invoice_pages
 import ./ledger { Ledger }
 import ./page { Page, Place }
 
@@ -21,6 +22,7 @@ fn visit_to(ledger: Ledger, place: Place) -> Visit {
     :households(year) => bill_pages.households(ledger, year)
     :bill(payer, year) => bill_pages.bill(ledger, payer, year)
     :category(payer, year, id) => bill_pages.category(ledger, payer, year, id)
+    :charge(line) => invoice_pages.charge(ledger, line)
   }
 
   Visit { place, page: Frozen.of(page) }
@@ -28,7 +30,10 @@ fn visit_to(ledger: Ledger, place: Place) -> Visit {
 
 pub fn App.select(edit self, row: Size) { @visit.selected = row }
 
-fn App.selected_link(self) -> Place? { @visit.page.table.rows.get(@visit.selected)?.link }
+fn App.selected_link(self) -> Place? {
+  :table(table) = @visit.page.body else return none
+  table.rows.get(@visit.selected)?.link
+}
 
 pub fn App.can_open(self) -> Bool { @selected_link() is not none }
 

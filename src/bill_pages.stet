@@ -74,7 +74,7 @@ pub fn households(ledger: Ledger, year: Int) -> Page {
 
   Page {
     path: ["Households {year}"],
-    table: comparison(ledger, year, ["Household", "Member", "Apartment"], lines),
+    body: :table(comparison(ledger, year, ["Household", "Member", "Apartment"], lines)),
   }
 }
 
@@ -105,7 +105,7 @@ pub fn bill(ledger: Ledger, payer: Payer, year: Int) -> Page {
   Page {
     path: [ledger.books.payer_name(payer), "{year}"],
     notes: [describe_payer(ledger, payer)],
-    table: comparison(ledger, year, ["Category", "Shared"], lines),
+    body: :table(comparison(ledger, year, ["Category", "Shared"], lines)),
   }
 }
 
@@ -150,7 +150,7 @@ pub fn category(ledger: Ledger, payer: Payer, year: Int, id: Size) -> Page {
       percent(share.weight, invoice.split.whole),
       money(share.cents),
     ]
-    Row { cells, link: none }
+    Row { cells, link: :charge(charge) }
   })
 
   columns = [
@@ -166,6 +166,6 @@ pub fn category(ledger: Ledger, payer: Payer, year: Int, id: Size) -> Page {
   Page {
     path: [books.payer_name(payer), "{year}", books.categories[id].name],
     notes: ["Shared {display.rule(books.categories[id].rule)}."],
-    table: Table(columns, rows, ["Total", "", "", "", "", "", total]),
+    body: :table(Table(columns, rows, ["Total", "", "", "", "", "", total])),
   }
 }

@@ -1,7 +1,7 @@
 // The cooperative's records, with every invoice already shared.
 import ./calendar
 import ./occupancy { Occupancy, Payer }
-import ./sharing { Apartment, Cost, Rule, Split }
+import ./sharing { Apartment, Cents, Cost, Rule, Split }
 
 // Two households can have the same name, so it's the member number that tells them apart.
 pub data Household { member: Text, name: Text }
@@ -41,4 +41,17 @@ pub fn Books.payer_name(self, payer: Payer) -> Text {
     :household(id) => @households[id].name
     :cooperative => "The cooperative"
   }
+}
+
+// The fraction of the invoice that this weight stands for, without its part of a cent.
+pub fn Invoice.whole_cents(self, weight: Size) -> Cents {
+  Int(i128(@cost.amount) * weight / @split.whole)
+}
+
+pub fn Invoice.is_exact(self, weight: Size) -> Bool {
+  i128(@cost.amount) * weight % @split.whole == 0
+}
+
+pub fn Invoice.has_leftover_cent(self, weight: Size, charged: Cents) -> Bool {
+  charged != @whole_cents(weight)
 }

@@ -4,7 +4,9 @@ import ./calendar { Day, Period, date }
 import ./sharing { Cents, Rule }
 
 type TwoPlaces = Decimal(2)
+type ThreePlaces = Decimal(3)
 type FourPlaces = Decimal(4)
+type SixPlaces = Decimal(6)
 
 pub fn money(cents: Cents) -> Text { TwoPlaces.units(cents).text().with_commas() }
 
@@ -20,6 +22,28 @@ pub fn percent(weight: Size, whole: Size) -> Text {
 
   units = 1_000_000.mul_div(weight, whole, :half_up) else panic("a part is at most 100%")
   "{FourPlaces.units(units)}%"
+}
+
+// Shows enough places to compare remainders, and an ellipsis if there are more.
+pub fn exact_share(amount: Cents, part: Size, whole: Size) -> Text {
+  scaled = i128(amount.abs()) * 10_000 * part
+  digits = SixPlaces.units(Int(scaled / whole)).text().with_commas()
+  sign = if amount < 0 and part > 0 { "-" } else { "" }
+  if scaled % whole != 0 { return "{sign}{digits}…" }
+  if digits.strip_suffix("0000") is some(cents) { return "{sign}{cents}" }
+  "{sign}{digits.without_trailing_zeros()}"
+}
+
+pub fn weight(how: Rule, units: Size) -> Text {
+  match how {
+    :equally => units.with_commas()
+    :by_area => area(units)
+    :by_meter(_) => metered(units)
+  }
+}
+
+pub fn metered(thousandths: Size) -> Text {
+  ThreePlaces.units(thousandths).text().without_trailing_zeros().with_commas()
 }
 
 pub fn area(hundredths: Int) -> Text {
@@ -50,6 +74,9 @@ expect money(123_456_789) == "1,234,567.89" and money(-5) == "-0.05"
 expect money_if_any(0) == "0.00" and money_if_any(none) == "–"
 expect signed_money(100) == "+1.00" and signed_money(0) == "0.00" and signed_money(-1) == "-0.01"
 expect area(4850) == "48.5" and area(100_000) == "1,000"
+expect exact_share(100, 2, 3) == "0.666666…" and exact_share(-1, 1, 3) == "-0.003333…"
+expect exact_share(100, 1, 2) == "0.50" and exact_share(1, 1, 2) == "0.005"
+expect exact_share(-100, 0, 2) == "0.00" and metered(1_234_500) == "1,234.5"
 expect percent(2, 3) == "66.6667%" and percent(3, 3) == "100.0000%"
 expect short_period(Period { first: -1, last: 31 }, 1970) == "31 Dec 1969–1 Feb"
 expect short_period(Period { first: 0, last: 0 }, 1970) == "1 Jan"

@@ -49,4 +49,12 @@ pub fn Meter.level_on(self, day: Int) -> Size? {
   previous.level + Int(used)
 }
 
+// Returns the two readings that the estimate for this day comes from.
+pub fn Meter.readings_around(self, day: Int) -> (Reading, Reading) {
+  require @level_on(day) is not none and not @was_read_on(day)
+
+  at = @count_before(day)
+  (@readings[at - 1], @readings[at])
+}
+
 fn Meter.count_before(self, day: Int) -> Size { @readings.partition_point(each => each.day < day) }

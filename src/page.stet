@@ -1,5 +1,6 @@
 // What one screen says, apart from how it's drawn.
 import ./grid { Column, Grid }
+import ./ledger { Charge }
 import ./occupancy { Payer }
 
 // Names a page.
@@ -7,9 +8,10 @@ pub type Place =
   | households(year: Int)
   | bill(payer: Payer, year: Int)
   | category(payer: Payer, year: Int, category: Size)
+  | charge(Charge)
 
 // A row has a cell for each column, and opens the page that `link` names.
-pub data Row { cells: List<Text>, link: Place? }
+pub data Row { cells: List<Text>, link: Place }
 
 // `totals` is a last row, which adds up the others.
 pub type Table {
@@ -18,8 +20,13 @@ pub type Table {
   pub readonly totals: List<Text>,
 }
 
+// One step of a calculation. The last is its result.
+pub data Step { label: Text, text: Text }
+
+pub type Body = table(Table) | steps(List<Step>)
+
 // `path` leads from the widest heading down to this page, and `notes` are paragraphs at its top.
-pub data Page { path: List<Text>, notes: List<Text> = [], table: Table }
+pub data Page { path: List<Text>, notes: List<Text> = [], body: Body }
 
 pub fn Table.new(columns: [Column], take rows: List<Row>, take totals: List<Text>) -> Table {
   var grid = Grid(copy columns)

@@ -3,10 +3,12 @@ import extra/term_ui as ui
 import extra/tui { Run, Style }
 import ./app { App }
 import ./grid { Grid, gap }
-import ./page { Table }
+import ./page { Step, Table }
 
 const title_style = Style { color: :cyan, bold: true }
 const strong = Style { bold: true }
+
+const step_label_width = 16
 
 // A list that scrolls takes a column for its scrollbar.
 const scrollbar_width = 1
@@ -21,7 +23,11 @@ pub fn show(edit app: App) {
     if not page.notes.is_empty() { ui.label("") }
 
     // Each page scrolls by itself.
-    ui.component("{app.visit.place}", () => show_table(edit app, page.table))
+    ui.component("{app.visit.place}", () => match page.body {
+      :table(table) => show_table(edit app, table)
+      :steps(steps) => show_steps(steps)
+    })
+
     ui.key_help()
   })
 
@@ -54,6 +60,18 @@ fn show_table(edit app: App, table: Table) {
     app.select(selected)
     show_row(grid, table.totals, strong)
   })
+}
+
+fn show_steps(steps: [Step]) {
+  ui.scroll(
+    "steps",
+    () => for at, step in steps {
+      ui.row(style: Style { bold: at == steps.size - 1 }, () => {
+        ui.label(step.label, style: Style { color: :cyan }, width: :fixed(step_label_width))
+        ui.text(step.text, width: :fill)
+      })
+    },
+  )
 }
 
 fn show_row(grid: Grid, cells: [Text], style: Style) {

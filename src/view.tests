@@ -67,3 +67,38 @@ test "going back returns to the row that was opened" {
 }
 
 test "there's no going back from the first page" { expect screen_after(escape) == screen_after("") }
+
+test "a charge shows its fraction, down to the leftover cent" {
+  expect screen_after("{down}{down}{down}\r\r\r") == """
+    Okafor › 2026 › Heating › H-26
+    Invoice H-26 from City Heat: District heating
+    5,000.00 for 2026-01-01 – 2026-12-31, shared by floor area
+    Days            Apartment 1B was lived in 2026-01-01 – 2026-03-31
+    This share      70 m² × 90 days = 6,300
+    Whole building  200 m² × 365 days = 73,000
+    Fraction        6,300 / 73,000 = 8.6301%
+    Exact share     5,000.00 × 6,300 / 73,000 = 431.506849…
+    All of 1B       5,000.00 × 25,550 / 73,000 = 1,750.00, charged as 1,750.00
+    Rounding        In whole cents it's 431.50. That leaves 2 cents over among
+    this apartment's shares, for the largest remainders, or the
+    first of equal ones. This share got one.
+    Charged         431.51
+    """
+}
+
+test "a metered charge says which levels were read, and which were estimated" {
+  screen = screen_after("\r{down}\r\r")
+  expect screen.contains(
+    "Meter before    216.1, estimated for 2026-05-31 between the readings of 210"
+  )
+  expect screen.contains("on 2026-03-31 and 237.5 on 2026-12-31")
+  expect screen.contains("Meter after     237.5, read on 2026-12-31")
+  expect screen.contains("This share      21.4 m³") and screen.contains("Whole building  100 m³")
+  expect screen.contains("None is needed.") and screen.contains("Charged         107.00")
+}
+
+test "an equal share says that it missed the leftover cent" {
+  screen = screen_after("{down}\r{down}{down}\r\r")
+  expect screen.contains("3 apartments × 365 days = 1,095")
+  expect screen.contains("That leaves 1 cent over") and screen.contains("got none")
+}

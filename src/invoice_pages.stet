@@ -1,0 +1,140 @@
+// The pages about one invoice.
+import ./books { Books, Invoice }
+import ./calendar { date }
+import ./display { exact_share, money, percent }
+import ./ledger { Charge, Ledger }
+import ./meter { Meter }
+import ./page { Page, Step }
+import ./sharing { Part, Share }
+
+// Works out one line of a bill, from the days or the readings to the last cent.
+pub fn charge(ledger: Ledger, line: Charge) -> Page {
+  books = ledger.books
+  invoice = books.invoices[line.invoice]
+  part = invoice.split.parts[line.apartment]
+  share = ledger.share(line)
+  apartment = books.apartments[line.apartment].name
+  state = if share.payer is :cooperative { "was empty" } else { "was lived in" }
+  var steps: List<Step> = [
+    Step { label: "Days", text: "Apartment {apartment} {state} {share.period}" },
+  ]
+  steps.append(weight_steps(books, invoice, line.apartment, share))
+
+  fraction = fraction_text(invoice, share.weight)
+  steps.push(Step {
+    label: "Fraction",
+    text: "{fraction} = {percent(share.weight, invoice.split.whole)}",
+  })
+
+  steps.push(Step { label: "Exact share", text: product_text(invoice, share.weight) })
+  if part.shares.size > 1 {
+    text = "{product_text(invoice, part.weight)}, charged as {money(part.cents)}"
+    steps.push(Step { label: "All of {apartment}", text })
+  }
+
+  steps.push(Step { label: "Rounding", text: rounding_text(invoice, part, share) })
+  steps.push(Step { label: "Charged", text: money(share.cents) })
+  Page {
+    path: [
+      books.payer_name(share.payer),
+      "{invoice.year()}",
+      books.categories[invoice.heading.category].name,
+      invoice.heading.number,
+    ],
+    notes: describe(invoice),
+    body: :steps(steps),
+  }
+}
+
+fn describe(invoice: Invoice) -> List<Text> {
+  heading = invoice.heading
+  cost = invoice.cost
+  kind = if cost.amount < 0 { "Credit note" } else { "Invoice" }
+  detail = if heading.description.is_empty() { "" } else { ": {heading.description}" }
+  [
+    "{kind} {heading.number} from {heading.supplier}{detail}",
+    "{money(cost.amount)} for {cost.period}, shared {display.rule(cost.rule)}",
+  ]
+}
+
+// Shows where the two numbers of the share's fraction come from.
+fn weight_steps(books: Books, invoice: Invoice, at: Size, share: Share) -> List<Step> {
+  rule = invoice.cost.rule
+  apartment = books.apartments[at]
+  own = display.weight(rule, share.weight)
+  whole = display.weight(rule, invoice.split.whole)
+  own_days = share.period.days().with_noun("day")
+  all_days = invoice.cost.period.days().with_noun("day")
+  match rule {
+    :equally =>
+      comparing(own_days, "{books.apartments.size.with_noun("apartment")} × {all_days} = {whole}")
+    :by_area => {
+      all_area = display.area(books.apartments.sum(each => each.area))
+      comparing(
+        "{display.area(apartment.area)} m² × {own_days} = {own}",
+        "{all_area} m² × {all_days} = {whole}",
+      )
+    }
+    :by_meter(name) => {
+      meter = apartment.meters.get(name) else panic("a shared invoice has every apartment's meter")
+      unit = books.categories[invoice.heading.category].unit
+      readings: List<Step> = [
+        Step { label: "Meter before", text: reading_text(meter, share.period.first - 1) },
+        Step { label: "Meter after", text: reading_text(meter, share.period.last) },
+      ]
+      readings + comparing("{own} {unit}".trim(), "{whole} {unit}".trim())
+    }
+  }
+}
+
+fn comparing(own: Str, whole: Str) -> List<Step> {
+  [Step { label: "This share", text: own }, Step { label: "Whole building", text: whole }]
+}
+
+fn reading_text(meter: Meter, day: Int) -> Text {
+  level = meter.level_on(day) else panic("a shared invoice's readings reach over its period")
+  if meter.was_read_on(day) { return "{display.metered(level)}, read on {date(day)}" }
+  (before, after) = meter.readings_around(day)
+  "{display.metered(level)}, estimated for {date(day)} between the readings of "
+    + "{display.metered(before.level)} on {date(before.day)} and "
+    + "{display.metered(after.level)} on {date(after.day)}"
+}
+
+fn fraction_text(invoice: Invoice, weight: Size) -> Text {
+  rule = invoice.cost.rule
+  "{display.weight(rule, weight)} / {display.weight(rule, invoice.split.whole)}"
+}
+
+fn product_text(invoice: Invoice, weight: Size) -> Text {
+  amount = invoice.cost.amount
+  exact = exact_share(amount, weight, invoice.split.whole)
+  "{money(amount)} × {fraction_text(invoice, weight)} = {exact}"
+}
+
+// Tells of the round that settled this share's cent. That's the one among the apartments, unless
+// the apartment has several shares.
+fn rounding_text(invoice: Invoice, part: Part, share: Share) -> Text {
+  if invoice.is_exact(share.weight) { return "None is needed." }
+  (leftover, among) = if part.shares.size > 1 {
+    (
+      part.shares.count(each => invoice.has_leftover_cent(each.weight, each.cents)),
+      "this apartment's shares",
+    )
+  } else {
+    (
+      invoice.split.parts.count(each => invoice.has_leftover_cent(each.weight, each.cents)),
+      "the apartments",
+    )
+  }
+
+  whole_cents = "In whole cents it's {money(invoice.whole_cents(share.weight))}."
+  if leftover == 0 { return "{whole_cents} No cent was left over among {among}." }
+  outcome = if invoice.has_leftover_cent(share.weight, share.cents) {
+    "got one"
+  } else {
+    "got none"
+  }
+
+  "{whole_cents} That leaves {leftover.with_noun("cent")} over among {among}, for the largest "
+    + "remainders, or the first of equal ones. This share {outcome}."
+}
