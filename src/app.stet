@@ -1,11 +1,13 @@
 // Where the clerk is, and where she can go from there. This module doesn't draw or read keys.
 import ./bill_pages
 import ./invoice_pages
-import ./ledger { Ledger }
+import ./ledger { Charge, Ledger }
 import ./page { Page, Place }
 
 // A page as the clerk has it. The state is copied for every key, so its large parts are frozen.
 pub data Visit { place: Place, page: Frozen<Page>, selected: Size = 0 }
+
+pub type Move = open | to_sharers | to_bill | to_households | to_invoices
 
 // `trail` has the visits that led to this one, the oldest first.
 pub type App { ledger: Frozen<Ledger>, pub readonly visit: Visit, trail: List<Visit> = [] }
@@ -23,6 +25,8 @@ fn visit_to(ledger: Ledger, place: Place) -> Visit {
     :bill(payer, year) => bill_pages.bill(ledger, payer, year)
     :category(payer, year, id) => bill_pages.category(ledger, payer, year, id)
     :charge(line) => invoice_pages.charge(ledger, line)
+    :invoices(year) => invoice_pages.invoices(ledger.books, year)
+    :invoice(id) => invoice_pages.sharers(ledger.books, id)
   }
 
   Visit { place, page: Frozen.of(page) }
@@ -35,11 +39,46 @@ fn App.selected_link(self) -> Place? {
   table.rows.get(@visit.selected)?.link
 }
 
-pub fn App.can_open(self) -> Bool { @selected_link() is not none }
+// The charge that's selected or shown.
+fn App.charge(self) -> Charge? {
+  place = @selected_link() else @visit.place
+  :charge(line) = place else return none
+  line
+}
 
-pub fn App.open(edit self) {
-  place = @selected_link() else return
-  @trail.push(replace(edit @visit, visit_to(@ledger.value, place)))
+fn App.year(self) -> Int {
+  match @visit.place {
+    :households(year) | :bill(_, year) | :category(_, year, _) | :invoices(year) => year
+    :charge(line) => @ledger.books.invoices[line.invoice].year()
+    :invoice(id) => @ledger.books.invoices[id].year()
+  }
+}
+
+// Returns where this move leads from here, or none if it leads nowhere new.
+pub fn App.destination(self, move: Move) -> Place? {
+  place: Place = match move {
+    :open => try @selected_link()
+    :to_sharers => :invoice((try @charge()).invoice)
+    :to_bill => :bill(@ledger.share(try @charge()).payer, @year())
+    :to_households => :households(@year())
+    :to_invoices => :invoices(@year())
+  }
+
+  if place == @visit.place { none } else { place }
+}
+
+pub fn App.go(edit self, move: Move) {
+  place = @destination(move) else return
+  var next = visit_to(@ledger.value, place)
+
+  // After turning around, the clerk sees her household among the others.
+  if @charge() is some(line) { next.select_link(:charge(line)) }
+  @trail.push(replace(edit @visit, next))
+}
+
+fn Visit.select_link(edit self, place: Place) {
+  :table(table) = @page.body else return
+  if table.rows.find_where(row => row.link == place) is some(at) { @selected = at }
 }
 
 pub fn App.can_go_back(self) -> Bool { not @trail.is_empty() }

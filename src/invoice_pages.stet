@@ -1,11 +1,104 @@
-// The pages about one invoice.
-import ./books { Books, Invoice }
+// The pages about invoices, and about how they were shared.
+import ./books { Books, Category, Invoice }
 import ./calendar { date }
-import ./display { exact_share, money, percent }
+import ./display { exact_share, money, percent, short_period }
+import ./grid { Column }
 import ./ledger { Charge, Ledger }
 import ./meter { Meter }
-import ./page { Page, Step }
+import ./page { Page, Row, Step, Table }
 import ./sharing { Part, Share }
+
+pub fn invoices(books: Books, year: Int) -> Page {
+  ids = List
+    .filled_by(books.invoices.size, id => id)
+    .filter(id => books.invoices[id].year() == year)
+    .sorted_by(id => (books.invoices[id].heading.category, books.invoices[id].cost.period.first))
+  rows = ids.map(id => {
+    each = books.invoices[id]
+    cells: List<Text> = [
+      each.heading.number,
+      each.heading.supplier,
+      books.categories[each.heading.category].name,
+      short_period(each.cost.period, year),
+      money(each.cost.amount),
+    ]
+    Row { cells, link: :invoice(id) }
+  })
+
+  columns = [
+    Column { title: "Invoice", content: :name },
+    Column { title: "Supplier", content: :name },
+    Column { title: "Category", content: :name },
+    Column { title: "Period", content: :dates },
+    Column { title: "Amount", content: :number },
+  ]
+  total = money(ids.sum(id => books.invoices[id].cost.amount))
+  Page {
+    path: ["Invoices {year}"],
+    body: :table(Table(columns, rows, ["Total", "", "", "", total])),
+  }
+}
+
+// Lists everyone who shared the invoice.
+pub fn sharers(books: Books, id: Size) -> Page {
+  invoice = books.invoices[id]
+  rule = invoice.cost.rule
+  var rows = List<Row>(), weight: Size = 0, cents = 0
+  for apartment, part in invoice.split.parts {
+    for at, share in part.shares {
+      cells: List<Text> = [
+        books.payer_name(share.payer),
+        books.apartments[apartment].name,
+        short_period(share.period, invoice.year()),
+        display.weight(rule, share.weight),
+        percent(share.weight, invoice.split.whole),
+        money(share.cents),
+        if invoice.has_leftover_cent(share.weight, share.cents) { "*" } else { "" },
+      ]
+      rows.push(Row { cells, link: :charge(Charge { invoice: id, apartment, share: at }) })
+      weight += share.weight
+      cents += share.cents
+    }
+  }
+
+  category = books.categories[invoice.heading.category]
+  columns = [
+    Column { title: "Paid by", content: :name },
+    Column { title: "Apt", content: :name },
+    Column { title: "Days", content: :dates },
+    Column { title: weight_title(category), content: :number },
+    Column { title: "Fraction", content: :number },
+    Column { title: "Charged", content: :number },
+    Column { title: "", content: :number },
+  ]
+  totals: List<Text> = [
+    "Total",
+    "",
+    "",
+    display.weight(rule, weight),
+    percent(weight, invoice.split.whole),
+    money(cents),
+    "",
+  ]
+  var notes = describe(invoice)
+  if rows.any(row => row.cells.last() == "*") {
+    notes.push("A * marks a share that got a leftover cent.")
+  }
+
+  Page {
+    path: ["Invoices {invoice.year()}", category.name, invoice.heading.number],
+    notes,
+    body: :table(Table(columns, rows, totals)),
+  }
+}
+
+fn weight_title(category: Category) -> Text {
+  match category.rule {
+    :equally => "Day count"
+    :by_area => "m² × days"
+    :by_meter(_) => "Used {category.unit}".trim()
+  }
+}
 
 // Works out one line of a bill, from the days or the readings to the last cent.
 pub fn charge(ledger: Ledger, line: Charge) -> Page {

@@ -9,6 +9,8 @@ pub type Place =
   | bill(payer: Payer, year: Int)
   | category(payer: Payer, year: Int, category: Size)
   | charge(Charge)
+  | invoices(year: Int)
+  | invoice(id: Size)
 
 // A row has a cell for each column, and opens the page that `link` names.
 pub data Row { cells: List<Text>, link: Place }

@@ -1,7 +1,7 @@
 // What the screen shows, and what each key does.
 import extra/term_ui as ui
 import extra/tui { Run, Style }
-import ./app { App }
+import ./app { App, Move }
 import ./grid { Grid, gap }
 import ./page { Step, Table }
 
@@ -29,14 +29,35 @@ pub fn show(edit app: App) {
     })
 
     ui.key_help()
+    show_general_help()
   })
 
-  if app.can_open() and (ui.is_pressed(:enter, help: "open") or ui.is_pressed(:right)) {
-    app.open()
-  }
-
+  offer(edit app, :open, :enter, "open")
+  offer(edit app, :open, :right)
   if app.can_go_back() and is_back_pressed() { app.go_back() }
-  if ui.is_pressed(:char('q'), help: "quit") { ui.quit() }
+  offer(edit app, :to_sharers, :char('s'), "who shared it")
+  offer(edit app, :to_bill, :char('b'), "bill")
+  offer(edit app, :to_households, :char('h'))
+  offer(edit app, :to_invoices, :char('i'))
+  if ui.is_pressed(:char('q')) { ui.quit() }
+}
+
+// The key works, and is listed in the help, only while the move leads somewhere.
+fn offer(edit app: App, move: Move, key: tui.Key, help: Str = "") {
+  if app.destination(move) is not none and ui.is_pressed(key, help: help) { app.go(move) }
+}
+
+// The keys that are the same on every page have a line of their own, so that the help fits.
+fn show_general_help() {
+  ui.row(
+    gap: 2,
+    () => for (key, help) in [("h", "households"), ("i", "invoices"), ("q", "quit")] {
+      ui.styled_text(
+        [Run { text: key, style: strong }, Run { text: " {help}", style: ui.theme().muted }],
+        wraps: false,
+      )
+    },
+  )
 }
 
 fn is_back_pressed() -> Bool {

@@ -20,8 +20,8 @@ fn frame_after(keys: Str, files: Files = fixture.files()) -> tui.Frame {
 // Returns what's on the screen after these keys, without its rule, its blank lines and its help.
 fn screen_after(keys: Str, files: Files = fixture.files()) -> Text {
   lines = frame_after(keys, files).text().lines().map(line => Text(line.trim()))
-  lines
-    .filter(line => not (line.is_empty() or line.starts_with("─") or line.contains("quit")))
+  lines[..lines.size - 2]
+    .filter(line => not line.is_empty() and not line.starts_with("─"))
     .join("\n")
 }
 
@@ -101,4 +101,41 @@ test "an equal share says that it missed the leftover cent" {
   screen = screen_after("{down}\r{down}{down}\r\r")
   expect screen.contains("3 apartments × 365 days = 1,095")
   expect screen.contains("That leaves 1 cent over") and screen.contains("got none")
+}
+
+test "an invoice turns around to everyone who shared it" {
+  keys = "{down}{down}{down}\r\r{each("s", "\rs")}"
+  expect screen_after(keys) == """
+    Invoices 2026 › Heating › H-26
+    Invoice H-26 from City Heat: District heating
+    5,000.00 for 2026-01-01 – 2026-12-31, shared by floor area
+    A * marks a share that got a leftover cent.
+    Paid by          Apt  Days          m² × days   Fraction   Charged
+    Müller           1A   1 Jan–31 Dec     18,250   25.0000%  1,250.00
+    Okafor           1B   1 Jan–31 Mar      6,300    8.6301%    431.51  *
+    The cooperative  1B   1 Apr–31 May      4,270    5.8493%    292.46
+    Chen             1B   1 Jun–31 Dec     14,980   20.5205%  1,026.03  *
+    Levi             2A   1 Jan–31 Dec     29,200   40.0000%  2,000.00
+    Total                                  73,000  100.0000%  5,000.00
+    """
+  expect ui.highlighted_text(frame_after(keys)).contains("Okafor")
+}
+
+test "an invoice leads on to the charge and the bill of anyone who shared it" {
+  expect screen_after("i\r{down}{down}\r")
+    .contains("Apartment 1B was empty 2026-04-01 – 2026-05-31")
+  expect screen_after("i\r{down}{down}b").starts_with("The cooperative › 2026\n")
+  expect screen_after("i\rbh") == screen_after("")
+}
+
+test "the year's invoices add up to what the bills do" {
+  expect screen_after("i") == """
+    Invoices 2026
+    Invoice  Supplier    Category  Period          Amount
+    H-26     City Heat   Heating   1 Jan–31 Dec  5,000.00
+    H-26c    City Heat   Heating   1 Jan–31 Jan   -100.00
+    W-26     Waterworks  Water     1 Jan–31 Dec    500.00
+    N-26     Fibernet    Internet  1 Jan–31 Dec    100.00
+    Total                                        5,500.00
+    """
 }
