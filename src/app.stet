@@ -5,7 +5,17 @@ import ./ledger { Charge, Ledger }
 import ./page { Page, Place }
 
 // A page as the clerk has it. The state is copied for every key, so its large parts are frozen.
-pub data Visit { place: Place, page: Frozen<Page>, selected: Size = 0 }
+pub data Visit {
+  place: Place,
+  page: Frozen<Page>,
+
+  // What she's typing to find a row, or none if she isn't.
+  query: Text? = none,
+
+  // The positions of the rows that match it, and which of those is selected.
+  shown: Frozen<List<Size>>,
+  selected: Size = 0,
+}
 
 pub type Move = open | to_sharers | to_bill | to_households | to_invoices
 
@@ -29,14 +39,32 @@ fn visit_to(ledger: Ledger, place: Place) -> Visit {
     :invoice(id) => invoice_pages.sharers(ledger.books, id)
   }
 
-  Visit { place, page: Frozen.of(page) }
+  Visit { place, shown: Frozen.of(matching_rows(page, "")), page: Frozen.of(page) }
+}
+
+fn matching_rows(page: Page, query: Str) -> List<Size> {
+  if page.body is :table(table) { table.find(query) } else { [] }
 }
 
 pub fn App.select(edit self, row: Size) { @visit.selected = row }
 
+pub fn App.search(edit self, query: Str) {
+  @visit.query = Text(query)
+  @visit.shown = Frozen.of(matching_rows(@visit.page.value, query))
+  @visit.selected = 0
+}
+
+// Shows every row again, and keeps the one that was found selected.
+pub fn App.end_search(edit self) {
+  found = @visit.shown.value.get(@visit.selected) else 0
+  @visit.query = none
+  @visit.shown = Frozen.of(matching_rows(@visit.page.value, ""))
+  @visit.selected = found
+}
+
 fn App.selected_link(self) -> Place? {
   :table(table) = @visit.page.body else return none
-  table.rows.get(@visit.selected)?.link
+  table.rows[try @visit.shown.value.get(@visit.selected)].link
 }
 
 // The charge that's selected or shown.
@@ -73,6 +101,7 @@ pub fn App.go(edit self, move: Move) {
 
   // After turning around, the clerk sees her household among the others.
   if @charge() is some(line) { next.select_link(:charge(line)) }
+  if @visit.query is not none { @end_search() }
   @trail.push(replace(edit @visit, next))
 }
 

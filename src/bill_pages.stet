@@ -1,11 +1,10 @@
 // The pages that lead down from the list of households.
-import unicode
 import ./calendar { date }
 import ./display { money, money_if_any, percent, short_period, signed_money }
 import ./grid { Column }
 import ./ledger { Ledger, total_of }
 import ./occupancy { Payer }
-import ./page { Page, Place, Row, Table }
+import ./page { Page, Place, Row, Table, without_accents }
 import ./sharing { Cents }
 
 // A total in some year, and in the year before it.
@@ -52,7 +51,7 @@ pub fn households(ledger: Ledger, year: Int) -> Page {
   homes = apartments_by_household(ledger, year)
   by_name = List
     .filled_by(books.households.size, id => id)
-    .sorted_by(id => unicode.nfd(unicode.name_key(books.households[id].name)))
+    .sorted_by(id => without_accents(books.households[id].name))
   var lines = List<Line>()
   for payer in by_name.map(id => Payer.household(id)) + [Payer.cooperative] {
     totals = Totals {

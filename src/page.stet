@@ -1,4 +1,5 @@
 // What one screen says, apart from how it's drawn.
+import unicode
 import ./grid { Column, Grid }
 import ./ledger { Charge }
 import ./occupancy { Payer }
@@ -35,4 +36,29 @@ pub fn Table.new(columns: [Column], take rows: List<Row>, take totals: List<Text
   for row in rows { grid.make_room_for(row.cells) }
   grid.make_room_for(totals)
   Table { grid, rows, totals }
+}
+
+// Returns the positions of the rows whose names have every word of the query.
+pub fn Table.find(self, query: Str) -> List<Size> {
+  all = List.filled_by(@rows.size, at => Size(at))
+  wanted = without_accents(query)
+  if wanted.is_empty() { return all }
+  all.filter(at => {
+    var names = ""
+    for column, cell in @rows[at].cells {
+      if @grid.columns[column].content is :name { names.add("{without_accents(cell)} ") }
+    }
+
+    wanted.words().all(word => names.contains(word))
+  })
+}
+
+// Also drops capitals, so that "muller" finds Müller.
+pub fn without_accents(name: Str) -> Text {
+  var plain = ""
+  for char in unicode.nfd(unicode.name_key(name)).chars {
+    if unicode.char_width(char) > 0 { plain.push_char(char) }
+  }
+
+  plain
 }

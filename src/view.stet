@@ -28,18 +28,38 @@ pub fn show(edit app: App) {
       :steps(steps) => show_steps(steps)
     })
 
-    ui.key_help()
-    show_general_help()
+    if app.visit.query is none { handle_keys(edit app) } else { show_search(edit app) }
+  })
+}
+
+fn show_search(edit app: App) {
+  var query: Text = copy app.visit.query else "", is_submitted = false
+  ui.row(gap: 1, () => {
+    ui.label("Find:", style: title_style)
+    is_submitted = ui.text_input("query", edit query, placeholder: "a name or a number")
   })
 
+  ui.autofocus("query")
+  if app.visit.query != query { app.search(query) }
+  if is_submitted { app.go(:open) }
+  if ui.is_pressed(:escape) { app.end_search() }
+  show_help([("enter", "open"), ("escape", "stop finding")])
+}
+
+fn handle_keys(edit app: App) {
   offer(edit app, :open, :enter, "open")
   offer(edit app, :open, :right)
   if app.can_go_back() and is_back_pressed() { app.go_back() }
+  if app.visit.page.body is :table(_) and ui.is_pressed(:char('/'), help: "find") { app.search("") }
   offer(edit app, :to_sharers, :char('s'), "who shared it")
   offer(edit app, :to_bill, :char('b'), "bill")
   offer(edit app, :to_households, :char('h'))
   offer(edit app, :to_invoices, :char('i'))
   if ui.is_pressed(:char('q')) { ui.quit() }
+
+  // The keys that are the same on every page have a line of their own, so that the help fits.
+  ui.key_help()
+  show_help([("h", "households"), ("i", "invoices"), ("q", "quit")])
 }
 
 // The key works, and is listed in the help, only while the move leads somewhere.
@@ -47,11 +67,10 @@ fn offer(edit app: App, move: Move, key: tui.Key, help: Str = "") {
   if app.destination(move) is not none and ui.is_pressed(key, help: help) { app.go(move) }
 }
 
-// The keys that are the same on every page have a line of their own, so that the help fits.
-fn show_general_help() {
+fn show_help(keys: [(Str, Str)]) {
   ui.row(
     gap: 2,
-    () => for (key, help) in [("h", "households"), ("i", "invoices"), ("q", "quit")] {
+    () => for (key, help) in keys {
       ui.styled_text(
         [Run { text: key, style: strong }, Run { text: " {help}", style: ui.theme().muted }],
         wraps: false,
@@ -70,16 +89,24 @@ fn show_table(edit app: App, table: Table) {
     show_row(grid, grid.columns.map(column => column.title), Style { underline: true })
 
     // The totals come right under the rows, unless those fill the screen.
-    list_height = min(table.rows.size, max(height - 3, 1))
+    shown = copy app.visit.shown
+    list_height = min(shown.value.size, max(height - 3, 1))
     selected = ui.list(
       "rows",
-      table.rows.size,
+      shown.value.size,
       app.visit.selected,
+      takes_focus: false,
       height: :fixed(list_height),
-      at => show_row(grid, table.rows[at].cells, Style {}),
+      at => show_row(grid, table.rows[shown.value[at]].cells, Style {}),
     )
     app.select(selected)
-    show_row(grid, table.totals, strong)
+
+    // A total under only some of its rows wouldn't add up.
+    if shown.value.size == table.rows.size {
+      show_row(grid, table.totals, strong)
+    } else {
+      ui.label("{shown.value.size} of {table.rows.size} found", style: ui.theme().muted)
+    }
   })
 }
 

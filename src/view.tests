@@ -139,3 +139,36 @@ test "the year's invoices add up to what the bills do" {
     Total                                        5,500.00
     """
 }
+
+test "a household is found by its name, member number or apartment" {
+  query = each("muller", "MÜL", "101", "1a", "1A mü")
+  expect screen_after("/{query}\r").starts_with("Müller › 2026")
+}
+
+test "a search hides the other rows, and the total that includes them" {
+  expect screen_after("/1b") == """
+    Households 2026
+    Household        Member  Apartment       2025      2026     Change
+    Chen             103     1B                 –  1,152.57  +1,152.57
+    Okafor           102     1B          1,500.00    454.73  -1,045.27
+    2 of 5 found
+    """
+}
+
+test "the arrows choose among the rows that were found" {
+  expect screen_after("/1b{down}\r").starts_with("Okafor › 2026")
+}
+
+test "after a search, every row is back and the one that was found is selected" {
+  keys = "/1b{down}{each("", "\r")}{escape}"
+  expect screen_after(keys) == screen_after("")
+  expect ui.highlighted_text(frame_after(keys)).contains("Okafor")
+}
+
+test "letters in a search aren't commands, and there's nothing to open if nothing is found" {
+  expect screen_after("/qih\r").ends_with("0 of 5 found")
+}
+
+test "an invoice is found the same way" {
+  expect screen_after("i/waterworks\r").starts_with("Invoices 2026 › Water › W-26")
+}
