@@ -17,7 +17,14 @@ pub data Visit {
   selected: Size = 0,
 }
 
-pub type Move = open | to_sharers | to_bill | to_households | to_invoices
+pub type Move =
+  | open
+  | to_sharers
+  | to_bill
+  | to_households
+  | to_invoices
+  | to_earlier_year
+  | to_later_year
 
 // `trail` has the visits that led to this one, the oldest first.
 pub type App { ledger: Frozen<Ledger>, pub readonly visit: Visit, trail: List<Visit> = [] }
@@ -90,6 +97,10 @@ pub fn App.destination(self, move: Move) -> Place? {
     :to_bill => :bill(@ledger.share(try @charge()).payer, @year())
     :to_households => :households(@year())
     :to_invoices => :invoices(@year())
+    :to_earlier_year =>
+      try @visit.place.in_year(try @ledger.years.last_where(year => year < @year()))
+    :to_later_year =>
+      try @visit.place.in_year(try @ledger.years.first_where(year => year > @year()))
   }
 
   if place == @visit.place { none } else { place }
@@ -97,12 +108,20 @@ pub fn App.destination(self, move: Move) -> Place? {
 
 pub fn App.go(edit self, move: Move) {
   place = @destination(move) else return
+  if move is :to_earlier_year | :to_later_year { return @change_year(place) }
   var next = visit_to(@ledger.value, place)
 
   // After turning around, the clerk sees her household among the others.
   if @charge() is some(line) { next.select_link(:charge(line)) }
   if @visit.query is not none { @end_search() }
   @trail.push(replace(edit @visit, next))
+}
+
+// The page takes the place of this one, so going back still leads up a level.
+fn App.change_year(edit self, place: Place) {
+  was_selected = @selected_link()
+  @visit = visit_to(@ledger.value, place)
+  if was_selected?.in_year(@year()) is some(same) { @visit.select_link(same) }
 }
 
 fn Visit.select_link(edit self, place: Place) {

@@ -13,6 +13,17 @@ pub type Place =
   | invoices(year: Int)
   | invoice(id: Size)
 
+// Returns the same page for another year, or none if it's about one invoice.
+pub fn Place.in_year(self, year: Int) -> Place? {
+  match self {
+    :households(_) => :households(year)
+    :bill(payer, _) => :bill(payer, year)
+    :category(payer, _, id) => :category(payer, year, id)
+    :invoices(_) => :invoices(year)
+    :charge(_) | :invoice(_) => none
+  }
+}
+
 // A row has a cell for each column, and opens the page that `link` names.
 pub data Row { cells: List<Text>, link: Place }
 

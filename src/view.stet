@@ -51,8 +51,10 @@ fn handle_keys(edit app: App) {
   offer(edit app, :open, :right)
   if app.can_go_back() and is_back_pressed() { app.go_back() }
   if app.visit.page.body is :table(_) and ui.is_pressed(:char('/'), help: "find") { app.search("") }
-  offer(edit app, :to_sharers, :char('s'), "who shared it")
+  offer(edit app, :to_sharers, :char('s'), "who shared")
   offer(edit app, :to_bill, :char('b'), "bill")
+  offer(edit app, :to_earlier_year, :char('p'), "earlier")
+  offer(edit app, :to_later_year, :char('n'), "later")
   offer(edit app, :to_households, :char('h'))
   offer(edit app, :to_invoices, :char('i'))
   if ui.is_pressed(:char('q')) { ui.quit() }

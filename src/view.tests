@@ -172,3 +172,23 @@ test "letters in a search aren't commands, and there's nothing to open if nothin
 test "an invoice is found the same way" {
   expect screen_after("i/waterworks\r").starts_with("Invoices 2026 › Water › W-26")
 }
+
+test "the first year has nothing to be compared with" {
+  expect screen_after("/levi\rp") == """
+    Levi › 2025
+    Member 104, in 2A (80 m²) since 2021-01-01.
+    Category  Shared             2025
+    Heating   by floor area  1,600.00
+    Internet  equally          100.00
+    Total                    1,700.00
+    """
+}
+
+test "another year keeps the selection, and there's none past the last" {
+  expect screen_after("{down}p\r").starts_with("Levi › 2025")
+  expect screen_after("ppnn") == screen_after("")
+}
+
+test "the year of an invoice goes along to the bills that it leads to" {
+  expect screen_after("ip\rb").starts_with("Müller › 2025")
+}
