@@ -1,5 +1,6 @@
 // The pages that lead down from the list of households.
 import ./calendar { date }
+import ./causes
 import ./display { money, money_if_any, percent, short_period, signed_money }
 import ./grid { Column }
 import ./ledger { Ledger, total_of }
@@ -101,11 +102,24 @@ pub fn bill(ledger: Ledger, payer: Payer, year: Int) -> Page {
     lines.push(Line { labels, totals, link: :category(payer, year, id) })
   }
 
+  var notes: List<Text> = [describe_payer(ledger, payer)]
+  if explain_bill(lines, year) is some(reason) { notes.push(reason) }
   Page {
     path: [ledger.books.payer_name(payer), "{year}"],
-    notes: [describe_payer(ledger, payer)],
+    notes,
     body: :table(comparison(ledger, year, ["Category", "Shared"], lines)),
   }
+}
+
+// Names the category that did most to move the bill the way that it went. It's none unless there's
+// a bill in both years.
+fn explain_bill(lines: [Line], year: Int) -> Text? {
+  total = sum_of(lines)
+  if total.before is none or total.now is none { return none }
+  headline = causes.headline(total.change(), year - 1)
+  if total.change() == 0 { return "{headline}." }
+  main = try lines.max_by(line => line.totals.change() * total.change().sign())
+  "{headline}, led by {main.labels[0]} ({signed_money(main.totals.change())})."
 }
 
 fn category_totals(ledger: Ledger, payer: Payer, year: Int, id: Size) -> Totals {
@@ -164,7 +178,21 @@ pub fn category(ledger: Ledger, payer: Payer, year: Int, id: Size) -> Page {
   total = money_if_any(ledger.category_total(payer, year, id))
   Page {
     path: [books.payer_name(payer), "{year}", books.categories[id].name],
-    notes: ["Shared {display.rule(books.categories[id].rule)}."],
+    notes: explain_category(ledger, payer, year, id),
     body: :table(Table(columns, rows, ["Total", "", "", "", "", "", total])),
   }
+}
+
+fn explain_category(ledger: Ledger, payer: Payer, year: Int, id: Size) -> List<Text> {
+  rule = "Shared {display.rule(ledger.books.categories[id].rule)}."
+  if not ledger.years.has(year - 1) { return [rule] }
+  totals = category_totals(ledger, payer, year, id)
+  before = causes.Year {
+    building: ledger.building_total(year - 1, id) else 0,
+    charged: totals.before else 0,
+  }
+
+  now = causes.Year { building: ledger.building_total(year, id) else 0, charged: totals.now else 0 }
+  summary: List<Text> = ["{rule} {causes.headline(totals.change(), year - 1)}."]
+  summary + causes.explain(before, now)
 }

@@ -17,10 +17,10 @@ pub fn signed_money(cents: Cents) -> Text {
   if cents > 0 { "+{money(cents)}" } else { money(cents) }
 }
 
-pub fn percent(weight: Size, whole: Size) -> Text {
-  require weight <= whole and whole > 0
+pub fn percent(part: Int, whole: Int) -> Text {
+  require 0 <= part <= whole and whole > 0
 
-  units = 1_000_000.mul_div(weight, whole, :half_up) else panic("a part is at most 100%")
+  units = 1_000_000.mul_div(part, whole, :half_up) else panic("a part is at most 100%")
   "{FourPlaces.units(units)}%"
 }
 

@@ -42,6 +42,7 @@ test "a household opens to its categories" {
   expect screen_after("{down}{down}\r") == """
     Müller › 2026
     Member 101, in 1A (50 m²) since 2020-05-01.
+    Up 308.34 on 2025, led by Heating (+225.00).
     Category  Shared             2025      2026   Change
     Heating   by floor area  1,000.00  1,225.00  +225.00
     Water     by water used         –    150.00  +150.00
@@ -53,7 +54,9 @@ test "a household opens to its categories" {
 test "a category opens to its invoices, for just the days that the household lived there" {
   expect screen_after("{down}{down}{down}\r\r") == """
     Okafor › 2026 › Heating
-    Shared by floor area.
+    Shared by floor area. Down 1,003.49 on 2025.
+    The building's cost went from 4,000.00 to 4,900.00, which adds 315.00.
+    The share of it went from 35.0000% to 8.0920%, which takes off 1,318.49.
     Invoice  Supplier   Apt  Days            Amount  Fraction  Charged
     H-26     City Heat  1B   1 Jan–31 Mar  5,000.00   8.6301%   431.51
     H-26c    City Heat  1B   1 Jan–31 Jan   -100.00  35.0000%   -35.00
