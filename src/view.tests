@@ -195,3 +195,24 @@ test "another year keeps the selection, and there's none past the last" {
 test "the year of an invoice goes along to the bills that it leads to" {
   expect screen_after("ip\rb").starts_with("Müller › 2025")
 }
+
+test "no keys on a screen of any size lose the selection" (
+  choices: List<u8>,
+  columns: u8,
+  rows: u8,
+) {
+  var app = App(Ledger(load(fixture.files()))), session = ui.Session.new((Int(columns), Int(rows)))
+  _ = render(edit session, edit app)
+  for choice in choices.first_items(60) {
+    events = session.active_events().filter(event => event is not :key(:char('q'), _))
+    session.send_event(events[choice % events.size])
+    _ = render(edit session, edit app)
+    expect app.visit.selected < max(app.visit.shown.value.size, 1)
+  }
+}
+
+test "a name can't send commands to the terminal" {
+  var files = fixture.files()
+  files.moves += "105,\x1b[2JPark,1A,2010-01-01,2010-12-31"
+  expect screen_after("", files).contains("?[2JPark")
+}
