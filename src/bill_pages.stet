@@ -103,7 +103,7 @@ pub fn bill(ledger: Ledger, payer: Payer, year: Int) -> Page {
   }
 
   var notes: List<Text> = [describe_payer(ledger, payer)]
-  if explain_bill(lines, year) is some(reason) { notes.push(reason) }
+  if explain_bill(lines, year) is some(reason) { notes.insert(0, reason) }
   Page {
     path: [ledger.books.payer_name(payer), "{year}"],
     notes,

@@ -28,10 +28,14 @@ fn Year.share(self) -> Text { percent(@charged, @building) }
 pub fn explain(before: Year, now: Year) -> List<Text> {
   cost = "The building's cost {course(money(before.building), money(now.building))}"
   found = causes(before, now) else return ["{cost}."]
-  [
-    "{cost}{effect(found.from_cost)}",
-    "The share of it {course(before.share(), now.share())}{effect(found.from_share)}",
-  ]
+  is_too_small_to_show = before.share() == now.share() and found.from_share != 0
+  share = if is_too_small_to_show {
+    "barely moved from {now.share()}"
+  } else {
+    course(before.share(), now.share())
+  }
+
+  ["{cost}{effect(found.from_cost)}", "The share of it {share}{effect(found.from_share)}"]
 }
 
 fn course(before: Str, now: Str) -> Text {

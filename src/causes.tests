@@ -22,3 +22,9 @@ test "no totals cause a panic" (a: i32, b: i32, c: i32, d: i32) {
 }
 
 expect headline(-150, 2025) == "Down 1.50 on 2025" and headline(0, 2025) == "The same as in 2025"
+
+test "a share that moved by less than is shown isn't said to have stayed" {
+  before = Year { building: 100_000_000, charged: 10_000_000 }
+  expect explain(before, Year { ..before, charged: 10_000_001 })[1]
+    == "The share of it barely moved from 10.0000%, which adds 0.01."
+}

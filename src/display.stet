@@ -35,10 +35,15 @@ pub fn exact_share(amount: Cents, part: Size, whole: Size) -> Text {
 }
 
 pub fn weight(how: Rule, units: Size) -> Text {
+  weight_in_column(how, units).without_trailing_zeros()
+}
+
+// Keeps every decimal place, so that the points line up.
+pub fn weight_in_column(how: Rule, units: Size) -> Text {
   match how {
     :equally => units.with_commas()
-    :by_area => area(units)
-    :by_meter(_) => metered(units)
+    :by_area => TwoPlaces.units(units).text().with_commas()
+    :by_meter(_) => ThreePlaces.units(units).text().with_commas()
   }
 }
 

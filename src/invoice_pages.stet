@@ -50,7 +50,7 @@ pub fn sharers(books: Books, id: Size) -> Page {
         books.payer_name(share.payer),
         books.apartments[apartment].name,
         short_period(share.period, invoice.year()),
-        display.weight(rule, share.weight),
+        display.weight_in_column(rule, share.weight),
         percent(share.weight, invoice.split.whole),
         money(share.cents),
         if invoice.has_leftover_cent(share.weight, share.cents) { "*" } else { "" },
@@ -75,7 +75,7 @@ pub fn sharers(books: Books, id: Size) -> Page {
     "Total",
     "",
     "",
-    display.weight(rule, weight),
+    display.weight_in_column(rule, weight),
     percent(weight, invoice.split.whole),
     money(cents),
     "",

@@ -16,11 +16,10 @@ const scrollbar_width = 1
 // This runs again after every key, so the state changes only inside a handler.
 pub fn show(edit app: App) {
   page = copy app.visit.page
-  ui.column(height: :fill, padding: (1, 0), () => {
+  ui.with_size((_, screen_rows) => ui.column(height: :fill, padding: (1, 0), () => {
     ui.label(page.path.join(" › "), style: title_style)
     ui.separator()
-    for note in page.notes { ui.text(note) }
-    if not page.notes.is_empty() { ui.label("") }
+    if not page.notes.is_empty() { show_notes(page.notes, screen_rows) }
 
     // Each page scrolls by itself.
     ui.component("{app.visit.place}", () => match page.body {
@@ -29,7 +28,7 @@ pub fn show(edit app: App) {
     })
 
     if app.visit.query is none { handle_keys(edit app) } else { show_search(edit app) }
-  })
+  }))
 }
 
 fn show_search(edit app: App) {
@@ -83,6 +82,12 @@ fn show_help(keys: [(Str, Str)]) {
 
 fn is_back_pressed() -> Bool {
   ui.is_pressed(:escape, help: "back") or ui.is_pressed(:left) or ui.is_pressed(:backspace)
+}
+
+// However long the notes are, they leave room for the figures.
+fn show_notes(notes: [Text], screen_rows: Size) {
+  ui.column(height: :at_most(screen_rows / 3), () => for note in notes { ui.text(note) })
+  ui.label("")
 }
 
 fn show_table(edit app: App, table: Table) {

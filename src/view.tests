@@ -41,8 +41,8 @@ test "it starts with every household's bill for the latest year" {
 test "a household opens to its categories" {
   expect screen_after("{down}{down}\r") == """
     Müller › 2026
-    Member 101, in 1A (50 m²) since 2020-05-01.
     Up 308.34 on 2025, led by Heating (+225.00).
+    Member 101, in 1A (50 m²) since 2020-05-01.
     Category  Shared             2025      2026   Change
     Heating   by floor area  1,000.00  1,225.00  +225.00
     Water     by water used         –    150.00  +150.00
@@ -114,12 +114,12 @@ test "an invoice turns around to everyone who shared it" {
     5,000.00 for 2026-01-01 – 2026-12-31, shared by floor area
     A * marks a share that got a leftover cent.
     Paid by          Apt  Days          m² × days   Fraction   Charged
-    Müller           1A   1 Jan–31 Dec     18,250   25.0000%  1,250.00
-    Okafor           1B   1 Jan–31 Mar      6,300    8.6301%    431.51  *
-    The cooperative  1B   1 Apr–31 May      4,270    5.8493%    292.46
-    Chen             1B   1 Jun–31 Dec     14,980   20.5205%  1,026.03  *
-    Levi             2A   1 Jan–31 Dec     29,200   40.0000%  2,000.00
-    Total                                  73,000  100.0000%  5,000.00
+    Müller           1A   1 Jan–31 Dec  18,250.00   25.0000%  1,250.00
+    Okafor           1B   1 Jan–31 Mar   6,300.00    8.6301%    431.51  *
+    The cooperative  1B   1 Apr–31 May   4,270.00    5.8493%    292.46
+    Chen             1B   1 Jun–31 Dec  14,980.00   20.5205%  1,026.03  *
+    Levi             2A   1 Jan–31 Dec  29,200.00   40.0000%  2,000.00
+    Total                               73,000.00  100.0000%  5,000.00
     """
   expect ui.highlighted_text(frame_after(keys)).contains("Okafor")
 }
@@ -215,4 +215,13 @@ test "a name can't send commands to the terminal" {
   var files = fixture.files()
   files.moves += "105,\x1b[2JPark,1A,2010-01-01,2010-12-31"
   expect screen_after("", files).contains("?[2JPark")
+}
+
+test "a household with very many stays still has its bill on the screen" {
+  var files = fixture.files()
+  for year in 1950..2000 { files.moves += "104,Levi,1A,{year}-06-01,{year}-08-31\n" }
+  screen = screen_after("/levi\r", files)
+  expect screen.contains("Up 455.83 on 2025")
+    and screen.contains("Internet")
+    and screen.contains("2,155.83")
 }
