@@ -1,6 +1,5 @@
-// Types into the built program, PROGRAM, on a terminal of its own, and checks what it draws.
-//
-// Keep this to starting, a key or two and quitting. Test whole screens with a ui.Session.
+// Types into the built program, PROGRAM, on a terminal of its own, and checks what it draws. It
+// runs once on the sample, and once on a cooperative with five million shares.
 import exec
 import io
 import net
@@ -13,12 +12,13 @@ const sample = embed "../sample/"
 // Plays the program's output on `screen`, which is a terminal emulator, until that shows `text`.
 fn wait_for(terminal: net.Conn, edit screen: tui.Pane, text: Str) {
   while not screen.frame(0).text().contains(text) {
-    output = tasks.limit_waits(10s, () => terminal.next()) catch _ { none }
+    output = tasks.limit_waits(60s, () => terminal.next()) catch _ { none }
     _ = screen.push(output else panic("it didn't show {text}, but {screen.frame(0).text()}"))
   }
 }
 
-fn main() {
+// Each step has some keys, and a text that they should bring to the screen.
+fn explore(folder: Str, steps: [(Str, Str)]) {
   program = settings.program("PROGRAM") else panic("PROGRAM isn't set")
   options = exec.Start {
     input: :terminal,
@@ -28,15 +28,65 @@ fn main() {
     input_permit: exec.any_input(),
   }
 
-  io.make_folders("sample")
-  for (name, contents) in sample { io.save("sample/{name}", contents) }
-  :started(child) = exec.start("{program} sample", options) else panic("it didn't start")
+  :started(child) =
+    exec.start("{program} {exec.any_argument(folder)}", options) else panic("it didn't start")
   terminal = Exec.stream(child, :input) else panic("it has no terminal")
   var screen = tui.Pane.new(80, 24, 0)
-  wait_for(terminal, edit screen, "Hanna Müller")
+  wait_for(terminal, edit screen, "Households 2026")
+  for (keys, text) in steps {
+    terminal.add(keys.bytes)
+    wait_for(terminal, edit screen, text)
+  }
+
   terminal.add("q".bytes)
 
   // Read to the end, since it can't end while the terminal's buffer is full.
-  while tasks.limit_waits(10s, () => terminal.next()) is not none {}
+  while tasks.limit_waits(60s, () => terminal.next()) is not none {}
   if not exec.wait_for_end(child) is :exited(0) { panic("it didn't end cleanly") }
+}
+
+// Writes 1,000 apartments, and 1,000 invoices of 1,234.56 for each of five years.
+fn save_large_cooperative() {
+  var apartments = "apartment,area\n", readings = "apartment,meter,date,reading\n"
+  var moves = "member,name,apartment,moved_in,moved_out\n"
+  for id in 0..1000 {
+    apartments.add("A{id},{30 + id % 90}.25\n")
+    moved_out = if id % 5 == 0 { "2026-03-15" } else { "" }
+    moves.add("{id},Family {id},A{id},2000-01-01,{moved_out}\n")
+    for year in 2021..=2026 {
+      readings.add("A{id},water,{year}-12-31,{year * (1 + id % 7)}\n")
+    }
+  }
+
+  var invoices = "invoice,supplier,category,from,to,amount\n"
+  categories = ["Heating", "Cleaning", "Water"]
+  for id in 0..5000 {
+    year = 2022 + id / 1000
+    invoices.add("{id},Supplier,{categories[id % 3]},{year}-01-01,{year}-12-31,1234.56\n")
+  }
+
+  io.make_folders("large")
+  io.save("large/apartments.csv", apartments)
+  io.save("large/moves.csv", moves)
+  io.save("large/readings.csv", readings)
+  io.save("large/rules.csv", "category,shared_by\nHeating,area\nCleaning,equal\nWater,water\n")
+  io.save("large/invoices.csv", invoices)
+}
+
+fn main() {
+  io.make_folders("sample")
+  for (name, contents) in sample { io.save("sample/{name}", contents) }
+  explore("sample", [
+    ("/okafor\r", "Up 708.48 on 2025, led by Water"),
+    ("\x1b[B\r", "W-8619"),
+    ("\r", "1,139.74 × 93.564 / 278.125 = 383.419805…"),
+    ("s", "100.0000%  1,139.74"),
+  ])
+
+  save_large_cooperative()
+  explore("large", [
+    ("", "1,234,560.00  1,234,560.00"),
+    ("/cooperative\r\r", "The cooperative › 2026 › Heating"),
+    ("s", "100.0000%  1,234.56"),
+  ])
 }
