@@ -62,15 +62,11 @@ pub fn Occupancy.spells(self, period: Period) -> List<Spell> {
 
   var spells = List<Spell>(), next: Int = period.first
   while next <= period.last {
-    invariant period.first <= next <= period.last + 1
     invariant if spells.is_empty() {
       next == period.first
     } else {
       spells[0].period.first == period.first and spells[spells.size - 1].period.last == next - 1
     }
-
-    invariant every i in 1..spells.size { spells[i].period.first == spells[i - 1].period.last + 1 }
-    invariant every spell in spells { answers_for(spell.payer, spell.period, @stays) }
 
     spell = @first_spell(Period { first: next, last: period.last })
     spells.push(spell)

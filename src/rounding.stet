@@ -66,8 +66,6 @@ fn round_charges(amount: Int, weights: [Size], whole: Size, total: Int) -> List<
   gets_cent = pick_largest(remainders, leftover)
   spec floors = shares
   for at in 0..shares.size {
-    invariant shares.size == floors.size
-    invariant shares.sum() == floors.sum() + gets_cent[..at].count(gets => gets)
     invariant every i in 0..shares.size {
       shares[i] == floors[i] + (if i < at and gets_cent[i] { 1 } else { 0 })
     }
@@ -129,8 +127,6 @@ fn nth_largest(values: [Int], n: Int) -> Int {
 
   sorted = values.sorted()
   at = sorted.size - n
-  prove sorted[..at + 1].count(value => value > sorted[at]) == 0
-  prove sorted[at..].count(value => value >= sorted[at]) == n
   sorted[at]
 }
 

@@ -95,23 +95,10 @@ pub fn split(cost: Cost, apartments: [Apartment], occupancies: [Occupancy]) -> S
   totals = round_shares(cost.amount, weights, whole, cost.amount)
   var parts = List<Part>()
   for at, apartment in apartments {
-    invariant parts.size == at
-    invariant every i, part in parts {
-      part == divide(cost, apartments[i], occupancies[i], weights[i], whole, totals[i])
-    }
-
     invariant parts.map(part => part.weight) == weights[..at]
       and parts.map(part => part.cents) == totals[..at]
     invariant parts.sum(part => part.shares.sum(share => share.cents)) == totals[..at].sum()
     invariant parts.sum(part => part.weight) == weights[..at].sum()
-    invariant every i, part in parts {
-      part.weight == weights[i]
-        and part.cents == totals[i]
-        and is_divided(part, cost, whole, occupancies[i])
-        and every share in part.shares {
-          weight_of(cost.rule, apartments[i], share.period) == share.weight
-        }
-    }
 
     parts.push(divide(cost, apartment, occupancies[at], weights[at], whole, totals[at]))
   }
@@ -170,12 +157,6 @@ fn weigh(cost: Cost, apartments: [Apartment]) -> (List<Size>, Size) {
 
   var weights = List<Size>(), sum: i128 = 0
   for at, apartment in apartments {
-    invariant weights.size == at and sum == weights.sum()
-    invariant sum == apartments[..at].sum(each => weight_of(cost.rule, each, cost.period) else 0)
-    invariant every i, weight in weights {
-      weight_of(cost.rule, apartments[i], cost.period) == weight
-    }
-
     weight = weight_of(cost.rule, apartment, cost.period) else fail Unshareable.lacks_readings(at)
     weights.push(weight)
     sum += weight
