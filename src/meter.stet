@@ -18,8 +18,10 @@ pub fn Meter.new() -> Meter { Meter {} }
 
 // Adds the next reading. They have to come in order of their days.
 pub fn Meter.add(edit self, reading: Reading) {
+  require @readings.last() is not some(latest) or latest.day <= reading.day
+
   if @readings.last() is some(earlier) {
-    if reading.day <= earlier.day { fail Conflict.same_day }
+    if reading.day == earlier.day { fail Conflict.same_day }
     if reading.level < earlier.level { fail Conflict.runs_backward(earlier) }
   }
 
