@@ -13,7 +13,10 @@ SPEC.md is silent on these. Each says what the program does until the owner deci
   out, so the next one can move in on the day after at the earliest.
 - **What if a meter wasn't read on the day of a move, or at the edge of an invoice's period?** Use
   between the two nearest readings is spread evenly over the days, and shown as an estimate. Nothing
-  is estimated before the first reading or after the last.
+  is estimated before the first reading or after the last. So only a reading at the handover makes
+  sure that a household pays for none of the use before or after its stay.
+- **What if a meter is replaced?** A reading lower than an earlier one is refused, so the clerk has
+  to add the old meter's last reading to the new one's.
 - **Can a sharing rule or a floor area change from one year to the next?** No. The files give one of
   each, and it applies to every year in them.
 
@@ -32,3 +35,16 @@ SPEC.md is silent on these. Each says what the program does until the owner deci
 - Of equal remainders, the apartment that's listed first gets the cent, and within an apartment, the
   earlier days do.
 - A credit note is shared just as an invoice of the same size would be, with the sign turned round.
+- An invoice that's shared by a meter is refused unless every apartment, even an empty one, has
+  readings from before its period to its end, and something was used.
+- A supplier's invoice number can be listed only once. To divide an invoice between categories or
+  years, give each part a number of its own.
+- A household is known by its member number, and has one bill for all of its apartments.
+- Names in the files match whatever their capitals and extra spaces. Finding also ignores accents.
+- Amounts and areas have at most two decimal places, and readings three. So that sums can't
+  overflow, a number has at most 12 digits before its point, and an area 8.
+- The program starts at the latest year that has an invoice, and compares a year with the one before
+  only if that has invoices too.
+- A category's change is explained in two parts: what the building's new cost would have done at
+  last year's share, and the rest, which is put down to the change in share.
+- While a search hides some rows, their total is hidden too.
