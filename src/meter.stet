@@ -19,6 +19,8 @@ pub fn Meter.new() -> Meter { Meter {} }
 // Adds the next reading. They have to come in order of their days.
 pub fn Meter.add(edit self, reading: Reading) {
   require @readings.last() is not some(latest) or latest.day <= reading.day
+  claim fails == (old @readings).any(each => each.day == reading.day or each.level > reading.level)
+  claim @readings == if succeeds { old @readings + [reading] } else { old @readings }
 
   if @readings.last() is some(earlier) {
     if reading.day == earlier.day { fail Conflict.same_day }
@@ -28,7 +30,18 @@ pub fn Meter.add(edit self, reading: Reading) {
   @readings.push(reading)
 }
 
-pub fn Meter.was_read_on(self, day: Int) -> Bool { @readings.get(@count_before(day))?.day == day }
+pub fn Meter.was_read_on(self, day: Int) -> Bool {
+  claim result == @readings.any(each => each.day == day)
+
+  @readings.get(@count_before(day))?.day == day
+}
+
+// Whether `level` is on the straight line between the two readings, or less than a unit below it.
+pub spec fn is_on_line(level: Int, day: Int, before: Reading, after: Reading) -> Bool {
+  days = after.day - before.day
+  exact = before.level * (after.day - day) + after.level * (day - before.day)
+  level * days <= exact < (level + 1) * days
+}
 
 // Returns what the meter showed at the end of the day, or none if that's before its first reading
 // or after its last. Use between two readings is spread evenly over the days, and rounded down.
@@ -43,6 +56,15 @@ pub fn Meter.level_on(self, day: Int) -> Size? {
     }
   }
 
+  // Use is spread evenly between one reading and the next.
+  claim if result is some(level) {
+    every i in 1..@readings.size {
+      if @readings[i - 1].day <= day <= @readings[i].day {
+        is_on_line(level, day, @readings[i - 1], @readings[i])
+      }
+    }
+  }
+
   at = @count_before(day)
   next = try @readings.get(at)
   if next.day == day { return next.level }
@@ -51,9 +73,19 @@ pub fn Meter.level_on(self, day: Int) -> Size? {
   previous.level + Int(used)
 }
 
+// No days are ever found to have used less than nothing, which would pay a household for them.
+pub proof fn level_never_falls(meter: Meter, earlier: Int, later: Int) {
+  require earlier <= later
+  claim if meter.level_on(earlier) is some(low) and meter.level_on(later) is some(high) {
+    low <= high
+  }
+}
+
 // Returns the two readings that the estimate for this day comes from.
 pub fn Meter.readings_around(self, day: Int) -> (Reading, Reading) {
   require @level_on(day) is not none and not @was_read_on(day)
+  claim result.0.day < day < result.1.day
+  claim any i in 1..@readings.size { result == (@readings[i - 1], @readings[i]) }
 
   at = @count_before(day)
   (@readings[at - 1], @readings[at])

@@ -4,7 +4,7 @@
 // them. The second divides each apartment's part among its own payers. In a single round, one
 // household's move could shift a leftover cent to a neighbor.
 import ./calendar { Period, tile }
-import ./meter { Meter }
+import ./meter { Meter, Reading }
 import ./occupancy { Occupancy, Payer, answers_for }
 import ./rounding { favors_largest_remainders, is_rounding, round_shares }
 
@@ -34,6 +34,20 @@ pub type Unshareable = lacks_readings(apartment: Size) | nothing_used | too_larg
 // Returns how much the apartment counts for over the period: its days, its area times its days, or
 // what its meter measured. It's none if the meter's readings don't reach over the period.
 pub fn weight_of(rule: Rule, apartment: Apartment, period: Period) -> Int? {
+  claim match rule {
+    :equally => result == period.last - period.first + 1
+    :by_area => result == apartment.area * (period.last - period.first + 1)
+    :by_meter(name) => if apartment.meters.get(name) is some(meter)
+        and meter.level_on(period.first - 1) is some(before)
+        and meter.level_on(period.last) is some(after) {
+      result == after - before
+    } else {
+      result is none
+    }
+  }
+
+  claim if result is some(weight) { weight >= 0 }
+
   match rule {
     :equally => period.days()
     :by_area => apartment.area * period.days()
@@ -42,6 +56,22 @@ pub fn weight_of(rule: Rule, apartment: Apartment, period: Period) -> Int? {
       (try meter.level_on(period.last)) - (try meter.level_on(period.first - 1))
     }
   }
+}
+
+// With a reading at each handover, a household counts for what the meter measured in its stay, and
+// for nothing that was used before or after.
+pub proof fn handover_readings_settle_use(
+  name: Text,
+  apartment: Apartment,
+  period: Period,
+  before: Reading,
+  after: Reading,
+) {
+  require apartment.meters.get(name) is some(meter)
+    and meter.readings.has(before)
+    and meter.readings.has(after)
+  require before.day == period.first - 1 and after.day == period.last
+  claim weight_of(:by_meter(name), apartment, period) == after.level - before.level
 }
 
 // `occupancies` says who lived in each of the apartments.

@@ -1,5 +1,4 @@
 import ./calendar { Day }
-import ./meter { Reading }
 import ./occupancy { Stay }
 
 const ten_days = Period { first: 1, last: 10 }
