@@ -1,7 +1,7 @@
 // The cooperative's records, with every invoice already shared.
-import ./calendar
+import ./calendar { Period }
 import ./occupancy { Occupancy, Payer }
-import ./sharing { Apartment, Cents, Cost, Rule, Split }
+import ./sharing { Apartment, Cents, Cost, Rule, Split, can_be_shared, is_shared }
 
 // Two households can have the same name, so it's the member number that tells them apart.
 pub data Household { member: Text, name: Text }
@@ -21,16 +21,59 @@ pub type Invoice {
   claim @split.parts.sum(part => part.shares.sum(share => share.cents)) == @cost.amount
 
 // There's an occupancy for each apartment. Records refer to each other by their positions here.
-pub data Books {
-  apartments: List<Apartment> = [],
-  occupancies: List<Occupancy> = [],
-  households: List<Household> = [],
-  categories: List<Category> = [],
-  invoices: List<Invoice> = [],
+// Only invoices can be added, so none was shared by records that have changed since.
+pub type Books {
+  pub readonly apartments: List<Apartment>,
+  pub readonly occupancies: List<Occupancy>,
+  pub readonly households: List<Household>,
+  pub readonly categories: List<Category>,
+  pub readonly invoices: List<Invoice> = [],
+}
+  claim @occupancies.size == @apartments.size
+  claim every occupancy in @occupancies {
+    every stay in occupancy.stays { stay.household < @households.size }
+  }
+
+  // Each invoice is shared by its category's rule, among these apartments and those who had them.
+  claim every invoice in @invoices {
+    invoice.heading.category < @categories.size
+      and invoice.cost.rule == @categories[invoice.heading.category].rule
+      and is_shared(invoice.split, invoice.cost, @apartments, @occupancies)
+  }
+
+  // Its split is the very one that `neighbors_never_matter` is about.
+  claim every invoice in @invoices {
+    sharing.split(invoice.cost, @apartments, @occupancies) returns split and split == invoice.split
+  }
+
+pub fn Books.new(
+  take apartments: List<Apartment>,
+  take occupancies: List<Occupancy>,
+  take households: List<Household>,
+  take categories: List<Category>,
+) -> Books {
+  require occupancies.size == apartments.size
+  require occupancies.all(each => each.stays.all(stay => stay.household < households.size))
+
+  Books { apartments, occupancies, households, categories }
 }
 
-pub fn Invoice.new(take heading: Heading, take cost: Cost, books: Books) -> Invoice {
-  Invoice { heading, cost, split: sharing.split(cost, books.apartments, books.occupancies) }
+pub fn Books.add_invoice(edit self, take heading: Heading, amount: Cents, period: Period) {
+  require heading.category < @categories.size
+  spec wanted = Cost { amount, period, rule: (old @categories)[(old heading).category].rule }
+  claim succeeds == can_be_shared(wanted, @apartments)
+  claim identical(self, Books { ..old self, invoices: @invoices })
+  claim if fails { @invoices == old @invoices }
+  claim if succeeds {
+    @invoices.last() is some(added)
+      and @invoices == old @invoices + [added]
+      and added.heading == old heading
+      and added.cost == wanted
+  }
+
+  cost = Cost { amount, period, rule: @categories[heading.category].rule }
+  split = sharing.split(cost, @apartments, @occupancies)
+  @invoices.push(Invoice { heading, cost, split })
 }
 
 // The year whose bills have this invoice.
@@ -54,4 +97,27 @@ pub fn Invoice.is_exact(self, weight: Size) -> Bool {
 
 pub fn Invoice.has_leftover_cent(self, weight: Size, charged: Cents) -> Bool {
   charged != @whole_cents(weight)
+}
+
+// Take any day of an invoice's period, and any apartment. One share has that day, and no other
+// does. It's the share of whoever lived there then, and the cooperative's if nobody did.
+pub proof fn each_day_falls_to_whoever_lived_there(books: Books, id: Size, at: Size, day: Int) {
+  require id < books.invoices.size and at < books.apartments.size
+
+  spec invoice = books.invoices[id]
+  spec shares = invoice.split.parts[at].shares
+  spec stays = books.occupancies[at].stays
+  claim shares.count(share => share.period.includes(day))
+    == if invoice.cost.period.includes(day) { 1 } else { 0 }
+  claim every share in shares {
+    if share.period.includes(day) {
+      (share.payer is :cooperative) == stays.all(stay => not stay.includes(day))
+        and every stay in stays {
+          if stay.includes(day) { share.payer == :household(stay.household) }
+        }
+    }
+  }
+
+  calendar.each_day_is_in_one_tile(shares.map(share => share.period), invoice.cost.period, day)
+  occupancy.one_stay_at_a_time(books.occupancies[at], day)
 }

@@ -23,6 +23,31 @@ pub spec fn tile(periods: [Period], whole: Period) -> Bool {
     and every i in 1..periods.size { periods[i].first == periods[i - 1].last + 1 }
 }
 
+pub spec fn Period.includes(self, day: Int) -> Bool { @first <= day <= @last }
+
+// `tile` only compares each period with the next, and this is what that comes to.
+pub proof fn each_day_is_in_one_tile(periods: [Period], whole: Period, day: Int) {
+  require tile(periods, whole)
+  claim periods.count(period => period.includes(day)) == if whole.includes(day) { 1 } else { 0 }
+
+  if periods.size > 1 {
+    rest = periods[..periods.size - 1]
+    tiles_rise(periods, whole, periods.size - 2)
+    each_day_is_in_one_tile(
+      rest,
+      Period { first: whole.first, last: rest[rest.size - 1].last },
+      day,
+    )
+  }
+}
+
+proof fn tiles_rise(periods: [Period], whole: Period, at: Int) {
+  require tile(periods, whole), 0 <= at < periods.size
+  claim whole.first <= periods[at].first
+
+  if at > 0 { tiles_rise(periods, whole, at - 1) }
+}
+
 test "a period includes both of its ends" {
   january = Period { first: 0, last: 30 }
   expect january.days() == 31 and "{january}" == "1970-01-01 – 1970-01-31"

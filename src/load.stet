@@ -1,10 +1,10 @@
 // Builds the books from the clerk's five files, or lists what's wrong with them.
 import unicode { name_key }
-import ./books { Books, Category, Heading, Household, Invoice }
+import ./books { Books, Category, Heading, Household }
 import ./calendar { Period, date }
 import ./meter { Meter, Reading }
 import ./occupancy { Occupancy, Stay }
-import ./sharing { Apartment, Area, Cost, Rule, Unshareable }
+import ./sharing { Apartment, Area, Rule, Unshareable }
 import ./sheet { Problem, Row, each_row }
 
 // While all the invoices together stay below this, no total or difference of totals can overflow.
@@ -18,14 +18,17 @@ pub data Rejected { problems: List<Problem> }
 pub fn load(files: Files) -> Books {
   // A row that was refused would cause false alarms in the rows that rely on it, so it stops after
   // each stage that has a problem.
-  var books = Books {}, problems = List<Problem>()
-  apartment_ids = add_apartments(edit books, files.apartments, edit problems)
+  var problems = List<Problem>()
+  (listed, apartment_ids) = read_apartments(files.apartments, edit problems)
   reject_if_any(problems)
-  add_moves(edit books, files.moves, apartment_ids, edit problems)
-  add_readings(edit books, files.readings, apartment_ids, edit problems)
+  (households, moves) = read_moves(files.moves, apartment_ids, edit problems)
+  occupancies = place_moves(moves, listed, households, edit problems)
+  readings = read_readings(files.readings, apartment_ids, edit problems)
+  apartments = place_readings(readings, listed, edit problems)
   reject_if_any(problems)
-  category_ids = add_rules(edit books, files.rules, edit problems)
+  (categories, category_ids) = read_rules(files.rules, apartments, edit problems)
   reject_if_any(problems)
+  var books = Books(apartments, occupancies, households, categories)
   add_invoices(edit books, files.invoices, category_ids, edit problems)
   reject_if_any(problems)
   books
@@ -45,33 +48,35 @@ fn look_up(ids: Ids, row: Row, column: Str, file: Str) -> Size {
   ids.get(name_key(name)) else fail row.problem("{column} {name} isn't in {file}")
 }
 
-fn add_apartments(edit books: Books, text: Str, edit problems: List<Problem>) -> Ids {
-  var ids = Ids()
+fn read_apartments(text: Str, edit problems: List<Problem>) -> (List<Apartment>, Ids) {
+  var apartments = List<Apartment>(), ids = Ids()
   each_row("apartments.csv", text, ["apartment", "area"], edit problems, row => {
     name = row.text("apartment")
     area = Area.of(row.number("area", 2))
       else fail row.problem("area has to be above 0 and below 100 million")
     if ids.has(name_key(name)) { fail row.problem("apartment {name} is listed twice") }
-    ids[name_key(name)] = books.apartments.size
-    books.apartments.push(Apartment { name, area })
-    books.occupancies.push(Occupancy.new())
+    ids[name_key(name)] = apartments.size
+    apartments.push(Apartment { name, area })
   })
 
-  ids
+  (apartments, ids)
 }
 
 data Move { line: Int, apartment: Size, stay: Stay }
 
-fn add_moves(edit books: Books, text: Str, apartment_ids: Ids, edit problems: List<Problem>) {
-  file = "moves.csv"
-  var ids = Ids(), moves = List<Move>()
+fn read_moves(
+  text: Str,
+  apartment_ids: Ids,
+  edit problems: List<Problem>,
+) -> (List<Household>, List<Move>) {
+  var households = List<Household>(), ids = Ids(), moves = List<Move>()
   each_row(
-    file,
+    "moves.csv",
     text,
     ["member", "name", "apartment", "moved_in", "moved_out"],
     edit problems,
     row => {
-      household = find_or_add_household(edit books.households, edit ids, row)
+      household = find_or_add_household(edit households, edit ids, row)
       apartment = look_up(apartment_ids, row, "apartment", "apartments.csv")
       moved_in = row.day("moved_in")
       moved_out = if row.optional_text("moved_out").is_empty() {
@@ -88,14 +93,27 @@ fn add_moves(edit books: Books, text: Str, apartment_ids: Ids, edit problems: Li
     },
   )
 
+  (households, moves)
+}
+
+// Returns who lived in each of the apartments.
+fn place_moves(
+  moves: [Move],
+  apartments: [Apartment],
+  households: [Household],
+  edit problems: List<Problem>,
+) -> List<Occupancy> {
+  var occupancies = List.filled(apartments.size, Occupancy.new())
   for move in moves.sorted_by(each => each.stay.moved_in) {
-    books.occupancies[move.apartment].add(move.stay) catch overlap {
-      other = books.households[overlap.earlier.household].name
-      apartment = books.apartments[move.apartment].name
+    occupancies[move.apartment].add(move.stay) catch overlap {
+      other = households[overlap.earlier.household].name
+      apartment = apartments[move.apartment].name
       message = "{other} still has apartment {apartment} on {date(move.stay.moved_in)}"
-      problems.push(Problem { file, line: move.line, message })
+      problems.push(Problem { file: "moves.csv", line: move.line, message })
     }
   }
+
+  occupancies
 }
 
 fn find_or_add_household(edit households: List<Household>, edit ids: Ids, row: Row) -> Size {
@@ -112,10 +130,13 @@ fn find_or_add_household(edit households: List<Household>, edit ids: Ids, row: R
 
 data ListedReading { line: Int, apartment: Size, meter: Text, reading: Reading }
 
-fn add_readings(edit books: Books, text: Str, apartment_ids: Ids, edit problems: List<Problem>) {
-  file = "readings.csv"
+fn read_readings(
+  text: Str,
+  apartment_ids: Ids,
+  edit problems: List<Problem>,
+) -> List<ListedReading> {
   var listed = List<ListedReading>()
-  each_row(file, text, ["apartment", "meter", "date", "reading"], edit problems, row => {
+  each_row("readings.csv", text, ["apartment", "meter", "date", "reading"], edit problems, row => {
     apartment = look_up(apartment_ids, row, "apartment", "apartments.csv")
     meter = name_key(row.text("meter"))
     day = row.day("date")
@@ -123,31 +144,46 @@ fn add_readings(edit books: Books, text: Str, apartment_ids: Ids, edit problems:
     listed.push(ListedReading { line: row.line, apartment, meter, reading: Reading { day, level } })
   })
 
+  listed
+}
+
+// Returns the apartments with their meters.
+fn place_readings(
+  take listed: List<ListedReading>,
+  take apartments: List<Apartment>,
+  edit problems: List<Problem>,
+) -> List<Apartment> {
   listed.sort_by_int(each => each.reading.day)
   for each in listed {
-    edit meter = books.apartments[each.apartment].meters.get_or_insert(each.meter, Meter.new())
+    edit meter = apartments[each.apartment].meters.get_or_insert(each.meter, Meter.new())
     meter.add(each.reading) catch conflict {
       message = match conflict {
         :same_day => "this meter has two readings on {date(each.reading.day)}"
         :runs_backward(earlier) => "reading is lower than this meter's on {date(earlier.day)}"
       }
 
-      problems.push(Problem { file, line: each.line, message })
+      problems.push(Problem { file: "readings.csv", line: each.line, message })
     }
   }
+
+  apartments
 }
 
-fn add_rules(edit books: Books, text: Str, edit problems: List<Problem>) -> Ids {
-  var ids = Ids()
+fn read_rules(
+  text: Str,
+  apartments: [Apartment],
+  edit problems: List<Problem>,
+) -> (List<Category>, Ids) {
+  var categories = List<Category>(), ids = Ids()
   each_row("rules.csv", text, ["category", "shared_by"], edit problems, row => {
     name = row.text("category")
-    rule = read_rule(row, books.apartments)
+    rule = read_rule(row, apartments)
     if ids.has(name_key(name)) { fail row.problem("category {name} is listed twice") }
-    ids[name_key(name)] = books.categories.size
-    books.categories.push(Category { name, rule, unit: row.optional_text("unit") })
+    ids[name_key(name)] = categories.size
+    categories.push(Category { name, rule, unit: row.optional_text("unit") })
   })
 
-  ids
+  (categories, ids)
 }
 
 fn read_rule(row: Row, apartments: [Apartment]) -> Rule {
@@ -169,21 +205,21 @@ fn add_invoices(edit books: Books, text: Str, category_ids: Ids, edit problems: 
       category: look_up(category_ids, row, "category", "rules.csv"),
     }
 
-    cost = read_cost(row, books.categories[heading.category].rule)
+    period = read_period(row)
+    amount = row.number("amount", 2)
     if not seen.add((name_key(heading.supplier), name_key(heading.number))) {
       fail row.problem("invoice {heading.number} from {heading.supplier} is listed twice")
     }
 
-    if cost.amount.abs() > max_turnover_cents - turnover {
+    if amount.abs() > max_turnover_cents - turnover {
       fail row.problem("the invoices are too large to add up")
     }
 
-    turnover += cost.amount.abs()
-    invoice = Invoice.new(heading, cost, books) catch reason {
-      fail row.problem(explain(reason, cost, books.apartments))
+    turnover += amount.abs()
+    category = heading.category
+    books.add_invoice(heading, amount, period) catch reason {
+      fail row.problem(explain(reason, books.categories[category].rule, period, books.apartments))
     }
-
-    books.invoices.push(invoice)
   })
 
   if books.invoices.is_empty() and problems.is_empty() {
@@ -191,19 +227,19 @@ fn add_invoices(edit books: Books, text: Str, category_ids: Ids, edit problems: 
   }
 }
 
-fn read_cost(row: Row, rule: Rule) -> Cost {
+fn read_period(row: Row) -> Period {
   first = row.day("from")
   last = row.day("to")
   if last < first { fail row.problem("to is before from") }
-  Cost { amount: row.number("amount", 2), period: Period { first, last }, rule }
+  Period { first, last }
 }
 
-fn explain(reason: Unshareable, cost: Cost, apartments: [Apartment]) -> Text {
+fn explain(reason: Unshareable, rule: Rule, period: Period, apartments: [Apartment]) -> Text {
   match reason {
     :lacks_readings(at) => {
-      :by_meter(meter) = cost.rule else panic("only a meter has readings")
-      "apartment {apartments[at].name} needs a {meter} reading before {date(cost.period.first)}, "
-        + "and one on or after {date(cost.period.last)}"
+      :by_meter(meter) = rule else panic("only a meter has readings")
+      "apartment {apartments[at].name} needs a {meter} reading before {date(period.first)}, "
+        + "and one on or after {date(period.last)}"
     }
     :nothing_used => "nothing was used in this period, so there's nothing to share it by"
     :too_large => "the areas or readings are too large to add up"

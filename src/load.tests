@@ -1,3 +1,4 @@
+import ./books { Invoice }
 import ./fixture
 import ./occupancy { Payer }
 

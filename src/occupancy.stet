@@ -22,6 +22,10 @@ pub type Occupancy { pub readonly stays: List<Stay> = [] }
 
 pub fn Stay.ends_before(self, day: Day) -> Bool { @moved_out is some(last) and last < day }
 
+pub spec fn Stay.includes(self, day: Int) -> Bool {
+  @moved_in <= day and (@moved_out is not some(last) or day <= last)
+}
+
 // Whether the household lived there on every day of the period.
 pub spec fn Stay.covers(self, period: Period) -> Bool {
   @moved_in <= period.first and (@moved_out is not some(last) or period.last <= last)
@@ -38,6 +42,15 @@ pub spec fn answers_for(payer: Payer, period: Period, stays: [Stay]) -> Bool {
   match payer {
     :household(id) => stays.any(stay => stay.household == id and stay.covers(period))
     :cooperative => stays.all(stay => stay.misses(period))
+  }
+}
+
+// So whoever lived there on a day is the only one who can answer for it.
+pub proof fn one_stay_at_a_time(occupancy: Occupancy, day: Int) {
+  claim every i, one in occupancy.stays {
+    every j, other in occupancy.stays {
+      if one.includes(day) and other.includes(day) { i == j }
+    }
   }
 }
 

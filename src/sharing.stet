@@ -78,34 +78,7 @@ pub proof fn handover_readings_settle_use(
 pub fn split(cost: Cost, apartments: [Apartment], occupancies: [Occupancy]) -> Split {
   require occupancies.size == apartments.size
   claim succeeds == can_be_shared(cost, apartments)
-  claim if succeeds { result.parts.size == apartments.size }
-
-  // The shares add up to the cost exactly.
-  claim if succeeds {
-    result.parts.sum(part => part.shares.sum(share => share.cents)) == cost.amount
-  }
-
-  // Each apartment has its fraction by the rule, and leftover cents go to the largest remainders.
-  claim if succeeds {
-    result.whole == result.parts.sum(part => part.weight)
-      and favors_largest_remainders(
-        result.parts.map(part => part.cents),
-        cost.amount,
-        result.parts.map(part => part.weight),
-        result.whole,
-      )
-  }
-
-  claim if succeeds {
-    every at, part in result.parts {
-      weight_of(cost.rule, apartments[at], cost.period) == part.weight
-        and is_rounding(part.cents, cost.amount * part.weight, result.whole)
-        and is_divided(part, cost, result.whole, occupancies[at])
-        and every share in part.shares {
-          weight_of(cost.rule, apartments[at], share.period) == share.weight
-        }
-    }
-  }
+  claim if succeeds { is_shared(result, cost, apartments, occupancies) }
 
   // A part depends on no occupancy but its own.
   claim if succeeds {
@@ -156,6 +129,35 @@ pub proof fn neighbors_never_matter(
 pub spec fn can_be_shared(cost: Cost, apartments: [Apartment]) -> Bool {
   apartments.all(each => weight_of(cost.rule, each, cost.period) is not none)
     and 0 < apartments.sum(each => weight_of(cost.rule, each, cost.period) else 0) <= Size.largest()
+}
+
+// Whether the split keeps all the rules for sharing this cost.
+pub spec fn is_shared(
+  split: Split,
+  cost: Cost,
+  apartments: [Apartment],
+  occupancies: [Occupancy],
+) -> Bool {
+  split.parts.size == apartments.size
+    and occupancies.size == apartments.size
+    // The shares add up to the cost exactly.
+    and split.parts.sum(part => part.shares.sum(share => share.cents)) == cost.amount
+    // Each apartment has its fraction by the rule, and leftover cents go to the largest remainders.
+    and split.whole == split.parts.sum(part => part.weight)
+    and favors_largest_remainders(
+      split.parts.map(part => part.cents),
+      cost.amount,
+      split.parts.map(part => part.weight),
+      split.whole,
+    )
+    and every at, part in split.parts {
+      weight_of(cost.rule, apartments[at], cost.period) == part.weight
+        and is_rounding(part.cents, cost.amount * part.weight, split.whole)
+        and is_divided(part, cost, split.whole, occupancies[at])
+        and every share in part.shares {
+          weight_of(cost.rule, apartments[at], share.period) == share.weight
+        }
+    }
 }
 
 // Whether the part is divided, without loss, among those who answer for its days.
