@@ -171,3 +171,52 @@ pub fn total_of(amounts: [Cents?]) -> Cents? {
   present = amounts.filter_map(amount => amount)
   if present.is_empty() { none } else { present.sum() }
 }
+
+// Between them, the households and the cooperative are billed for a year's invoices exactly.
+// `owed_for_year` is what `bill_total` returns.
+pub proof fn bills_add_up_to_invoices(books: Books, year: Int) {
+  claim range_list(0, books.households.size)
+        .sum(id => owed_for_year(:household(id), year, books.invoices))
+      + owed_for_year(:cooperative, year, books.invoices)
+    == books.invoices.sum(each => if year_of(each) == year { each.cost.amount } else { 0 })
+
+  invoices_add_up(books.households.size, year, books.invoices)
+  prove every at, invoice in books.invoices {
+    owed_by_first(books.households.size, invoice.split.parts) == invoice.cost.amount
+  } by {
+    every_payer_is_listed(books, at)
+  }
+}
+
+// A household's bill stays the same, to the cent, whoever moves in or out of the apartments that
+// it never had.
+pub proof fn neighbors_never_change_a_bill(one: Ledger, other: Ledger, id: Size, year: Int) {
+  require differ_only_in_neighbors(one.books, other.books, id)
+  require sharing_finishes(one.books), sharing_finishes(other.books)
+  claim (one.bill_total(:household(id), year) else 0)
+    == (other.bill_total(:household(id), year) else 0)
+
+  prove every at in 0..one.books.invoices.size {
+    owed_in_parts(:household(id), one.books.invoices[at].split.parts)
+      == owed_in_parts(:household(id), other.books.invoices[at].split.parts)
+  } by {
+    neighbors_never_change_an_invoice(one.books, other.books, id, at)
+  }
+}
+
+pub spec fn differ_only_in_neighbors(one: Books, other: Books, id: Size) -> Bool {
+  identical(one.apartments, other.apartments)
+    and one.invoices.size == other.invoices.size
+    and (every at, invoice in one.invoices { invoice.cost == other.invoices[at].cost })
+    and every at, occupancy in one.occupancies {
+      occupancy == other.occupancies[at]
+        or (occupancy.stays + other.occupancies[at].stays).all(stay => stay.household != id)
+    }
+}
+
+// Books that exist meet this, since each of these calls was made as its invoice was added.
+pub spec fn sharing_finishes(books: Books) -> Bool {
+  every invoice in books.invoices {
+    sharing.split(invoice.cost, books.apartments, books.occupancies) returns _
+  }
+}

@@ -74,3 +74,116 @@ proof fn categories_add_up(payer: Payer, year: Int, count: Size, invoices: [Invo
 
   if count > 0 { categories_add_up(payer, year, count - 1, invoices) }
 }
+
+// Whether the payer is the cooperative or one of the first `count` households.
+spec fn is_among(payer: Payer, count: Int) -> Bool { payer is not :household(id) or id < count }
+
+proof fn invoices_add_up(count: Size, year: Int, invoices: [Invoice]) {
+  claim range_list(0, count).sum(id => owed_for_year(:household(id), year, invoices))
+      + owed_for_year(:cooperative, year, invoices)
+    == invoices.sum(each => if year_of(each) == year {
+      owed_by_first(count, each.split.parts)
+    } else {
+      0
+    })
+
+  if count > 0 {
+    invoices_add_up(count - 1, year, invoices)
+    prove every invoice in invoices {
+      owed_by_first(count, invoice.split.parts)
+        == owed_by_first(count - 1, invoice.split.parts)
+          + owed_in_parts(:household(count - 1), invoice.split.parts)
+    } by {
+      one_more_household(count - 1, invoice.split.parts)
+    }
+  } else {
+    prove every invoice in invoices {
+      owed_by_first(0, invoice.split.parts) == owed_in_parts(:cooperative, invoice.split.parts)
+    } by {
+      no_household(invoice.split.parts)
+    }
+  }
+}
+
+proof fn no_household(parts: [Part]) {
+  claim owed_by_first(0, parts) == owed_in_parts(:cooperative, parts)
+
+  prove every part in parts {
+    shares_of_first(0, part.shares) == owed_in_shares(:cooperative, part.shares)
+  }
+}
+
+proof fn one_more_household(id: Size, parts: [Part]) {
+  claim owed_by_first(id + 1, parts)
+    == owed_by_first(id, parts) + owed_in_parts(:household(id), parts)
+
+  prove every part in parts {
+    shares_of_first(id + 1, part.shares)
+      == shares_of_first(id, part.shares) + owed_in_shares(:household(id), part.shares)
+  }
+}
+
+proof fn every_payer_is_listed(books: Books, at: Size) {
+  require at < books.invoices.size
+
+  spec invoice = books.invoices[at]
+  spec count = books.households.size
+  claim owed_by_first(count, invoice.split.parts) == invoice.cost.amount
+
+  prove every i, part in invoice.split.parts {
+    shares_of_first(count, part.shares) == part.shares.sum(share => share.cents)
+  } by {
+    prove every share in part.shares {
+      occupancy.answers_for(share.payer, share.period, books.occupancies[i].stays)
+    }
+
+    prove every share in part.shares { is_among(share.payer, count) }
+  }
+}
+
+// What the cooperative and the first `count` households owe.
+spec fn owed_by_first(count: Int, parts: [Part]) -> Int {
+  parts.sum(part => shares_of_first(count, part.shares))
+}
+
+spec fn shares_of_first(count: Int, shares: [Share]) -> Int {
+  shares.sum(share => if is_among(share.payer, count) { share.cents } else { 0 })
+}
+
+proof fn neighbors_never_change_an_invoice(one: Books, other: Books, id: Size, at: Size) {
+  require differ_only_in_neighbors(one, other, id), at < one.invoices.size
+  require sharing_finishes(one), sharing_finishes(other)
+
+  spec parts = one.invoices[at].split.parts
+  spec other_parts = other.invoices[at].split.parts
+  claim owed_in_parts(:household(id), parts) == owed_in_parts(:household(id), other_parts)
+
+  spec cost = one.invoices[at].cost
+  prove identical(cost, other.invoices[at].cost)
+  prove sharing.split(cost, one.apartments, one.occupancies) returns _
+  prove sharing.split(cost, one.apartments, other.occupancies) returns _
+  prove every i in 0..parts.size {
+    owed_in_shares(:household(id), parts[i].shares)
+      == owed_in_shares(:household(id), other_parts[i].shares)
+  } by {
+    if one.occupancies[i] == other.occupancies[i] {
+      sharing.neighbors_never_matter(cost, one.apartments, one.occupancies, other.occupancies, i)
+      prove parts[i] == other_parts[i]
+    } else {
+      prove one.occupancies[i].stays.all(stay => stay.household != id)
+      prove other.occupancies[i].stays.all(stay => stay.household != id)
+      stranger_owes_nothing(one, id, at, i)
+      stranger_owes_nothing(other, id, at, i)
+    }
+  }
+}
+
+proof fn stranger_owes_nothing(books: Books, id: Size, at: Size, apartment: Size) {
+  require at < books.invoices.size and apartment < books.apartments.size
+  require books.occupancies[apartment].stays.all(stay => stay.household != id)
+
+  spec shares = books.invoices[at].split.parts[apartment].shares
+  claim owed_in_shares(:household(id), shares) == 0
+
+  prove every share in shares { share.payer != :household(id) }
+}
