@@ -1,6 +1,7 @@
 // The cooperative's records, with every invoice already shared.
 import ./calendar { Period }
 import ./occupancy { Occupancy, Payer }
+import ./rounding { is_rounding }
 import ./sharing { Apartment, Cents, Cost, Rule, Split, can_be_shared, is_shared }
 
 // Two households can have the same name, so it's the member number that tells them apart.
@@ -19,6 +20,7 @@ pub type Invoice {
 }
   // The shares of an invoice add up to it exactly.
   claim @split.parts.sum(part => part.shares.sum(share => share.cents)) == @cost.amount
+  claim @split.whole > 0
 
 // There's an occupancy for each apartment. Records refer to each other by their positions here.
 // Only invoices can be added, so none was shared by records that have changed since.
@@ -88,6 +90,9 @@ pub fn Books.payer_name(self, payer: Payer) -> Text {
 
 // The fraction of the invoice that this weight stands for, without its part of a cent.
 pub fn Invoice.whole_cents(self, weight: Size) -> Cents {
+  spec exact = @cost.amount * weight
+  claim is_rounding(result, exact, @split.whole) and result.abs() * @split.whole <= exact.abs()
+
   Int(i128(@cost.amount) * weight / @split.whole)
 }
 
@@ -96,6 +101,11 @@ pub fn Invoice.is_exact(self, weight: Size) -> Bool {
 }
 
 pub fn Invoice.has_leftover_cent(self, weight: Size, charged: Cents) -> Bool {
+  // Of the two ways to round a share, this is the one that's further from nothing.
+  claim if is_rounding(charged, @cost.amount * weight, @split.whole) {
+    result == (charged.abs() * @split.whole > @cost.amount.abs() * weight)
+  }
+
   charged != @whole_cents(weight)
 }
 

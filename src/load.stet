@@ -35,6 +35,8 @@ pub fn load(files: Files) -> Books {
 }
 
 fn reject_if_any(problems: [Problem]) {
+  claim succeeds == problems.is_empty()
+
   if not problems.is_empty() {
     fail Rejected { problems: problems.sorted_by(each => (each.file[..], each.line)) }
   }
@@ -103,8 +105,30 @@ fn place_moves(
   households: [Household],
   edit problems: List<Problem>,
 ) -> List<Occupancy> {
+  claim result.size == apartments.size and problems.size >= (old problems).size
+
+  // Unless a problem is listed, each move is a stay in its own apartment, and there's no other.
+  claim if problems.size == (old problems).size {
+    every at, occupancy in result {
+      every stay: Stay {
+        occupancy.stays.has(stay) == moves.any(move => move.apartment == at and move.stay == stay)
+      }
+    }
+  }
+
   var occupancies = List.filled(apartments.size, Occupancy.new())
-  for move in moves.sorted_by(each => each.stay.moved_in) {
+  in_order = moves.sorted_by(each => each.stay.moved_in)
+  for done, move in in_order {
+    invariant occupancies.size == apartments.size and problems.size >= (old problems).size
+    invariant if problems.size == (old problems).size {
+      every at, occupancy in occupancies {
+        every stay: Stay {
+          occupancy.stays.has(stay)
+            == in_order[..done].any(each => each.apartment == at and each.stay == stay)
+        }
+      }
+    }
+
     occupancies[move.apartment].add(move.stay) catch overlap {
       other = households[overlap.earlier.household].name
       apartment = apartments[move.apartment].name
@@ -147,14 +171,54 @@ fn read_readings(
   listed
 }
 
+spec fn ListedReading.is_of(self, apartment: Int, meter: Text, reading: Reading) -> Bool {
+  @apartment == apartment and @meter == meter and @reading == reading
+}
+
+spec fn has_reading(apartment: Apartment, name: Text, reading: Reading) -> Bool {
+  apartment.meters.get(name) is some(meter) and meter.readings.has(reading)
+}
+
 // Returns the apartments with their meters.
 fn place_readings(
   take listed: List<ListedReading>,
   take apartments: List<Apartment>,
   edit problems: List<Problem>,
 ) -> List<Apartment> {
+  claim result.size == (old apartments).size and problems.size >= (old problems).size
+  claim every at, apartment in old apartments {
+    result[at].name == apartment.name and result[at].area == apartment.area
+  }
+
+  // Unless a problem is listed, each reading is added to its own apartment's meter, and no other
+  // is.
+  claim if problems.size == (old problems).size {
+    every at in 0..result.size {
+      every name: Text, reading: Reading {
+        has_reading(result[at], name, reading)
+          == (has_reading((old apartments)[at], name, reading)
+            or (old listed).any(each => each.is_of(at, name, reading)))
+      }
+    }
+  }
+
   listed.sort_by_int(each => each.reading.day)
-  for each in listed {
+  for done, each in listed {
+    invariant apartments.size == (old apartments).size and problems.size >= (old problems).size
+    invariant every at, apartment in old apartments {
+      apartments[at].name == apartment.name and apartments[at].area == apartment.area
+    }
+
+    invariant if problems.size == (old problems).size {
+      every at in 0..apartments.size {
+        every name: Text, reading: Reading {
+          has_reading(apartments[at], name, reading)
+            == (has_reading((old apartments)[at], name, reading)
+              or listed[..done].any(one => one.is_of(at, name, reading)))
+        }
+      }
+    }
+
     edit meter = apartments[each.apartment].meters.get_or_insert(each.meter, Meter.new())
     meter.add(each.reading) catch conflict {
       message = match conflict {
