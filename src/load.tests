@@ -1,5 +1,6 @@
 import ./books { Invoice }
 import ./fixture
+import ./generated { Paper, meter_names }
 import ./occupancy { Payer }
 
 // Returns the problems after these lines are added to the fixture's files.
@@ -129,4 +130,52 @@ test "invoices that couldn't be added up are refused" {
     "invoices.csv, line 10007: the invoices are too large to add up",
     "invoices.csv, line 10008: the invoices are too large to add up",
   ]
+}
+
+test "every row reaches its own record, with its own dates and figures" (seed: u64, style: u64) {
+  made = generated.cooperative(seed)
+  books = load(made.files(style))
+  expect books.apartments.size == made.flats.size
+  for at, flat in made.flats {
+    apartment = books.apartments[at]
+    expect apartment.name == flat.name and apartment.area == flat.area
+    expect apartment.meters.size == flat.meters.size
+    for which, marks in flat.meters {
+      expect apartment.meters[meter_names[which]].readings.map(
+        each => (Int(each.day), Int(each.level))
+      ) == marks.map(mark => (mark.day, mark.level))
+    }
+
+    stays = books.occupancies[at].stays
+    expect stays.size == flat.tenancies.size
+    for which, tenancy in flat.tenancies {
+      member = made.members[tenancy.member]
+      expect books.households[stays[which].household]
+        == Household { member: member.number, name: member.name }
+      expect stays[which].moved_in == tenancy.first
+        and stays[which].moved_out.map(day => Int(day)) == tenancy.last
+    }
+  }
+
+  members = Set.of(made.flats.flat_map(flat => flat.tenancies.map(each => each.member)))
+  expect books.households.size == members.size
+  expect books.categories == made.topics.map(topic => Category {
+    name: topic.name,
+    rule: match topic.basis {
+      :equal => :equally
+      :area => :by_area
+      :meter(at) => :by_meter(meter_names[at])
+    },
+    unit: topic.unit,
+  })
+
+  expect made.papers == books.invoices.map(invoice => Paper {
+    number: invoice.heading.number,
+    supplier: invoice.heading.supplier,
+    description: invoice.heading.description,
+    topic: invoice.heading.category,
+    first: invoice.cost.period.first,
+    last: invoice.cost.period.last,
+    cents: invoice.cost.amount,
+  })
 }

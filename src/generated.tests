@@ -1,0 +1,240 @@
+// Makes up small cooperatives, and writes their files as a clerk might. It uses none of the
+// program's types, so that a test can compare the two.
+import csv
+import random { Rng }
+import time
+import ./load { Files }
+
+// `member` is a position in the list of members.
+pub data Tenancy { member: Int, first: Int, last: Int? }
+
+pub data Mark { day: Int, level: Int }
+
+// There's a list of marks for each of `meter_names`.
+pub data Flat { name: Text, area: Int, tenancies: List<Tenancy>, meters: List<List<Mark>> }
+
+pub data Member { number: Text, name: Text }
+
+pub type Basis = equal | area | meter(Int)
+
+pub data Topic { name: Text, basis: Basis, unit: Text }
+
+pub data Paper {
+  number: Text,
+  supplier: Text,
+  description: Text,
+  topic: Int,
+  first: Int,
+  last: Int,
+  cents: Int,
+}
+
+pub data Cooperative {
+  flats: List<Flat>,
+  members: List<Member>,
+  topics: List<Topic>,
+  papers: List<Paper>,
+}
+
+pub const meter_names: List<Text> = ["water", "district heat"]
+
+// Everything happens near these days, so that moves, readings and periods often meet or just miss.
+// They're 1 January 2024, 29 February 2024, 1 January 2025 and 1 January 2027.
+const busy_days = [19_723, 19_782, 20_089, 20_820]
+const reach = 4
+
+// Every meter is read on both of these days, and every invoice is between them.
+pub const first_read: Int = busy_days[0] - reach - 1
+pub const last_read: Int = busy_days[3] + reach
+
+pub fn date_of(day: Int) -> time.Date { time.Date.from_day_number(day) }
+
+fn pick<T: Copy>(edit rng: Rng, items: [T]) -> T {
+  rng.choice(items) else panic("there's a choice")
+}
+
+fn day_near(edit rng: Rng, day: Int) -> Int { day + rng.between(-reach, reach) }
+
+// Returns up to `count` different days, in order.
+fn some_days(edit rng: Rng, count: Int) -> List<Int> {
+  var days = List<Int>()
+  for _ in 0..rng.between(0, count) {
+    busy = pick(edit rng, busy_days)
+    days.push_unique(day_near(edit rng, busy))
+  }
+
+  days.sorted()
+}
+
+// Small numbers make ties and zeros, and the largest are as large as the files allow.
+fn some_number(edit rng: Rng, largest: Int) -> Int {
+  limit = pick(edit rng, [3, 3, 1000, 1_000_000, largest])
+  rng.between(0, limit)
+}
+
+fn make_tenancies(edit rng: Rng, member_count: Int) -> List<Tenancy> {
+  starts = [first_read - 100] + some_days(edit rng, 7)
+  var tenancies = List<Tenancy>()
+  for at, first in starts {
+    if rng.chance(0.3) { continue }
+    last = starts.get(at + 1).map(next => next - 1)
+    tenancies.push(Tenancy { member: rng.below(member_count), first, last })
+  }
+
+  tenancies
+}
+
+fn make_marks(edit rng: Rng, least_per_day: Int) -> List<Mark> {
+  var marks: List<Mark> = [Mark { day: first_read, level: some_number(edit rng, 1_000_000_000) }]
+  for day in some_days(edit rng, 6).filter(each => each < last_read) + [last_read] {
+    latest = marks[marks.size - 1]
+    used = least_per_day * (day - latest.day) + some_number(edit rng, 100_000_000_000_000)
+    marks.push(Mark { day, level: latest.level + used })
+  }
+
+  marks
+}
+
+fn make_paper(edit rng: Rng, number: Int, topic_count: Int) -> Paper {
+  busy = pick(edit rng, busy_days)
+  other = if rng.chance(0.75) { busy } else { pick(edit rng, busy_days) }
+  ends = [day_near(edit rng, busy), day_near(edit rng, other)].sorted()
+  sign = if rng.chance(0.2) { -1 } else { 1 }
+
+  // Two suppliers may use the same number.
+  Paper {
+    number: "R-{number / 2}",
+    supplier: if number % 2 == 0 { "Heat, Light & Co" } else { "Waterworks" },
+    description: pick(edit rng, ["", `12" pipe; fitted`]),
+    topic: rng.below(topic_count),
+    first: ends[0],
+    last: ends[1],
+    cents: sign * some_number(edit rng, 99_999_999_999_999),
+  }
+}
+
+// Its records are complete and agree with each other, so the program has to accept them.
+pub fn cooperative(seed: u64) -> Cooperative {
+  var rng = random.new(seed)
+  members = List.filled_by(rng.between(1, 5), at => Member {
+    number: "{90 + 7 * at}",
+    name: pick(edit rng, ["Müller", "Levi", "Okafor, A."]),
+  })
+
+  // One of them uses something every day, so that there's always something to share by.
+  names = rng.sample(["1A", "1B", "2A", "10", "Rear 1", "Attic"], rng.between(1, 5))
+  thirsty = rng.below(names.size)
+  flats = List.filled_by(names.size, at => Flat {
+    name: names[at],
+    area: 1 + some_number(edit rng, 9_999_999_998),
+    tenancies: make_tenancies(edit rng, members.size),
+    meters: meter_names.map(_ => make_marks(edit rng, if at == thirsty { 1 } else { 0 })),
+  })
+
+  kinds = [
+    Topic { name: "Internet", basis: :equal, unit: "" },
+    Topic { name: "Cleaning", basis: :area, unit: "" },
+    Topic { name: "Roof fund", basis: :area, unit: "" },
+    Topic { name: "Water", basis: :meter(0), unit: "m³" },
+    Topic { name: "Heating", basis: :meter(1), unit: "" },
+  ]
+  topics = rng.sample(kinds, rng.between(1, kinds.size))
+  papers = List.filled_by(rng.between(1, 8), number => make_paper(edit rng, number, topics.size))
+  Cooperative { flats, members, topics, papers }
+}
+
+// One of the ways in which a file can be written.
+type Scribe { rng: Rng, separator: csv.Separator }
+
+// Writes a name that refers to another file, where capitals don't matter.
+fn Scribe.name(edit self, name: Str) -> Text {
+  pick(edit @rng, [Text(name), name.upper_ascii(), name.lower_ascii()])
+}
+
+fn Scribe.number(edit self, units: Int, places: Int) -> Text {
+  scale = 10.pow(places)
+  whole = "{if units < 0 { "-" } else { "" }}{units.abs() / scale}"
+  var fraction = (units.abs() % scale).zero_pad(places)
+  while fraction.ends_with("0") and @rng.chance(0.7) { _ = fraction.pop() }
+  if fraction.is_empty() { return whole }
+  "{whole}{if @separator == ';' { "," } else { "." }}{fraction}"
+}
+
+// Puts the columns in any order, adds one that means nothing, and scatters spaces and blank rows.
+fn Scribe.file(edit self, titles: [Text], rows: [List<Text>]) -> Text {
+  var order = List.filled_by(titles.size + 1, at => at)
+  @rng.shuffle(edit order)
+  var writer = csv.Writer.for_programs(@separator, pick(edit @rng, [csv.LineEnding.crlf, :lf]))
+  writer.write_row(order.map(at => @name(titles.get(at) else "remarks")))
+  for row in rows {
+    if @rng.chance(0.1) { writer.write_row(order.map(_ => Text())) }
+    writer.write_row(order.map(at => {
+      cell = row.get(at) else "7"
+      if @rng.chance(0.1) { " {cell.replace(" ", "  ")} " } else { Text(cell) }
+    }))
+  }
+
+  writer.take_text()
+}
+
+// The moves and the readings come in any order.
+pub fn Cooperative.files(self, seed: u64) -> Files {
+  var scribe = Scribe { rng: random.new(seed), separator: if seed % 2 == 0 { ',' } else { ';' } }
+  var apartments = List<List<Text>>(), moves = List<List<Text>>(), readings = List<List<Text>>()
+  for flat in @flats {
+    apartments.push([flat.name, scribe.number(flat.area, 2)])
+    for tenancy in flat.tenancies {
+      member = @members[tenancy.member]
+      moved_out = tenancy.last.map(last => "{date_of(last)}") else ""
+      moves.push([
+        member.number,
+        member.name,
+        scribe.name(flat.name),
+        "{date_of(tenancy.first)}",
+        moved_out,
+      ])
+    }
+
+    for at, marks in flat.meters {
+      for mark in marks {
+        readings.push([
+          scribe.name(flat.name),
+          scribe.name(meter_names[at]),
+          "{date_of(mark.day)}",
+          scribe.number(mark.level, 3),
+        ])
+      }
+    }
+  }
+
+  scribe.rng.shuffle(edit moves)
+  scribe.rng.shuffle(edit readings)
+  var rules = List<List<Text>>(), invoices = List<List<Text>>()
+  for topic in @topics {
+    word = if topic.basis is :meter(at) { meter_names[at][..] } else { topic.basis.name }
+    rules.push([topic.name, scribe.name(word), topic.unit])
+  }
+
+  for paper in @papers {
+    invoices.push([
+      paper.number,
+      paper.supplier,
+      scribe.name(@topics[paper.topic].name),
+      "{date_of(paper.first)}",
+      "{date_of(paper.last)}",
+      scribe.number(paper.cents, 2),
+      paper.description,
+    ])
+  }
+
+  Files {
+    apartments: scribe.file(["apartment", "area"], apartments),
+    moves: scribe.file(["member", "name", "apartment", "moved_in", "moved_out"], moves),
+    readings: scribe.file(["apartment", "meter", "date", "reading"], readings),
+    rules: scribe.file(["category", "shared_by", "unit"], rules),
+    invoices: scribe.file(
+      ["invoice", "supplier", "category", "from", "to", "amount", "description"],
+      invoices,
+    ),
+  }
+}
