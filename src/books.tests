@@ -1,5 +1,5 @@
 // These tests go from the clerk's files to the shares of each invoice.
-import ./generated { Cooperative, Mark }
+import ./generated
 import ./load { load }
 import ./model
 

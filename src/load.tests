@@ -1,6 +1,6 @@
 import ./books { Invoice }
 import ./fixture
-import ./generated { Paper, meter_names }
+import ./generated { Mark, Paper, Tenancy, meter_names }
 import ./occupancy { Payer }
 
 // Returns the problems after these lines are added to the fixture's files.
@@ -178,4 +178,123 @@ test "every row reaches its own record, with its own dates and figures" (seed: u
     last: invoice.cost.period.last,
     cents: invoice.cost.amount,
   })
+}
+
+// Returns the files that the problems are in, and none if the books are accepted.
+fn files_at_fault(files: Files) -> List<Text> {
+  _ = load(files) catch rejected {
+    return Set.of(rejected.problems.map(problem => problem.file)).keys()
+  }
+
+  []
+}
+
+// Chooses one of these numbers or its neighbor, since that's where a comparison would slip.
+fn near(numbers: [Int], choice: u8) -> Int { numbers[choice / 3 % numbers.size] + choice % 3 - 1 }
+
+test "one more stay is refused just if it shares a day with another" (
+  seed: u64,
+  start: u8,
+  end: u8,
+  is_open: Bool,
+) {
+  var made = generated.cooperative(seed)
+  stays = copy made.flats[0].tenancies
+  edges = [generated.first_read] + stays.flat_map(each => [each.first, each.last else each.first])
+  days = [near(edges, start), near(edges, end)].sorted()
+  last = if is_open { none } else { some(days[1]) }
+  made.flats[0].tenancies.push(Tenancy { member: 0, first: days[0], last })
+  forever = Int.max_value()
+  clashes =
+    stays.any(each => max(each.first, days[0]) <= min(each.last else forever, last else forever))
+  expect files_at_fault(made.files(seed)).join(" ") == if clashes { "moves.csv" } else { "" }
+}
+
+test "one more reading is refused just if it contradicts another" (seed: u64, when: u8, level: u8) {
+  var made = generated.cooperative(seed)
+
+  // Another reading could leave nothing used in some period, which is refused for its own reason.
+  for edit topic in made.topics { topic.basis = :equal }
+  marks = copy made.flats[0].meters[0]
+  added = Mark {
+    day: near(marks.map(mark => mark.day), when),
+    level: near(marks.map(mark => mark.level), level),
+  }
+
+  made.flats[0].meters[0].push(added)
+  clashes = added.level < 0
+    or marks.any(
+      mark => mark.day == added.day
+        or (mark.day < added.day and mark.level > added.level)
+        or (mark.day > added.day and mark.level < added.level)
+    )
+  expect files_at_fault(made.files(seed)).join(" ") == if clashes { "readings.csv" } else { "" }
+}
+
+test "a metered invoice is refused just if the readings don't reach over it" (
+  seed: u64,
+  flat: u8,
+  start: u8,
+  end: u8,
+) {
+  var made = generated.cooperative(seed)
+  paper = copy made.papers[0]
+  made.papers = [paper]
+  made.topics[paper.topic].basis = :meter(0)
+  first = paper.first - 2 + start % 3
+  last = max(paper.last - 1 + end % 3, first + 1)
+  made.flats[flat % made.flats.size].meters[0] = [
+    Mark { day: first, level: 0 },
+    Mark { day: last, level: 1_000_000 },
+  ]
+  is_covered = first < paper.first and last >= paper.last
+  expect files_at_fault(made.files(seed)).join(" ") == if is_covered { "" } else { "invoices.csv" }
+}
+
+test "a cell that's blank or makes no sense is refused at its line, and never skipped" {
+  spoiled = each("", "?")
+  name = each("apartments", "moves", "readings", "rules", "invoices")
+  var files = fixture.files()
+  rows = text_of(edit files, name).lines().map(line => line.split(',').map(cell => Text(cell)))
+  for row in 1..rows.size {
+    for column, title in rows[0] {
+      may_be_blank = title is "moved_out" | "unit" | "description"
+      is_free_text = title is "member" | "name" | "meter" | "invoice" | "supplier" | "unit"
+          | "description"
+        or (name, title[..]) is ("apartments", "apartment") | ("rules", "category")
+      is_allowed = if spoiled.is_empty() { may_be_blank } else { is_free_text }
+      if is_allowed { continue }
+      var changed = copy rows
+      changed[row][column] = spoiled
+      edit text = text_of(edit files, name)
+      text = changed.map(cells => cells.join(",")).join("\n")
+      expect load(files) fails Rejected { problems }
+        and problems.map(problem => (problem.file, problem.line)) == [("{name}.csv", row + 1)]
+    }
+  }
+}
+
+fn text_of(edit files: Files, name: Str) -> edit Text {
+  match name {
+    "apartments" => files.apartments
+    "moves" => files.moves
+    "readings" => files.readings
+    "rules" => files.rules
+    else => files.invoices
+  }
+}
+
+test "an invoice that can't be shared by its meter says why" {
+  readings = "1A,water,2027-12-31,130\n1B,water,2027-12-31,237.5\n2A,water,2027-12-31,32.5"
+  expect problems_with(readings: readings, invoices: "X,Waterworks,Water,2027-01-01,2027-12-31,1,")
+    == ["invoices.csv, line 8: nothing was used in this period, so there's nothing to share it by"]
+}
+
+test "areas that couldn't be added up are refused" {
+  var files = fixture.files()
+  files.apartments = "apartment,area\n1A,99999999\n1B,99999999\n2A,99999999"
+  files.invoices += "X,City Heat,Heating,0001-01-01,9999-12-31,1,"
+  expect load(files) fails Rejected { problems }
+    and problems.map(problem => "{problem}")
+      == ["invoices.csv, line 8: the areas or readings are too large to add up"]
 }

@@ -54,3 +54,8 @@ test "a date has to exist" {
 }
 
 test "no cell causes a panic" (cell: Text) { _ = read_amounts("name,amount\na,{cell}\n") }
+
+test "two columns with one name are refused, since they could disagree" {
+  (amounts, problems) = read_amounts("name,amount,{each("amount", " Amount")}\na,1,2\n")
+  expect amounts.is_empty() and problems.size == 1
+}
