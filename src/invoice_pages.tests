@@ -1,0 +1,165 @@
+// These tests compare all that the pages say of generated books with what the model works out.
+import ./generated { Cooperative, Mark, date_of }
+import ./load { load }
+import ./model { Line }
+import ./page { Place }
+import ./written { cents_text, days_text, fixed, payer_text, percent_text, trimmed }
+
+// The charges, in the order of the model's lines.
+fn all_charges(books: Books) -> List<Charge> {
+  var charges = List<Charge>()
+  for id, invoice in books.invoices {
+    for apartment, part in invoice.split.parts {
+      for share in 0..part.shares.size { charges.push(Charge { invoice: id, apartment, share }) }
+    }
+  }
+
+  charges
+}
+
+fn weight_places(made: Cooperative, line: Line) -> Int {
+  match made.topics[made.papers[line.paper].topic].basis {
+    :equal => 0
+    :area => 2
+    :meter(_) => 3
+  }
+}
+
+fn expected_level(marks: [Mark], day: Int) -> Text {
+  (before, after) = model.marks_around(marks, day)
+  level = trimmed(model.level(marks, day), 3)
+  if before == after { return "{level}, read on {date_of(day)}" }
+  "{level}, estimated for {date_of(day)} between the readings of {trimmed(before.level, 3)} on "
+    + "{date_of(before.day)} and {trimmed(after.level, 3)} on {date_of(after.day)}"
+}
+
+fn counted(count: Int, noun: Str) -> Text {
+  "{fixed(count, 0)} {noun}{if count == 1 { "" } else { "s" }}"
+}
+
+fn expected_weights(made: Cooperative, line: Line) -> List<Text> {
+  paper = made.papers[line.paper]
+  flat = made.flats[line.flat]
+  own_days = counted(line.last - line.first + 1, "day")
+  all_days = counted(paper.last - paper.first + 1, "day")
+  own = trimmed(line.weight, weight_places(made, line))
+  whole = trimmed(line.whole, weight_places(made, line))
+  match made.topics[paper.topic].basis {
+    :equal => [
+      "This share: {own_days}",
+      "Whole building: {counted(made.flats.size, "apartment")} × {all_days} = {whole}",
+    ]
+    :area => [
+      "This share: {trimmed(flat.area, 2)} m² × {own_days} = {own}",
+      "Whole building: {trimmed(made.flats.sum(each => each.area), 2)} m² × {all_days} = {whole}",
+    ]
+    :meter(at) => [
+      "Meter before: {expected_level(flat.meters[at], line.first - 1)}",
+      "Meter after: {expected_level(flat.meters[at], line.last)}",
+      "This share: {own} {made.topics[paper.topic].unit}".trim(),
+      "Whole building: {whole} {made.topics[paper.topic].unit}".trim(),
+    ]
+  }
+}
+
+// Does long division, to the cent if that's exact, and otherwise up to four places further.
+fn expected_product(amount: Int, weight: Int, whole: Int, places: Int) -> Text {
+  exact = i128(amount.abs()) * weight
+  var digits = cents_text(Int(exact / whole)), rest = exact % whole
+  for _ in 0..4 {
+    if rest == 0 { break }
+    digits.add("{rest * 10 / whole}")
+    rest = rest * 10 % whole
+  }
+
+  sign = if amount < 0 and exact > 0 { "-" } else { "" }
+  fraction = "{trimmed(weight, places)} / {trimmed(whole, places)}"
+  "{cents_text(amount)} × {fraction} = {sign}{digits}{if rest == 0 { "" } else { "…" }}"
+}
+
+fn expected_rounding(amount: Int, line: Line, is_whole_flat: Bool) -> Text {
+  if i128(line.cents) * line.whole == i128(amount) * line.weight { return "None is needed." }
+  round = if is_whole_flat { line.flat_rounded } else { line.rounded }
+  among = if is_whole_flat { "the apartments" } else { "this apartment's shares" }
+  start = "In whole cents it's {cents_text(round.whole_cents * amount.sign())}."
+  if round.left_over == 0 { return "{start} No cent was left over among {among}." }
+  "{start} That leaves {counted(round.left_over, "cent")} over among {among}, for the largest remainders, or "
+    + "the first of equal ones. This share got {if round.has_cent { "one" } else { "none" }}."
+}
+
+fn expected_steps(made: Cooperative, line: Line) -> List<Text> {
+  paper = made.papers[line.paper]
+  flat = made.flats[line.flat].name
+  places = weight_places(made, line)
+  state = if line.member is none { "empty" } else { "lived in" }
+  is_whole_flat = line.first == paper.first and line.last == paper.last
+  var steps: List<Text> = [
+    "Days: Apartment {flat} was {state} {date_of(line.first)} – {date_of(line.last)}",
+  ]
+  steps.append(expected_weights(made, line))
+  fraction = "{trimmed(line.weight, places)} / {trimmed(line.whole, places)}"
+  steps.push("Fraction: {fraction} = {percent_text(line.weight, line.whole)}")
+  steps.push("Exact share: {expected_product(paper.cents, line.weight, line.whole, places)}")
+  if not is_whole_flat {
+    product = expected_product(paper.cents, line.flat_weight, line.whole, places)
+    steps.push(
+      "All of {flat}: {product}, charged as {cents_text(line.flat_rounded.cents(paper.cents))}"
+    )
+  }
+
+  steps.push("Rounding: {expected_rounding(paper.cents, line, is_whole_flat)}")
+  steps.push("Charged: {cents_text(line.cents)}")
+  steps
+}
+
+test "a charge's page works out the model's fraction, exact share and leftover cent" (seed: u64) {
+  made = generated.cooperative(seed)
+  ledger = Ledger(load(made.files(seed)))
+  charges = all_charges(ledger.books)
+  for at, line in model.lines(made) {
+    paper = made.papers[line.paper]
+    page = charge(ledger, charges[at])
+    expect page.path == [
+      payer_text(made, line.member),
+      "{model.year(paper)}",
+      made.topics[paper.topic].name,
+      paper.number,
+    ]
+    expect page.notes[1].starts_with(
+      "{cents_text(paper.cents)} for {date_of(paper.first)} – {date_of(paper.last)}, "
+    )
+    expect page.body is :steps(steps)
+      and steps.map(step => "{step.label}: {step.text}") == expected_steps(made, line)
+  }
+}
+
+test "an invoice's page lists the model's shares, and stars those with a leftover cent" (
+  seed: u64,
+) {
+  made = generated.cooperative(seed)
+  books = load(made.files(seed))
+  all_lines = model.lines(made)
+  for id, paper in made.papers {
+    lines = all_lines.filter(line => line.paper == id)
+    places = weight_places(made, lines[0])
+    page = sharers(books, id)
+    :table(table) = page.body else panic("it's a table")
+    expect table.rows.map(row => row.cells) == lines.map(
+      line => [
+        payer_text(made, line.member),
+        made.flats[line.flat].name,
+        days_text(line.first, line.last, model.year(paper)),
+        fixed(line.weight, places),
+        percent_text(line.weight, line.whole),
+        cents_text(line.cents),
+        if line.rounded.has_cent { "*" } else { "" },
+      ].map(cell => Text(cell))
+    )
+    expect table.rows.map(row => row.link)
+      == all_charges(books).filter(each => each.invoice == id).map(each => Place.charge(each))
+    expect table.totals
+      == ["Total", "", "", fixed(lines[0].whole, places), "100.0000%", cents_text(paper.cents), ""]
+    expect page.notes.any(note => note.contains("leftover cent"))
+      == lines.any(line => line.rounded.has_cent)
+  }
+}
