@@ -1,6 +1,7 @@
 // These tests visit every page, and check the numbers as the clerk would read them.
 import ./calendar { date }
 import ./fixture
+import ./generated
 import ./load { load }
 
 const new_year_2026: Int = 20_454
@@ -63,5 +64,15 @@ test "every total is the sum of what's below it, from the bills and from the inv
   ledger = ledger_with(invoices, stay_days)
   for year in ledger.years {
     expect check_page(ledger, :households(year), year) == check_page(ledger, :invoices(year), year)
+  }
+}
+
+test "every page adds up, whatever the apartments, moves, readings and rules" (seed: u64) {
+  made = generated.cooperative(seed)
+  ledger = Ledger(load(made.files(seed)))
+  for year in ledger.years {
+    papers = made.papers.filter(paper => date(paper.last).year == year)
+    expect check_page(ledger, :households(year), year) == papers.sum(paper => paper.cents)
+    expect check_page(ledger, :invoices(year), year) == papers.sum(paper => paper.cents)
   }
 }

@@ -1,0 +1,173 @@
+// These tests compare the bills of generated books with sums of the model's shares.
+import ./generated { Cooperative }
+import ./load { load }
+import ./model
+import ./written { cents_text, days_text, payer_text, percent_text }
+
+// A generated cooperative, as the program has it and as the model does.
+data Case { made: Cooperative, lines: List<model.Line>, ledger: Ledger }
+
+fn case_for(seed: u64) -> Case {
+  made = generated.cooperative(seed)
+  Case { lines: model.lines(made), ledger: Ledger(load(made.files(seed))), made }
+}
+
+fn Case.payers(self) -> List<Payer> {
+  List.filled_by(@ledger.books.households.size, id => Payer.household(id)) + [Payer.cooperative]
+}
+
+fn Case.member(self, payer: Payer) -> Int? {
+  :household(id) = payer else return none
+  @made.members.find_where(each => each.number == @ledger.books.households[id].member)
+    else panic("every household is a member")
+}
+
+// With no topic, it returns the whole bill.
+fn Case.billed(self, payer: Payer, year: Int, topic: Int? = none) -> List<model.Line> {
+  @lines.filter(line => {
+    paper = @made.papers[line.paper]
+    line.member == @member(payer)
+      and model.year(paper) == year
+      and (topic is none or topic == paper.topic)
+  })
+}
+
+fn Case.has_invoices(self, year: Int) -> Bool {
+  @made.papers.any(paper => model.year(paper) == year)
+}
+
+fn total(lines: [model.Line]) -> Int { lines.sum(line => line.cents) }
+
+fn total_text(lines: [model.Line]) -> Text {
+  if lines.is_empty() { "–" } else { cents_text(total(lines)) }
+}
+
+fn change_text(cents: Int) -> Text { "{if cents > 0 { "+" } else { "" }}{cents_text(cents)}" }
+
+// The figures at the right of a row.
+fn Case.figures(self, payer: Payer, year: Int, topic: Int? = none) -> List<Text> {
+  before = @billed(payer, year - 1, topic)
+  now = @billed(payer, year, topic)
+  if not @has_invoices(year - 1) { return [total_text(now)] }
+  change = if before.is_empty() and now.is_empty() {
+    ""
+  } else {
+    change_text(total(now) - total(before))
+  }
+
+  [total_text(before), total_text(now), change]
+}
+
+fn headline(change: Int, year: Int) -> Text {
+  if change > 0 { return "Up {cents_text(change)} on {year - 1}" }
+  if change < 0 { return "Down {cents_text(-change)} on {year - 1}" }
+  "The same as in {year - 1}"
+}
+
+fn table_on(page: Page) -> Table {
+  :table(table) = page.body else panic("it's a table")
+  table
+}
+
+test "each payer is listed once, with the total of its own shares" (seed: u64) {
+  case = case_for(seed)
+  expect case.ledger.years == [2023, 2024, 2025, 2026, 2027].filter(year => case.has_invoices(year))
+  for year in case.ledger.years {
+    rows = table_on(households(case.ledger, year)).rows
+    expect rows.size == case.payers().size
+    for payer in case.payers() {
+      member = case.member(payer)
+      number = member.map(at => case.made.members[at].number) else ""
+      expect rows.first_where(row => row.link == :bill(payer, year)) is some(row)
+        and row.cells[0] == payer_text(case.made, member)
+        and row.cells[1] == number
+        and row.cells[3..] == case.figures(payer, year)
+    }
+  }
+}
+
+test "a bill has each category that the payer shared, and names the one that led its change" (
+  seed: u64,
+) {
+  case = case_for(seed)
+  for year in case.ledger.years {
+    for payer in case.payers() {
+      page = bill(case.ledger, payer, year)
+      table = table_on(page)
+      topics = List
+        .filled_by(case.made.topics.size, id => id)
+        .filter(
+          id => not case.billed(payer, year - 1, id).is_empty()
+            or not case.billed(payer, year, id).is_empty()
+        )
+      expect table.rows.map(row => row.link) == topics.map(id => Place.category(payer, year, id))
+      for at, id in topics {
+        expect table.rows[at].cells[0] == case.made.topics[id].name
+        expect table.rows[at].cells[2..] == case.figures(payer, year, id)
+      }
+
+      expect table.totals[2..] == case.figures(payer, year)
+      if case.billed(payer, year - 1).is_empty() or case.billed(payer, year).is_empty() {
+        expect page.notes.size == 1
+        continue
+      }
+
+      changes = topics.map(
+        id => total(case.billed(payer, year, id)) - total(case.billed(payer, year - 1, id))
+      )
+      start = headline(changes.sum(), year)
+      furthest = if changes.sum() > 0 { changes.max() } else { changes.min() }
+      leader = try changes.find(try furthest)
+      led_by = ", led by {case.made.topics[topics[leader]].name} ({change_text(changes[leader])})"
+      expect page.notes[0] == if changes.sum() == 0 { "{start}." } else { "{start}{led_by}." }
+    }
+  }
+}
+
+test "a category has the payer's own shares, and is explained from both years' invoices" (
+  seed: u64,
+) {
+  case = case_for(seed)
+  for year in case.ledger.years {
+    for payer in case.payers() {
+      for id in 0..case.made.topics.size {
+        page = category(case.ledger, payer, year, id)
+        lines = case.billed(payer, year, id).sorted_by(line => line.first)
+        expect table_on(page).rows.map(row => row.cells)
+          == lines.map(line => category_row(case.made, line, year))
+        expect table_on(page).totals.last() == total_text(lines)
+        if not case.has_invoices(year - 1) {
+          expect page.notes.size == 1
+          continue
+        }
+
+        // The wording of the causes has its own tests. This one is about the figures they're given.
+        before = case.year_of(payer, year - 1, id)
+        now = case.year_of(payer, year, id)
+        expect page.notes[0].ends_with(". {headline(now.charged - before.charged, year)}.")
+        expect page.notes[1..] == causes.explain(before, now)
+      }
+    }
+  }
+}
+
+fn category_row(made: Cooperative, line: model.Line, year: Int) -> List<Text> {
+  paper = made.papers[line.paper]
+  [
+    paper.number,
+    paper.supplier,
+    made.flats[line.flat].name,
+    days_text(line.first, line.last, year),
+    cents_text(paper.cents),
+    percent_text(line.weight, line.whole),
+    cents_text(line.cents),
+  ]
+}
+
+fn Case.year_of(self, payer: Payer, year: Int, topic: Int) -> causes.Year {
+  papers = @made.papers.filter(paper => paper.topic == topic and model.year(paper) == year)
+  causes.Year {
+    building: papers.sum(paper => paper.cents),
+    charged: total(@billed(payer, year, topic)),
+  }
+}
