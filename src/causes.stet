@@ -15,6 +15,15 @@ pub fn causes(before: Year, now: Year) -> Causes? {
     found.from_cost + found.from_share == now.charged - before.charged
   }
 
+  claim (result is not none)
+    == [before, now].all(year => year.building > 0 and 0 <= year.charged <= year.building)
+
+  // To the nearest cent, it's last year's share of the change in the building's cost.
+  claim if result is some(found) {
+    error = found.from_cost * before.building - (now.building - before.building) * before.charged
+    2 * error.abs() <= before.building
+  }
+
   if not before.has_share() or not now.has_share() { return none }
   from_cost = (now.building - before.building).mul_div(before.charged, before.building, :half_up)
     else panic("a share of a difference is no larger than the difference")
