@@ -1,8 +1,8 @@
 // These tests compare the bills of generated books with sums of the model's shares.
-import ./generated { Cooperative }
+import ./generated { Cooperative, date_of }
 import ./load { load }
 import ./model
-import ./written { cents_text, days_text, payer_text, percent_text }
+import ./written { cents_text, days_text, payer_text, percent_text, trimmed }
 
 // A generated cooperative, as the program has it and as the model does.
 data Case { made: Cooperative, lines: List<model.Line>, ledger: Ledger }
@@ -169,5 +169,35 @@ fn Case.year_of(self, payer: Payer, year: Int, topic: Int) -> causes.Year {
   causes.Year {
     building: papers.sum(paper => paper.cents),
     charged: total(@billed(payer, year, topic)),
+  }
+}
+
+test "a household is shown with its own apartments and dates" (seed: u64) {
+  case = case_for(seed)
+  for payer in case.payers() {
+    member = case.member(payer) else continue
+    var stays = List<(Int, Text)>()
+    for flat in case.made.flats {
+      for own in flat.tenancies.filter(each => each.member == member) {
+        first = date_of(own.first)
+        dates = own.last.map(last => "from {first} to {date_of(last)}") else "since {first}"
+        stays.push((own.first, "{flat.name} ({trimmed(flat.area, 2)} m²) {dates}"))
+      }
+    }
+
+    homes = stays.sorted().map(stay => stay.1).join(", and ")
+    for year in case.ledger.years {
+      expect bill(case.ledger, payer, year).notes.last()
+        == "Member {case.made.members[member].number}, in {homes}."
+      recent = case.made.flats.filter(flat => flat.tenancies.any(each => {
+        each.member == member
+          and date_of(each.first).year <= year
+          and (each.last is not some(last) or date_of(last).year >= year - 1)
+      }))
+
+      rows = table_on(households(case.ledger, year)).rows
+      expect rows.first_where(row => row.link == :bill(payer, year)) is some(row)
+        and row.cells[2] == recent.map(flat => flat.name).join(", ")
+    }
   }
 }

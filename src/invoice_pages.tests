@@ -163,3 +163,23 @@ test "an invoice's page lists the model's shares, and stars those with a leftove
       == lines.any(line => line.rounded.has_cent)
   }
 }
+
+test "a year lists each of its invoices once, as it's written in the file" (seed: u64) {
+  made = generated.cooperative(seed)
+  books = load(made.files(seed))
+  for id, paper in made.papers {
+    year = model.year(paper)
+    :table(table) = invoices(books, year).body else panic("it's a table")
+    expect table.rows.size == made.papers.count(each => model.year(each) == year)
+    expect table.rows.first_where(row => row.link == :invoice(id)) is some(row)
+      and row.cells == [
+        paper.number,
+        paper.supplier,
+        made.topics[paper.topic].name,
+        days_text(paper.first, paper.last, year),
+        cents_text(paper.cents),
+      ]
+    kind = if paper.cents < 0 { "Credit note" } else { "Invoice" }
+    expect sharers(books, id).notes[0].starts_with("{kind} {paper.number} from {paper.supplier}")
+  }
+}
