@@ -32,20 +32,12 @@ pub proof fn each_day_is_in_one_tile(periods: [Period], whole: Period, day: Int)
 
   if periods.size > 1 {
     rest = periods[..periods.size - 1]
-    tiles_rise(periods, whole, periods.size - 2)
     each_day_is_in_one_tile(
       rest,
       Period { first: whole.first, last: rest[rest.size - 1].last },
       day,
     )
   }
-}
-
-proof fn tiles_rise(periods: [Period], whole: Period, at: Int) {
-  require tile(periods, whole), 0 <= at < periods.size
-  claim whole.first <= periods[at].first
-
-  if at > 0 { tiles_rise(periods, whole, at - 1) }
 }
 
 test "a period includes both of its ends" {

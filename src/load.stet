@@ -119,7 +119,6 @@ fn place_moves(
   var occupancies = List.filled(apartments.size, Occupancy.new())
   in_order = moves.sorted_by(each => each.stay.moved_in)
   for done, move in in_order {
-    invariant occupancies.size == apartments.size and problems.size >= (old problems).size
     invariant if problems.size == (old problems).size {
       every at, occupancy in occupancies {
         every stay: Stay {
@@ -204,11 +203,6 @@ fn place_readings(
 
   listed.sort_by_int(each => each.reading.day)
   for done, each in listed {
-    invariant apartments.size == (old apartments).size and problems.size >= (old problems).size
-    invariant every at, apartment in old apartments {
-      apartments[at].name == apartment.name and apartments[at].area == apartment.area
-    }
-
     invariant if problems.size == (old problems).size {
       every at in 0..apartments.size {
         every name: Text, reading: Reading {

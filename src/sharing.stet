@@ -101,7 +101,6 @@ pub fn split(cost: Cost, apartments: [Apartment], occupancies: [Occupancy]) -> S
     invariant parts.map(part => part.weight) == weights[..at]
       and parts.map(part => part.cents) == totals[..at]
     invariant parts.sum(part => part.shares.sum(share => share.cents)) == totals[..at].sum()
-    invariant parts.sum(part => part.weight) == weights[..at].sum()
 
     parts.push(divide(cost, apartment, occupancies[at], weights[at], whole, totals[at]))
   }

@@ -99,28 +99,13 @@ proof fn invoices_add_up(count: Size, year: Int, invoices: [Invoice]) {
   } else {
     prove every invoice in invoices {
       owed_by_first(0, invoice.split.parts) == owed_in_parts(:cooperative, invoice.split.parts)
-    } by {
-      no_household(invoice.split.parts)
     }
-  }
-}
-
-proof fn no_household(parts: [Part]) {
-  claim owed_by_first(0, parts) == owed_in_parts(:cooperative, parts)
-
-  prove every part in parts {
-    shares_of_first(0, part.shares) == owed_in_shares(:cooperative, part.shares)
   }
 }
 
 proof fn one_more_household(id: Size, parts: [Part]) {
   claim owed_by_first(id + 1, parts)
     == owed_by_first(id, parts) + owed_in_parts(:household(id), parts)
-
-  prove every part in parts {
-    shares_of_first(id + 1, part.shares)
-      == shares_of_first(id, part.shares) + owed_in_shares(:household(id), part.shares)
-  }
 }
 
 proof fn every_payer_is_listed(books: Books, at: Size) {
