@@ -83,8 +83,9 @@ fn expected_rounding(amount: Int, line: Line, is_whole_flat: Bool) -> Text {
   among = if is_whole_flat { "the apartments" } else { "this apartment's shares" }
   start = "In whole cents it's {cents_text(round.whole_cents * amount.sign())}."
   if round.left_over == 0 { return "{start} No cent was left over among {among}." }
-  "{start} That leaves {counted(round.left_over, "cent")} over among {among}, for the largest remainders, or "
-    + "the first of equal ones. This share got {if round.has_cent { "one" } else { "none" }}."
+  outcome = if round.has_cent { "one" } else { "none" }
+  "{start} That leaves {counted(round.left_over, "cent")} over among {among}, for the largest "
+    + "remainders, or the first of equal ones. This share got {outcome}."
 }
 
 fn expected_steps(made: Cooperative, line: Line) -> List<Text> {

@@ -50,6 +50,18 @@ pub spec fn share_of(charge: Charge, invoices: [Invoice]) -> Share? {
   part.shares.get(charge.share)
 }
 
+spec fn cents_of(charge: Charge, invoices: [Invoice]) -> Int {
+  if share_of(charge, invoices) is some(share) { share.cents } else { 0 }
+}
+
+spec fn listed_total(
+  bills: Map<Account, List<Charge>>,
+  account: Account,
+  invoices: [Invoice],
+) -> Int {
+  (bills.get(account) else []).sum(charge => cents_of(charge, invoices))
+}
+
 // Whether the charge names a share of that payer's, in an invoice of that year and category.
 spec fn belongs_on(account: Account, charge: Charge, invoices: [Invoice]) -> Bool {
   share_of(charge, invoices) is some(share)
@@ -72,6 +84,10 @@ spec fn owed_on(account: Account, invoices: [Invoice]) -> Int {
   } else {
     0
   })
+}
+
+spec fn owed_in_categories(payer: Payer, year: Int, count: Size, invoices: [Invoice]) -> Int {
+  range_list(0, count).sum(id => owed_on((payer, year, id), invoices))
 }
 
 pub spec fn owed_for_year(payer: Payer, year: Int, invoices: [Invoice]) -> Int {

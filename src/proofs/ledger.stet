@@ -1,18 +1,6 @@
 // The terms and lemmas that the ledger's proofs work with.
 part of ledger
 
-spec fn cents_of(charge: Charge, invoices: [Invoice]) -> Int {
-  if share_of(charge, invoices) is some(share) { share.cents } else { 0 }
-}
-
-spec fn listed_total(
-  bills: Map<Account, List<Charge>>,
-  account: Account,
-  invoices: [Invoice],
-) -> Int {
-  (bills.get(account) else []).sum(charge => cents_of(charge, invoices))
-}
-
 // Whether the bills have all the shares before this one, and no others.
 spec fn is_gathered(
   bills: Map<Account, List<Charge>>,
@@ -58,10 +46,6 @@ spec fn owed_so_far(
   if not (0 <= at <= parts[apartment].shares.size) { return 0 }
   owed_in_parts(account.0, parts[..apartment])
     + owed_in_shares(account.0, parts[apartment].shares[..at])
-}
-
-spec fn owed_in_categories(payer: Payer, year: Int, count: Size, invoices: [Invoice]) -> Int {
-  range_list(0, count).sum(id => owed_on((payer, year, id), invoices))
 }
 
 proof fn categories_add_up(payer: Payer, year: Int, count: Size, invoices: [Invoice]) {
