@@ -45,6 +45,7 @@ SPEC.md is silent on these. Each says what the program does until the owner deci
   overflow, a number has at most 12 digits before its point, and an area 8.
 - The program starts at the latest year that has an invoice, and compares a year with the one before
   only if that has invoices too.
+- The list of households shows the apartments that each had in that year or the year before.
 - A category's change is explained in two parts: what the building's new cost would have done at
   last year's share, and the rest, which is put down to the change in share.
 - While a search hides some rows, their total is hidden too.

@@ -51,23 +51,58 @@ Dates are written 2026-12-31, and numbers 1234.50, or 1234,50 in a file with sem
 files have mistakes, the program lists them by line, and shows no bills until they're mended.
 
 ## What's proved
-For every invoice that's shared, whatever the apartments, moves and readings:
+For every invoice in the books, whatever the apartments, moves and readings:
 
-- Its shares add up to it exactly.
+- It's shared by its category's rule, and its shares add up to it exactly.
+- A share counts for its days, its area times its days, or the rise of its meter over those days.
 - Each share is its exact fraction of the invoice, rounded to the cent below or above. Leftover
   cents go to the largest remainders, first among the apartments and then within each one.
-- Each day of each apartment is in exactly one share. That's a household's only if it lived there
-  on that day, and the cooperative's only if nobody did.
+- Each day of the period is in exactly one of each apartment's shares. That's the share of the
+  household that lived there on that day, or the cooperative's if nobody did.
 - Who lives in the other apartments, or whether anyone does, never changes an apartment's shares.
 
-An estimated meter level never contradicts a reading, and none is made outside the readings. The
-proofs are about calls that finish. Overflow is checked as the program runs, and would stop it
-rather than give a wrong amount.
+For the bills:
+
+- Each share is on exactly one bill: its own payer's, for the year in which the invoice's period
+  ends, under the invoice's category. Nothing else is on a bill.
+- A category's total is the sum of its shares, and a bill's is the sum of its categories.
+- A year's bills, with the cooperative's, add up to that year's invoices.
+- A household's total stays the same, to the cent, whoever moves in or out of the apartments that it
+  never had.
+- The two causes of a category's change add up to it. The first is last year's share of the change
+  in the building's cost, to the nearest cent.
+
+For the meters and the files:
+
+- An estimated level is on the straight line between the readings on either side, rounded down to a
+  thousandth. It never falls from one day to the next, and none is made outside the readings.
+- If a meter was read at both ends of a share's days, the share counts for just the difference.
+  Otherwise it's an estimate, which may include use from before or after a stay.
+- The books never have two stays in one apartment on one day, or a meter that runs backward.
+- Once the rows of moves.csv and readings.csv have been read, each is put with its own apartment and
+  meter, and nothing else is, unless a problem is listed.
+
+The proofs start at rows that have been read, and stop at amounts in cents. They're about calls that
+finish, and trust the standard library, including its calendar.
+
+## What's checked as it runs
+A failed check stops the program or the key that was pressed, rather than give a wrong amount.
+
+- No amount overflows, and every record that's referred to exists.
+- Each stay in the books belongs to a listed household, which the sum of a year's bills relies on.
 
 ## What's only tested
-- How much an apartment counts for under each rule, which is compared with a day-by-day model.
-- Reading the files, and refusing those that are wrong.
-- Gathering shares into bills, and all that's on the screen. One test opens every page of generated
-  books, and checks that each total is the sum of its rows and agrees with the page behind it.
+Most of these tests make up cooperatives of up to five apartments, with handovers, vacancies,
+estimates, credit notes and amounts as large as the files allow. They write each one's files, and
+compare the program with a model that goes a day and a cent at a time, and shares no code with it.
+
+- Reading the files: that each row's names, dates and figures become the right record, whatever the
+  order of the rows and columns, and that the stages of loading are joined up rightly.
+- That good records are accepted, and that no bill is shown if some are incomplete or clash.
+- That a stay is one share, and isn't cut into several.
+- What's on the pages: every share and total, and each line of a charge's working, down to what it
+  says of the leftover cent. Two tests open every page, and check that each total is the sum of its
+  rows and agrees with the page behind it.
+- The keys, the layout and the wording of a change's causes, mostly on fixed examples.
 - The built program, on the sample and on 1,000 apartments with 5,000 invoices. That many take about
   a second to load, and 650 MB.
