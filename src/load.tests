@@ -87,6 +87,11 @@ test "bad readings are refused" {
     ]
 }
 
+test "a reading whose meter is misspelled isn't passed over for an estimate" {
+  expect problems_with(readings: "1B,watr,2026-05-31,211\n2A,Watr,2026-01-31,3")
+    == ["readings.csv, line 9: meter watr isn't the shared_by of any row in rules.csv"]
+}
+
 test "bad rules are refused" {
   expect problems_with(rules: "water,area,\nLift,aera,") == [
     "rules.csv, line 5: category water is listed twice",
