@@ -1,3 +1,4 @@
+import csv
 import ./books { Invoice }
 import ./fixture
 import ./generated { Mark, Paper, Tenancy, meter_names }
@@ -264,8 +265,7 @@ test "a cell that's blank or makes no sense is refused at its line, and never sk
   for row in 1..rows.size {
     for column, title in rows[0] {
       may_be_blank = title is "moved_out" | "unit" | "description"
-      is_free_text = title is "member" | "name" | "meter" | "invoice" | "supplier" | "unit"
-          | "description"
+      is_free_text = title is "member" | "name" | "invoice" | "supplier" | "unit" | "description"
         or (name, title[..]) is ("apartments", "apartment") | ("rules", "category")
       is_allowed = if spoiled.is_empty() { may_be_blank } else { is_free_text }
       if is_allowed { continue }
@@ -277,6 +277,33 @@ test "a cell that's blank or makes no sense is refused at its line, and never sk
         and problems.map(problem => (problem.file, problem.line)) == [("{name}.csv", row + 1)]
     }
   }
+}
+
+test "a name that refers to another file is refused at its line if it's misspelled" (
+  seed: u64,
+  choice: u16,
+) {
+  (name, column) = each(
+    ("moves", "apartment"),
+    ("readings", "apartment"),
+    ("readings", "meter"),
+    ("rules", "shared_by"),
+    ("invoices", "category"),
+  )
+  var files = generated.cooperative(seed).files(seed)
+  edit text = text_of(edit files, name)
+  separator = csv.guess_separator(text)
+  var rows = csv.rows(text, separator)
+  at = try rows[0].find_where(title => title.lower_ascii() == column)
+  filled = List.filled_by(rows.size, row => row).filter(row => row > 0 and rows[row][at] != "")
+  if filled.is_empty() { return }  // Nobody ever lived there.
+  row = filled[choice % filled.size]
+  rows[row][at].add("x")
+  var writer = csv.Writer.for_programs(separator)
+  for cells in rows { writer.write_row(cells) }
+  text = writer.take_text()
+  expect load(files) fails Rejected { problems }
+    and problems.map(problem => (problem.file, problem.line)) == [("{name}.csv", row + 1)]
 }
 
 fn text_of(edit files: Files, name: Str) -> edit Text {
