@@ -37,6 +37,8 @@ SPEC.md is silent on these. Each says what the program does until the owner deci
 - A credit note is shared just as an invoice of the same size would be, with the sign turned round.
 - An invoice that's shared by a meter is refused unless every apartment, even an empty one, has
   readings from before its period to its end, and something was used.
+- A meter that no rule names is refused at its first reading, since it may be misspelled. To keep
+  its readings, give it a category that has no invoices.
 - A supplier's invoice number can be listed only once. To divide an invoice between categories or
   years, give each part a number of its own.
 - A household is known by its member number, and has one bill for all of its apartments.

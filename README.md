@@ -43,7 +43,7 @@ order, and the ones in brackets can be left out.
 |-|-|-|
 | apartments.csv | apartment, area | The area is in m². |
 | moves.csv | member, name, apartment, moved_in, moved_out | A row for each stay. Leave moved_out blank while it lasts. |
-| readings.csv | apartment, meter, date, reading | A reading counts as taken at the end of its day, so date a newcomer's first one the day before they move in. |
+| readings.csv | apartment, meter, date, reading | A reading counts as taken at the end of its day, so date a newcomer's first one the day before they move in. Each meter has to be named in rules.csv. |
 | rules.csv | category, shared_by, [unit] | shared_by is `area`, `equal` or a meter's name, such as `water`. |
 | invoices.csv | invoice, supplier, category, from, to, amount, [description] | The period includes both days. A credit note has a negative amount. |
 

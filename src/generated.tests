@@ -143,6 +143,18 @@ pub fn cooperative(seed: u64) -> Cooperative {
   Cooperative { flats, members, topics, papers }
 }
 
+// The rows of rules.csv. Every meter needs one, so after the topics come some that have no
+// invoices.
+pub fn Cooperative.listed_topics(self) -> List<Topic> {
+  spares = List.filled_by(meter_names.size, at => Topic {
+    name: "Spare {at}",
+    basis: :meter(at),
+    unit: "",
+  })
+
+  @topics + spares.filter(spare => @topics.all(topic => topic.basis != spare.basis))
+}
+
 // One of the ways in which a file can be written.
 type Scribe { rng: Rng, separator: csv.Separator }
 
@@ -210,7 +222,7 @@ pub fn Cooperative.files(self, seed: u64) -> Files {
   scribe.rng.shuffle(edit moves)
   scribe.rng.shuffle(edit readings)
   var rules = List<List<Text>>(), invoices = List<List<Text>>()
-  for topic in @topics {
+  for topic in @listed_topics() {
     word = if topic.basis is :meter(at) { meter_names[at][..] } else { topic.basis.name }
     rules.push([topic.name, scribe.name(word), topic.unit])
   }

@@ -24,9 +24,12 @@ pub fn load(files: Files) -> Books {
   (households, moves) = read_moves(files.moves, apartment_ids, edit problems)
   occupancies = place_moves(moves, listed, households, edit problems)
   readings = read_readings(files.readings, apartment_ids, edit problems)
+  meter_lines = first_line_of_each_meter(readings)
   apartments = place_readings(readings, listed, edit problems)
   reject_if_any(problems)
   (categories, category_ids) = read_rules(files.rules, apartments, edit problems)
+  reject_if_any(problems)
+  refuse_unused_meters(meter_lines, categories, edit problems)
   reject_if_any(problems)
   var books = Books(apartments, occupancies, households, categories)
   add_invoices(edit books, files.invoices, category_ids, edit problems)
@@ -170,6 +173,12 @@ fn read_readings(
   listed
 }
 
+fn first_line_of_each_meter(readings: [ListedReading]) -> Map<Text, Int> {
+  var lines = Map<Text, Int>()
+  for each in readings { _ = lines.get_or_insert(each.meter, each.line) }
+  lines
+}
+
 spec fn ListedReading.is_of(self, apartment: Int, meter: Text, reading: Reading) -> Bool {
   @apartment == apartment and @meter == meter and @reading == reading
 }
@@ -250,6 +259,20 @@ fn read_rule(row: Row, apartments: [Apartment]) -> Rule {
   if word == "equal" { return :equally }
   if apartments.any(apartment => apartment.meters.has(word)) { return :by_meter(word) }
   fail row.problem("shared_by is \"{word}\", which isn't area, equal or a meter in readings.csv")
+}
+
+// A meter that no rule names may be a slip for one that a rule does. The bills would then have an
+// estimate in place of its reading.
+fn refuse_unused_meters(
+  meter_lines: Map<Text, Int>,
+  categories: [Category],
+  edit problems: List<Problem>,
+) {
+  for meter, line in meter_lines {
+    if categories.any(category => category.rule == :by_meter(meter)) { continue }
+    message = "meter {meter} isn't the shared_by of any row in rules.csv"
+    problems.push(Problem { file: "readings.csv", line, message })
+  }
 }
 
 fn add_invoices(edit books: Books, text: Str, category_ids: Ids, edit problems: List<Problem>) {

@@ -165,7 +165,7 @@ test "every row reaches its own record, with its own dates and figures" (seed: u
 
   members = Set.of(made.flats.flat_map(flat => flat.tenancies.map(each => each.member)))
   expect books.households.size == members.size
-  expect books.categories == made.topics.map(topic => Category {
+  expect books.categories == made.listed_topics().map(topic => Category {
     name: topic.name,
     rule: match topic.basis {
       :equal => :equally
