@@ -115,6 +115,16 @@ test "bad invoices are refused" {
   ]
 }
 
+test "an invoice isn't lost between two ditto marks" {
+  invoices = """
+    A,City Heat,Heating,2026-01-01,2026-06-30,100,"
+    B,City Heat,Heating,2026-07-01,2026-12-31,200,"
+    """
+  expect problems_with(invoices: invoices) == [
+    "invoices.csv, line 8: a quote joins this row to the next. Take out the quote, or the cell's line breaks",
+  ]
+}
+
 test "an empty apartment without readings doesn't pass its water to the neighbors" {
   expect problems_with(apartments: "3A,40") == [
     "invoices.csv, line 6: apartment 3A needs a water reading before 2026-01-01, and one on or after 2026-12-31",
