@@ -1,3 +1,5 @@
+import random
+
 // Returns the amounts that were read, in cents, and the problems.
 fn read_amounts(text: Str) -> (List<Int>, List<Text>) {
   var amounts = List<Int>(), problems = List<Problem>()
@@ -58,4 +60,45 @@ test "no cell causes a panic" (cell: Text) { _ = read_amounts("name,amount\na,{c
 test "two columns with one name are refused, since they could disagree" {
   (amounts, problems) = read_amounts("name,amount,{each("amount", " Amount")}\na,1,2\n")
   expect amounts.is_empty() and problems.size == 1
+}
+
+// What someone who types a file by hand might put in a cell, without escaping it.
+table Typed | text: Str {
+  plain     | "pipe"
+  blank     | ""
+  ditto     | `"`
+  unclosed  | `"pipe`
+  inches    | `12"`
+  quoted    | `"pipe"`
+}
+
+test "whatever quotes are typed, each line is read as a row or a problem is listed" (seed: u64) {
+  var rng = random.new(seed)
+  separator = each(",", ";")
+  width = rng.between(2, 5)
+  var rows: List<List<Text>> = [List.filled_by(width, at => "column {at}")]
+  for _ in 0..rng.between(1, 4) { rows.push(List.filled(width, Text("x"))) }
+
+  // Quotes in one column are the likeliest to pair up. The first row's may have one too.
+  usual = rng.below(width)
+  for edit row in rows {
+    at = if rng.chance(0.9) { usual } else { rng.below(width) }
+    if rng.chance(0.7) { row[at] = (try rng.choice(Typed.all)).text }
+  }
+
+  var lines = List<Int>(), problems = List<Problem>()
+  text = rows.map(row => row.join(separator)).join(each("\n", "\r\n"))
+  each_row("a.csv", text, [], edit problems, row => lines.push(row.line))
+  expect not problems.is_empty() or lines == List.filled_by(rows.size - 1, at => at + 2)
+}
+
+test "a spreadsheet's cell may have line breaks, in any column" {
+  note = "\"Pipes, taps\nand drains\n\nPaid, late\""
+  text = each(
+    "note,name,amount\n{note},a,1\n,b,2\n",
+    "name,note,amount\na,\"Pipes\nand taps, drains\",1\nb,,2\n",
+    "name,amount,note\na,1,{note}\nb,2,\n",
+    "name,amount,\"a\nnote\"\na,1,\nb,2,\n",
+  )
+  expect read_amounts(text) == ([100, 200], [])
 }
