@@ -43,6 +43,8 @@ SPEC.md is silent on these. Each says what the program does until the owner deci
   years, give each part a number of its own.
 - A household is known by its member number, and has one bill for all of its apartments.
 - Names in the files match whatever their capitals and extra spaces. Finding also ignores accents.
+- A quoted cell may have line breaks. But it's refused if two of its row's lines each have as many
+  separators as the file's first line, since stray quotes may have joined them.
 - Amounts and areas have at most two decimal places, and readings three. So that sums can't
   overflow, a number has at most 12 digits before its point, and an area 8.
 - The program starts at the latest year that has an invoice, and compares a year with the one before

@@ -16,8 +16,11 @@ pub Problem is Shown {
 
 pub type Row { file: Text, pub readonly line: Int, cells: Map<Text, Text>, decimal_mark: Str }
 
+const joined_rows =
+  "a quote joins this row to the next. Take out the quote, or the cell's line breaks"
+
 // Calls `handle` with each row that isn't blank. It goes on after a row fails, so that the clerk
-// hears of all her mistakes at once.
+// hears of all her mistakes at once, and stops only where the text isn't CSV.
 pub fn each_row(
   file: Str,
   text: Str,
@@ -28,6 +31,13 @@ pub fn each_row(
   separator = csv.guess_separator(text)
   {
     var reader = csv.named_reader(text, separator)
+
+    // The first row's quotes may be stray too, so only its first line says how long a row is.
+    width = line_widths(reader.names, separator)[0]
+    if has_several_rows(reader.names, width, separator) {
+      return problems.push(Problem { file, line: 1, message: joined_rows })
+    }
+
     reader.rename_columns(name => unicode.name_key(name))
     missing = columns.filter(column => not reader.names.has(column))
     if not missing.is_empty() {
@@ -36,6 +46,11 @@ pub fn each_row(
     }
 
     while reader.next() {
+      if has_several_rows(reader.row, width, separator) {
+        problems.push(Problem { file, line: reader.line, message: joined_rows })
+        continue
+      }
+
       var cells = Map<Text, Text>()
       for at, name in reader.names { cells[name] = unicode.words(reader.row[at]).join(" ") }
       if cells.all((_, cell) => cell.is_empty()) { continue }
@@ -49,6 +64,17 @@ pub fn each_row(
   } catch e {
     problems.push(Problem { file, line: e.line, message: "{e.kind.message()}" })
   }
+}
+
+// Two stray quotes, such as ditto marks, make one cell of all the rows between them. A cell may
+// rightly have line breaks too, but then only one of the row's lines is `width` cells long.
+fn has_several_rows(cells: [Text], width: Size, separator: csv.Separator) -> Bool {
+  line_widths(cells, separator).count(each => each >= width) > 1
+}
+
+// How many cells each of the row's lines would have, if it had no quotes.
+fn line_widths(cells: [Text], separator: csv.Separator) -> List<Size> {
+  cells.join("{Char(separator)}").split('\n').map(line => line.split(separator).count())
 }
 
 pub fn Row.problem(self, message: Str) -> Problem { Problem { file: @file, line: @line, message } }

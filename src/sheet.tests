@@ -92,6 +92,10 @@ test "whatever quotes are typed, each line is read as a row or a problem is list
   expect not problems.is_empty() or lines == List.filled_by(rows.size - 1, at => at + 2)
 }
 
+test "a quote in the first row can't turn the second into names of columns" {
+  expect read_amounts("name,amount,\"note\n12\",1,x\n").1 == ["a.csv, line 1: {joined_rows}"]
+}
+
 test "a spreadsheet's cell may have line breaks, in any column" {
   note = "\"Pipes, taps\nand drains\n\nPaid, late\""
   text = each(
