@@ -211,6 +211,15 @@ test "no keys on a screen of any size lose the selection" (
   }
 }
 
+test "what's charged is whole on 80 columns, beside a large invoice and dates in another year" {
+  var files = fixture.files()
+  files.invoices += "2026-000417,City Heat,Heating,2025-07-15,2026-07-14,1843250.75,"
+  files.moves = files.moves.replace("2019-02-01,2026-03-31", "2019-02-01,2025-11-30")
+  expect screen_after("/okafor\r\r", files).lines().last() is some(total)
+    and total.ends_with(" 245,682.60")
+  expect screen_after("i/000417\r", files).contains(" 245,682.60")
+}
+
 test "a name can't send commands to the terminal" {
   var files = fixture.files()
   files.moves += "105,\x1b[2JPark,1A,2010-01-01,2010-12-31"
