@@ -1,5 +1,6 @@
 // A Session runs the view with no terminal.
 import ./fixture
+import ./generated
 import ./ledger { Ledger }
 import ./load { Files, load }
 
@@ -218,6 +219,32 @@ test "what's charged is whole on 80 columns, beside a large invoice and dates in
   expect screen_after("/okafor\r\r", files).lines().last() is some(total)
     and total.ends_with(" 245,682.60")
   expect screen_after("i/000417\r", files).contains(" 245,682.60")
+}
+
+test "on 40 columns or more, no row runs off the screen, and each shows what it comes to" (
+  seed: u64,
+  extra_columns: u8,
+) {
+  ledger = Ledger(load(generated.cooperative(seed).files(seed)))
+  year = try ledger.years.last()
+  var app = App(ledger), session = ui.Session.new((40 + extra_columns % 80, 20))
+  _ = render(edit session, edit app)
+
+  // These go through every kind of table.
+  for keys in ["", "\r", "\r", "i", "\r"] {
+    session.send_keys(keys)
+    lines = render(edit session, edit app).text().lines().map(line => Text(line.trim()))
+    :table(table) = app.visit.page.body else panic("it's a table")
+    columns = table.grid.columns
+    own = try columns.find_last_where(each => ["{year}"[..], "Charged", "Amount"].has(each.title))
+    last = try lines.find_where(line => line.starts_with("Total "))
+    titles = try lines[..last].find_last_where(line => line.starts_with(columns[0].title[..5]))
+    for at, line in lines[titles + 1..=last] {
+      cells = if titles + 1 + at == last { table.totals } else { table.rows[at].cells }
+      figures = line.trim_suffix("┃").trim()
+      expect not figures.ends_with("…") and figures.words().has(cells[own])
+    }
+  }
 }
 
 test "a name can't send commands to the terminal" {
