@@ -52,4 +52,6 @@ SPEC.md is silent on these. Each says what the program does until the owner deci
 - The list of households shows the apartments that each had in that year or the year before.
 - A category's change is explained in two parts: what the building's new cost would have done at
   last year's share, and the rest, which is put down to the change in share.
+- If a table is too wide for the screen, its names are shortened, and if that isn't enough, its
+  widest columns are left out. The first column and the amount that a row comes to always stay.
 - While a search hides some rows, their total is hidden too.

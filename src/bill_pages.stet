@@ -20,11 +20,12 @@ fn Totals.change(self) -> Cents { (@now else 0) - (@before else 0) }
 fn comparison(ledger: Ledger, year: Int, label_titles: [Text], lines: [Line]) -> Table {
   compares = ledger.years.has(year - 1)
   var columns = label_titles.map(title => Column { title, content: :name })
+  columns[0].is_essential = true
   if compares {
     columns.push(Column { title: "{year - 1}", content: :number })
   }
 
-  columns.push(Column { title: "{year}", content: :number })
+  columns.push(Column { title: "{year}", content: :number, is_essential: true })
   if compares { columns.push(Column { title: "Change", content: :change }) }
 
   rows =
@@ -167,13 +168,13 @@ pub fn category(ledger: Ledger, payer: Payer, year: Int, id: Size) -> Page {
   })
 
   columns = [
-    Column { title: "Invoice", content: :name },
+    Column { title: "Invoice", content: :name, is_essential: true },
     Column { title: "Supplier", content: :name },
     Column { title: "Apt", content: :name },
     Column { title: "Days", content: :dates },
     Column { title: "Amount", content: :number },
     Column { title: "Fraction", content: :number },
-    Column { title: "Charged", content: :number },
+    Column { title: "Charged", content: :number, is_essential: true },
   ]
   total = money_if_any(ledger.category_total(payer, year, id))
   Page {

@@ -26,11 +26,11 @@ pub fn invoices(books: Books, year: Int) -> Page {
   })
 
   columns = [
-    Column { title: "Invoice", content: :name },
+    Column { title: "Invoice", content: :name, is_essential: true },
     Column { title: "Supplier", content: :name },
     Column { title: "Category", content: :name },
     Column { title: "Period", content: :dates },
-    Column { title: "Amount", content: :number },
+    Column { title: "Amount", content: :number, is_essential: true },
   ]
   total = money(ids.sum(id => books.invoices[id].cost.amount))
   Page {
@@ -63,13 +63,13 @@ pub fn sharers(books: Books, id: Size) -> Page {
 
   category = books.categories[invoice.heading.category]
   columns = [
-    Column { title: "Paid by", content: :name },
+    Column { title: "Paid by", content: :name, is_essential: true },
     Column { title: "Apt", content: :name },
     Column { title: "Days", content: :dates },
     Column { title: weight_title(category), content: :number },
     Column { title: "Fraction", content: :number },
-    Column { title: "Charged", content: :number },
-    Column { title: "", content: :number },
+    Column { title: "Charged", content: :number, is_essential: true },
+    Column { title: "", content: :number, is_essential: true },
   ]
   totals: List<Text> = [
     "Total",

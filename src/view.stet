@@ -131,8 +131,9 @@ fn show_steps(steps: [Step]) {
 
 fn show_row(grid: Grid, cells: [Text], style: Style) {
   var runs = List<Run>()
-  for at, cell in cells {
-    if at > 0 { runs.push(Run { text: gap, style }) }
+  for at in grid.shown {
+    cell = cells[at]
+    if not runs.is_empty() { runs.push(Run { text: gap, style }) }
     color = if grid.columns[at].content is :change { change_color(cell) } else { style.color }
     runs.push(Run { text: grid.cell(at, cell), style: Style { ..style, color } })
   }
