@@ -149,6 +149,25 @@ test "a household is found by its name, member number or apartment" {
   expect screen_after("/{query}\r").starts_with("Müller › 2026")
 }
 
+test "a name is found without its accents, even those that are a part of the letter" {
+  (name, query) = each(
+    ("Søren", "soren"),
+    ("Łukasz", "lukasz"),
+    ("Yılmaz", "YILMAZ"),
+    ("Đặng", "dang"),
+    ("O’Brien", "o'brien"),
+  )
+  var files = fixture.files()
+  files.moves = files.moves.replace("Levi", name)
+  expect screen_after("/{query}\r", files).starts_with("{name} › 2026")
+}
+
+test "a name's vowels aren't taken for accents" {
+  var files = fixture.files()
+  files.moves = files.moves.replace("Levi", "강문석").replace("Chen", "김민수")
+  expect screen_after("/김민수\r", files).starts_with("김민수 › 2026")
+}
+
 test "a search hides the other rows, and the total that includes them" {
   expect screen_after("/1b") == """
     Households 2026
