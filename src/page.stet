@@ -1,4 +1,5 @@
 // What one screen says, apart from how it's drawn.
+import text_search
 import unicode
 import ./grid { Column, Grid }
 import ./ledger { Charge }
@@ -65,11 +66,4 @@ pub fn Table.find(self, query: Str) -> List<Size> {
 }
 
 // Also drops capitals, so that "muller" finds Müller.
-pub fn without_accents(name: Str) -> Text {
-  var plain = ""
-  for char in unicode.nfd(unicode.name_key(name)).chars {
-    if unicode.char_width(char) > 0 { plain.push_char(char) }
-  }
-
-  plain
-}
+pub fn without_accents(name: Str) -> Text { text_search.fold(unicode.name_key(name)) }
