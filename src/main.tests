@@ -31,6 +31,14 @@ test "q quits, and the terminal is put back" {
   expect Stdout.out.contains("Okafor")
 }
 
+test "Esc and a key that comes right after it both count" {
+  run_as_written()
+  Stdin.after(1s, "/")
+  Stdin.after(2s, "\x1bq")  // The q only quits if the Esc has ended the search.
+  Stdin.after(3s, "\x03")
+  expect main() == 0
+}
+
 test "Ctrl-C isn't a success" {
   run_as_written()
   Stdin.after(1s, "\x03")
