@@ -28,7 +28,7 @@ invoice.
 | ↑ ↓, Page Up, Page Down, Home, End | Choose a row |
 | Enter or → | Go down: household, category, invoice and its fraction |
 | Esc, ← or Backspace | Go back |
-| `/` | Find a row by a name or a number |
+| `/` | Find a row by a name in it, or a member, apartment or invoice number |
 | `s` | See who shared this invoice |
 | `b` | See the bill that this share is on |
 | `p`, `n` | Go to the previous or the next year |
@@ -48,7 +48,8 @@ order, and the ones in brackets can be left out.
 | invoices.csv | invoice, supplier, category, from, to, amount, [description] | The period includes both days. A credit note has a negative amount. |
 
 Dates are written 2026-12-31, and numbers 1234.50, or 1234,50 in a file with semicolons. If the
-files have mistakes, the program lists them by line, and shows no bills until they're mended.
+files have mistakes, the program lists them by line, and shows no bills until they're mended. It
+can't tell that a whole row is missing: without its row in moves.csv, a stay counts as empty.
 
 ## What's proved
 For every invoice in the books, whatever the apartments, moves and readings:
@@ -69,8 +70,8 @@ For the bills:
 - A year's bills, with the cooperative's, add up to that year's invoices.
 - A household's total stays the same, to the cent, whoever moves in or out of the apartments that it
   never had.
-- The two causes of a category's change add up to it. The first is last year's share of the change
-  in the building's cost, to the nearest cent.
+- Where a category's change is put down to two causes, they add up to it. The first is last year's
+  share of the change in the building's cost, to the nearest cent.
 
 For the meters and the files:
 
@@ -98,11 +99,13 @@ compare the program with a model that goes a day and a cent at a time, and share
 
 - Reading the files: that each row's names, dates and figures become the right record, whatever the
   order of the rows and columns, and that the stages of loading are joined up rightly.
-- That good records are accepted, and that no bill is shown if some are incomplete or clash.
+- That good records are accepted, and that no bill is shown if some are incomplete or clash, if a
+  name that refers to another file is misspelled, or if stray quotes have joined two rows.
 - That a stay is one share, and isn't cut into several.
 - What's on the pages: every share and total, and each line of a charge's working, down to what it
   says of the leftover cent. Two tests open every page, and check that each total is the sum of its
   rows and agrees with the page behind it.
+- That no table runs off a screen of 40 columns or more.
 - The keys, the layout and the wording of a change's causes, mostly on fixed examples.
 - The built program, on the sample and on 1,000 apartments with 5,000 invoices. That many take about
   a second to load, and 650 MB.
