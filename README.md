@@ -51,6 +51,15 @@ Dates are written 2026-12-31, and numbers 1234.50, or 1234,50 in a file with sem
 files have mistakes, the program lists them by line, and shows no bills until they're mended. It
 can't tell that a whole row is missing: without its row in moves.csv, a stay counts as empty.
 
+The files have two limits:
+
+- **A replaced meter has to count on from the old one.** Add the old meter's last reading to each of
+  the new one's. A reading that's lower than an earlier one is refused, but if you forget, and the
+  new meter has already passed the old one, nothing notices.
+- **There's one list of apartments, areas and rules for all years.** Adding or removing an
+  apartment, or changing an area or a rule, changes past bills too, without a warning. To keep those
+  as they were sent, save a copy of the folder first.
+
 ## What's proved
 For every invoice in the books, whatever the apartments, moves and readings:
 
