@@ -1,6 +1,26 @@
-// A building that's small enough to check by hand. Apartment 1B is empty in April and May of 2026.
+// The files that tests start from.
 import ./load { Files }
 
+const sample_folder = embed "../sample/"
+
+// The files in sample/, without the rows that begin with any of these texts.
+pub fn sample(without: [Str] = []) -> Files {
+  Files {
+    apartments: sample_file("apartments.csv", without),
+    moves: sample_file("moves.csv", without),
+    readings: sample_file("readings.csv", without),
+    rules: sample_file("rules.csv", without),
+    invoices: sample_file("invoices.csv", without),
+  }
+}
+
+fn sample_file(name: Str, without: [Str]) -> Text {
+  (_, contents) = sample_folder.first_where(file => file.0 == name) else panic("it's in sample/")
+  text = contents.utf8() else panic("the sample is UTF-8")
+  text.lines().filter(row => not without.any(start => row.starts_with(start))).join("\n") + "\n"
+}
+
+// A building that's small enough to check by hand. Apartment 1B is empty in April and May of 2026.
 pub fn files() -> Files {
   Files {
     apartments: """

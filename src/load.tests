@@ -18,6 +18,10 @@ fn problems_with(
   files.readings += readings
   files.rules += rules
   files.invoices += invoices
+  problems_in(files)
+}
+
+fn problems_in(files: Files) -> List<Text> {
   _ = load(files) catch rejected { return rejected.problems.map(problem => "{problem}") }
   []
 }
@@ -129,6 +133,26 @@ test "an empty apartment without readings doesn't pass its water to the neighbor
   expect problems_with(apartments: "3A,40") == [
     "invoices.csv, line 6: apartment 3A needs a water reading before 2026-01-01, and one on or after 2026-12-31",
   ]
+}
+
+test "a move without a reading is refused, and each missing reading is listed once" {
+  expect problems_in(fixture.sample(without: ["2A,water,2026-03-31", "2A,water,2026-05-31"])) == [
+    "invoices.csv, line 14: apartment 2A needs a water reading on 2026-03-31, the last day before it changed hands",
+    "invoices.csv, line 14: apartment 2A needs a water reading on 2026-05-31, the last day before it changed hands",
+  ]
+}
+
+test "a move after an invoice's period needs a reading if the period's estimate reaches past it" {
+  expect problems_in(fixture.sample(without: ["3B,water,2026-07-31", "W-8619"])) == [
+    "invoices.csv, line 14: apartment 3B needs a water reading on 2026-07-31, the last day before it changed hands",
+  ]
+  expect load(fixture.sample(without: ["3B,water,2026-07-31", "W-8619", "W-8206"])) succeeds
+}
+
+test "back-to-back stays of one member need no reading between them" {
+  var files = fixture.sample(without: ["102,"])
+  files.moves += "102,The Okafors,1B,2018-03-01,2026-05-15\n102,The Okafors,1B,2026-05-16,"
+  expect load(files) succeeds
 }
 
 test "there has to be an invoice" {
