@@ -1,8 +1,8 @@
 // The cooperative's records, with every invoice already shared.
-import ./calendar { Period }
+import ./calendar { Day, Period }
 import ./occupancy { Occupancy, Payer }
 import ./rounding { is_rounding }
-import ./sharing { Apartment, Cents, Cost, Rule, Split, can_be_shared, is_shared }
+import ./sharing { Apartment, Cents, Cost, Rule, Share, Split, can_be_shared, is_shared }
 
 // Two households can have the same name, so it's the member number that tells them apart.
 pub data Household { member: Text, name: Text }
@@ -130,4 +130,21 @@ pub proof fn each_day_falls_to_whoever_lived_there(books: Books, id: Size, at: S
 
   calendar.each_day_is_in_one_tile(shares.map(share => share.period), invoice.cost.period, day)
   occupancy.one_stay_at_a_time(books.occupancies[at], day)
+}
+
+// Take any share by a meter, and any day on which another payer had that apartment. A real reading
+// comes between that day and the share's days, and the share counts nothing from beyond it.
+pub proof fn nobody_pays_for_anothers_use(
+  books: Books,
+  id: Size,
+  at: Size,
+  share: Share,
+  day: Day,
+) {
+  require id < books.invoices.size and at < books.apartments.size
+  require books.invoices[id].split.parts[at].shares.has(share)
+  require books.occupancies[at].payer_on(day) != share.payer
+  claim if books.invoices[id].cost.rule is :by_meter(name) {
+    books.apartments[at].meters.get(name) is some(meter) and meter.keeps_apart(share.period, day)
+  }
 }

@@ -140,7 +140,53 @@ pub fn cooperative(seed: u64) -> Cooperative {
   ]
   topics = rng.sample(kinds, rng.between(1, kinds.size))
   papers = List.filled_by(rng.between(1, 8), number => make_paper(edit rng, number, topics.size))
-  Cooperative { flats, members, topics, papers }
+  var made = Cooperative { flats, members, topics, papers }
+  made.read_at_handovers(seed)
+  made
+}
+
+// A reading that's needed and isn't there.
+pub data Gap { flat: Int, meter: Int, day: Int }
+
+fn Flat.member_on(self, day: Int) -> Int? {
+  @tenancies.first_where(each => each.first <= day <= (each.last else day))?.member
+}
+
+// Goes a day at a time between the marks on either side of each metered paper.
+pub fn Cooperative.gaps(self) -> List<Gap> {
+  var gaps = List<Gap>()
+  for paper in @papers {
+    :meter(meter) = @topics[paper.topic].basis else continue
+    for at, flat in @flats {
+      days = flat.meters[meter].map(mark => mark.day)
+      before = days.filter(day => day < paper.first).max() else continue
+      after = days.filter(day => day >= paper.last).min() else continue
+      for day in before..=after {
+        if flat.member_on(day) != flat.member_on(day + 1) and not days.has(day) {
+          gaps.push_unique(Gap { flat: at, meter, day })
+        }
+      }
+    }
+  }
+
+  gaps
+}
+
+// Adds just the marks that are needed. A meter that rose every day still does.
+pub fn Cooperative.read_at_handovers(edit self, seed: u64) {
+  var rng = random.new(seed)
+  for gap in @gaps() {
+    edit marks = @flats[gap.flat].meters[gap.meter]
+    at = marks.count(mark => mark.day < gap.day)
+    before = copy marks[at - 1]
+    after = copy marks[at]
+    per_day = if after.level - before.level >= after.day - before.day { 1 } else { 0 }
+    level = rng.between(
+      before.level + per_day * (gap.day - before.day),
+      after.level - per_day * (after.day - gap.day),
+    )
+    marks.insert(at, Mark { day: gap.day, level })
+  }
 }
 
 // The rows of rules.csv. Every meter needs one, so after the topics come some that have no

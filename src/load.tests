@@ -1,4 +1,5 @@
 import csv
+import random
 import ./books { Invoice }
 import ./fixture
 import ./generated { Mark, Paper, Tenancy, meter_names }
@@ -289,6 +290,31 @@ test "a metered invoice is refused just if the readings don't reach over it" (
   ]
   is_covered = first < paper.first and last >= paper.last
   expect files_at_fault(made.files(seed)).join(" ") == if is_covered { "" } else { "invoices.csv" }
+}
+
+test "whichever readings are left out, just those that a handover needs are asked for" (
+  seed: u64,
+  lost: u8,
+) {
+  var made = generated.cooperative(seed), rng = random.new(seed)
+  for edit flat in made.flats {
+    for edit marks in flat.meters {
+      marks.retain(
+        mark => [generated.first_read, generated.last_read].has(mark.day) or rng.below(3) > lost % 3
+      )
+    }
+  }
+
+  expected = made.gaps().map(
+    gap => "apartment {made.flats[gap.flat].name} needs a {meter_names[gap.meter]} reading on "
+      + "{generated.date_of(gap.day)}, the last day before it changed hands"
+  )
+  if expected.is_empty() {
+    expect load(made.files(seed)) succeeds
+  } else {
+    expect load(made.files(seed)) fails Rejected { problems }
+      and problems.map(problem => problem.message).sorted() == expected.sorted()
+  }
 }
 
 test "a cell that's blank or makes no sense is refused at its line, and never skipped" {

@@ -1,5 +1,5 @@
 // A meter's readings, and what it showed on the days between them.
-import ./calendar { Day }
+import ./calendar { Day, Period }
 
 // What the meter showed at the end of a day, in thousandths of its unit.
 pub data Reading { day: Day, level: Size }
@@ -79,6 +79,16 @@ pub proof fn level_never_falls(meter: Meter, earlier: Int, later: Int) {
   claim if meter.level_on(earlier) is some(low) and meter.level_on(later) is some(high) {
     low <= high
   }
+}
+
+// Whether a reading has the day on one side of it, and all of the period's use on the other.
+pub spec fn Meter.keeps_apart(self, period: Period, day: Int) -> Bool {
+  @level_on(period.first - 1) is some(low)
+    and @level_on(period.last) is some(high)
+    and @readings.any(each => {
+      (day <= each.day < period.first and each.level <= low)
+        or (period.last <= each.day < day and high <= each.level)
+    })
 }
 
 // Returns the two readings that the estimate for this day comes from.

@@ -45,6 +45,12 @@ pub spec fn answers_for(payer: Payer, period: Period, stays: [Stay]) -> Bool {
   }
 }
 
+// Who had the apartment on that day.
+pub spec fn Occupancy.payer_on(self, day: Int) -> Payer {
+  stay = @stays.first_where(each => each.includes(day)) else return :cooperative
+  :household(stay.household)
+}
+
 // So whoever lived there on a day is the only one who can answer for it.
 pub proof fn one_stay_at_a_time(occupancy: Occupancy, day: Int) {
   claim every i, one in occupancy.stays {
