@@ -43,13 +43,19 @@ order, and the ones in brackets can be left out.
 |-|-|-|
 | apartments.csv | apartment, area | The area is in m². |
 | moves.csv | member, name, apartment, moved_in, moved_out | A row for each stay. Leave moved_out blank while it lasts. |
-| readings.csv | apartment, meter, date, reading | A reading counts as taken at the end of its day, so date a newcomer's first one the day before they move in. Each meter has to be named in rules.csv. |
+| readings.csv | apartment, meter, date, reading | A reading counts as taken at the end of its day. Each meter has to be named in rules.csv. |
 | rules.csv | category, shared_by, [unit] | shared_by is `area`, `equal` or a meter's name, such as `water`. |
 | invoices.csv | invoice, supplier, category, from, to, amount, [description] | The period includes both days. A credit note has a negative amount. |
 
 Dates are written 2026-12-31, and numbers 1234.50, or 1234,50 in a file with semicolons. If the
 files have mistakes, the program lists them by line, and shows no bills until they're mended. It
 can't tell that a whole row is missing: without its row in moves.csv, a stay counts as empty.
+
+Read the meters whenever an apartment changes hands, which includes falling empty and being let
+again. Date the reading on the outgoing payer's last day: the day that a household moves out, or the
+day before one moves into an empty apartment. If an invoice needs such a reading and it isn't there,
+the program names the apartment, the meter and the date. At the edges of an invoice's period, a level
+is estimated from the readings on either side.
 
 The files have two limits:
 
@@ -87,7 +93,10 @@ For the meters and the files:
 - An estimated level is on the straight line between the readings on either side, rounded down to a
   thousandth. It never falls from one day to the next, and none is made outside the readings.
 - If a meter was read at both ends of a share's days, the share counts for just the difference.
-  Otherwise it's an estimate, which may include use from before or after a stay.
+- No share counts use from a day when another payer had the apartment. A real reading comes between
+  that day and the share's days, and no estimate reaches past it.
+- The readings that are found to be missing are just those of the handovers between an apartment's
+  last reading before the period and its first on or after the period's last day.
 - The books never have two stays in one apartment on one day, or a meter that runs backward.
 - Once the rows of moves.csv and readings.csv have been read, each is put with its own apartment and
   meter, and nothing else is, unless a problem is listed.
@@ -110,6 +119,7 @@ compare the program with a model that goes a day and a cent at a time, and share
   order of the rows and columns, and that the stages of loading are joined up rightly.
 - That good records are accepted, and that no bill is shown if some are incomplete or clash, if a
   name that refers to another file is misspelled, or if stray quotes have joined two rows.
+- That each missing reading is listed, and only once.
 - That a stay is one share, and isn't cut into several.
 - What's on the pages: every share and total, and each line of a charge's working, down to what it
   says of the leftover cent. Two tests open every page, and check that each total is the sum of its

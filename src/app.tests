@@ -13,7 +13,10 @@ data ExtraInvoice { kind: Kind, start: u8, length: u8, cents: i32 }
 // Adds invoices to the fixture, and has Levi take apartment 1B too while it's empty.
 fn ledger_with(invoices: [ExtraInvoice], stay_days: u8) -> Ledger {
   var files = fixture.files()
-  files.moves += "104,Levi,1B,2026-04-02,{date(new_year_2026 + 91 + stay_days % 60)}"
+  moved_out = date(new_year_2026 + 91 + stay_days % 60)
+  files.moves += "104,Levi,1B,2026-04-02,{moved_out}"
+  files.readings += "1B,water,2026-04-01,210.1\n"
+  if "{moved_out}" != "2026-05-31" { files.readings += "1B,water,{moved_out},215" }
   for at, invoice in invoices.first_items(6) {
     first = new_year_2026 + invoice.start
 

@@ -1,5 +1,6 @@
 // The cooperative's records, with every invoice already shared.
 import ./calendar { Day, Period }
+import ./handover { is_read_at_handovers, missing_readings }
 import ./occupancy { Occupancy, Payer }
 import ./rounding { is_rounding }
 import ./sharing { Apartment, Cents, Cost, Rule, Share, Split, can_be_shared, is_shared }
@@ -12,6 +13,9 @@ pub data Category { name: Text, rule: Rule, unit: Text }
 
 // What's written on an invoice, apart from its cost.
 pub data Heading { number: Text, supplier: Text, description: Text, category: Size }
+
+// An invoice was refused because `missing_readings` finds some.
+pub data UnreadHandover {}
 
 pub type Invoice {
   pub readonly heading: Heading,
@@ -43,6 +47,11 @@ pub type Books {
       and is_shared(invoice.split, invoice.cost, @apartments, @occupancies)
   }
 
+  // Each handover that an invoice's use could be estimated across has a reading.
+  claim every invoice in @invoices {
+    is_read_at_handovers(invoice.cost.rule, invoice.cost.period, @apartments, @occupancies)
+  }
+
   // Its split is the very one that `neighbors_never_matter` is about.
   claim every invoice in @invoices {
     sharing.split(invoice.cost, @apartments, @occupancies) returns split and split == invoice.split
@@ -63,7 +72,9 @@ pub fn Books.new(
 pub fn Books.add_invoice(edit self, take heading: Heading, amount: Cents, period: Period) {
   require heading.category < @categories.size
   spec wanted = Cost { amount, period, rule: (old @categories)[(old heading).category].rule }
-  claim succeeds == can_be_shared(wanted, @apartments)
+  claim succeeds
+    == (can_be_shared(wanted, @apartments)
+      and is_read_at_handovers(wanted.rule, period, @apartments, @occupancies))
   claim identical(self, Books { ..old self, invoices: @invoices })
   claim if fails { @invoices == old @invoices }
   claim if succeeds {
@@ -75,6 +86,8 @@ pub fn Books.add_invoice(edit self, take heading: Heading, amount: Cents, period
 
   cost = Cost { amount, period, rule: @categories[heading.category].rule }
   split = sharing.split(cost, @apartments, @occupancies)
+  missing = missing_readings(cost.rule, period, @apartments, @occupancies)
+  if not missing.is_empty() { fail UnreadHandover {} }
   @invoices.push(Invoice { heading, cost, split })
 }
 
@@ -146,5 +159,30 @@ pub proof fn nobody_pays_for_anothers_use(
   require books.occupancies[at].payer_on(day) != share.payer
   claim if books.invoices[id].cost.rule is :by_meter(name) {
     books.apartments[at].meters.get(name) is some(meter) and meter.keeps_apart(share.period, day)
+  }
+
+  spec cost = books.invoices[id].cost
+  spec shares = books.invoices[id].split.parts[at].shares
+  spec occupancy = books.occupancies[at]
+  calendar.tiles_are_inside(shares.map(each => each.period), cost.period)
+  prove cost.period.first <= share.period.first and share.period.last <= cost.period.last
+  prove every each in share.period.first..=share.period.last {
+    occupancy.payer_on(each) == share.payer
+  }
+
+  if cost.rule is :by_meter(name) and books.apartments[at].meters.get(name) is some(meter) {
+    prove every each: Day {
+      not handover.lacks_reading(meter, occupancy, cost.period, each)
+    } by {
+      prove not handover.is_missing(
+        handover.MissingReading { apartment: at, meter: name, day: each },
+        cost.rule,
+        cost.period,
+        books.apartments,
+        books.occupancies,
+      )
+    }
+
+    handover.readings_keep_payers_apart(meter, occupancy, cost.period, share.period, day)
   }
 }

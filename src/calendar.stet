@@ -40,6 +40,14 @@ pub proof fn each_day_is_in_one_tile(periods: [Period], whole: Period, day: Int)
   }
 }
 
+pub proof fn tiles_are_inside(periods: [Period], whole: Period) {
+  require tile(periods, whole)
+  claim every period in periods { whole.first <= period.first and period.last <= whole.last } by {
+    each_day_is_in_one_tile(periods, whole, period.first)
+    each_day_is_in_one_tile(periods, whole, period.last)
+  }
+}
+
 test "a period includes both of its ends" {
   january = Period { first: 0, last: 30 }
   expect january.days() == 31 and "{january}" == "1970-01-01 – 1970-01-31"

@@ -44,6 +44,7 @@ pub fn files() -> Files {
       1A,water,2025-12-31,100
       1B,water,2025-12-31,200
       1B,water,2026-03-31,210
+      1B,water,2026-05-31,216.1
       1B,water,2026-12-31,237.5
       2A,water,2025-12-31,0
       2A,water,2026-12-31,32.5

@@ -2,6 +2,7 @@
 import unicode { name_key }
 import ./books { Books, Category, Heading, Household }
 import ./calendar { Period, date }
+import ./handover { MissingReading, missing_readings }
 import ./meter { Meter, Reading }
 import ./occupancy { Occupancy, Stay }
 import ./sharing { Apartment, Area, Rule, Unshareable }
@@ -278,6 +279,9 @@ fn refuse_unused_meters(
 fn add_invoices(edit books: Books, text: Str, category_ids: Ids, edit problems: List<Problem>) {
   columns = ["invoice", "supplier", "category", "from", "to", "amount"]
   var seen = Set<(Text, Text)>(), turnover = 0
+
+  // Each missing reading, with the line of the first invoice that needs it.
+  var needed = Map<MissingReading, Int>()
   each_row("invoices.csv", text, columns, edit problems, row => {
     heading = Heading {
       number: row.text("invoice"),
@@ -298,10 +302,23 @@ fn add_invoices(edit books: Books, text: Str, category_ids: Ids, edit problems: 
 
     turnover += amount.abs()
     category = heading.category
-    books.add_invoice(heading, amount, period) catch reason {
-      fail row.problem(explain(reason, books.categories[category].rule, period, books.apartments))
+    books.add_invoice(heading, amount, period) catch refusal {
+      rule = books.categories[category].rule
+      for missing in missing_readings(rule, period, books.apartments, books.occupancies) {
+        _ = needed.get_or_insert(missing, row.line)
+      }
+
+      if refusal is Unshareable(reason) {
+        fail row.problem(explain(reason, rule, period, books.apartments))
+      }
     }
   })
+
+  for missing, line in needed {
+    message = "apartment {books.apartments[missing.apartment].name} needs a {missing.meter} "
+      + "reading on {date(missing.day)}, the last day before it changed hands"
+    problems.push(Problem { file: "invoices.csv", line, message })
+  }
 
   if books.invoices.is_empty() and problems.is_empty() {
     problems.push(Problem { file: "invoices.csv", line: 2, message: "there are no invoices" })

@@ -87,15 +87,15 @@ test "bad readings are refused" {
     readings: "1A,Water,2026-12-31,131\n1A,water,2026-06-30,99\n1A,heat,2026-06-30,-1"
   )
     == [
-      "readings.csv, line 9: this meter has two readings on 2026-12-31",
-      "readings.csv, line 10: reading is lower than this meter's on 2025-12-31",
-      "readings.csv, line 11: reading is negative",
+      "readings.csv, line 10: this meter has two readings on 2026-12-31",
+      "readings.csv, line 11: reading is lower than this meter's on 2025-12-31",
+      "readings.csv, line 12: reading is negative",
     ]
 }
 
 test "a reading whose meter is misspelled isn't passed over for an estimate" {
   expect problems_with(readings: "1B,watr,2026-05-31,211\n2A,Watr,2026-01-31,3")
-    == ["readings.csv, line 9: meter watr isn't the shared_by of any row in rules.csv"]
+    == ["readings.csv, line 10: meter watr isn't the shared_by of any row in rules.csv"]
 }
 
 test "bad rules are refused" {
@@ -148,6 +148,14 @@ test "a move after an invoice's period needs a reading if the period's estimate 
     "invoices.csv, line 14: apartment 3B needs a water reading on 2026-07-31, the last day before it changed hands",
   ]
   expect load(fixture.sample(without: ["3B,water,2026-07-31", "W-8619", "W-8206"])) succeeds
+}
+
+test "a move before an invoice's period needs a reading too, whatever else the invoice lacks" {
+  files = fixture.sample(without: ["2A,water,2026-05-31", "1A,water,2026-12-31", "W-8206"])
+  expect problems_in(files) == [
+    "invoices.csv, line 14: apartment 1A needs a water reading before 2026-07-01, and one on or after 2026-12-31",
+    "invoices.csv, line 14: apartment 2A needs a water reading on 2026-05-31, the last day before it changed hands",
+  ]
 }
 
 test "back-to-back stays of one member need no reading between them" {
@@ -248,6 +256,7 @@ test "one more stay is refused just if it shares a day with another" (
   forever = Int.max_value()
   clashes =
     stays.any(each => max(each.first, days[0]) <= min(each.last else forever, last else forever))
+  made.read_at_handovers(seed)
   expect files_at_fault(made.files(seed)).join(" ") == if clashes { "moves.csv" } else { "" }
 }
 
@@ -288,6 +297,7 @@ test "a metered invoice is refused just if the readings don't reach over it" (
     Mark { day: first, level: 0 },
     Mark { day: last, level: 1_000_000 },
   ]
+  made.read_at_handovers(seed)
   is_covered = first < paper.first and last >= paper.last
   expect files_at_fault(made.files(seed)).join(" ") == if is_covered { "" } else { "invoices.csv" }
 }

@@ -81,6 +81,30 @@ pub proof fn level_never_falls(meter: Meter, earlier: Int, later: Int) {
   }
 }
 
+pub spec fn Meter.reaches_over(self, period: Period) -> Bool {
+  @readings.any(each => each.day < period.first) and @readings.any(each => each.day >= period.last)
+}
+
+// Whether the day is later than every reading before the period, and earlier than every reading on
+// or after its last day.
+pub spec fn Meter.is_within_reach(self, period: Period, day: Int) -> Bool {
+  @readings.all(each => not (day <= each.day < period.first or period.last <= each.day <= day))
+}
+
+// Widens the period to the nearest readings, which gives the days that its use is worked out from.
+pub fn Meter.reach(self, period: Period) -> Period? {
+  claim (result is not none) == @reaches_over(period)
+  claim if result is some(reach) {
+    every day: Day {
+      (reach.first <= day < reach.last) == @is_within_reach(period, day)
+    }
+  }
+
+  before = try @readings.get(@count_before(period.first) - 1)
+  after = try @readings.get(@count_before(period.last))
+  Period { first: before.day + 1, last: after.day }
+}
+
 // Whether a reading has the day on one side of it, and all of the period's use on the other.
 pub spec fn Meter.keeps_apart(self, period: Period, day: Int) -> Bool {
   @level_on(period.first - 1) is some(low)

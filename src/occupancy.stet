@@ -45,18 +45,34 @@ pub spec fn answers_for(payer: Payer, period: Period, stays: [Stay]) -> Bool {
   }
 }
 
-// Who had the apartment on that day.
-pub spec fn Occupancy.payer_on(self, day: Int) -> Payer {
-  stay = @stays.first_where(each => each.includes(day)) else return :cooperative
-  :household(stay.household)
-}
-
 // So whoever lived there on a day is the only one who can answer for it.
 pub proof fn one_stay_at_a_time(occupancy: Occupancy, day: Int) {
   claim every i, one in occupancy.stays {
     every j, other in occupancy.stays {
       if one.includes(day) and other.includes(day) { i == j }
     }
+  }
+}
+
+// Who had the apartment on that day.
+pub spec fn Occupancy.payer_on(self, day: Int) -> Payer {
+  stay = @stays.first_where(each => each.includes(day)) else return :cooperative
+  :household(stay.household)
+}
+
+// Whether that's the last day of one payer's before another's. Two stays of one household in a row
+// have no handover between them.
+pub spec fn Occupancy.changes_hands_after(self, day: Int) -> Bool {
+  @payer_on(day) != @payer_on(day + 1)
+}
+
+pub proof fn payers_change_by_handovers(occupancy: Occupancy, earlier: Day, later: Day) {
+  require earlier <= later and occupancy.payer_on(earlier) != occupancy.payer_on(later)
+  claim any day in earlier..later { occupancy.changes_hands_after(day) }
+  decreases later - earlier
+
+  if not occupancy.changes_hands_after(earlier) {
+    payers_change_by_handovers(occupancy, earlier + 1, later)
   }
 }
 
@@ -95,10 +111,33 @@ pub fn Occupancy.spells(self, period: Period) -> List<Spell> {
   spells
 }
 
+// Returns the outgoing payer's last day, for each handover between two days of the period.
+pub fn Occupancy.handovers(self, period: Period) -> List<Day> {
+  claim every day: Day {
+    result.has(day) == (period.first <= day < period.last and @changes_hands_after(day))
+  }
+
+  var days = List<Day>(), spell = @first_spell(period)
+  while spell.period.last < period.last {
+    invariant period.first <= spell.period.first and spell.period.last <= period.last
+    invariant every day in spell.period.first..=spell.period.last { @payer_on(day) == spell.payer }
+    invariant every day: Day {
+      days.has(day) == (period.first <= day < spell.period.first and @changes_hands_after(day))
+    }
+
+    next = @first_spell(Period { first: spell.period.last + 1, last: period.last })
+    if next.payer != spell.payer { days.push(spell.period.last) }
+    spell = next
+  }
+
+  days
+}
+
 // Returns the spell with which the period begins.
 fn Occupancy.first_spell(self, period: Period) -> Spell {
   claim result.period.first == period.first and result.period.last <= period.last
   claim answers_for(result.payer, result.period, @stays)
+  claim every day in result.period.first..=result.period.last { @payer_on(day) == result.payer }
 
   stay = @stays.first_where(each => not each.ends_before(period.first))
     else return Spell { payer: :cooperative, period }

@@ -91,11 +91,15 @@ test "a charge shows its fraction, down to the leftover cent" {
 }
 
 test "a metered charge says which levels were read, and which were estimated" {
-  screen = screen_after("\r{down}\r\r")
-  expect screen.contains(
-    "Meter before    216.1, estimated for 2026-05-31 between the readings of 210"
+  var files = fixture.files()
+  files.invoices += "X,Waterworks,Water,2026-06-11,2026-12-31,553.32,"
+  estimated = screen_after("\r{down}\r{down}\r", files)
+  expect estimated.contains(
+    "Meter before    217.1, estimated for 2026-06-10 between the readings of 216.1"
   )
-  expect screen.contains("on 2026-03-31 and 237.5 on 2026-12-31")
+  expect estimated.contains("on 2026-05-31 and 237.5 on 2026-12-31")
+  screen = screen_after("\r{down}\r\r", files)
+  expect screen.contains("Meter before    216.1, read on 2026-05-31")
   expect screen.contains("Meter after     237.5, read on 2026-12-31")
   expect screen.contains("This share      21.4 m³") and screen.contains("Whole building  100 m³")
   expect screen.contains("None is needed.") and screen.contains("Charged         107.00")

@@ -53,6 +53,10 @@ fn save_large_cooperative() {
     apartments.add("A{id},{30 + id % 90}.25\n")
     moved_out = if id % 5 == 0 { "2026-03-15" } else { "" }
     moves.add("{id},Family {id},A{id},2000-01-01,{moved_out}\n")
+    if id % 5 == 0 {
+      readings.add("A{id},water,{moved_out},{2025 * (1 + id % 7)}.5\n")
+    }
+
     for year in 2021..=2026 {
       readings.add("A{id},water,{year}-12-31,{year * (1 + id % 7)}\n")
     }
