@@ -45,7 +45,7 @@ order, and the ones in brackets can be left out.
 | moves.csv | member, name, apartment, moved_in, moved_out | A row for each stay. Leave moved_out blank while it lasts. |
 | readings.csv | apartment, meter, date, reading | A reading counts as taken at the end of its day. Each meter has to be named in rules.csv. |
 | rules.csv | category, shared_by, [unit] | shared_by is `area`, `equal` or a meter's name, such as `water`. |
-| invoices.csv | invoice, supplier, category, from, to, amount, [description] | The period includes both days. A credit note has a negative amount. |
+| invoices.csv | invoice, supplier, category, from, to, amount, [description] | The period includes both days, and can touch up to ten calendar years. A credit note has a negative amount. |
 
 Dates are written 2026-12-31, and numbers 1234.50, or 1234,50 in a file with semicolons. If the
 files have mistakes, the program lists them by line, and shows no bills until they're mended. It

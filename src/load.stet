@@ -11,6 +11,9 @@ import ./sheet { Problem, Row, each_row }
 // While all the invoices together stay below this, no total or difference of totals can overflow.
 const max_turnover_cents = 1_000_000_000_000_000_000
 
+// An invoice's period that touches more calendar years than this is likely to be a slip.
+const max_years = 10
+
 // The text of each file.
 pub data Files { apartments: Text, moves: Text, readings: Text, rules: Text, invoices: Text }
 
@@ -329,6 +332,10 @@ fn read_period(row: Row) -> Period {
   first = row.day("from")
   last = row.day("to")
   if last < first { fail row.problem("to is before from") }
+  if date(last).year - date(first).year + 1 > max_years {
+    fail row.problem("the period touches more than {max_years} calendar years. Check its dates")
+  }
+
   Period { first, last }
 }
 

@@ -392,11 +392,21 @@ test "an invoice that can't be shared by its meter says why" {
     == ["invoices.csv, line 8: nothing was used in this period, so there's nothing to share it by"]
 }
 
+test "a period can touch ten calendar years, and no more" {
+  var files = fixture.sample()
+  files.invoices += "A,Harbor Mutual,Insurance,2026-01-01,2035-12-31,2000.00,\n"
+  expect load(files) succeeds
+  period = each("2026-07-01,2062-06-30", "2026-12-31,2036-01-01", "0001-01-01,9999-12-31")
+  files.invoices += "B,Harbor Mutual,{each("Insurance", "Water")},{period},2000.00,"
+  expect problems_in(files)
+    == ["invoices.csv, line 21: the period touches more than 10 calendar years. Check its dates"]
+}
+
 test "areas that couldn't be added up are refused" {
   var files = fixture.files()
-  files.apartments = "apartment,area\n1A,99999999\n1B,99999999\n2A,99999999"
-  files.invoices += "X,City Heat,Heating,0001-01-01,9999-12-31,1,"
-  expect load(files) fails Rejected { problems }
-    and problems.map(problem => "{problem}")
-      == ["invoices.csv, line 8: the areas or readings are too large to add up"]
+  for number in 0..20_000 { files.apartments += "{number},99999999\n" }
+  files.invoices = "invoice,supplier,category,from,to,amount\n"
+  files.invoices += "X,City Heat,Heating,2026-01-01,2026-12-31,1"
+  expect problems_in(files)
+    == ["invoices.csv, line 2: the areas or readings are too large to add up"]
 }
