@@ -23,7 +23,7 @@ pub type Invoice {
   pub readonly split: Split,
 }
   // The shares of an invoice add up to it exactly.
-  claim @split.parts.sum(part => part.shares.sum(share => share.cents)) == @cost.amount
+  claim @split.portions.sum(portion => portion.shares.sum(share => share.cents)) == @cost.amount
   claim @split.whole > 0
 
 // There's an occupancy for each apartment. Records refer to each other by their positions here.
@@ -128,7 +128,7 @@ pub proof fn each_day_falls_to_whoever_lived_there(books: Books, id: Size, at: S
   require id < books.invoices.size and at < books.apartments.size
 
   spec invoice = books.invoices[id]
-  spec shares = invoice.split.parts[at].shares
+  spec shares = invoice.split.portions[at].shares
   spec stays = books.occupancies[at].stays
   claim shares.count(share => share.period.includes(day))
     == if invoice.cost.period.includes(day) { 1 } else { 0 }
@@ -155,14 +155,14 @@ pub proof fn nobody_pays_for_anothers_use(
   day: Day,
 ) {
   require id < books.invoices.size and at < books.apartments.size
-  require books.invoices[id].split.parts[at].shares.has(share)
+  require books.invoices[id].split.portions[at].shares.has(share)
   require books.occupancies[at].payer_on(day) != share.payer
   claim if books.invoices[id].cost.rule is :by_meter(name) {
     books.apartments[at].meters.get(name) is some(meter) and meter.keeps_apart(share.period, day)
   }
 
   spec cost = books.invoices[id].cost
-  spec shares = books.invoices[id].split.parts[at].shares
+  spec shares = books.invoices[id].split.portions[at].shares
   spec occupancy = books.occupancies[at]
   calendar.tiles_are_inside(shares.map(each => each.period), cost.period)
   prove cost.period.first <= share.period.first and share.period.last <= cost.period.last

@@ -18,8 +18,8 @@ data Seen {
 fn shares_in(books: Books) -> List<Seen> {
   var seen = List<Seen>()
   for id, invoice in books.invoices {
-    for apartment, part in invoice.split.parts {
-      for share in part.shares {
+    for apartment, portion in invoice.split.portions {
+      for share in portion.shares {
         seen.push(Seen {
           invoice: id,
           apartment,

@@ -6,7 +6,7 @@ import ./grid { Column }
 import ./ledger { Charge, Ledger }
 import ./meter { Meter }
 import ./page { Page, Row, Step, Table }
-import ./sharing { Part, Share }
+import ./sharing { Portion, Share }
 
 pub fn invoices(books: Books, year: Int) -> Page {
   ids = List
@@ -44,8 +44,8 @@ pub fn sharers(books: Books, id: Size) -> Page {
   invoice = books.invoices[id]
   rule = invoice.cost.rule
   var rows = List<Row>(), weight: Size = 0, cents = 0
-  for apartment, part in invoice.split.parts {
-    for at, share in part.shares {
+  for apartment, portion in invoice.split.portions {
+    for at, share in portion.shares {
       cells: List<Text> = [
         books.payer_name(share.payer),
         books.apartments[apartment].name,
@@ -104,7 +104,7 @@ fn weight_title(category: Category) -> Text {
 pub fn charge(ledger: Ledger, line: Charge) -> Page {
   books = ledger.books
   invoice = books.invoices[line.invoice]
-  part = invoice.split.parts[line.apartment]
+  portion = invoice.split.portions[line.apartment]
   share = ledger.share(line)
   apartment = books.apartments[line.apartment].name
   state = if share.payer is :cooperative { "was empty" } else { "was lived in" }
@@ -120,12 +120,12 @@ pub fn charge(ledger: Ledger, line: Charge) -> Page {
   })
 
   steps.push(Step { label: "Exact share", text: product_text(invoice, share.weight) })
-  if part.shares.size > 1 {
-    text = "{product_text(invoice, part.weight)}, charged as {money(part.cents)}"
+  if portion.shares.size > 1 {
+    text = "{product_text(invoice, portion.weight)}, charged as {money(portion.cents)}"
     steps.push(Step { label: "All of {apartment}", text })
   }
 
-  steps.push(Step { label: "Rounding", text: rounding_text(invoice, part, share) })
+  steps.push(Step { label: "Rounding", text: rounding_text(invoice, portion, share) })
   steps.push(Step { label: "Charged", text: money(share.cents) })
   Page {
     path: [
@@ -206,16 +206,16 @@ fn product_text(invoice: Invoice, weight: Size) -> Text {
 
 // Tells of the round that settled this share's cent. That's the one among the apartments, unless
 // the apartment has several shares.
-fn rounding_text(invoice: Invoice, part: Part, share: Share) -> Text {
+fn rounding_text(invoice: Invoice, portion: Portion, share: Share) -> Text {
   if invoice.is_exact(share.weight) { return "None is needed." }
-  (leftover, among) = if part.shares.size > 1 {
+  (leftover, among) = if portion.shares.size > 1 {
     (
-      part.shares.count(each => invoice.has_leftover_cent(each.weight, each.cents)),
+      portion.shares.count(each => invoice.has_leftover_cent(each.weight, each.cents)),
       "this apartment's shares",
     )
   } else {
     (
-      invoice.split.parts.count(each => invoice.has_leftover_cent(each.weight, each.cents)),
+      invoice.split.portions.count(each => invoice.has_leftover_cent(each.weight, each.cents)),
       "the apartments",
     )
   }

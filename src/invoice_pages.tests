@@ -9,8 +9,8 @@ import ./written { cents_text, days_text, fixed, payer_text, percent_text, trimm
 fn all_charges(books: Books) -> List<Charge> {
   var charges = List<Charge>()
   for id, invoice in books.invoices {
-    for apartment, part in invoice.split.parts {
-      for share in 0..part.shares.size { charges.push(Charge { invoice: id, apartment, share }) }
+    for apartment, portion in invoice.split.portions {
+      for share in 0..portion.shares.size { charges.push(Charge { invoice: id, apartment, share }) }
     }
   }
 

@@ -4,7 +4,7 @@ part proofs/ledger
 import ./books { Books, Invoice }
 import ./calendar { date }
 import ./occupancy { Payer }
-import ./sharing { Cents, Part, Share }
+import ./sharing { Cents, Portion, Share }
 
 // A line of a bill. It holds no amount of its own, only where its share is in an invoice's split,
 // so a bill can't disagree with an invoice.
@@ -46,8 +46,8 @@ pub spec fn is_of(invoice: Invoice, year: Int, category: Int) -> Bool {
 // It's none if the charge names no share.
 pub spec fn share_of(charge: Charge, invoices: [Invoice]) -> Share? {
   invoice = try invoices.get(charge.invoice)
-  part = try invoice.split.parts.get(charge.apartment)
-  part.shares.get(charge.share)
+  portion = try invoice.split.portions.get(charge.apartment)
+  portion.shares.get(charge.share)
 }
 
 spec fn cents_of(charge: Charge, invoices: [Invoice]) -> Int {
@@ -74,13 +74,13 @@ pub spec fn owed_in_shares(payer: Payer, shares: [Share]) -> Int {
   shares.sum(share => if share.payer == payer { share.cents } else { 0 })
 }
 
-pub spec fn owed_in_parts(payer: Payer, parts: [Part]) -> Int {
-  parts.sum(part => owed_in_shares(payer, part.shares))
+pub spec fn owed_in_portions(payer: Payer, portions: [Portion]) -> Int {
+  portions.sum(portion => owed_in_shares(payer, portion.shares))
 }
 
 spec fn owed_on(account: Account, invoices: [Invoice]) -> Int {
   invoices.sum(invoice => if is_of(invoice, account.1, account.2) {
-    owed_in_parts(account.0, invoice.split.parts)
+    owed_in_portions(account.0, invoice.split.portions)
   } else {
     0
   })
@@ -92,7 +92,7 @@ spec fn owed_in_categories(payer: Payer, year: Int, count: Size, invoices: [Invo
 
 pub spec fn owed_for_year(payer: Payer, year: Int, invoices: [Invoice]) -> Int {
   invoices.sum(invoice => if year_of(invoice) == year {
-    owed_in_parts(payer, invoice.split.parts)
+    owed_in_portions(payer, invoice.split.portions)
   } else {
     0
   })
@@ -111,10 +111,10 @@ pub fn Ledger.new(take books: Books) -> Ledger {
 
     year = invoice.year()
     _ = years.add(year)
-    for apartment, part in invoice.split.parts {
+    for apartment, portion in invoice.split.portions {
       invariant is_gathered(bills, books.invoices, id, apartment, 0)
 
-      for at, share in part.shares {
+      for at, share in portion.shares {
         invariant is_gathered(bills, books.invoices, id, apartment, at)
 
         edit charges = bills.get_or_insert((share.payer, year, invoice.heading.category), [])
@@ -129,7 +129,7 @@ pub fn Ledger.new(take books: Books) -> Ledger {
 pub fn Ledger.share(self, charge: Charge) -> read Share {
   claim share_of(charge, @books.invoices) == result
 
-  @books.invoices[charge.invoice].split.parts[charge.apartment].shares[charge.share]
+  @books.invoices[charge.invoice].split.portions[charge.apartment].shares[charge.share]
 }
 
 pub fn Ledger.charges(self, payer: Payer, year: Int, category: Size) -> [Charge] {
@@ -198,7 +198,7 @@ pub proof fn bills_add_up_to_invoices(books: Books, year: Int) {
 
   invoices_add_up(books.households.size, year, books.invoices)
   prove every at, invoice in books.invoices {
-    owed_by_first(books.households.size, invoice.split.parts) == invoice.cost.amount
+    owed_by_first(books.households.size, invoice.split.portions) == invoice.cost.amount
   } by {
     every_payer_is_listed(books, at)
   }
@@ -213,8 +213,8 @@ pub proof fn neighbors_never_change_a_bill(one: Ledger, other: Ledger, id: Size,
     == (other.bill_total(:household(id), year) else 0)
 
   prove every at in 0..one.books.invoices.size {
-    owed_in_parts(:household(id), one.books.invoices[at].split.parts)
-      == owed_in_parts(:household(id), other.books.invoices[at].split.parts)
+    owed_in_portions(:household(id), one.books.invoices[at].split.portions)
+      == owed_in_portions(:household(id), other.books.invoices[at].split.portions)
   } by {
     neighbors_never_change_an_invoice(one.books, other.books, id, at)
   }

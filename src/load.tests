@@ -28,7 +28,9 @@ fn problems_in(files: Files) -> List<Text> {
 }
 
 fn shares_of(invoice: Invoice) -> List<(Payer, Int)> {
-  invoice.split.parts.flat_map(part => part.shares.map(share => (share.payer, share.cents)))
+  invoice.split.portions.flat_map(
+    portion => portion.shares.map(share => (share.payer, share.cents))
+  )
 }
 
 test "the files can be in any order, and each invoice is shared by its category's rule" {

@@ -28,8 +28,8 @@ pub spec fn favors_largest_remainders(
 
 // Returns a share of `amount` for each weight, so that they add up to `total`.
 //
-// If the weights make up the whole, `total` is the amount. If they're only a part of it, `total` is
-// what an earlier call gave that part.
+// If the weights make up the whole, `total` is the amount. If they're only a portion of it, `total`
+// is what an earlier call gave that portion.
 pub fn round_shares(amount: Int, weights: [Size], whole: Size, total: Int) -> List<Int> {
   proved require whole > 0 and weights.sum() <= whole
   proved require is_rounding(total, amount * weights.sum(), whole)

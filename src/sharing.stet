@@ -1,7 +1,7 @@
 // Shares a cost among those who pay for the apartments.
 //
 // It takes two rounds. The first shares the cost among the apartments, without knowing who lives in
-// them. The second divides each apartment's part among its own payers. In a single round, one
+// them. The second divides each apartment's portion among its own payers. In a single round, one
 // household's move could shift a leftover cent to a neighbor.
 import ./calendar { Period, tile }
 import ./meter { Meter, Reading }
@@ -24,10 +24,11 @@ pub data Cost { amount: Cents, period: Period, rule: Rule }
 pub data Share { payer: Payer, period: Period, weight: Size, cents: Cents }
 
 // What falls on one apartment.
-pub data Part { weight: Size, cents: Cents, shares: List<Share> }
+pub data Portion { weight: Size, cents: Cents, shares: List<Share> }
 
-// There's a part for each apartment, in their order. A share's fraction is its weight over `whole`.
-pub data Split { whole: Size, parts: List<Part> }
+// There's a portion for each apartment, in their order. A share's fraction is its weight over
+// `whole`.
+pub data Split { whole: Size, portions: List<Portion> }
 
 pub type Unshareable = lacks_readings(apartment: Size) | nothing_used | too_large
 
@@ -80,10 +81,10 @@ pub fn split(cost: Cost, apartments: [Apartment], occupancies: [Occupancy]) -> S
   claim succeeds == can_be_shared(cost, apartments)
   claim if succeeds { is_shared(result, cost, apartments, occupancies) }
 
-  // A part depends on no occupancy but its own.
+  // A portion depends on no occupancy but its own.
   claim if succeeds {
-    weigh(cost, apartments) returns weighed and every at, part in result.parts {
-      part == divide(
+    weigh(cost, apartments) returns weighed and every at, portion in result.portions {
+      portion == divide(
         cost,
         apartments[at],
         occupancies[at],
@@ -96,16 +97,17 @@ pub fn split(cost: Cost, apartments: [Apartment], occupancies: [Occupancy]) -> S
 
   (weights, whole) = weigh(cost, apartments)
   totals = round_shares(cost.amount, weights, whole, cost.amount)
-  var parts = List<Part>()
+  var portions = List<Portion>()
   for at, apartment in apartments {
-    invariant parts.map(part => part.weight) == weights[..at]
-      and parts.map(part => part.cents) == totals[..at]
-    invariant parts.sum(part => part.shares.sum(share => share.cents)) == totals[..at].sum()
+    invariant portions.map(portion => portion.weight) == weights[..at]
+      and portions.map(portion => portion.cents) == totals[..at]
+    invariant portions.sum(portion => portion.shares.sum(share => share.cents))
+      == totals[..at].sum()
 
-    parts.push(divide(cost, apartment, occupancies[at], weights[at], whole, totals[at]))
+    portions.push(divide(cost, apartment, occupancies[at], weights[at], whole, totals[at]))
   }
 
-  Split { whole, parts }
+  Split { whole, portions }
 }
 
 // Whoever moves in or out of the other apartments, an apartment's payers have the same shares.
@@ -120,7 +122,7 @@ pub proof fn neighbors_never_matter(
   require at < apartments.size and before[at] == after[at]
   claim if split(cost, apartments, before) returns one
       and split(cost, apartments, after) returns other {
-    one.parts[at] == other.parts[at]
+    one.portions[at] == other.portions[at]
   }
 }
 
@@ -137,39 +139,39 @@ pub spec fn is_shared(
   apartments: [Apartment],
   occupancies: [Occupancy],
 ) -> Bool {
-  split.parts.size == apartments.size
+  split.portions.size == apartments.size
     and occupancies.size == apartments.size
     // The shares add up to the cost exactly.
-    and split.parts.sum(part => part.shares.sum(share => share.cents)) == cost.amount
+    and split.portions.sum(portion => portion.shares.sum(share => share.cents)) == cost.amount
     // Each apartment has its fraction by the rule, and leftover cents go to the largest remainders.
-    and split.whole == split.parts.sum(part => part.weight)
+    and split.whole == split.portions.sum(portion => portion.weight)
     and favors_largest_remainders(
-      split.parts.map(part => part.cents),
+      split.portions.map(portion => portion.cents),
       cost.amount,
-      split.parts.map(part => part.weight),
+      split.portions.map(portion => portion.weight),
       split.whole,
     )
-    and every at, part in split.parts {
-      weight_of(cost.rule, apartments[at], cost.period) == part.weight
-        and is_rounding(part.cents, cost.amount * part.weight, split.whole)
-        and is_divided(part, cost, split.whole, occupancies[at])
-        and every share in part.shares {
+    and every at, portion in split.portions {
+      weight_of(cost.rule, apartments[at], cost.period) == portion.weight
+        and is_rounding(portion.cents, cost.amount * portion.weight, split.whole)
+        and is_divided(portion, cost, split.whole, occupancies[at])
+        and every share in portion.shares {
           weight_of(cost.rule, apartments[at], share.period) == share.weight
         }
     }
 }
 
-// Whether the part is divided, without loss, among those who answer for its days.
-pub spec fn is_divided(part: Part, cost: Cost, whole: Int, occupancy: Occupancy) -> Bool {
-  part.shares.sum(share => share.cents) == part.cents
-    and tile(part.shares.map(share => share.period), cost.period)
+// Whether the portion is divided, without loss, among those who answer for its days.
+pub spec fn is_divided(portion: Portion, cost: Cost, whole: Int, occupancy: Occupancy) -> Bool {
+  portion.shares.sum(share => share.cents) == portion.cents
+    and tile(portion.shares.map(share => share.period), cost.period)
     and favors_largest_remainders(
-      part.shares.map(share => share.cents),
+      portion.shares.map(share => share.cents),
       cost.amount,
-      part.shares.map(share => share.weight),
+      portion.shares.map(share => share.weight),
       whole,
     )
-    and every share in part.shares {
+    and every share in portion.shares {
       answers_for(share.payer, share.period, occupancy.stays)
         and is_rounding(share.cents, cost.amount * share.weight, whole)
     }
@@ -205,7 +207,7 @@ fn divide(
   weight: Size,
   whole: Size,
   cents: Cents,
-) -> Part {
+) -> Portion {
   proved require weight_of(cost.rule, apartment, cost.period) == weight
   proved require 0 < whole and weight <= whole and is_rounding(cents, cost.amount * weight, whole)
   claim result.weight == weight and result.cents == cents
@@ -247,5 +249,5 @@ fn divide(
   prove shares.map(share => share.cents) == amounts
   prove shares.map(share => share.weight) == weights
   prove shares.map(share => share.period) == spells.map(spell => spell.period)
-  Part { weight, cents, shares }
+  Portion { weight, cents, shares }
 }

@@ -26,8 +26,8 @@ fn charges(
   apartments: [Apartment],
   occupancies: [Occupancy],
 ) -> List<(Payer, Cents)> {
-  parts = split(Cost { amount, period: ten_days, rule }, apartments, occupancies).parts
-  parts.flat_map(part => part.shares.map(share => (share.payer, share.cents)))
+  portions = split(Cost { amount, period: ten_days, rule }, apartments, occupancies).portions
+  portions.flat_map(portion => portion.shares.map(share => (share.payer, share.cents)))
 }
 
 test "a cost is shared equally or by floor area" {
@@ -177,7 +177,7 @@ test "the shares match a model that goes day by day" (
   }
 
   if model(amount, rule, samples) is some(expected) {
-    shares = split(cost, apartments, occupancies).parts.flat_map(part => part.shares)
+    shares = split(cost, apartments, occupancies).portions.flat_map(portion => portion.shares)
     expect shares.map(share => (share.payer is :household(_), share.cents)) == expected
   } else {
     expect split(cost, apartments, occupancies) fails :nothing_used

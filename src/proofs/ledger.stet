@@ -40,18 +40,18 @@ spec fn owed_so_far(
   at: Int,
 ) -> Int {
   invoice = invoices.get(id) else return 0
-  parts = invoice.split.parts
+  portions = invoice.split.portions
   if not is_of(invoice, account.1, account.2) or apartment < 0 { return 0 }
-  if apartment >= parts.size { return owed_in_parts(account.0, parts) }
-  if not (0 <= at <= parts[apartment].shares.size) { return 0 }
-  owed_in_parts(account.0, parts[..apartment])
-    + owed_in_shares(account.0, parts[apartment].shares[..at])
+  if apartment >= portions.size { return owed_in_portions(account.0, portions) }
+  if not (0 <= at <= portions[apartment].shares.size) { return 0 }
+  owed_in_portions(account.0, portions[..apartment])
+    + owed_in_shares(account.0, portions[apartment].shares[..at])
 }
 
 proof fn categories_add_up(payer: Payer, year: Int, count: Size, invoices: [Invoice]) {
   claim owed_in_categories(payer, year, count, invoices)
     == invoices.sum(invoice => if year_of(invoice) == year and invoice.heading.category < count {
-      owed_in_parts(payer, invoice.split.parts)
+      owed_in_portions(payer, invoice.split.portions)
     } else {
       0
     })
@@ -66,7 +66,7 @@ proof fn invoices_add_up(count: Size, year: Int, invoices: [Invoice]) {
   claim range_list(0, count).sum(id => owed_for_year(:household(id), year, invoices))
       + owed_for_year(:cooperative, year, invoices)
     == invoices.sum(each => if year_of(each) == year {
-      owed_by_first(count, each.split.parts)
+      owed_by_first(count, each.split.portions)
     } else {
       0
     })
@@ -74,22 +74,23 @@ proof fn invoices_add_up(count: Size, year: Int, invoices: [Invoice]) {
   if count > 0 {
     invoices_add_up(count - 1, year, invoices)
     prove every invoice in invoices {
-      owed_by_first(count, invoice.split.parts)
-        == owed_by_first(count - 1, invoice.split.parts)
-          + owed_in_parts(:household(count - 1), invoice.split.parts)
+      owed_by_first(count, invoice.split.portions)
+        == owed_by_first(count - 1, invoice.split.portions)
+          + owed_in_portions(:household(count - 1), invoice.split.portions)
     } by {
-      one_more_household(count - 1, invoice.split.parts)
+      one_more_household(count - 1, invoice.split.portions)
     }
   } else {
     prove every invoice in invoices {
-      owed_by_first(0, invoice.split.parts) == owed_in_parts(:cooperative, invoice.split.parts)
+      owed_by_first(0, invoice.split.portions)
+        == owed_in_portions(:cooperative, invoice.split.portions)
     }
   }
 }
 
-proof fn one_more_household(id: Size, parts: [Part]) {
-  claim owed_by_first(id + 1, parts)
-    == owed_by_first(id, parts) + owed_in_parts(:household(id), parts)
+proof fn one_more_household(id: Size, portions: [Portion]) {
+  claim owed_by_first(id + 1, portions)
+    == owed_by_first(id, portions) + owed_in_portions(:household(id), portions)
 }
 
 proof fn every_payer_is_listed(books: Books, at: Size) {
@@ -97,22 +98,22 @@ proof fn every_payer_is_listed(books: Books, at: Size) {
 
   spec invoice = books.invoices[at]
   spec count = books.households.size
-  claim owed_by_first(count, invoice.split.parts) == invoice.cost.amount
+  claim owed_by_first(count, invoice.split.portions) == invoice.cost.amount
 
-  prove every i, part in invoice.split.parts {
-    shares_of_first(count, part.shares) == part.shares.sum(share => share.cents)
+  prove every i, portion in invoice.split.portions {
+    shares_of_first(count, portion.shares) == portion.shares.sum(share => share.cents)
   } by {
-    prove every share in part.shares {
+    prove every share in portion.shares {
       occupancy.answers_for(share.payer, share.period, books.occupancies[i].stays)
     }
 
-    prove every share in part.shares { is_among(share.payer, count) }
+    prove every share in portion.shares { is_among(share.payer, count) }
   }
 }
 
 // What the cooperative and the first `count` households owe.
-spec fn owed_by_first(count: Int, parts: [Part]) -> Int {
-  parts.sum(part => shares_of_first(count, part.shares))
+spec fn owed_by_first(count: Int, portions: [Portion]) -> Int {
+  portions.sum(portion => shares_of_first(count, portion.shares))
 }
 
 spec fn shares_of_first(count: Int, shares: [Share]) -> Int {
@@ -123,21 +124,22 @@ proof fn neighbors_never_change_an_invoice(one: Books, other: Books, id: Size, a
   require differ_only_in_neighbors(one, other, id), at < one.invoices.size
   require sharing_finishes(one), sharing_finishes(other)
 
-  spec parts = one.invoices[at].split.parts
-  spec other_parts = other.invoices[at].split.parts
-  claim owed_in_parts(:household(id), parts) == owed_in_parts(:household(id), other_parts)
+  spec portions = one.invoices[at].split.portions
+  spec other_portions = other.invoices[at].split.portions
+  claim owed_in_portions(:household(id), portions)
+    == owed_in_portions(:household(id), other_portions)
 
   spec cost = one.invoices[at].cost
   prove identical(cost, other.invoices[at].cost)
   prove sharing.split(cost, one.apartments, one.occupancies) returns _
   prove sharing.split(cost, one.apartments, other.occupancies) returns _
-  prove every i in 0..parts.size {
-    owed_in_shares(:household(id), parts[i].shares)
-      == owed_in_shares(:household(id), other_parts[i].shares)
+  prove every i in 0..portions.size {
+    owed_in_shares(:household(id), portions[i].shares)
+      == owed_in_shares(:household(id), other_portions[i].shares)
   } by {
     if one.occupancies[i] == other.occupancies[i] {
       sharing.neighbors_never_matter(cost, one.apartments, one.occupancies, other.occupancies, i)
-      prove parts[i] == other_parts[i]
+      prove portions[i] == other_portions[i]
     } else {
       prove one.occupancies[i].stays.all(stay => stay.household != id)
       prove other.occupancies[i].stays.all(stay => stay.household != id)
@@ -151,7 +153,7 @@ proof fn stranger_owes_nothing(books: Books, id: Size, at: Size, apartment: Size
   require at < books.invoices.size and apartment < books.apartments.size
   require books.occupancies[apartment].stays.all(stay => stay.household != id)
 
-  spec shares = books.invoices[at].split.parts[apartment].shares
+  spec shares = books.invoices[at].split.portions[apartment].shares
   claim owed_in_shares(:household(id), shares) == 0
 
   prove every share in shares { share.payer != :household(id) }
