@@ -284,3 +284,26 @@ test "a household with very many stays still has its bill on the screen" {
     and screen.contains("Internet")
     and screen.contains("2,155.83")
 }
+
+fn sample_with(invoice: Str) -> Files {
+  var files = fixture.sample()
+  files.invoices += invoice
+  files
+}
+
+const premium = "P-27,Harbor Mutual,Insurance,2026-07-01,2027-06-30,2000.00,"
+
+// The figures in the last row of the table that these keys lead to.
+fn totals_after(keys: Str, files: Files) -> Text {
+  row = screen_after(keys, files).lines().map(line => Text(line)).last() else panic("it's blank")
+  row.trim_prefix("Total").words().list().join(" ")
+}
+
+test "a premium that crosses New Year is on each year's bills for that year's days" {
+  files = sample_with(premium)
+  expect screen_after("", files).starts_with("Households 2026\n")
+  expect totals_after("", files) == "11,818.95 15,303.33 +3,484.38"
+  expect totals_after("i", files) == "15,303.33" and totals_after("in", files) == "991.78"
+  expect totals_after("n/okafor\r", files) == "3,198.19 180.21 -3,017.98"
+  expect totals_after("n/haddad\r", files) == "2,162.80 – -2,162.80"
+}
