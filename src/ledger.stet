@@ -2,7 +2,7 @@
 part proofs/ledger
 
 import ./books { Books, Invoice }
-import ./calendar { date }
+import ./calendar { Day, date }
 import ./occupancy { Payer }
 import ./sharing { Cents, Portion, Share }
 
@@ -202,6 +202,20 @@ pub proof fn bills_add_up_to_invoices(books: Books, year: Int) {
   } by {
     every_payer_is_listed(books, at)
   }
+}
+
+// A year's bill charges only for days in that year.
+pub proof fn bills_keep_to_their_year(
+  ledger: Ledger,
+  payer: Payer,
+  year: Int,
+  category: Size,
+  charge: Charge,
+  day: Day,
+) {
+  require ledger.charges(payer, year, category).has(charge)
+  claim share_of(charge, ledger.books.invoices) is some(share)
+    and (not share.period.includes(day) or date(day).year == year)
 }
 
 // A household's bill stays the same, to the cent, whoever moves in or out of the apartments that
