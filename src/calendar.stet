@@ -15,6 +15,61 @@ Period is Shown {
 
 pub fn date(day: Day) -> time.Date { time.Date.from_day_number(day) }
 
+pub proof fn years_never_fall(earlier: Day, later: Day) {
+  require earlier <= later
+  claim date(earlier).year <= date(later).year
+
+  time.date_round_trip_from_day(earlier)
+  time.date_round_trip_from_day(later)
+  time.epoch_day_is_monotonic(date(later), date(earlier))
+}
+
+// Returns 31 December of the day's year.
+fn end_of_year(day: Day) -> Day {
+  claim result >= day and date(result).year == date(day).year
+  claim if Day.of(result + 1) is some(next) { date(next).year == date(day).year + 1 }
+
+  end = time.Date { year: date(day).year, month: 12, day: 31 }
+  proof time.date_round_trip_from_day(day)
+  proof time.epoch_day_round_trip(end)
+  proof time.epoch_day_is_monotonic(end, date(day))
+  prove if end.year < 9999 {
+    time.date_of_epoch_day(time.epoch_day(end) + 1).year == end.year + 1
+  } by {
+    time.year_length(end.year)
+    time.epoch_day_round_trip(time.Date { year: end.year + 1, month: 1, day: 1 })
+  }
+
+  end.day_number()
+}
+
+// Cuts the period at each New Year.
+pub fn Period.by_year(self) -> List<Period> {
+  claim tile(result, self)
+  claim every at, days in result {
+    date(days.first).year == date(@first).year + at
+      and date(days.last).year == date(@first).year + at
+  }
+
+  var years = List<Period>(), next: Int = @first
+  while next <= @last {
+    invariant @first <= next <= @last + 1
+    invariant if years.is_empty() {
+      next == @first
+    } else {
+      years[0].first == @first and years[years.size - 1].last == next - 1
+    }
+
+    invariant if next <= @last { date(next).year == date(@first).year + years.size }
+
+    last = min(end_of_year(next), @last)
+    years.push(Period { first: next, last })
+    next = last + 1
+  }
+
+  years
+}
+
 // Whether the periods follow one another so that each day of `whole` is in exactly one.
 pub spec fn tile(periods: [Period], whole: Period) -> Bool {
   periods.size > 0

@@ -12,7 +12,7 @@ pub spec fn is_rounding(cents: Int, numerator: Int, whole: Int) -> Bool {
 pub spec fn favors_largest_remainders(
   shares: [Int],
   amount: Int,
-  weights: [Size],
+  weights: [Int],
   whole: Int,
 ) -> Bool {
   whole > 0 and shares.size == weights.size and every i in 0..weights.size {

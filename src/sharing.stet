@@ -178,7 +178,7 @@ pub spec fn is_divided(portion: Portion, cost: Cost, whole: Int, occupancy: Occu
 }
 
 // Returns each apartment's weight, and their sum.
-fn weigh(cost: Cost, apartments: [Apartment]) -> (List<Size>, Size) {
+pub fn weigh(cost: Cost, apartments: [Apartment]) -> (List<Size>, Size) {
   claim succeeds == can_be_shared(cost, apartments)
   claim if succeeds {
     result.0.size == apartments.size and 0 < result.1 == result.0.sum()
