@@ -29,9 +29,11 @@ pub type Move =
 // `trail` has the visits that led to this one, the oldest first.
 pub type App { ledger: Frozen<Ledger>, pub readonly visit: Visit, trail: List<Visit> = [] }
 
-// Starts at the households of the latest year.
+// Starts at the households of the latest year in which some invoice has its first part. Any later
+// year has only the ends of earlier invoices.
 pub fn App.new(take ledger: Ledger) -> App {
-  year = ledger.years.last() else panic("books without an invoice aren't loaded")
+  year = ledger.books.invoices.map(invoice => invoice.parts[0].year()).max()
+    else panic("books without an invoice aren't loaded")
   visit = visit_to(ledger, :households(year))
   App { ledger: Frozen.of(ledger), visit }
 }
@@ -43,7 +45,7 @@ fn visit_to(ledger: Ledger, place: Place) -> Visit {
     :category(payer, year, id) => bill_pages.category(ledger, payer, year, id)
     :charge(line) => invoice_pages.charge(ledger, line)
     :invoices(year) => invoice_pages.invoices(ledger.books, year)
-    :invoice(id) => invoice_pages.sharers(ledger.books, id)
+    :invoice(id, year) => invoice_pages.sharers(ledger.books, id, year)
   }
 
   Visit { place, shown: Frozen.of(matching_rows(page, "")), page: Frozen.of(page) }
@@ -83,9 +85,9 @@ fn App.charge(self) -> Charge? {
 
 fn App.year(self) -> Int {
   match @visit.place {
-    :households(year) | :bill(_, year) | :category(_, year, _) | :invoices(year) => year
-    :charge(line) => @ledger.books.invoices[line.invoice].year()
-    :invoice(id) => @ledger.books.invoices[id].year()
+    :households(year) | :bill(_, year) | :category(_, year, _) => year
+    :invoices(year) | :invoice(_, year) => year
+    :charge(line) => @ledger.part(line).year()
   }
 }
 
@@ -93,7 +95,7 @@ fn App.year(self) -> Int {
 pub fn App.destination(self, move: Move) -> Place? {
   place: Place = match move {
     :open => try @selected_link()
-    :to_sharers => :invoice((try @charge()).invoice)
+    :to_sharers => :invoice((try @charge()).invoice, @year())
     :to_bill => :bill(@ledger.share(try @charge()).payer, @year())
     :to_households => :households(@year())
     :to_invoices => :invoices(@year())

@@ -3,6 +3,7 @@ import ./calendar { date }
 import ./fixture
 import ./generated
 import ./load { load }
+import ./model
 
 const new_year_2026: Int = 20_454
 
@@ -73,9 +74,10 @@ test "every total is the sum of what's below it, from the bills and from the inv
 test "every page adds up, whatever the apartments, moves, readings and rules" (seed: u64) {
   made = generated.cooperative(seed)
   ledger = Ledger(load(made.files(seed)))
+  pieces = made.papers.flat_map(paper => model.pieces(made, paper))
   for year in ledger.years {
-    papers = made.papers.filter(paper => date(paper.last).year == year)
-    expect check_page(ledger, :households(year), year) == papers.sum(paper => paper.cents)
-    expect check_page(ledger, :invoices(year), year) == papers.sum(paper => paper.cents)
+    total = pieces.filter(piece => piece.year == year).sum(piece => piece.cents)
+    expect check_page(ledger, :households(year), year) == total
+    expect check_page(ledger, :invoices(year), year) == total
   }
 }

@@ -154,14 +154,15 @@ pub fn category(ledger: Ledger, payer: Payer, year: Int, id: Size) -> Page {
   charges = ledger.charges(payer, year, id).sorted_by(charge => ledger.share(charge).period.first)
   rows = charges.map(charge => {
     invoice = books.invoices[charge.invoice]
+    part = ledger.part(charge)
     share = ledger.share(charge)
     cells: List<Text> = [
       invoice.heading.number,
       invoice.heading.supplier,
       books.apartments[charge.apartment].name,
       short_period(share.period, year),
-      money(invoice.cost.amount),
-      percent(share.weight, invoice.split.whole),
+      money(part.cost.amount),
+      percent(share.weight, part.split.whole),
       money(share.cents),
     ]
     Row { cells, link: :charge(charge) }

@@ -27,14 +27,12 @@ fn Case.billed(self, payer: Payer, year: Int, topic: Int? = none) -> List<model.
   @lines.filter(line => {
     paper = @made.papers[line.paper]
     line.member == @member(payer)
-      and model.year(paper) == year
+      and line.piece.year == year
       and (topic is none or topic == paper.topic)
   })
 }
 
-fn Case.has_invoices(self, year: Int) -> Bool {
-  @made.papers.any(paper => model.year(paper) == year)
-}
+fn Case.has_invoices(self, year: Int) -> Bool { @lines.any(line => line.piece.year == year) }
 
 fn total(lines: [model.Line]) -> Int { lines.sum(line => line.cents) }
 
@@ -158,16 +156,16 @@ fn category_row(made: Cooperative, line: model.Line, year: Int) -> List<Text> {
     paper.supplier,
     made.flats[line.flat].name,
     days_text(line.first, line.last, year),
-    cents_text(paper.cents),
+    cents_text(line.piece.cents),
     percent_text(line.weight, line.whole),
     cents_text(line.cents),
   ]
 }
 
 fn Case.year_of(self, payer: Payer, year: Int, topic: Int) -> causes.Year {
-  papers = @made.papers.filter(paper => paper.topic == topic and model.year(paper) == year)
+  pieces = model.pieces_in(@lines, year).filter(((id, _)) => @made.papers[id].topic == topic)
   causes.Year {
-    building: papers.sum(paper => paper.cents),
+    building: pieces.sum(((_, piece)) => piece.cents),
     charged: total(@billed(payer, year, topic)),
   }
 }

@@ -1,9 +1,10 @@
 // The cooperative's records, with every invoice already shared.
 import ./calendar { Day, Period }
 import ./handover { is_read_at_handovers, missing_readings }
-import ./occupancy { Occupancy, Payer }
+import ./occupancy { Occupancy, Payer, answers_for_own_days }
 import ./rounding { is_rounding }
 import ./sharing { Apartment, Cents, Cost, Rule, Share, Split, can_be_shared, is_shared }
+import ./years { all_have_weights, are_parts_of }
 
 // Two households can have the same name, so it's the member number that tells them apart.
 pub data Household { member: Text, name: Text }
@@ -17,14 +18,25 @@ pub data Heading { number: Text, supplier: Text, description: Text, category: Si
 // An invoice was refused because `missing_readings` finds some.
 pub data UnreadHandover {}
 
+// What falls on one year's bills. It's shared as an invoice of this cost would be.
+pub type Part { pub readonly cost: Cost, pub readonly split: Split }
+  claim @split.portions.sum(portion => portion.shares.sum(share => share.cents)) == @cost.amount
+  claim @split.whole > 0
+
+// `cost` is the whole invoice's. The parts are in order of their years, and an invoice within one
+// year has just one.
 pub type Invoice {
   pub readonly heading: Heading,
   pub readonly cost: Cost,
-  pub readonly split: Split,
+  pub readonly parts: List<Part>,
 }
-  // The shares of an invoice add up to it exactly.
-  claim @split.portions.sum(portion => portion.shares.sum(share => share.cents)) == @cost.amount
-  claim @split.whole > 0
+  // Its shares, over all its years, add up to it exactly.
+  claim @parts.sum(
+    part => part.split.portions.sum(portion => portion.shares.sum(share => share.cents))
+  ) == @cost.amount
+  claim every j in 0..@parts.size {
+    every i in 0..j { @parts[i].year() < @parts[j].year() }
+  }
 
 // There's an occupancy for each apartment. Records refer to each other by their positions here.
 // Only invoices can be added, so none was shared by records that have changed since.
@@ -40,21 +52,42 @@ pub type Books {
     every stay in occupancy.stays { stay.household < @households.size }
   }
 
-  // Each invoice is shared by its category's rule, among these apartments and those who had them.
+  // Each invoice is divided between its years by its category's rule.
   claim every invoice in @invoices {
     invoice.heading.category < @categories.size
       and invoice.cost.rule == @categories[invoice.heading.category].rule
-      and is_shared(invoice.split, invoice.cost, @apartments, @occupancies)
+      and invoice.cost.period.by_year() returns _
+      and are_parts_of(
+        invoice.parts.map(part => part.cost),
+        invoice.cost,
+        invoice.cost.period.by_year(),
+        @apartments,
+      )
   }
 
-  // Each handover that an invoice's use could be estimated across has a reading.
+  // Each part is shared by that rule, among these apartments and those who had them.
   claim every invoice in @invoices {
-    is_read_at_handovers(invoice.cost.rule, invoice.cost.period, @apartments, @occupancies)
+    every part in invoice.parts { is_shared(part.split, part.cost, @apartments, @occupancies) }
   }
 
-  // Its split is the very one that `neighbors_never_matter` is about.
+  // The readings reach over each invoice, and there's one at each handover that its use could be
+  // estimated across.
   claim every invoice in @invoices {
-    sharing.split(invoice.cost, @apartments, @occupancies) returns split and split == invoice.split
+    all_have_weights(invoice.cost.rule, @apartments, invoice.cost.period)
+      and is_read_at_handovers(invoice.cost.rule, invoice.cost.period, @apartments, @occupancies)
+  }
+
+  // Its parts depend on no occupancy, and their splits are the very ones that
+  // `neighbors_never_matter` is about.
+  claim every invoice in @invoices {
+    years.divide(invoice.cost, @apartments) returns costs
+      and costs == invoice.parts.map(part => part.cost)
+  }
+
+  claim every invoice in @invoices {
+    every part in invoice.parts {
+      sharing.split(part.cost, @apartments, @occupancies) returns split and split == part.split
+    }
   }
 
 pub fn Books.new(
@@ -73,7 +106,8 @@ pub fn Books.add_invoice(edit self, take heading: Heading, amount: Cents, period
   require heading.category < @categories.size
   spec wanted = Cost { amount, period, rule: (old @categories)[(old heading).category].rule }
   claim succeeds
-    == (can_be_shared(wanted, @apartments)
+    == (years.divide(wanted, @apartments) returns costs
+      and costs.all(each => can_be_shared(each, @apartments))
       and is_read_at_handovers(wanted.rule, period, @apartments, @occupancies))
   claim identical(self, Books { ..old self, invoices: @invoices })
   claim if fails { @invoices == old @invoices }
@@ -85,14 +119,38 @@ pub fn Books.add_invoice(edit self, take heading: Heading, amount: Cents, period
   }
 
   cost = Cost { amount, period, rule: @categories[heading.category].rule }
-  split = sharing.split(cost, @apartments, @occupancies)
+  by_year = years.divide(cost, @apartments)
+  var parts = List<Part>()
+  for at, each in by_year {
+    invariant parts.map(part => part.cost) == by_year[..at]
+    invariant by_year[..at].all(one => can_be_shared(one, @apartments))
+    invariant parts.sum(
+      part => part.split.portions.sum(portion => portion.shares.sum(share => share.cents))
+    ) == by_year[..at].sum(one => one.amount)
+    invariant every part in parts { is_shared(part.split, part.cost, @apartments, @occupancies) }
+    invariant every part in parts {
+      sharing.split(part.cost, @apartments, @occupancies) returns split and split == part.split
+    }
+
+    parts.push(Part { cost: each, split: sharing.split(each, @apartments, @occupancies) })
+  }
+
+  prove every at, part in parts { part.cost.period == by_year.map(each => each.period)[at] } by {
+    prove parts.map(each => each.cost)[at] == by_year[at]
+  }
+
   missing = missing_readings(cost.rule, period, @apartments, @occupancies)
   if not missing.is_empty() { fail UnreadHandover {} }
-  @invoices.push(Invoice { heading, cost, split })
+  @invoices.push(Invoice { heading, cost, parts })
 }
 
-// The year whose bills have this invoice.
-pub fn Invoice.year(self) -> Int { calendar.date(@cost.period.last).year }
+// The year whose bills have this part.
+pub fn Part.year(self) -> Int { calendar.date(@cost.period.last).year }
+
+// Returns the position of that year's part.
+pub fn Invoice.find_part(self, year: Int) -> Size? {
+  @parts.find_where(part => part.year() == year)
+}
 
 pub fn Books.payer_name(self, payer: Payer) -> Text {
   match payer {
@@ -101,19 +159,17 @@ pub fn Books.payer_name(self, payer: Payer) -> Text {
   }
 }
 
-// The fraction of the invoice that this weight stands for, without its part of a cent.
-pub fn Invoice.whole_cents(self, weight: Size) -> Cents {
+// The fraction of the part that this weight stands for, without what's less than a cent.
+pub fn Part.whole_cents(self, weight: Size) -> Cents {
   spec exact = @cost.amount * weight
   claim is_rounding(result, exact, @split.whole) and result.abs() * @split.whole <= exact.abs()
 
   Int(i128(@cost.amount) * weight / @split.whole)
 }
 
-pub fn Invoice.is_exact(self, weight: Size) -> Bool {
-  i128(@cost.amount) * weight % @split.whole == 0
-}
+pub fn Part.is_exact(self, weight: Size) -> Bool { i128(@cost.amount) * weight % @split.whole == 0 }
 
-pub fn Invoice.has_leftover_cent(self, weight: Size, charged: Cents) -> Bool {
+pub fn Part.has_leftover_cent(self, weight: Size, charged: Cents) -> Bool {
   // Of the two ways to round a share, this is the one that's further from nothing.
   claim if is_rounding(charged, @cost.amount * weight, @split.whole) {
     result == (charged.abs() * @split.whole > @cost.amount.abs() * weight)
@@ -122,16 +178,55 @@ pub fn Invoice.has_leftover_cent(self, weight: Size, charged: Cents) -> Bool {
   charged != @whole_cents(weight)
 }
 
-// Take any day of an invoice's period, and any apartment. One share has that day, and no other
-// does. It's the share of whoever lived there then, and the cooperative's if nobody did.
-pub proof fn each_day_falls_to_whoever_lived_there(books: Books, id: Size, at: Size, day: Int) {
-  require id < books.invoices.size and at < books.apartments.size
+// A part's days are days of its invoice, and are all in its own year.
+pub proof fn part_keeps_to_its_year(books: Books, id: Size, which: Size) {
+  require id < books.invoices.size and which < books.invoices[id].parts.size
 
-  spec invoice = books.invoices[id]
-  spec shares = invoice.split.portions[at].shares
+  spec whole = books.invoices[id].cost.period
+  spec days = books.invoices[id].parts[which].cost.period
+  claim whole.first <= days.first and days.last <= whole.last
+  claim calendar.date(days.first).year == calendar.date(days.last).year
+
+  prove books.invoices[id].parts.map(part => part.cost).map(cost => cost.period)[which] == days
+  prove whole.by_year().has(days)
+  calendar.tiles_are_inside(whole.by_year(), whole)
+}
+
+pub proof fn payers_answer_for_their_shares(books: Books, id: Size, which: Size, at: Size) {
+  require id < books.invoices.size and which < books.invoices[id].parts.size
+  require at < books.apartments.size
+
+  spec part = books.invoices[id].parts[which]
+  claim every share in part.split.portions[at].shares {
+    occupancy.answers_for(share.payer, share.period, books.occupancies[at].stays)
+  }
+
+  prove is_shared(part.split, part.cost, books.apartments, books.occupancies)
+  prove sharing.is_divided(
+    part.split.portions[at],
+    part.cost,
+    part.split.whole,
+    books.occupancies[at],
+  )
+}
+
+// Take any day of a part's period, and any apartment. One share has that day, and no other does.
+// It's the share of whoever lived there then, and the cooperative's if nobody did.
+pub proof fn each_day_falls_to_whoever_lived_there(
+  books: Books,
+  id: Size,
+  which: Size,
+  at: Size,
+  day: Int,
+) {
+  require id < books.invoices.size and which < books.invoices[id].parts.size
+  require at < books.apartments.size
+
+  spec part = books.invoices[id].parts[which]
+  spec shares = part.split.portions[at].shares
   spec stays = books.occupancies[at].stays
   claim shares.count(share => share.period.includes(day))
-    == if invoice.cost.period.includes(day) { 1 } else { 0 }
+    == if part.cost.period.includes(day) { 1 } else { 0 }
   claim every share in shares {
     if share.period.includes(day) {
       (share.payer is :cooperative) == stays.all(stay => not stay.includes(day))
@@ -141,7 +236,8 @@ pub proof fn each_day_falls_to_whoever_lived_there(books: Books, id: Size, at: S
     }
   }
 
-  calendar.each_day_is_in_one_tile(shares.map(share => share.period), invoice.cost.period, day)
+  calendar.each_day_is_in_one_tile(shares.map(share => share.period), part.cost.period, day)
+  payers_answer_for_their_shares(books, id, which, at)
   occupancy.one_stay_at_a_time(books.occupancies[at], day)
 }
 
@@ -150,25 +246,30 @@ pub proof fn each_day_falls_to_whoever_lived_there(books: Books, id: Size, at: S
 pub proof fn nobody_pays_for_anothers_use(
   books: Books,
   id: Size,
+  which: Size,
   at: Size,
   share: Share,
   day: Day,
 ) {
-  require id < books.invoices.size and at < books.apartments.size
-  require books.invoices[id].split.portions[at].shares.has(share)
+  require id < books.invoices.size and which < books.invoices[id].parts.size
+  require at < books.apartments.size
+  require books.invoices[id].parts[which].split.portions[at].shares.has(share)
   require books.occupancies[at].payer_on(day) != share.payer
   claim if books.invoices[id].cost.rule is :by_meter(name) {
     books.apartments[at].meters.get(name) is some(meter) and meter.keeps_apart(share.period, day)
   }
 
   spec cost = books.invoices[id].cost
-  spec shares = books.invoices[id].split.portions[at].shares
+  spec shares = books.invoices[id].parts[which].split.portions[at].shares
   spec occupancy = books.occupancies[at]
-  calendar.tiles_are_inside(shares.map(each => each.period), cost.period)
+  part_keeps_to_its_year(books, id, which)
+  calendar.tiles_are_inside(
+    shares.map(each => each.period),
+    books.invoices[id].parts[which].cost.period,
+  )
   prove cost.period.first <= share.period.first and share.period.last <= cost.period.last
-  prove every each in share.period.first..=share.period.last {
-    occupancy.payer_on(each) == share.payer
-  }
+  payers_answer_for_their_shares(books, id, which, at)
+  answers_for_own_days(occupancy, share.payer, share.period)
 
   if cost.rule is :by_meter(name) and books.apartments[at].meters.get(name) is some(meter) {
     prove every each: Day {

@@ -6,6 +6,7 @@ import ./model
 // A share in terms that the files have. `member` is none for the cooperative.
 data Seen {
   invoice: Int,
+  year: Int,
   apartment: Int,
   member: Text?,
   first: Int,
@@ -18,18 +19,21 @@ data Seen {
 fn shares_in(books: Books) -> List<Seen> {
   var seen = List<Seen>()
   for id, invoice in books.invoices {
-    for apartment, portion in invoice.split.portions {
-      for share in portion.shares {
-        seen.push(Seen {
-          invoice: id,
-          apartment,
-          member: if share.payer is :household(at) { books.households[at].member } else { none },
-          first: share.period.first,
-          last: share.period.last,
-          weight: share.weight,
-          whole: invoice.split.whole,
-          cents: share.cents,
-        })
+    for part in invoice.parts {
+      for apartment, portion in part.split.portions {
+        for share in portion.shares {
+          seen.push(Seen {
+            invoice: id,
+            year: part.year(),
+            apartment,
+            member: if share.payer is :household(at) { books.households[at].member } else { none },
+            first: share.period.first,
+            last: share.period.last,
+            weight: share.weight,
+            whole: part.split.whole,
+            cents: share.cents,
+          })
+        }
       }
     }
   }
@@ -37,10 +41,10 @@ fn shares_in(books: Books) -> List<Seen> {
   seen
 }
 
-test "the shares of generated books match a model that goes day by day" (seed: u64) {
-  made = generated.cooperative(seed)
-  expect shares_in(load(made.files(seed))) == model.lines(made).map(line => Seen {
+fn modeled(made: generated.Cooperative) -> List<Seen> {
+  model.lines(made).map(line => Seen {
     invoice: line.paper,
+    year: line.piece.year,
     apartment: line.flat,
     member: line.member.map(at => made.members[at].number),
     first: line.first,
@@ -49,6 +53,40 @@ test "the shares of generated books match a model that goes day by day" (seed: u
     whole: line.whole,
     cents: line.cents,
   })
+}
+
+test "the shares of generated books match a model that goes day by day" (seed: u64) {
+  made = generated.cooperative(seed)
+  expect shares_in(load(made.files(seed))) == modeled(made)
+}
+
+test "a year in which no meter moved has no shares, and the other years have the whole invoice" (
+  seed: u64,
+) {
+  var made = generated.cooperative(seed)
+  paper = generated.Paper {
+    ..made.papers[0],
+    first: generated.first_read + 1,
+    last: generated.last_read,
+  }
+
+  made.papers = [paper]
+  made.topics[paper.topic].basis = :meter(0)
+  idle = model.pieces(made, paper)[Int(seed % 5)]
+  for edit flat in made.flats {
+    marks = copy flat.meters[0]
+    days = Set.of(marks.map(mark => mark.day) + [idle.first - 1, idle.last]).keys().sorted()
+    flat.meters[0] = days.map(day => generated.Mark {
+      day,
+      level: model.level(marks, if idle.first <= day <= idle.last { idle.first - 1 } else { day }),
+    })
+  }
+
+  made.read_at_handovers(seed)
+  shares = shares_in(load(made.files(seed)))
+  expect shares == modeled(made)
+  expect shares.all(share => share.year != idle.year)
+    and shares.sum(share => share.cents) == paper.cents
 }
 
 test "when an apartment stands empty, the cooperative pays for it and nobody else pays more" (
@@ -73,7 +111,7 @@ test "generated books have the cases that are hard to share" {
     lines = model.lines(made)
     for at, line in lines {
       paper = made.papers[line.paper]
-      if line.first > paper.first
+      if line.first > line.piece.first
           and line.member is some(new)
           and lines[at - 1].member is some(earlier) {
         _ = met.add(if new == earlier { "two stays in a row" } else { "a handover" })
@@ -81,7 +119,14 @@ test "generated books have the cases that are hard to share" {
 
       if made.topics[paper.topic].basis is :meter(which) {
         is_read = made.flats[line.flat].meters[which].any(mark => mark.day == line.last)
-        place = if line.last == paper.last { "the period's end" } else { "a move" }
+        place = if line.last == paper.last {
+          "the period's end"
+        } else if line.last == line.piece.last {
+          "New Year"
+        } else {
+          "a move"
+        }
+
         _ = met.add("{if is_read { "a reading" } else { "an estimate" }} at {place}")
       }
 
@@ -91,7 +136,7 @@ test "generated books have the cases that are hard to share" {
         _ = met.add("a credit's cent within an apartment")
       }
 
-      if generated.date_of(paper.first).year < model.year(paper) { _ = met.add("New Year") }
+      if paper.first < line.piece.first { _ = met.add("New Year") }
     }
   }
 
@@ -99,9 +144,11 @@ test "generated books have the cases that are hard to share" {
     "New Year",
     "a credit's cent within an apartment",
     "a handover",
+    "a reading at New Year",
     "a reading at a move",
     "a reading at the period's end",
     "a vacancy",
+    "an estimate at New Year",
     "an estimate at a move",
     "an estimate at the period's end",
     "no use",

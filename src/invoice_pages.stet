@@ -1,28 +1,30 @@
 // The pages about invoices, and about how they were shared.
-import ./books { Books, Category, Invoice }
+import ./books { Books, Category, Invoice, Part }
 import ./calendar { date }
 import ./display { exact_share, money, percent, short_period }
 import ./grid { Column }
 import ./ledger { Charge, Ledger }
 import ./meter { Meter }
 import ./page { Page, Row, Step, Table }
-import ./sharing { Portion, Share }
+import ./sharing { Cost, Portion, Share }
 
 pub fn invoices(books: Books, year: Int) -> Page {
-  ids = List
-    .filled_by(books.invoices.size, id => id)
-    .filter(id => books.invoices[id].year() == year)
-    .sorted_by(id => (books.invoices[id].heading.category, books.invoices[id].cost.period.first))
-  rows = ids.map(id => {
+  var listed = List<(Size, Cost)>()
+  for id, invoice in books.invoices {
+    if invoice.find_part(year) is some(which) { listed.push((id, invoice.parts[which].cost)) }
+  }
+
+  listed.sort_by(((id, cost)) => (books.invoices[id].heading.category, cost.period.first))
+  rows = listed.map(((id, cost)) => {
     each = books.invoices[id]
     cells: List<Text> = [
       each.heading.number,
       each.heading.supplier,
       books.categories[each.heading.category].name,
-      short_period(each.cost.period, year),
-      money(each.cost.amount),
+      short_period(cost.period, year),
+      money(cost.amount),
     ]
-    Row { cells, link: :invoice(id) }
+    Row { cells, link: :invoice(id, year) }
   })
 
   columns = [
@@ -32,30 +34,36 @@ pub fn invoices(books: Books, year: Int) -> Page {
     Column { title: "Period", content: :dates },
     Column { title: "Amount", content: :number, is_essential: true },
   ]
-  total = money(ids.sum(id => books.invoices[id].cost.amount))
+  total = money(listed.sum(((_, cost)) => cost.amount))
   Page {
     path: ["Invoices {year}"],
     body: :table(Table(columns, rows, ["Total", "", "", "", total])),
   }
 }
 
-// Lists everyone who shared the invoice.
-pub fn sharers(books: Books, id: Size) -> Page {
+// Lists everyone who shared that year's part of the invoice.
+pub fn sharers(books: Books, id: Size, year: Int) -> Page {
   invoice = books.invoices[id]
+  which = invoice.find_part(year) else panic("only a year that has a part leads here")
+  part = invoice.parts[which]
   rule = invoice.cost.rule
   var rows = List<Row>(), weight: Size = 0, cents = 0
-  for apartment, portion in invoice.split.portions {
+  for apartment, portion in part.split.portions {
     for at, share in portion.shares {
       cells: List<Text> = [
         books.payer_name(share.payer),
         books.apartments[apartment].name,
-        short_period(share.period, invoice.year()),
+        short_period(share.period, year),
         display.weight_in_column(rule, share.weight),
-        percent(share.weight, invoice.split.whole),
+        percent(share.weight, part.split.whole),
         money(share.cents),
-        if invoice.has_leftover_cent(share.weight, share.cents) { "*" } else { "" },
+        if part.has_leftover_cent(share.weight, share.cents) { "*" } else { "" },
       ]
-      rows.push(Row { cells, link: :charge(Charge { invoice: id, apartment, share: at }) })
+      rows.push(Row {
+        cells,
+        link: :charge(Charge { invoice: id, part: which, apartment, share: at }),
+      })
+
       weight += share.weight
       cents += share.cents
     }
@@ -76,7 +84,7 @@ pub fn sharers(books: Books, id: Size) -> Page {
     "",
     "",
     display.weight_in_column(rule, weight),
-    percent(weight, invoice.split.whole),
+    percent(weight, part.split.whole),
     money(cents),
     "",
   ]
@@ -86,7 +94,7 @@ pub fn sharers(books: Books, id: Size) -> Page {
   }
 
   Page {
-    path: ["Invoices {invoice.year()}", category.name, invoice.heading.number],
+    path: ["Invoices {year}", category.name, invoice.heading.number],
     notes,
     body: :table(Table(columns, rows, totals)),
   }
@@ -104,33 +112,34 @@ fn weight_title(category: Category) -> Text {
 pub fn charge(ledger: Ledger, line: Charge) -> Page {
   books = ledger.books
   invoice = books.invoices[line.invoice]
-  portion = invoice.split.portions[line.apartment]
+  part = ledger.part(line)
+  portion = part.split.portions[line.apartment]
   share = ledger.share(line)
   apartment = books.apartments[line.apartment].name
   state = if share.payer is :cooperative { "was empty" } else { "was lived in" }
   var steps: List<Step> = [
     Step { label: "Days", text: "Apartment {apartment} {state} {share.period}" },
   ]
-  steps.append(weight_steps(books, invoice, line.apartment, share))
+  steps.append(weight_steps(books, invoice, part, line.apartment, share))
 
-  fraction = fraction_text(invoice, share.weight)
+  fraction = fraction_text(part, share.weight)
   steps.push(Step {
     label: "Fraction",
-    text: "{fraction} = {percent(share.weight, invoice.split.whole)}",
+    text: "{fraction} = {percent(share.weight, part.split.whole)}",
   })
 
-  steps.push(Step { label: "Exact share", text: product_text(invoice, share.weight) })
+  steps.push(Step { label: "Exact share", text: product_text(part, share.weight) })
   if portion.shares.size > 1 {
-    text = "{product_text(invoice, portion.weight)}, charged as {money(portion.cents)}"
+    text = "{product_text(part, portion.weight)}, charged as {money(portion.cents)}"
     steps.push(Step { label: "All of {apartment}", text })
   }
 
-  steps.push(Step { label: "Rounding", text: rounding_text(invoice, portion, share) })
+  steps.push(Step { label: "Rounding", text: rounding_text(part, portion, share) })
   steps.push(Step { label: "Charged", text: money(share.cents) })
   Page {
     path: [
       books.payer_name(share.payer),
-      "{invoice.year()}",
+      "{part.year()}",
       books.categories[invoice.heading.category].name,
       invoice.heading.number,
     ],
@@ -151,13 +160,13 @@ fn describe(invoice: Invoice) -> List<Text> {
 }
 
 // Shows where the two numbers of the share's fraction come from.
-fn weight_steps(books: Books, invoice: Invoice, at: Size, share: Share) -> List<Step> {
+fn weight_steps(books: Books, invoice: Invoice, part: Part, at: Size, share: Share) -> List<Step> {
   rule = invoice.cost.rule
   apartment = books.apartments[at]
   own = display.weight(rule, share.weight)
-  whole = display.weight(rule, invoice.split.whole)
+  whole = display.weight(rule, part.split.whole)
   own_days = share.period.days().with_noun("day")
-  all_days = invoice.cost.period.days().with_noun("day")
+  all_days = part.cost.period.days().with_noun("day")
   match rule {
     :equally =>
       comparing(own_days, "{books.apartments.size.with_noun("apartment")} × {all_days} = {whole}")
@@ -193,40 +202,36 @@ fn reading_text(meter: Meter, day: Int) -> Text {
     + "{display.metered(after.level)} on {date(after.day)}"
 }
 
-fn fraction_text(invoice: Invoice, weight: Size) -> Text {
-  rule = invoice.cost.rule
-  "{display.weight(rule, weight)} / {display.weight(rule, invoice.split.whole)}"
+fn fraction_text(part: Part, weight: Size) -> Text {
+  rule = part.cost.rule
+  "{display.weight(rule, weight)} / {display.weight(rule, part.split.whole)}"
 }
 
-fn product_text(invoice: Invoice, weight: Size) -> Text {
-  amount = invoice.cost.amount
-  exact = exact_share(amount, weight, invoice.split.whole)
-  "{money(amount)} × {fraction_text(invoice, weight)} = {exact}"
+fn product_text(part: Part, weight: Size) -> Text {
+  amount = part.cost.amount
+  exact = exact_share(amount, weight, part.split.whole)
+  "{money(amount)} × {fraction_text(part, weight)} = {exact}"
 }
 
 // Tells of the round that settled this share's cent. That's the one among the apartments, unless
 // the apartment has several shares.
-fn rounding_text(invoice: Invoice, portion: Portion, share: Share) -> Text {
-  if invoice.is_exact(share.weight) { return "None is needed." }
+fn rounding_text(part: Part, portion: Portion, share: Share) -> Text {
+  if part.is_exact(share.weight) { return "None is needed." }
   (leftover, among) = if portion.shares.size > 1 {
     (
-      portion.shares.count(each => invoice.has_leftover_cent(each.weight, each.cents)),
+      portion.shares.count(each => part.has_leftover_cent(each.weight, each.cents)),
       "this apartment's shares",
     )
   } else {
     (
-      invoice.split.portions.count(each => invoice.has_leftover_cent(each.weight, each.cents)),
+      part.split.portions.count(each => part.has_leftover_cent(each.weight, each.cents)),
       "the apartments",
     )
   }
 
-  whole_cents = "In whole cents it's {money(invoice.whole_cents(share.weight))}."
+  whole_cents = "In whole cents it's {money(part.whole_cents(share.weight))}."
   if leftover == 0 { return "{whole_cents} No cent was left over among {among}." }
-  outcome = if invoice.has_leftover_cent(share.weight, share.cents) {
-    "got one"
-  } else {
-    "got none"
-  }
+  outcome = if part.has_leftover_cent(share.weight, share.cents) { "got one" } else { "got none" }
 
   "{whole_cents} That leaves {leftover.with_noun("cent")} over among {among}, for the largest "
     + "remainders, or the first of equal ones. This share {outcome}."

@@ -9,8 +9,12 @@ import ./written { cents_text, days_text, fixed, payer_text, percent_text, trimm
 fn all_charges(books: Books) -> List<Charge> {
   var charges = List<Charge>()
   for id, invoice in books.invoices {
-    for apartment, portion in invoice.split.portions {
-      for share in 0..portion.shares.size { charges.push(Charge { invoice: id, apartment, share }) }
+    for which, part in invoice.parts {
+      for apartment, portion in part.split.portions {
+        for share in 0..portion.shares.size {
+          charges.push(Charge { invoice: id, part: which, apartment, share })
+        }
+      }
     }
   }
 
@@ -41,7 +45,7 @@ fn expected_weights(made: Cooperative, line: Line) -> List<Text> {
   paper = made.papers[line.paper]
   flat = made.flats[line.flat]
   own_days = counted(line.last - line.first + 1, "day")
-  all_days = counted(paper.last - paper.first + 1, "day")
+  all_days = counted(line.piece.last - line.piece.first + 1, "day")
   own = trimmed(line.weight, weight_places(made, line))
   whole = trimmed(line.whole, weight_places(made, line))
   match made.topics[paper.topic].basis {
@@ -89,26 +93,26 @@ fn expected_rounding(amount: Int, line: Line, is_whole_flat: Bool) -> Text {
 }
 
 fn expected_steps(made: Cooperative, line: Line) -> List<Text> {
-  paper = made.papers[line.paper]
+  piece = line.piece
   flat = made.flats[line.flat].name
   places = weight_places(made, line)
   state = if line.member is none { "empty" } else { "lived in" }
-  is_whole_flat = line.first == paper.first and line.last == paper.last
+  is_whole_flat = line.first == piece.first and line.last == piece.last
   var steps: List<Text> = [
     "Days: Apartment {flat} was {state} {date_of(line.first)} – {date_of(line.last)}",
   ]
   steps.append(expected_weights(made, line))
   fraction = "{trimmed(line.weight, places)} / {trimmed(line.whole, places)}"
   steps.push("Fraction: {fraction} = {percent_text(line.weight, line.whole)}")
-  steps.push("Exact share: {expected_product(paper.cents, line.weight, line.whole, places)}")
+  steps.push("Exact share: {expected_product(piece.cents, line.weight, line.whole, places)}")
   if not is_whole_flat {
-    product = expected_product(paper.cents, line.flat_weight, line.whole, places)
+    product = expected_product(piece.cents, line.flat_weight, line.whole, places)
     steps.push(
-      "All of {flat}: {product}, charged as {cents_text(line.flat_rounded.cents(paper.cents))}"
+      "All of {flat}: {product}, charged as {cents_text(line.flat_rounded.cents(piece.cents))}"
     )
   }
 
-  steps.push("Rounding: {expected_rounding(paper.cents, line, is_whole_flat)}")
+  steps.push("Rounding: {expected_rounding(piece.cents, line, is_whole_flat)}")
   steps.push("Charged: {cents_text(line.cents)}")
   steps
 }
@@ -122,7 +126,7 @@ test "a charge's page works out the model's fraction, exact share and leftover c
     page = charge(ledger, charges[at])
     expect page.path == [
       payer_text(made, line.member),
-      "{model.year(paper)}",
+      "{line.piece.year}",
       made.topics[paper.topic].name,
       paper.number,
     ]
@@ -140,16 +144,17 @@ test "an invoice's page lists the model's shares, and stars those with a leftove
   made = generated.cooperative(seed)
   books = load(made.files(seed))
   all_lines = model.lines(made)
-  for id, paper in made.papers {
-    lines = all_lines.filter(line => line.paper == id)
+  for lines in all_lines.chunks_by(line => (line.paper, line.piece.year)) {
+    id = lines[0].paper
+    piece = lines[0].piece
     places = weight_places(made, lines[0])
-    page = sharers(books, id)
+    page = sharers(books, id, piece.year)
     :table(table) = page.body else panic("it's a table")
     expect table.rows.map(row => row.cells) == lines.map(
       line => [
         payer_text(made, line.member),
         made.flats[line.flat].name,
-        days_text(line.first, line.last, model.year(paper)),
+        days_text(line.first, line.last, piece.year),
         fixed(line.weight, places),
         percent_text(line.weight, line.whole),
         cents_text(line.cents),
@@ -157,30 +162,39 @@ test "an invoice's page lists the model's shares, and stars those with a leftove
       ].map(cell => Text(cell))
     )
     expect table.rows.map(row => row.link)
-      == all_charges(books).filter(each => each.invoice == id).map(each => Place.charge(each))
+      == all_charges(books)
+        .filter(
+          each => each.invoice == id and books.invoices[id].parts[each.part].year() == piece.year
+        )
+        .map(each => Place.charge(each))
     expect table.totals
-      == ["Total", "", "", fixed(lines[0].whole, places), "100.0000%", cents_text(paper.cents), ""]
+      == ["Total", "", "", fixed(lines[0].whole, places), "100.0000%", cents_text(piece.cents), ""]
     expect page.notes.any(note => note.contains("leftover cent"))
       == lines.any(line => line.rounded.has_cent)
   }
 }
 
-test "a year lists each of its invoices once, as it's written in the file" (seed: u64) {
+test "a year lists each of its invoices once, with that year's days and amount" (seed: u64) {
   made = generated.cooperative(seed)
   books = load(made.files(seed))
-  for id, paper in made.papers {
-    year = model.year(paper)
+  all_lines = model.lines(made)
+  for (id, piece) in [2023, 2024, 2025, 2026, 2027].flat_map(
+    year => model.pieces_in(all_lines, year)
+  ) {
+    paper = made.papers[id]
+    year = piece.year
     :table(table) = invoices(books, year).body else panic("it's a table")
-    expect table.rows.size == made.papers.count(each => model.year(each) == year)
-    expect table.rows.first_where(row => row.link == :invoice(id)) is some(row)
+    expect table.rows.size == model.pieces_in(all_lines, year).size
+    expect table.rows.first_where(row => row.link == :invoice(id, year)) is some(row)
       and row.cells == [
         paper.number,
         paper.supplier,
         made.topics[paper.topic].name,
-        days_text(paper.first, paper.last, year),
-        cents_text(paper.cents),
+        days_text(piece.first, piece.last, year),
+        cents_text(piece.cents),
       ]
     kind = if paper.cents < 0 { "Credit note" } else { "Invoice" }
-    expect sharers(books, id).notes[0].starts_with("{kind} {paper.number} from {paper.supplier}")
+    expect sharers(books, id, year).notes[0]
+      .starts_with("{kind} {paper.number} from {paper.supplier}")
   }
 }

@@ -1,14 +1,15 @@
 // Gathers the invoices' shares into a bill for each payer and year.
 part proofs/ledger
 
-import ./books { Books, Invoice }
+import ./books { Books, Invoice, Part, payers_answer_for_their_shares }
 import ./calendar { Day, date }
 import ./occupancy { Payer }
 import ./sharing { Cents, Portion, Share }
+import ./years
 
-// A line of a bill. It holds no amount of its own, only where its share is in an invoice's split,
+// A line of a bill. It holds no amount of its own, only where its share is in an invoice,
 // so a bill can't disagree with an invoice.
-pub data Charge { invoice: Size, apartment: Size, share: Size }
+pub data Charge { invoice: Size, part: Size, apartment: Size, share: Size }
 
 // A payer, a year and a category.
 type Account = (Payer, Int, Size)
@@ -18,9 +19,9 @@ pub type Ledger {
   pub readonly years: List<Int>,
   bills: Map<Account, List<Charge>>,
 }
-  // The years are those that have invoices, in order.
+  // The years are those that have a part of some invoice, in order.
   claim every year: Int {
-    @years.has(year) == @books.invoices.any(invoice => year_of(invoice) == year)
+    @years.has(year) == @books.invoices.any(invoice => has_year(invoice.parts, year))
   }
 
   claim every i in 1..@years.size { @years[i - 1] < @years[i] }
@@ -36,17 +37,20 @@ pub type Ledger {
     listed_total(@bills, account, @books.invoices) == owed_on(account, @books.invoices)
   }
 
-// An invoice is billed in the year in which its period ends.
-pub spec fn year_of(invoice: Invoice) -> Int { date(invoice.cost.period.last).year }
+// A part is billed in the year of its days.
+pub spec fn year_of(part: Part) -> Int { date(part.cost.period.last).year }
 
-pub spec fn is_of(invoice: Invoice, year: Int, category: Int) -> Bool {
-  year_of(invoice) == year and invoice.heading.category == category
+pub spec fn has_year(parts: [Part], year: Int) -> Bool { parts.any(part => year_of(part) == year) }
+
+pub spec fn amount_in(year: Int, parts: [Part]) -> Int {
+  parts.sum(part => if year_of(part) == year { part.cost.amount } else { 0 })
 }
 
 // It's none if the charge names no share.
 pub spec fn share_of(charge: Charge, invoices: [Invoice]) -> Share? {
   invoice = try invoices.get(charge.invoice)
-  portion = try invoice.split.portions.get(charge.apartment)
+  part = try invoice.parts.get(charge.part)
+  portion = try part.split.portions.get(charge.apartment)
   portion.shares.get(charge.share)
 }
 
@@ -62,11 +66,12 @@ spec fn listed_total(
   (bills.get(account) else []).sum(charge => cents_of(charge, invoices))
 }
 
-// Whether the charge names a share of that payer's, in an invoice of that year and category.
+// Whether the charge names a share of that payer's, in a part of that year and category.
 spec fn belongs_on(account: Account, charge: Charge, invoices: [Invoice]) -> Bool {
   share_of(charge, invoices) is some(share)
     and share.payer == account.0
-    and is_of(invoices[charge.invoice], account.1, account.2)
+    and year_of(invoices[charge.invoice].parts[charge.part]) == account.1
+    and invoices[charge.invoice].heading.category == account.2
 }
 
 // These say what a payer owes, straight from the invoices' splits.
@@ -78,9 +83,17 @@ pub spec fn owed_in_portions(payer: Payer, portions: [Portion]) -> Int {
   portions.sum(portion => owed_in_shares(payer, portion.shares))
 }
 
+pub spec fn owed_in_parts(payer: Payer, year: Int, parts: [Part]) -> Int {
+  parts.sum(part => if year_of(part) == year {
+    owed_in_portions(payer, part.split.portions)
+  } else {
+    0
+  })
+}
+
 spec fn owed_on(account: Account, invoices: [Invoice]) -> Int {
-  invoices.sum(invoice => if is_of(invoice, account.1, account.2) {
-    owed_in_portions(account.0, invoice.split.portions)
+  invoices.sum(invoice => if invoice.heading.category == account.2 {
+    owed_in_parts(account.0, account.1, invoice.parts)
   } else {
     0
   })
@@ -91,11 +104,7 @@ spec fn owed_in_categories(payer: Payer, year: Int, count: Size, invoices: [Invo
 }
 
 pub spec fn owed_for_year(payer: Payer, year: Int, invoices: [Invoice]) -> Int {
-  invoices.sum(invoice => if year_of(invoice) == year {
-    owed_in_portions(payer, invoice.split.portions)
-  } else {
-    0
-  })
+  invoices.sum(invoice => owed_in_parts(payer, year, invoice.parts))
 }
 
 pub fn Ledger.new(take books: Books) -> Ledger {
@@ -104,21 +113,31 @@ pub fn Ledger.new(take books: Books) -> Ledger {
   var bills = Map<Account, List<Charge>>(), years = Set<Int>()
   for id, invoice in books.invoices {
     invariant every each: Int {
-      years.has(each) == books.invoices[..id].any(one => year_of(one) == each)
+      years.has(each) == books.invoices[..id].any(one => has_year(one.parts, each))
     }
 
-    invariant is_gathered(bills, books.invoices, id, 0, 0)
+    invariant is_gathered(bills, books.invoices, id, 0, 0, 0)
 
-    year = invoice.year()
-    _ = years.add(year)
-    for apartment, portion in invoice.split.portions {
-      invariant is_gathered(bills, books.invoices, id, apartment, 0)
+    for which, part in invoice.parts {
+      invariant every each: Int {
+        years.has(each)
+          == (books.invoices[..id].any(one => has_year(one.parts, each))
+            or has_year(invoice.parts[..which], each))
+      }
 
-      for at, share in portion.shares {
-        invariant is_gathered(bills, books.invoices, id, apartment, at)
+      invariant is_gathered(bills, books.invoices, id, which, 0, 0)
 
-        edit charges = bills.get_or_insert((share.payer, year, invoice.heading.category), [])
-        charges.push(Charge { invoice: id, apartment, share: at })
+      year = part.year()
+      _ = years.add(year)
+      for apartment, portion in part.split.portions {
+        invariant is_gathered(bills, books.invoices, id, which, apartment, 0)
+
+        for at, share in portion.shares {
+          invariant is_gathered(bills, books.invoices, id, which, apartment, at)
+
+          edit charges = bills.get_or_insert((share.payer, year, invoice.heading.category), [])
+          charges.push(Charge { invoice: id, part: which, apartment, share: at })
+        }
       }
     }
   }
@@ -126,10 +145,14 @@ pub fn Ledger.new(take books: Books) -> Ledger {
   Ledger { books, years: years.keys().sorted(), bills }
 }
 
+pub fn Ledger.part(self, charge: Charge) -> read Part {
+  @books.invoices[charge.invoice].parts[charge.part]
+}
+
 pub fn Ledger.share(self, charge: Charge) -> read Share {
   claim share_of(charge, @books.invoices) == result
 
-  @books.invoices[charge.invoice].split.portions[charge.apartment].shares[charge.share]
+  @part(charge).split.portions[charge.apartment].shares[charge.share]
 }
 
 pub fn Ledger.charges(self, payer: Payer, year: Int, category: Size) -> [Charge] {
@@ -167,16 +190,28 @@ pub fn Ledger.bill_total(self, payer: Payer, year: Int) -> Cents? {
   total_of(List.filled_by(@books.categories.size, id => @category_total(payer, year, id)))
 }
 
-// What the whole building was invoiced, or none if there's no such invoice.
+// What the whole building was invoiced for that year, or none if no invoice has such a part.
 pub fn Ledger.building_total(self, year: Int, category: Size) -> Cents? {
-  claim (result is not none) == @books.invoices.any(each => is_of(each, year, category))
-  claim (result else 0)
-    == @books.invoices.sum(each => if is_of(each, year, category) { each.cost.amount } else { 0 })
+  claim (result is not none)
+    == @books.invoices.any(each => each.heading.category == category and has_year(each.parts, year))
+  claim (result else 0) == @books.invoices.sum(each => if each.heading.category == category {
+    amount_in(year, each.parts)
+  } else {
+    0
+  })
 
-  total_of(@books.invoices.map(invoice => {
-    is_counted = invoice.heading.category == category and invoice.year() == year
-    if is_counted { some(invoice.cost.amount) } else { none }
+  total_of(@books.invoices.map(invoice => if invoice.heading.category == category {
+    year_total(invoice, year)
+  } else {
+    none
   }))
+}
+
+fn year_total(invoice: Invoice, year: Int) -> Cents? {
+  claim (result is not none) == has_year(invoice.parts, year)
+  claim (result else 0) == amount_in(year, invoice.parts)
+
+  invoice.parts[try invoice.find_part(year)].cost.amount
 }
 
 // Adds up the amounts that are there. It's none if none is.
@@ -188,19 +223,23 @@ pub fn total_of(amounts: [Cents?]) -> Cents? {
   if present.is_empty() { none } else { present.sum() }
 }
 
-// Between them, the households and the cooperative are billed for a year's invoices exactly.
+// Between them, the households and the cooperative are billed for a year's parts exactly.
 // `owed_for_year` is what `bill_total` returns.
 pub proof fn bills_add_up_to_invoices(books: Books, year: Int) {
   claim range_list(0, books.households.size)
         .sum(id => owed_for_year(:household(id), year, books.invoices))
       + owed_for_year(:cooperative, year, books.invoices)
-    == books.invoices.sum(each => if year_of(each) == year { each.cost.amount } else { 0 })
+    == books.invoices.sum(each => amount_in(year, each.parts))
 
   invoices_add_up(books.households.size, year, books.invoices)
   prove every at, invoice in books.invoices {
-    owed_by_first(books.households.size, invoice.split.portions) == invoice.cost.amount
+    parts_of_first(books.households.size, year, invoice.parts) == amount_in(year, invoice.parts)
   } by {
-    every_payer_is_listed(books, at)
+    prove every which, part in invoice.parts {
+      owed_by_first(books.households.size, part.split.portions) == part.cost.amount
+    } by {
+      every_payer_is_listed(books, at, which)
+    }
   }
 }
 
@@ -216,6 +255,18 @@ pub proof fn bills_keep_to_their_year(
   require ledger.charges(payer, year, category).has(charge)
   claim share_of(charge, ledger.books.invoices) is some(share)
     and (not share.period.includes(day) or date(day).year == year)
+
+  prove ledger.charges(payer, year, category).count_of(charge) > 0
+  prove belongs_on((payer, year, category), charge, ledger.books.invoices)
+
+  spec part = ledger.books.invoices[charge.invoice].parts[charge.part]
+  spec periods = part.split.portions[charge.apartment].shares.map(share => share.period)
+  books.part_keeps_to_its_year(ledger.books, charge.invoice, charge.part)
+  calendar.tiles_are_inside(periods, part.cost.period)
+  if periods[charge.share].includes(day) {
+    calendar.years_never_fall(part.cost.period.first, day)
+    calendar.years_never_fall(day, part.cost.period.last)
+  }
 }
 
 // A household's bill stays the same, to the cent, whoever moves in or out of the apartments that
@@ -227,10 +278,10 @@ pub proof fn neighbors_never_change_a_bill(one: Ledger, other: Ledger, id: Size,
     == (other.bill_total(:household(id), year) else 0)
 
   prove every at in 0..one.books.invoices.size {
-    owed_in_portions(:household(id), one.books.invoices[at].split.portions)
-      == owed_in_portions(:household(id), other.books.invoices[at].split.portions)
+    owed_in_parts(:household(id), year, one.books.invoices[at].parts)
+      == owed_in_parts(:household(id), year, other.books.invoices[at].parts)
   } by {
-    neighbors_never_change_an_invoice(one.books, other.books, id, at)
+    neighbors_never_change_an_invoice(one.books, other.books, id, at, year)
   }
 }
 
@@ -247,6 +298,8 @@ pub spec fn differ_only_in_neighbors(one: Books, other: Books, id: Size) -> Bool
 // Books that exist meet this, since each of these calls was made as its invoice was added.
 pub spec fn sharing_finishes(books: Books) -> Bool {
   every invoice in books.invoices {
-    sharing.split(invoice.cost, books.apartments, books.occupancies) returns _
+    years.divide(invoice.cost, books.apartments) returns _ and every part in invoice.parts {
+      sharing.split(part.cost, books.apartments, books.occupancies) returns _
+    }
   }
 }

@@ -28,7 +28,7 @@ fn problems_in(files: Files) -> List<Text> {
 }
 
 fn shares_of(invoice: Invoice) -> List<(Payer, Int)> {
-  invoice.split.portions.flat_map(
+  invoice.parts[0].split.portions.flat_map(
     portion => portion.shares.map(share => (share.payer, share.cents))
   )
 }
@@ -47,11 +47,11 @@ test "the files can be in any order, and each invoice is shared by its category'
   ]
 }
 
-test "an invoice is billed in the year in which its period ends" {
+test "an invoice is billed in each year that its period touches" {
   var files = fixture.files()
   files.invoices += "X,Fibernet,internet,2026-07-01,2027-06-30,10,"
-  expect load(files).invoices.map(invoice => invoice.year())
-    == [2025, 2025, 2026, 2026, 2026, 2026, 2027]
+  expect load(files).invoices.map(invoice => invoice.parts.map(part => "{part.year()}").join(" "))
+    == ["2025", "2025", "2026", "2026", "2026", "2026", "2026 2027"]
 }
 
 test "households with the same name are told apart by their member numbers" {

@@ -9,10 +9,14 @@ pub fn Rounded.cents(self, amount: Int) -> Int {
   (@whole_cents + if @has_cent { 1 } else { 0 }) * amount.sign()
 }
 
+// A paper's days in one year. `weight` over `whole` is that year's fraction of the paper.
+pub data Piece { year: Int, first: Int, last: Int, weight: Int, whole: Int = 0, cents: Int = 0 }
+
 // A run of days in one flat. `member` is none if it was empty, and `whole` is the building's
 // weight.
 pub data Line {
   paper: Int,
+  piece: Piece,
   flat: Int,
   member: Int?,
   first: Int,
@@ -41,14 +45,45 @@ pub fn level(marks: [Mark], day: Int) -> Int {
   Int(mixed / (after.day - before.day))
 }
 
-pub fn year(paper: Paper) -> Int { date_of(paper.last).year }
+// There are none if nothing was used.
+pub fn pieces(made: Cooperative, paper: Paper) -> List<Piece> {
+  var found = List<Piece>()
+  for day in paper.first..=paper.last {
+    year: Int = date_of(day).year
+    if found.last()?.year != year { found.push(Piece { year, first: day, last: day, weight: 0 }) }
+    edit piece = found[found.size - 1]
+    piece.last = day
+    piece.weight += if made.topics[paper.topic].basis is :meter(at) {
+      made.flats.sum(flat => level(flat.meters[at], day) - level(flat.meters[at], day - 1))
+    } else {
+      1
+    }
+  }
+
+  found.retain(piece => piece.weight > 0)
+  if found.is_empty() { return [] }
+  weights = found.map(piece => piece.weight)
+  for at, rounded in hand_out(paper.cents, paper.cents, weights, weights.sum()) {
+    found[at].whole = weights.sum()
+    found[at].cents = rounded.cents(paper.cents)
+  }
+
+  found
+}
+
+// Returns the position of each paper that has a piece in that year, with that piece.
+pub fn pieces_in(all: [Line], year: Int) -> List<(Int, Piece)> {
+  var found = all.filter(line => line.piece.year == year).map(line => (line.paper, line.piece))
+  found.dedup()
+  found
+}
 
 // Days in a row that belong to the same tenancy, or to none.
 data Run { tenancy: Int?, first: Int, last: Int, weight: Int }
 
-fn runs(made: Cooperative, paper: Paper, flat: Flat) -> List<Run> {
+fn runs(made: Cooperative, paper: Paper, piece: Piece, flat: Flat) -> List<Run> {
   var found = List<Run>()
-  for day in paper.first..=paper.last {
+  for day in piece.first..=piece.last {
     tenancy: Int? = flat.tenancies.find_where(each => each.first <= day <= (each.last else day))
     if found.is_empty() or found[found.size - 1].tenancy != tenancy {
       found.push(Run { tenancy, first: day, last: day, weight: 0 })
@@ -90,31 +125,39 @@ fn hand_out(total: Int, amount: Int, weights: [Int], whole: Int) -> List<Rounded
   })
 }
 
-// They're in order of their invoices, then their flats, and then their days.
+// They're in order of their invoices, then their years, then their flats, and then their days.
 pub fn lines(made: Cooperative) -> List<Line> {
   var all = List<Line>()
   for id, paper in made.papers {
-    by_flat = made.flats.map(flat => runs(made, paper, flat))
-    weights = by_flat.map(own => own.sum(run => run.weight))
-    whole = weights.sum()
-    for flat, flat_rounded in hand_out(paper.cents, paper.cents, weights, whole) {
-      own = by_flat[flat]
-      total = flat_rounded.cents(paper.cents)
-      for at, rounded in hand_out(total, paper.cents, own.map(run => run.weight), whole) {
-        all.push(Line {
-          paper: id,
-          flat,
-          member: own[at].tenancy.map(which => made.flats[flat].tenancies[which].member),
-          first: own[at].first,
-          last: own[at].last,
-          weight: own[at].weight,
-          whole,
-          cents: rounded.cents(paper.cents),
-          rounded,
-          flat_weight: weights[flat],
-          flat_rounded,
-        })
-      }
+    for piece in pieces(made, paper) { all.append(lines_of(made, id, piece)) }
+  }
+
+  all
+}
+
+fn lines_of(made: Cooperative, id: Int, piece: Piece) -> List<Line> {
+  var all = List<Line>()
+  by_flat = made.flats.map(flat => runs(made, made.papers[id], piece, flat))
+  weights = by_flat.map(own => own.sum(run => run.weight))
+  whole = weights.sum()
+  for flat, flat_rounded in hand_out(piece.cents, piece.cents, weights, whole) {
+    own = by_flat[flat]
+    total = flat_rounded.cents(piece.cents)
+    for at, rounded in hand_out(total, piece.cents, own.map(run => run.weight), whole) {
+      all.push(Line {
+        paper: id,
+        piece,
+        flat,
+        member: own[at].tenancy.map(which => made.flats[flat].tenancies[which].member),
+        first: own[at].first,
+        last: own[at].last,
+        weight: own[at].weight,
+        whole,
+        cents: rounded.cents(piece.cents),
+        rounded,
+        flat_weight: weights[flat],
+        flat_rounded,
+      })
     }
   }
 

@@ -66,6 +66,11 @@ pub spec fn Occupancy.changes_hands_after(self, day: Int) -> Bool {
   @payer_on(day) != @payer_on(day + 1)
 }
 
+pub proof fn answers_for_own_days(occupancy: Occupancy, payer: Payer, period: Period) {
+  require answers_for(payer, period, occupancy.stays)
+  claim every day in period.first..=period.last { occupancy.payer_on(day) == payer }
+}
+
 pub proof fn payers_change_by_handovers(occupancy: Occupancy, earlier: Day, later: Day) {
   require earlier <= later and occupancy.payer_on(earlier) != occupancy.payer_on(later)
   claim any day in earlier..later { occupancy.changes_hands_after(day) }

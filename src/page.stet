@@ -12,7 +12,7 @@ pub type Place =
   | category(payer: Payer, year: Int, category: Size)
   | charge(Charge)
   | invoices(year: Int)
-  | invoice(id: Size)
+  | invoice(id: Size, year: Int)
 
 // Returns the same page for another year, or none if it's about one invoice.
 pub fn Place.in_year(self, year: Int) -> Place? {
@@ -21,7 +21,7 @@ pub fn Place.in_year(self, year: Int) -> Place? {
     :bill(payer, _) => :bill(payer, year)
     :category(payer, _, id) => :category(payer, year, id)
     :invoices(_) => :invoices(year)
-    :charge(_) | :invoice(_) => none
+    :charge(_) | :invoice(_, _) => none
   }
 }
 

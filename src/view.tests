@@ -235,13 +235,13 @@ test "no keys on a screen of any size lose the selection" (
   }
 }
 
-test "what's charged is whole on 80 columns, beside a large invoice and dates in another year" {
+test "what's charged is whole on 80 columns, beside a large invoice that crosses New Year" {
   var files = fixture.files()
   files.invoices += "2026-000417,City Heat,Heating,2025-07-15,2026-07-14,1843250.75,"
   files.moves = files.moves.replace("2019-02-01,2026-03-31", "2019-02-01,2025-11-30")
-  expect screen_after("/okafor\r\r", files).lines().last() is some(total)
-    and total.ends_with(" 245,682.60")
-  expect screen_after("i/000417\r", files).contains(" 245,682.60")
+  expect screen_after("p/okafor\r\r", files).lines().last() is some(total)
+    and total.ends_with(" 246,963.70")
+  expect screen_after("pi/000417\r", files).contains(" 245,682.60")
 }
 
 test "on 40 columns or more, no row runs off the screen, and each shows what it comes to" (
@@ -249,8 +249,8 @@ test "on 40 columns or more, no row runs off the screen, and each shows what it 
   extra_columns: u8,
 ) {
   ledger = Ledger(load(generated.cooperative(seed).files(seed)))
-  year = try ledger.years.last()
   var app = App(ledger), session = ui.Session.new((40 + extra_columns % 80, 20))
+  :households(year) = copy app.visit.place else panic("it starts at the households")
   _ = render(edit session, edit app)
 
   // These go through every kind of table.
@@ -306,4 +306,26 @@ test "a premium that crosses New Year is on each year's bills for that year's da
   expect totals_after("i", files) == "15,303.33" and totals_after("in", files) == "991.78"
   expect totals_after("n/okafor\r", files) == "3,198.19 180.21 -3,017.98"
   expect totals_after("n/haddad\r", files) == "2,162.80 – -2,162.80"
+}
+
+// Nothing is used in January 2027.
+fn sample_with_idle_january() -> Files {
+  var files = sample_with("W-9,Waterworks,Water,2026-12-01,2027-01-31,100.00,")
+  latest = files.readings.lines().filter(row => row.contains("2026-12-31")).join("\n")
+  files.readings += latest.replace("2026-12-31", "2027-01-31")
+  files
+}
+
+test "there's no year for days in which nothing was used" {
+  files = sample_with_idle_january()
+  expect Ledger(load(files)).years == [2025, 2026]
+    and totals_after("i/w-9\r", files).ends_with(" 100.00")
+}
+
+test "it opens at the year of an invoice's first part, even if the period begins before that" {
+  var files = sample_with("W-9,Waterworks,Water,2027-12-01,2029-01-31,100.00,")
+  latest = files.readings.lines().filter(row => row.contains("2026-12-31")).join("\n") + "\n"
+  files.readings += latest.replace("2026-12-31", "2027-12-31")
+    + latest.replace("2026-12-31,", "2029-01-31,9")
+  expect screen_after("", files).starts_with("Households 2028\n")
 }

@@ -1,5 +1,5 @@
 // Divides a cost between the calendar years of its period, before each part is shared.
-import ./calendar { Period }
+import ./calendar { Period, date }
 import ./rounding { favors_largest_remainders, is_rounding, round_shares }
 import ./sharing { Apartment, Cost, Rule, Unshareable, weigh, weight_of }
 
@@ -9,9 +9,12 @@ pub spec fn year_weight(rule: Rule, apartments: [Apartment], days: Period) -> In
   apartments.sum(each => weight_of(rule, each, days) else 0)
 }
 
-spec fn can_be_weighed(rule: Rule, apartments: [Apartment], days: Period) -> Bool {
+pub spec fn all_have_weights(rule: Rule, apartments: [Apartment], days: Period) -> Bool {
   apartments.all(each => weight_of(rule, each, days) is not none)
-    and year_weight(rule, apartments, days) <= Size.largest()
+}
+
+spec fn can_be_weighed(rule: Rule, apartments: [Apartment], days: Period) -> Bool {
+  all_have_weights(rule, apartments, days) and year_weight(rule, apartments, days) <= Size.largest()
 }
 
 // Whether the parts keep all the rules for dividing this cost. `years` has its days in each year.
@@ -32,6 +35,12 @@ pub spec fn are_parts_of(
     }
 }
 
+pub spec fn are_in_order(years: [Period]) -> Bool {
+  every j in 0..years.size {
+    every i in 0..j { date(years[i].last).year < date(years[j].last).year }
+  }
+}
+
 // Returns each year's part, in order. A year in which nothing was used has none.
 pub fn divide(cost: Cost, apartments: [Apartment]) -> List<Cost> {
   claim succeeds
@@ -43,11 +52,16 @@ pub fn divide(cost: Cost, apartments: [Apartment]) -> List<Cost> {
     are_parts_of(result, cost, cost.period.by_year(), apartments)
   }
 
+  claim if succeeds { are_in_order(result.map(part => part.period)) }
+  claim if succeeds { all_have_weights(cost.rule, apartments, cost.period) }
+
   all_years = cost.period.by_year()
   var periods = List<Period>(), weights = List<Size>(), sum: i128 = 0
   for at, days in all_years {
     invariant periods
       == all_years[..at].filter(each => year_weight(cost.rule, apartments, each) > 0)
+    invariant are_in_order(periods)
+    invariant every each in periods { date(each.last).year < date(cost.period.first).year + at }
     invariant weights.size == periods.size and sum == weights.sum()
     invariant every i in 0..periods.size {
       weights[i] == year_weight(cost.rule, apartments, periods[i])

@@ -8,7 +8,7 @@ fn day(text: Str) -> Day {
 
 fn metered(readings: [(Str, Size)]) -> Apartment {
   var meter = Meter.new()
-  for (date, level) in readings { meter.add(Reading { day: day(date), level }) }
+  for (text, level) in readings { meter.add(Reading { day: day(text), level }) }
   Apartment { name: "", area: 1, meters: Map.of_pairs([("water", meter)]) }
 }
 
