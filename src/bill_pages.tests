@@ -156,7 +156,7 @@ fn category_row(made: Cooperative, line: model.Line, year: Int) -> List<Text> {
     paper.supplier,
     made.flats[line.flat].name,
     days_text(line.first, line.last, year),
-    cents_text(line.piece.cents),
+    "{if paper.crosses_new_year() { "part " } else { "" }}{cents_text(line.piece.cents)}",
     percent_text(line.weight, line.whole),
     cents_text(line.cents),
   ]

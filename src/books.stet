@@ -147,6 +147,8 @@ pub fn Books.add_invoice(edit self, take heading: Heading, amount: Cents, period
 // The year whose bills have this part.
 pub fn Part.year(self) -> Int { calendar.date(@cost.period.last).year }
 
+pub fn Invoice.crosses_new_year(self) -> Bool { @parts[0].cost.period != @cost.period }
+
 // Returns the position of that year's part.
 pub fn Invoice.find_part(self, year: Int) -> Size? {
   @parts.find_where(part => part.year() == year)

@@ -1,5 +1,6 @@
 // How amounts, fractions and days are written on the screen.
 import zone
+import ./books { Invoice }
 import ./calendar { Day, Period, date }
 import ./sharing { Cents, Rule }
 
@@ -53,6 +54,11 @@ pub fn metered(thousandths: Size) -> Text {
 
 pub fn area(hundredths: Int) -> Text {
   TwoPlaces.units(hundredths).text().without_trailing_zeros().with_commas()
+}
+
+// Stands beside an amount in a table, if that's just one year's.
+pub fn part_mark(invoice: Invoice) -> Text {
+  if invoice.crosses_new_year() { "part" } else { "" }
 }
 
 // These words follow "shared".

@@ -29,6 +29,8 @@ pub data Paper {
   cents: Int,
 }
 
+pub fn Paper.crosses_new_year(self) -> Bool { date_of(@first).year != date_of(@last).year }
+
 pub data Cooperative {
   flats: List<Flat>,
   members: List<Member>,

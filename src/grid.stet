@@ -32,10 +32,11 @@ pub fn Grid.make_room_for(edit self, cells: [Text]) {
 }
 
 // Narrows the widest names until a row fits in `room`, or none can be narrowed further. If that
-// wouldn't be enough, it first leaves out the widest columns that aren't essential.
+// wouldn't be enough, it first leaves out the widest columns that aren't essential. A column with
+// nothing in it takes no room.
 pub fn Grid.narrowed(self, room: Int) -> Grid {
   least = List.filled_by(@columns.size, at => @least_width(at))
-  var shown = @shown, widths = @widths
+  var shown = @shown.filter(at => @widths[at] > 0), widths = @widths
   while row_width(least, shown) > room {
     widest = shown.filter(at => not @columns[at].is_essential).max_by(at => least[at]) else break
     shown.retain(at => at != widest)

@@ -23,6 +23,7 @@ pub fn invoices(books: Books, year: Int) -> Page {
       books.categories[each.heading.category].name,
       short_period(cost.period, year),
       money(cost.amount),
+      display.part_mark(each),
     ]
     Row { cells, link: :invoice(id, year) }
   })
@@ -33,11 +34,12 @@ pub fn invoices(books: Books, year: Int) -> Page {
     Column { title: "Category", content: :name },
     Column { title: "Period", content: :dates },
     Column { title: "Amount", content: :number, is_essential: true },
+    Column { title: "", content: :number, is_essential: true },
   ]
   total = money(listed.sum(((_, cost)) => cost.amount))
   Page {
     path: ["Invoices {year}"],
-    body: :table(Table(columns, rows, ["Total", "", "", "", total])),
+    body: :table(Table(columns, rows, ["Total", "", "", "", total, ""])),
   }
 }
 

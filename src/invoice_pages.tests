@@ -192,6 +192,7 @@ test "a year lists each of its invoices once, with that year's days and amount" 
         made.topics[paper.topic].name,
         days_text(piece.first, piece.last, year),
         cents_text(piece.cents),
+        if paper.crosses_new_year() { "part" } else { "" },
       ]
     kind = if paper.cents < 0 { "Credit note" } else { "Invoice" }
     expect sharers(books, id, year).notes[0]

@@ -308,6 +308,22 @@ test "a premium that crosses New Year is on each year's bills for that year's da
   expect totals_after("n/haddad\r", files) == "2,162.80 – -2,162.80"
 }
 
+test "a year's tables show its part of an invoice, marked as one" {
+  files = sample_with(premium)
+  expect screen_after("in", files) == """
+    Invoices 2027
+    Invoice  Supplier       Category   Period        Amount
+    P-27     Harbor Mutual  Insurance  1 Jan–30 Jun  991.78  part
+    Total                                            991.78
+    """
+  expect screen_after("/okafor\r/insurance\r", files).ends_with("""
+    Invoice  Supplier       Apt  Days                 Amount  Fraction  Charged
+    P-2026   Harbor Mutual  1B   1 Jan–31 Dec       1,975.00  18.1703%   358.86
+    P-27     Harbor Mutual  1B   1 Jul–31 Dec  part 1,008.22  18.1703%   183.20
+    Total                                                                542.06
+    """)
+}
+
 // Nothing is used in January 2027.
 fn sample_with_idle_january() -> Files {
   var files = sample_with("W-9,Waterworks,Water,2026-12-01,2027-01-31,100.00,")
