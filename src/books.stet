@@ -147,6 +147,11 @@ pub fn Books.add_invoice(edit self, take heading: Heading, amount: Cents, period
 // The year whose bills have this part.
 pub fn Part.year(self) -> Int { calendar.date(@cost.period.last).year }
 
+// What the part counted for when its invoice was divided between the years.
+pub fn Part.year_weight(self) -> Size {
+  if @cost.rule is :by_meter(_) { @split.whole } else { @cost.period.days() }
+}
+
 pub fn Invoice.crosses_new_year(self) -> Bool { @parts[0].cost.period != @cost.period }
 
 // Returns the position of that year's part.

@@ -90,7 +90,8 @@ pub fn sharers(books: Books, id: Size, year: Int) -> Page {
     money(cents),
     "",
   ]
-  var notes = describe(invoice)
+  var notes = describe(books, invoice, part)
+  if invoice.crosses_new_year() { notes.push(other_years_text(invoice, year)) }
   if rows.any(row => row.cells.last() == "*") {
     notes.push("A * marks a share that got a leftover cent.")
   }
@@ -145,20 +146,53 @@ pub fn charge(ledger: Ledger, line: Charge) -> Page {
       books.categories[invoice.heading.category].name,
       invoice.heading.number,
     ],
-    notes: describe(invoice),
+    notes: describe(books, invoice, part),
     body: :steps(steps),
   }
 }
 
-fn describe(invoice: Invoice) -> List<Text> {
+fn describe(books: Books, invoice: Invoice, part: Part) -> List<Text> {
   heading = invoice.heading
   cost = invoice.cost
   kind = if cost.amount < 0 { "Credit note" } else { "Invoice" }
   detail = if heading.description.is_empty() { "" } else { ": {heading.description}" }
-  [
+  var notes: List<Text> = [
     "{kind} {heading.number} from {heading.supplier}{detail}",
     "{money(cost.amount)} for {cost.period}, shared {display.rule(cost.rule)}",
   ]
+  if invoice.crosses_new_year() { notes.push(part_text(books, invoice, part)) }
+  notes
+}
+
+// Shows how the part follows from the whole invoice.
+fn part_text(books: Books, invoice: Invoice, part: Part) -> Text {
+  amount = invoice.cost.amount
+  weight = part.year_weight()
+  whole = Size(invoice.parts.sum(each => each.year_weight()))
+  (own, all, measure) = if invoice.cost.rule is :by_meter(_) {
+    unit = books.categories[invoice.heading.category].unit
+    (display.metered(weight), display.metered(whole), Text("{unit} that the building used".trim()))
+  } else {
+    (weight.with_commas(), whole.with_commas(), Text("days"))
+  }
+
+  error = i128(part.cost.amount.abs()) * whole - i128(amount.abs()) * weight
+  how = if error > 0 { "with a leftover cent" } else { "in whole cents" }
+  rounded = if error == 0 { "" } else { ", or {money(part.cost.amount)} {how}" }
+  "The {part.year()} part, {short_period(part.cost.period, part.year())}, has {own} of the {all} "
+    + "{measure}: {money(amount)} × {own} / {all} = {exact_share(amount, weight, whole)}{rounded}."
+}
+
+fn other_years_text(invoice: Invoice, year: Int) -> Text {
+  others =
+    invoice.cost.period.by_year().map(days => date(days.last).year).filter(each => each != year)
+  amounts = others.map(other => if invoice.find_part(other) is some(which) {
+    "{money(invoice.parts[which].cost.amount)} in {other}"
+  } else {
+    "nothing was used in {other}"
+  })
+
+  "Other years: {amounts.join("; ")}."
 }
 
 // Shows where the two numbers of the share's fraction come from.

@@ -117,6 +117,51 @@ fn expected_steps(made: Cooperative, line: Line) -> List<Text> {
   steps
 }
 
+// All that a page says of the whole paper and of this piece, after its heading.
+fn expected_notes(made: Cooperative, line: Line) -> List<Text> {
+  paper = made.papers[line.paper]
+  piece = line.piece
+  topic = made.topics[paper.topic]
+  rule = match topic.basis {
+    :equal => "equally"
+    :area => "by floor area"
+    :meter(at) => "by {generated.meter_names[at]} used"
+  }
+
+  whole =
+    "{cents_text(paper.cents)} for {date_of(paper.first)} – {date_of(paper.last)}, shared {rule}"
+  if not paper.crosses_new_year() { return [whole] }
+  places = if topic.basis is :meter(_) { 3 } else { 0 }
+  unit = if topic.unit.is_empty() { "" } else { "{topic.unit} " }
+  measure = if topic.basis is :meter(_) { "{unit}that the building used" } else { "days" }
+  exact = i128(paper.cents) * piece.weight
+  ending = if exact % piece.whole == 0 {
+    ""
+  } else if exact / piece.whole == piece.cents {
+    ", or {cents_text(piece.cents)} in whole cents"
+  } else {
+    ", or {cents_text(piece.cents)} with a leftover cent"
+  }
+
+  own = "The {piece.year} part, {days_text(piece.first, piece.last, piece.year)}, has "
+    + "{trimmed(piece.weight, places)} of the {trimmed(piece.whole, places)} {measure}: "
+    + "{expected_product(paper.cents, piece.weight, piece.whole, places)}{ending}."
+  [whole, own]
+}
+
+fn expected_other_years(all: [Line], paper: generated.Paper, line: Line) -> Text {
+  var others = List<Text>()
+  for year in date_of(paper.first).year..=date_of(paper.last).year {
+    if year == line.piece.year { continue }
+    found = all.first_where(each => each.paper == line.paper and each.piece.year == year)
+    others.push(
+      "{found.map(each => cents_text(each.piece.cents)) else "nothing was used"} in {year}"
+    )
+  }
+
+  "Other years: {others.join("; ")}."
+}
+
 test "a charge's page works out the model's fraction, exact share and leftover cent" (seed: u64) {
   made = generated.cooperative(seed)
   ledger = Ledger(load(made.files(seed)))
@@ -130,9 +175,7 @@ test "a charge's page works out the model's fraction, exact share and leftover c
       made.topics[paper.topic].name,
       paper.number,
     ]
-    expect page.notes[1].starts_with(
-      "{cents_text(paper.cents)} for {date_of(paper.first)} – {date_of(paper.last)}, "
-    )
+    expect page.notes[1..] == expected_notes(made, line)
     expect page.body is :steps(steps)
       and steps.map(step => "{step.label}: {step.text}") == expected_steps(made, line)
   }
@@ -169,8 +212,14 @@ test "an invoice's page lists the model's shares, and stars those with a leftove
         .map(each => Place.charge(each))
     expect table.totals
       == ["Total", "", "", fixed(lines[0].whole, places), "100.0000%", cents_text(piece.cents), ""]
-    expect page.notes.any(note => note.contains("leftover cent"))
-      == lines.any(line => line.rounded.has_cent)
+    var notes = expected_notes(made, lines[0])
+    paper = made.papers[id]
+    if paper.crosses_new_year() { notes.push(expected_other_years(all_lines, paper, lines[0])) }
+    if lines.any(line => line.rounded.has_cent) {
+      notes.push("A * marks a share that got a leftover cent.")
+    }
+
+    expect page.notes[1..] == notes
   }
 }
 

@@ -3,12 +3,15 @@ import extra/term_ui as ui
 import extra/tui { Run, Style }
 import ./app { App, Move }
 import ./grid { Grid, gap }
-import ./page { Step, Table }
+import ./page { Place, Step, Table }
 
 const title_style = Style { color: :cyan, bold: true }
 const strong = Style { bold: true }
 
 const step_label_width = 16
+
+// This is enough for the title, the help, and a table that shows three rows at a time.
+const min_rows_without_notes = 11
 
 // A list that scrolls takes a column for its scrollbar.
 const scrollbar_width = 1
@@ -19,7 +22,9 @@ pub fn show(edit app: App) {
   ui.with_size((_, screen_rows) => ui.column(height: :fill, padding: (1, 0), () => {
     ui.label(page.path.join(" › "), style: title_style)
     ui.separator()
-    if not page.notes.is_empty() { show_notes(page.notes, screen_rows) }
+    if not page.notes.is_empty() {
+      show_notes(page.notes, room_for_notes(app.visit.place, screen_rows))
+    }
 
     // Each page scrolls by itself.
     ui.component("{app.visit.place}", () => match page.body {
@@ -84,9 +89,15 @@ fn is_back_pressed() -> Bool {
   ui.is_pressed(:escape, help: "back") or ui.is_pressed(:left) or ui.is_pressed(:backspace)
 }
 
-// However long the notes are, they leave room for the figures.
-fn show_notes(notes: [Text], screen_rows: Size) {
-  ui.column(height: :at_most(screen_rows / 3), () => for note in notes { ui.text(note) })
+// However long the notes are, they leave room for the figures. Those on who shared an invoice may
+// list ten years' amounts, so they can have all but a few rows.
+fn room_for_notes(place: Place, screen_rows: Size) -> Size {
+  usual = screen_rows / 3
+  if place is :invoice(_, _) { max(usual, screen_rows - min_rows_without_notes) } else { usual }
+}
+
+fn show_notes(notes: [Text], room: Size) {
+  ui.column(height: :at_most(room), () => for note in notes { ui.text(note) })
   ui.label("")
 }
 

@@ -324,6 +324,33 @@ test "a year's tables show its part of an invoice, marked as one" {
     """)
 }
 
+// The screen's words, wherever its lines happen to break.
+fn words_after(keys: Str, files: Files) -> Text {
+  screen_after(keys, files).words().list().join(" ")
+}
+
+test "who shared a part, and the working of a share, say how it follows from the whole invoice" {
+  keys = "i/p-27\r{each("", "\r")}"
+  expect words_after(keys, sample_with(premium)).contains(
+    "2,000.00 for 2026-07-01 – 2027-06-30, shared by floor area The 2026 part, 1 Jul–31 Dec, has "
+      + "184 of the 365 days: 2,000.00 × 184 / 365 = 1,008.219178…, or 1,008.22 with a leftover cent."
+  )
+  expect words_after(keys, sample_with("P-27,Waterworks,Water,2025-07-01,2026-06-30,1000.00,"))
+    .contains(
+      "has 278.125 of the 544.522 m³ that the building used: 1,000.00 × 278.125 / 544.522 = 510.769"
+    )
+}
+
+test "all nine other years of a long invoice are on the screen, with its shares" {
+  files = sample_with(
+    "L-1,Harbor Mutual,Insurance,2026-01-01,2035-12-31,3652000.01,{"Long lease. ".repeat(8)}"
+  )
+  words = words_after("i/l-1\r", files)
+  expect words.contains("Other years: 365,000.00 in 2027; 366,000.01 in 2028; ")
+  expect words.contains("; 365,000.00 in 2035.") and words.contains("A * marks a share")
+  expect words.contains("Ingrid") and words.ends_with("100.0000% 365,000.00")
+}
+
 // Nothing is used in January 2027.
 fn sample_with_idle_january() -> Files {
   var files = sample_with("W-9,Waterworks,Water,2026-12-01,2027-01-31,100.00,")
@@ -336,6 +363,11 @@ test "there's no year for days in which nothing was used" {
   files = sample_with_idle_january()
   expect Ledger(load(files)).years == [2025, 2026]
     and totals_after("i/w-9\r", files).ends_with(" 100.00")
+}
+
+test "an only part says why the other year has none" {
+  expect words_after("i/w-9\r", sample_with_idle_january())
+    .contains("= 100.00. Other years: nothing was used in 2027.")
 }
 
 test "it opens at the year of an invoice's first part, even if the period begins before that" {
