@@ -31,7 +31,7 @@ invoice.
 | `/` | Find a row by a name in it, or a member, apartment or invoice number |
 | `s` | See who shared this invoice |
 | `b` | See the bill that this share is on |
-| `p`, `n` | Go to the previous or the next year |
+| `p`, `n` | Go to the previous or the next year, or from who shared an invoice, to its neighboring parts |
 | `h`, `i` | List the households or the invoices |
 | `q` | Quit |
 

@@ -91,6 +91,12 @@ fn App.year(self) -> Int {
   }
 }
 
+// The years that there's a page like this one for. An invoice has one for each of its parts.
+fn App.years(self) -> List<Int> {
+  :invoice(id, _) = @visit.place else return @ledger.years
+  @ledger.books.invoices[id].parts.map(part => part.year())
+}
+
 // Returns where this move leads from here, or none if it leads nowhere new.
 pub fn App.destination(self, move: Move) -> Place? {
   place: Place = match move {
@@ -99,10 +105,8 @@ pub fn App.destination(self, move: Move) -> Place? {
     :to_bill => :bill(@ledger.share(try @charge()).payer, @year())
     :to_households => :households(@year())
     :to_invoices => :invoices(@year())
-    :to_earlier_year =>
-      try @visit.place.in_year(try @ledger.years.last_where(year => year < @year()))
-    :to_later_year =>
-      try @visit.place.in_year(try @ledger.years.first_where(year => year > @year()))
+    :to_earlier_year => try @visit.place.in_year(try @years().last_where(year => year < @year()))
+    :to_later_year => try @visit.place.in_year(try @years().first_where(year => year > @year()))
   }
 
   if place == @visit.place { none } else { place }
@@ -124,6 +128,22 @@ fn App.change_year(edit self, place: Place) {
   was_selected = @selected_link()
   @visit = visit_to(@ledger.value, place)
   if was_selected?.in_year(@year()) is some(same) { @visit.select_link(same) }
+  if was_selected is some(:charge(line)) { @select_payer_of(line) }
+}
+
+// Selects that payer's first share, in the same apartment if it has one there.
+fn App.select_payer_of(edit self, line: Charge) {
+  :table(table) = @visit.page.body else return
+  payer = @ledger.share(line).payer
+  own = table.rows.filter_map(
+    row => if row.link is :charge(each) and @ledger.share(each).payer == payer {
+      some(each)
+    } else {
+      none
+    }
+  )
+  nearest = own.min_by(each => each.apartment != line.apartment) else return
+  @visit.select_link(:charge(nearest))
 }
 
 fn Visit.select_link(edit self, place: Place) {

@@ -14,14 +14,15 @@ pub type Place =
   | invoices(year: Int)
   | invoice(id: Size, year: Int)
 
-// Returns the same page for another year, or none if it's about one invoice.
+// Returns the same page for another year, or none if it's about one charge.
 pub fn Place.in_year(self, year: Int) -> Place? {
   match self {
     :households(_) => :households(year)
     :bill(payer, _) => :bill(payer, year)
     :category(payer, _, id) => :category(payer, year, id)
     :invoices(_) => :invoices(year)
-    :charge(_) | :invoice(_, _) => none
+    :invoice(id, _) => :invoice(id, year)
+    :charge(_) => none
   }
 }
 

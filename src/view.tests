@@ -351,11 +351,19 @@ test "all nine other years of a long invoice are on the screen, with its shares"
   expect words.contains("Ingrid") and words.ends_with("100.0000% 365,000.00")
 }
 
+// Reads each meter in the sample again. It's as it was at the end of 2026, unless there's a
+// `level`.
+fn read_all(edit files: Files, date: Str, level: Str? = none) {
+  for row in fixture.sample().readings.lines() {
+    (meter, some(latest)) = row.cut_text(",2026-12-31,") else continue
+    files.readings += "{meter},{date},{level else latest}\n"
+  }
+}
+
 // Nothing is used in January 2027.
 fn sample_with_idle_january() -> Files {
   var files = sample_with("W-9,Waterworks,Water,2026-12-01,2027-01-31,100.00,")
-  latest = files.readings.lines().filter(row => row.contains("2026-12-31")).join("\n")
-  files.readings += latest.replace("2026-12-31", "2027-01-31")
+  read_all(edit files, "2027-01-31")
   files
 }
 
@@ -372,8 +380,51 @@ test "an only part says why the other year has none" {
 
 test "it opens at the year of an invoice's first part, even if the period begins before that" {
   var files = sample_with("W-9,Waterworks,Water,2027-12-01,2029-01-31,100.00,")
-  latest = files.readings.lines().filter(row => row.contains("2026-12-31")).join("\n") + "\n"
-  files.readings += latest.replace("2026-12-31", "2027-12-31")
-    + latest.replace("2026-12-31,", "2029-01-31,9")
+  read_all(edit files, "2027-12-31")
+  read_all(edit files, "2029-01-31", "9000")
   expect screen_after("", files).starts_with("Households 2028\n")
+}
+
+test "p and n go between the parts of an invoice, and no further" {
+  files = sample_with(premium)
+  expect screen_after("i/p-27\r{each("n", "nn")}", files) == """
+    Invoices 2027 › Insurance › P-27
+    Invoice P-27 from Harbor Mutual
+    2,000.00 for 2026-07-01 – 2027-06-30, shared by floor area
+    The 2027 part, 1 Jan–30 Jun, has 181 of the 365 days: 2,000.00 × 181 / 365 =
+    991.780821…, or 991.78 in whole cents.
+    Other years: 1,008.22 in 2026.
+    A * marks a share that got a leftover cent.
+    Paid by           Apt  Days          m² × days   Fraction  Charged
+    Ingrid Åberg      1A   1 Jan–30 Jun   8,778.50   12.2397%   121.39
+    The Okafors       1B   1 Jan–30 Jun  13,032.00   18.1703%   180.21  *
+    Priya Nair        2A   1 Jan–30 Jun   8,778.50   12.2397%   121.39
+    The cooperative   2B   1 Jan–30 Jun  13,032.00   18.1703%   180.21  *
+    Hanna Müller      3A   1 Jan–30 Jun  11,629.25   16.2145%   160.81
+    Mei and Jun Chen  3B   1 Jan–30 Jun  16,471.00   22.9653%   227.77  *
+    Total                                71,721.25  100.0000%   991.78
+    """
+  expect screen_after("i/p-27\r{each("p", "np")}", files) == screen_after("i/p-27\r", files)
+  expect screen_after("i/w-8206\r{each("p", "n")}", files) == screen_after("i/w-8206\r", files)
+}
+
+test "another part keeps the household selected, and leads to its bill for that year" {
+  files = sample_with(premium)
+  expect screen_after("i/p-27\r/chen{escape}nb", files).starts_with("Mei and Jun Chen › 2027\n")
+  selected = ui.highlighted_text(frame_after("in\r/chen{escape}p", files))
+  expect selected.contains("Chen") and selected.contains("3B")
+}
+
+test "n passes over a year in which an invoice has no part" {
+  var files = sample_with("W-9,Waterworks,Water,2026-12-01,2028-01-31,100.00,\n{premium}")
+  read_all(edit files, "2027-12-31")
+  read_all(edit files, "2028-01-31", "9000")
+  expect screen_after("i/w-9\rn", files).starts_with("Invoices 2028 › Water › W-9\n")
+}
+
+test "the working of a part's share can be read to its end" {
+  files =
+    sample_with("W-9,Waterworks,Water,2025-07-01,2026-06-30,1000.00,{"Long lease. ".repeat(20)}")
+  keys = "i/w-9\r/nair\r{down.repeat(5)}"
+  expect screen_after(keys, files).lines().last() is some(last) and last.starts_with("Charged")
 }
