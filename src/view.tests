@@ -428,3 +428,12 @@ test "the working of a part's share can be read to its end" {
   keys = "i/w-9\r/nair\r{down.repeat(5)}"
   expect screen_after(keys, files).lines().last() is some(last) and last.starts_with("Charged")
 }
+
+test "six stars beside a working of five cents are explained by the two rounds" {
+  files = fixture.sample()
+  expect words_after("i/w-8206\r/okafor\r", files)
+    .contains("That leaves 5 cents over among the apartments")
+  screen = screen_after("i/w-8206\r", files)
+  expect screen.lines().count(line => line.ends_with("*")) == 6
+  expect screen.contains("Leftover cents go first among the apartments, and then within each.")
+}
