@@ -219,6 +219,10 @@ test "an invoice's page lists the model's shares, and stars those with a leftove
       notes.push("A * marks a share that got a leftover cent.")
     }
 
+    if lines.size > made.flats.size {
+      notes.push("Leftover cents go first among the apartments, and then within each.")
+    }
+
     expect page.notes[1..] == notes
   }
 }
