@@ -96,6 +96,10 @@ pub fn sharers(books: Books, id: Size, year: Int) -> Page {
     notes.push("A * marks a share that got a leftover cent.")
   }
 
+  if part.split.portions.any(portion => portion.shares.size > 1) {
+    notes.push("Leftover cents go first among the apartments, and then within each.")
+  }
+
   Page {
     path: ["Invoices {year}", category.name, invoice.heading.number],
     notes,

@@ -118,6 +118,7 @@ test "an invoice turns around to everyone who shared it" {
     Invoice H-26 from City Heat: District heating
     5,000.00 for 2026-01-01 – 2026-12-31, shared by floor area
     A * marks a share that got a leftover cent.
+    Leftover cents go first among the apartments, and then within each.
     Paid by          Apt  Days          m² × days   Fraction   Charged
     Müller           1A   1 Jan–31 Dec  18,250.00   25.0000%  1,250.00
     Okafor           1B   1 Jan–31 Mar   6,300.00    8.6301%    431.51  *
@@ -348,6 +349,7 @@ test "all nine other years of a long invoice are on the screen, with its shares"
   words = words_after("i/l-1\r", files)
   expect words.contains("Other years: 365,000.00 in 2027; 366,000.01 in 2028; ")
   expect words.contains("; 365,000.00 in 2035.") and words.contains("A * marks a share")
+  expect words.contains("and then within each.")
   expect words.contains("Ingrid") and words.ends_with("100.0000% 365,000.00")
 }
 
