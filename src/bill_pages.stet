@@ -160,7 +160,7 @@ pub fn category(ledger: Ledger, payer: Payer, year: Int, id: Size) -> Page {
       invoice.heading.number,
       invoice.heading.supplier,
       books.apartments[charge.apartment].name,
-      short_period(share.period, year),
+      short_period(share.period),
       "{display.part_mark(invoice)} {money(part.cost.amount)}".trim(),
       percent(share.weight, part.split.whole),
       money(share.cents),

@@ -70,16 +70,13 @@ pub fn rule(how: Rule) -> Text {
   }
 }
 
-// Leaves out the year where it's `year`, the one that the page is about.
-pub fn short_period(period: Period, year: Int) -> Text {
-  first = short_date(period.first, year)
-  if period.days() == 1 { first } else { "{first}–{short_date(period.last, year)}" }
+// Leaves out the year, since a part's days are all in the one that its page is about.
+pub fn short_period(period: Period) -> Text {
+  first = short_date(period.first)
+  if period.days() == 1 { first } else { "{first}–{short_date(period.last)}" }
 }
 
-fn short_date(day: Day, year: Int) -> Text {
-  pattern = if date(day).year == year { "%-d %b" } else { "%-d %b %Y" }
-  zone.format(pattern, date(day).start_of_day())
-}
+fn short_date(day: Day) -> Text { zone.format("%-d %b", date(day).start_of_day()) }
 
 expect money(123_456_789) == "1,234,567.89" and money(-5) == "-0.05"
 expect money_if_any(0) == "0.00" and money_if_any(none) == "–"
@@ -89,5 +86,5 @@ expect exact_share(100, 2, 3) == "0.666666…" and exact_share(-1, 1, 3) == "-0.
 expect exact_share(100, 1, 2) == "0.50" and exact_share(1, 1, 2) == "0.005"
 expect exact_share(-100, 0, 2) == "0.00" and metered(1_234_500) == "1,234.5"
 expect percent(2, 3) == "66.6667%" and percent(3, 3) == "100.0000%"
-expect short_period(Period { first: -1, last: 31 }, 1970) == "31 Dec 1969–1 Feb"
-expect short_period(Period { first: 0, last: 0 }, 1970) == "1 Jan"
+expect short_period(Period { first: 0, last: 31 }) == "1 Jan–1 Feb"
+expect short_period(Period { first: 0, last: 0 }) == "1 Jan"

@@ -21,7 +21,7 @@ pub fn invoices(books: Books, year: Int) -> Page {
       each.heading.number,
       each.heading.supplier,
       books.categories[each.heading.category].name,
-      short_period(cost.period, year),
+      short_period(cost.period),
       money(cost.amount),
       display.part_mark(each),
     ]
@@ -55,7 +55,7 @@ pub fn sharers(books: Books, id: Size, year: Int) -> Page {
       cells: List<Text> = [
         books.payer_name(share.payer),
         books.apartments[apartment].name,
-        short_period(share.period, year),
+        short_period(share.period),
         display.weight_in_column(rule, share.weight),
         percent(share.weight, part.split.whole),
         money(share.cents),
@@ -183,7 +183,7 @@ fn part_text(books: Books, invoice: Invoice, part: Part) -> Text {
   error = i128(part.cost.amount.abs()) * whole - i128(amount.abs()) * weight
   how = if error > 0 { "with a leftover cent" } else { "in whole cents" }
   rounded = if error == 0 { "" } else { ", or {money(part.cost.amount)} {how}" }
-  "The {part.year()} part, {short_period(part.cost.period, part.year())}, has {own} of the {all} "
+  "The {part.year()} part, {short_period(part.cost.period)}, has {own} of the {all} "
     + "{measure}: {money(amount)} × {own} / {all} = {exact_share(amount, weight, whole)}{rounded}."
 }
 
