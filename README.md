@@ -23,6 +23,10 @@ Type `/okafor` and Enter, then Down and Enter, to see why the Okafors' water wen
 Enter again works out that fraction from the meter readings, and `s` shows everyone who shared the
 invoice.
 
+An invoice that crosses New Year is first divided between its years, by days or, if it's shared by a
+meter, by what the building used. Each part goes on its own year's bills, and is marked "part". Its
+pages show how it follows from the whole invoice.
+
 | Key | What it does |
 |-|-|
 | ↑ ↓, Page Up, Page Down, Home, End | Choose a row |
@@ -69,20 +73,25 @@ The files have two limits:
 ## What's proved
 For every invoice in the books, whatever the apartments, moves and readings:
 
-- It's shared by its category's rule, and its shares add up to it exactly.
-- A share counts for its days, its area times its days, or the rise of its meter over those days.
-- Each share is its exact fraction of the invoice, rounded to the cent below or above. Leftover
-  cents go to the largest remainders, first among the apartments and then within each one.
-- Each day of the period is in exactly one of each apartment's shares. That's the share of the
+- Its shares, over all its years, add up to it exactly.
+- It has a part for each calendar year of its period, except one in which its meter counted nothing.
+  A part is its exact fraction by days, or by the building's use, rounded to the cent below or above.
+  Leftover cents go to the largest remainders, and the earlier year wins a tie.
+- Each part is shared by the category's rule. A share counts for its days, its area times its days,
+  or the rise of its meter over those days.
+- Each share is its exact fraction of the part, rounded to the cent below or above. Leftover cents go
+  to the largest remainders, first among the apartments and then within each one.
+- Each day of a part is in exactly one of each apartment's shares. That's the share of the
   household that lived there on that day, or the cooperative's if nobody did.
 - Who lives in the other apartments, or whether anyone does, never changes an apartment's shares.
 
 For the bills:
 
-- Each share is on exactly one bill: its own payer's, for the year in which the invoice's period
-  ends, under the invoice's category. Nothing else is on a bill.
+- Each share is on exactly one bill: its own payer's, for its part's year, under the invoice's
+  category. Nothing else is on a bill.
+- A year's bill charges only for days in that year.
 - A category's total is the sum of its shares, and a bill's is the sum of its categories.
-- A year's bills, with the cooperative's, add up to that year's invoices.
+- A year's bills, with the cooperative's, add up to that year's invoices and parts.
 - A household's total stays the same, to the cent, whoever moves in or out of the apartments that it
   never had.
 - Where a category's change is put down to two causes, they add up to it. The first is last year's
@@ -112,19 +121,22 @@ A failed check stops the program or the key that was pressed, rather than give a
 
 ## What's only tested
 Most of these tests make up cooperatives of up to five apartments, with handovers, vacancies,
-estimates, credit notes and amounts as large as the files allow. They write each one's files, and
-compare the program with a model that goes a day and a cent at a time, and shares no code with it.
+estimates, credit notes, invoices over several years and amounts as large as the files allow. They
+write each one's files, and compare the program with a model that goes a day and a cent at a time,
+and shares no code with it.
 
 - Reading the files: that each row's names, dates and figures become the right record, whatever the
   order of the rows and columns, and that the stages of loading are joined up rightly.
 - That good records are accepted, and that no bill is shown if some are incomplete or clash, if a
   name that refers to another file is misspelled, or if stray quotes have joined two rows.
-- That each missing reading is listed, and only once.
+- That each missing reading is listed, and only once, and that a period of more than ten calendar
+  years is refused.
 - That a stay is one share, and isn't cut into several.
-- What's on the pages: every share and total, and each line of a charge's working, down to what it
-  says of the leftover cent. Two tests open every page, and check that each total is the sum of its
-  rows and agrees with the page behind it.
+- What's on the pages: every share and total, how a part follows from its invoice, and each line of a
+  charge's working, down to what it says of the leftover cent. Two tests open every page, and check
+  that each total is the sum of its rows and agrees with the page behind it.
 - That no table runs off a screen of 40 columns or more.
-- The keys, the layout and the wording of a change's causes, mostly on fixed examples.
+- The year that it opens at, the keys, the layout and the wording of a change's causes, mostly on
+  fixed examples.
 - The built program, on the sample and on 1,000 apartments with 5,000 invoices. That many take about
   a second to load, and 650 MB.

@@ -45,7 +45,8 @@ fn explore(folder: Str, steps: [(Str, Str)]) {
   if not exec.wait_for_end(child) is :exited(0) { panic("it didn't end cleanly") }
 }
 
-// Writes 1,000 apartments, and 1,000 invoices of 1,234.56 for each of five years.
+// Writes 1,000 apartments, 1,000 invoices of 1,234.56 for each of five years, and a lease that
+// comes to 1.00 a day for ten.
 fn save_large_cooperative() {
   var apartments = "apartment,area\n", readings = "apartment,meter,date,reading\n"
   var moves = "member,name,apartment,moved_in,moved_out\n"
@@ -69,6 +70,7 @@ fn save_large_cooperative() {
     invoices.add("{id},Supplier,{categories[id % 3]},{year}-01-01,{year}-12-31,1234.56\n")
   }
 
+  invoices.add("lease,Supplier,Heating,2022-01-01,2031-12-31,3652.00\n")
   io.make_folders("large")
   io.save("large/apartments.csv", apartments)
   io.save("large/moves.csv", moves)
@@ -89,8 +91,9 @@ fn main() {
 
   save_large_cooperative()
   explore("large", [
-    ("", "1,234,560.00  1,234,560.00"),
+    ("", "1,234,925.00  1,234,925.00"),
     ("/cooperative\r\r", "The cooperative › 2026 › Heating"),
     ("s", "100.0000%  1,234.56"),
+    ("i/lease\rnn", "The 2028 part, 1 Jan–31 Dec, has 366 of the 3,652 days"),
   ])
 }
