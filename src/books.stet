@@ -207,14 +207,6 @@ pub proof fn payers_answer_for_their_shares(books: Books, id: Size, which: Size,
   claim every share in part.split.portions[at].shares {
     occupancy.answers_for(share.payer, share.period, books.occupancies[at].stays)
   }
-
-  prove is_shared(part.split, part.cost, books.apartments, books.occupancies)
-  prove sharing.is_divided(
-    part.split.portions[at],
-    part.cost,
-    part.split.whole,
-    books.occupancies[at],
-  )
 }
 
 // Take any day of a part's period, and any apartment. One share has that day, and no other does.
@@ -245,6 +237,8 @@ pub proof fn each_day_falls_to_whoever_lived_there(
 
   calendar.each_day_is_in_one_tile(shares.map(share => share.period), part.cost.period, day)
   payers_answer_for_their_shares(books, id, which, at)
+
+  // No other stay has that day.
   occupancy.one_stay_at_a_time(books.occupancies[at], day)
 }
 
@@ -275,6 +269,8 @@ pub proof fn nobody_pays_for_anothers_use(
     books.invoices[id].parts[which].cost.period,
   )
   prove cost.period.first <= share.period.first and share.period.last <= cost.period.last
+
+  // The share's days are all its payer's, so `day` is before or after them.
   payers_answer_for_their_shares(books, id, which, at)
   answers_for_own_days(occupancy, share.payer, share.period)
 

@@ -15,32 +15,12 @@ Period is Shown {
 
 pub fn date(day: Day) -> time.Date { time.Date.from_day_number(day) }
 
-pub proof fn years_never_fall(earlier: Day, later: Day) {
-  require earlier <= later
-  claim date(earlier).year <= date(later).year
-
-  time.date_round_trip_from_day(earlier)
-  time.date_round_trip_from_day(later)
-  time.epoch_day_is_monotonic(date(later), date(earlier))
-}
-
 // Returns 31 December of the day's year.
 fn end_of_year(day: Day) -> Day {
   claim result >= day and date(result).year == date(day).year
   claim if Day.of(result + 1) is some(next) { date(next).year == date(day).year + 1 }
 
-  end = time.Date { year: date(day).year, month: 12, day: 31 }
-  proof time.date_round_trip_from_day(day)
-  proof time.epoch_day_round_trip(end)
-  proof time.epoch_day_is_monotonic(end, date(day))
-  prove if end.year < 9999 {
-    time.date_of_epoch_day(time.epoch_day(end) + 1).year == end.year + 1
-  } by {
-    time.year_length(end.year)
-    time.epoch_day_round_trip(time.Date { year: end.year + 1, month: 1, day: 1 })
-  }
-
-  end.day_number()
+  time.Date { year: date(day).year, month: 12, day: 31 }.day_number()
 }
 
 // Cuts the period at each New Year.
@@ -53,7 +33,6 @@ pub fn Period.by_year(self) -> List<Period> {
 
   var years = List<Period>(), next: Int = @first
   while next <= @last {
-    invariant @first <= next <= @last + 1
     invariant if years.is_empty() {
       next == @first
     } else {
@@ -98,6 +77,7 @@ pub proof fn each_day_is_in_one_tile(periods: [Period], whole: Period, day: Int)
 pub proof fn tiles_are_inside(periods: [Period], whole: Period) {
   require tile(periods, whole)
   claim every period in periods { whole.first <= period.first and period.last <= whole.last } by {
+    // Each of its ends is in a tile, and so is a day of the whole.
     each_day_is_in_one_tile(periods, whole, period.first)
     each_day_is_in_one_tile(periods, whole, period.last)
   }

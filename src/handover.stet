@@ -99,9 +99,7 @@ pub proof fn readings_keep_payers_apart(
 
   if day < own.first {
     payers_change_by_handovers(occupancy, day, own.first)
-    prove meter.readings.any(each => day <= each.day < own.first)
   } else {
     payers_change_by_handovers(occupancy, own.last, day)
-    prove meter.readings.any(each => own.last <= each.day < day)
   }
 }

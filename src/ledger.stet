@@ -173,9 +173,6 @@ pub fn Ledger.category_total(self, payer: Payer, year: Int, category: Size) -> C
 
   charges = try @bills.get((payer, year, category))
   prove every charge in charges { charges.count_of(charge) > 0 }
-  prove every charge in charges { belongs_on((payer, year, category), charge, @books.invoices) }
-  prove charges.sum(each => cents_of(each, @books.invoices))
-    == owed_on((payer, year, category), @books.invoices)
   charges.sum(charge => @share(charge).cents)
 }
 
@@ -256,17 +253,12 @@ pub proof fn bills_keep_to_their_year(
   claim share_of(charge, ledger.books.invoices) is some(share)
     and (not share.period.includes(day) or date(day).year == year)
 
-  prove ledger.charges(payer, year, category).count_of(charge) > 0
   prove belongs_on((payer, year, category), charge, ledger.books.invoices)
 
   spec part = ledger.books.invoices[charge.invoice].parts[charge.part]
   spec periods = part.split.portions[charge.apartment].shares.map(share => share.period)
   books.part_keeps_to_its_year(ledger.books, charge.invoice, charge.part)
   calendar.tiles_are_inside(periods, part.cost.period)
-  if periods[charge.share].includes(day) {
-    calendar.years_never_fall(part.cost.period.first, day)
-    calendar.years_never_fall(day, part.cost.period.last)
-  }
 }
 
 // A household's bill stays the same, to the cent, whoever moves in or out of the apartments that

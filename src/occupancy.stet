@@ -126,6 +126,8 @@ pub fn Occupancy.handovers(self, period: Period) -> List<Day> {
   while spell.period.last < period.last {
     invariant period.first <= spell.period.first and spell.period.last <= period.last
     invariant every day in spell.period.first..=spell.period.last { @payer_on(day) == spell.payer }
+
+    // The handovers before this spell have been found.
     invariant every day: Day {
       days.has(day) == (period.first <= day < spell.period.first and @changes_hands_after(day))
     }

@@ -61,7 +61,6 @@ pub fn divide(cost: Cost, apartments: [Apartment]) -> List<Cost> {
     invariant periods
       == all_years[..at].filter(each => year_weight(cost.rule, apartments, each) > 0)
     invariant are_in_order(periods)
-    invariant every each in periods { date(each.last).year < date(cost.period.first).year + at }
     invariant weights.size == periods.size and sum == weights.sum()
     invariant every i in 0..periods.size {
       weights[i] == year_weight(cost.rule, apartments, periods[i])

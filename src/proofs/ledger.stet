@@ -160,12 +160,8 @@ proof fn neighbors_never_change_an_invoice(
   claim owed_in_parts(:household(id), year, parts)
     == owed_in_parts(:household(id), year, other_parts)
 
-  prove identical(one.invoices[at].cost, other.invoices[at].cost)
-  prove years.divide(one.invoices[at].cost, one.apartments) returns _
   prove parts.map(part => part.cost) == other_parts.map(part => part.cost)
-  prove every which in 0..parts.size { parts[which].cost == other_parts[which].cost } by {
-    prove parts.map(part => part.cost)[which] == other_parts.map(part => part.cost)[which]
-  }
+  prove every which in 0..parts.size { parts[which].cost == other_parts[which].cost }
 
   prove every which in 0..parts.size {
     owed_in_portions(:household(id), parts[which].split.portions)
@@ -187,7 +183,6 @@ proof fn neighbors_never_change_a_part(one: Books, other: Books, id: Size, at: S
     == owed_in_portions(:household(id), other_portions)
 
   spec cost = one.invoices[at].parts[which].cost
-  prove identical(cost, other.invoices[at].parts[which].cost)
   prove sharing.split(cost, one.apartments, one.occupancies) returns _
   prove sharing.split(cost, one.apartments, other.occupancies) returns _
   prove every i in 0..portions.size {
@@ -195,13 +190,15 @@ proof fn neighbors_never_change_a_part(one: Books, other: Books, id: Size, at: S
       == owed_in_shares(:household(id), other_portions[i].shares)
   } by {
     if one.occupancies[i] == other.occupancies[i] {
+      // The same stays give the same portion.
       sharing.neighbors_never_matter(cost, one.apartments, one.occupancies, other.occupancies, i)
       prove portions[i] == other_portions[i]
     } else {
-      prove one.occupancies[i].stays.all(stay => stay.household != id)
       prove other.occupancies[i].stays.all(stay => stay.household != id)
-      stranger_owes_nothing(one, id, at, which, i)
+
+      // The household never had this apartment, in either of the books.
       stranger_owes_nothing(other, id, at, which, i)
+      stranger_owes_nothing(one, id, at, which, i)
     }
   }
 }
@@ -215,5 +212,4 @@ proof fn stranger_owes_nothing(books: Books, id: Size, at: Size, which: Size, ap
   claim owed_in_shares(:household(id), shares) == 0
 
   payers_answer_for_their_shares(books, at, which, apartment)
-  prove every share in shares { share.payer != :household(id) }
 }
