@@ -58,4 +58,7 @@ None.
   last year's share, and the rest, which is put down to the change in share.
 - If a table is too wide for the screen, its names are shortened, and if that isn't enough, its
   widest columns are left out. The first column and the amount that a row comes to always stay.
+- Going to another part of an invoice keeps the same payer selected, if it has a share there.
+- A page's notes are cut off at a third of the screen. On the page of who shared, they can grow until
+  the table is down to three rows.
 - While a search hides some rows, their total is hidden too.

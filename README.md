@@ -139,4 +139,4 @@ and shares no code with it.
 - The year that it opens at, the keys, the layout and the wording of a change's causes, mostly on
   fixed examples.
 - The built program, on the sample and on 1,000 apartments with 5,000 invoices. That many take about
-  a second to load, and 650 MB.
+  a second to load, and 660 MB. Each year's part of an invoice costs as much as an invoice does.
