@@ -1,14 +1,15 @@
 # Notes
 
 ## Open questions
-None.
+- Does a meter row that's left out of a part, because it counted nothing, need readings at the
+  handovers in those days? For now it doesn't, since it neither divides nor shares them. It still
+  needs readings that reach over them, to show that it counted nothing.
 
 ## Rules that must always hold
-1. An invoice's shares, over all its years, add up to it exactly, and a year's bills add up to that
-   year's list of invoices.
-2. My share is my exact fraction of the year's part of the invoice, rounded to the cent below or
-   above, and leftover cents go to the largest remainders, first among the apartments and then
-   within mine.
+1. An invoice's shares, over all its years and pieces, add up to it exactly, and a year's bills add
+   up to that year's list of invoices.
+2. My share is my exact fraction of its piece of the invoice, rounded to the cent below or above,
+   and leftover cents go to the largest remainders, first among the apartments and then within mine.
 3. I never pay for a day before I moved in or after I moved out.
 4. An empty apartment's share falls to the cooperative. My bill is the same, to the cent, whether or
    not my neighbors' apartments are empty.
@@ -18,19 +19,38 @@ None.
    that's needed, and no row of the files is passed over without a word.
 7. I never pay for use that my apartment's meter counted before I moved in or after I moved out.
 8. A year's bill charges me only for days in that year.
+9. I never pay any of a piece for an apartment outside its group.
+10. Adding a rule from a later year never changes an earlier year's bills.
 
 ## Other rules
 - A household pays for the day it moves in and the day it moves out.
 - A handover is when an apartment passes from one payer to another, the cooperative included.
   Back-to-back stays of one member in one apartment aren't one, though each has its own share.
-- For an invoice that's shared by a meter, take each apartment's last reading before the whole
-  period and its first on or after the period's last day. Every handover between those needs a
-  reading, dated the outgoing payer's last day. Other handovers need none.
+- A meter row needs readings only from its own apartments, and only for the days that it divides
+  (the whole period) or shares (a part's). Each of them, even an empty one, needs a reading before
+  those days and one on or after the last. Every handover between the nearest two needs a reading,
+  dated the outgoing payer's last day. Other handovers need none.
 - A missing reading is listed once, at the line of the first invoice that needs it.
-- An invoice is first divided between its calendar years: by days, or by the building's use if it's
-  shared by a meter. Leftover cents go to the largest remainders, and of equal ones to the earlier
-  year. Each part is then shared as an invoice of that amount for those days would be.
-- A year in which nothing was used has no part. One whose part rounds to 0.00 still has it.
+- A category's rows with the same from_year are one rule, wherever they're listed. It applies from
+  1 January of that year until the next. An invoice that starts before the first rule is refused.
+- An invoice is first divided between its calendar years, by what the first meter row of its first
+  day's rule counted in that row's apartments. With no such row, or if it counted nothing in the
+  whole period, it goes by days. Of equal remainders, the earlier year gets the cent.
+- A year in which the dividing meter counted nothing has no part, whatever that year's rule. One
+  whose part rounds to 0.00 still has it, and so does a row whose piece does.
+- A part is divided into a piece for each row of its year's rule, by their percentages. Of equal
+  remainders, the earlier row gets the cent. A meter row that counted nothing in the part's days is
+  left out, and the others divide the whole part. If none is left, the invoice is refused.
+- A piece is shared as an invoice of that amount would be in a building of only its row's
+  apartments. The others have no share of it, not even 0.00.
+- A rule whose percentages don't total 100 is listed once, at its first row. Its total isn't judged
+  while a row of that category is refused.
+- A from_year has four digits, so that 26 can't pass for 2026.
+- A group that no apartment has is refused at its rule, and one that no rule names at each apartment
+  that has it. A blank name beside a + is refused too.
+- A group is spelled as the first apartment that has it spells it. Each row has its own unit.
+- Two years' rules differ unless they have the same percentages, ways of sharing and groups, in the
+  same order.
 - A period that touches more than ten calendar years is refused.
 - Wherever a table lists an invoice that crosses New Year, it has the year's amount and the mark
   "part", even if no other year has one.
@@ -38,8 +58,6 @@ None.
 - Of equal remainders, the apartment that's listed first gets the cent, and within an apartment, the
   earlier days do.
 - A credit note is shared just as an invoice of the same size would be, with the sign turned round.
-- An invoice that's shared by a meter is refused unless every apartment, even an empty one, has
-  readings from before its period to its end, and something was used in one of its years.
 - A meter that no rule names is refused at its first reading, since it may be misspelled. To keep
   its readings, give it a category that has no invoices.
 - No meter's level is estimated before its first reading or after its last.
