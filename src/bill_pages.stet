@@ -99,7 +99,7 @@ pub fn bill(ledger: Ledger, payer: Payer, year: Int) -> Page {
   for id, each in ledger.books.categories {
     totals = category_totals(ledger, payer, year, id)
     if totals.before is none and totals.now is none { continue }
-    labels: List<Text> = [each.name, display.rule(each.rule)]
+    labels: List<Text> = [each.name, display.measure(each.measure)]
     lines.push(Line { labels, totals, link: :category(payer, year, id) })
   }
 
@@ -186,7 +186,7 @@ pub fn category(ledger: Ledger, payer: Payer, year: Int, id: Size) -> Page {
 }
 
 fn explain_category(ledger: Ledger, payer: Payer, year: Int, id: Size) -> List<Text> {
-  rule = "Shared {display.rule(ledger.books.categories[id].rule)}."
+  rule = "Shared {display.measure(ledger.books.categories[id].measure)}."
   if not ledger.years.has(year - 1) { return [rule] }
   totals = category_totals(ledger, payer, year, id)
   before = causes.Year {

@@ -3,14 +3,14 @@ import ./calendar { Day, Period }
 import ./handover { is_read_at_handovers, missing_readings }
 import ./occupancy { Occupancy, Payer, answers_for_own_days }
 import ./rounding { is_rounding }
-import ./sharing { Apartment, Cents, Cost, Rule, Share, Split, can_be_shared, is_shared }
+import ./sharing { Apartment, Cents, Cost, Measure, Share, Split, can_be_shared, is_shared }
 import ./years { all_have_weights, are_parts_of }
 
 // Two households can have the same name, so it's the member number that tells them apart.
 pub data Household { member: Text, name: Text }
 
-// `unit` is what the rule's meter counts, and is empty if there's none.
-pub data Category { name: Text, rule: Rule, unit: Text }
+// `unit` is what the measure's meter counts, and is empty if there's none.
+pub data Category { name: Text, measure: Measure, unit: Text }
 
 // What's written on an invoice, apart from its cost.
 pub data Heading { number: Text, supplier: Text, description: Text, category: Size }
@@ -19,7 +19,7 @@ pub data Heading { number: Text, supplier: Text, description: Text, category: Si
 pub data UnreadHandover {}
 
 // What falls on one year's bills. It's shared as an invoice of this cost would be.
-pub type Part { pub readonly cost: Cost, pub readonly split: Split }
+pub type Part { pub readonly cost: Cost, pub readonly measure: Measure, pub readonly split: Split }
   claim @split.portions.sum(portion => portion.shares.sum(share => share.cents)) == @cost.amount
   claim @split.whole > 0
 
@@ -28,6 +28,7 @@ pub type Part { pub readonly cost: Cost, pub readonly split: Split }
 pub type Invoice {
   pub readonly heading: Heading,
   pub readonly cost: Cost,
+  pub readonly divided_by: Measure,
   pub readonly parts: List<Part>,
 }
   // Its shares, over all its years, add up to it exactly.
@@ -55,11 +56,13 @@ pub type Books {
   // Each invoice is divided between its years by its category's rule.
   claim every invoice in @invoices {
     invoice.heading.category < @categories.size
-      and invoice.cost.rule == @categories[invoice.heading.category].rule
+      and invoice.divided_by == @categories[invoice.heading.category].measure
+      and invoice.parts.all(part => part.measure == invoice.divided_by)
       and invoice.cost.period.by_year() returns _
       and are_parts_of(
         invoice.parts.map(part => part.cost),
         invoice.cost,
+        invoice.divided_by,
         invoice.cost.period.by_year(),
         @apartments,
       )
@@ -67,26 +70,29 @@ pub type Books {
 
   // Each part is shared by that rule, among these apartments and those who had them.
   claim every invoice in @invoices {
-    every part in invoice.parts { is_shared(part.split, part.cost, @apartments, @occupancies) }
+    every part in invoice.parts {
+      is_shared(part.split, part.cost, part.measure, @apartments, @occupancies)
+    }
   }
 
   // The readings reach over each invoice, and there's one at each handover that its use could be
   // estimated across.
   claim every invoice in @invoices {
-    all_have_weights(invoice.cost.rule, @apartments, invoice.cost.period)
-      and is_read_at_handovers(invoice.cost.rule, invoice.cost.period, @apartments, @occupancies)
+    all_have_weights(invoice.divided_by, @apartments, invoice.cost.period)
+      and is_read_at_handovers(invoice.divided_by, invoice.cost.period, @apartments, @occupancies)
   }
 
   // Its parts depend on no occupancy, and their splits are the very ones that
   // `neighbors_never_matter` is about.
   claim every invoice in @invoices {
-    years.divide(invoice.cost, @apartments) returns costs
+    years.divide(invoice.cost, invoice.divided_by, @apartments) returns costs
       and costs == invoice.parts.map(part => part.cost)
   }
 
   claim every invoice in @invoices {
     every part in invoice.parts {
-      sharing.split(part.cost, @apartments, @occupancies) returns split and split == part.split
+      sharing.split(part.cost, part.measure, @apartments, @occupancies) returns split
+        and split == part.split
     }
   }
 
@@ -104,11 +110,12 @@ pub fn Books.new(
 
 pub fn Books.add_invoice(edit self, take heading: Heading, amount: Cents, period: Period) {
   require heading.category < @categories.size
-  spec wanted = Cost { amount, period, rule: (old @categories)[(old heading).category].rule }
+  spec wanted = Cost { amount, period }
+  spec how = (old @categories)[(old heading).category].measure
   claim succeeds
-    == (years.divide(wanted, @apartments) returns costs
-      and costs.all(each => can_be_shared(each, @apartments))
-      and is_read_at_handovers(wanted.rule, period, @apartments, @occupancies))
+    == (years.divide(wanted, how, @apartments) returns costs
+      and costs.all(each => can_be_shared(each, how, @apartments))
+      and is_read_at_handovers(how, period, @apartments, @occupancies))
   claim identical(self, Books { ..old self, invoices: @invoices })
   claim if fails { @invoices == old @invoices }
   claim if succeeds {
@@ -118,30 +125,39 @@ pub fn Books.add_invoice(edit self, take heading: Heading, amount: Cents, period
       and added.cost == wanted
   }
 
-  cost = Cost { amount, period, rule: @categories[heading.category].rule }
-  by_year = years.divide(cost, @apartments)
+  cost = Cost { amount, period }
+  measure = @categories[heading.category].measure
+  by_year = years.divide(cost, measure, @apartments)
   var parts = List<Part>()
   for at, each in by_year {
     invariant parts.map(part => part.cost) == by_year[..at]
-    invariant by_year[..at].all(one => can_be_shared(one, @apartments))
+    invariant by_year[..at].all(one => can_be_shared(one, measure, @apartments))
     invariant parts.sum(
       part => part.split.portions.sum(portion => portion.shares.sum(share => share.cents))
     ) == by_year[..at].sum(one => one.amount)
-    invariant every part in parts { is_shared(part.split, part.cost, @apartments, @occupancies) }
     invariant every part in parts {
-      sharing.split(part.cost, @apartments, @occupancies) returns split and split == part.split
+      is_shared(part.split, part.cost, part.measure, @apartments, @occupancies)
     }
 
-    parts.push(Part { cost: each, split: sharing.split(each, @apartments, @occupancies) })
+    invariant every part in parts {
+      sharing.split(part.cost, part.measure, @apartments, @occupancies) returns split
+        and split == part.split
+    }
+
+    parts.push(Part {
+      cost: each,
+      measure,
+      split: sharing.split(each, measure, @apartments, @occupancies),
+    })
   }
 
   prove every at, part in parts { part.cost.period == by_year.map(each => each.period)[at] } by {
     prove parts.map(each => each.cost)[at] == by_year[at]
   }
 
-  missing = missing_readings(cost.rule, period, @apartments, @occupancies)
+  missing = missing_readings(measure, period, @apartments, @occupancies)
   if not missing.is_empty() { fail UnreadHandover {} }
-  @invoices.push(Invoice { heading, cost, parts })
+  @invoices.push(Invoice { heading, cost, divided_by: measure, parts })
 }
 
 // The year whose bills have this part.
@@ -149,7 +165,7 @@ pub fn Part.year(self) -> Int { calendar.date(@cost.period.last).year }
 
 // What the part counted for when its invoice was divided between the years.
 pub fn Part.year_weight(self) -> Size {
-  if @cost.rule is :by_meter(_) { @split.whole } else { @cost.period.days() }
+  if @measure.basis is :by_meter(_) { @split.whole } else { @cost.period.days() }
 }
 
 pub fn Invoice.crosses_new_year(self) -> Bool { @parts[0].cost.period != @cost.period }
@@ -256,7 +272,7 @@ pub proof fn nobody_pays_for_anothers_use(
   require at < books.apartments.size
   require books.invoices[id].parts[which].split.portions[at].shares.has(share)
   require books.occupancies[at].payer_on(day) != share.payer
-  claim if books.invoices[id].cost.rule is :by_meter(name) {
+  claim if books.invoices[id].divided_by.basis is :by_meter(name) {
     books.apartments[at].meters.get(name) is some(meter) and meter.keeps_apart(share.period, day)
   }
 
@@ -274,13 +290,14 @@ pub proof fn nobody_pays_for_anothers_use(
   payers_answer_for_their_shares(books, id, which, at)
   answers_for_own_days(occupancy, share.payer, share.period)
 
-  if cost.rule is :by_meter(name) and books.apartments[at].meters.get(name) is some(meter) {
+  if books.invoices[id].divided_by.basis is :by_meter(name)
+      and books.apartments[at].meters.get(name) is some(meter) {
     prove every each: Day {
       not handover.lacks_reading(meter, occupancy, cost.period, each)
     } by {
       prove not handover.is_missing(
         handover.MissingReading { apartment: at, meter: name, day: each },
-        cost.rule,
+        books.invoices[id].divided_by,
         cost.period,
         books.apartments,
         books.occupancies,

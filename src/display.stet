@@ -2,7 +2,7 @@
 import zone
 import ./books { Invoice }
 import ./calendar { Day, Period, date }
-import ./sharing { Cents, Rule }
+import ./sharing { Basis, Cents, Measure }
 
 type TwoPlaces = Decimal(2)
 type ThreePlaces = Decimal(3)
@@ -35,12 +35,12 @@ pub fn exact_share(amount: Cents, part: Size, whole: Size) -> Text {
   "{sign}{digits.without_trailing_zeros()}"
 }
 
-pub fn weight(how: Rule, units: Size) -> Text {
+pub fn weight(how: Basis, units: Size) -> Text {
   weight_in_column(how, units).without_trailing_zeros()
 }
 
 // Keeps every decimal place, so that the points line up.
-pub fn weight_in_column(how: Rule, units: Size) -> Text {
+pub fn weight_in_column(how: Basis, units: Size) -> Text {
   match how {
     :equally => units.with_commas()
     :by_area => TwoPlaces.units(units).text().with_commas()
@@ -62,8 +62,8 @@ pub fn part_mark(invoice: Invoice) -> Text {
 }
 
 // These words follow "shared".
-pub fn rule(how: Rule) -> Text {
-  match how {
+pub fn measure(how: Measure) -> Text {
+  match how.basis {
     :equally => "equally"
     :by_area => "by floor area"
     :by_meter(name) => "by {name} used"

@@ -3,7 +3,7 @@
 import ./calendar { Day, Period }
 import ./meter { Meter }
 import ./occupancy { Occupancy, payers_change_by_handovers }
-import ./sharing { Apartment, Rule }
+import ./sharing { Apartment, Measure }
 
 pub data MissingReading { apartment: Size, meter: Text, day: Day }
 
@@ -18,49 +18,49 @@ pub spec fn lacks_reading(meter: Meter, occupancy: Occupancy, period: Period, da
 
 pub spec fn is_missing(
   wanted: MissingReading,
-  rule: Rule,
+  measure: Measure,
   period: Period,
   apartments: [Apartment],
   occupancies: [Occupancy],
 ) -> Bool {
-  rule == :by_meter(wanted.meter)
+  measure.basis == :by_meter(wanted.meter)
     and wanted.apartment < min(apartments.size, occupancies.size)
     and apartments[wanted.apartment].meters.get(wanted.meter) is some(meter)
     and lacks_reading(meter, occupancies[wanted.apartment], period, wanted.day)
 }
 
 pub spec fn is_read_at_handovers(
-  rule: Rule,
+  measure: Measure,
   period: Period,
   apartments: [Apartment],
   occupancies: [Occupancy],
 ) -> Bool {
   every wanted: MissingReading {
-    not is_missing(wanted, rule, period, apartments, occupancies)
+    not is_missing(wanted, measure, period, apartments, occupancies)
   }
 }
 
-// Returns the readings that a cost of this rule and period still needs. It passes over a meter
+// Returns the readings that a cost of this measure and period still needs. It passes over a meter
 // whose readings don't reach over the period, since sharing refuses that.
 pub fn missing_readings(
-  rule: Rule,
+  measure: Measure,
   period: Period,
   apartments: [Apartment],
   occupancies: [Occupancy],
 ) -> List<MissingReading> {
   require occupancies.size == apartments.size
   claim every wanted: MissingReading {
-    result.has(wanted) == is_missing(wanted, rule, period, apartments, occupancies)
+    result.has(wanted) == is_missing(wanted, measure, period, apartments, occupancies)
   }
 
-  claim result.is_empty() == is_read_at_handovers(rule, period, apartments, occupancies)
+  claim result.is_empty() == is_read_at_handovers(measure, period, apartments, occupancies)
 
-  :by_meter(name) = rule else return []
+  :by_meter(name) = measure.basis else return []
   var missing = List<MissingReading>()
   for at, apartment in apartments {
     invariant every wanted: MissingReading {
       missing.has(wanted)
-        == (wanted.apartment < at and is_missing(wanted, rule, period, apartments, occupancies))
+        == (wanted.apartment < at and is_missing(wanted, measure, period, apartments, occupancies))
     }
 
     meter = apartment.meters.get(name) else continue
@@ -69,7 +69,7 @@ pub fn missing_readings(
   }
 
   prove if missing.first() is some(first) {
-    is_missing(first, rule, period, apartments, occupancies)
+    is_missing(first, measure, period, apartments, occupancies)
   }
 
   missing

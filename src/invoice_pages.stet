@@ -48,7 +48,7 @@ pub fn sharers(books: Books, id: Size, year: Int) -> Page {
   invoice = books.invoices[id]
   which = invoice.find_part(year) else panic("only a year that has a part leads here")
   part = invoice.parts[which]
-  rule = invoice.cost.rule
+  basis = part.measure.basis
   var rows = List<Row>(), weight: Size = 0, cents = 0
   for apartment, portion in part.split.portions {
     for at, share in portion.shares {
@@ -56,7 +56,7 @@ pub fn sharers(books: Books, id: Size, year: Int) -> Page {
         books.payer_name(share.payer),
         books.apartments[apartment].name,
         short_period(share.period),
-        display.weight_in_column(rule, share.weight),
+        display.weight_in_column(basis, share.weight),
         percent(share.weight, part.split.whole),
         money(share.cents),
         if part.has_leftover_cent(share.weight, share.cents) { "*" } else { "" },
@@ -85,7 +85,7 @@ pub fn sharers(books: Books, id: Size, year: Int) -> Page {
     "Total",
     "",
     "",
-    display.weight_in_column(rule, weight),
+    display.weight_in_column(basis, weight),
     percent(weight, part.split.whole),
     money(cents),
     "",
@@ -108,7 +108,7 @@ pub fn sharers(books: Books, id: Size, year: Int) -> Page {
 }
 
 fn weight_title(category: Category) -> Text {
-  match category.rule {
+  match category.measure.basis {
     :equally => "Day count"
     :by_area => "m² × days"
     :by_meter(_) => "Used {category.unit}".trim()
@@ -162,7 +162,7 @@ fn describe(books: Books, invoice: Invoice, part: Part) -> List<Text> {
   detail = if heading.description.is_empty() { "" } else { ": {heading.description}" }
   var notes: List<Text> = [
     "{kind} {heading.number} from {heading.supplier}{detail}",
-    "{money(cost.amount)} for {cost.period}, shared {display.rule(cost.rule)}",
+    "{money(cost.amount)} for {cost.period}, shared {display.measure(part.measure)}",
   ]
   if invoice.crosses_new_year() { notes.push(part_text(books, invoice, part)) }
   notes
@@ -173,7 +173,7 @@ fn part_text(books: Books, invoice: Invoice, part: Part) -> Text {
   amount = invoice.cost.amount
   weight = part.year_weight()
   whole = Size(invoice.parts.sum(each => each.year_weight()))
-  (own, all, measure) = if invoice.cost.rule is :by_meter(_) {
+  (own, all, measure) = if invoice.divided_by.basis is :by_meter(_) {
     unit = books.categories[invoice.heading.category].unit
     (display.metered(weight), display.metered(whole), Text("{unit} that the building used".trim()))
   } else {
@@ -201,13 +201,13 @@ fn other_years_text(invoice: Invoice, year: Int) -> Text {
 
 // Shows where the two numbers of the share's fraction come from.
 fn weight_steps(books: Books, invoice: Invoice, part: Part, at: Size, share: Share) -> List<Step> {
-  rule = invoice.cost.rule
+  basis = part.measure.basis
   apartment = books.apartments[at]
-  own = display.weight(rule, share.weight)
-  whole = display.weight(rule, part.split.whole)
+  own = display.weight(basis, share.weight)
+  whole = display.weight(basis, part.split.whole)
   own_days = share.period.days().with_noun("day")
   all_days = part.cost.period.days().with_noun("day")
-  match rule {
+  match basis {
     :equally =>
       comparing(own_days, "{books.apartments.size.with_noun("apartment")} × {all_days} = {whole}")
     :by_area => {
@@ -243,8 +243,8 @@ fn reading_text(meter: Meter, day: Int) -> Text {
 }
 
 fn fraction_text(part: Part, weight: Size) -> Text {
-  rule = part.cost.rule
-  "{display.weight(rule, weight)} / {display.weight(rule, part.split.whole)}"
+  basis = part.measure.basis
+  "{display.weight(basis, weight)} / {display.weight(basis, part.split.whole)}"
 }
 
 fn product_text(part: Part, weight: Size) -> Text {

@@ -280,7 +280,10 @@ pub proof fn neighbors_never_change_a_bill(one: Ledger, other: Ledger, id: Size,
 pub spec fn differ_only_in_neighbors(one: Books, other: Books, id: Size) -> Bool {
   identical(one.apartments, other.apartments)
     and one.invoices.size == other.invoices.size
-    and (every at, invoice in one.invoices { invoice.cost == other.invoices[at].cost })
+    and (every at, invoice in one.invoices {
+      invoice.cost == other.invoices[at].cost
+        and invoice.divided_by == other.invoices[at].divided_by
+    })
     and every at, occupancy in one.occupancies {
       occupancy == other.occupancies[at]
         or (occupancy.stays + other.occupancies[at].stays).all(stay => stay.household != id)
@@ -290,8 +293,9 @@ pub spec fn differ_only_in_neighbors(one: Books, other: Books, id: Size) -> Bool
 // Books that exist meet this, since each of these calls was made as its invoice was added.
 pub spec fn sharing_finishes(books: Books) -> Bool {
   every invoice in books.invoices {
-    years.divide(invoice.cost, books.apartments) returns _ and every part in invoice.parts {
-      sharing.split(part.cost, books.apartments, books.occupancies) returns _
-    }
+    years.divide(invoice.cost, invoice.divided_by, books.apartments) returns _
+      and every part in invoice.parts {
+        sharing.split(part.cost, part.measure, books.apartments, books.occupancies) returns _
+      }
   }
 }

@@ -5,7 +5,7 @@ import ./calendar { Period, date }
 import ./handover { MissingReading, missing_readings }
 import ./meter { Meter, Reading }
 import ./occupancy { Occupancy, Stay }
-import ./sharing { Apartment, Area, Rule, Unshareable }
+import ./sharing { Apartment, Area, Basis, Measure, Unshareable }
 import ./sheet { Problem, Row, each_row }
 
 // While all the invoices together stay below this, no total or difference of totals can overflow.
@@ -248,16 +248,16 @@ fn read_rules(
   var categories = List<Category>(), ids = Ids()
   each_row("rules.csv", text, ["category", "shared_by"], edit problems, row => {
     name = row.text("category")
-    rule = read_rule(row, apartments)
+    basis = read_basis(row, apartments)
     if ids.has(name_key(name)) { fail row.problem("category {name} is listed twice") }
     ids[name_key(name)] = categories.size
-    categories.push(Category { name, rule, unit: row.optional_text("unit") })
+    categories.push(Category { name, measure: Measure { basis }, unit: row.optional_text("unit") })
   })
 
   (categories, ids)
 }
 
-fn read_rule(row: Row, apartments: [Apartment]) -> Rule {
+fn read_basis(row: Row, apartments: [Apartment]) -> Basis {
   word = name_key(row.text("shared_by"))
   if word == "area" { return :by_area }
   if word == "equal" { return :equally }
@@ -273,7 +273,7 @@ fn refuse_unused_meters(
   edit problems: List<Problem>,
 ) {
   for meter, line in meter_lines {
-    if categories.any(category => category.rule == :by_meter(meter)) { continue }
+    if categories.any(category => category.measure.basis == :by_meter(meter)) { continue }
     message = "meter {meter} isn't the shared_by of any row in rules.csv"
     problems.push(Problem { file: "readings.csv", line, message })
   }
@@ -306,13 +306,13 @@ fn add_invoices(edit books: Books, text: Str, category_ids: Ids, edit problems: 
     turnover += amount.abs()
     category = heading.category
     books.add_invoice(heading, amount, period) catch refusal {
-      rule = books.categories[category].rule
-      for missing in missing_readings(rule, period, books.apartments, books.occupancies) {
+      measure = books.categories[category].measure
+      for missing in missing_readings(measure, period, books.apartments, books.occupancies) {
         _ = needed.get_or_insert(missing, row.line)
       }
 
       if refusal is Unshareable(reason) {
-        fail row.problem(explain(reason, rule, period, books.apartments))
+        fail row.problem(explain(reason, measure, period, books.apartments))
       }
     }
   })
@@ -339,10 +339,10 @@ fn read_period(row: Row) -> Period {
   Period { first, last }
 }
 
-fn explain(reason: Unshareable, rule: Rule, period: Period, apartments: [Apartment]) -> Text {
+fn explain(reason: Unshareable, measure: Measure, period: Period, apartments: [Apartment]) -> Text {
   match reason {
     :lacks_readings(at) => {
-      :by_meter(meter) = rule else panic("only a meter has readings")
+      :by_meter(meter) = measure.basis else panic("only a meter has readings")
       "apartment {apartments[at].name} needs a {meter} reading before {date(period.first)}, "
         + "and one on or after {date(period.last)}"
     }

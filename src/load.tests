@@ -212,10 +212,12 @@ test "every row reaches its own record, with its own dates and figures" (seed: u
   expect books.households.size == members.size
   expect books.categories == made.listed_topics().map(topic => Category {
     name: topic.name,
-    rule: match topic.basis {
-      :equal => :equally
-      :area => :by_area
-      :meter(at) => :by_meter(meter_names[at])
+    measure: Measure {
+      basis: match topic.basis {
+        :equal => :equally
+        :area => :by_area
+        :meter(at) => :by_meter(meter_names[at])
+      },
     },
     unit: topic.unit,
   })

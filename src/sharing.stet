@@ -16,9 +16,12 @@ pub type Area = Int where 1 <= it < 10_000_000_000
 // The meters are known by what they measure, such as "water".
 pub data Apartment { name: Text, area: Area, meters: Map<Text, Meter> = Map() }
 
-pub type Rule = equally | by_area | by_meter(Text)
+pub type Basis = equally | by_area | by_meter(Text)
 
-pub data Cost { amount: Cents, period: Period, rule: Rule }
+// What the apartments count for when a cost is shared.
+pub data Measure { basis: Basis }
+
+pub data Cost { amount: Cents, period: Period }
 
 // What one payer is charged for a run of days in one apartment.
 pub data Share { payer: Payer, period: Period, weight: Size, cents: Cents }
@@ -34,8 +37,8 @@ pub type Unshareable = lacks_readings(apartment: Size) | nothing_used | too_larg
 
 // Returns how much the apartment counts for over the period: its days, its area times its days, or
 // what its meter measured. It's none if the meter's readings don't reach over the period.
-pub fn weight_of(rule: Rule, apartment: Apartment, period: Period) -> Int? {
-  claim match rule {
+pub fn weight_of(measure: Measure, apartment: Apartment, period: Period) -> Int? {
+  claim match measure.basis {
     :equally => result == period.last - period.first + 1
     :by_area => result == apartment.area * (period.last - period.first + 1)
     :by_meter(name) => if apartment.meters.get(name) is some(meter)
@@ -49,7 +52,7 @@ pub fn weight_of(rule: Rule, apartment: Apartment, period: Period) -> Int? {
 
   claim if result is some(weight) { weight >= 0 }
 
-  match rule {
+  match measure.basis {
     :equally => period.days()
     :by_area => apartment.area * period.days()
     :by_meter(name) => {
@@ -72,20 +75,27 @@ pub proof fn handover_readings_settle_use(
     and meter.readings.has(before)
     and meter.readings.has(after)
   require before.day == period.first - 1 and after.day == period.last
-  claim weight_of(:by_meter(name), apartment, period) == after.level - before.level
+  claim weight_of(Measure { basis: :by_meter(name) }, apartment, period)
+    == after.level - before.level
 }
 
 // `occupancies` says who lived in each of the apartments.
-pub fn split(cost: Cost, apartments: [Apartment], occupancies: [Occupancy]) -> Split {
+pub fn split(
+  cost: Cost,
+  measure: Measure,
+  apartments: [Apartment],
+  occupancies: [Occupancy],
+) -> Split {
   require occupancies.size == apartments.size
-  claim succeeds == can_be_shared(cost, apartments)
-  claim if succeeds { is_shared(result, cost, apartments, occupancies) }
+  claim succeeds == can_be_shared(cost, measure, apartments)
+  claim if succeeds { is_shared(result, cost, measure, apartments, occupancies) }
 
   // A portion depends on no occupancy but its own.
   claim if succeeds {
-    weigh(cost, apartments) returns weighed and every at, portion in result.portions {
+    weigh(cost, measure, apartments) returns weighed and every at, portion in result.portions {
       portion == divide(
         cost,
+        measure,
         apartments[at],
         occupancies[at],
         weighed.0[at],
@@ -95,7 +105,7 @@ pub fn split(cost: Cost, apartments: [Apartment], occupancies: [Occupancy]) -> S
     }
   }
 
-  (weights, whole) = weigh(cost, apartments)
+  (weights, whole) = weigh(cost, measure, apartments)
   totals = round_shares(cost.amount, weights, whole, cost.amount)
   var portions = List<Portion>()
   for at, apartment in apartments {
@@ -104,7 +114,7 @@ pub fn split(cost: Cost, apartments: [Apartment], occupancies: [Occupancy]) -> S
     invariant portions.sum(portion => portion.shares.sum(share => share.cents))
       == totals[..at].sum()
 
-    portions.push(divide(cost, apartment, occupancies[at], weights[at], whole, totals[at]))
+    portions.push(divide(cost, measure, apartment, occupancies[at], weights[at], whole, totals[at]))
   }
 
   Split { whole, portions }
@@ -113,6 +123,7 @@ pub fn split(cost: Cost, apartments: [Apartment], occupancies: [Occupancy]) -> S
 // Whoever moves in or out of the other apartments, an apartment's payers have the same shares.
 pub proof fn neighbors_never_matter(
   cost: Cost,
+  measure: Measure,
   apartments: [Apartment],
   before: [Occupancy],
   after: [Occupancy],
@@ -120,22 +131,23 @@ pub proof fn neighbors_never_matter(
 ) {
   require before.size == apartments.size and after.size == apartments.size
   require at < apartments.size and before[at] == after[at]
-  claim if split(cost, apartments, before) returns one
-      and split(cost, apartments, after) returns other {
+  claim if split(cost, measure, apartments, before) returns one
+      and split(cost, measure, apartments, after) returns other {
     one.portions[at] == other.portions[at]
   }
 }
 
 // Whether every apartment has a weight, and their sum is above nothing and in range.
-pub spec fn can_be_shared(cost: Cost, apartments: [Apartment]) -> Bool {
-  apartments.all(each => weight_of(cost.rule, each, cost.period) is not none)
-    and 0 < apartments.sum(each => weight_of(cost.rule, each, cost.period) else 0) <= Size.largest()
+pub spec fn can_be_shared(cost: Cost, measure: Measure, apartments: [Apartment]) -> Bool {
+  apartments.all(each => weight_of(measure, each, cost.period) is not none)
+    and 0 < apartments.sum(each => weight_of(measure, each, cost.period) else 0) <= Size.largest()
 }
 
 // Whether the split keeps all the rules for sharing this cost.
 pub spec fn is_shared(
   split: Split,
   cost: Cost,
+  measure: Measure,
   apartments: [Apartment],
   occupancies: [Occupancy],
 ) -> Bool {
@@ -143,7 +155,8 @@ pub spec fn is_shared(
     and occupancies.size == apartments.size
     // The shares add up to the cost exactly.
     and split.portions.sum(portion => portion.shares.sum(share => share.cents)) == cost.amount
-    // Each apartment has its fraction by the rule, and leftover cents go to the largest remainders.
+    // Each apartment has its fraction by the measure, and leftover cents go to the largest
+    // remainders.
     and split.whole == split.portions.sum(portion => portion.weight)
     and favors_largest_remainders(
       split.portions.map(portion => portion.cents),
@@ -152,11 +165,11 @@ pub spec fn is_shared(
       split.whole,
     )
     and every at, portion in split.portions {
-      weight_of(cost.rule, apartments[at], cost.period) == portion.weight
+      weight_of(measure, apartments[at], cost.period) == portion.weight
         and is_rounding(portion.cents, cost.amount * portion.weight, split.whole)
         and is_divided(portion, cost, split.whole, occupancies[at])
         and every share in portion.shares {
-          weight_of(cost.rule, apartments[at], share.period) == share.weight
+          weight_of(measure, apartments[at], share.period) == share.weight
         }
     }
 }
@@ -178,19 +191,19 @@ pub spec fn is_divided(portion: Portion, cost: Cost, whole: Int, occupancy: Occu
 }
 
 // Returns each apartment's weight, and their sum.
-pub fn weigh(cost: Cost, apartments: [Apartment]) -> (List<Size>, Size) {
-  claim succeeds == can_be_shared(cost, apartments)
+pub fn weigh(cost: Cost, measure: Measure, apartments: [Apartment]) -> (List<Size>, Size) {
+  claim succeeds == can_be_shared(cost, measure, apartments)
   claim if succeeds {
     result.0.size == apartments.size and 0 < result.1 == result.0.sum()
   }
 
   claim if succeeds {
-    every at, weight in result.0 { weight_of(cost.rule, apartments[at], cost.period) == weight }
+    every at, weight in result.0 { weight_of(measure, apartments[at], cost.period) == weight }
   }
 
   var weights = List<Size>(), sum: i128 = 0
   for at, apartment in apartments {
-    weight = weight_of(cost.rule, apartment, cost.period) else fail Unshareable.lacks_readings(at)
+    weight = weight_of(measure, apartment, cost.period) else fail Unshareable.lacks_readings(at)
     weights.push(weight)
     sum += weight
   }
@@ -202,38 +215,37 @@ pub fn weigh(cost: Cost, apartments: [Apartment]) -> (List<Size>, Size) {
 
 fn divide(
   cost: Cost,
+  measure: Measure,
   apartment: Apartment,
   occupancy: Occupancy,
   weight: Size,
   whole: Size,
   cents: Cents,
 ) -> Portion {
-  proved require weight_of(cost.rule, apartment, cost.period) == weight
+  proved require weight_of(measure, apartment, cost.period) == weight
   proved require 0 < whole and weight <= whole and is_rounding(cents, cost.amount * weight, whole)
   claim result.weight == weight and result.cents == cents
   claim is_divided(result, cost, whole, occupancy)
-  claim every share in result.shares {
-    weight_of(cost.rule, apartment, share.period) == share.weight
-  }
+  claim every share in result.shares { weight_of(measure, apartment, share.period) == share.weight }
 
   spells = occupancy.spells(cost.period)
   var weights = List<Size>()
   for at, spell in spells {
     invariant weights.size == at
     invariant every i in 0..at {
-      weight_of(cost.rule, apartment, spells[i].period) == weights[i]
+      weight_of(measure, apartment, spells[i].period) == weights[i]
     }
 
     invariant if at > 0 {
       cost.period.first <= spells[at - 1].period.last
-        and weight_of(cost.rule, apartment, Period {
+        and weight_of(measure, apartment, Period {
           first: cost.period.first,
           last: spells[at - 1].period.last,
         }) == weights.sum()
     }
 
     weights.push(
-      weight_of(cost.rule, apartment, spell.period)
+      weight_of(measure, apartment, spell.period)
         else panic("readings that reach over a period reach over its spells")
     )
   }

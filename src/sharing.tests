@@ -22,11 +22,12 @@ fn lived_in(stays: [(Size, Day, Day?)]) -> Occupancy {
 
 fn charges(
   amount: Cents,
-  rule: Rule,
+  basis: Basis,
   apartments: [Apartment],
   occupancies: [Occupancy],
 ) -> List<(Payer, Cents)> {
-  portions = split(Cost { amount, period: ten_days, rule }, apartments, occupancies).portions
+  portions =
+    split(Cost { amount, period: ten_days }, Measure { basis }, apartments, occupancies).portions
   portions.flat_map(portion => portion.shares.map(share => (share.payer, share.cents)))
 }
 
@@ -166,10 +167,9 @@ test "the shares match a model that goes day by day" (
     occupancies.push(lived_in(stays))
   }
 
-  cost = Cost {
-    amount,
-    period: Period { first: 0, last: 7 },
-    rule: match rule {
+  cost = Cost { amount, period: Period { first: 0, last: 7 } }
+  measure = Measure {
+    basis: match rule {
       :equally => :equally
       :by_area => :by_area
       :by_meter => :by_meter("water")
@@ -177,9 +177,10 @@ test "the shares match a model that goes day by day" (
   }
 
   if model(amount, rule, samples) is some(expected) {
-    shares = split(cost, apartments, occupancies).portions.flat_map(portion => portion.shares)
+    shares =
+      split(cost, measure, apartments, occupancies).portions.flat_map(portion => portion.shares)
     expect shares.map(share => (share.payer is :household(_), share.cents)) == expected
   } else {
-    expect split(cost, apartments, occupancies) fails :nothing_used
+    expect split(cost, measure, apartments, occupancies) fails :nothing_used
   }
 }

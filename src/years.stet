@@ -1,37 +1,38 @@
 // Divides a cost between the calendar years of its period, before each part is shared.
 import ./calendar { Period, date }
 import ./rounding { favors_largest_remainders, is_rounding, round_shares }
-import ./sharing { Apartment, Cost, Rule, Unshareable, weigh, weight_of }
+import ./sharing { Apartment, Cost, Measure, Unshareable, weigh, weight_of }
 
 // A year's days count for their number, or under a meter for what the whole building used in them.
-pub spec fn year_weight(rule: Rule, apartments: [Apartment], days: Period) -> Int {
-  if rule is not :by_meter(_) { return days.last - days.first + 1 }
-  apartments.sum(each => weight_of(rule, each, days) else 0)
+pub spec fn year_weight(measure: Measure, apartments: [Apartment], days: Period) -> Int {
+  if measure.basis is not :by_meter(_) { return days.last - days.first + 1 }
+  apartments.sum(each => weight_of(measure, each, days) else 0)
 }
 
-pub spec fn all_have_weights(rule: Rule, apartments: [Apartment], days: Period) -> Bool {
-  apartments.all(each => weight_of(rule, each, days) is not none)
+pub spec fn all_have_weights(measure: Measure, apartments: [Apartment], days: Period) -> Bool {
+  apartments.all(each => weight_of(measure, each, days) is not none)
 }
 
-spec fn can_be_weighed(rule: Rule, apartments: [Apartment], days: Period) -> Bool {
-  all_have_weights(rule, apartments, days) and year_weight(rule, apartments, days) <= Size.largest()
+spec fn can_be_weighed(measure: Measure, apartments: [Apartment], days: Period) -> Bool {
+  all_have_weights(measure, apartments, days)
+    and year_weight(measure, apartments, days) <= Size.largest()
 }
 
 // Whether the parts keep all the rules for dividing this cost. `years` has its days in each year.
 pub spec fn are_parts_of(
   parts: [Cost],
   cost: Cost,
+  measure: Measure,
   years: [Period],
   apartments: [Apartment],
 ) -> Bool {
-  weights = parts.map(part => year_weight(cost.rule, apartments, part.period))
+  weights = parts.map(part => year_weight(measure, apartments, part.period))
   amounts = parts.map(part => part.amount)
-  parts.map(part => part.period)
-      == years.filter(days => year_weight(cost.rule, apartments, days) > 0)
+  parts.map(part => part.period) == years.filter(days => year_weight(measure, apartments, days) > 0)
     and amounts.sum() == cost.amount
     and favors_largest_remainders(amounts, cost.amount, weights, weights.sum())
     and every at, part in parts {
-      part.rule == cost.rule and is_rounding(part.amount, cost.amount * weights[at], weights.sum())
+      is_rounding(part.amount, cost.amount * weights[at], weights.sum())
     }
 }
 
@@ -42,34 +43,33 @@ pub spec fn are_in_order(years: [Period]) -> Bool {
 }
 
 // Returns each year's part, in order. A year in which nothing was used has none.
-pub fn divide(cost: Cost, apartments: [Apartment]) -> List<Cost> {
+pub fn divide(cost: Cost, measure: Measure, apartments: [Apartment]) -> List<Cost> {
   claim succeeds
-    == (cost.period.by_year().all(days => can_be_weighed(cost.rule, apartments, days))
+    == (cost.period.by_year().all(days => can_be_weighed(measure, apartments, days))
       and 0
-        < cost.period.by_year().sum(days => year_weight(cost.rule, apartments, days))
+        < cost.period.by_year().sum(days => year_weight(measure, apartments, days))
         <= Size.largest())
   claim if succeeds {
-    are_parts_of(result, cost, cost.period.by_year(), apartments)
+    are_parts_of(result, cost, measure, cost.period.by_year(), apartments)
   }
 
   claim if succeeds { are_in_order(result.map(part => part.period)) }
-  claim if succeeds { all_have_weights(cost.rule, apartments, cost.period) }
+  claim if succeeds { all_have_weights(measure, apartments, cost.period) }
 
   all_years = cost.period.by_year()
   var periods = List<Period>(), weights = List<Size>(), sum: i128 = 0
   for at, days in all_years {
-    invariant periods
-      == all_years[..at].filter(each => year_weight(cost.rule, apartments, each) > 0)
+    invariant periods == all_years[..at].filter(each => year_weight(measure, apartments, each) > 0)
     invariant are_in_order(periods)
     invariant weights.size == periods.size and sum == weights.sum()
     invariant every i in 0..periods.size {
-      weights[i] == year_weight(cost.rule, apartments, periods[i])
+      weights[i] == year_weight(measure, apartments, periods[i])
     }
 
-    invariant sum == all_years[..at].sum(each => year_weight(cost.rule, apartments, each))
-    invariant all_years[..at].all(each => can_be_weighed(cost.rule, apartments, each))
+    invariant sum == all_years[..at].sum(each => year_weight(measure, apartments, each))
+    invariant all_years[..at].all(each => can_be_weighed(measure, apartments, each))
 
-    weight = weigh_year(Cost { ..cost, period: days }, apartments)
+    weight = weigh_year(Cost { ..cost, period: days }, measure, apartments)
     if weight == 0 { continue }
     periods.push(days)
     weights.push(weight)
@@ -79,22 +79,18 @@ pub fn divide(cost: Cost, apartments: [Apartment]) -> List<Cost> {
   if sum == 0 { fail Unshareable.nothing_used }
   whole = Size.of(sum) else fail Unshareable.too_large
   amounts = round_shares(cost.amount, weights, whole, cost.amount)
-  parts = List.filled_by(periods.size, at => Cost {
-    amount: amounts[at],
-    period: periods[at],
-    rule: cost.rule,
-  })
+  parts = List.filled_by(periods.size, at => Cost { amount: amounts[at], period: periods[at] })
 
   prove parts.map(part => part.amount) == amounts
-  prove parts.map(part => year_weight(cost.rule, apartments, part.period)) == weights
+  prove parts.map(part => year_weight(measure, apartments, part.period)) == weights
   parts
 }
 
-fn weigh_year(cost: Cost, apartments: [Apartment]) -> Size {
-  claim succeeds == can_be_weighed(cost.rule, apartments, cost.period)
-  claim if succeeds { result == year_weight(cost.rule, apartments, cost.period) }
+fn weigh_year(cost: Cost, measure: Measure, apartments: [Apartment]) -> Size {
+  claim succeeds == can_be_weighed(measure, apartments, cost.period)
+  claim if succeeds { result == year_weight(measure, apartments, cost.period) }
 
-  if cost.rule is not :by_meter(_) { return cost.period.days() }
-  (_, used) = weigh(cost, apartments) catch :nothing_used { return 0 }
+  if measure.basis is not :by_meter(_) { return cost.period.days() }
+  (_, used) = weigh(cost, measure, apartments) catch :nothing_used { return 0 }
   used
 }

@@ -1,6 +1,7 @@
 import time
 import ./calendar { Day }
 import ./meter { Meter, Reading }
+import ./sharing { Basis }
 
 fn day(text: Str) -> Day {
   (time.Date.parse(text) else panic("it's a date")).day_number()
@@ -14,9 +15,10 @@ fn metered(readings: [(Str, Size)]) -> Apartment {
 
 // It goes by water if there are apartments, and otherwise by days.
 fn parts(amount: Int, first: Str, last: Str, apartments: [Apartment] = []) -> List<Text> {
-  rule: Rule = if apartments.is_empty() { :by_area } else { :by_meter("water") }
+  basis: Basis = if apartments.is_empty() { :by_area } else { :by_meter("water") }
   period = Period { first: day(first), last: day(last) }
-  divide(Cost { amount, period, rule }, apartments).map(part => "{part.amount} for {part.period}")
+  divide(Cost { amount, period }, Measure { basis }, apartments)
+    .map(part => "{part.amount} for {part.period}")
 }
 
 test "a cost within one year is its own only part" {

@@ -183,15 +183,18 @@ proof fn neighbors_never_change_a_part(one: Books, other: Books, id: Size, at: S
     == owed_in_portions(:household(id), other_portions)
 
   spec cost = one.invoices[at].parts[which].cost
-  prove sharing.split(cost, one.apartments, one.occupancies) returns _
-  prove sharing.split(cost, one.apartments, other.occupancies) returns _
+  spec measure = one.invoices[at].parts[which].measure
+  prove sharing.split(cost, measure, one.apartments, one.occupancies) returns _
+  prove sharing.split(cost, measure, one.apartments, other.occupancies) returns _
   prove every i in 0..portions.size {
     owed_in_shares(:household(id), portions[i].shares)
       == owed_in_shares(:household(id), other_portions[i].shares)
   } by {
     if one.occupancies[i] == other.occupancies[i] {
       // The same stays give the same portion.
-      sharing.neighbors_never_matter(cost, one.apartments, one.occupancies, other.occupancies, i)
+      sharing.neighbors_never_matter(
+        cost, measure, one.apartments, one.occupancies, other.occupancies, i,
+      )
       prove portions[i] == other_portions[i]
     } else {
       prove other.occupancies[i].stays.all(stay => stay.household != id)
