@@ -63,11 +63,13 @@ pub fn part_mark(invoice: Invoice) -> Text {
 
 // These words follow "shared".
 pub fn measure(how: Measure) -> Text {
-  match how.basis {
+  basis: Text = match how.basis {
     :equally => "equally"
     :by_area => "by floor area"
     :by_meter(name) => "by {name} used"
   }
+
+  if how.among is some(group) { "{basis} among {group}" } else { basis }
 }
 
 // Leaves out the year, since a part's days are all in the one that its page is about.

@@ -69,3 +69,30 @@ pub fn files() -> Files {
       """,
   }
 }
+
+// The sample with columns for groups and bylaws. `groups` has some apartments' cells, and the rows
+// of `rules` have category, shared_by, unit, percent, among and from_year.
+pub fn with_bylaws(
+  rules: Str,
+  invoices: Str = "",
+  groups: [(Str, Str)] = [],
+  without: [Str] = [],
+) -> Files {
+  var files = sample(without)
+  files.apartments = "apartment,area,groups\n"
+    + files.apartments.lines()[1..]
+      .map(row => "{row},{groups.first_where(each => row.starts_with(each.0))?.1 else ""}\n")
+      .join("")
+  files.rules = "category,shared_by,unit,percent,among,from_year\n"
+    + files.rules.lines()[1..].map(row => "{row},,,\n").join("")
+    + rules
+  files.invoices += invoices
+  files
+}
+
+pub const lift: List<(Str, Str)> = [("2A", "lift"), ("2B", "lift"), ("3A", "lift"), ("3B", "lift")]
+
+// The ground floor is spared the lift.
+pub fn with_lift(groups: [(Str, Str)] = lift) -> Files {
+  with_bylaws("Lift,equal,,,lift,", "L-1,Lifts Ltd,Lift,2026-01-01,2026-12-31,1000.01,", groups)
+}

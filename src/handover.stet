@@ -25,6 +25,7 @@ pub spec fn is_missing(
 ) -> Bool {
   measure.basis == :by_meter(wanted.meter)
     and wanted.apartment < min(apartments.size, occupancies.size)
+    and measure.covers(apartments[wanted.apartment])
     and apartments[wanted.apartment].meters.get(wanted.meter) is some(meter)
     and lacks_reading(meter, occupancies[wanted.apartment], period, wanted.day)
 }
@@ -63,6 +64,7 @@ pub fn missing_readings(
         == (wanted.apartment < at and is_missing(wanted, measure, period, apartments, occupancies))
     }
 
+    if not measure.covers(apartment) { continue }
     meter = apartment.meters.get(name) else continue
     days = unread_handovers(meter, occupancies[at], period)
     missing.append(days.map(day => MissingReading { apartment: at, meter: name, day }))

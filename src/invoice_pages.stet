@@ -6,7 +6,7 @@ import ./grid { Column }
 import ./ledger { Charge, Ledger }
 import ./meter { Meter }
 import ./page { Page, Row, Step, Table }
-import ./sharing { Cost, Portion, Share }
+import ./sharing { Cost, Measure, Portion, Share }
 
 pub fn invoices(books: Books, year: Int) -> Page {
   var listed = List<(Size, Cost)>()
@@ -175,7 +175,8 @@ fn part_text(books: Books, invoice: Invoice, part: Part) -> Text {
   whole = Size(invoice.parts.sum(each => each.year_weight()))
   (own, all, measure) = if invoice.divided_by.basis is :by_meter(_) {
     unit = books.categories[invoice.heading.category].unit
-    (display.metered(weight), display.metered(whole), Text("{unit} that the building used".trim()))
+    users = invoice.divided_by.among.map(group => "the group {group}") else "the building"
+    (display.metered(weight), display.metered(whole), Text("{unit} that {users} used".trim()))
   } else {
     (weight.with_commas(), whole.with_commas(), Text("days"))
   }
@@ -207,30 +208,42 @@ fn weight_steps(books: Books, invoice: Invoice, part: Part, at: Size, share: Sha
   whole = display.weight(basis, part.split.whole)
   own_days = share.period.days().with_noun("day")
   all_days = part.cost.period.days().with_noun("day")
+  sharing = books.apartments.filter(each => part.measure.covers(each))
   match basis {
-    :equally =>
-      comparing(own_days, "{books.apartments.size.with_noun("apartment")} × {all_days} = {whole}")
+    :equally => comparing(
+      own_days,
+      "{sharing.size.with_noun("apartment")} × {all_days} = {whole}",
+      part.measure,
+    )
     :by_area => {
-      all_area = display.area(books.apartments.sum(each => each.area))
+      all_area = display.area(sharing.sum(each => each.area))
       comparing(
         "{display.area(apartment.area)} m² × {own_days} = {own}",
         "{all_area} m² × {all_days} = {whole}",
+        part.measure,
       )
     }
     :by_meter(name) => {
-      meter = apartment.meters.get(name) else panic("a shared invoice has every apartment's meter")
+      meter = apartment.meters.get(name) else panic("an apartment with a share has the meter")
       unit = books.categories[invoice.heading.category].unit
       readings: List<Step> = [
         Step { label: "Meter before", text: reading_text(meter, share.period.first - 1) },
         Step { label: "Meter after", text: reading_text(meter, share.period.last) },
       ]
-      readings + comparing("{own} {unit}".trim(), "{whole} {unit}".trim())
+      readings + comparing("{own} {unit}".trim(), "{whole} {unit}".trim(), part.measure)
     }
   }
 }
 
-fn comparing(own: Str, whole: Str) -> List<Step> {
-  [Step { label: "This share", text: own }, Step { label: "Whole building", text: whole }]
+fn comparing(own: Str, whole: Str, measure: Measure) -> List<Step> {
+  // A group's name goes in the text, since a label has no room for a long one.
+  total = if measure.among is some(group) {
+    Step { label: "Whole group", text: "{group}: {whole}" }
+  } else {
+    Step { label: "Whole building", text: whole }
+  }
+
+  [Step { label: "This share", text: own }, total]
 }
 
 fn reading_text(meter: Meter, day: Int) -> Text {

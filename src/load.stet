@@ -23,7 +23,7 @@ pub fn load(files: Files) -> Books {
   // A row that was refused would cause false alarms in the rows that rely on it, so it stops after
   // each stage that has a problem.
   var problems = List<Problem>()
-  (listed, apartment_ids) = read_apartments(files.apartments, edit problems)
+  (listed, apartment_ids, memberships) = read_apartments(files.apartments, edit problems)
   reject_if_any(problems)
   (households, moves) = read_moves(files.moves, apartment_ids, edit problems)
   occupancies = place_moves(moves, listed, households, edit problems)
@@ -34,6 +34,7 @@ pub fn load(files: Files) -> Books {
   (categories, category_ids) = read_rules(files.rules, apartments, edit problems)
   reject_if_any(problems)
   refuse_unused_meters(meter_lines, categories, edit problems)
+  refuse_unused_groups(memberships, categories, edit problems)
   reject_if_any(problems)
   var books = Books(apartments, occupancies, households, categories)
   add_invoices(edit books, files.invoices, category_ids, edit problems)
@@ -57,18 +58,44 @@ fn look_up(ids: Ids, row: Row, column: Str, file: Str) -> Size {
   ids.get(name_key(name)) else fail row.problem("{column} {name} isn't in {file}")
 }
 
-fn read_apartments(text: Str, edit problems: List<Problem>) -> (List<Apartment>, Ids) {
-  var apartments = List<Apartment>(), ids = Ids()
+// The apartment on this line is in this group.
+data Membership { line: Int, group: Text }
+
+fn read_apartments(
+  text: Str,
+  edit problems: List<Problem>,
+) -> (List<Apartment>, Ids, List<Membership>) {
+  var apartments = List<Apartment>(), ids = Ids(), memberships = List<Membership>()
+  var spellings = Map<Text, Text>()
   each_row("apartments.csv", text, ["apartment", "area"], edit problems, row => {
     name = row.text("apartment")
     area = Area.of(row.number("area", 2))
       else fail row.problem("area has to be above 0 and below 100 million")
     if ids.has(name_key(name)) { fail row.problem("apartment {name} is listed twice") }
     ids[name_key(name)] = apartments.size
-    apartments.push(Apartment { name, area })
+    groups = read_groups(row, edit spellings)
+    memberships.append(groups.map(group => Membership { line: row.line, group }))
+    apartments.push(Apartment { name, area, groups })
   })
 
-  (apartments, ids)
+  (apartments, ids, memberships)
+}
+
+// Each group keeps its first spelling, so that from here on its name can be compared as it is.
+fn read_groups(row: Row, edit spellings: Map<Text, Text>) -> List<Text> {
+  cell = row.optional_text("groups")
+  if cell.is_empty() { return [] }
+  var groups = List<Text>()
+  for written in cell.split('+') {
+    name = written.trim()
+    if name.is_empty() {
+      fail row.problem("groups has a + without a name on each side")
+    }
+
+    groups.push_unique(spellings.get_or_insert(name_key(name), name))
+  }
+
+  groups
 }
 
 data Move { line: Int, apartment: Size, stay: Stay }
@@ -245,13 +272,14 @@ fn read_rules(
   apartments: [Apartment],
   edit problems: List<Problem>,
 ) -> (List<Category>, Ids) {
+  groups = Map.of(apartments.flat_map(each => each.groups), group => (name_key(group), group))
   var categories = List<Category>(), ids = Ids()
   each_row("rules.csv", text, ["category", "shared_by"], edit problems, row => {
     name = row.text("category")
-    basis = read_basis(row, apartments)
+    measure = Measure { basis: read_basis(row, apartments), among: read_among(row, groups) }
     if ids.has(name_key(name)) { fail row.problem("category {name} is listed twice") }
     ids[name_key(name)] = categories.size
-    categories.push(Category { name, measure: Measure { basis }, unit: row.optional_text("unit") })
+    categories.push(Category { name, measure, unit: row.optional_text("unit") })
   })
 
   (categories, ids)
@@ -265,6 +293,14 @@ fn read_basis(row: Row, apartments: [Apartment]) -> Basis {
   fail row.problem("shared_by is \"{word}\", which isn't area, equal or a meter in readings.csv")
 }
 
+// `groups` has each group's name, by its `name_key`.
+fn read_among(row: Row, groups: Map<Text, Text>) -> Text? {
+  name = row.optional_text("among")
+  if name.is_empty() { return none }
+  groups.get(name_key(name))
+    else fail row.problem("among is \"{name}\", which isn't a group in apartments.csv")
+}
+
 // A meter that no rule names may be a slip for one that a rule does. The bills would then have an
 // estimate in place of its reading.
 fn refuse_unused_meters(
@@ -276,6 +312,20 @@ fn refuse_unused_meters(
     if categories.any(category => category.measure.basis == :by_meter(meter)) { continue }
     message = "meter {meter} isn't the shared_by of any row in rules.csv"
     problems.push(Problem { file: "readings.csv", line, message })
+  }
+}
+
+// Likewise a misspelled group would spare its apartment a cost.
+fn refuse_unused_groups(
+  memberships: [Membership],
+  categories: [Category],
+  edit problems: List<Problem>,
+) {
+  named = Set.of(categories.filter_map(category => category.measure.among))
+  for each in memberships {
+    if named.has(each.group) { continue }
+    message = "group {each.group} isn't the among of any row in rules.csv"
+    problems.push(Problem { file: "apartments.csv", line: each.line, message })
   }
 }
 

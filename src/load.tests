@@ -414,3 +414,47 @@ test "areas that couldn't be added up are refused" {
   expect problems_in(files)
     == ["invoices.csv, line 2: the areas or readings are too large to add up"]
 }
+
+test "a group that no rule names is refused at each apartment that has it" {
+  expect problems_in(fixture.with_lift([("3A", "lfit")] + fixture.lift))
+    == ["apartments.csv, line 6: group lfit isn't the among of any row in rules.csv"]
+  expect problems_in(fixture.with_lift([("1A", "Roof + roof"), ("1B", "ROOF+lift")])) == [
+    "apartments.csv, line 2: group Roof isn't the among of any row in rules.csv",
+    "apartments.csv, line 3: group Roof isn't the among of any row in rules.csv",
+  ]
+}
+
+test "a group that no apartment has is refused at its rule" {
+  expect problems_in(fixture.with_lift([]))
+    == [`rules.csv, line 7: among is "lift", which isn't a group in apartments.csv`]
+}
+
+test "a group's name can't be blank" {
+  expect problems_in(fixture.with_lift([("1A", each("lift +", "+", "lift + + lift"))]))
+    == ["apartments.csv, line 2: groups has a + without a name on each side"]
+}
+
+test "groups match whatever their capitals and spaces" {
+  groups = [("1A", "Stair B"), ("2A", " lift+stair   b ")]
+  books = load(fixture.with_bylaws("Lift,equal,,,LIFT,\nStairs,area,,, STAIR  B,", "", groups))
+  expect books.apartments.map(each => each.groups.join("|"))
+    == ["Stair B", "", "lift|Stair B", "", "", ""]
+  expect books.categories[5..].map(each => each.measure.among else "") == ["lift", "Stair B"]
+}
+
+test "a meter needs readings only from its own group" {
+  var files = fixture.with_bylaws(
+    "Garage,power,kWh,,garage,",
+    "G-1,Grid,Garage,2026-01-01,2026-06-30,100,",
+    [("1B", "garage"), ("3A", "garage")],
+  )
+
+  // 2A changes hands between its two readings.
+  files.readings += "2A,power,2025-12-31,0\n2A,power,2026-06-30,50\n"
+  files.readings += "1B,power,2025-12-31,0\n1B,power,2026-06-30,300\n3A,power,2025-12-31,0\n"
+  expect problems_in(files) == [
+    "invoices.csv, line 20: apartment 3A needs a power reading before 2026-01-01, and one on or after 2026-06-30",
+  ]
+  files.readings += "3A,power,2026-06-30,100"
+  expect shares_of(load(files).invoices[18]) == [(:household(1), 7500), (:household(4), 2500)]
+}

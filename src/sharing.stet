@@ -14,19 +14,28 @@ pub type Cents = Int
 pub type Area = Int where 1 <= it < 10_000_000_000
 
 // The meters are known by what they measure, such as "water".
-pub data Apartment { name: Text, area: Area, meters: Map<Text, Meter> = Map() }
+pub data Apartment {
+  name: Text,
+  area: Area,
+  groups: List<Text> = [],
+  meters: Map<Text, Meter> = Map(),
+}
 
 pub type Basis = equally | by_area | by_meter(Text)
 
-// What the apartments count for when a cost is shared.
-pub data Measure { basis: Basis }
+// Which apartments share a cost, and what they count for. `among` is a group, or none for them all.
+pub data Measure { basis: Basis, among: Text? = none }
+
+pub fn Measure.covers(self, apartment: Apartment) -> Bool {
+  @among is not some(group) or apartment.groups.has(group)
+}
 
 pub data Cost { amount: Cents, period: Period }
 
 // What one payer is charged for a run of days in one apartment.
 pub data Share { payer: Payer, period: Period, weight: Size, cents: Cents }
 
-// What falls on one apartment.
+// What falls on one apartment. Outside the measure's group that's nothing, and there are no shares.
 pub data Portion { weight: Size, cents: Cents, shares: List<Share> }
 
 // There's a portion for each apartment, in their order. A share's fraction is its weight over
@@ -36,9 +45,11 @@ pub data Split { whole: Size, portions: List<Portion> }
 pub type Unshareable = lacks_readings(apartment: Size) | nothing_used | too_large
 
 // Returns how much the apartment counts for over the period: its days, its area times its days, or
-// what its meter measured. It's none if the meter's readings don't reach over the period.
+// what its meter measured. It's none if the meter's readings don't reach over the period. An
+// apartment outside the group counts for nothing, and needs no readings.
 pub fn weight_of(measure: Measure, apartment: Apartment, period: Period) -> Int? {
   claim match measure.basis {
+    _ if not measure.covers(apartment) => result == 0
     :equally => result == period.last - period.first + 1
     :by_area => result == apartment.area * (period.last - period.first + 1)
     :by_meter(name) => if apartment.meters.get(name) is some(meter)
@@ -52,6 +63,7 @@ pub fn weight_of(measure: Measure, apartment: Apartment, period: Period) -> Int?
 
   claim if result is some(weight) { weight >= 0 }
 
+  if not measure.covers(apartment) { return 0 }
   match measure.basis {
     :equally => period.days()
     :by_area => apartment.area * period.days()
@@ -65,18 +77,19 @@ pub fn weight_of(measure: Measure, apartment: Apartment, period: Period) -> Int?
 // With a reading at each handover, a household counts for what the meter measured in its stay, and
 // for nothing that was used before or after.
 pub proof fn handover_readings_settle_use(
-  name: Text,
+  measure: Measure,
   apartment: Apartment,
   period: Period,
   before: Reading,
   after: Reading,
 ) {
-  require apartment.meters.get(name) is some(meter)
+  require measure.covers(apartment)
+  require measure.basis is :by_meter(name)
+    and apartment.meters.get(name) is some(meter)
     and meter.readings.has(before)
     and meter.readings.has(after)
   require before.day == period.first - 1 and after.day == period.last
-  claim weight_of(Measure { basis: :by_meter(name) }, apartment, period)
-    == after.level - before.level
+  claim weight_of(measure, apartment, period) == after.level - before.level
 }
 
 // `occupancies` says who lived in each of the apartments.
@@ -167,7 +180,11 @@ pub spec fn is_shared(
     and every at, portion in split.portions {
       weight_of(measure, apartments[at], cost.period) == portion.weight
         and is_rounding(portion.cents, cost.amount * portion.weight, split.whole)
-        and is_divided(portion, cost, split.whole, occupancies[at])
+        and (if measure.covers(apartments[at]) {
+          is_divided(portion, cost, split.whole, occupancies[at])
+        } else {
+          portion.shares.is_empty() and portion.cents == 0
+        })
         and every share in portion.shares {
           weight_of(measure, apartments[at], share.period) == share.weight
         }
@@ -225,9 +242,15 @@ fn divide(
   proved require weight_of(measure, apartment, cost.period) == weight
   proved require 0 < whole and weight <= whole and is_rounding(cents, cost.amount * weight, whole)
   claim result.weight == weight and result.cents == cents
-  claim is_divided(result, cost, whole, occupancy)
+  claim if measure.covers(apartment) {
+    is_divided(result, cost, whole, occupancy)
+  } else {
+    result.shares.is_empty() and result.cents == 0
+  }
+
   claim every share in result.shares { weight_of(measure, apartment, share.period) == share.weight }
 
+  if not measure.covers(apartment) { return Portion { weight, cents, shares: [] } }
   spells = occupancy.spells(cost.period)
   var weights = List<Size>()
   for at, spell in spells {

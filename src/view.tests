@@ -439,3 +439,33 @@ test "six stars beside a working of five cents are explained by the two rounds" 
   expect screen.lines().count(line => line.ends_with("*")) == 6
   expect screen.contains("Leftover cents go first among the apartments, and then within each.")
 }
+
+test "only a group's apartments share its invoice" {
+  files = fixture.with_lift()
+  expect screen_after("i/l-1\r", files) == """
+    Invoices 2026 › Lift › L-1
+    Invoice L-1 from Lifts Ltd
+    1,000.01 for 2026-01-01 – 2026-12-31, shared equally among lift
+    A * marks a share that got a leftover cent.
+    Leftover cents go first among the apartments, and then within each.
+    Paid by           Apt  Days          Day count   Fraction   Charged
+    Tomás Reyes       2A   1 Jan–31 Mar         90    6.1644%     61.65  *
+    The cooperative   2A   1 Apr–31 May         61    4.1781%     41.78
+    Priya Nair        2A   1 Jun–31 Dec        214   14.6575%    146.58  *
+    Mei and Jun Chen  2B   1 Jan–31 Aug        243   16.6438%    166.44
+    The cooperative   2B   1 Sep–31 Dec        122    8.3562%     83.56
+    Hanna Müller      3A   1 Jan–31 Dec        365   25.0000%    250.00
+    The Haddads       3B   1 Jan–31 Jul        212   14.5205%    145.21  *
+    The cooperative   3B   1 Aug–31 Aug         31    2.1233%     21.23
+    Mei and Jun Chen  3B   1 Sep–31 Dec        122    8.3562%     83.56
+    Total                                    1,460  100.0000%  1,000.01
+    """
+  expect words_after("/hanna\r", files).contains("Lift equally among lift – 250.00 +250.00")
+  expect not screen_after("/{each("ingrid", "okafor")}\r", files).contains("Lift")
+}
+
+test "a working calls a group's total by its name" {
+  screen = screen_after("i/l-1\r/hanna\r", fixture.with_lift())
+  expect screen.contains("Whole group     lift: 4 apartments × 365 days = 1,460")
+  expect not screen.contains("building")
+}
