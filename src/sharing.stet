@@ -74,6 +74,18 @@ pub fn weight_of(measure: Measure, apartment: Apartment, period: Period) -> Int?
   }
 }
 
+// Whether it goes by a meter that was read in all its apartments, and rose in none.
+pub spec fn is_idle(measure: Measure, apartments: [Apartment], period: Period) -> Bool {
+  measure.basis is :by_meter(_)
+    and every each in apartments { weight_of(measure, each, period) == 0 }
+}
+
+pub fn counted_nothing(measure: Measure, apartments: [Apartment], period: Period) -> Bool {
+  claim result == is_idle(measure, apartments, period)
+
+  measure.basis is :by_meter(_) and apartments.all(each => weight_of(measure, each, period) == 0)
+}
+
 // With a reading at each handover, a household counts for what the meter measured in its stay, and
 // for nothing that was used before or after.
 pub proof fn handover_readings_settle_use(
