@@ -99,7 +99,7 @@ pub fn bill(ledger: Ledger, payer: Payer, year: Int) -> Page {
   for id, each in ledger.books.categories {
     totals = category_totals(ledger, payer, year, id)
     if totals.before is none and totals.now is none { continue }
-    labels: List<Text> = [each.name, display.measure(each.measure)]
+    labels: List<Text> = [each.name, display.rule(each.rule)]
     lines.push(Line { labels, totals, link: :category(payer, year, id) })
   }
 
@@ -154,15 +154,15 @@ pub fn category(ledger: Ledger, payer: Payer, year: Int, id: Size) -> Page {
   charges = ledger.charges(payer, year, id).sorted_by(charge => ledger.share(charge).period.first)
   rows = charges.map(charge => {
     invoice = books.invoices[charge.invoice]
-    part = ledger.part(charge)
+    piece = ledger.piece(charge)
     share = ledger.share(charge)
     cells: List<Text> = [
       invoice.heading.number,
       invoice.heading.supplier,
       books.apartments[charge.apartment].name,
       short_period(share.period),
-      "{display.part_mark(invoice)} {money(part.cost.amount)}".trim(),
-      percent(share.weight, part.split.whole),
+      "{display.part_mark(invoice)} {money(piece.cost.amount)}".trim(),
+      percent(share.weight, piece.split.whole),
       money(share.cents),
     ]
     Row { cells, link: :charge(charge) }
@@ -186,7 +186,7 @@ pub fn category(ledger: Ledger, payer: Payer, year: Int, id: Size) -> Page {
 }
 
 fn explain_category(ledger: Ledger, payer: Payer, year: Int, id: Size) -> List<Text> {
-  rule = "Shared {display.measure(ledger.books.categories[id].measure)}."
+  rule = "Shared {display.rule(ledger.books.categories[id].rule)}."
   if not ledger.years.has(year - 1) { return [rule] }
   totals = category_totals(ledger, payer, year, id)
   before = causes.Year {

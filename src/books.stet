@@ -1,40 +1,31 @@
 // The cooperative's records, with every invoice already shared.
 import ./calendar { Day, Period }
-import ./handover { is_read_at_handovers, missing_readings }
+import ./handover { MissingReading, are_rows_read, is_read_at_handovers }
 import ./occupancy { Occupancy, Payer, answers_for_own_days }
-import ./rounding { is_rounding }
-import ./sharing { Apartment, Cents, Cost, Measure, Share, Split, can_be_shared, is_shared }
-import ./years { all_have_weights, are_parts_of }
+import ./parts { Part, Unshared, can_be_cut_and_shared, is_cut_and_shared }
+import ./rules { Category }
+import ./sharing { Apartment, Cents, Cost, Measure, Share }
+import ./years { all_have_weights, are_parts_of, is_divider }
 
 // Two households can have the same name, so it's the member number that tells them apart.
 pub data Household { member: Text, name: Text }
 
-// `unit` is what the measure's meter counts, and is empty if there's none.
-pub data Category { name: Text, measure: Measure, unit: Text }
-
 // What's written on an invoice, apart from its cost.
 pub data Heading { number: Text, supplier: Text, description: Text, category: Size }
 
-// An invoice was refused because `missing_readings` finds some.
+// An invoice was refused because `Books.missing_readings` finds some.
 pub data UnreadHandover {}
 
-// What falls on one year's bills. It's shared as an invoice of this cost would be.
-pub type Part { pub readonly cost: Cost, pub readonly measure: Measure, pub readonly split: Split }
-  claim @split.portions.sum(portion => portion.shares.sum(share => share.cents)) == @cost.amount
-  claim @split.whole > 0
-
 // `cost` is the whole invoice's. The parts are in order of their years, and an invoice within one
-// year has just one.
+// year has just one. `divided_by` is what they were weighed by.
 pub type Invoice {
   pub readonly heading: Heading,
   pub readonly cost: Cost,
   pub readonly divided_by: Measure,
   pub readonly parts: List<Part>,
 }
-  // Its shares, over all its years, add up to it exactly.
-  claim @parts.sum(
-    part => part.split.portions.sum(portion => portion.shares.sum(share => share.cents))
-  ) == @cost.amount
+  // Its shares, over all its years and pieces, add up to it exactly.
+  claim @parts.sum(part => part.charged()) == @cost.amount
   claim every j in 0..@parts.size {
     every i in 0..j { @parts[i].year() < @parts[j].year() }
   }
@@ -56,8 +47,12 @@ pub type Books {
   // Each invoice is divided between its years by its category's rule.
   claim every invoice in @invoices {
     invoice.heading.category < @categories.size
-      and invoice.divided_by == @categories[invoice.heading.category].measure
-      and invoice.parts.all(part => part.measure == invoice.divided_by)
+      and is_divider(
+        invoice.divided_by,
+        @categories[invoice.heading.category].rule,
+        @apartments,
+        invoice.cost.period,
+      )
       and invoice.cost.period.by_year() returns _
       and are_parts_of(
         invoice.parts.map(part => part.cost),
@@ -71,7 +66,9 @@ pub type Books {
   // Each part is shared by that rule, among these apartments and those who had them.
   claim every invoice in @invoices {
     every part in invoice.parts {
-      is_shared(part.split, part.cost, part.measure, @apartments, @occupancies)
+      invoice.heading.category < @categories.size
+        and @categories[invoice.heading.category].rule == part.rule
+        and is_cut_and_shared(part, @apartments, @occupancies)
     }
   }
 
@@ -80,20 +77,15 @@ pub type Books {
   claim every invoice in @invoices {
     all_have_weights(invoice.divided_by, @apartments, invoice.cost.period)
       and is_read_at_handovers(invoice.divided_by, invoice.cost.period, @apartments, @occupancies)
+      and every part in invoice.parts {
+        are_rows_read(part.rule, invoice.divided_by, part.cost.period, @apartments, @occupancies)
+      }
   }
 
-  // Its parts depend on no occupancy, and their splits are the very ones that
-  // `neighbors_never_matter` is about.
+  // Its parts depend on no occupancy.
   claim every invoice in @invoices {
     years.divide(invoice.cost, invoice.divided_by, @apartments) returns costs
       and costs == invoice.parts.map(part => part.cost)
-  }
-
-  claim every invoice in @invoices {
-    every part in invoice.parts {
-      sharing.split(part.cost, part.measure, @apartments, @occupancies) returns split
-        and split == part.split
-    }
   }
 
 pub fn Books.new(
@@ -111,11 +103,16 @@ pub fn Books.new(
 pub fn Books.add_invoice(edit self, take heading: Heading, amount: Cents, period: Period) {
   require heading.category < @categories.size
   spec wanted = Cost { amount, period }
-  spec how = (old @categories)[(old heading).category].measure
+  spec category = (old @categories)[(old heading).category]
+  spec measure = years.divider(category.rule, old @apartments, period)
   claim succeeds
-    == (years.divide(wanted, how, @apartments) returns costs
-      and costs.all(each => can_be_shared(each, how, @apartments))
-      and is_read_at_handovers(how, period, @apartments, @occupancies))
+    == (years.divide(wanted, measure, @apartments) returns costs
+      and is_read_at_handovers(measure, period, @apartments, @occupancies)
+      and every each in costs {
+        can_be_cut_and_shared(each, category.rule, @apartments)
+          and are_rows_read(category.rule, measure, each.period, @apartments, @occupancies)
+      })
+
   claim identical(self, Books { ..old self, invoices: @invoices })
   claim if fails { @invoices == old @invoices }
   claim if succeeds {
@@ -126,46 +123,54 @@ pub fn Books.add_invoice(edit self, take heading: Heading, amount: Cents, period
   }
 
   cost = Cost { amount, period }
-  measure = @categories[heading.category].measure
-  by_year = years.divide(cost, measure, @apartments)
+  rule = @categories[heading.category].rule
+  divided_by = years.divider(rule, @apartments, period)
+  by_year = years.divide(cost, divided_by, @apartments) catch reason {
+    fail Unshared { reason, measure: divided_by, period }
+  }
+
   var parts = List<Part>()
   for at, each in by_year {
     invariant parts.map(part => part.cost) == by_year[..at]
-    invariant by_year[..at].all(one => can_be_shared(one, measure, @apartments))
-    invariant parts.sum(
-      part => part.split.portions.sum(portion => portion.shares.sum(share => share.cents))
-    ) == by_year[..at].sum(one => one.amount)
-    invariant every part in parts {
-      is_shared(part.split, part.cost, part.measure, @apartments, @occupancies)
-    }
+    invariant parts.sum(part => part.charged()) == by_year[..at].sum(one => one.amount)
 
-    invariant every part in parts {
-      sharing.split(part.cost, part.measure, @apartments, @occupancies) returns split
-        and split == part.split
-    }
-
-    parts.push(Part {
-      cost: each,
-      measure,
-      split: sharing.split(each, measure, @apartments, @occupancies),
-    })
+    parts.push(Part(each, rule, @apartments, @occupancies))
   }
 
   prove every at, part in parts { part.cost.period == by_year.map(each => each.period)[at] } by {
     prove parts.map(each => each.cost)[at] == by_year[at]
   }
 
-  missing = missing_readings(measure, period, @apartments, @occupancies)
+  missing = @missing_for_parts(heading.category, period, divided_by, by_year)
   if not missing.is_empty() { fail UnreadHandover {} }
-  @invoices.push(Invoice { heading, cost, divided_by: measure, parts })
+  @invoices.push(Invoice { heading, cost, divided_by, parts })
 }
 
-// The year whose bills have this part.
-pub fn Part.year(self) -> Int { calendar.date(@cost.period.last).year }
+// Returns the readings at handovers that such an invoice needs and lacks, some perhaps twice.
+pub fn Books.missing_readings(self, category: Size, cost: Cost) -> List<MissingReading> {
+  divided_by = years.divider(@categories[category].rule, @apartments, cost.period)
 
-// What the part counted for when its invoice was divided between the years.
-pub fn Part.year_weight(self) -> Size {
-  if @measure.basis is :by_meter(_) { @split.whole } else { @cost.period.days() }
+  // Until it can be divided, there's no telling which days its rows will share.
+  by_year = years.divide(cost, divided_by, @apartments) catch _ { [] }
+  @missing_for_parts(category, cost.period, divided_by, by_year)
+}
+
+fn Books.missing_for_parts(
+  self,
+  category: Size,
+  period: Period,
+  divided_by: Measure,
+  by_year: [Cost],
+) -> List<MissingReading> {
+  var missing = handover.missing_readings(divided_by, period, @apartments, @occupancies)
+  for each in by_year {
+    rule = @categories[category].rule
+    missing.append(
+      handover.missing_for_rows(rule, divided_by, each.period, @apartments, @occupancies)
+    )
+  }
+
+  missing
 }
 
 pub fn Invoice.crosses_new_year(self) -> Bool { @parts[0].cost.period != @cost.period }
@@ -182,25 +187,6 @@ pub fn Books.payer_name(self, payer: Payer) -> Text {
   }
 }
 
-// The fraction of the part that this weight stands for, without what's less than a cent.
-pub fn Part.whole_cents(self, weight: Size) -> Cents {
-  spec exact = @cost.amount * weight
-  claim is_rounding(result, exact, @split.whole) and result.abs() * @split.whole <= exact.abs()
-
-  Int(i128(@cost.amount) * weight / @split.whole)
-}
-
-pub fn Part.is_exact(self, weight: Size) -> Bool { i128(@cost.amount) * weight % @split.whole == 0 }
-
-pub fn Part.has_leftover_cent(self, weight: Size, charged: Cents) -> Bool {
-  // Of the two ways to round a share, this is the one that's further from nothing.
-  claim if is_rounding(charged, @cost.amount * weight, @split.whole) {
-    result == (charged.abs() * @split.whole > @cost.amount.abs() * weight)
-  }
-
-  charged != @whole_cents(weight)
-}
-
 // A part's days are days of its invoice, and are all in its own year.
 pub proof fn part_keeps_to_its_year(books: Books, id: Size, which: Size) {
   require id < books.invoices.size and which < books.invoices[id].parts.size
@@ -215,33 +201,47 @@ pub proof fn part_keeps_to_its_year(books: Books, id: Size, which: Size) {
   calendar.tiles_are_inside(whole.by_year(), whole)
 }
 
-pub proof fn payers_answer_for_their_shares(books: Books, id: Size, which: Size, at: Size) {
-  require id < books.invoices.size and which < books.invoices[id].parts.size
-  require at < books.apartments.size
+// Takes the positions of an invoice, one of its parts, and one of that part's pieces.
+pub spec fn Books.has_piece(self, id: Size, which: Size, nth: Size) -> Bool {
+  id < @invoices.size
+    and which < @invoices[id].parts.size
+    and nth < @invoices[id].parts[which].pieces.size
+}
 
-  spec part = books.invoices[id].parts[which]
-  claim every share in part.split.portions[at].shares {
+pub proof fn payers_answer_for_their_shares(
+  books: Books,
+  id: Size,
+  which: Size,
+  nth: Size,
+  at: Size,
+) {
+  require books.has_piece(id, which, nth), at < books.apartments.size
+
+  spec piece = books.invoices[id].parts[which].pieces[nth]
+  claim every share in piece.split.portions[at].shares {
     occupancy.answers_for(share.payer, share.period, books.occupancies[at].stays)
   }
 }
 
-// Take any day of a part's period, and any apartment. One share has that day, and no other does.
-// It's the share of whoever lived there then, and the cooperative's if nobody did.
+// Take any day of a part's period, any of its pieces, and any apartment in that piece's group. One
+// share has that day, and no other does. It's the share of whoever lived there then, and the
+// cooperative's if nobody did.
 pub proof fn each_day_falls_to_whoever_lived_there(
   books: Books,
   id: Size,
   which: Size,
+  nth: Size,
   at: Size,
   day: Int,
 ) {
-  require id < books.invoices.size and which < books.invoices[id].parts.size
-  require at < books.apartments.size
+  require books.has_piece(id, which, nth), at < books.apartments.size
 
   spec part = books.invoices[id].parts[which]
-  spec shares = part.split.portions[at].shares
+  spec is_in_group = part.pieces[nth].row.measure.covers(books.apartments[at])
+  spec shares = part.pieces[nth].split.portions[at].shares
   spec stays = books.occupancies[at].stays
   claim shares.count(share => share.period.includes(day))
-    == if part.cost.period.includes(day) { 1 } else { 0 }
+    == if is_in_group and part.cost.period.includes(day) { 1 } else { 0 }
   claim every share in shares {
     if share.period.includes(day) {
       (share.payer is :cooperative) == stays.all(stay => not stay.includes(day))
@@ -251,8 +251,11 @@ pub proof fn each_day_falls_to_whoever_lived_there(
     }
   }
 
-  calendar.each_day_is_in_one_tile(shares.map(share => share.period), part.cost.period, day)
-  payers_answer_for_their_shares(books, id, which, at)
+  if is_in_group {
+    calendar.each_day_is_in_one_tile(shares.map(share => share.period), part.cost.period, day)
+  }
+
+  payers_answer_for_their_shares(books, id, which, nth, at)
 
   // No other stay has that day.
   occupancy.one_stay_at_a_time(books.occupancies[at], day)
@@ -264,46 +267,45 @@ pub proof fn nobody_pays_for_anothers_use(
   books: Books,
   id: Size,
   which: Size,
+  nth: Size,
   at: Size,
   share: Share,
   day: Day,
 ) {
-  require id < books.invoices.size and which < books.invoices[id].parts.size
-  require at < books.apartments.size
-  require books.invoices[id].parts[which].split.portions[at].shares.has(share)
+  require books.has_piece(id, which, nth), at < books.apartments.size
+  require books.invoices[id].parts[which].pieces[nth].split.portions[at].shares.has(share)
   require books.occupancies[at].payer_on(day) != share.payer
-  claim if books.invoices[id].divided_by.basis is :by_meter(name) {
+
+  spec invoice = books.invoices[id]
+  spec measure = invoice.parts[which].pieces[nth].row.measure
+  claim if measure.basis is :by_meter(name) {
     books.apartments[at].meters.get(name) is some(meter) and meter.keeps_apart(share.period, day)
   }
 
-  spec cost = books.invoices[id].cost
-  spec shares = books.invoices[id].parts[which].split.portions[at].shares
+  // The meter was read at the handovers of these days, which include the share's.
+  spec days = invoice.parts[which].cost.period
+  spec period = if measure == invoice.divided_by { invoice.cost.period } else { days }
+  spec shares = invoice.parts[which].pieces[nth].split.portions[at].shares
   spec occupancy = books.occupancies[at]
   part_keeps_to_its_year(books, id, which)
-  calendar.tiles_are_inside(
-    shares.map(each => each.period),
-    books.invoices[id].parts[which].cost.period,
-  )
-  prove cost.period.first <= share.period.first and share.period.last <= cost.period.last
+  calendar.tiles_are_inside(shares.map(each => each.period), days)
+  prove period.first <= share.period.first and share.period.last <= period.last
 
   // The share's days are all its payer's, so `day` is before or after them.
-  payers_answer_for_their_shares(books, id, which, at)
+  payers_answer_for_their_shares(books, id, which, nth, at)
   answers_for_own_days(occupancy, share.payer, share.period)
 
-  if books.invoices[id].divided_by.basis is :by_meter(name)
-      and books.apartments[at].meters.get(name) is some(meter) {
-    prove every each: Day {
-      not handover.lacks_reading(meter, occupancy, cost.period, each)
-    } by {
+  if measure.basis is :by_meter(name) and books.apartments[at].meters.get(name) is some(meter) {
+    prove every each: Day { not handover.lacks_reading(meter, occupancy, period, each) } by {
       prove not handover.is_missing(
-        handover.MissingReading { apartment: at, meter: name, day: each },
-        books.invoices[id].divided_by,
-        cost.period,
+        MissingReading { apartment: at, meter: name, day: each },
+        measure,
+        period,
         books.apartments,
         books.occupancies,
       )
     }
 
-    handover.readings_keep_payers_apart(meter, occupancy, cost.period, share.period, day)
+    handover.readings_keep_payers_apart(meter, occupancy, period, share.period, day)
   }
 }

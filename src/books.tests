@@ -20,19 +20,25 @@ fn shares_in(books: Books) -> List<Seen> {
   var seen = List<Seen>()
   for id, invoice in books.invoices {
     for part in invoice.parts {
-      for apartment, portion in part.split.portions {
-        for share in portion.shares {
-          seen.push(Seen {
-            invoice: id,
-            year: part.year(),
-            apartment,
-            member: if share.payer is :household(at) { books.households[at].member } else { none },
-            first: share.period.first,
-            last: share.period.last,
-            weight: share.weight,
-            whole: part.split.whole,
-            cents: share.cents,
-          })
+      for piece in part.pieces {
+        for apartment, portion in piece.split.portions {
+          for share in portion.shares {
+            seen.push(Seen {
+              invoice: id,
+              year: part.year(),
+              apartment,
+              member: if share.payer is :household(at) {
+                books.households[at].member
+              } else {
+                none
+              },
+              first: share.period.first,
+              last: share.period.last,
+              weight: share.weight,
+              whole: piece.split.whole,
+              cents: share.cents,
+            })
+          }
         }
       }
     }

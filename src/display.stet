@@ -2,6 +2,7 @@
 import zone
 import ./books { Invoice }
 import ./calendar { Day, Period, date }
+import ./rules { Rule }
 import ./sharing { Basis, Cents, Measure }
 
 type TwoPlaces = Decimal(2)
@@ -62,6 +63,8 @@ pub fn part_mark(invoice: Invoice) -> Text {
 }
 
 // These words follow "shared".
+pub fn rule(how: Rule) -> Text { measure(how.rows[0].measure) }
+
 pub fn measure(how: Measure) -> Text {
   basis: Text = match how.basis {
     :equally => "equally"

@@ -3,7 +3,8 @@
 import ./calendar { Day, Period }
 import ./meter { Meter }
 import ./occupancy { Occupancy, payers_change_by_handovers }
-import ./sharing { Apartment, Measure }
+import ./rules { Rule }
+import ./sharing { Apartment, Measure, counted_nothing, is_idle }
 
 pub data MissingReading { apartment: Size, meter: Text, day: Day }
 
@@ -72,6 +73,42 @@ pub fn missing_readings(
 
   prove if missing.first() is some(first) {
     is_missing(first, measure, period, apartments, occupancies)
+  }
+
+  missing
+}
+
+// Whether each row that shares these days has its readings, apart from any that goes by `divider`.
+// That one has to have them for the invoice's whole period.
+pub spec fn are_rows_read(
+  rule: Rule,
+  divider: Measure,
+  days: Period,
+  apartments: [Apartment],
+  occupancies: [Occupancy],
+) -> Bool {
+  every row in rule.rows {
+    row.measure == divider
+      or is_idle(row.measure, apartments, days)
+      or is_read_at_handovers(row.measure, days, apartments, occupancies)
+  }
+}
+
+// Returns the readings that a part of these days still needs, besides those of its `divider`.
+pub fn missing_for_rows(
+  rule: Rule,
+  divider: Measure,
+  days: Period,
+  apartments: [Apartment],
+  occupancies: [Occupancy],
+) -> List<MissingReading> {
+  require occupancies.size == apartments.size
+  claim result.is_empty() == are_rows_read(rule, divider, days, apartments, occupancies)
+
+  var missing = List<MissingReading>()
+  for row in rule.rows {
+    if row.measure == divider or counted_nothing(row.measure, apartments, days) { continue }
+    missing.append(missing_readings(row.measure, days, apartments, occupancies))
   }
 
   missing

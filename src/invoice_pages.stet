@@ -1,11 +1,14 @@
 // The pages about invoices, and about how they were shared.
-import ./books { Books, Category, Invoice, Part }
+import ./books { Books, Invoice }
 import ./calendar { date }
 import ./display { exact_share, money, percent, short_period }
 import ./grid { Column }
 import ./ledger { Charge, Ledger }
 import ./meter { Meter }
 import ./page { Page, Row, Step, Table }
+import ./parts { Part, Piece }
+import ./rules { RuleRow }
+import ./years
 import ./sharing { Cost, Measure, Portion, Share }
 
 pub fn invoices(books: Books, year: Int) -> Page {
@@ -48,22 +51,23 @@ pub fn sharers(books: Books, id: Size, year: Int) -> Page {
   invoice = books.invoices[id]
   which = invoice.find_part(year) else panic("only a year that has a part leads here")
   part = invoice.parts[which]
-  basis = part.measure.basis
+  piece = part.pieces[0]
+  basis = piece.row.measure.basis
   var rows = List<Row>(), weight: Size = 0, cents = 0
-  for apartment, portion in part.split.portions {
+  for apartment, portion in piece.split.portions {
     for at, share in portion.shares {
       cells: List<Text> = [
         books.payer_name(share.payer),
         books.apartments[apartment].name,
         short_period(share.period),
         display.weight_in_column(basis, share.weight),
-        percent(share.weight, part.split.whole),
+        percent(share.weight, piece.split.whole),
         money(share.cents),
-        if part.has_leftover_cent(share.weight, share.cents) { "*" } else { "" },
+        if piece.has_leftover_cent(share.weight, share.cents) { "*" } else { "" },
       ]
       rows.push(Row {
         cells,
-        link: :charge(Charge { invoice: id, part: which, apartment, share: at }),
+        link: :charge(Charge { invoice: id, part: which, piece: 0, apartment, share: at }),
       })
 
       weight += share.weight
@@ -76,7 +80,7 @@ pub fn sharers(books: Books, id: Size, year: Int) -> Page {
     Column { title: "Paid by", content: :name, is_essential: true },
     Column { title: "Apt", content: :name },
     Column { title: "Days", content: :dates },
-    Column { title: weight_title(category), content: :number },
+    Column { title: weight_title(piece.row), content: :number },
     Column { title: "Fraction", content: :number },
     Column { title: "Charged", content: :number, is_essential: true },
     Column { title: "", content: :number, is_essential: true },
@@ -86,7 +90,7 @@ pub fn sharers(books: Books, id: Size, year: Int) -> Page {
     "",
     "",
     display.weight_in_column(basis, weight),
-    percent(weight, part.split.whole),
+    percent(weight, piece.split.whole),
     money(cents),
     "",
   ]
@@ -96,7 +100,7 @@ pub fn sharers(books: Books, id: Size, year: Int) -> Page {
     notes.push("A * marks a share that got a leftover cent.")
   }
 
-  if part.split.portions.any(portion => portion.shares.size > 1) {
+  if piece.split.portions.any(portion => portion.shares.size > 1) {
     notes.push("Leftover cents go first among the apartments, and then within each.")
   }
 
@@ -107,11 +111,11 @@ pub fn sharers(books: Books, id: Size, year: Int) -> Page {
   }
 }
 
-fn weight_title(category: Category) -> Text {
-  match category.measure.basis {
+fn weight_title(row: RuleRow) -> Text {
+  match row.measure.basis {
     :equally => "Day count"
     :by_area => "m² × days"
-    :by_meter(_) => "Used {category.unit}".trim()
+    :by_meter(_) => "Used {row.unit}".trim()
   }
 }
 
@@ -120,28 +124,29 @@ pub fn charge(ledger: Ledger, line: Charge) -> Page {
   books = ledger.books
   invoice = books.invoices[line.invoice]
   part = ledger.part(line)
-  portion = part.split.portions[line.apartment]
+  piece = ledger.piece(line)
+  portion = piece.split.portions[line.apartment]
   share = ledger.share(line)
   apartment = books.apartments[line.apartment].name
   state = if share.payer is :cooperative { "was empty" } else { "was lived in" }
   var steps: List<Step> = [
     Step { label: "Days", text: "Apartment {apartment} {state} {share.period}" },
   ]
-  steps.append(weight_steps(books, invoice, part, line.apartment, share))
+  steps.append(weight_steps(books, piece, line.apartment, share))
 
-  fraction = fraction_text(part, share.weight)
+  fraction = fraction_text(piece, share.weight)
   steps.push(Step {
     label: "Fraction",
-    text: "{fraction} = {percent(share.weight, part.split.whole)}",
+    text: "{fraction} = {percent(share.weight, piece.split.whole)}",
   })
 
-  steps.push(Step { label: "Exact share", text: product_text(part, share.weight) })
+  steps.push(Step { label: "Exact share", text: product_text(piece, share.weight) })
   if portion.shares.size > 1 {
-    text = "{product_text(part, portion.weight)}, charged as {money(portion.cents)}"
+    text = "{product_text(piece, portion.weight)}, charged as {money(portion.cents)}"
     steps.push(Step { label: "All of {apartment}", text })
   }
 
-  steps.push(Step { label: "Rounding", text: rounding_text(part, portion, share) })
+  steps.push(Step { label: "Rounding", text: rounding_text(piece, portion, share) })
   steps.push(Step { label: "Charged", text: money(share.cents) })
   Page {
     path: [
@@ -162,7 +167,7 @@ fn describe(books: Books, invoice: Invoice, part: Part) -> List<Text> {
   detail = if heading.description.is_empty() { "" } else { ": {heading.description}" }
   var notes: List<Text> = [
     "{kind} {heading.number} from {heading.supplier}{detail}",
-    "{money(cost.amount)} for {cost.period}, shared {display.measure(part.measure)}",
+    "{money(cost.amount)} for {cost.period}, shared {display.rule(part.rule)}",
   ]
   if invoice.crosses_new_year() { notes.push(part_text(books, invoice, part)) }
   notes
@@ -171,10 +176,10 @@ fn describe(books: Books, invoice: Invoice, part: Part) -> List<Text> {
 // Shows how the part follows from the whole invoice.
 fn part_text(books: Books, invoice: Invoice, part: Part) -> Text {
   amount = invoice.cost.amount
-  weight = part.year_weight()
-  whole = Size(invoice.parts.sum(each => each.year_weight()))
+  weight = year_weight(books, invoice, part)
+  whole = Size(invoice.parts.sum(each => year_weight(books, invoice, each)))
   (own, all, measure) = if invoice.divided_by.basis is :by_meter(_) {
-    unit = books.categories[invoice.heading.category].unit
+    unit = part.rule.first_meter_row()?.unit else panic("a meter row divided it")
     users = invoice.divided_by.among.map(group => "the group {group}") else "the building"
     (display.metered(weight), display.metered(whole), Text("{unit} that {users} used".trim()))
   } else {
@@ -186,6 +191,13 @@ fn part_text(books: Books, invoice: Invoice, part: Part) -> Text {
   rounded = if error == 0 { "" } else { ", or {money(part.cost.amount)} {how}" }
   "The {part.year()} part, {short_period(part.cost.period)}, has {own} of the {all} "
     + "{measure}: {money(amount)} × {own} / {all} = {exact_share(amount, weight, whole)}{rounded}."
+}
+
+// What the part counted for when its invoice was divided between the years.
+fn year_weight(books: Books, invoice: Invoice, part: Part) -> Size {
+  years.weigh_year(part.cost, invoice.divided_by, books.apartments) catch _ {
+    panic("it was weighed when it was added")
+  }
 }
 
 fn other_years_text(invoice: Invoice, year: Int) -> Text {
@@ -201,36 +213,36 @@ fn other_years_text(invoice: Invoice, year: Int) -> Text {
 }
 
 // Shows where the two numbers of the share's fraction come from.
-fn weight_steps(books: Books, invoice: Invoice, part: Part, at: Size, share: Share) -> List<Step> {
-  basis = part.measure.basis
+fn weight_steps(books: Books, piece: Piece, at: Size, share: Share) -> List<Step> {
+  basis = piece.row.measure.basis
   apartment = books.apartments[at]
   own = display.weight(basis, share.weight)
-  whole = display.weight(basis, part.split.whole)
+  whole = display.weight(basis, piece.split.whole)
   own_days = share.period.days().with_noun("day")
-  all_days = part.cost.period.days().with_noun("day")
-  sharing = books.apartments.filter(each => part.measure.covers(each))
+  all_days = piece.cost.period.days().with_noun("day")
+  sharing = books.apartments.filter(each => piece.row.measure.covers(each))
   match basis {
     :equally => comparing(
       own_days,
       "{sharing.size.with_noun("apartment")} × {all_days} = {whole}",
-      part.measure,
+      piece.row.measure,
     )
     :by_area => {
       all_area = display.area(sharing.sum(each => each.area))
       comparing(
         "{display.area(apartment.area)} m² × {own_days} = {own}",
         "{all_area} m² × {all_days} = {whole}",
-        part.measure,
+        piece.row.measure,
       )
     }
     :by_meter(name) => {
       meter = apartment.meters.get(name) else panic("an apartment with a share has the meter")
-      unit = books.categories[invoice.heading.category].unit
+      unit = piece.row.unit
       readings: List<Step> = [
         Step { label: "Meter before", text: reading_text(meter, share.period.first - 1) },
         Step { label: "Meter after", text: reading_text(meter, share.period.last) },
       ]
-      readings + comparing("{own} {unit}".trim(), "{whole} {unit}".trim(), part.measure)
+      readings + comparing("{own} {unit}".trim(), "{whole} {unit}".trim(), piece.row.measure)
     }
   }
 }
@@ -255,36 +267,36 @@ fn reading_text(meter: Meter, day: Int) -> Text {
     + "{display.metered(after.level)} on {date(after.day)}"
 }
 
-fn fraction_text(part: Part, weight: Size) -> Text {
-  basis = part.measure.basis
-  "{display.weight(basis, weight)} / {display.weight(basis, part.split.whole)}"
+fn fraction_text(piece: Piece, weight: Size) -> Text {
+  basis = piece.row.measure.basis
+  "{display.weight(basis, weight)} / {display.weight(basis, piece.split.whole)}"
 }
 
-fn product_text(part: Part, weight: Size) -> Text {
-  amount = part.cost.amount
-  exact = exact_share(amount, weight, part.split.whole)
-  "{money(amount)} × {fraction_text(part, weight)} = {exact}"
+fn product_text(piece: Piece, weight: Size) -> Text {
+  amount = piece.cost.amount
+  exact = exact_share(amount, weight, piece.split.whole)
+  "{money(amount)} × {fraction_text(piece, weight)} = {exact}"
 }
 
 // Tells of the round that settled this share's cent. That's the one among the apartments, unless
 // the apartment has several shares.
-fn rounding_text(part: Part, portion: Portion, share: Share) -> Text {
-  if part.is_exact(share.weight) { return "None is needed." }
+fn rounding_text(piece: Piece, portion: Portion, share: Share) -> Text {
+  if piece.is_exact(share.weight) { return "None is needed." }
   (leftover, among) = if portion.shares.size > 1 {
     (
-      portion.shares.count(each => part.has_leftover_cent(each.weight, each.cents)),
+      portion.shares.count(each => piece.has_leftover_cent(each.weight, each.cents)),
       "this apartment's shares",
     )
   } else {
     (
-      part.split.portions.count(each => part.has_leftover_cent(each.weight, each.cents)),
+      piece.split.portions.count(each => piece.has_leftover_cent(each.weight, each.cents)),
       "the apartments",
     )
   }
 
-  whole_cents = "In whole cents it's {money(part.whole_cents(share.weight))}."
+  whole_cents = "In whole cents it's {money(piece.whole_cents(share.weight))}."
   if leftover == 0 { return "{whole_cents} No cent was left over among {among}." }
-  outcome = if part.has_leftover_cent(share.weight, share.cents) { "got one" } else { "got none" }
+  outcome = if piece.has_leftover_cent(share.weight, share.cents) { "got one" } else { "got none" }
 
   "{whole_cents} That leaves {leftover.with_noun("cent")} over among {among}, for the largest "
     + "remainders, or the first of equal ones. This share {outcome}."

@@ -10,9 +10,11 @@ fn all_charges(books: Books) -> List<Charge> {
   var charges = List<Charge>()
   for id, invoice in books.invoices {
     for which, part in invoice.parts {
-      for apartment, portion in part.split.portions {
-        for share in 0..portion.shares.size {
-          charges.push(Charge { invoice: id, part: which, apartment, share })
+      for nth, piece in part.pieces {
+        for apartment, portion in piece.split.portions {
+          for share in 0..portion.shares.size {
+            charges.push(Charge { invoice: id, part: which, piece: nth, apartment, share })
+          }
         }
       }
     }

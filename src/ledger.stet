@@ -1,15 +1,16 @@
 // Gathers the invoices' shares into a bill for each payer and year.
 part proofs/ledger
 
-import ./books { Books, Invoice, Part, payers_answer_for_their_shares }
+import ./books { Books, Invoice, payers_answer_for_their_shares }
 import ./calendar { Day, date }
 import ./occupancy { Payer }
+import ./parts { Part, Piece }
 import ./sharing { Cents, Portion, Share }
 import ./years
 
 // A line of a bill. It holds no amount of its own, only where its share is in an invoice,
 // so a bill can't disagree with an invoice.
-pub data Charge { invoice: Size, part: Size, apartment: Size, share: Size }
+pub data Charge { invoice: Size, part: Size, piece: Size, apartment: Size, share: Size }
 
 // A payer, a year and a category.
 type Account = (Payer, Int, Size)
@@ -50,7 +51,8 @@ pub spec fn amount_in(year: Int, parts: [Part]) -> Int {
 pub spec fn share_of(charge: Charge, invoices: [Invoice]) -> Share? {
   invoice = try invoices.get(charge.invoice)
   part = try invoice.parts.get(charge.part)
-  portion = try part.split.portions.get(charge.apartment)
+  piece = try part.pieces.get(charge.piece)
+  portion = try piece.split.portions.get(charge.apartment)
   portion.shares.get(charge.share)
 }
 
@@ -83,12 +85,12 @@ pub spec fn owed_in_portions(payer: Payer, portions: [Portion]) -> Int {
   portions.sum(portion => owed_in_shares(payer, portion.shares))
 }
 
+pub spec fn owed_in_pieces(payer: Payer, pieces: [Piece]) -> Int {
+  pieces.sum(piece => owed_in_portions(payer, piece.split.portions))
+}
+
 pub spec fn owed_in_parts(payer: Payer, year: Int, parts: [Part]) -> Int {
-  parts.sum(part => if year_of(part) == year {
-    owed_in_portions(payer, part.split.portions)
-  } else {
-    0
-  })
+  parts.sum(part => if year_of(part) == year { owed_in_pieces(payer, part.pieces) } else { 0 })
 }
 
 spec fn owed_on(account: Account, invoices: [Invoice]) -> Int {
@@ -116,7 +118,7 @@ pub fn Ledger.new(take books: Books) -> Ledger {
       years.has(each) == books.invoices[..id].any(one => has_year(one.parts, each))
     }
 
-    invariant is_gathered(bills, books.invoices, id, 0, 0, 0)
+    invariant is_gathered(bills, books.invoices, id, 0, 0, 0, 0)
 
     for which, part in invoice.parts {
       invariant every each: Int {
@@ -125,18 +127,22 @@ pub fn Ledger.new(take books: Books) -> Ledger {
             or has_year(invoice.parts[..which], each))
       }
 
-      invariant is_gathered(bills, books.invoices, id, which, 0, 0)
+      invariant is_gathered(bills, books.invoices, id, which, 0, 0, 0)
 
       year = part.year()
       _ = years.add(year)
-      for apartment, portion in part.split.portions {
-        invariant is_gathered(bills, books.invoices, id, which, apartment, 0)
+      for nth, piece in part.pieces {
+        invariant is_gathered(bills, books.invoices, id, which, nth, 0, 0)
 
-        for at, share in portion.shares {
-          invariant is_gathered(bills, books.invoices, id, which, apartment, at)
+        for apartment, portion in piece.split.portions {
+          invariant is_gathered(bills, books.invoices, id, which, nth, apartment, 0)
 
-          edit charges = bills.get_or_insert((share.payer, year, invoice.heading.category), [])
-          charges.push(Charge { invoice: id, part: which, apartment, share: at })
+          for at, share in portion.shares {
+            invariant is_gathered(bills, books.invoices, id, which, nth, apartment, at)
+
+            edit charges = bills.get_or_insert((share.payer, year, invoice.heading.category), [])
+            charges.push(Charge { invoice: id, part: which, piece: nth, apartment, share: at })
+          }
         }
       }
     }
@@ -149,10 +155,12 @@ pub fn Ledger.part(self, charge: Charge) -> read Part {
   @books.invoices[charge.invoice].parts[charge.part]
 }
 
+pub fn Ledger.piece(self, charge: Charge) -> read Piece { @part(charge).pieces[charge.piece] }
+
 pub fn Ledger.share(self, charge: Charge) -> read Share {
   claim share_of(charge, @books.invoices) == result
 
-  @part(charge).split.portions[charge.apartment].shares[charge.share]
+  @piece(charge).split.portions[charge.apartment].shares[charge.share]
 }
 
 pub fn Ledger.charges(self, payer: Payer, year: Int, category: Size) -> [Charge] {
@@ -233,9 +241,13 @@ pub proof fn bills_add_up_to_invoices(books: Books, year: Int) {
     parts_of_first(books.households.size, year, invoice.parts) == amount_in(year, invoice.parts)
   } by {
     prove every which, part in invoice.parts {
-      owed_by_first(books.households.size, part.split.portions) == part.cost.amount
+      pieces_of_first(books.households.size, part.pieces) == part.cost.amount
     } by {
-      every_payer_is_listed(books, at, which)
+      prove every nth, piece in part.pieces {
+        owed_by_first(books.households.size, piece.split.portions) == piece.charged()
+      } by {
+        every_payer_is_listed(books, at, which, nth)
+      }
     }
   }
 }
@@ -256,7 +268,8 @@ pub proof fn bills_keep_to_their_year(
   prove belongs_on((payer, year, category), charge, ledger.books.invoices)
 
   spec part = ledger.books.invoices[charge.invoice].parts[charge.part]
-  spec periods = part.split.portions[charge.apartment].shares.map(share => share.period)
+  spec periods =
+    part.pieces[charge.piece].split.portions[charge.apartment].shares.map(share => share.period)
   books.part_keeps_to_its_year(ledger.books, charge.invoice, charge.part)
   calendar.tiles_are_inside(periods, part.cost.period)
 }
@@ -279,10 +292,11 @@ pub proof fn neighbors_never_change_a_bill(one: Ledger, other: Ledger, id: Size,
 
 pub spec fn differ_only_in_neighbors(one: Books, other: Books, id: Size) -> Bool {
   identical(one.apartments, other.apartments)
+    and one.categories == other.categories
     and one.invoices.size == other.invoices.size
     and (every at, invoice in one.invoices {
       invoice.cost == other.invoices[at].cost
-        and invoice.divided_by == other.invoices[at].divided_by
+        and invoice.heading.category == other.invoices[at].heading.category
     })
     and every at, occupancy in one.occupancies {
       occupancy == other.occupancies[at]
@@ -295,7 +309,7 @@ pub spec fn sharing_finishes(books: Books) -> Bool {
   every invoice in books.invoices {
     years.divide(invoice.cost, invoice.divided_by, books.apartments) returns _
       and every part in invoice.parts {
-        sharing.split(part.cost, part.measure, books.apartments, books.occupancies) returns _
+        Part.new(part.cost, part.rule, books.apartments, books.occupancies) returns _
       }
   }
 }

@@ -1,11 +1,14 @@
 // Builds the books from the clerk's five files, or lists what's wrong with them.
 import unicode { name_key }
-import ./books { Books, Category, Heading, Household }
+import ./books { Books, Heading, Household, UnreadHandover }
 import ./calendar { Period, date }
-import ./handover { MissingReading, missing_readings }
+import ./handover { MissingReading }
 import ./meter { Meter, Reading }
 import ./occupancy { Occupancy, Stay }
-import ./sharing { Apartment, Area, Basis, Measure, Unshareable }
+import ./parts { Unshared }
+import ./pieces { NoRowLeft }
+import ./rules { Category, Rule, RuleRow }
+import ./sharing { Apartment, Area, Basis, Cost, Measure }
 import ./sheet { Problem, Row, each_row }
 
 // While all the invoices together stay below this, no total or difference of totals can overflow.
@@ -33,8 +36,9 @@ pub fn load(files: Files) -> Books {
   reject_if_any(problems)
   (categories, category_ids) = read_rules(files.rules, apartments, edit problems)
   reject_if_any(problems)
-  refuse_unused_meters(meter_lines, categories, edit problems)
-  refuse_unused_groups(memberships, categories, edit problems)
+  measures = categories.flat_map(category => category.rule.rows).map(row => row.measure)
+  refuse_unused_meters(meter_lines, measures, edit problems)
+  refuse_unused_groups(memberships, measures, edit problems)
   reject_if_any(problems)
   var books = Books(apartments, occupancies, households, categories)
   add_invoices(edit books, files.invoices, category_ids, edit problems)
@@ -279,7 +283,8 @@ fn read_rules(
     measure = Measure { basis: read_basis(row, apartments), among: read_among(row, groups) }
     if ids.has(name_key(name)) { fail row.problem("category {name} is listed twice") }
     ids[name_key(name)] = categories.size
-    categories.push(Category { name, measure, unit: row.optional_text("unit") })
+    rule = Rule { rows: [RuleRow { measure, unit: row.optional_text("unit") }] }
+    categories.push(Category { name, rule })
   })
 
   (categories, ids)
@@ -305,11 +310,11 @@ fn read_among(row: Row, groups: Map<Text, Text>) -> Text? {
 // estimate in place of its reading.
 fn refuse_unused_meters(
   meter_lines: Map<Text, Int>,
-  categories: [Category],
+  measures: [Measure],
   edit problems: List<Problem>,
 ) {
   for meter, line in meter_lines {
-    if categories.any(category => category.measure.basis == :by_meter(meter)) { continue }
+    if measures.any(measure => measure.basis == :by_meter(meter)) { continue }
     message = "meter {meter} isn't the shared_by of any row in rules.csv"
     problems.push(Problem { file: "readings.csv", line, message })
   }
@@ -318,10 +323,10 @@ fn refuse_unused_meters(
 // Likewise a misspelled group would spare its apartment a cost.
 fn refuse_unused_groups(
   memberships: [Membership],
-  categories: [Category],
+  measures: [Measure],
   edit problems: List<Problem>,
 ) {
-  named = Set.of(categories.filter_map(category => category.measure.among))
+  named = Set.of(measures.filter_map(measure => measure.among))
   for each in memberships {
     if named.has(each.group) { continue }
     message = "group {each.group} isn't the among of any row in rules.csv"
@@ -356,13 +361,14 @@ fn add_invoices(edit books: Books, text: Str, category_ids: Ids, edit problems: 
     turnover += amount.abs()
     category = heading.category
     books.add_invoice(heading, amount, period) catch refusal {
-      measure = books.categories[category].measure
-      for missing in missing_readings(measure, period, books.apartments, books.occupancies) {
+      for missing in books.missing_readings(category, Cost { amount, period }) {
         _ = needed.get_or_insert(missing, row.line)
       }
 
-      if refusal is Unshareable(reason) {
-        fail row.problem(explain(reason, measure, period, books.apartments))
+      match refusal {
+        Unshared(unshared) => fail row.problem(explain(unshared, books.apartments))
+        NoRowLeft(_) => fail row.problem(nothing_used)
+        UnreadHandover(_) => {}  // Its readings are listed below.
       }
     }
   })
@@ -389,14 +395,17 @@ fn read_period(row: Row) -> Period {
   Period { first, last }
 }
 
-fn explain(reason: Unshareable, measure: Measure, period: Period, apartments: [Apartment]) -> Text {
+const nothing_used = "nothing was used in this period, so there's nothing to share it by"
+
+fn explain(unshared: Unshared, apartments: [Apartment]) -> Text {
+  Unshared { reason, measure, period } = unshared
   match reason {
     :lacks_readings(at) => {
       :by_meter(meter) = measure.basis else panic("only a meter has readings")
       "apartment {apartments[at].name} needs a {meter} reading before {date(period.first)}, "
         + "and one on or after {date(period.last)}"
     }
-    :nothing_used => "nothing was used in this period, so there's nothing to share it by"
+    :nothing_used => nothing_used
     :too_large => "the areas or readings are too large to add up"
   }
 }

@@ -28,7 +28,7 @@ fn problems_in(files: Files) -> List<Text> {
 }
 
 fn shares_of(invoice: Invoice) -> List<(Payer, Int)> {
-  invoice.parts[0].split.portions.flat_map(
+  invoice.parts[0].pieces[0].split.portions.flat_map(
     portion => portion.shares.map(share => (share.payer, share.cents))
   )
 }
@@ -210,16 +210,15 @@ test "every row reaches its own record, with its own dates and figures" (seed: u
 
   members = Set.of(made.flats.flat_map(flat => flat.tenancies.map(each => each.member)))
   expect books.households.size == members.size
-  expect books.categories == made.listed_topics().map(topic => Category {
-    name: topic.name,
-    measure: Measure {
-      basis: match topic.basis {
-        :equal => :equally
-        :area => :by_area
-        :meter(at) => :by_meter(meter_names[at])
-      },
-    },
-    unit: topic.unit,
+  expect books.categories == made.listed_topics().map(topic => {
+    basis: Basis = match topic.basis {
+      :equal => :equally
+      :area => :by_area
+      :meter(at) => :by_meter(meter_names[at])
+    }
+
+    row = RuleRow { measure: Measure { basis }, unit: topic.unit }
+    Category { name: topic.name, rule: Rule { rows: [row] } }
   })
 
   expect made.papers == books.invoices.map(invoice => Paper {
@@ -439,7 +438,8 @@ test "groups match whatever their capitals and spaces" {
   books = load(fixture.with_bylaws("Lift,equal,,,LIFT,\nStairs,area,,, STAIR  B,", "", groups))
   expect books.apartments.map(each => each.groups.join("|"))
     == ["Stair B", "", "lift|Stair B", "", "", ""]
-  expect books.categories[5..].map(each => each.measure.among else "") == ["lift", "Stair B"]
+  expect books.categories[5..].map(each => each.rule.rows[0].measure.among else "")
+    == ["lift", "Stair B"]
 }
 
 test "a meter needs readings only from its own group" {

@@ -10,3 +10,9 @@ pub data RuleRow { measure: Measure, percent: Percent = hundred_percent, unit: T
 
 // The rows are in the file's order, which settles ties.
 pub data Rule { rows: List<RuleRow> } where rows.sum(row => row.percent) == hundred_percent
+
+pub data Category { name: Text, rule: Rule }
+
+pub fn Rule.first_meter_row(self) -> read RuleRow? {
+  @rows.first_where(row => row.measure.basis is :by_meter(_))
+}

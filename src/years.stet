@@ -1,9 +1,38 @@
 // Divides a cost between the calendar years of its period, before each part is shared.
 import ./calendar { Period, date }
 import ./rounding { favors_largest_remainders, is_rounding, round_shares }
-import ./sharing { Apartment, Cost, Measure, Unshareable, weigh, weight_of }
+import ./rules { Rule }
+import ./sharing {
+  Apartment, Cost, Measure, Unshareable, counted_nothing, is_idle, weigh, weight_of,
+}
 
-// A year's days count for their number, or under a meter for what the whole building used in them.
+const by_days = Measure { basis: :equally }
+
+// Whether that's the measure of the rule's first meter row. If there's no such row, or it counted
+// nothing in the whole period, it has to go by days.
+pub spec fn is_divider(
+  measure: Measure,
+  rule: Rule,
+  apartments: [Apartment],
+  period: Period,
+) -> Bool {
+  metered = rule.rows.first_where(row => row.measure.basis is :by_meter(_))
+  if metered is some(row) and not is_idle(row.measure, apartments, period) {
+    measure == row.measure
+  } else {
+    measure == Measure { basis: :equally, among: none }
+  }
+}
+
+// Returns what an invoice is divided by, if this is the rule for its first day.
+pub fn divider(rule: Rule, apartments: [Apartment], period: Period) -> Measure {
+  claim is_divider(result, rule, apartments, period)
+
+  row = rule.first_meter_row() else return by_days
+  if counted_nothing(row.measure, apartments, period) { by_days } else { row.measure }
+}
+
+// A year's days count for their number, or under a meter for what its apartments used in them.
 pub spec fn year_weight(measure: Measure, apartments: [Apartment], days: Period) -> Int {
   if measure.basis is not :by_meter(_) { return days.last - days.first + 1 }
   apartments.sum(each => weight_of(measure, each, days) else 0)
@@ -86,7 +115,7 @@ pub fn divide(cost: Cost, measure: Measure, apartments: [Apartment]) -> List<Cos
   parts
 }
 
-fn weigh_year(cost: Cost, measure: Measure, apartments: [Apartment]) -> Size {
+pub fn weigh_year(cost: Cost, measure: Measure, apartments: [Apartment]) -> Size {
   claim succeeds == can_be_weighed(measure, apartments, cost.period)
   claim if succeeds { result == year_weight(measure, apartments, cost.period) }
 

@@ -7,6 +7,7 @@ spec fn is_gathered(
   invoices: [Invoice],
   id: Int,
   which: Int,
+  nth: Int,
   apartment: Int,
   at: Int,
 ) -> Bool {
@@ -15,7 +16,7 @@ spec fn is_gathered(
     and (every account: Account, charge: Charge {
       (bills.get(account) else []).count_of(charge)
         == if belongs_on(account, charge, invoices)
-            and is_before(charge, id, which, apartment, at) {
+            and is_before(charge, id, which, nth, apartment, at) {
               1
             } else {
               0
@@ -24,13 +25,14 @@ spec fn is_gathered(
     and every account: Account {
       listed_total(bills, account, invoices)
         == owed_on(account, invoices[..id])
-          + owed_so_far(account, invoices, id, which, apartment, at)
+          + owed_so_far(account, invoices, id, which, nth, apartment, at)
     }
 }
 
-spec fn is_before(charge: Charge, id: Int, which: Int, apartment: Int, at: Int) -> Bool {
+spec fn is_before(charge: Charge, id: Int, which: Int, nth: Int, apartment: Int, at: Int) -> Bool {
   if charge.invoice != id { return charge.invoice < id }
   if charge.part != which { return charge.part < which }
+  if charge.piece != nth { return charge.piece < nth }
   if charge.apartment != apartment { return charge.apartment < apartment }
   charge.share < at
 }
@@ -41,6 +43,7 @@ spec fn owed_so_far(
   invoices: [Invoice],
   id: Int,
   which: Int,
+  nth: Int,
   apartment: Int,
   at: Int,
 ) -> Int {
@@ -48,16 +51,29 @@ spec fn owed_so_far(
   if invoice.heading.category != account.2 or which < 0 { return 0 }
   if which >= invoice.parts.size { return owed_in_parts(account.0, account.1, invoice.parts) }
   owed_in_parts(account.0, account.1, invoice.parts[..which])
-    + owed_in_part_so_far(account, invoice.parts[which], apartment, at)
+    + owed_in_part_so_far(account, invoice.parts[which], nth, apartment, at)
 }
 
-spec fn owed_in_part_so_far(account: Account, part: Part, apartment: Int, at: Int) -> Int {
-  portions = part.split.portions
-  if year_of(part) != account.1 or apartment < 0 { return 0 }
-  if apartment >= portions.size { return owed_in_portions(account.0, portions) }
+spec fn owed_in_part_so_far(
+  account: Account,
+  part: Part,
+  nth: Int,
+  apartment: Int,
+  at: Int,
+) -> Int {
+  if year_of(part) != account.1 or nth < 0 { return 0 }
+  if nth >= part.pieces.size { return owed_in_pieces(account.0, part.pieces) }
+  owed_in_pieces(account.0, part.pieces[..nth])
+    + owed_in_piece_so_far(account.0, part.pieces[nth], apartment, at)
+}
+
+spec fn owed_in_piece_so_far(payer: Payer, piece: Piece, apartment: Int, at: Int) -> Int {
+  portions = piece.split.portions
+  if apartment < 0 { return 0 }
+  if apartment >= portions.size { return owed_in_portions(payer, portions) }
   if not (0 <= at <= portions[apartment].shares.size) { return 0 }
-  owed_in_portions(account.0, portions[..apartment])
-    + owed_in_shares(account.0, portions[apartment].shares[..at])
+  owed_in_portions(payer, portions[..apartment])
+    + owed_in_shares(payer, portions[apartment].shares[..at])
 }
 
 proof fn categories_add_up(payer: Payer, year: Int, count: Size, invoices: [Invoice]) {
@@ -87,11 +103,11 @@ proof fn invoices_add_up(count: Size, year: Int, invoices: [Invoice]) {
           + owed_in_parts(:household(count - 1), year, invoice.parts)
     } by {
       prove every part in invoice.parts {
-        owed_by_first(count, part.split.portions)
-          == owed_by_first(count - 1, part.split.portions)
-            + owed_in_portions(:household(count - 1), part.split.portions)
+        pieces_of_first(count, part.pieces)
+          == pieces_of_first(count - 1, part.pieces)
+            + owed_in_pieces(:household(count - 1), part.pieces)
       } by {
-        one_more_household(count - 1, part.split.portions)
+        one_more_household_in_pieces(count - 1, part.pieces)
       }
     }
   } else {
@@ -99,9 +115,27 @@ proof fn invoices_add_up(count: Size, year: Int, invoices: [Invoice]) {
       parts_of_first(0, year, invoice.parts) == owed_in_parts(:cooperative, year, invoice.parts)
     } by {
       prove every part in invoice.parts {
-        owed_by_first(0, part.split.portions) == owed_in_portions(:cooperative, part.split.portions)
+        pieces_of_first(0, part.pieces) == owed_in_pieces(:cooperative, part.pieces)
+      } by {
+        prove every piece in part.pieces {
+          owed_by_first(0, piece.split.portions)
+            == owed_in_portions(:cooperative, piece.split.portions)
+        }
       }
     }
+  }
+}
+
+proof fn one_more_household_in_pieces(id: Size, pieces: [Piece]) {
+  claim pieces_of_first(id + 1, pieces)
+    == pieces_of_first(id, pieces) + owed_in_pieces(:household(id), pieces)
+
+  prove every piece in pieces {
+    owed_by_first(id + 1, piece.split.portions)
+      == owed_by_first(id, piece.split.portions)
+        + owed_in_portions(:household(id), piece.split.portions)
+  } by {
+    one_more_household(id, piece.split.portions)
   }
 }
 
@@ -110,14 +144,14 @@ proof fn one_more_household(id: Size, portions: [Portion]) {
     == owed_by_first(id, portions) + owed_in_portions(:household(id), portions)
 }
 
-proof fn every_payer_is_listed(books: Books, at: Size, which: Size) {
-  require at < books.invoices.size and which < books.invoices[at].parts.size
+proof fn every_payer_is_listed(books: Books, at: Size, which: Size, nth: Size) {
+  require books.has_piece(at, which, nth)
 
-  spec part = books.invoices[at].parts[which]
+  spec piece = books.invoices[at].parts[which].pieces[nth]
   spec count = books.households.size
-  claim owed_by_first(count, part.split.portions) == part.cost.amount
+  claim owed_by_first(count, piece.split.portions) == piece.charged()
 
-  prove every i, portion in part.split.portions {
+  prove every i, portion in piece.split.portions {
     shares_of_first(count, portion.shares) == portion.shares.sum(share => share.cents)
   } by {
     prove every share in portion.shares {
@@ -130,11 +164,11 @@ proof fn every_payer_is_listed(books: Books, at: Size, which: Size) {
 
 // What the cooperative and the first `count` households owe.
 spec fn parts_of_first(count: Int, year: Int, parts: [Part]) -> Int {
-  parts.sum(part => if year_of(part) == year {
-    owed_by_first(count, part.split.portions)
-  } else {
-    0
-  })
+  parts.sum(part => if year_of(part) == year { pieces_of_first(count, part.pieces) } else { 0 })
+}
+
+spec fn pieces_of_first(count: Int, pieces: [Piece]) -> Int {
+  pieces.sum(piece => owed_by_first(count, piece.split.portions))
 }
 
 spec fn owed_by_first(count: Int, portions: [Portion]) -> Int {
@@ -164,28 +198,41 @@ proof fn neighbors_never_change_an_invoice(
   prove every which in 0..parts.size { parts[which].cost == other_parts[which].cost }
 
   prove every which in 0..parts.size {
-    owed_in_portions(:household(id), parts[which].split.portions)
-      == owed_in_portions(:household(id), other_parts[which].split.portions)
+    owed_in_pieces(:household(id), parts[which].pieces)
+      == owed_in_pieces(:household(id), other_parts[which].pieces)
   } by {
-    neighbors_never_change_a_part(one, other, id, at, which)
+    prove every nth in 0..parts[which].pieces.size {
+      owed_in_portions(:household(id), parts[which].pieces[nth].split.portions)
+        == owed_in_portions(:household(id), other_parts[which].pieces[nth].split.portions)
+    } by {
+      neighbors_never_change_a_piece(one, other, id, at, which, nth)
+    }
   }
 }
 
-proof fn neighbors_never_change_a_part(one: Books, other: Books, id: Size, at: Size, which: Size) {
-  require differ_only_in_neighbors(one, other, id), at < one.invoices.size
-  require which < one.invoices[at].parts.size and which < other.invoices[at].parts.size
-  require one.invoices[at].parts[which].cost == other.invoices[at].parts[which].cost
+proof fn neighbors_never_change_a_piece(
+  one: Books,
+  other: Books,
+  id: Size,
+  at: Size,
+  which: Size,
+  nth: Size,
+) {
+  require differ_only_in_neighbors(one, other, id)
+  require one.has_piece(at, which, nth), other.has_piece(at, which, nth)
+  require one.invoices[at].parts[which].pieces[nth].cut()
+    == other.invoices[at].parts[which].pieces[nth].cut()
   require sharing_finishes(one), sharing_finishes(other)
 
-  spec portions = one.invoices[at].parts[which].split.portions
-  spec other_portions = other.invoices[at].parts[which].split.portions
+  spec piece = one.invoices[at].parts[which].pieces[nth]
+  spec portions = piece.split.portions
+  spec other_portions = other.invoices[at].parts[which].pieces[nth].split.portions
   claim owed_in_portions(:household(id), portions)
     == owed_in_portions(:household(id), other_portions)
 
-  spec cost = one.invoices[at].parts[which].cost
-  spec measure = one.invoices[at].parts[which].measure
-  prove sharing.split(cost, measure, one.apartments, one.occupancies) returns _
-  prove sharing.split(cost, measure, one.apartments, other.occupancies) returns _
+  spec measure = piece.row.measure
+  prove sharing.split(piece.cost, measure, one.apartments, one.occupancies) returns _
+  prove sharing.split(piece.cost, measure, one.apartments, other.occupancies) returns _
   prove every i in 0..portions.size {
     owed_in_shares(:household(id), portions[i].shares)
       == owed_in_shares(:household(id), other_portions[i].shares)
@@ -193,26 +240,32 @@ proof fn neighbors_never_change_a_part(one: Books, other: Books, id: Size, at: S
     if one.occupancies[i] == other.occupancies[i] {
       // The same stays give the same portion.
       sharing.neighbors_never_matter(
-        cost, measure, one.apartments, one.occupancies, other.occupancies, i,
+        piece.cost, measure, one.apartments, one.occupancies, other.occupancies, i,
       )
       prove portions[i] == other_portions[i]
     } else {
       prove other.occupancies[i].stays.all(stay => stay.household != id)
 
       // The household never had this apartment, in either of the books.
-      stranger_owes_nothing(other, id, at, which, i)
-      stranger_owes_nothing(one, id, at, which, i)
+      stranger_owes_nothing(other, id, at, which, nth, i)
+      stranger_owes_nothing(one, id, at, which, nth, i)
     }
   }
 }
 
-proof fn stranger_owes_nothing(books: Books, id: Size, at: Size, which: Size, apartment: Size) {
-  require at < books.invoices.size and which < books.invoices[at].parts.size
-  require apartment < books.apartments.size
+proof fn stranger_owes_nothing(
+  books: Books,
+  id: Size,
+  at: Size,
+  which: Size,
+  nth: Size,
+  apartment: Size,
+) {
+  require books.has_piece(at, which, nth), apartment < books.apartments.size
   require books.occupancies[apartment].stays.all(stay => stay.household != id)
 
-  spec shares = books.invoices[at].parts[which].split.portions[apartment].shares
+  spec shares = books.invoices[at].parts[which].pieces[nth].split.portions[apartment].shares
   claim owed_in_shares(:household(id), shares) == 0
 
-  payers_answer_for_their_shares(books, at, which, apartment)
+  payers_answer_for_their_shares(books, at, which, nth, apartment)
 }

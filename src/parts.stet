@@ -1,0 +1,95 @@
+// A year's part of an invoice, with its pieces and their shares.
+import ./calendar { Period, date }
+import ./occupancy { Occupancy }
+import ./pieces { Cut, are_pieces_of }
+import ./rounding { is_rounding }
+import ./rules { Rule, RuleRow }
+import ./sharing {
+  Apartment, Cents, Cost, Measure, Split, Unshareable, can_be_shared, is_idle, is_shared,
+}
+
+// Why these days couldn't be weighed by this measure.
+pub data Unshared { reason: Unshareable, measure: Measure, period: Period }
+
+// What one row of a rule shares. It's shared as an invoice of this cost would be.
+pub type Piece { pub readonly row: RuleRow, pub readonly cost: Cost, pub readonly split: Split }
+  claim @charged() == @cost.amount
+  claim @split.whole > 0
+
+// What falls on one year's bills, by that year's rule.
+pub type Part { pub readonly cost: Cost, pub readonly rule: Rule, pub readonly pieces: List<Piece> }
+  claim @charged() == @cost.amount
+
+pub spec fn Piece.charged(self) -> Int {
+  @split.portions.sum(portion => portion.shares.sum(share => share.cents))
+}
+
+pub spec fn Part.charged(self) -> Int { @pieces.sum(piece => piece.charged()) }
+
+pub spec fn Piece.cut(self) -> Cut { Cut { row: @row, cost: @cost } }
+
+// Whether some row counted something, and each row that did can share these days.
+pub spec fn can_be_cut_and_shared(cost: Cost, rule: Rule, apartments: [Apartment]) -> Bool {
+  rule.rows.any(row => not is_idle(row.measure, apartments, cost.period))
+    and every row in rule.rows {
+      is_idle(row.measure, apartments, cost.period) or can_be_shared(cost, row.measure, apartments)
+    }
+}
+
+// Whether the part keeps all the rules for its pieces, and each piece those for its shares.
+pub spec fn is_cut_and_shared(
+  part: Part,
+  apartments: [Apartment],
+  occupancies: [Occupancy],
+) -> Bool {
+  are_pieces_of(part.pieces.map(piece => piece.cut()), part.cost, part.rule, apartments)
+    and every piece in part.pieces {
+      is_shared(piece.split, piece.cost, piece.row.measure, apartments, occupancies)
+    }
+}
+
+pub fn Part.new(cost: Cost, rule: Rule, apartments: [Apartment], occupancies: [Occupancy]) -> Part {
+  require occupancies.size == apartments.size
+  claim succeeds == can_be_cut_and_shared(cost, rule, apartments)
+  claim if succeeds {
+    result.cost == cost
+      and result.rule == rule
+      and is_cut_and_shared(result, apartments, occupancies)
+  }
+
+  cuts = pieces.divide(cost, rule, apartments)
+  var done = List<Piece>()
+  for cut in cuts {
+    split = sharing.split(cut.cost, cut.row.measure, apartments, occupancies) catch reason {
+      fail Unshared { reason, measure: cut.row.measure, period: cost.period }
+    }
+
+    done.push(Piece { row: cut.row, cost: cut.cost, split })
+  }
+
+  Part { cost, rule, pieces: done }
+}
+
+// The year whose bills have this part.
+pub fn Part.year(self) -> Int { date(@cost.period.last).year }
+
+// The fraction of the piece that this weight stands for, without what's less than a cent.
+pub fn Piece.whole_cents(self, weight: Size) -> Cents {
+  spec exact = @cost.amount * weight
+  claim is_rounding(result, exact, @split.whole) and result.abs() * @split.whole <= exact.abs()
+
+  Int(i128(@cost.amount) * weight / @split.whole)
+}
+
+pub fn Piece.is_exact(self, weight: Size) -> Bool {
+  i128(@cost.amount) * weight % @split.whole == 0
+}
+
+pub fn Piece.has_leftover_cent(self, weight: Size, charged: Cents) -> Bool {
+  // Of the two ways to round a share, this is the one that's further from nothing.
+  claim if is_rounding(charged, @cost.amount * weight, @split.whole) {
+    result == (charged.abs() * @split.whole > @cost.amount.abs() * weight)
+  }
+
+  charged != @whole_cents(weight)
+}
