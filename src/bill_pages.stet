@@ -6,6 +6,7 @@ import ./grid { Column }
 import ./ledger { Ledger, total_of }
 import ./occupancy { Payer }
 import ./page { Page, Place, Row, Table, without_accents }
+import ./rules { Category }
 import ./sharing { Cents }
 
 // A total in some year, and in the year before it.
@@ -99,7 +100,8 @@ pub fn bill(ledger: Ledger, payer: Payer, year: Int) -> Page {
   for id, each in ledger.books.categories {
     totals = category_totals(ledger, payer, year, id)
     if totals.before is none and totals.now is none { continue }
-    labels: List<Text> = [each.name, display.rule(each.rule)]
+    rule = each.rule_in(year) else panic("there's a rule from a category's first charge on")
+    labels: List<Text> = [each.name, display.rule(rule)]
     lines.push(Line { labels, totals, link: :category(payer, year, id) })
   }
 
@@ -185,9 +187,20 @@ pub fn category(ledger: Ledger, payer: Payer, year: Int, id: Size) -> Page {
   }
 }
 
+// Gives the year's rule, and then the year before's if that differs.
+fn describe_rules(category: Category, year: Int) -> List<Text> {
+  rule = category.rule_in(year) else return ["There's no rule for {year}."]
+  var notes: List<Text> = ["Shared {display.rule(rule)}."]
+  if category.rule_in(year - 1) is some(earlier) and not earlier.shares_like(rule) {
+    notes.push("In {year - 1} it was shared {display.rule(earlier)}.")
+  }
+
+  notes
+}
+
 fn explain_category(ledger: Ledger, payer: Payer, year: Int, id: Size) -> List<Text> {
-  rule = "Shared {display.rule(ledger.books.categories[id].rule)}."
-  if not ledger.years.has(year - 1) { return [rule] }
+  var notes = describe_rules(ledger.books.categories[id], year)
+  if not ledger.years.has(year - 1) { return notes }
   totals = category_totals(ledger, payer, year, id)
   before = causes.Year {
     building: ledger.building_total(year - 1, id) else 0,
@@ -195,6 +208,6 @@ fn explain_category(ledger: Ledger, payer: Payer, year: Int, id: Size) -> List<T
   }
 
   now = causes.Year { building: ledger.building_total(year, id) else 0, charged: totals.now else 0 }
-  summary: List<Text> = ["{rule} {causes.headline(totals.change(), year - 1)}."]
-  summary + causes.explain(before, now)
+  notes[0].add(" {causes.headline(totals.change(), year - 1)}.")
+  notes + causes.explain(before, now)
 }

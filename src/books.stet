@@ -3,7 +3,7 @@ import ./calendar { Day, Period }
 import ./handover { MissingReading, are_rows_read, is_read_at_handovers }
 import ./occupancy { Occupancy, Payer, answers_for_own_days }
 import ./parts { Part, Unshared, can_be_cut_and_shared, is_cut_and_shared }
-import ./rules { Category }
+import ./rules { Category, Rule }
 import ./sharing { Apartment, Cents, Cost, Measure, Share }
 import ./years { all_have_weights, are_parts_of, is_divider }
 
@@ -12,6 +12,9 @@ pub data Household { member: Text, name: Text }
 
 // What's written on an invoice, apart from its cost.
 pub data Heading { number: Text, supplier: Text, description: Text, category: Size }
+
+// An invoice starts before its category's first rule.
+pub data BeforeFirstRule {}
 
 // An invoice was refused because `Books.missing_readings` finds some.
 pub data UnreadHandover {}
@@ -44,15 +47,12 @@ pub type Books {
     every stay in occupancy.stays { stay.household < @households.size }
   }
 
-  // Each invoice is divided between its years by its category's rule.
+  // Each invoice is divided between its years as the rule for its first day says.
   claim every invoice in @invoices {
     invoice.heading.category < @categories.size
-      and is_divider(
-        invoice.divided_by,
-        @categories[invoice.heading.category].rule,
-        @apartments,
-        invoice.cost.period,
-      )
+      and @categories[invoice.heading.category].rule_in(invoice.cost.period.first_year())
+        is some(rule)
+      and is_divider(invoice.divided_by, rule, @apartments, invoice.cost.period)
       and invoice.cost.period.by_year() returns _
       and are_parts_of(
         invoice.parts.map(part => part.cost),
@@ -63,11 +63,11 @@ pub type Books {
       )
   }
 
-  // Each part is shared by that rule, among these apartments and those who had them.
+  // Each part is shared by its own year's rule, among these apartments and those who had them.
   claim every invoice in @invoices {
     every part in invoice.parts {
       invoice.heading.category < @categories.size
-        and @categories[invoice.heading.category].rule == part.rule
+        and @categories[invoice.heading.category].rule_in(part.year()) == part.rule
         and is_cut_and_shared(part, @apartments, @occupancies)
     }
   }
@@ -100,19 +100,37 @@ pub fn Books.new(
   Books { apartments, occupancies, households, categories }
 }
 
+// Whether the cost can be divided by this measure, each part can be shared by its year's rule, and
+// no handover lacks a reading.
+pub spec fn can_be_added(
+  cost: Cost,
+  category: Category,
+  divided_by: Measure,
+  apartments: [Apartment],
+  occupancies: [Occupancy],
+) -> Bool {
+  years.divide(cost, divided_by, apartments) returns by_year
+    and is_read_at_handovers(divided_by, cost.period, apartments, occupancies)
+    and every each in by_year {
+      category.rule_in(each.period.last_year()) is some(rule)
+        and can_be_cut_and_shared(each, rule, apartments)
+        and are_rows_read(rule, divided_by, each.period, apartments, occupancies)
+    }
+}
+
 pub fn Books.add_invoice(edit self, take heading: Heading, amount: Cents, period: Period) {
   require heading.category < @categories.size
   spec wanted = Cost { amount, period }
   spec category = (old @categories)[(old heading).category]
-  spec measure = years.divider(category.rule, old @apartments, period)
   claim succeeds
-    == (years.divide(wanted, measure, @apartments) returns costs
-      and is_read_at_handovers(measure, period, @apartments, @occupancies)
-      and every each in costs {
-        can_be_cut_and_shared(each, category.rule, @apartments)
-          and are_rows_read(category.rule, measure, each.period, @apartments, @occupancies)
-      })
-
+    == (category.rule_in(period.first_year()) is some(first)
+      and can_be_added(
+        wanted,
+        category,
+        years.divider(first, @apartments, period),
+        @apartments,
+        @occupancies,
+      ))
   claim identical(self, Books { ..old self, invoices: @invoices })
   claim if fails { @invoices == old @invoices }
   claim if succeeds {
@@ -123,8 +141,9 @@ pub fn Books.add_invoice(edit self, take heading: Heading, amount: Cents, period
   }
 
   cost = Cost { amount, period }
-  rule = @categories[heading.category].rule
-  divided_by = years.divider(rule, @apartments, period)
+  first_rule = @categories[heading.category].rule_in(period.first_year())
+    else fail BeforeFirstRule {}
+  divided_by = years.divider(first_rule, @apartments, period)
   by_year = years.divide(cost, divided_by, @apartments) catch reason {
     fail Unshared { reason, measure: divided_by, period }
   }
@@ -134,7 +153,7 @@ pub fn Books.add_invoice(edit self, take heading: Heading, amount: Cents, period
     invariant parts.map(part => part.cost) == by_year[..at]
     invariant parts.sum(part => part.charged()) == by_year[..at].sum(one => one.amount)
 
-    parts.push(Part(each, rule, @apartments, @occupancies))
+    parts.push(Part(each, rule_for(each, @categories[heading.category]), @apartments, @occupancies))
   }
 
   prove every at, part in parts { part.cost.period == by_year.map(each => each.period)[at] } by {
@@ -148,7 +167,8 @@ pub fn Books.add_invoice(edit self, take heading: Heading, amount: Cents, period
 
 // Returns the readings at handovers that such an invoice needs and lacks, some perhaps twice.
 pub fn Books.missing_readings(self, category: Size, cost: Cost) -> List<MissingReading> {
-  divided_by = years.divider(@categories[category].rule, @apartments, cost.period)
+  first_rule = @categories[category].rule_in(cost.period.first_year()) else return []
+  divided_by = years.divider(first_rule, @apartments, cost.period)
 
   // Until it can be divided, there's no telling which days its rows will share.
   by_year = years.divide(cost, divided_by, @apartments) catch _ { [] }
@@ -164,13 +184,18 @@ fn Books.missing_for_parts(
 ) -> List<MissingReading> {
   var missing = handover.missing_readings(divided_by, period, @apartments, @occupancies)
   for each in by_year {
-    rule = @categories[category].rule
+    rule = rule_for(each, @categories[category])
     missing.append(
       handover.missing_for_rows(rule, divided_by, each.period, @apartments, @occupancies)
     )
   }
 
   missing
+}
+
+fn rule_for(part: Cost, category: Category) -> read Rule {
+  category.rule_in(part.period.last_year())
+    else panic("there's a rule from the invoice's first day on")
 }
 
 pub fn Invoice.crosses_new_year(self) -> Bool { @parts[0].cost.period != @cost.period }

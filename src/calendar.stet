@@ -15,6 +15,10 @@ Period is Shown {
 
 pub fn date(day: Day) -> time.Date { time.Date.from_day_number(day) }
 
+pub fn Period.first_year(self) -> Int { date(@first).year }
+
+pub fn Period.last_year(self) -> Int { date(@last).year }
+
 // Returns 31 December of the day's year.
 fn end_of_year(day: Day) -> Day {
   claim result >= day and date(result).year == date(day).year

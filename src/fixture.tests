@@ -96,3 +96,16 @@ pub const lift: List<(Str, Str)> = [("2A", "lift"), ("2B", "lift"), ("3A", "lift
 pub fn with_lift(groups: [(Str, Str)] = lift) -> Files {
   with_bylaws("Lift,equal,,,lift,", "L-1,Lifts Ltd,Lift,2026-01-01,2026-12-31,1000.01,", groups)
 }
+
+// The garage is shared equally, and from 2026 by its own meters.
+pub fn with_garage(more_groups: [(Str, Str)] = []) -> Files {
+  groups: List<(Str, Str)> = [("1B", "garage"), ("3A", "garage")]
+  var files = with_bylaws(
+    "Garage,equal,,,garage,\nGarage,power,kWh,,garage,2026\n",
+    "G-1,Grid,Garage,2025-07-01,2026-06-30,730.00,\n",
+    groups + more_groups,
+  )
+  files.readings += "1B,power,2025-12-31,0\n1B,power,2026-06-30,300\n"
+  files.readings += "3A,power,2025-12-31,0\n3A,power,2026-06-30,100\n"
+  files
+}

@@ -165,9 +165,11 @@ fn describe(books: Books, invoice: Invoice, part: Part) -> List<Text> {
   cost = invoice.cost
   kind = if cost.amount < 0 { "Credit note" } else { "Invoice" }
   detail = if heading.description.is_empty() { "" } else { ": {heading.description}" }
+  has_one_rule = invoice.parts.all(each => each.rule.shares_like(part.rule))
+  when = if has_one_rule { "" } else { "in {part.year()} " }
   var notes: List<Text> = [
     "{kind} {heading.number} from {heading.supplier}{detail}",
-    "{money(cost.amount)} for {cost.period}, shared {display.rule(part.rule)}",
+    "{money(cost.amount)} for {cost.period}, {when}shared {display.rule(part.rule)}",
   ]
   if invoice.crosses_new_year() { notes.push(part_text(books, invoice, part)) }
   notes
@@ -178,10 +180,11 @@ fn part_text(books: Books, invoice: Invoice, part: Part) -> Text {
   amount = invoice.cost.amount
   weight = year_weight(books, invoice, part)
   whole = Size(invoice.parts.sum(each => year_weight(books, invoice, each)))
-  (own, all, measure) = if invoice.divided_by.basis is :by_meter(_) {
-    unit = part.rule.first_meter_row()?.unit else panic("a meter row divided it")
-    users = invoice.divided_by.among.map(group => "the group {group}") else "the building"
-    (display.metered(weight), display.metered(whole), Text("{unit} that {users} used".trim()))
+  first_rule = books.categories[invoice.heading.category].rule_in(invoice.cost.period.first_year())
+    else panic("an invoice has a rule for its first day")
+  meter_row = first_rule.first_meter_row()
+  (own, all, measure) = if meter_row is some(row) and row.measure == invoice.divided_by {
+    (display.metered(weight), display.metered(whole), use_text(row, part))
   } else {
     (weight.with_commas(), whole.with_commas(), Text("days"))
   }
@@ -191,6 +194,15 @@ fn part_text(books: Books, invoice: Invoice, part: Part) -> Text {
   rounded = if error == 0 { "" } else { ", or {money(part.cost.amount)} {how}" }
   "The {part.year()} part, {short_period(part.cost.period)}, has {own} of the {all} "
     + "{measure}: {money(amount)} × {own} / {all} = {exact_share(amount, weight, whole)}{rounded}."
+}
+
+// These words follow what the row's meter counted. They name the meter, unless it's the only thing
+// that the part is shared by.
+fn use_text(row: RuleRow, part: Part) -> Text {
+  is_plain = part.rule.rows.all(each => each.measure.basis == row.measure.basis)
+  meter = if is_plain { "" } else { " of {row.meter_name()}" }
+  users = row.measure.among.map(group => "the group {group}") else "the building"
+  "{row.unit}{meter} that {users} used".trim()
 }
 
 // What the part counted for when its invoice was divided between the years.

@@ -1,14 +1,14 @@
 // Builds the books from the clerk's five files, or lists what's wrong with them.
 import unicode { name_key }
-import ./books { Books, Heading, Household, UnreadHandover }
+import ./books { BeforeFirstRule, Books, Heading, Household, UnreadHandover }
 import ./calendar { Period, date }
 import ./handover { MissingReading }
 import ./meter { Meter, Reading }
 import ./occupancy { Occupancy, Stay }
 import ./parts { Unshared }
 import ./pieces { NoRowLeft }
-import ./rules { Category, Rule, RuleRow }
-import ./sharing { Apartment, Area, Basis, Cost, Measure }
+import ./rules { Category, Rule, RuleRow, hundred_percent }
+import ./sharing { Apartment, Area, Basis, Cost, Measure, counted_nothing }
 import ./sheet { Problem, Row, each_row }
 
 // While all the invoices together stay below this, no total or difference of totals can overflow.
@@ -34,14 +34,15 @@ pub fn load(files: Files) -> Books {
   meter_lines = first_line_of_each_meter(readings)
   apartments = place_readings(readings, listed, edit problems)
   reject_if_any(problems)
-  (categories, category_ids) = read_rules(files.rules, apartments, edit problems)
+  rule_rows = read_rules(files.rules, apartments, edit problems)
+  categories = gather_categories(rule_rows, edit problems)
   reject_if_any(problems)
-  measures = categories.flat_map(category => category.rule.rows).map(row => row.measure)
+  measures = rule_rows.map(row => row.measure)
   refuse_unused_meters(meter_lines, measures, edit problems)
   refuse_unused_groups(memberships, measures, edit problems)
   reject_if_any(problems)
   var books = Books(apartments, occupancies, households, categories)
-  add_invoices(edit books, files.invoices, category_ids, edit problems)
+  add_invoices(edit books, files.invoices, edit problems)
   reject_if_any(problems)
   books
 }
@@ -271,23 +272,64 @@ fn place_readings(
   apartments
 }
 
-fn read_rules(
-  text: Str,
-  apartments: [Apartment],
-  edit problems: List<Problem>,
-) -> (List<Category>, Ids) {
+// A row of rules.csv. Its percentage can be any size until its rule's total has been checked.
+data ListedRow {
+  line: Int,
+  category: Text,
+  from_year: Int?,
+  measure: Measure,
+  percent: Int,
+  unit: Text,
+}
+
+fn read_rules(text: Str, apartments: [Apartment], edit problems: List<Problem>) -> List<ListedRow> {
   groups = Map.of(apartments.flat_map(each => each.groups), group => (name_key(group), group))
-  var categories = List<Category>(), ids = Ids()
+  var listed = List<ListedRow>()
   each_row("rules.csv", text, ["category", "shared_by"], edit problems, row => {
-    name = row.text("category")
-    measure = Measure { basis: read_basis(row, apartments), among: read_among(row, groups) }
-    if ids.has(name_key(name)) { fail row.problem("category {name} is listed twice") }
-    ids[name_key(name)] = categories.size
-    rule = Rule { rows: [RuleRow { measure, unit: row.optional_text("unit") }] }
-    categories.push(Category { name, rule })
+    listed.push(ListedRow {
+      line: row.line,
+      category: row.text("category"),
+      measure: Measure { basis: read_basis(row, apartments), among: read_among(row, groups) },
+      percent: hundred_percent,
+      from_year: if row.optional_text("from_year").is_empty() {
+        none
+      } else {
+        some(row.year("from_year"))
+      },
+      unit: row.optional_text("unit"),
+    })
   })
 
-  (categories, ids)
+  listed
+}
+
+// A category has the name and the place of its earliest rule's first row. That way a later rule
+// doesn't even rearrange an earlier bill, wherever it's listed.
+fn gather_categories(listed: [ListedRow], edit problems: List<Problem>) -> List<Category> {
+  by_category = listed
+    .sorted_by(each => (each.from_year is not none, each.from_year else 0))
+    .group_by(each => name_key(each.category))
+  by_category.values().sorted_by(own => own[0].line).map(own => Category {
+    name: own[0].category,
+    rules: own.chunks_by(each => each.from_year).filter_map(rows => make_rule(rows, edit problems)),
+  })
+}
+
+// Lists a problem instead, unless the rows total 100%.
+fn make_rule(listed: [ListedRow], edit problems: List<Problem>) -> Rule? {
+  first = listed[0]
+  total = listed.sum(each => i128(each.percent))
+  if total != hundred_percent {
+    found = "{total / 100}.{Int(total % 100).zero_pad(2)}".without_trailing_zeros()
+    since = first.from_year.map(year => " from {year}") else ""
+    message = "the percentages of {first.category}{since} total {found}, and not 100"
+    problems.push(Problem { file: "rules.csv", line: first.line, message })
+    return none
+  }
+
+  rows =
+    listed.map(each => RuleRow { measure: each.measure, percent: each.percent, unit: each.unit })
+  Rule { rows, from_year: first.from_year }
 }
 
 fn read_basis(row: Row, apartments: [Apartment]) -> Basis {
@@ -334,7 +376,9 @@ fn refuse_unused_groups(
   }
 }
 
-fn add_invoices(edit books: Books, text: Str, category_ids: Ids, edit problems: List<Problem>) {
+fn add_invoices(edit books: Books, text: Str, edit problems: List<Problem>) {
+  var category_ids = Ids()
+  for id, each in books.categories { category_ids[name_key(each.name)] = id }
   columns = ["invoice", "supplier", "category", "from", "to", "amount"]
   var seen = Set<(Text, Text)>(), turnover = 0
 
@@ -367,7 +411,10 @@ fn add_invoices(edit books: Books, text: Str, category_ids: Ids, edit problems: 
 
       match refusal {
         Unshared(unshared) => fail row.problem(explain(unshared, books.apartments))
-        NoRowLeft(_) => fail row.problem(nothing_used)
+        NoRowLeft(part) => fail row.problem(explain_idle(part.period, period, books, category))
+        BeforeFirstRule(_) => fail row.problem(
+          "it starts on {date(period.first)}, before the first rule for {books.categories[category].name}"
+        )
         UnreadHandover(_) => {}  // Its readings are listed below.
       }
     }
@@ -396,6 +443,16 @@ fn read_period(row: Row) -> Period {
 }
 
 const nothing_used = "nothing was used in this period, so there's nothing to share it by"
+
+// Names the part, unless its rule counted nothing in the rest of the period either.
+fn explain_idle(part: Period, whole: Period, books: Books, category: Size) -> Text {
+  rule = books.categories[category].rule_in(part.last_year()) else panic("its rows were tried")
+  if rule.rows.all(row => counted_nothing(row.measure, books.apartments, whole)) {
+    return nothing_used
+  }
+
+  "nothing was used in {part}, so there's nothing to share its {part.last_year()} part by"
+}
 
 fn explain(unshared: Unshared, apartments: [Apartment]) -> Text {
   Unshared { reason, measure, period } = unshared

@@ -102,7 +102,7 @@ test "a reading whose meter is misspelled isn't passed over for an estimate" {
 
 test "bad rules are refused" {
   expect problems_with(rules: "water,area,\nLift,aera,") == [
-    "rules.csv, line 5: category water is listed twice",
+    "rules.csv, line 3: the percentages of Water total 200, and not 100",
     `rules.csv, line 6: shared_by is "aera", which isn't area, equal or a meter in readings.csv`,
   ]
 }
@@ -218,7 +218,7 @@ test "every row reaches its own record, with its own dates and figures" (seed: u
     }
 
     row = RuleRow { measure: Measure { basis }, unit: topic.unit }
-    Category { name: topic.name, rule: Rule { rows: [row] } }
+    Category { name: topic.name, rules: [Rule { rows: [row] }] }
   })
 
   expect made.papers == books.invoices.map(invoice => Paper {
@@ -438,7 +438,7 @@ test "groups match whatever their capitals and spaces" {
   books = load(fixture.with_bylaws("Lift,equal,,,LIFT,\nStairs,area,,, STAIR  B,", "", groups))
   expect books.apartments.map(each => each.groups.join("|"))
     == ["Stair B", "", "lift|Stair B", "", "", ""]
-  expect books.categories[5..].map(each => each.rule.rows[0].measure.among else "")
+  expect books.categories[5..].map(each => each.rules[0].rows[0].measure.among else "")
     == ["lift", "Stair B"]
 }
 
@@ -457,4 +457,60 @@ test "a meter needs readings only from its own group" {
   ]
   files.readings += "3A,power,2026-06-30,100"
   expect shares_of(load(files).invoices[18]) == [(:household(1), 7500), (:household(4), 2500)]
+}
+
+test "each part is shared by its own year's rule, which needs readings only for those days" {
+  parts = load(fixture.with_garage()).invoices[18].parts
+  expect parts.map(part => part.cost.amount) == [36_800, 36_200]
+  expect parts.map(part => part.pieces[0].split.portions.map(portion => portion.cents))
+    == [[0, 18_400, 0, 0, 18_400, 0], [0, 27_150, 0, 0, 9050, 0]]
+}
+
+test "a later rule's meter needs readings at its own apartments' handovers" {
+  var files = fixture.with_garage([("2A", "garage")])
+  files.readings += "2A,power,2025-12-31,0\n2A,power,2026-06-30,50\n"
+  expect problems_in(files) == [
+    "invoices.csv, line 20: apartment 2A needs a power reading on 2026-03-31, the last day before it changed hands",
+    "invoices.csv, line 20: apartment 2A needs a power reading on 2026-05-31, the last day before it changed hands",
+  ]
+}
+
+test "a part that can't be shared by its own year's meter is named" {
+  var files = fixture.with_garage()
+  files.readings = files.readings.replace("06-30,300", "06-30,0").replace("06-30,100", "06-30,0")
+  expect problems_in(files) == [
+    "invoices.csv, line 20: nothing was used in 2026-01-01 – 2026-06-30, so there's nothing to share its 2026 part by",
+  ]
+  expect problems_in(fixture.with_garage([("1A", "garage")])) == [
+    "invoices.csv, line 20: apartment 1A needs a power reading before 2026-01-01, and one on or after 2026-06-30",
+  ]
+}
+
+test "a bad year is refused" {
+  year = each("next", "26", "20266", "2026.0", "-2026", "2026-01-01")
+  expect problems_in(fixture.with_bylaws("Water,equal,,,,{year}"))
+    == ["rules.csv, line 7: from_year is \"{year}\", which isn't a year written like 2026"]
+}
+
+test "an invoice can't start before its category's first rule" {
+  files = fixture.with_bylaws(
+    "Cleaning,equal,,,,2026",
+    "X,Bright Stairs,Cleaning,2025-12-31,2026-06-30,1,",
+    without: ["Cleaning"],
+  )
+  expect problems_in(files) == [
+    "invoices.csv, line 8: it starts on 2025-01-01, before the first rule for Cleaning",
+    "invoices.csv, line 9: it starts on 2025-07-01, before the first rule for Cleaning",
+    "invoices.csv, line 20: it starts on 2025-12-31, before the first rule for Cleaning",
+  ]
+}
+
+test "rules can be listed in any order, and a later one doesn't move or rename its category" {
+  var files = fixture.with_bylaws("Water,area,,,,2026")
+  files.rules = files.rules.replace("Heating,", "WATER,equal,,,,2028\nHeating,")
+  categories = load(files).categories
+  expect categories.map(each => each.name)
+    == load(fixture.sample()).categories.map(each => each.name)
+  expect [2025, 2026, 2027, 2028, 9999].map(year => categories[1].rule_in(year)?.from_year else 0)
+    == [0, 2026, 2026, 2028, 2028]
 }

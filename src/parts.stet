@@ -1,5 +1,5 @@
 // A year's part of an invoice, with its pieces and their shares.
-import ./calendar { Period, date }
+import ./calendar { Period }
 import ./occupancy { Occupancy }
 import ./pieces { Cut, are_pieces_of }
 import ./rounding { is_rounding }
@@ -71,7 +71,7 @@ pub fn Part.new(cost: Cost, rule: Rule, apartments: [Apartment], occupancies: [O
 }
 
 // The year whose bills have this part.
-pub fn Part.year(self) -> Int { date(@cost.period.last).year }
+pub fn Part.year(self) -> Int { @cost.period.last_year() }
 
 // The fraction of the piece that this weight stands for, without what's less than a cent.
 pub fn Piece.whole_cents(self, weight: Size) -> Cents {

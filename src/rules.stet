@@ -8,11 +8,47 @@ pub type Percent = Int where 0 < it <= hundred_percent
 // `unit` is what the row's meter counts, and is empty if there's none.
 pub data RuleRow { measure: Measure, percent: Percent = hundred_percent, unit: Text = "" }
 
-// The rows are in the file's order, which settles ties.
-pub data Rule { rows: List<RuleRow> } where rows.sum(row => row.percent) == hundred_percent
+// The rows are in the file's order, which settles ties. With no `from_year`, it applies from the
+// beginning.
+pub data Rule { rows: List<RuleRow>, from_year: Int? = none }
+  where rows.sum(row => row.percent) == hundred_percent
 
-pub data Category { name: Text, rule: Rule }
+// The rules are in order of their years, and no two begin together.
+pub data Category { name: Text, rules: List<Rule> }
+  where every j in 0..rules.size {
+    every i in 0..j { rules[i].begins_before(rules[j]) }
+  }
+
+pub fn Rule.has_begun_by(self, year: Int) -> Bool { @from_year is not some(first) or first <= year }
+
+pub fn Rule.begins_before(self, other: Rule) -> Bool {
+  other.from_year is some(later) and (@from_year is not some(first) or first < later)
+}
+
+// It's none before the category's first rule.
+pub fn Category.rule_in(self, year: Int) -> read Rule? {
+  claim (result is none) == @rules.all(rule => not rule.has_begun_by(year))
+
+  // A rule applies until the next one begins.
+  claim if result is some(rule) {
+    @rules.has(rule) and rule.has_begun_by(year) and every other in @rules {
+      if other.has_begun_by(year) { other == rule or other.begins_before(rule) }
+    }
+  }
+
+  @rules.last_where(rule => rule.has_begun_by(year))
+}
+
+// A unit is only a label, so it makes no difference.
+pub fn Rule.shares_like(self, other: Rule) -> Bool {
+  @rows.map(row => (row.measure, row.percent)) == other.rows.map(row => (row.measure, row.percent))
+}
 
 pub fn Rule.first_meter_row(self) -> read RuleRow? {
   @rows.first_where(row => row.measure.basis is :by_meter(_))
+}
+
+pub fn RuleRow.meter_name(self) -> Text {
+  :by_meter(name) = @measure.basis else panic("it's asked only of a meter row")
+  name
 }

@@ -95,6 +95,14 @@ pub fn Row.day(self, column: Str) -> Day {
   date.day_number()
 }
 
+// It has four digits, as in a date, so that 26 can't pass for 2026.
+pub fn Row.year(self, column: Str) -> Int {
+  cell = @text(column)
+  new_year = time.Date.parse("{cell}-01-01")
+    else fail @problem("{column} is \"{cell}\", which isn't a year written like 2026")
+  new_year.year
+}
+
 // Returns the number in units of its last decimal place. Thousands can't be marked, since 1.500
 // could then mean two things.
 pub fn Row.number(self, column: Str, places: Size) -> Int {

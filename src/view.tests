@@ -469,3 +469,37 @@ test "a working calls a group's total by its name" {
   expect screen.contains("Whole group     lift: 4 apartments × 365 days = 1,460")
   expect not screen.contains("building")
 }
+
+test "a bill has its own year's rule, and a category's page gives both if they differ" {
+  files = fixture.with_garage()
+  expect words_after("p/okafor\r", files).contains("Garage equally among garage 184.00")
+  expect words_after("/okafor\r", files).contains("Garage by power used among garage 184.00 271.50")
+  expect screen_after("/okafor\r/garage\r", files).lines()[1..5].join("\n") == """
+    Shared by power used among garage. Up 87.50 on 2025.
+    In 2025 it was shared equally among garage.
+    The building's cost went from 368.00 to 362.00, which takes off 3.00.
+    The share of it went from 50.0000% to 75.0000%, which adds 90.50.
+    """
+  expect words_after("i/g-1\r", files).contains(
+    "2026-06-30, in 2026 shared by power used among garage The 2026 part, 1 Jan–30 Jun, has 181 of the 365 days"
+  )
+}
+
+test "a rule that's only repeated isn't given twice" {
+  keys = "/okafor\r/water\r"
+  expect screen_after(keys, fixture.with_bylaws("Water,WATER,,,,2026"))
+    == screen_after(keys, fixture.sample())
+}
+
+test "a category's page for a year before its first rule says so" {
+  files = fixture.with_bylaws("Roof,area,,,,2026", "X,Top Roofing,Roof,2026-01-01,2026-01-31,10,")
+  expect screen_after("/okafor\r/roof\rp", files)
+    .starts_with("The Okafors › 2025 › Roof\nThere's no rule for 2025.\n")
+}
+
+test "a part names the meter that divided it, if its own rule goes by something else" {
+  files =
+    fixture.with_bylaws("Water,equal,,,,2026", "X,Waterworks,Water,2025-07-01,2026-06-30,1000,")
+  expect words_after("i/x\r", files)
+    .contains("278.125 of the 544.522 m³ of water that the building used")
+}
