@@ -2,7 +2,7 @@
 import zone
 import ./books { Invoice }
 import ./calendar { Day, Period, date }
-import ./rules { Rule }
+import ./rules { Rule, RuleRow }
 import ./sharing { Basis, Cents, Measure }
 
 type TwoPlaces = Decimal(2)
@@ -63,9 +63,19 @@ pub fn part_mark(invoice: Invoice) -> Text {
 }
 
 // These words follow "shared".
-pub fn rule(how: Rule) -> Text { measure(how.rows[0].measure) }
+pub fn rule(how: Rule) -> Text {
+  if how.rows is [only] { return measure(only.measure) }
+  rows = how.rows.map(row => rule_row(row))
+  "{rows[..rows.size - 1].join(", ")} and {rows[rows.size - 1]}"
+}
 
-pub fn measure(how: Measure) -> Text {
+pub fn rule_row(row: RuleRow) -> Text { "{percentage(row.percent)}% {measure(row.measure)}" }
+
+pub fn percentage(hundredths: Int) -> Text {
+  TwoPlaces.units(hundredths).text().without_trailing_zeros()
+}
+
+fn measure(how: Measure) -> Text {
   basis: Text = match how.basis {
     :equally => "equally"
     :by_area => "by floor area"

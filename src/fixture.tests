@@ -109,3 +109,24 @@ pub fn with_garage(more_groups: [(Str, Str)] = []) -> Files {
   files.readings += "3A,power,2025-12-31,0\n3A,power,2026-06-30,100\n"
   files
 }
+
+// From 2026, Water is shared 30% equally and 70% by its meter.
+pub const new_water_rule = "Water,equal,,30,,2026\nWater,water,m³,70,,2026\n"
+
+// Everyone has half of the credit, and those who use the lift have the other half too.
+pub fn with_lift_credit() -> Files {
+  with_bylaws(
+    "Lift,equal,,50,,\nLift,area,,50,lift,\n",
+    "L-2,Lifts Ltd,Lift,2025-03-01,2025-03-31,-100.01,\n",
+    lift,
+  )
+}
+
+// Reads each meter in the sample again. It's as it was at the end of 2026, unless there's a
+// `level`.
+pub fn read_all(edit files: Files, date: Str, level: Str? = none) {
+  for row in sample().readings.lines() {
+    (meter, some(latest)) = row.cut_text(",2026-12-31,") else continue
+    files.readings += "{meter},{date},{level else latest}\n"
+  }
+}

@@ -51,27 +51,22 @@ pub fn sharers(books: Books, id: Size, year: Int) -> Page {
   invoice = books.invoices[id]
   which = invoice.find_part(year) else panic("only a year that has a part leads here")
   part = invoice.parts[which]
-  piece = part.pieces[0]
-  basis = piece.row.measure.basis
-  var rows = List<Row>(), weight: Size = 0, cents = 0
-  for apartment, portion in piece.split.portions {
-    for at, share in portion.shares {
-      cells: List<Text> = [
-        books.payer_name(share.payer),
-        books.apartments[apartment].name,
-        short_period(share.period),
-        display.weight_in_column(basis, share.weight),
-        percent(share.weight, piece.split.whole),
-        money(share.cents),
-        if piece.has_leftover_cent(share.weight, share.cents) { "*" } else { "" },
-      ]
-      rows.push(Row {
-        cells,
-        link: :charge(Charge { invoice: id, part: which, piece: 0, apartment, share: at }),
-      })
-
-      weight += share.weight
-      cents += share.cents
+  var rows = List<Row>()
+  for nth, piece in part.pieces {
+    for apartment, portion in piece.split.portions {
+      for at, share in portion.shares {
+        cells: List<Text> = [
+          books.payer_name(share.payer),
+          books.apartments[apartment].name,
+          short_period(share.period),
+          display.weight_in_column(piece.row.measure.basis, share.weight),
+          percent(share.weight, piece.split.whole),
+          money(share.cents),
+          if piece.has_leftover_cent(share.weight, share.cents) { "*" } else { "" },
+        ]
+        line = Charge { invoice: id, part: which, piece: nth, apartment, share: at }
+        rows.push(Row { cells, link: :charge(line) })
+      }
     }
   }
 
@@ -80,19 +75,13 @@ pub fn sharers(books: Books, id: Size, year: Int) -> Page {
     Column { title: "Paid by", content: :name, is_essential: true },
     Column { title: "Apt", content: :name },
     Column { title: "Days", content: :dates },
-    Column { title: weight_title(piece.row), content: :number },
+    Column {
+      title: if part.pieces is [only] { weight_title(only.row) } else { "Counts for" },
+      content: :number,
+    },
     Column { title: "Fraction", content: :number },
     Column { title: "Charged", content: :number, is_essential: true },
     Column { title: "", content: :number, is_essential: true },
-  ]
-  totals: List<Text> = [
-    "Total",
-    "",
-    "",
-    display.weight_in_column(basis, weight),
-    percent(weight, piece.split.whole),
-    money(cents),
-    "",
   ]
   var notes = describe(books, invoice, part)
   if invoice.crosses_new_year() { notes.push(other_years_text(invoice, year)) }
@@ -100,15 +89,25 @@ pub fn sharers(books: Books, id: Size, year: Int) -> Page {
     notes.push("A * marks a share that got a leftover cent.")
   }
 
-  if piece.split.portions.any(portion => portion.shares.size > 1) {
+  if part.pieces.any(piece => piece.split.portions.any(portion => portion.shares.size > 1)) {
     notes.push("Leftover cents go first among the apartments, and then within each.")
   }
 
   Page {
     path: ["Invoices {year}", category.name, invoice.heading.number],
     notes,
-    body: :table(Table(columns, rows, totals)),
+    body: :table(Table(columns, rows, sharers_totals(part))),
   }
+}
+
+// Of several pieces, only the cents can be added up.
+fn sharers_totals(part: Part) -> List<Text> {
+  shares = part.pieces.flat_map(piece => piece.split.portions.flat_map(portion => portion.shares))
+  cents = money(shares.sum(share => share.cents))
+  [piece] = part.pieces else return ["Total", "", "", "", "", cents, ""]
+  weight = Size(shares.sum(share => share.weight))
+  counted = display.weight_in_column(piece.row.measure.basis, weight)
+  ["Total", "", "", counted, percent(weight, piece.split.whole), cents, ""]
 }
 
 fn weight_title(row: RuleRow) -> Text {

@@ -1,5 +1,5 @@
 import ./fixture
-import ./load { load }
+import ./load { Files, load }
 
 const heating = 0
 const muller = Payer.household(1)
@@ -60,4 +60,78 @@ test "water is divided between its years by the building's use" {
 test "a credit note is divided likewise, with its sign turned round" {
   expect parts_of("Cleaning,2025-12-31,2026-01-01,-100.01", "103")
     == [(2025, -5001, -834), (2026, -5000, -833)]
+}
+
+const water = 1
+const okafors = Payer.household(1)
+const hanna = Payer.household(4)
+const haddads = Payer.household(5)
+
+// Returns the amounts of an invoice's pieces in that year, and then that payer's shares of them.
+fn pieces_of(
+  files: Files,
+  number: Str,
+  year: Int,
+  payer: Payer = okafors,
+) -> (List<Int>, List<Int>) {
+  ledger = Ledger.new(load(files))
+  id = ledger.books.invoices.find_where(each => each.heading.number == number)
+    else panic("it's listed")
+  invoice = ledger.books.invoices[id]
+  which = invoice.find_part(year) else return ([], [])
+  own = ledger.charges(payer, year, invoice.heading.category).filter(charge => charge.invoice == id)
+  (
+    invoice.parts[which].pieces.map(piece => piece.cost.amount),
+    own.map(charge => ledger.share(charge).cents),
+  )
+}
+
+test "a new rule shares its own year by percentages, and leaves the year before as it was" {
+  files = fixture.with_bylaws(fixture.new_water_rule)
+  expect pieces_of(files, "W-8206", 2026) == ([34_192, 79_782], [5699, 26_839])
+  ledger = Ledger.new(load(files))
+  expect ledger.category_total(okafors, 2026, water) == 70_430
+  expect ledger.bill_total(okafors, 2026) == 287_179 and ledger.bill_total(okafors, 2025) == 230_651
+  payers = List.filled_by(7, id => Payer.household(id)) + [Payer.cooperative]
+  expect total_of(payers.map(payer => ledger.bill_total(payer, 2026))) == 1_429_511
+}
+
+test "a credit note's pieces each go to their own apartments" {
+  files = fixture.with_lift_credit()
+  expect pieces_of(files, "L-2", 2025) == ([-5001, -5000], [-834])
+  expect pieces_of(files, "L-2", 2025, haddads).1 == [-833, -1650]
+}
+
+const water_over_new_year = "X,Waterworks,Water,2025-07-01,2026-06-30,1000.00,"
+
+test "the rule for an invoice's first day divides it, and each year's rule shares its part" {
+  files = fixture.with_bylaws(fixture.new_water_rule, water_over_new_year)
+  expect pieces_of(files, "X", 2025) == ([48_923], [13_095])
+  expect pieces_of(files, "X", 2026) == ([15_323, 35_754], [2554, 12_028])
+}
+
+test "a meter row divides an invoice between its years, even if it isn't the first row" {
+  rules = fixture.new_water_rule.replace("2026", "")
+  files = fixture.with_bylaws(rules, water_over_new_year, without: ["Water,"])
+  expect pieces_of(files, "X", 2025).0 == [14_677, 34_246]
+  expect pieces_of(files, "X", 2026).0 == [15_323, 35_754]
+}
+
+test "if no water was used, the other row has the whole part" {
+  var files = fixture.with_bylaws(
+    fixture.new_water_rule,
+    "X,Waterworks,Water,2027-01-01,2027-01-31,100.00,\nY,Waterworks,Water,2026-12-01,2027-01-31,100.00,",
+  )
+  fixture.read_all(edit files, "2027-01-31")
+  expect pieces_of(files, "X", 2027) == ([10_000], [1667])
+  expect pieces_of(files, "X", 2027, :cooperative).1 == [1667]
+  expect pieces_of(files, "X", 2027, hanna).1 == [1666]
+  expect pieces_of(files, "Y", 2026).0 == [3000, 7000] and pieces_of(files, "Y", 2027).0.is_empty()
+}
+
+test "if the dividing meter counted nothing in the whole period, it goes by days" {
+  var files =
+    fixture.with_bylaws(fixture.new_water_rule, "X,Waterworks,Water,2027-12-31,2028-01-03,100.00,")
+  fixture.read_all(edit files, "2028-01-31")
+  expect pieces_of(files, "X", 2027).0 == [2500] and pieces_of(files, "X", 2028).0 == [7500]
 }

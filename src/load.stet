@@ -284,23 +284,41 @@ data ListedRow {
 
 fn read_rules(text: Str, apartments: [Apartment], edit problems: List<Problem>) -> List<ListedRow> {
   groups = Map.of(apartments.flat_map(each => each.groups), group => (name_key(group), group))
-  var listed = List<ListedRow>()
+  var listed = List<ListedRow>(), refused = List<Text>()
+  earlier_problems = problems.size
   each_row("rules.csv", text, ["category", "shared_by"], edit problems, row => {
-    listed.push(ListedRow {
-      line: row.line,
-      category: row.text("category"),
-      measure: Measure { basis: read_basis(row, apartments), among: read_among(row, groups) },
-      percent: hundred_percent,
-      from_year: if row.optional_text("from_year").is_empty() {
-        none
-      } else {
-        some(row.year("from_year"))
-      },
-      unit: row.optional_text("unit"),
+    listed.push(read_rule_row(row, apartments, groups) catch problem {
+      refused.push(name_key(row.optional_text("category")))
+      fail problem
     })
   })
 
-  listed
+  // Without a refused row, its rule's total would be a false alarm. So its category's other rows
+  // are left out, and all rows are if there's no telling which category that was.
+  if refused.has("") or problems.size > earlier_problems + refused.size { return [] }
+  listed.filter(each => not refused.has(name_key(each.category)))
+}
+
+fn read_rule_row(row: Row, apartments: [Apartment], groups: Map<Text, Text>) -> ListedRow {
+  ListedRow {
+    line: row.line,
+    category: row.text("category"),
+    measure: Measure { basis: read_basis(row, apartments), among: read_among(row, groups) },
+    percent: read_percent(row),
+    from_year: if row.optional_text("from_year").is_empty() {
+      none
+    } else {
+      some(row.year("from_year"))
+    },
+    unit: row.optional_text("unit"),
+  }
+}
+
+fn read_percent(row: Row) -> Int {
+  if row.optional_text("percent").is_empty() { return hundred_percent }
+  percent = row.number("percent", 2)
+  if percent <= 0 { fail row.problem("percent has to be above 0") }
+  percent
 }
 
 // A category has the name and the place of its earliest rule's first row. That way a later rule

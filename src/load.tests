@@ -514,3 +514,44 @@ test "rules can be listed in any order, and a later one doesn't move or rename i
   expect [2025, 2026, 2027, 2028, 9999].map(year => categories[1].rule_in(year)?.from_year else 0)
     == [0, 2026, 2026, 2028, 2028]
 }
+
+test "a rule that doesn't total 100 is refused once, at its first row, with its total" {
+  (percent, total) = each(("60", "90"), ("70.01", "100.01"), ("", "130"), ("170.5", "200.5"))
+  expect problems_in(
+    fixture.with_bylaws("Water,equal,,30,,2026\nRoof,area,,,,\nwater,water,,{percent},,2026")
+  ) == ["rules.csv, line 7: the percentages of Water from 2026 total {total}, and not 100"]
+}
+
+test "a bad percentage is refused at its row, and its rule's total isn't judged" {
+  (percent, message) = each(
+    ("0", "percent has to be above 0"),
+    ("-70", "percent has to be above 0"),
+    ("33.333", "percent has more than 2 decimal places"),
+    ("70%", `percent is "70%", which isn't a number written like 1234.5`),
+  )
+  expect problems_in(fixture.with_bylaws(fixture.new_water_rule.replace("70", percent)))
+    == ["rules.csv, line 8: {message}"]
+}
+
+test "no other mistake in a row raises a false alarm about its rule's total" {
+  row = each(
+    "Water,water,,70,,next",
+    ",water,,70,,2026",
+    "Water,water,,70,lift,2026",
+    `Water,"water`,
+  )
+  expect load(fixture.with_bylaws("Water,equal,,30,,2026\n{row}")) fails Rejected { problems }
+    and problems.map(problem => problem.line) == [8]
+}
+
+test "a row that's left out needs no reading at a handover, and one that shares does" {
+  var files =
+    fixture.with_bylaws(fixture.new_water_rule, "X,Waterworks,Water,2027-01-01,2027-01-31,100.00,")
+  files.moves += "108,Park,2B,2027-01-16,"
+  fixture.read_all(edit files, "2027-01-31")
+  expect load(files) succeeds
+  files.readings = files.readings.replace("2027-01-31,488.105", "2027-01-31,488.106")
+  expect problems_in(files) == [
+    "invoices.csv, line 20: apartment 2B needs a water reading on 2027-01-15, the last day before it changed hands",
+  ]
+}

@@ -1,5 +1,5 @@
 // A Session runs the view with no terminal.
-import ./fixture
+import ./fixture { read_all }
 import ./generated
 import ./ledger { Ledger }
 import ./load { Files, load }
@@ -351,15 +351,6 @@ test "all nine other years of a long invoice are on the screen, with its shares"
   expect words.contains("; 365,000.00 in 2035.") and words.contains("A * marks a share")
   expect words.contains("and then within each.")
   expect words.contains("Ingrid") and words.ends_with("100.0000% 365,000.00")
-}
-
-// Reads each meter in the sample again. It's as it was at the end of 2026, unless there's a
-// `level`.
-fn read_all(edit files: Files, date: Str, level: Str? = none) {
-  for row in fixture.sample().readings.lines() {
-    (meter, some(latest)) = row.cut_text(",2026-12-31,") else continue
-    files.readings += "{meter},{date},{level else latest}\n"
-  }
 }
 
 // Nothing is used in January 2027.
