@@ -183,6 +183,7 @@ pub fn category(ledger: Ledger, payer: Payer, year: Int, id: Size) -> Page {
   Page {
     path: [books.payer_name(payer), "{year}", books.categories[id].name],
     notes: explain_category(ledger, payer, year, id),
+    notes_can_grow: not books.categories[id].is_plain(),
     body: :table(Table(columns, rows, ["Total", "", "", "", "", "", total])),
   }
 }

@@ -9,7 +9,7 @@ import ./page { Page, Row, Step, Table }
 import ./parts { Part, Piece }
 import ./rules { RuleRow }
 import ./years
-import ./sharing { Cost, Measure, Portion, Share }
+import ./sharing { Cents, Cost, Measure, Portion, Share }
 
 pub fn invoices(books: Books, year: Int) -> Page {
   var listed = List<(Size, Cost)>()
@@ -83,8 +83,9 @@ pub fn sharers(books: Books, id: Size, year: Int) -> Page {
     Column { title: "Charged", content: :number, is_essential: true },
     Column { title: "", content: :number, is_essential: true },
   ]
-  var notes = describe(books, invoice, part)
+  var notes = describe(books, invoice, part, gives_rule: true)
   if invoice.crosses_new_year() { notes.push(other_years_text(invoice, year)) }
+  notes.append(left_out(part).map(reason => "Left out: {reason}"))
   if rows.any(row => row.cells.last() == "*") {
     notes.push("A * marks a share that got a leftover cent.")
   }
@@ -96,6 +97,7 @@ pub fn sharers(books: Books, id: Size, year: Int) -> Page {
   Page {
     path: ["Invoices {year}", category.name, invoice.heading.number],
     notes,
+    notes_can_grow: true,  // They may list ten years' amounts.
     body: :table(Table(columns, rows, sharers_totals(part))),
   }
 }
@@ -128,9 +130,8 @@ pub fn charge(ledger: Ledger, line: Charge) -> Page {
   share = ledger.share(line)
   apartment = books.apartments[line.apartment].name
   state = if share.payer is :cooperative { "was empty" } else { "was lived in" }
-  var steps: List<Step> = [
-    Step { label: "Days", text: "Apartment {apartment} {state} {share.period}" },
-  ]
+  var steps = piece_steps(part, piece)
+  steps.push(Step { label: "Days", text: "Apartment {apartment} {state} {share.period}" })
   steps.append(weight_steps(books, piece, line.apartment, share))
 
   fraction = fraction_text(piece, share.weight)
@@ -154,21 +155,25 @@ pub fn charge(ledger: Ledger, line: Charge) -> Page {
       books.categories[invoice.heading.category].name,
       invoice.heading.number,
     ],
-    notes: describe(books, invoice, part),
+
+    // Of several rows, the steps give those that matter, and they need the room.
+    notes: describe(books, invoice, part, gives_rule: part.rule.rows.size == 1),
+    notes_can_grow: not books.categories[invoice.heading.category].is_plain(),
     body: :steps(steps),
   }
 }
 
-fn describe(books: Books, invoice: Invoice, part: Part) -> List<Text> {
+fn describe(books: Books, invoice: Invoice, part: Part, gives_rule: Bool) -> List<Text> {
   heading = invoice.heading
   cost = invoice.cost
   kind = if cost.amount < 0 { "Credit note" } else { "Invoice" }
   detail = if heading.description.is_empty() { "" } else { ": {heading.description}" }
   has_one_rule = invoice.parts.all(each => each.rule.shares_like(part.rule))
   when = if has_one_rule { "" } else { "in {part.year()} " }
+  rule = if gives_rule { ", {when}shared {display.rule(part.rule)}" } else { "" }
   var notes: List<Text> = [
     "{kind} {heading.number} from {heading.supplier}{detail}",
-    "{money(cost.amount)} for {cost.period}, {when}shared {display.rule(part.rule)}",
+    "{money(cost.amount)} for {cost.period}{rule}",
   ]
   if invoice.crosses_new_year() { notes.push(part_text(books, invoice, part)) }
   notes
@@ -188,11 +193,13 @@ fn part_text(books: Books, invoice: Invoice, part: Part) -> Text {
     (weight.with_commas(), whole.with_commas(), Text("days"))
   }
 
-  error = i128(part.cost.amount.abs()) * whole - i128(amount.abs()) * weight
-  how = if error > 0 { "with a leftover cent" } else { "in whole cents" }
-  rounded = if error == 0 { "" } else { ", or {money(part.cost.amount)} {how}" }
-  "The {part.year()} part, {short_period(part.cost.period)}, has {own} of the {all} "
-    + "{measure}: {money(amount)} × {own} / {all} = {exact_share(amount, weight, whole)}{rounded}."
+  working = "The {part.year()} part, {short_period(part.cost.period)}, has {own} of the {all} "
+    + "{measure}: {money(amount)} × {own} / {all} = {rounded_text(amount, weight, whole, part.cost.amount)}."
+  if meter_row is some(row) and row.measure != invoice.divided_by {
+    return "{working} It goes by days, since {no_use_text(row)} in the whole period."
+  }
+
+  working
 }
 
 // These words follow what the row's meter counted. They name the meter, unless it's the only thing
@@ -221,6 +228,45 @@ fn other_years_text(invoice: Invoice, year: Int) -> Text {
   })
 
   "Other years: {amounts.join("; ")}."
+}
+
+// Says of each row that has no piece why that is.
+fn left_out(part: Part) -> List<Text> {
+  part.rule.rows
+    .filter(row => part.pieces.all(piece => piece.row != row))
+    .map(
+      row => "{display.rule_row(row)}, since {no_use_text(row)} in {short_period(part.cost.period)}."
+    )
+}
+
+fn no_use_text(row: RuleRow) -> Text {
+  users = row.measure.among.map(group => " by the group {group}") else ""
+  "no {row.meter_name()} was used{users}"
+}
+
+// Shows how the piece follows from the part. There's nothing to show if the rule has one row.
+fn piece_steps(part: Part, piece: Piece) -> List<Step> {
+  if part.rule.rows.size == 1 { return [] }
+  amount = part.cost.amount
+  own = piece.row.percent
+  all = Size(part.pieces.sum(each => each.row.percent))
+  text = "{display.rule_row(piece.row)}: {money(amount)} × {display.percentage(own)} / "
+    + "{display.percentage(all)} = {rounded_text(amount, own, all, piece.cost.amount)}"
+  var steps = left_out(part).map(reason => Step { label: "Left out", text: reason })
+  if steps.size > 0 {
+    rest = "The whole part goes to the remaining {display.percentage(all)}%."
+    steps.push(Step { label: "", text: rest })
+  }
+
+  steps + [Step { label: "Piece", text }]
+}
+
+// Gives the exact fraction of the amount, and then the `cents` that it was rounded to.
+fn rounded_text(amount: Cents, weight: Size, whole: Size, cents: Cents) -> Text {
+  exact = exact_share(amount, weight, whole)
+  error = i128(cents.abs()) * whole - i128(amount.abs()) * weight
+  if error == 0 { return exact }
+  "{exact}, or {money(cents)} {if error > 0 { "with a leftover cent" } else { "in whole cents" }}"
 }
 
 // Shows where the two numbers of the share's fraction come from.

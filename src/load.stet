@@ -347,6 +347,8 @@ fn make_rule(listed: [ListedRow], edit problems: List<Problem>) -> Rule? {
 
   rows =
     listed.map(each => RuleRow { measure: each.measure, percent: each.percent, unit: each.unit })
+
+  // allow(slow-guard): it adds up each rule once more.
   Rule { rows, from_year: first.from_year }
 }
 

@@ -39,6 +39,11 @@ pub fn Category.rule_in(self, year: Int) -> read Rule? {
   @rules.last_where(rule => rule.has_begun_by(year))
 }
 
+// Whether it takes just a word or two to say how it's shared, in any year.
+pub fn Category.is_plain(self) -> Bool {
+  @rules is [rule] and rule.rows is [row] and row.measure.among is none
+}
+
 // A unit is only a label, so it makes no difference.
 pub fn Rule.shares_like(self, other: Rule) -> Bool {
   @rows.map(row => (row.measure, row.percent)) == other.rows.map(row => (row.measure, row.percent))

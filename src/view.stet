@@ -3,7 +3,7 @@ import extra/term_ui as ui
 import extra/tui { Run, Style }
 import ./app { App, Move }
 import ./grid { Grid, gap }
-import ./page { Place, Step, Table }
+import ./page { Step, Table }
 
 const title_style = Style { color: :cyan, bold: true }
 const strong = Style { bold: true }
@@ -23,7 +23,7 @@ pub fn show(edit app: App) {
     ui.label(page.path.join(" › "), style: title_style)
     ui.separator()
     if not page.notes.is_empty() {
-      show_notes(page.notes, room_for_notes(app.visit.place, screen_rows))
+      show_notes(page.notes, room_for_notes(page.notes_can_grow, screen_rows))
     }
 
     // Each page scrolls by itself.
@@ -89,11 +89,11 @@ fn is_back_pressed() -> Bool {
   ui.is_pressed(:escape, help: "back") or ui.is_pressed(:left) or ui.is_pressed(:backspace)
 }
 
-// However long the notes are, they leave room for the figures. Those on who shared an invoice may
-// list ten years' amounts, so they can have all but a few rows.
-fn room_for_notes(place: Place, screen_rows: Size) -> Size {
+// However long the notes are, they leave room for the figures. Those that can grow can have all but
+// a few rows.
+fn room_for_notes(can_grow: Bool, screen_rows: Size) -> Size {
   usual = screen_rows / 3
-  if place is :invoice(_, _) { max(usual, screen_rows - min_rows_without_notes) } else { usual }
+  if can_grow { max(usual, screen_rows - min_rows_without_notes) } else { usual }
 }
 
 fn show_notes(notes: [Text], room: Size) {

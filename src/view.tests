@@ -494,3 +494,65 @@ test "a part names the meter that divided it, if its own rule goes by something 
   expect words_after("i/x\r", files)
     .contains("278.125 of the 544.522 m³ of water that the building used")
 }
+
+fn with_new_water_rule(invoices: Str = "") -> Files {
+  fixture.with_bylaws(fixture.new_water_rule, invoices)
+}
+
+test "a working goes from the invoice to its part, its piece and the share" {
+  files = with_new_water_rule("X,Waterworks,Water,2025-07-01,2026-06-30,1000.00,")
+  expect screen_after("i/x\rn/okafor{down}\r", files) == """
+    The Okafors › 2026 › Water › X
+    Invoice X from Waterworks
+    1,000.00 for 2025-07-01 – 2026-06-30
+    The 2026 part, 1 Jan–30 Jun, has 278.125 of the 544.522 m³ of water that the
+    building used: 1,000.00 × 278.125 / 544.522 = 510.769078…, or 510.77 with a
+    leftover cent.
+    Piece           70% by water used: 510.77 × 70 / 100 = 357.539, or 357.54
+    with a leftover cent
+    Days            Apartment 1B was lived in 2026-01-01 – 2026-06-30
+    Meter before    1,043.2, read on 2025-12-31
+    Meter after     1,136.764, estimated for 2026-06-30 between the readings of
+    1,043.2 on 2025-12-31 and 1,231.88 on 2026-12-31
+    This share      93.564 m³
+    Whole building  278.125 m³
+    Fraction        93.564 / 278.125 = 33.6410%
+    Exact share     357.54 × 93.564 / 278.125 = 120.279991…
+    Rounding        In whole cents it's 120.27. That leaves 4 cents over among
+    the apartments, for the largest remainders, or the first of
+    equal ones. This share got one.
+    Charged         120.28
+    """
+}
+
+test "a working says which row was left out, and why" {
+  var files = with_new_water_rule("X,Waterworks,Water,2027-01-01,2027-01-31,100.00,")
+  read_all(edit files, "2027-01-31")
+  expect screen_after("/okafor\r/water\r\r", files) == """
+    The Okafors › 2027 › Water › X
+    Invoice X from Waterworks
+    100.00 for 2027-01-01 – 2027-01-31
+    Left out        70% by water used, since no water was used in 1 Jan–31 Jan.
+    The whole part goes to the remaining 30%.
+    Piece           30% equally: 100.00 × 30 / 30 = 100.00
+    Days            Apartment 1B was lived in 2027-01-01 – 2027-01-31
+    This share      31 days
+    Whole building  6 apartments × 31 days = 186
+    Fraction        31 / 186 = 16.6667%
+    Exact share     100.00 × 31 / 186 = 16.666666…
+    Rounding        In whole cents it's 16.66. That leaves 4 cents over among the
+    apartments, for the largest remainders, or the first of equal
+    ones. This share got one.
+    Charged         16.67
+    """
+  expect screen_after("i\r", files)
+    .contains("Left out: 70% by water used, since no water was used in 1 Jan–31 Jan.")
+}
+
+test "a part says why its invoice wasn't divided by the meter" {
+  var files = with_new_water_rule("X,Waterworks,Water,2027-12-31,2028-01-03,100.00,")
+  read_all(edit files, "2028-01-31")
+  expect words_after("i\r\r", files).contains(
+    "100.00 × 1 / 4 = 25.00. It goes by days, since no water was used in the whole period."
+  )
+}
