@@ -5,7 +5,7 @@ import ./display { money, money_if_any, percent, short_period, signed_money }
 import ./grid { Column }
 import ./ledger { Ledger, total_of }
 import ./occupancy { Payer }
-import ./page { Page, Place, Row, Table, without_accents }
+import ./page { Page, Place, Row, Section, Table, without_accents }
 import ./rules { Category }
 import ./sharing { Cents }
 
@@ -153,7 +153,14 @@ fn describe_payer(ledger: Ledger, payer: Payer) -> Text {
 
 pub fn category(ledger: Ledger, payer: Payer, year: Int, id: Size) -> Page {
   books = ledger.books
-  charges = ledger.charges(payer, year, id).sorted_by(charge => ledger.share(charge).period.first)
+  has_pieces = books.categories[id].rule_in(year) is some(rule) and rule.rows.size > 1
+  charges = ledger.charges(payer, year, id).sorted_by(
+    charge => (
+      ledger.part(charge).rule.rows.find(ledger.piece(charge).row)
+        else panic("it's a row of that rule"),
+      ledger.share(charge).period.first,
+    )
+  )
   rows = charges.map(charge => {
     invoice = books.invoices[charge.invoice]
     piece = ledger.piece(charge)
@@ -167,7 +174,8 @@ pub fn category(ledger: Ledger, payer: Payer, year: Int, id: Size) -> Page {
       percent(share.weight, piece.split.whole),
       money(share.cents),
     ]
-    Row { cells, link: :charge(charge) }
+    section = if has_pieces { some(Section { title: display.rule_row(piece.row) }) } else { none }
+    Row { cells, link: :charge(charge), section }
   })
 
   columns = [
@@ -175,7 +183,7 @@ pub fn category(ledger: Ledger, payer: Payer, year: Int, id: Size) -> Page {
     Column { title: "Supplier", content: :name },
     Column { title: "Apt", content: :name },
     Column { title: "Days", content: :dates },
-    Column { title: "Amount", content: :number },
+    Column { title: if has_pieces { "Piece" } else { "Amount" }, content: :number },
     Column { title: "Fraction", content: :number },
     Column { title: "Charged", content: :number, is_essential: true },
   ]

@@ -5,7 +5,7 @@ import ./display { exact_share, money, percent, short_period }
 import ./grid { Column }
 import ./ledger { Charge, Ledger }
 import ./meter { Meter }
-import ./page { Page, Row, Step, Table }
+import ./page { Page, Row, Section, Step, Table }
 import ./parts { Part, Piece }
 import ./rules { RuleRow }
 import ./years
@@ -53,6 +53,7 @@ pub fn sharers(books: Books, id: Size, year: Int) -> Page {
   part = invoice.parts[which]
   var rows = List<Row>()
   for nth, piece in part.pieces {
+    section = piece_section(part, nth)
     for apartment, portion in piece.split.portions {
       for at, share in portion.shares {
         cells: List<Text> = [
@@ -65,7 +66,7 @@ pub fn sharers(books: Books, id: Size, year: Int) -> Page {
           if piece.has_leftover_cent(share.weight, share.cents) { "*" } else { "" },
         ]
         line = Charge { invoice: id, part: which, piece: nth, apartment, share: at }
-        rows.push(Row { cells, link: :charge(line) })
+        rows.push(Row { cells, link: :charge(line), section })
       }
     }
   }
@@ -85,6 +86,10 @@ pub fn sharers(books: Books, id: Size, year: Int) -> Page {
   ]
   var notes = describe(books, invoice, part, gives_rule: true)
   if invoice.crosses_new_year() { notes.push(other_years_text(invoice, year)) }
+  if part.pieces.size > 1 {
+    notes.push("Pieces: {part.pieces.map(piece => money(piece.cost.amount)).join("; ")}.")
+  }
+
   notes.append(left_out(part).map(reason => "Left out: {reason}"))
   if rows.any(row => row.cells.last() == "*") {
     notes.push("A * marks a share that got a leftover cent.")
@@ -99,6 +104,23 @@ pub fn sharers(books: Books, id: Size, year: Int) -> Page {
     notes,
     notes_can_grow: true,  // They may list ten years' amounts.
     body: :table(Table(columns, rows, sharers_totals(part))),
+  }
+}
+
+// It's none if the rule has just one row.
+fn piece_section(part: Part, nth: Size) -> Section? {
+  if part.rule.rows.size == 1 { return none }
+  piece = part.pieces[nth]
+  basis = piece.row.measure.basis
+  unit: Text = match basis {
+    :equally => "days"
+    :by_area => "m² × days"
+    :by_meter(_) => piece.row.unit
+  }
+
+  Section {
+    title: "Piece {nth + 1}, {display.rule_row(piece.row)}",
+    total: "{money(piece.cost.amount)} for {display.weight(basis, piece.split.whole)} {unit}".trim(),
   }
 }
 

@@ -26,8 +26,12 @@ pub fn Place.in_year(self, year: Int) -> Place? {
   }
 }
 
-// A row has a cell for each column, and opens the page that `link` names.
-pub data Row { cells: List<Text>, link: Place }
+// Stands over a run of rows. `total` is what they come to, or is empty.
+pub data Section { title: Text, total: Text = "" }
+
+// A row has a cell for each column, and opens the page that `link` names. Either all of a table's
+// rows are in sections, or none is.
+pub data Row { cells: List<Text>, link: Place, section: Section? = none }
 
 // `totals` is a last row, which adds up the others.
 pub type Table {

@@ -6,6 +6,7 @@ import ./grid { Grid, gap }
 import ./page { Step, Table }
 
 const title_style = Style { color: :cyan, bold: true }
+const section_style = Style { color: :cyan }
 const strong = Style { bold: true }
 
 const step_label_width = 16
@@ -103,21 +104,36 @@ fn show_notes(notes: [Text], room: Size) {
 
 fn show_table(edit app: App, table: Table) {
   ui.with_size((width, height) => {
-    grid = table.grid.narrowed(width - scrollbar_width)
+    grid_width = width - scrollbar_width
+    grid = table.grid.narrowed(grid_width)
     show_row(grid, grid.columns.map(column => column.title), Style { underline: true })
 
     // The totals come right under the rows, unless those fill the screen.
     shown = copy app.visit.shown
-    list_height = min(shown.value.size, max(height - 3, 1))
-    selected = ui.list(
+    items = list_items(table, shown.value, grid_width)
+    pinned = pinned_title(table, shown.value, items, grid_width)
+    for line in pinned { ui.label(line, style: section_style) }
+
+    // A pinned title takes the place of the blank line at the bottom.
+    room = max(height - 2 - max(pinned.size, 1), 1)
+    current = items.find(:row(app.visit.selected)) else 0
+    chosen = ui.list(
       "rows",
-      shown.value.size,
-      app.visit.selected,
+      items.size,
+      current,
       takes_focus: false,
-      height: :fixed(list_height),
-      at => show_row(grid, table.rows[shown.value[at]].cells, Style {}),
+      height: :fixed(min(items.size, room)),
+      at => match items[at] {
+        :row(row) => show_row(grid, table.rows[shown.value[row]].cells, Style {})
+        :title(_, line) => ui.label(line, style: section_style)
+      },
     )
-    app.select(selected)
+
+    // The selection passes over a title, in the direction that it was going.
+    app.select(match items.get(chosen) else :row(0) {
+      :row(row) => row
+      :title(row, _) => if chosen < current { row - 1 } else { row }
+    })
 
     // A total under only some of its rows wouldn't add up.
     if shown.value.size == table.rows.size {
@@ -126,6 +142,56 @@ fn show_table(edit app: App, table: Table) {
       ui.label("{shown.value.size} of {table.rows.size} found", style: ui.theme().muted)
     }
   })
+}
+
+// What a table's list holds: a row, or a line of the title over one. A row is known by its position
+// among those that are shown.
+type Item = row(Size) | title(row: Size, line: Text)
+
+// The first section's title isn't an item, since it's pinned above the list.
+fn list_items(table: Table, shown: [Size], width: Int) -> List<Item> {
+  var items = List<Item>()
+  for at, row in shown {
+    if at > 0 and table.rows[row].section != table.rows[shown[at - 1]].section {
+      items.append(title_lines(table, shown, at, width).map(line => Item.title(at, line)))
+    }
+
+    items.push(:row(at))
+  }
+
+  items
+}
+
+// However far the list has scrolled, its top rows have their title in sight.
+fn pinned_title(table: Table, shown: [Size], items: [Item], width: Int) -> List<Text> {
+  (top, _) = ui.visible_items("rows")
+
+  // It's the title of what has just scrolled off. A search may have shortened the list since then.
+  item = items.get(max(top - 1, 0)) else items.last() else return []
+  var lines = match item {
+    :row(row) | :title(row, _) => title_lines(table, shown, row, width)
+  }
+
+  // It's as tall as any title, or scrolling would resize the list, which would scroll it again.
+  starts =
+    [Size(0)] + items.filter_map(each => if each is :title(row, _) { some(row) } else { none })
+  for row in starts {
+    lines.grow_to(title_lines(table, shown, row, width).size, "")
+  }
+
+  lines
+}
+
+// A section's total is left out while a search hides some rows, as the table's is.
+fn title_lines(table: Table, shown: [Size], at: Size, width: Int) -> List<Text> {
+  section = table.rows[shown[at]].section else return []
+  has_total = shown.size == table.rows.size and not section.total.is_empty()
+  wrapped(if has_total { "{section.title}: {section.total}" } else { section.title }, width)
+}
+
+fn wrapped(text: Str, width: Int) -> List<Text> {
+  tui.wrap([Run { text, style: Style {} }], max(width, 1))
+    .map(runs => Text(runs.map(run => run.text).join("").trim()))
 }
 
 fn show_steps(steps: [Step]) {

@@ -5,6 +5,7 @@ import ./ledger { Ledger }
 import ./load { Files, load }
 
 const down = "\x1b[B"
+const up = "\x1b[A"
 const escape = "\x1b"
 
 fn render(edit session: ui.Session, edit app: App) -> tui.Frame {
@@ -555,4 +556,84 @@ test "a part says why its invoice wasn't divided by the meter" {
   expect words_after("i\r\r", files).contains(
     "100.00 × 1 / 4 = 25.00. It goes by days, since no water was used in the whole period."
   )
+}
+
+test "a category lists each share under its piece" {
+  expect screen_after("/okafor\r/water\r", with_new_water_rule()) == """
+    The Okafors › 2026 › Water
+    Shared 30% equally and 70% by water used. Up 124.18 on 2025.
+    In 2025 it was shared by water used.
+    The building's cost went from 2,167.29 to 2,220.84, which adds 14.33.
+    The share of it went from 26.7671% to 31.7132%, which adds 109.85.
+    Invoice  Supplier    Apt  Days           Piece  Fraction  Charged
+    30% equally
+    W-8206   Waterworks  1B   1 Jan–30 Jun  341.92  16.6667%    56.99
+    W-8619   Waterworks  1B   1 Jul–31 Dec  324.33  16.6667%    54.06
+    70% by water used
+    W-8206   Waterworks  1B   1 Jan–30 Jun  797.82  33.6410%   268.39
+    W-8619   Waterworks  1B   1 Jul–31 Dec  756.77  42.9272%   324.86
+    Total                                                      704.30
+    """
+}
+
+test "an invoice is one row of its year, and who shared it has each piece and the part's total" {
+  files = fixture.with_lift_credit()
+  expect screen_after("pi", files).lines().count(line => line.starts_with("L-2")) == 1
+  expect screen_after("pi/l-2\r", files) == """
+    Invoices 2025 › Lift › L-2
+    Credit note L-2 from Lifts Ltd
+    -100.01 for 2025-03-01 – 2025-03-31, shared 50% equally and 50% by floor area
+    among lift
+    Pieces: -50.01; -50.00.
+    A * marks a share that got a leftover cent.
+    Paid by           Apt  Days          Counts for  Fraction  Charged
+    Piece 1, 50% equally: -50.01 for 186 days
+    Ingrid Åberg      1A   1 Mar–31 Mar          31  16.6667%    -8.34  *
+    The Okafors       1B   1 Mar–31 Mar          31  16.6667%    -8.34  *
+    Tomás Reyes       2A   1 Mar–31 Mar          31  16.6667%    -8.34  *
+    Mei and Jun Chen  2B   1 Mar–31 Mar          31  16.6667%    -8.33
+    Hanna Müller      3A   1 Mar–31 Mar          31  16.6667%    -8.33
+    The Haddads       3B   1 Mar–31 Mar          31  16.6667%    -8.33
+    Piece 2, 50% by floor area among lift: -50.00 for 8,548.25 m² × days
+    Tomás Reyes       2A   1 Mar–31 Mar    1,503.50  17.5884%    -8.79
+    Mei and Jun Chen  2B   1 Mar–31 Mar    2,232.00  26.1106%   -13.06  *
+    Hanna Müller      3A   1 Mar–31 Mar    1,991.75  23.3001%   -11.65
+    The Haddads       3B   1 Mar–31 Mar    2,821.00  33.0009%   -16.50
+    Total                                                      -100.01
+    """
+}
+
+test "a search keeps the pieces' titles, and hides their totals" {
+  expect screen_after("pi/l-2\r/haddad", fixture.with_lift_credit()).ends_with("""
+    Piece 1, 50% equally
+    The Haddads       3B   1 Mar–31 Mar          31  16.6667%    -8.33
+    Piece 2, 50% by floor area among lift
+    The Haddads       3B   1 Mar–31 Mar    2,821.00  33.0009%   -16.50
+    2 of 10 found
+    """)
+}
+
+test "the arrows reach every share, and the title above the selected one is always its own" {
+  // The second piece's title takes two lines.
+  group = "those who use the lift in the east wing of the building"
+  var files = fixture.with_bylaws(
+    "Lift,equal,,20,,\nLift,area,,50,{group},\nLift,water,m³,30,,",
+    "L-1,Lifts Ltd,Lift,2026-01-01,2026-12-31,1000.00,",
+    fixture.lift.map(((apartment, _)) => (apartment, group[..])),
+  )
+  var app = App(Ledger(load(files))), session = ui.Session.new((80, 24))
+  _ = render(edit session, edit app)
+  session.send_keys("i/l-1\r")
+  rows = List.filled_by(31, at => at)
+  for step, row in rows + rows.reversed()[1..] {
+    frame = render(edit session, edit app)
+    expect app.visit.selected == row
+    lines = frame.text().lines().map(line => Text(line.trim()))
+    at = try lines.find_where(line => line.starts_with(ui.highlighted_text(frame).trim()))
+    piece = if row < 11 { 1 } else if row < 20 { 2 } else { 3 }
+    expect lines[..at].last_where(line => line.starts_with("Piece ")) is some(title)
+      and title.starts_with("Piece {piece},")
+    expect lines.any(line => line.starts_with("Total") and line.ends_with("1,000.00"))
+    session.send_keys(if step < 30 { down } else { up })
+  }
 }
