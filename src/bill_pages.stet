@@ -18,9 +18,9 @@ fn Totals.change(self) -> Cents { (@now else 0) - (@before else 0) }
 
 // Builds a table whose rows each have some labels and then their totals. The year before is left
 // out if the books don't have it, since everything would seem to have gone up.
-fn comparison(ledger: Ledger, year: Int, label_titles: [Text], lines: [Line]) -> Table {
+fn comparison(ledger: Ledger, year: Int, label_columns: [Column], lines: [Line]) -> Table {
   compares = ledger.years.has(year - 1)
-  var columns = label_titles.map(title => Column { title, content: :name })
+  var columns = copy label_columns
   columns[0].is_essential = true
   if compares {
     columns.push(Column { title: "{year - 1}", content: :number })
@@ -31,7 +31,7 @@ fn comparison(ledger: Ledger, year: Int, label_titles: [Text], lines: [Line]) ->
 
   rows =
     lines.map(line => Row { cells: line.labels + line.totals.cells(compares), link: line.link })
-  var labels = List.filled(label_titles.size, Text())
+  var labels = List.filled(label_columns.size, Text())
   labels[0] = "Total"
   Table(columns, rows, labels + sum_of(lines).cells(compares))
 }
@@ -74,10 +74,8 @@ pub fn households(ledger: Ledger, year: Int) -> Page {
     lines.push(Line { labels, totals, link: :bill(payer, year) })
   }
 
-  Page {
-    path: ["Households {year}"],
-    body: :table(comparison(ledger, year, ["Household", "Member", "Apartment"], lines)),
-  }
+  columns = ["Household", "Member", "Apartment"].map(title => Column { title, content: :name })
+  Page { path: ["Households {year}"], body: :table(comparison(ledger, year, columns, lines)) }
 }
 
 // Returns the names of the apartments that each household had in the two years that are compared.
@@ -101,16 +99,22 @@ pub fn bill(ledger: Ledger, payer: Payer, year: Int) -> Page {
     totals = category_totals(ledger, payer, year, id)
     if totals.before is none and totals.now is none { continue }
     rule = each.rule_in(year) else panic("there's a rule from a category's first charge on")
-    labels: List<Text> = [each.name, display.rule(rule)]
+    labels: List<Text> = [each.name, display.short_rule(rule)]
     lines.push(Line { labels, totals, link: :category(payer, year, id) })
   }
 
+  // A plain rule is known by its first words, but others have to be read to their end.
+  is_plain = ledger.books.categories.all(each => each.is_plain())
+  columns = [
+    Column { title: "Category", content: :name },
+    Column { title: "Shared", content: if is_plain { :name } else { :phrase } },
+  ]
   var notes: List<Text> = [describe_payer(ledger, payer)]
   if explain_bill(lines, year) is some(reason) { notes.insert(0, reason) }
   Page {
     path: [ledger.books.payer_name(payer), "{year}"],
     notes,
-    body: :table(comparison(ledger, year, ["Category", "Shared"], lines)),
+    body: :table(comparison(ledger, year, columns, lines)),
   }
 }
 

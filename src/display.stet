@@ -69,6 +69,23 @@ pub fn rule(how: Rule) -> Text {
   "{rows[..rows.size - 1].join(", ")} and {rows[rows.size - 1]}"
 }
 
+// The same in fewer words if it has several rows, for a table.
+pub fn short_rule(how: Rule) -> Text {
+  if how.rows.size == 1 { return rule(how) }
+  rows = how.rows.map(row => {
+    basis: Text = match row.measure.basis {
+      :equally => "equally"
+      :by_area => "by area"
+      :by_meter(name) => "by {name}"
+    }
+
+    group = row.measure.among.map(name => " ({name})") else ""
+    "{percentage(row.percent)}% {basis}{group}"
+  })
+
+  rows.join(", ")
+}
+
 pub fn rule_row(row: RuleRow) -> Text { "{percentage(row.percent)}% {measure(row.measure)}" }
 
 pub fn percentage(hundredths: Int) -> Text {

@@ -1,13 +1,18 @@
 // Lays out rows of text in columns, for a screen of a given width.
 import unicode { display_width }
+import extra/tui { Run, Style }
 
 pub const gap = "  "
 
 // However little room there is, this much of a name is shown.
 const min_name_width = 6
 
-// Only names are shortened on a narrow screen, since a part of a number or a date would mislead.
-pub type Content = name | dates | number | change
+// A phrase would take too many lines in a column that's narrower than this.
+const min_phrase_width = 16
+
+// Only names are shortened on a narrow screen, since a part of a number or a date would mislead. A
+// phrase goes on to further lines instead.
+pub type Content = name | phrase | dates | number | change
 
 // A column that isn't essential is left out if there's no room for it.
 pub data Column { title: Text, content: Content, is_essential: Bool = false }
@@ -51,17 +56,39 @@ pub fn Grid.narrowed(self, room: Int) -> Grid {
 }
 
 fn Grid.least_width(self, at: Size) -> Int {
-  if @columns[at].content is :name { min(@widths[at], min_name_width) } else { @widths[at] }
+  match @columns[at].content {
+    :name => min(@widths[at], min_name_width)
+    :phrase => min(@widths[at], min_phrase_width)
+    :dates | :number | :change => @widths[at]
+  }
 }
 
 fn row_width(widths: [Int], shown: [Size]) -> Int {
   shown.sum(at => widths[at]) + gap.size * (shown.size - 1)
 }
 
+// Returns the cells of each line that a row takes. That's one, unless a phrase doesn't fit.
+pub fn Grid.lines(self, cells: [Text]) -> List<List<Text>> {
+  var lines: List<List<Text>> = [copy cells]
+  for at in @shown.filter(each => @columns[each].content is :phrase) {
+    for line, text in wrapped(cells[at], @widths[at]) {
+      lines.grow_to(line + 1, List.filled(cells.size, Text()))
+      lines[line][at] = text
+    }
+  }
+
+  lines
+}
+
+pub fn wrapped(text: Str, width: Int) -> List<Text> {
+  tui.wrap([Run { text, style: Style {} }], max(width, 1))
+    .map(runs => Text(runs.map(run => run.text).join("").trim()))
+}
+
 // Pads or cuts the text to the width of that column.
 pub fn Grid.cell(self, column: Size, text: Str) -> Text {
   match @columns[column].content {
-    :name | :dates => unicode.fit(text, @widths[column])
+    :name | :phrase | :dates => unicode.fit(text, @widths[column])
     :number | :change => unicode.pad_start(text, @widths[column])
   }
 }

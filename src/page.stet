@@ -63,7 +63,7 @@ pub fn Table.find(self, query: Str) -> List<Size> {
   all.filter(at => {
     var names = ""
     for column, cell in @rows[at].cells {
-      if @grid.columns[column].content is :name { names.add("{without_accents(cell)} ") }
+      if @grid.columns[column].content is :name | :phrase { names.add("{without_accents(cell)} ") }
     }
 
     wanted.words().all(word => names.contains(word))

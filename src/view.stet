@@ -2,7 +2,7 @@
 import extra/term_ui as ui
 import extra/tui { Run, Style }
 import ./app { App, Move }
-import ./grid { Grid, gap }
+import ./grid { Grid, gap, wrapped }
 import ./page { Step, Table }
 
 const title_style = Style { color: :cyan, bold: true }
@@ -116,13 +116,19 @@ fn show_table(edit app: App, table: Table) {
 
     // A pinned title takes the place of the blank line at the bottom.
     room = max(height - 2 - max(pinned.size, 1), 1)
+    needed = items.first_items(room).sum(item => if item is :row(row) {
+      grid.lines(table.rows[shown.value[row]].cells).size
+    } else {
+      1
+    })
+
     current = items.find(:row(app.visit.selected)) else 0
     chosen = ui.list(
       "rows",
       items.size,
       current,
       takes_focus: false,
-      height: :fixed(min(items.size, room)),
+      height: :fixed(min(needed, room)),
       at => match items[at] {
         :row(row) => show_row(grid, table.rows[shown.value[row]].cells, Style {})
         :title(_, line) => ui.label(line, style: section_style)
@@ -189,11 +195,6 @@ fn title_lines(table: Table, shown: [Size], at: Size, width: Int) -> List<Text> 
   wrapped(if has_total { "{section.title}: {section.total}" } else { section.title }, width)
 }
 
-fn wrapped(text: Str, width: Int) -> List<Text> {
-  tui.wrap([Run { text, style: Style {} }], max(width, 1))
-    .map(runs => Text(runs.map(run => run.text).join("").trim()))
-}
-
 fn show_steps(steps: [Step]) {
   ui.scroll(
     "steps",
@@ -207,6 +208,10 @@ fn show_steps(steps: [Step]) {
 }
 
 fn show_row(grid: Grid, cells: [Text], style: Style) {
+  for line in grid.lines(cells) { show_line(grid, line, style) }
+}
+
+fn show_line(grid: Grid, cells: [Text], style: Style) {
   var runs = List<Run>()
   for at in grid.shown {
     cell = cells[at]

@@ -637,3 +637,25 @@ test "the arrows reach every share, and the title above the selected one is alwa
     session.send_keys(if step < 30 { down } else { up })
   }
 }
+
+test "a bill has one line for a category, and the whole of its rule" {
+  files = fixture.with_bylaws(
+    fixture.new_water_rule
+      + "Lift,equal,,50,,\nLift,area,,50,lift,\nHeating,area,,12.5,lift,2026\n"
+      + "Heating,equal,,20.83,,2026\nHeating,water,,66.67,lift,2026",
+    "L-2,Lifts Ltd,Lift,2025-03-01,2025-03-31,-100.01,",
+    fixture.lift,
+  )
+  expect screen_after("/okafor\r", files).lines()[3..].join("\n") == """
+    Category   Shared                                     2025      2026   Change
+    Heating    12.5% by area (lift), 20.83% equally,  1,018.48    238.82  -779.66
+    66.67% by water (lift)
+    Water      30% equally, 70% by water                580.12    704.30  +124.18
+    Insurance  by floor area                            334.34    358.86   +24.52
+    Repairs    by floor area                             70.23    265.29  +195.06
+    Cleaning   equally                                  303.34    293.34   -10.00
+    Lift       50% equally, 50% by area (lift)           -8.34         –    +8.34
+    Total                                             2,298.17  1,860.61  -437.56
+    """
+  expect screen_after("/okafor\r{down}\r", files).starts_with("The Okafors › 2026 › Water\n")
+}
