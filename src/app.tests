@@ -74,9 +74,9 @@ test "every total is the sum of what's below it, from the bills and from the inv
 test "every page adds up, whatever the apartments, moves, readings and rules" (seed: u64) {
   made = generated.cooperative(seed)
   ledger = Ledger(load(made.files(seed)))
-  pieces = made.papers.flat_map(paper => model.pieces(made, paper))
+  parts = made.papers.flat_map(paper => model.parts(made, paper))
   for year in ledger.years {
-    total = pieces.filter(piece => piece.year == year).sum(piece => piece.cents)
+    total = parts.filter(part => part.year == year).sum(part => part.cents)
     expect check_page(ledger, :households(year), year) == total
     expect check_page(ledger, :invoices(year), year) == total
   }

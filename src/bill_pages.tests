@@ -27,12 +27,12 @@ fn Case.billed(self, payer: Payer, year: Int, topic: Int? = none) -> List<model.
   @lines.filter(line => {
     paper = @made.papers[line.paper]
     line.member == @member(payer)
-      and line.piece.year == year
+      and line.part.year == year
       and (topic is none or topic == paper.topic)
   })
 }
 
-fn Case.has_invoices(self, year: Int) -> Bool { @lines.any(line => line.piece.year == year) }
+fn Case.has_invoices(self, year: Int) -> Bool { @lines.any(line => line.part.year == year) }
 
 fn total(lines: [model.Line]) -> Int { lines.sum(line => line.cents) }
 
@@ -156,16 +156,16 @@ fn category_row(made: Cooperative, line: model.Line, year: Int) -> List<Text> {
     paper.supplier,
     made.flats[line.flat].name,
     days_text(line.first, line.last, year),
-    "{if paper.crosses_new_year() { "part " } else { "" }}{cents_text(line.piece.cents)}",
+    "{if paper.crosses_new_year() { "part " } else { "" }}{cents_text(line.part.cents)}",
     percent_text(line.weight, line.whole),
     cents_text(line.cents),
   ]
 }
 
 fn Case.year_of(self, payer: Payer, year: Int, topic: Int) -> causes.Year {
-  pieces = model.pieces_in(@lines, year).filter(((id, _)) => @made.papers[id].topic == topic)
+  parts = model.parts_in(@lines, year).filter(((id, _)) => @made.papers[id].topic == topic)
   causes.Year {
-    building: pieces.sum(((_, piece)) => piece.cents),
+    building: parts.sum(((_, part)) => part.cents),
     charged: total(@billed(payer, year, topic)),
   }
 }

@@ -50,7 +50,7 @@ fn shares_in(books: Books) -> List<Seen> {
 fn modeled(made: generated.Cooperative) -> List<Seen> {
   model.lines(made).map(line => Seen {
     invoice: line.paper,
-    year: line.piece.year,
+    year: line.part.year,
     apartment: line.flat,
     member: line.member.map(at => made.members[at].number),
     first: line.first,
@@ -78,7 +78,7 @@ test "a year in which no meter moved has no shares, and the other years have the
 
   made.papers = [paper]
   made.topics[paper.topic].basis = :meter(0)
-  idle = model.pieces(made, paper)[Int(seed % 5)]
+  idle = model.parts(made, paper)[Int(seed % 5)]
   for edit flat in made.flats {
     marks = copy flat.meters[0]
     days = Set.of(marks.map(mark => mark.day) + [idle.first - 1, idle.last]).keys().sorted()
@@ -117,7 +117,7 @@ test "generated books have the cases that are hard to share" {
     lines = model.lines(made)
     for at, line in lines {
       paper = made.papers[line.paper]
-      if line.first > line.piece.first
+      if line.first > line.part.first
           and line.member is some(new)
           and lines[at - 1].member is some(earlier) {
         _ = met.add(if new == earlier { "two stays in a row" } else { "a handover" })
@@ -127,7 +127,7 @@ test "generated books have the cases that are hard to share" {
         is_read = made.flats[line.flat].meters[which].any(mark => mark.day == line.last)
         place = if line.last == paper.last {
           "the period's end"
-        } else if line.last == line.piece.last {
+        } else if line.last == line.part.last {
           "New Year"
         } else {
           "a move"
@@ -142,7 +142,7 @@ test "generated books have the cases that are hard to share" {
         _ = met.add("a credit's cent within an apartment")
       }
 
-      if paper.first < line.piece.first { _ = met.add("New Year") }
+      if paper.first < line.part.first { _ = met.add("New Year") }
     }
   }
 

@@ -47,7 +47,7 @@ fn expected_weights(made: Cooperative, line: Line) -> List<Text> {
   paper = made.papers[line.paper]
   flat = made.flats[line.flat]
   own_days = counted(line.last - line.first + 1, "day")
-  all_days = counted(line.piece.last - line.piece.first + 1, "day")
+  all_days = counted(line.part.last - line.part.first + 1, "day")
   own = trimmed(line.weight, weight_places(made, line))
   whole = trimmed(line.whole, weight_places(made, line))
   match made.topics[paper.topic].basis {
@@ -95,34 +95,34 @@ fn expected_rounding(amount: Int, line: Line, is_whole_flat: Bool) -> Text {
 }
 
 fn expected_steps(made: Cooperative, line: Line) -> List<Text> {
-  piece = line.piece
+  part = line.part
   flat = made.flats[line.flat].name
   places = weight_places(made, line)
   state = if line.member is none { "empty" } else { "lived in" }
-  is_whole_flat = line.first == piece.first and line.last == piece.last
+  is_whole_flat = line.first == part.first and line.last == part.last
   var steps: List<Text> = [
     "Days: Apartment {flat} was {state} {date_of(line.first)} – {date_of(line.last)}",
   ]
   steps.append(expected_weights(made, line))
   fraction = "{trimmed(line.weight, places)} / {trimmed(line.whole, places)}"
   steps.push("Fraction: {fraction} = {percent_text(line.weight, line.whole)}")
-  steps.push("Exact share: {expected_product(piece.cents, line.weight, line.whole, places)}")
+  steps.push("Exact share: {expected_product(part.cents, line.weight, line.whole, places)}")
   if not is_whole_flat {
-    product = expected_product(piece.cents, line.flat_weight, line.whole, places)
+    product = expected_product(part.cents, line.flat_weight, line.whole, places)
     steps.push(
-      "All of {flat}: {product}, charged as {cents_text(line.flat_rounded.cents(piece.cents))}"
+      "All of {flat}: {product}, charged as {cents_text(line.flat_rounded.cents(part.cents))}"
     )
   }
 
-  steps.push("Rounding: {expected_rounding(piece.cents, line, is_whole_flat)}")
+  steps.push("Rounding: {expected_rounding(part.cents, line, is_whole_flat)}")
   steps.push("Charged: {cents_text(line.cents)}")
   steps
 }
 
-// All that a page says of the whole paper and of this piece, after its heading.
+// All that a page says of the whole paper and of this part, after its heading.
 fn expected_notes(made: Cooperative, line: Line) -> List<Text> {
   paper = made.papers[line.paper]
-  piece = line.piece
+  part = line.part
   topic = made.topics[paper.topic]
   rule = match topic.basis {
     :equal => "equally"
@@ -136,28 +136,28 @@ fn expected_notes(made: Cooperative, line: Line) -> List<Text> {
   places = if topic.basis is :meter(_) { 3 } else { 0 }
   unit = if topic.unit.is_empty() { "" } else { "{topic.unit} " }
   measure = if topic.basis is :meter(_) { "{unit}that the building used" } else { "days" }
-  exact = i128(paper.cents) * piece.weight
-  ending = if exact % piece.whole == 0 {
+  exact = i128(paper.cents) * part.weight
+  ending = if exact % part.whole == 0 {
     ""
-  } else if exact / piece.whole == piece.cents {
-    ", or {cents_text(piece.cents)} in whole cents"
+  } else if exact / part.whole == part.cents {
+    ", or {cents_text(part.cents)} in whole cents"
   } else {
-    ", or {cents_text(piece.cents)} with a leftover cent"
+    ", or {cents_text(part.cents)} with a leftover cent"
   }
 
-  own = "The {piece.year} part, {days_text(piece.first, piece.last, piece.year)}, has "
-    + "{trimmed(piece.weight, places)} of the {trimmed(piece.whole, places)} {measure}: "
-    + "{expected_product(paper.cents, piece.weight, piece.whole, places)}{ending}."
+  own = "The {part.year} part, {days_text(part.first, part.last, part.year)}, has "
+    + "{trimmed(part.weight, places)} of the {trimmed(part.whole, places)} {measure}: "
+    + "{expected_product(paper.cents, part.weight, part.whole, places)}{ending}."
   [whole, own]
 }
 
 fn expected_other_years(all: [Line], paper: generated.Paper, line: Line) -> Text {
   var others = List<Text>()
   for year in date_of(paper.first).year..=date_of(paper.last).year {
-    if year == line.piece.year { continue }
-    found = all.first_where(each => each.paper == line.paper and each.piece.year == year)
+    if year == line.part.year { continue }
+    found = all.first_where(each => each.paper == line.paper and each.part.year == year)
     others.push(
-      "{found.map(each => cents_text(each.piece.cents)) else "nothing was used"} in {year}"
+      "{found.map(each => cents_text(each.part.cents)) else "nothing was used"} in {year}"
     )
   }
 
@@ -173,7 +173,7 @@ test "a charge's page works out the model's fraction, exact share and leftover c
     page = charge(ledger, charges[at])
     expect page.path == [
       payer_text(made, line.member),
-      "{line.piece.year}",
+      "{line.part.year}",
       made.topics[paper.topic].name,
       paper.number,
     ]
@@ -189,17 +189,17 @@ test "an invoice's page lists the model's shares, and stars those with a leftove
   made = generated.cooperative(seed)
   books = load(made.files(seed))
   all_lines = model.lines(made)
-  for lines in all_lines.chunks_by(line => (line.paper, line.piece.year)) {
+  for lines in all_lines.chunks_by(line => (line.paper, line.part.year)) {
     id = lines[0].paper
-    piece = lines[0].piece
+    part = lines[0].part
     places = weight_places(made, lines[0])
-    page = sharers(books, id, piece.year)
+    page = sharers(books, id, part.year)
     :table(table) = page.body else panic("it's a table")
     expect table.rows.map(row => row.cells) == lines.map(
       line => [
         payer_text(made, line.member),
         made.flats[line.flat].name,
-        days_text(line.first, line.last, piece.year),
+        days_text(line.first, line.last, part.year),
         fixed(line.weight, places),
         percent_text(line.weight, line.whole),
         cents_text(line.cents),
@@ -209,11 +209,11 @@ test "an invoice's page lists the model's shares, and stars those with a leftove
     expect table.rows.map(row => row.link)
       == all_charges(books)
         .filter(
-          each => each.invoice == id and books.invoices[id].parts[each.part].year() == piece.year
+          each => each.invoice == id and books.invoices[id].parts[each.part].year() == part.year
         )
         .map(each => Place.charge(each))
     expect table.totals
-      == ["Total", "", "", fixed(lines[0].whole, places), "100.0000%", cents_text(piece.cents), ""]
+      == ["Total", "", "", fixed(lines[0].whole, places), "100.0000%", cents_text(part.cents), ""]
     var notes = expected_notes(made, lines[0])
     paper = made.papers[id]
     if paper.crosses_new_year() { notes.push(expected_other_years(all_lines, paper, lines[0])) }
@@ -233,20 +233,20 @@ test "a year lists each of its invoices once, with that year's days and amount" 
   made = generated.cooperative(seed)
   books = load(made.files(seed))
   all_lines = model.lines(made)
-  for (id, piece) in [2023, 2024, 2025, 2026, 2027].flat_map(
-    year => model.pieces_in(all_lines, year)
+  for (id, part) in [2023, 2024, 2025, 2026, 2027].flat_map(
+    year => model.parts_in(all_lines, year)
   ) {
     paper = made.papers[id]
-    year = piece.year
+    year = part.year
     :table(table) = invoices(books, year).body else panic("it's a table")
-    expect table.rows.size == model.pieces_in(all_lines, year).size
+    expect table.rows.size == model.parts_in(all_lines, year).size
     expect table.rows.first_where(row => row.link == :invoice(id, year)) is some(row)
       and row.cells == [
         paper.number,
         paper.supplier,
         made.topics[paper.topic].name,
-        days_text(piece.first, piece.last, year),
-        cents_text(piece.cents),
+        days_text(part.first, part.last, year),
+        cents_text(part.cents),
         if paper.crosses_new_year() { "part" } else { "" },
       ]
     kind = if paper.cents < 0 { "Credit note" } else { "Invoice" }

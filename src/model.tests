@@ -10,13 +10,13 @@ pub fn Rounded.cents(self, amount: Int) -> Int {
 }
 
 // A paper's days in one year. `weight` over `whole` is that year's fraction of the paper.
-pub data Piece { year: Int, first: Int, last: Int, weight: Int, whole: Int = 0, cents: Int = 0 }
+pub data Part { year: Int, first: Int, last: Int, weight: Int, whole: Int = 0, cents: Int = 0 }
 
 // A run of days in one flat. `member` is none if it was empty, and `whole` is the building's
 // weight.
 pub data Line {
   paper: Int,
-  piece: Piece,
+  part: Part,
   flat: Int,
   member: Int?,
   first: Int,
@@ -46,23 +46,23 @@ pub fn level(marks: [Mark], day: Int) -> Int {
 }
 
 // There are none if nothing was used.
-pub fn pieces(made: Cooperative, paper: Paper) -> List<Piece> {
-  var found = List<Piece>()
+pub fn parts(made: Cooperative, paper: Paper) -> List<Part> {
+  var found = List<Part>()
   for day in paper.first..=paper.last {
     year: Int = date_of(day).year
-    if found.last()?.year != year { found.push(Piece { year, first: day, last: day, weight: 0 }) }
-    edit piece = found[found.size - 1]
-    piece.last = day
-    piece.weight += if made.topics[paper.topic].basis is :meter(at) {
+    if found.last()?.year != year { found.push(Part { year, first: day, last: day, weight: 0 }) }
+    edit part = found[found.size - 1]
+    part.last = day
+    part.weight += if made.topics[paper.topic].basis is :meter(at) {
       made.flats.sum(flat => level(flat.meters[at], day) - level(flat.meters[at], day - 1))
     } else {
       1
     }
   }
 
-  found.retain(piece => piece.weight > 0)
+  found.retain(part => part.weight > 0)
   if found.is_empty() { return [] }
-  weights = found.map(piece => piece.weight)
+  weights = found.map(part => part.weight)
   for at, rounded in hand_out(paper.cents, paper.cents, weights, weights.sum()) {
     found[at].whole = weights.sum()
     found[at].cents = rounded.cents(paper.cents)
@@ -71,9 +71,9 @@ pub fn pieces(made: Cooperative, paper: Paper) -> List<Piece> {
   found
 }
 
-// Returns the position of each paper that has a piece in that year, with that piece.
-pub fn pieces_in(all: [Line], year: Int) -> List<(Int, Piece)> {
-  var found = all.filter(line => line.piece.year == year).map(line => (line.paper, line.piece))
+// Returns the position of each paper that has a part in that year, with that part.
+pub fn parts_in(all: [Line], year: Int) -> List<(Int, Part)> {
+  var found = all.filter(line => line.part.year == year).map(line => (line.paper, line.part))
   found.dedup()
   found
 }
@@ -81,9 +81,9 @@ pub fn pieces_in(all: [Line], year: Int) -> List<(Int, Piece)> {
 // Days in a row that belong to the same tenancy, or to none.
 data Run { tenancy: Int?, first: Int, last: Int, weight: Int }
 
-fn runs(made: Cooperative, paper: Paper, piece: Piece, flat: Flat) -> List<Run> {
+fn runs(made: Cooperative, paper: Paper, part: Part, flat: Flat) -> List<Run> {
   var found = List<Run>()
-  for day in piece.first..=piece.last {
+  for day in part.first..=part.last {
     tenancy: Int? = flat.tenancies.find_where(each => each.first <= day <= (each.last else day))
     if found.is_empty() or found[found.size - 1].tenancy != tenancy {
       found.push(Run { tenancy, first: day, last: day, weight: 0 })
@@ -129,31 +129,31 @@ fn hand_out(total: Int, amount: Int, weights: [Int], whole: Int) -> List<Rounded
 pub fn lines(made: Cooperative) -> List<Line> {
   var all = List<Line>()
   for id, paper in made.papers {
-    for piece in pieces(made, paper) { all.append(lines_of(made, id, piece)) }
+    for part in parts(made, paper) { all.append(lines_of(made, id, part)) }
   }
 
   all
 }
 
-fn lines_of(made: Cooperative, id: Int, piece: Piece) -> List<Line> {
+fn lines_of(made: Cooperative, id: Int, part: Part) -> List<Line> {
   var all = List<Line>()
-  by_flat = made.flats.map(flat => runs(made, made.papers[id], piece, flat))
+  by_flat = made.flats.map(flat => runs(made, made.papers[id], part, flat))
   weights = by_flat.map(own => own.sum(run => run.weight))
   whole = weights.sum()
-  for flat, flat_rounded in hand_out(piece.cents, piece.cents, weights, whole) {
+  for flat, flat_rounded in hand_out(part.cents, part.cents, weights, whole) {
     own = by_flat[flat]
-    total = flat_rounded.cents(piece.cents)
-    for at, rounded in hand_out(total, piece.cents, own.map(run => run.weight), whole) {
+    total = flat_rounded.cents(part.cents)
+    for at, rounded in hand_out(total, part.cents, own.map(run => run.weight), whole) {
       all.push(Line {
         paper: id,
-        piece,
+        part,
         flat,
         member: own[at].tenancy.map(which => made.flats[flat].tenancies[which].member),
         first: own[at].first,
         last: own[at].last,
         weight: own[at].weight,
         whole,
-        cents: rounded.cents(piece.cents),
+        cents: rounded.cents(part.cents),
         rounded,
         flat_weight: weights[flat],
         flat_rounded,
