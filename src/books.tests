@@ -7,6 +7,7 @@ import ./model
 data Seen {
   invoice: Int,
   year: Int,
+  piece: Int,
   apartment: Int,
   member: Text?,
   first: Int,
@@ -20,12 +21,13 @@ fn shares_in(books: Books) -> List<Seen> {
   var seen = List<Seen>()
   for id, invoice in books.invoices {
     for part in invoice.parts {
-      for piece in part.pieces {
+      for nth, piece in part.pieces {
         for apartment, portion in piece.split.portions {
           for share in portion.shares {
             seen.push(Seen {
               invoice: id,
               year: part.year(),
+              piece: nth,
               apartment,
               member: if share.payer is :household(at) {
                 books.households[at].member
@@ -51,6 +53,7 @@ fn modeled(made: generated.Cooperative) -> List<Seen> {
   model.lines(made).map(line => Seen {
     invoice: line.paper,
     year: line.part.year,
+    piece: line.piece.nth,
     apartment: line.flat,
     member: line.member.map(at => made.members[at].number),
     first: line.first,
@@ -62,7 +65,7 @@ fn modeled(made: generated.Cooperative) -> List<Seen> {
 }
 
 test "the shares of generated books match a model that goes day by day" (seed: u64) {
-  made = generated.cooperative(seed)
+  made = generated.cooperative(seed, has_bylaws: each(false, true))
   expect shares_in(load(made.files(seed))) == modeled(made)
 }
 
@@ -77,7 +80,7 @@ test "a year in which no meter moved has no shares, and the other years have the
   }
 
   made.papers = [paper]
-  made.topics[paper.topic].basis = :meter(0)
+  made.topics[paper.topic].share_by(:meter(0))
   idle = model.parts(made, paper)[Int(seed % 5)]
   for edit flat in made.flats {
     marks = copy flat.meters[0]
@@ -99,7 +102,7 @@ test "when an apartment stands empty, the cooperative pays for it and nobody els
   seed: u64,
   choice: u8,
 ) {
-  var made = generated.cooperative(seed)
+  var made = generated.cooperative(seed, has_bylaws: each(false, true))
   before = shares_in(load(made.files(seed)))
   emptied = Int(choice) % made.flats.size
   made.flats[emptied].tenancies.clear()
@@ -123,7 +126,7 @@ test "generated books have the cases that are hard to share" {
         _ = met.add(if new == earlier { "two stays in a row" } else { "a handover" })
       }
 
-      if made.topics[paper.topic].basis is :meter(which) {
+      if line.piece.clause.basis is :meter(which) {
         is_read = made.flats[line.flat].meters[which].any(mark => mark.day == line.last)
         place = if line.last == paper.last {
           "the period's end"
@@ -159,5 +162,73 @@ test "generated books have the cases that are hard to share" {
     "an estimate at the period's end",
     "no use",
     "two stays in a row",
+  ]
+}
+
+test "leaving out the rules from later years changes no share of an earlier one" (
+  seed: u64,
+  choice: u8,
+) {
+  year = 2023 + Int(choice) % 4
+  var made = generated.cooperative(seed, has_bylaws: true)
+  var earlier = copy made
+  for edit topic in earlier.topics {
+    topic.bylaws.retain(each => (each.from_year else year) <= year)
+  }
+
+  // Both get the readings that either needs.
+  while not earlier.gaps().is_empty() {
+    earlier.read_at_handovers(seed)
+    made.flats = earlier.flats
+    made.read_at_handovers(seed)
+    earlier.flats = made.flats
+  }
+
+  expect shares_in(load(earlier.files(seed))).filter(each => each.year <= year)
+    == shares_in(load(made.files(seed))).filter(each => each.year <= year)
+}
+
+test "generated bylaws have the cases that are hard to share" {
+  var met = Set<Text>()
+  for seed in 0..100 {
+    made = generated.cooperative(u64(seed), has_bylaws: true)
+    for paper in made.papers {
+      parts = model.parts(made, paper)
+      dividing = model.dividing_clause(made, paper)
+      topic = made.topics[paper.topic]
+      if paper.crosses_new_year() {
+        if dividing?.group is not none { _ = met.add("a group's use divides") }
+        if dividing != model.first_meter_clause(made, paper) {
+          _ = met.add("days divide in place of a meter")
+        }
+
+        if parts[0].first != paper.first { _ = met.add("a first year with no part") }
+      }
+
+      for part in parts {
+        if topic.clauses_in(part.year) != topic.clauses_in(parts[0].year) {
+          _ = met.add("a new rule")
+        }
+
+        for piece in model.pieces(made, paper, part) {
+          if piece.percents < 10_000 and piece.nth > 0 {
+            _ = met.add("a row left out, and two kept")
+          }
+
+          if piece.cents == 0 and part.cents != 0 { _ = met.add("a piece of nothing") }
+          if made.flats.any(flat => not piece.clause.takes_in(flat)) { _ = met.add("an outsider") }
+        }
+      }
+    }
+  }
+
+  expect met.keys().sorted() == [
+    "a first year with no part",
+    "a group's use divides",
+    "a new rule",
+    "a piece of nothing",
+    "a row left out, and two kept",
+    "an outsider",
+    "days divide in place of a meter",
   ]
 }

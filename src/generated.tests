@@ -4,20 +4,53 @@ import csv
 import random { Rng }
 import time
 import ./load { Files }
+import ./model
 
 // `member` is a position in the list of members.
 pub data Tenancy { member: Int, first: Int, last: Int? }
 
 pub data Mark { day: Int, level: Int }
 
-// There's a list of marks for each of `meter_names`.
-pub data Flat { name: Text, area: Int, tenancies: List<Tenancy>, meters: List<List<Mark>> }
+// There's a list of marks for each of `meter_names`, and `groups` has positions in `group_names`.
+pub data Flat {
+  name: Text,
+  area: Int,
+  tenancies: List<Tenancy>,
+  meters: List<List<Mark>>,
+  groups: List<Int> = [],
+}
 
 pub data Member { number: Text, name: Text }
 
 pub type Basis = equal | area | meter(Int)
 
-pub data Topic { name: Text, basis: Basis, unit: Text }
+// A row of rules.csv. `percent` is in hundredths.
+pub data Clause { basis: Basis, unit: Text = "", percent: Int = 10_000, group: Int? = none }
+
+pub fn Clause.takes_in(self, flat: Flat) -> Bool {
+  @group is not some(group) or flat.groups.has(group)
+}
+
+pub data Bylaw { clauses: List<Clause>, from_year: Int? = none }
+
+// The bylaws are in order of their years.
+pub data Topic { name: Text, bylaws: List<Bylaw> }
+
+fn plain_topic(name: Str, take clause: Clause) -> Topic {
+  Topic { name, bylaws: [Bylaw { clauses: [clause] }] }
+}
+
+pub fn Topic.share_by(edit self, basis: Basis) { @bylaws = [Bylaw { clauses: [Clause { basis }] }] }
+
+// There are none before the first bylaw.
+pub fn Topic.clauses_in(self, year: Int) -> List<Clause> {
+  var found = List<Clause>()
+  for bylaw in @bylaws {
+    if (bylaw.from_year else year) <= year { found = bylaw.clauses }
+  }
+
+  found
+}
 
 pub data Paper {
   number: Text,
@@ -39,6 +72,7 @@ pub data Cooperative {
 }
 
 pub const meter_names: List<Text> = ["water", "district heat"]
+pub const group_names: List<Text> = ["lift", "Stair B", "garage, east"]
 
 // Everything happens near these days, so that moves, readings and periods often meet or just miss.
 // They're 1 January 2024, 29 February 2024, 1 January 2025 and 1 January 2027.
@@ -115,8 +149,67 @@ fn make_paper(edit rng: Rng, number: Int, topic_count: Int) -> Paper {
   }
 }
 
-// Its records are complete and agree with each other, so the program has to accept them.
-pub fn cooperative(seed: u64) -> Cooperative {
+// Whether the meter counts something on every day.
+fn rises_daily(marks: [Mark]) -> Bool {
+  every at in 1..marks.size {
+    marks[at].level - marks[at - 1].level >= marks[at].day - marks[at - 1].day
+  }
+}
+
+// Some clause always counts something, so that every part can be shared.
+fn make_bylaw(edit rng: Rng, flats: [Flat], from_year: Int?) -> Bylaw {
+  var cuts: List<Int> = [0, 10_000]
+  for _ in 0..rng.between(0, 3) {
+    anywhere = rng.between(1, 9999)
+    cuts.push_unique(pick(edit rng, [1, 2500, 3000, 5000, 7500, anywhere]))
+  }
+
+  cuts.sort()
+  groups = flats.flat_map(flat => flat.groups)
+  var clauses = List.filled_by(cuts.size - 1, at => Clause {
+    basis: pick(edit rng, [Basis.equal, :area, :meter(0), :meter(1)]),
+    unit: pick(edit rng, ["", "m³", "kWh"]),
+    percent: cuts[at + 1] - cuts[at],
+    group: if rng.chance(0.6) { rng.choice(groups) } else { none },
+  })
+
+  is_sure = clauses.any(
+    clause => clause.basis is not :meter(at)
+      or flats.any(flat => clause.takes_in(flat) and rises_daily(flat.meters[at]))
+  )
+  if not is_sure { clauses[clauses.size - 1].group = none }
+  Bylaw { clauses, from_year }
+}
+
+// The meter counts nothing until the end of that day.
+fn stand_still(edit marks: List<Mark>, day: Int) {
+  level = marks[0].level
+  marks.retain(mark => mark.day == first_read or mark.day > day)
+  marks.insert(1, Mark { day, level })
+}
+
+fn Cooperative.add_bylaws(edit self, edit rng: Rng) {
+  new_years_eve = pick(edit rng, [busy_days[0], busy_days[2], busy_days[3]]) - 1
+  for edit flat in @flats {
+    if not rises_daily(flat.meters[0]) { stand_still(edit flat.meters[0], new_years_eve) }
+  }
+
+  for edit flat in @flats { flat.groups = rng.sample([0, 1, 2], rng.between(0, 2)) }
+  for edit topic in @topics {
+    if rng.chance(0.8) {
+      from_year = if rng.chance(0.5) { some(2023) } else { none }
+      topic.bylaws = [make_bylaw(edit rng, @flats, from_year)]
+    }
+
+    for year in 2024..=2027 {
+      if rng.chance(0.3) { topic.bylaws.push(make_bylaw(edit rng, @flats, year)) }
+    }
+  }
+}
+
+// Its records are complete and agree with each other, so the program has to accept them. Without
+// bylaws, each topic has one clause, for all flats and years.
+pub fn cooperative(seed: u64, has_bylaws: Bool = false) -> Cooperative {
   var rng = random.new(seed)
   members = List.filled_by(rng.between(1, 5), at => Member {
     number: "{90 + 7 * at}",
@@ -134,15 +227,16 @@ pub fn cooperative(seed: u64) -> Cooperative {
   })
 
   kinds = [
-    Topic { name: "Internet", basis: :equal, unit: "" },
-    Topic { name: "Cleaning", basis: :area, unit: "" },
-    Topic { name: "Roof fund", basis: :area, unit: "" },
-    Topic { name: "Water", basis: :meter(0), unit: "m³" },
-    Topic { name: "Heating", basis: :meter(1), unit: "" },
+    plain_topic("Internet", Clause { basis: :equal }),
+    plain_topic("Cleaning", Clause { basis: :area }),
+    plain_topic("Roof fund", Clause { basis: :area }),
+    plain_topic("Water", Clause { basis: :meter(0), unit: "m³" }),
+    plain_topic("Heating", Clause { basis: :meter(1) }),
   ]
   topics = rng.sample(kinds, rng.between(1, kinds.size))
   papers = List.filled_by(rng.between(1, 8), number => make_paper(edit rng, number, topics.size))
   var made = Cooperative { flats, members, topics, papers }
+  if has_bylaws { made.add_bylaws(edit rng) }
   made.read_at_handovers(seed)
   made
 }
@@ -154,15 +248,16 @@ fn Flat.member_on(self, day: Int) -> Int? {
   @tenancies.first_where(each => each.first <= day <= (each.last else day))?.member
 }
 
-// Goes a day at a time between the marks on either side of each metered paper.
+// Goes a day at a time between the marks on either side of the days that a meter divides or shares.
 pub fn Cooperative.gaps(self) -> List<Gap> {
   var gaps = List<Gap>()
-  for paper in @papers {
-    :meter(meter) = @topics[paper.topic].basis else continue
+  for (clause, first, last) in @papers.flat_map(paper => model.days_by_clause(self, paper)) {
+    :meter(meter) = clause.basis else continue
     for at, flat in @flats {
+      if not clause.takes_in(flat) { continue }
       days = flat.meters[meter].map(mark => mark.day)
-      before = days.filter(day => day < paper.first).max() else continue
-      after = days.filter(day => day >= paper.last).min() else continue
+      before = days.filter(day => day < first).max() else continue
+      after = days.filter(day => day >= last).min() else continue
       for day in before..=after {
         if flat.member_on(day) != flat.member_on(day + 1) and not days.has(day) {
           gaps.push_unique(Gap { flat: at, meter, day })
@@ -189,18 +284,29 @@ pub fn Cooperative.read_at_handovers(edit self, seed: u64) {
     )
     marks.insert(at, Mark { day: gap.day, level })
   }
+
+  // A new mark can shift use into days that had none, whose handovers then need marks too.
+  if not @gaps().is_empty() { @read_at_handovers(seed) }
 }
 
-// The rows of rules.csv. Every meter needs one, so after the topics come some that have no
+// What rules.csv has. Every meter and group needs a row, so after the topics come some that have no
 // invoices.
 pub fn Cooperative.listed_topics(self) -> List<Topic> {
-  spares = List.filled_by(meter_names.size, at => Topic {
-    name: "Spare {at}",
-    basis: :meter(at),
-    unit: "",
-  })
+  clauses = @topics.flat_map(topic => topic.bylaws).flat_map(bylaw => bylaw.clauses)
+  var topics = @topics
+  for at in 0..meter_names.size {
+    if clauses.all(clause => clause.basis != :meter(at)) {
+      topics.push(plain_topic("Spare {at}", Clause { basis: :meter(at) }))
+    }
+  }
 
-  @topics + spares.filter(spare => @topics.all(topic => topic.basis != spare.basis))
+  for at, name in group_names {
+    if @flats.any(flat => flat.groups.has(at)) and clauses.all(clause => clause.group != at) {
+      topics.push(plain_topic("Spare {name}", Clause { basis: :equal, group: at }))
+    }
+  }
+
+  topics
 }
 
 // One of the ways in which a file can be written.
@@ -229,7 +335,7 @@ fn Scribe.file(edit self, titles: [Text], rows: [List<Text>]) -> Text {
   for row in rows {
     if @rng.chance(0.1) { writer.write_row(order.map(_ => Text())) }
     writer.write_row(order.map(at => {
-      cell = row.get(at) else "7"
+      cell = if at < titles.size { row[at][..] } else { "7" }
       if @rng.chance(0.1) { " {cell.replace(" ", "  ")} " } else { Text(cell) }
     }))
   }
@@ -237,12 +343,55 @@ fn Scribe.file(edit self, titles: [Text], rows: [List<Text>]) -> Text {
   writer.take_text()
 }
 
+fn Scribe.clause(edit self, topic: Str, bylaw: Bylaw, clause: Clause) -> List<Text> {
+  word = if clause.basis is :meter(at) { meter_names[at][..] } else { clause.basis.name }
+  [
+    topic,
+    @name(word),
+    clause.unit,
+    if clause.percent == 10_000 and @rng.chance(0.7) { "" } else { @number(clause.percent, 2) },
+    if clause.group is some(at) { @name(group_names[at]) } else { "" },
+    bylaw.from_year.map(year => "{year}") else "",
+  ]
+}
+
+// Each topic's very first row is in order. The others go anywhere after the row before them in
+// their own bylaw.
+fn Scribe.rules(edit self, topics: [Topic]) -> List<List<Text>> {
+  var rows = topics.map(each => @clause(each.name, each.bylaws[0], each.bylaws[0].clauses[0]))
+  for topic in topics {
+    for which, bylaw in topic.bylaws {
+      var next = 0, clauses = bylaw.clauses
+      if which == 0 {
+        next = 1 + (rows.find_where(row => row[0] == topic.name) else panic("it's there"))
+        _ = clauses.remove(0)
+      }
+
+      for clause in clauses {
+        at = @rng.between(next, rows.size)
+        name = @name(topic.name)
+        rows.insert(at, @clause(name, bylaw, clause))
+        next = at + 1
+      }
+    }
+  }
+
+  rows
+}
+
+// Leaves out the columns from `first` on, if they're all blank.
+fn without_unused(titles: [Text], rows: [List<Text>], first: Int) -> [Text] {
+  is_unused = rows.all(row => row[first..].all(cell => cell.is_empty()))
+  if is_unused { titles[..first] } else { titles }
+}
+
 // The moves and the readings come in any order.
 pub fn Cooperative.files(self, seed: u64) -> Files {
   var scribe = Scribe { rng: random.new(seed), separator: if seed % 2 == 0 { ',' } else { ';' } }
   var apartments = List<List<Text>>(), moves = List<List<Text>>(), readings = List<List<Text>>()
   for flat in @flats {
-    apartments.push([flat.name, scribe.number(flat.area, 2)])
+    groups = flat.groups.map(at => group_names[at]).join(pick(edit scribe.rng, ["+", " + "]))
+    apartments.push([flat.name, scribe.number(flat.area, 2), groups])
     for tenancy in flat.tenancies {
       member = @members[tenancy.member]
       moved_out = tenancy.last.map(last => "{date_of(last)}") else ""
@@ -269,12 +418,9 @@ pub fn Cooperative.files(self, seed: u64) -> Files {
 
   scribe.rng.shuffle(edit moves)
   scribe.rng.shuffle(edit readings)
-  var rules = List<List<Text>>(), invoices = List<List<Text>>()
-  for topic in @listed_topics() {
-    word = if topic.basis is :meter(at) { meter_names[at][..] } else { topic.basis.name }
-    rules.push([topic.name, scribe.name(word), topic.unit])
-  }
-
+  rule_titles: List<Text> = ["category", "shared_by", "unit", "percent", "among", "from_year"]
+  rules = scribe.rules(@listed_topics())
+  var invoices = List<List<Text>>()
   for paper in @papers {
     invoices.push([
       paper.number,
@@ -288,10 +434,13 @@ pub fn Cooperative.files(self, seed: u64) -> Files {
   }
 
   Files {
-    apartments: scribe.file(["apartment", "area"], apartments),
+    apartments: scribe.file(
+      without_unused(["apartment", "area", "groups"], apartments, 2),
+      apartments,
+    ),
     moves: scribe.file(["member", "name", "apartment", "moved_in", "moved_out"], moves),
     readings: scribe.file(["apartment", "meter", "date", "reading"], readings),
-    rules: scribe.file(["category", "shared_by", "unit"], rules),
+    rules: scribe.file(without_unused(rule_titles, rules, 3), rules),
     invoices: scribe.file(
       ["invoice", "supplier", "category", "from", "to", "amount", "description"],
       invoices,

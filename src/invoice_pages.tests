@@ -23,8 +23,8 @@ fn all_charges(books: Books) -> List<Charge> {
   charges
 }
 
-fn weight_places(made: Cooperative, line: Line) -> Int {
-  match made.topics[made.papers[line.paper].topic].basis {
+fn weight_places(line: Line) -> Int {
+  match line.piece.clause.basis {
     :equal => 0
     :area => 2
     :meter(_) => 3
@@ -44,13 +44,12 @@ fn counted(count: Int, noun: Str) -> Text {
 }
 
 fn expected_weights(made: Cooperative, line: Line) -> List<Text> {
-  paper = made.papers[line.paper]
   flat = made.flats[line.flat]
   own_days = counted(line.last - line.first + 1, "day")
   all_days = counted(line.part.last - line.part.first + 1, "day")
-  own = trimmed(line.weight, weight_places(made, line))
-  whole = trimmed(line.whole, weight_places(made, line))
-  match made.topics[paper.topic].basis {
+  own = trimmed(line.weight, weight_places(line))
+  whole = trimmed(line.whole, weight_places(line))
+  match line.piece.clause.basis {
     :equal => [
       "This share: {own_days}",
       "Whole building: {counted(made.flats.size, "apartment")} × {all_days} = {whole}",
@@ -62,8 +61,8 @@ fn expected_weights(made: Cooperative, line: Line) -> List<Text> {
     :meter(at) => [
       "Meter before: {expected_level(flat.meters[at], line.first - 1)}",
       "Meter after: {expected_level(flat.meters[at], line.last)}",
-      "This share: {own} {made.topics[paper.topic].unit}".trim(),
-      "Whole building: {whole} {made.topics[paper.topic].unit}".trim(),
+      "This share: {own} {line.piece.clause.unit}".trim(),
+      "Whole building: {whole} {line.piece.clause.unit}".trim(),
     ]
   }
 }
@@ -97,7 +96,7 @@ fn expected_rounding(amount: Int, line: Line, is_whole_flat: Bool) -> Text {
 fn expected_steps(made: Cooperative, line: Line) -> List<Text> {
   part = line.part
   flat = made.flats[line.flat].name
-  places = weight_places(made, line)
+  places = weight_places(line)
   state = if line.member is none { "empty" } else { "lived in" }
   is_whole_flat = line.first == part.first and line.last == part.last
   var steps: List<Text> = [
@@ -123,7 +122,7 @@ fn expected_steps(made: Cooperative, line: Line) -> List<Text> {
 fn expected_notes(made: Cooperative, line: Line) -> List<Text> {
   paper = made.papers[line.paper]
   part = line.part
-  topic = made.topics[paper.topic]
+  topic = line.piece.clause
   rule = match topic.basis {
     :equal => "equally"
     :area => "by floor area"
@@ -192,7 +191,7 @@ test "an invoice's page lists the model's shares, and stars those with a leftove
   for lines in all_lines.chunks_by(line => (line.paper, line.part.year)) {
     id = lines[0].paper
     part = lines[0].part
-    places = weight_places(made, lines[0])
+    places = weight_places(lines[0])
     page = sharers(books, id, part.year)
     :table(table) = page.body else panic("it's a table")
     expect table.rows.map(row => row.cells) == lines.map(

@@ -2,7 +2,7 @@ import csv
 import random
 import ./books { Invoice }
 import ./fixture
-import ./generated { Mark, Paper, Tenancy, meter_names }
+import ./generated { Mark, Paper, Tenancy, group_names, meter_names }
 import ./occupancy { Payer }
 
 // Returns the problems after these lines are added to the fixture's files.
@@ -183,13 +183,25 @@ test "invoices that couldn't be added up are refused" {
   ]
 }
 
+fn row_for(clause: generated.Clause) -> RuleRow {
+  basis: Basis = match clause.basis {
+    :equal => :equally
+    :area => :by_area
+    :meter(at) => :by_meter(meter_names[at])
+  }
+
+  measure = Measure { basis, among: clause.group.map(at => group_names[at]) }
+  RuleRow { measure, percent: clause.percent, unit: clause.unit }
+}
+
 test "every row reaches its own record, with its own dates and figures" (seed: u64, style: u64) {
-  made = generated.cooperative(seed)
+  made = generated.cooperative(seed, has_bylaws: each(false, true))
   books = load(made.files(style))
   expect books.apartments.size == made.flats.size
   for at, flat in made.flats {
     apartment = books.apartments[at]
     expect apartment.name == flat.name and apartment.area == flat.area
+    expect apartment.groups == flat.groups.map(which => group_names[which])
     expect apartment.meters.size == flat.meters.size
     for which, marks in flat.meters {
       expect apartment.meters[meter_names[which]].readings.map(
@@ -210,15 +222,12 @@ test "every row reaches its own record, with its own dates and figures" (seed: u
 
   members = Set.of(made.flats.flat_map(flat => flat.tenancies.map(each => each.member)))
   expect books.households.size == members.size
-  expect books.categories == made.listed_topics().map(topic => {
-    basis: Basis = match topic.basis {
-      :equal => :equally
-      :area => :by_area
-      :meter(at) => :by_meter(meter_names[at])
-    }
-
-    row = RuleRow { measure: Measure { basis }, unit: topic.unit }
-    Category { name: topic.name, rules: [Rule { rows: [row] }] }
+  expect books.categories == made.listed_topics().map(topic => Category {
+    name: topic.name,
+    rules: topic.bylaws.map(each => Rule {
+      rows: each.clauses.map(clause => row_for(clause)),
+      from_year: each.from_year,
+    }),
   })
 
   expect made.papers == books.invoices.map(invoice => Paper {
@@ -267,7 +276,7 @@ test "one more reading is refused just if it contradicts another" (seed: u64, wh
   var made = generated.cooperative(seed)
 
   // Another reading could leave nothing used in some period, which is refused for its own reason.
-  for edit topic in made.topics { topic.basis = :equal }
+  for edit topic in made.topics { topic.share_by(:equal) }
   marks = copy made.flats[0].meters[0]
   added = Mark {
     day: near(marks.map(mark => mark.day), when),
@@ -293,7 +302,7 @@ test "a metered invoice is refused just if the readings don't reach over it" (
   var made = generated.cooperative(seed)
   paper = copy made.papers[0]
   made.papers = [paper]
-  made.topics[paper.topic].basis = :meter(0)
+  made.topics[paper.topic].share_by(:meter(0))
   first = paper.first - 2 + start % 3
   last = max(paper.last - 1 + end % 3, first + 1)
   made.flats[flat % made.flats.size].meters[0] = [
@@ -309,7 +318,7 @@ test "whichever readings are left out, just those that a handover needs are aske
   seed: u64,
   lost: u8,
 ) {
-  var made = generated.cooperative(seed), rng = random.new(seed)
+  var made = generated.cooperative(seed, has_bylaws: each(false, true)), rng = random.new(seed)
   for edit flat in made.flats {
     for edit marks in flat.meters {
       marks.retain(
