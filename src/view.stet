@@ -111,7 +111,8 @@ fn show_table(edit app: App, table: Table) {
     // The totals come right under the rows, unless those fill the screen.
     shown = copy app.visit.shown
     items = list_items(table, shown.value, grid_width)
-    pinned = pinned_title(table, shown.value, items, grid_width)
+    var pinned = pinned_title(table, shown.value, items, grid_width)
+    pinned.truncate(max(height - 3, 0))  // A row and the totals come first.
     for line in pinned { ui.label(line, style: section_style) }
 
     // A pinned title takes the place of the blank line at the bottom.

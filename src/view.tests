@@ -659,3 +659,29 @@ test "a bill has one line for a category, and the whole of its rule" {
     """
   expect screen_after("/okafor\r{down}\r", files).starts_with("The Okafors › 2026 › Water\n")
 }
+
+test "under any bylaws and on 40 columns or more, every row can be reached, and shows its amount" (
+  seed: u64,
+  extra_columns: u8,
+) {
+  ledger = Ledger(load(generated.cooperative(seed, has_bylaws: true).files(seed)))
+  var app = App(ledger), session = ui.Session.new((40 + extra_columns % 80, 24))
+  :households(year) = copy app.visit.place else panic("it starts at the households")
+  _ = render(edit session, edit app)
+  for keys in ["", "\r", "\r", "i", "\r"] {
+    session.send_keys(keys)
+    _ = render(edit session, edit app)
+    page = copy app.visit.page
+    :table(table) = page.body else panic("it's a table")
+    columns = table.grid.columns
+    own = try columns.find_last_where(each => ["{year}"[..], "Charged", "Amount"].has(each.title))
+    for row in table.rows {
+      frame = render(edit session, edit app)
+      expect ui.highlighted_text(frame).words().has(row.cells[own])
+      expect frame.text()
+        .lines()
+        .any(line => line.starts_with(" Total ") and line.words().has(table.totals[own]))
+      session.send_keys(down)
+    }
+  }
+}
