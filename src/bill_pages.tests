@@ -2,13 +2,15 @@
 import ./generated { Cooperative, date_of }
 import ./load { load }
 import ./model
-import ./written { cents_text, days_text, payer_text, percent_text, trimmed }
+import ./written {
+  cents_text, clause_text, days_text, payer_text, percent_text, rule_text, trimmed,
+}
 
 // A generated cooperative, as the program has it and as the model does.
 data Case { made: Cooperative, lines: List<model.Line>, ledger: Ledger }
 
 fn case_for(seed: u64) -> Case {
-  made = generated.cooperative(seed)
+  made = generated.cooperative(seed, has_bylaws: each(false, true))
   Case { lines: model.lines(made), ledger: Ledger(load(made.files(seed))), made }
 }
 
@@ -101,6 +103,8 @@ test "a bill has each category that the payer shared, and names the one that led
       expect table.rows.map(row => row.link) == topics.map(id => Place.category(payer, year, id))
       for at, id in topics {
         expect table.rows[at].cells[0] == case.made.topics[id].name
+        expect table.rows[at].cells[1]
+          == written.short_rule_text(case.made.topics[id].clauses_in(year))
         expect table.rows[at].cells[2..] == case.figures(payer, year, id)
       }
 
@@ -130,23 +134,40 @@ test "a category has the payer's own shares, and is explained from both years' i
     for payer in case.payers() {
       for id in 0..case.made.topics.size {
         page = category(case.ledger, payer, year, id)
-        lines = case.billed(payer, year, id).sorted_by(line => line.first)
+        clauses = case.made.topics[id].clauses_in(year)
+        lines = case.billed(payer, year, id)
+          .sorted_by(line => (clauses.find(line.piece.clause) else 0, line.first))
+        expect table_on(page).rows.map(row => Text(row.section?.title else ""))
+          == lines.map(line => if clauses.size > 1 {
+            clause_text(line.piece.clause)
+          } else {
+            Text()
+          })
+
         expect table_on(page).rows.map(row => row.cells)
           == lines.map(line => category_row(case.made, line, year))
         expect table_on(page).totals.last() == total_text(lines)
+        var rules = rule_notes(case.made.topics[id], year)
         if not case.has_invoices(year - 1) {
-          expect page.notes.size == 1
+          expect page.notes == rules
           continue
         }
 
         // The wording of the causes has its own tests. This one is about the figures they're given.
         before = case.year_of(payer, year - 1, id)
         now = case.year_of(payer, year, id)
-        expect page.notes[0].ends_with(". {headline(now.charged - before.charged, year)}.")
-        expect page.notes[1..] == causes.explain(before, now)
+        rules[0].add(" {headline(now.charged - before.charged, year)}.")
+        expect page.notes == rules + causes.explain(before, now)
       }
     }
   }
+}
+
+fn rule_notes(topic: generated.Topic, year: Int) -> List<Text> {
+  now = rule_text(topic.clauses_in(year))
+  before = rule_text(topic.clauses_in(year - 1))
+  if before == now or before.is_empty() { return ["Shared {now}."] }
+  ["Shared {now}.", "In {year - 1} it was shared {before}."]
 }
 
 fn category_row(made: Cooperative, line: model.Line, year: Int) -> List<Text> {
@@ -156,7 +177,7 @@ fn category_row(made: Cooperative, line: model.Line, year: Int) -> List<Text> {
     paper.supplier,
     made.flats[line.flat].name,
     days_text(line.first, line.last, year),
-    "{if paper.crosses_new_year() { "part " } else { "" }}{cents_text(line.part.cents)}",
+    "{if paper.crosses_new_year() { "part " } else { "" }}{cents_text(line.piece.cents)}",
     percent_text(line.weight, line.whole),
     cents_text(line.cents),
   ]

@@ -1,5 +1,5 @@
 // Writes what the pages should say, without the program's own display module.
-import ./generated { Cooperative, date_of }
+import ./generated { Clause, Cooperative, date_of, group_names, meter_names }
 
 // Writes a number that's counted in units of its last decimal place, as in 1,234.50.
 pub fn fixed(units: Int, places: Int) -> Text {
@@ -38,4 +38,40 @@ pub fn days_text(first: Int, last: Int, page_year: Int) -> Text {
 
 pub fn payer_text(made: Cooperative, member: Int?) -> Text {
   if member is some(at) { made.members[at].name } else { "The cooperative" }
+}
+
+fn way_text(clause: Clause) -> Text {
+  among = clause.group.map(at => " among {group_names[at]}") else ""
+  match clause.basis {
+    :equal => "equally{among}"
+    :area => "by floor area{among}"
+    :meter(at) => "by {meter_names[at]} used{among}"
+  }
+}
+
+pub fn clause_text(clause: Clause) -> Text { "{trimmed(clause.percent, 2)}% {way_text(clause)}" }
+
+// It's blank if there are no clauses.
+pub fn rule_text(clauses: [Clause]) -> Text {
+  if clauses.size == 1 { return way_text(clauses[0]) }
+  var text = ""
+  for at, clause in clauses {
+    if at > 0 {
+      text.add(if at == clauses.size - 1 { " and " } else { ", " })
+    }
+
+    text.add(clause_text(clause))
+  }
+
+  text
+}
+
+pub fn short_rule_text(clauses: [Clause]) -> Text {
+  if clauses.size == 1 { return way_text(clauses[0]) }
+  clauses
+    .map(clause => {
+      way = clause_text(Clause { ..clause, group: none }).replace("floor ", "").replace(" used", "")
+      if clause.group is some(at) { "{way} ({group_names[at]})" } else { way }
+    })
+    .join(", ")
 }
