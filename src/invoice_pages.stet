@@ -65,7 +65,7 @@ pub fn sharers(books: Books, id: Size, year: Int) -> Page {
           money(share.cents),
           if piece.has_leftover_cent(share.weight, share.cents) { "*" } else { "" },
         ]
-        line = Charge { invoice: id, part: which, piece: nth, apartment, share: at }
+        line = Charge { invoice: id, part: u32(which), piece: u32(nth), apartment, share: at }
         rows.push(Row { cells, link: :charge(line), section })
       }
     }

@@ -15,7 +15,13 @@ fn all_charges(books: Books) -> List<Charge> {
       for nth, piece in part.pieces {
         for apartment, portion in piece.split.portions {
           for share in 0..portion.shares.size {
-            charges.push(Charge { invoice: id, part: which, piece: nth, apartment, share })
+            charges.push(Charge {
+              invoice: id,
+              part: u32(which),
+              piece: u32(nth),
+              apartment,
+              share,
+            })
           }
         }
       }

@@ -9,8 +9,8 @@ import ./sharing { Cents, Portion, Share }
 import ./years
 
 // A line of a bill. It holds no amount of its own, only where its share is in an invoice,
-// so a bill can't disagree with an invoice.
-pub data Charge { invoice: Size, part: Size, piece: Size, apartment: Size, share: Size }
+// so a bill can't disagree with an invoice. There can be millions, so the small positions are u32s.
+pub data Charge { invoice: Size, part: u32, piece: u32, apartment: Size, share: Size }
 
 // A payer, a year and a category.
 type Account = (Payer, Int, Size)
@@ -141,7 +141,13 @@ pub fn Ledger.new(take books: Books) -> Ledger {
             invariant is_gathered(bills, books.invoices, id, which, nth, apartment, at)
 
             edit charges = bills.get_or_insert((share.payer, year, invoice.heading.category), [])
-            charges.push(Charge { invoice: id, part: which, piece: nth, apartment, share: at })
+            charges.push(Charge {
+              invoice: id,
+              part: u32(which),
+              piece: u32(nth),
+              apartment,
+              share: at,
+            })
           }
         }
       }
