@@ -1,10 +1,13 @@
 // The cooperative's records, with every invoice already shared.
-import ./calendar { Day, Period }
+import ./calendar { Day, Period, tile }
 import ./handover { MissingReading, are_rows_read, is_read_at_handovers }
 import ./occupancy { Occupancy, Payer, answers_for_own_days }
-import ./parts { Part, Unshared, can_be_cut_and_shared, is_cut_and_shared }
+import ./parts {
+  Part, Unshared, can_be_cut_and_shared, is_as_worked_out, is_cut_and_shared,
+  portion_keeps_the_rules,
+}
 import ./rules { Category, Rule }
-import ./sharing { Apartment, Cents, Cost, Measure, Share }
+import ./sharing { Apartment, Cents, Cost, Measure, Share, is_shared }
 import ./years { all_have_weights, are_parts_of, is_divider }
 
 // Two households can have the same name, so it's the member number that tells them apart.
@@ -65,27 +68,37 @@ pub type Books {
 
   // Each part is shared by its own year's rule, among these apartments and those who had them.
   claim every invoice in @invoices {
-    every part in invoice.parts {
-      invoice.heading.category < @categories.size
-        and @categories[invoice.heading.category].rule_in(part.year()) == part.rule
-        and is_cut_and_shared(part, @apartments, @occupancies)
+    invoice.heading.category < @categories.size and every part in invoice.parts {
+      @categories[invoice.heading.category].rule_in(part.year()) == part.rule
     }
   }
 
-  // The readings reach over each invoice, and there's one at each handover that its use could be
-  // estimated across.
+  claim every invoice in @invoices {
+    every part in invoice.parts { is_cut_and_shared(part, @apartments, @occupancies) }
+  }
+
+  // The readings that divide an invoice reach over it, and there's one at each handover that its
+  // use could be estimated across.
   claim every invoice in @invoices {
     all_have_weights(invoice.divided_by, @apartments, invoice.cost.period)
       and is_read_at_handovers(invoice.divided_by, invoice.cost.period, @apartments, @occupancies)
-      and every part in invoice.parts {
-        are_rows_read(part.rule, invoice.divided_by, part.cost.period, @apartments, @occupancies)
-      }
+  }
+
+  // So there is for each other row, in the days that it shares.
+  claim every invoice in @invoices {
+    every part in invoice.parts {
+      are_rows_read(part.rule, invoice.divided_by, part.cost.period, @apartments, @occupancies)
+    }
   }
 
   // Its parts depend on no occupancy.
   claim every invoice in @invoices {
     years.divide(invoice.cost, invoice.divided_by, @apartments) returns costs
       and costs == invoice.parts.map(part => part.cost)
+  }
+
+  claim every invoice in @invoices {
+    every part in invoice.parts { is_as_worked_out(part, @apartments, @occupancies) }
   }
 
 pub fn Books.new(
@@ -111,11 +124,24 @@ pub spec fn can_be_added(
 ) -> Bool {
   years.divide(cost, divided_by, apartments) returns by_year
     and is_read_at_handovers(divided_by, cost.period, apartments, occupancies)
+    and are_parts_read(by_year, category, divided_by, apartments, occupancies)
     and every each in by_year {
       category.rule_in(each.period.last_year()) is some(rule)
         and can_be_cut_and_shared(each, rule, apartments)
-        and are_rows_read(rule, divided_by, each.period, apartments, occupancies)
     }
+}
+
+pub spec fn are_parts_read(
+  by_year: [Cost],
+  category: Category,
+  divided_by: Measure,
+  apartments: [Apartment],
+  occupancies: [Occupancy],
+) -> Bool {
+  every each in by_year {
+    category.rule_in(each.period.last_year()) is some(rule)
+      and are_rows_read(rule, divided_by, each.period, apartments, occupancies)
+  }
 }
 
 pub fn Books.add_invoice(edit self, take heading: Heading, amount: Cents, period: Period) {
@@ -134,10 +160,10 @@ pub fn Books.add_invoice(edit self, take heading: Heading, amount: Cents, period
   claim identical(self, Books { ..old self, invoices: @invoices })
   claim if fails { @invoices == old @invoices }
   claim if succeeds {
-    @invoices.last() is some(added)
-      and @invoices == old @invoices + [added]
-      and added.heading == old heading
-      and added.cost == wanted
+    @invoices.last() is some(last)
+      and @invoices == old @invoices + [last]
+      and last.heading == old heading
+      and last.cost == wanted
   }
 
   cost = Cost { amount, period }
@@ -152,6 +178,14 @@ pub fn Books.add_invoice(edit self, take heading: Heading, amount: Cents, period
   for at, each in by_year {
     invariant parts.map(part => part.cost) == by_year[..at]
     invariant parts.sum(part => part.charged()) == by_year[..at].sum(one => one.amount)
+    invariant every one in by_year[..at] {
+      category.rule_in(one.period.last_year()) is some(rule)
+        and can_be_cut_and_shared(one, rule, @apartments)
+    }
+
+    invariant every part in parts { category.rule_in(part.year()) == part.rule }
+    invariant every part in parts { is_cut_and_shared(part, @apartments, @occupancies) }
+    invariant every part in parts { is_as_worked_out(part, @apartments, @occupancies) }
 
     parts.push(Part(each, rule_for(each, @categories[heading.category]), @apartments, @occupancies))
   }
@@ -162,7 +196,34 @@ pub fn Books.add_invoice(edit self, take heading: Heading, amount: Cents, period
 
   missing = @missing_for_parts(heading.category, period, divided_by, by_year)
   if not missing.is_empty() { fail UnreadHandover {} }
-  @invoices.push(Invoice { heading, cost, divided_by, parts })
+  added = Invoice { heading, cost, divided_by, parts }
+  prove every part in added.parts { is_cut_and_shared(part, @apartments, @occupancies) }
+  prove every at, part in added.parts {
+    are_rows_read(part.rule, added.divided_by, part.cost.period, @apartments, @occupancies)
+  } by {
+    prove added.parts.map(each => each.cost)[at] == by_year[at]
+    prove category.rule_in(by_year[at].period.last_year()) == part.rule
+  }
+
+  spec earlier = @invoices
+  prove every invoice in earlier {
+    every part in invoice.parts { is_cut_and_shared(part, @apartments, @occupancies) }
+  }
+
+  @invoices.push(added)
+  prove every at, invoice in @invoices {
+    every part in invoice.parts { is_cut_and_shared(part, @apartments, @occupancies) }
+  } by {
+    cases at < earlier.size
+  }
+
+  prove every at, invoice in @invoices {
+    every part in invoice.parts {
+      are_rows_read(part.rule, invoice.divided_by, part.cost.period, @apartments, @occupancies)
+    }
+  } by {
+    cases at < earlier.size
+  }
 }
 
 // Returns the readings at handovers that such an invoice needs and lacks, some perhaps twice.
@@ -182,8 +243,23 @@ fn Books.missing_for_parts(
   divided_by: Measure,
   by_year: [Cost],
 ) -> List<MissingReading> {
+  require category < @categories.size
+  claim result.is_empty()
+    == (is_read_at_handovers(divided_by, period, @apartments, @occupancies)
+      and are_parts_read(by_year, @categories[category], divided_by, @apartments, @occupancies))
+
   var missing = handover.missing_readings(divided_by, period, @apartments, @occupancies)
-  for each in by_year {
+  for at, each in by_year {
+    invariant missing.is_empty()
+      == (is_read_at_handovers(divided_by, period, @apartments, @occupancies)
+        and are_parts_read(
+          by_year[..at],
+          @categories[category],
+          divided_by,
+          @apartments,
+          @occupancies,
+        ))
+
     rule = rule_for(each, @categories[category])
     missing.append(
       handover.missing_for_rows(rule, divided_by, each.period, @apartments, @occupancies)
@@ -233,6 +309,8 @@ pub spec fn Books.has_piece(self, id: Size, which: Size, nth: Size) -> Bool {
     and nth < @invoices[id].parts[which].pieces.size
 }
 
+// An apartment has shares of a piece just if it's in the group. Then they cover the part's days,
+// and each payer answers for its own.
 pub proof fn payers_answer_for_their_shares(
   books: Books,
   id: Size,
@@ -240,11 +318,29 @@ pub proof fn payers_answer_for_their_shares(
   nth: Size,
   at: Size,
 ) {
-  require books.has_piece(id, which, nth), at < books.apartments.size
+  require books.has_piece(id, which, nth)
 
-  spec piece = books.invoices[id].parts[which].pieces[nth]
-  claim every share in piece.split.portions[at].shares {
-    occupancy.answers_for(share.payer, share.period, books.occupancies[at].stays)
+  spec part = books.invoices[id].parts[which]
+  spec piece = part.pieces[nth]
+  claim piece.split.portions.size == books.apartments.size
+  claim if at < books.apartments.size {
+    if piece.row.measure.covers(books.apartments[at]) {
+      tile(piece.split.portions[at].shares.map(share => share.period), part.cost.period)
+    } else {
+      piece.split.portions[at].shares.is_empty()
+    }
+  }
+
+  claim if at < books.apartments.size {
+    every share in piece.split.portions[at].shares {
+      occupancy.answers_for(share.payer, share.period, books.occupancies[at].stays)
+    }
+  }
+
+  prove is_cut_and_shared(part, books.apartments, books.occupancies)
+  prove is_shared(piece.split, piece.cost, piece.row.measure, books.apartments, books.occupancies)
+  if at < books.apartments.size {
+    portion_keeps_the_rules(part, nth, at, books.apartments, books.occupancies)
   }
 }
 
@@ -276,14 +372,35 @@ pub proof fn each_day_falls_to_whoever_lived_there(
     }
   }
 
+  payers_answer_for_their_shares(books, id, which, nth, at)
   if is_in_group {
     calendar.each_day_is_in_one_tile(shares.map(share => share.period), part.cost.period, day)
   }
 
-  payers_answer_for_their_shares(books, id, which, nth, at)
-
   // No other stay has that day.
   occupancy.one_stay_at_a_time(books.occupancies[at], day)
+}
+
+// A piece's meter was read around its part's days, or around its invoice's if it divided those.
+proof fn piece_is_read(books: Books, id: Size, which: Size, nth: Size, at: Size) {
+  require books.has_piece(id, which, nth), at < books.apartments.size
+
+  spec invoice = books.invoices[id]
+  spec part = invoice.parts[which]
+  spec measure = part.pieces[nth].row.measure
+  spec period = if measure == invoice.divided_by { invoice.cost.period } else { part.cost.period }
+  claim is_read_at_handovers(measure, period, books.apartments, books.occupancies)
+  claim if measure.basis is :by_meter(name) and measure.covers(books.apartments[at]) {
+    books.apartments[at].meters.get(name) is some(meter) and meter.reaches_over(period)
+  }
+
+  prove is_cut_and_shared(part, books.apartments, books.occupancies)
+  portion_keeps_the_rules(part, nth, at, books.apartments, books.occupancies)
+  prove are_rows_read(
+    part.rule, invoice.divided_by, part.cost.period, books.apartments, books.occupancies,
+  )
+  prove all_have_weights(invoice.divided_by, books.apartments, invoice.cost.period)
+  prove sharing.weight_of(measure, books.apartments[at], period) is not none
 }
 
 // Take any share by a meter, and any day on which another payer had that apartment. A real reading
@@ -313,11 +430,13 @@ pub proof fn nobody_pays_for_anothers_use(
   spec shares = invoice.parts[which].pieces[nth].split.portions[at].shares
   spec occupancy = books.occupancies[at]
   part_keeps_to_its_year(books, id, which)
+  payers_answer_for_their_shares(books, id, which, nth, at)
+  piece_is_read(books, id, which, nth, at)
+  prove measure.covers(books.apartments[at])
   calendar.tiles_are_inside(shares.map(each => each.period), days)
   prove period.first <= share.period.first and share.period.last <= period.last
 
   // The share's days are all its payer's, so `day` is before or after them.
-  payers_answer_for_their_shares(books, id, which, nth, at)
   answers_for_own_days(occupancy, share.payer, share.period)
 
   if measure.basis is :by_meter(name) and books.apartments[at].meters.get(name) is some(meter) {

@@ -87,6 +87,7 @@ pub spec fn are_rows_read(
   apartments: [Apartment],
   occupancies: [Occupancy],
 ) -> Bool {
+  opaque
   every row in rule.rows {
     row.measure == divider
       or is_idle(row.measure, apartments, days)

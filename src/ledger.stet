@@ -1,10 +1,12 @@
 // Gathers the invoices' shares into a bill for each payer and year.
 part proofs/ledger
 
-import ./books { Books, Invoice, payers_answer_for_their_shares }
+import ./books { Books, Invoice, part_keeps_to_its_year, payers_answer_for_their_shares }
 import ./calendar { Day, date }
-import ./occupancy { Payer }
+import ./occupancy { Payer, answers_for }
 import ./parts { Part, Piece }
+import ./pieces
+import ./rules { later_rules_never_apply }
 import ./sharing { Cents, Portion, Share }
 import ./years
 
@@ -140,6 +142,7 @@ pub fn Ledger.new(take books: Books) -> Ledger {
           for at, share in portion.shares {
             invariant is_gathered(bills, books.invoices, id, which, nth, apartment, at)
 
+            proof one_more_share(books.invoices, id, which, nth, apartment, at)
             edit charges = bills.get_or_insert((share.payer, year, invoice.heading.category), [])
             charges.push(Charge {
               invoice: id,
@@ -276,8 +279,33 @@ pub proof fn bills_keep_to_their_year(
   spec part = ledger.books.invoices[charge.invoice].parts[charge.part]
   spec periods =
     part.pieces[charge.piece].split.portions[charge.apartment].shares.map(share => share.period)
-  books.part_keeps_to_its_year(ledger.books, charge.invoice, charge.part)
+  part_keeps_to_its_year(ledger.books, charge.invoice, charge.part)
+  payers_answer_for_their_shares(
+    ledger.books, charge.invoice, charge.part, charge.piece, charge.apartment,
+  )
   calendar.tiles_are_inside(periods, part.cost.period)
+}
+
+// Whatever is on a bill is for the payer's own days, in an apartment of its piece's group.
+pub proof fn nobody_pays_outside_the_group(
+  ledger: Ledger,
+  payer: Payer,
+  year: Int,
+  category: Size,
+  charge: Charge,
+) {
+  require ledger.charges(payer, year, category).has(charge)
+
+  spec books = ledger.books
+  claim share_of(charge, books.invoices) is some(share)
+    and charge.apartment < books.apartments.size
+    and answers_for(payer, share.period, books.occupancies[charge.apartment].stays)
+    and (books.invoices[charge.invoice].parts[charge.part].pieces[charge.piece].row.measure.among
+        is not some(group)
+      or books.apartments[charge.apartment].groups.has(group))
+
+  prove belongs_on((payer, year, category), charge, books.invoices)
+  payers_answer_for_their_shares(books, charge.invoice, charge.part, charge.piece, charge.apartment)
 }
 
 // A household's bill stays the same, to the cent, whoever moves in or out of the apartments that
@@ -288,22 +316,47 @@ pub proof fn neighbors_never_change_a_bill(one: Ledger, other: Ledger, id: Size,
   claim (one.bill_total(:household(id), year) else 0)
     == (other.bill_total(:household(id), year) else 0)
 
-  prove every at in 0..one.books.invoices.size {
-    owed_in_parts(:household(id), year, one.books.invoices[at].parts)
-      == owed_in_parts(:household(id), year, other.books.invoices[at].parts)
-  } by {
-    neighbors_never_change_an_invoice(one.books, other.books, id, at, year)
-  }
+  owes_the_same(one.books, other.books, :household(id), year)
+}
+
+// A year's bills stay the same, to the cent and in each category, whatever rules there are from
+// later years.
+pub proof fn later_rules_never_change_a_bill(
+  one: Ledger,
+  other: Ledger,
+  payer: Payer,
+  year: Int,
+  category: Size,
+) {
+  require have_same_invoices(one.books, other.books),
+    one.books.occupancies == other.books.occupancies
+  require have_same_rules_until(year, one.books, other.books)
+  require sharing_finishes(one.books), sharing_finishes(other.books)
+  claim (one.bill_total(payer, year) else 0) == (other.bill_total(payer, year) else 0)
+  claim (one.category_total(payer, year, category) else 0)
+    == (other.category_total(payer, year, category) else 0)
+
+  owes_the_same(one.books, other.books, payer, year)
+}
+
+// Whether the same costs were invoiced to the same apartments.
+pub spec fn have_same_invoices(one: Books, other: Books) -> Bool {
+  identical(one.apartments, other.apartments)
+    and one.invoices.size == other.invoices.size
+    and every at, invoice in one.invoices {
+      invoice.cost == other.invoices[at].cost
+        and invoice.heading.category == other.invoices[at].heading.category
+    }
+}
+
+pub spec fn have_same_rules_until(year: Int, one: Books, other: Books) -> Bool {
+  one.categories.size == other.categories.size
+    and every at, category in one.categories { category.is_same_until(year, other.categories[at]) }
 }
 
 pub spec fn differ_only_in_neighbors(one: Books, other: Books, id: Size) -> Bool {
-  identical(one.apartments, other.apartments)
+  have_same_invoices(one, other)
     and one.categories == other.categories
-    and one.invoices.size == other.invoices.size
-    and (every at, invoice in one.invoices {
-      invoice.cost == other.invoices[at].cost
-        and invoice.heading.category == other.invoices[at].heading.category
-    })
     and every at, occupancy in one.occupancies {
       occupancy == other.occupancies[at]
         or (occupancy.stays + other.occupancies[at].stays).all(stay => stay.household != id)
@@ -315,7 +368,12 @@ pub spec fn sharing_finishes(books: Books) -> Bool {
   every invoice in books.invoices {
     years.divide(invoice.cost, invoice.divided_by, books.apartments) returns _
       and every part in invoice.parts {
-        Part.new(part.cost, part.rule, books.apartments, books.occupancies) returns _
+        pieces.divide(part.cost, part.rule, books.apartments) returns _
+          and every piece in part.pieces {
+            sharing.split(
+              piece.cost, piece.row.measure, books.apartments, books.occupancies,
+            ) returns _
+          }
       }
   }
 }

@@ -5,7 +5,8 @@ import ./pieces { Cut, are_pieces_of }
 import ./rounding { is_rounding }
 import ./rules { Rule, RuleRow }
 import ./sharing {
-  Apartment, Cents, Cost, Measure, Split, Unshareable, can_be_shared, is_idle, is_shared,
+  Apartment, Cents, Cost, Measure, Split, Unshareable, can_be_shared, is_divided, is_idle,
+  is_shared, weight_of,
 }
 
 // Why these days couldn't be weighed by this measure.
@@ -42,9 +43,26 @@ pub spec fn is_cut_and_shared(
   apartments: [Apartment],
   occupancies: [Occupancy],
 ) -> Bool {
+  opaque
   are_pieces_of(part.pieces.map(piece => piece.cut()), part.cost, part.rule, apartments)
     and every piece in part.pieces {
       is_shared(piece.split, piece.cost, piece.row.measure, apartments, occupancies)
+    }
+}
+
+// Whether its pieces and splits are the very ones that these functions return. The pieces depend on
+// no occupancy, and `neighbors_never_matter` is about the splits.
+pub spec fn is_as_worked_out(
+  part: Part,
+  apartments: [Apartment],
+  occupancies: [Occupancy],
+) -> Bool {
+  occupancies.size == apartments.size
+    and pieces.divide(part.cost, part.rule, apartments) returns cuts
+    and cuts == part.pieces.map(piece => piece.cut())
+    and every piece in part.pieces {
+      sharing.split(piece.cost, piece.row.measure, apartments, occupancies) returns split
+        and split == piece.split
     }
 }
 
@@ -57,9 +75,23 @@ pub fn Part.new(cost: Cost, rule: Rule, apartments: [Apartment], occupancies: [O
       and is_cut_and_shared(result, apartments, occupancies)
   }
 
+  claim if succeeds { is_as_worked_out(result, apartments, occupancies) }
+
   cuts = pieces.divide(cost, rule, apartments)
   var done = List<Piece>()
-  for cut in cuts {
+  for at, cut in cuts {
+    invariant done.map(piece => piece.cut()) == cuts[..at]
+    invariant done.sum(piece => piece.charged()) == cuts[..at].sum(each => each.cost.amount)
+    invariant every each in cuts[..at] { can_be_shared(cost, each.row.measure, apartments) }
+    invariant every piece in done {
+      is_shared(piece.split, piece.cost, piece.row.measure, apartments, occupancies)
+    }
+
+    invariant every piece in done {
+      sharing.split(piece.cost, piece.row.measure, apartments, occupancies) returns split
+        and split == piece.split
+    }
+
     split = sharing.split(cut.cost, cut.row.measure, apartments, occupancies) catch reason {
       fail Unshared { reason, measure: cut.row.measure, period: cost.period }
     }
@@ -68,6 +100,39 @@ pub fn Part.new(cost: Cost, rule: Rule, apartments: [Apartment], occupancies: [O
   }
 
   Part { cost, rule, pieces: done }
+}
+
+// What `is_cut_and_shared` comes to for one apartment's portion of one piece.
+pub proof fn portion_keeps_the_rules(
+  part: Part,
+  nth: Size,
+  at: Size,
+  apartments: [Apartment],
+  occupancies: [Occupancy],
+) {
+  require is_cut_and_shared(part, apartments, occupancies),
+    nth < part.pieces.size,
+    at < apartments.size
+
+  spec piece = part.pieces[nth]
+  spec measure = piece.row.measure
+  claim part.rule.rows.has(piece.row) and not is_idle(measure, apartments, part.cost.period)
+  claim piece.cost.period == part.cost.period
+    and piece.split.portions.size == apartments.size
+    and occupancies.size == apartments.size
+  claim weight_of(measure, apartments[at], part.cost.period) is not none
+  claim if measure.covers(apartments[at]) {
+    is_divided(piece.split.portions[at], piece.cost, piece.split.whole, occupancies[at])
+  } else {
+    piece.split.portions[at].shares.is_empty()
+  }
+
+  prove is_shared(piece.split, piece.cost, measure, apartments, occupancies)
+  prove part.pieces.map(each => each.cut())[nth] == piece.cut()
+  prove part.pieces.map(each => each.cut()).map(cut => cut.row)[nth] == piece.row
+  prove part.rule.rows
+    .filter(row => not is_idle(row.measure, apartments, part.cost.period))
+    .has(piece.row)
 }
 
 // The year whose bills have this part.

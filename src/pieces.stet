@@ -33,5 +33,14 @@ pub fn divide(part: Cost, rule: Rule, apartments: [Apartment]) -> List<Cut> {
   if rows.is_empty() { fail NoRowLeft { period: part.period } }
   percents = rows.map(row => Size(row.percent))
   amounts = round_shares(part.amount, percents, percents.sum(), part.amount)
-  List.filled_by(rows.size, at => Cut { row: rows[at], cost: Cost { ..part, amount: amounts[at] } })
+  cuts = List.filled_by(rows.size, at => Cut {
+    row: rows[at],
+    cost: Cost { ..part, amount: amounts[at] },
+  })
+
+  prove rows == rule.rows.filter(row => not is_idle(row.measure, apartments, part.period))
+  prove cuts.map(cut => cut.row) == rows
+  prove cuts.map(cut => cut.cost.amount) == amounts
+  prove cuts.map(cut => cut.row.percent) == percents
+  cuts
 }

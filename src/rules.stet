@@ -39,6 +39,21 @@ pub fn Category.rule_in(self, year: Int) -> read Rule? {
   @rules.last_where(rule => rule.has_begun_by(year))
 }
 
+// Whether they have the same rules, apart from any that begin after that year.
+pub spec fn Category.is_same_until(self, year: Int, other: Category) -> Bool {
+  (every rule in @rules {
+    if rule.has_begun_by(year) { other.rules.has(rule) }
+  })
+    and every rule in other.rules {
+      if rule.has_begun_by(year) { @rules.has(rule) }
+    }
+}
+
+pub proof fn later_rules_never_apply(one: Category, other: Category, last: Int, year: Int) {
+  require one.is_same_until(last, other), year <= last
+  claim one.rule_in(year) == other.rule_in(year)
+}
+
 // Whether it takes just a word or two to say how it's shared, in any year.
 pub fn Category.is_plain(self) -> Bool {
   @rules is [rule] and rule.rows is [row] and row.measure.among is none

@@ -76,6 +76,33 @@ spec fn owed_in_piece_so_far(payer: Payer, piece: Piece, apartment: Int, at: Int
     + owed_in_shares(payer, portions[apartment].shares[..at])
 }
 
+// Going past a share adds its cents to its own account, and to no other.
+proof fn one_more_share(
+  invoices: [Invoice],
+  id: Size,
+  which: Size,
+  nth: Size,
+  apartment: Size,
+  at: Size,
+) {
+  require id < invoices.size and which < invoices[id].parts.size
+  require nth < invoices[id].parts[which].pieces.size
+  require apartment < invoices[id].parts[which].pieces[nth].split.portions.size
+  require at < invoices[id].parts[which].pieces[nth].split.portions[apartment].shares.size
+
+  spec part = invoices[id].parts[which]
+  spec share = part.pieces[nth].split.portions[apartment].shares[at]
+  claim every account: Account {
+    owed_so_far(account, invoices, id, which, nth, apartment, at + 1)
+      == owed_so_far(account, invoices, id, which, nth, apartment, at)
+        + if account == (share.payer, year_of(part), invoices[id].heading.category) {
+          share.cents
+        } else {
+          0
+        }
+  }
+}
+
 proof fn categories_add_up(payer: Payer, year: Int, count: Size, invoices: [Invoice]) {
   claim owed_in_categories(payer, year, count, invoices)
     == invoices.sum(invoice => if invoice.heading.category < count {
@@ -179,63 +206,140 @@ spec fn shares_of_first(count: Int, shares: [Share]) -> Int {
   shares.sum(share => if is_among(share.payer, count) { share.cents } else { 0 })
 }
 
-proof fn neighbors_never_change_an_invoice(
-  one: Books,
-  other: Books,
-  id: Size,
-  at: Size,
-  year: Int,
-) {
-  require differ_only_in_neighbors(one, other, id), at < one.invoices.size
-  require sharing_finishes(one), sharing_finishes(other)
+// Whether the books differ only in what can't matter to this payer in this year.
+spec fn are_alike_for(payer: Payer, year: Int, one: Books, other: Books) -> Bool {
+  have_same_invoices(one, other)
+    and have_same_rules_until(year, one, other)
+    and sharing_finishes(one)
+    and sharing_finishes(other)
+    and every at, occupancy in one.occupancies {
+      occupancy == other.occupancies[at]
+        or (payer is :household(id)
+          and (occupancy.stays + other.occupancies[at].stays).all(stay => stay.household != id))
+    }
+}
 
-  spec parts = one.invoices[at].parts
-  spec other_parts = other.invoices[at].parts
-  claim owed_in_parts(:household(id), year, parts)
-    == owed_in_parts(:household(id), year, other_parts)
-
-  prove parts.map(part => part.cost) == other_parts.map(part => part.cost)
-  prove every which in 0..parts.size { parts[which].cost == other_parts[which].cost }
-
-  prove every which in 0..parts.size {
-    owed_in_pieces(:household(id), parts[which].pieces)
-      == owed_in_pieces(:household(id), other_parts[which].pieces)
+proof fn owes_the_same(one: Books, other: Books, payer: Payer, year: Int) {
+  require are_alike_for(payer, year, one, other)
+  claim every at in 0..one.invoices.size {
+    owed_in_parts(payer, year, one.invoices[at].parts)
+      == owed_in_parts(payer, year, other.invoices[at].parts)
   } by {
-    prove every nth in 0..parts[which].pieces.size {
-      owed_in_portions(:household(id), parts[which].pieces[nth].split.portions)
-        == owed_in_portions(:household(id), other_parts[which].pieces[nth].split.portions)
-    } by {
-      neighbors_never_change_a_piece(one, other, id, at, which, nth)
+    if one.invoices[at].cost.period.first_year() <= year {
+      owes_the_same_of_an_invoice(one, other, payer, year, at)
+    } else {
+      owes_nothing_before_an_invoice(one, payer, year, at)
+      owes_nothing_before_an_invoice(other, payer, year, at)
     }
   }
 }
 
-proof fn neighbors_never_change_a_piece(
+proof fn owes_nothing_before_an_invoice(books: Books, payer: Payer, year: Int, at: Size) {
+  require at < books.invoices.size, year < books.invoices[at].cost.period.first_year()
+  claim owed_in_parts(payer, year, books.invoices[at].parts) == 0
+
+  prove every which, part in books.invoices[at].parts { year_of(part) != year } by {
+    part_keeps_to_its_year(books, at, which)
+  }
+}
+
+// The rule for its first day is the same in both, and so its parts are too.
+proof fn has_the_same_parts(one: Books, other: Books, year: Int, at: Size) {
+  require have_same_invoices(one, other), have_same_rules_until(year, one, other)
+  require sharing_finishes(one), sharing_finishes(other)
+  require at < one.invoices.size, one.invoices[at].cost.period.first_year() <= year
+
+  spec parts = one.invoices[at].parts
+  spec other_parts = other.invoices[at].parts
+  claim parts.size == other_parts.size
+    and every which in 0..parts.size { parts[which].cost == other_parts[which].cost }
+
+  spec category = one.invoices[at].heading.category
+  later_rules_never_apply(
+    one.categories[category],
+    other.categories[category],
+    year,
+    one.invoices[at].cost.period.first_year(),
+  )
+  prove one.invoices[at].divided_by == other.invoices[at].divided_by
+  prove parts.map(part => part.cost) == other_parts.map(part => part.cost)
+}
+
+proof fn owes_the_same_of_an_invoice(one: Books, other: Books, payer: Payer, year: Int, at: Size) {
+  require are_alike_for(payer, year, one, other)
+  require at < one.invoices.size, one.invoices[at].cost.period.first_year() <= year
+
+  spec parts = one.invoices[at].parts
+  spec other_parts = other.invoices[at].parts
+  claim owed_in_parts(payer, year, parts) == owed_in_parts(payer, year, other_parts)
+
+  has_the_same_parts(one, other, year, at)
+
+  spec category = one.invoices[at].heading.category
+  later_rules_never_apply(one.categories[category], other.categories[category], year, year)
+  prove every which in 0..parts.size {
+    if year_of(parts[which]) == year {
+      owed_in_pieces(payer, parts[which].pieces) == owed_in_pieces(payer, other_parts[which].pieces)
+    }
+  } by {
+    if year_of(parts[which]) == year {
+      prove parts[which].rule == other_parts[which].rule
+      owes_the_same_of_a_part(one, other, payer, year, at, which)
+    }
+  }
+}
+
+proof fn owes_the_same_of_a_part(
   one: Books,
   other: Books,
-  id: Size,
+  payer: Payer,
+  year: Int,
+  at: Size,
+  which: Size,
+) {
+  require are_alike_for(payer, year, one, other), at < one.invoices.size
+  require which < one.invoices[at].parts.size and which < other.invoices[at].parts.size
+  require one.invoices[at].parts[which].cost == other.invoices[at].parts[which].cost
+  require one.invoices[at].parts[which].rule == other.invoices[at].parts[which].rule
+
+  spec own = one.invoices[at].parts[which].pieces
+  spec others = other.invoices[at].parts[which].pieces
+  claim owed_in_pieces(payer, own) == owed_in_pieces(payer, others)
+
+  prove own.map(piece => piece.cut()) == others.map(piece => piece.cut())
+  prove every nth in 0..own.size { own[nth].cut() == others[nth].cut() }
+  prove every nth in 0..own.size {
+    owed_in_portions(payer, own[nth].split.portions)
+      == owed_in_portions(payer, others[nth].split.portions)
+  } by {
+    owes_the_same_of_a_piece(one, other, payer, year, at, which, nth)
+  }
+}
+
+proof fn owes_the_same_of_a_piece(
+  one: Books,
+  other: Books,
+  payer: Payer,
+  year: Int,
   at: Size,
   which: Size,
   nth: Size,
 ) {
-  require differ_only_in_neighbors(one, other, id)
+  require are_alike_for(payer, year, one, other)
   require one.has_piece(at, which, nth), other.has_piece(at, which, nth)
   require one.invoices[at].parts[which].pieces[nth].cut()
     == other.invoices[at].parts[which].pieces[nth].cut()
-  require sharing_finishes(one), sharing_finishes(other)
 
   spec piece = one.invoices[at].parts[which].pieces[nth]
   spec portions = piece.split.portions
   spec other_portions = other.invoices[at].parts[which].pieces[nth].split.portions
-  claim owed_in_portions(:household(id), portions)
-    == owed_in_portions(:household(id), other_portions)
+  claim owed_in_portions(payer, portions) == owed_in_portions(payer, other_portions)
 
   spec measure = piece.row.measure
   prove sharing.split(piece.cost, measure, one.apartments, one.occupancies) returns _
   prove sharing.split(piece.cost, measure, one.apartments, other.occupancies) returns _
   prove every i in 0..portions.size {
-    owed_in_shares(:household(id), portions[i].shares)
-      == owed_in_shares(:household(id), other_portions[i].shares)
+    owed_in_shares(payer, portions[i].shares) == owed_in_shares(payer, other_portions[i].shares)
   } by {
     if one.occupancies[i] == other.occupancies[i] {
       // The same stays give the same portion.
@@ -243,7 +347,7 @@ proof fn neighbors_never_change_a_piece(
         piece.cost, measure, one.apartments, one.occupancies, other.occupancies, i,
       )
       prove portions[i] == other_portions[i]
-    } else {
+    } else if payer is :household(id) {
       prove other.occupancies[i].stays.all(stay => stay.household != id)
 
       // The household never had this apartment, in either of the books.
