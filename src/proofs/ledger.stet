@@ -181,10 +181,8 @@ proof fn every_payer_is_listed(books: Books, at: Size, which: Size, nth: Size) {
   prove every i, portion in piece.split.portions {
     shares_of_first(count, portion.shares) == portion.shares.sum(share => share.cents)
   } by {
-    prove every share in portion.shares {
-      occupancy.answers_for(share.payer, share.period, books.occupancies[i].stays)
-    }
-
+    // A share's payer had a stay there, and each stay's household is listed.
+    payers_answer_for_their_shares(books, at, which, nth, i)
     prove every share in portion.shares { is_among(share.payer, count) }
   }
 }
