@@ -249,17 +249,7 @@ fn Books.missing_for_parts(
       and are_parts_read(by_year, @categories[category], divided_by, @apartments, @occupancies))
 
   var missing = handover.missing_readings(divided_by, period, @apartments, @occupancies)
-  for at, each in by_year {
-    invariant missing.is_empty()
-      == (is_read_at_handovers(divided_by, period, @apartments, @occupancies)
-        and are_parts_read(
-          by_year[..at],
-          @categories[category],
-          divided_by,
-          @apartments,
-          @occupancies,
-        ))
-
+  for each in by_year {
     rule = rule_for(each, @categories[category])
     missing.append(
       handover.missing_for_rows(rule, divided_by, each.period, @apartments, @occupancies)
@@ -337,8 +327,8 @@ pub proof fn payers_answer_for_their_shares(
     }
   }
 
+  // The books claim this of each part, and the lemma spells it out for one portion.
   prove is_cut_and_shared(part, books.apartments, books.occupancies)
-  prove is_shared(piece.split, piece.cost, piece.row.measure, books.apartments, books.occupancies)
   if at < books.apartments.size {
     portion_keeps_the_rules(part, nth, at, books.apartments, books.occupancies)
   }
@@ -394,13 +384,8 @@ proof fn piece_is_read(books: Books, id: Size, which: Size, nth: Size, at: Size)
     books.apartments[at].meters.get(name) is some(meter) and meter.reaches_over(period)
   }
 
-  prove is_cut_and_shared(part, books.apartments, books.occupancies)
   portion_keeps_the_rules(part, nth, at, books.apartments, books.occupancies)
-  prove are_rows_read(
-    part.rule, invoice.divided_by, part.cost.period, books.apartments, books.occupancies,
-  )
   prove all_have_weights(invoice.divided_by, books.apartments, invoice.cost.period)
-  prove sharing.weight_of(measure, books.apartments[at], period) is not none
 }
 
 // Take any share by a meter, and any day on which another payer had that apartment. A real reading
@@ -432,9 +417,7 @@ pub proof fn nobody_pays_for_anothers_use(
   part_keeps_to_its_year(books, id, which)
   payers_answer_for_their_shares(books, id, which, nth, at)
   piece_is_read(books, id, which, nth, at)
-  prove measure.covers(books.apartments[at])
   calendar.tiles_are_inside(shares.map(each => each.period), days)
-  prove period.first <= share.period.first and share.period.last <= period.last
 
   // The share's days are all its payer's, so `day` is before or after them.
   answers_for_own_days(occupancy, share.payer, share.period)

@@ -127,9 +127,7 @@ pub proof fn portion_keeps_the_rules(
     piece.split.portions[at].shares.is_empty()
   }
 
-  prove is_shared(piece.split, piece.cost, measure, apartments, occupancies)
   prove part.pieces.map(each => each.cut())[nth] == piece.cut()
-  prove part.pieces.map(each => each.cut()).map(cut => cut.row)[nth] == piece.row
   prove part.rule.rows
     .filter(row => not is_idle(row.measure, apartments, part.cost.period))
     .has(piece.row)

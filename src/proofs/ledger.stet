@@ -161,14 +161,7 @@ proof fn one_more_household_in_pieces(id: Size, pieces: [Piece]) {
     owed_by_first(id + 1, piece.split.portions)
       == owed_by_first(id, piece.split.portions)
         + owed_in_portions(:household(id), piece.split.portions)
-  } by {
-    one_more_household(id, piece.split.portions)
   }
-}
-
-proof fn one_more_household(id: Size, portions: [Portion]) {
-  claim owed_by_first(id + 1, portions)
-    == owed_by_first(id, portions) + owed_in_portions(:household(id), portions)
 }
 
 proof fn every_payer_is_listed(books: Books, at: Size, which: Size, nth: Size) {
@@ -226,6 +219,7 @@ proof fn owes_the_same(one: Books, other: Books, payer: Payer, year: Int) {
     if one.invoices[at].cost.period.first_year() <= year {
       owes_the_same_of_an_invoice(one, other, payer, year, at)
     } else {
+      // A later rule may divide it otherwise, but neither has a part in this year.
       owes_nothing_before_an_invoice(one, payer, year, at)
       owes_nothing_before_an_invoice(other, payer, year, at)
     }
@@ -259,6 +253,8 @@ proof fn has_the_same_parts(one: Books, other: Books, year: Int, at: Size) {
     year,
     one.invoices[at].cost.period.first_year(),
   )
+
+  // The same rule divides it by the same measure, which gives the same parts.
   prove one.invoices[at].divided_by == other.invoices[at].divided_by
   prove parts.map(part => part.cost) == other_parts.map(part => part.cost)
 }
@@ -305,7 +301,6 @@ proof fn owes_the_same_of_a_part(
   claim owed_in_pieces(payer, own) == owed_in_pieces(payer, others)
 
   prove own.map(piece => piece.cut()) == others.map(piece => piece.cut())
-  prove every nth in 0..own.size { own[nth].cut() == others[nth].cut() }
   prove every nth in 0..own.size {
     owed_in_portions(payer, own[nth].split.portions)
       == owed_in_portions(payer, others[nth].split.portions)
@@ -346,8 +341,6 @@ proof fn owes_the_same_of_a_piece(
       )
       prove portions[i] == other_portions[i]
     } else if payer is :household(id) {
-      prove other.occupancies[i].stays.all(stay => stay.household != id)
-
       // The household never had this apartment, in either of the books.
       stranger_owes_nothing(other, id, at, which, nth, i)
       stranger_owes_nothing(one, id, at, which, nth, i)
