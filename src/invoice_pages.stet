@@ -84,7 +84,7 @@ pub fn sharers(books: Books, id: Size, year: Int) -> Page {
     Column { title: "Charged", content: :number, is_essential: true },
     Column { title: "", content: :number, is_essential: true },
   ]
-  var notes = describe(books, invoice, part, gives_rule: true)
+  var notes = describe(books, invoice, part)
   if invoice.crosses_new_year() { notes.push(other_years_text(invoice, year)) }
   if part.pieces.size > 1 {
     notes.push("Pieces: {part.pieces.map(piece => money(piece.cost.amount)).join("; ")}.")
@@ -177,22 +177,22 @@ pub fn charge(ledger: Ledger, line: Charge) -> Page {
       books.categories[invoice.heading.category].name,
       invoice.heading.number,
     ],
-
-    // Of several rows, the steps give those that matter, and they need the room.
-    notes: describe(books, invoice, part, gives_rule: part.rule.rows.size == 1),
+    notes: describe(books, invoice, part),
     notes_can_grow: not books.categories[invoice.heading.category].is_plain(),
     body: :steps(steps),
   }
 }
 
-fn describe(books: Books, invoice: Invoice, part: Part, gives_rule: Bool) -> List<Text> {
+fn describe(books: Books, invoice: Invoice, part: Part) -> List<Text> {
   heading = invoice.heading
   cost = invoice.cost
   kind = if cost.amount < 0 { "Credit note" } else { "Invoice" }
   detail = if heading.description.is_empty() { "" } else { ": {heading.description}" }
   has_one_rule = invoice.parts.all(each => each.rule.shares_like(part.rule))
   when = if has_one_rule { "" } else { "in {part.year()} " }
-  rule = if gives_rule { ", {when}shared {display.rule(part.rule)}" } else { "" }
+
+  // Several rows could fill the notes, so each is given below, with its piece.
+  rule = if part.rule.rows.size == 1 { ", {when}shared {display.rule(part.rule)}" } else { "" }
   var notes: List<Text> = [
     "{kind} {heading.number} from {heading.supplier}{detail}",
     "{money(cost.amount)} for {cost.period}{rule}",

@@ -180,12 +180,12 @@ fn expected_steps(made: Cooperative, line: Line) -> List<Text> {
 }
 
 // All that a page says of the whole paper and of this part, after its heading.
-fn expected_notes(made: Cooperative, line: Line, gives_rule: Bool) -> List<Text> {
+fn expected_notes(made: Cooperative, line: Line) -> List<Text> {
   paper = made.papers[line.paper]
   part = line.part
   rule = rule_text(clauses_of(made, line))
   var whole = "{cents_text(paper.cents)} for {date_of(paper.first)} – {date_of(paper.last)}"
-  if gives_rule {
+  if clauses_of(made, line).size == 1 {
     rules = model.parts(made, paper)
       .map(each => rule_text(made.topics[paper.topic].clauses_in(each.year)))
     whole.add(
@@ -241,7 +241,7 @@ test "a charge's page works out the model's fraction, exact share and leftover c
       made.topics[paper.topic].name,
       paper.number,
     ]
-    expect page.notes[1..] == expected_notes(made, line, clauses_of(made, line).size == 1)
+    expect page.notes[1..] == expected_notes(made, line)
     expect page.body is :steps(steps)
       and steps.map(step => "{step.label}: {step.text}") == expected_steps(made, line)
   }
@@ -284,7 +284,7 @@ test "an invoice's page lists the model's shares, and stars those with a leftove
     }
 
     expect table.totals == ["Total", "", "", whole, all, cents_text(part.cents), ""]
-    var notes = expected_notes(made, lines[0], true)
+    var notes = expected_notes(made, lines[0])
     paper = made.papers[id]
     if paper.crosses_new_year() { notes.push(expected_other_years(all_lines, paper, lines[0])) }
     if pieces.size > 1 {

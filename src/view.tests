@@ -582,8 +582,7 @@ test "an invoice is one row of its year, and who shared it has each piece and th
   expect screen_after("pi/l-2\r", files) == """
     Invoices 2025 › Lift › L-2
     Credit note L-2 from Lifts Ltd
-    -100.01 for 2025-03-01 – 2025-03-31, shared 50% equally and 50% by floor area
-    among lift
+    -100.01 for 2025-03-01 – 2025-03-31
     Pieces: -50.01; -50.00.
     A * marks a share that got a leftover cent.
     Paid by           Apt  Days          Counts for  Fraction  Charged
@@ -684,4 +683,30 @@ test "under any bylaws and on 40 columns or more, every row can be reached, and 
       session.send_keys(down)
     }
   }
+}
+
+test "a part of four rows, with two left out, has all its notes on 80 by 24" {
+  rows = [
+    "area,,12.5,stair A",
+    "area,,17.5,stair B",
+    "water,m³,33.33,stair A",
+    "water,m³,36.67,stair B",
+  ]
+  var files = fixture.with_bylaws(
+    rows.map(row => "Heating,{row},2027\n").join(""),
+    "X,City Heat,Heating,2026-12-01,2027-01-31,1000.01,",
+    [("1A", "stair A"), ("2A", "stair A"), ("1B", "stair B"), ("2B", "stair B"), ("3B", "stair B")],
+  )
+  files.moves += "108,Park,2B,2027-01-16,"
+  read_all(edit files, "2027-01-31")
+  words = words_after("ni\r", files)
+  expect words.contains(
+    "Other years: 500.01 in 2026. Pieces: 208.33; 291.67. "
+      + "Left out: 33.33% by water used among stair A, since no water was used by the group stair A in 1 Jan–31 Jan. "
+      + "Left out: 36.67% by water used among stair B, since no water was used by the group stair B in 1 Jan–31 Jan. "
+      + "A * marks a share that got a leftover cent. "
+      + "Leftover cents go first among the apartments, and then within each."
+  )
+  expect words.contains("Piece 1, 12.5% by floor area among stair A: 208.33")
+    and words.ends_with("Total 500.00")
 }
