@@ -52,8 +52,13 @@
 - Two years' rules differ unless they have the same percentages, ways of sharing and groups, in the
   same order.
 - A period that touches more than ten calendar years is refused.
+- A category has the spelling and the place of its earliest rule's first row.
 - Wherever a table lists an invoice that crosses New Year, it has the year's amount and the mark
-  "part", even if no other year has one.
+  "part", even if no other year has one. A category's page has the piece's amount instead.
+- Under a rule of several rows, tables list shares under the titles of their pieces, and the title
+  of the top rows stays in sight. Who shared then totals only the cents.
+- A bill gives a rule of several rows in fewer words. If that doesn't fit, it goes on below.
+- A category's page gives the year before's rule if it differs, even if that year has no invoices.
 - Where an apartment has several shares, the page of who shared tells of the two rounds of cents.
 - Of equal remainders, the apartment that's listed first gets the cent, and within an apartment, the
   earlier days do.
@@ -77,6 +82,6 @@
 - If a table is too wide for the screen, its names are shortened, and if that isn't enough, its
   widest columns are left out. The first column and the amount that a row comes to always stay.
 - Going to another part of an invoice keeps the same payer selected, if it has a share there.
-- A page's notes are cut off at a third of the screen. On the page of who shared, they can grow until
-  the table is down to three rows.
-- While a search hides some rows, their total is hidden too.
+- A page's notes are cut off at a third of the screen. On the page of who shared, and on the pages
+  of a category with groups or several rows, they can grow until the table is down to three rows.
+- While a search hides some rows, their total is hidden too, and so are the pieces'.

@@ -24,7 +24,7 @@ Enter again works out that fraction from the meter readings, and `s` shows every
 invoice.
 
 An invoice that crosses New Year is first divided between its years, by days or, if it's shared by a
-meter, by what the building used. Each part goes on its own year's bills, and is marked "part". Its
+meter, by what that meter counted. Each part goes on its own year's bills, and is marked "part". Its
 pages show how it follows from the whole invoice.
 
 | Key | What it does |
@@ -45,10 +45,10 @@ order, and the ones in brackets can be left out.
 
 | File | Columns | |
 |-|-|-|
-| apartments.csv | apartment, area | The area is in m². |
+| apartments.csv | apartment, area, [groups] | The area is in m². Groups are names joined by `+`, such as `lift + stair B`. |
 | moves.csv | member, name, apartment, moved_in, moved_out | A row for each stay. Leave moved_out blank while it lasts. |
 | readings.csv | apartment, meter, date, reading | A reading counts as taken at the end of its day. Each meter has to be named in rules.csv. |
-| rules.csv | category, shared_by, [unit] | shared_by is `area`, `equal` or a meter's name, such as `water`. |
+| rules.csv | category, shared_by, [unit], [percent], [among], [from_year] | shared_by is `area`, `equal` or a meter's name, such as `water`. See below for the last three. |
 | invoices.csv | invoice, supplier, category, from, to, amount, [description] | The period includes both days, and can touch up to ten calendar years. A credit note has a negative amount. |
 
 Dates are written 2026-12-31, and numbers 1234.50, or 1234,50 in a file with semicolons. If the
@@ -66,23 +66,67 @@ The files have two limits:
 - **A replaced meter has to count on from the old one.** Add the old meter's last reading to each of
   the new one's. A reading that's lower than an earlier one is refused, but if you forget, and the
   new meter has already passed the old one, nothing notices.
-- **There's one list of apartments, areas and rules for all years.** Adding or removing an
-  apartment, or changing an area or a rule, changes past bills too, without a warning. To keep those
-  as they were sent, save a copy of the folder first.
+- **There's one list of apartments, areas and groups for all years.** Adding or removing an
+  apartment, or changing its area or its groups, still changes past bills, without a warning. To
+  keep those as they were sent, save a copy of the folder first.
+
+## Sharing by percentage, group and year
+A category can have several rows in rules.csv. Here the ground floor is spared half of the lift, and
+Water gets a new rule in 2026:
+
+    apartment,area,groups
+    1A,48.5,
+    2A,48.5,lift
+    2B,72,lift + garage
+
+    category,shared_by,unit,percent,among,from_year
+    Lift,equal,,50,,
+    Lift,area,,50,lift,
+    Garage,equal,,,garage,
+    Water,water,m³,,,
+    Water,equal,,30,,2026
+    Water,water,m³,70,,2026
+
+| Column | What it says | If it's blank |
+|-|-|-|
+| percent | How much of the cost the row shares: above 0, with at most two decimals | 100 |
+| among | The one group that shares it. Other apartments get no share | Every apartment |
+| from_year | The row applies from 1 January of this year | From the beginning |
+
+A category's rows with the same from_year are one rule, and have to total 100. It applies until the
+category's next rule. **To change a rule, add rows from a later year.** Editing the old rows changes
+past bills. Each group has to have an apartment, and be named by a rule.
+
+1. An invoice is divided between its years by what the first meter row of its first day's rule
+   counted, in that row's apartments. With no such row, or no use in the whole period, it goes by
+   days.
+2. Each year's part is divided into a piece for each row of that year's rule, by their percentages.
+3. A meter row that counted nothing in the part's days, such as heat in summer, gets no piece. The
+   other rows divide the whole part. If none is left, the invoice is refused.
+4. Each piece is shared as an invoice would be in a building of only its row's apartments.
+
+A meter row needs readings only from its own apartments, for the days that it divides or shares.
 
 ## What's proved
 For every invoice in the books, whatever the apartments, moves and readings:
 
-- Its shares, over all its years, add up to it exactly.
-- It has a part for each calendar year of its period, except one in which its meter counted nothing.
-  A part is its exact fraction by days, or by the building's use, rounded to the cent below or above.
-  Leftover cents go to the largest remainders, and the earlier year wins a tie.
-- Each part is shared by the category's rule. A share counts for its days, its area times its days,
-  or the rise of its meter over those days.
-- Each share is its exact fraction of the part, rounded to the cent below or above. Leftover cents go
-  to the largest remainders, first among the apartments and then within each one.
-- Each day of a part is in exactly one of each apartment's shares. That's the share of the
-  household that lived there on that day, or the cooperative's if nobody did.
+- Its shares, over all its years and pieces, add up to it exactly.
+- It's divided between its years by the first meter row of its first day's rule, or by days if
+  there's none or that counted nothing in the whole period.
+- It has a part for each calendar year of its period, except one in which that meter counted
+  nothing. A part is its exact fraction by days, or by that row's use, rounded to the cent below or
+  above. Leftover cents go to the largest remainders, and the earlier year wins a tie.
+- A part has a piece for each row of its own year's rule, except a meter row that counted nothing in
+  its days. A piece is its exact fraction by those rows' percentages, rounded in the same way, and
+  the earlier row wins a tie.
+- Each piece is shared as its row says. A share counts for its days, its area times its days, or the
+  rise of its meter over those days. An apartment outside the row's group counts for nothing, and
+  has no share.
+- Each share is its exact fraction of the piece, rounded to the cent below or above. Leftover cents
+  go to the largest remainders, first among the apartments and then within each one.
+- For each piece and each apartment in its group, each day of the part is in exactly one share.
+  That's the share of the household that lived there on that day, or the cooperative's if nobody
+  did.
 - Who lives in the other apartments, or whether anyone does, never changes an apartment's shares.
 
 For the bills:
@@ -90,6 +134,9 @@ For the bills:
 - Each share is on exactly one bill: its own payer's, for its part's year, under the invoice's
   category. Nothing else is on a bill.
 - A year's bill charges only for days in that year.
+- Nobody pays any of a piece for an apartment outside its group.
+- With the same apartments, moves, readings and invoices, a category's rules from later years never
+  change what anyone is billed for an earlier year, in that category or in all.
 - A category's total is the sum of its shares, and a bill's is the sum of its categories.
 - A year's bills, with the cooperative's, add up to that year's invoices and parts.
 - A household's total stays the same, to the cent, whoever moves in or out of the apartments that it
@@ -104,8 +151,9 @@ For the meters and the files:
 - If a meter was read at both ends of a share's days, the share counts for just the difference.
 - No share counts use from a day when another payer had the apartment. A real reading comes between
   that day and the share's days, and no estimate reaches past it.
-- The readings that are found to be missing are just those of the handovers between an apartment's
-  last reading before the period and its first on or after the period's last day.
+- The readings that a meter row is found to lack for some days are just those of its own apartments'
+  handovers, between the last reading before those days and the first on or after the last. An
+  invoice is refused if a row lacks one for days that it divides or shares.
 - The books never have two stays in one apartment on one day, or a meter that runs backward.
 - Once the rows of moves.csv and readings.csv have been read, each is put with its own apartment and
   meter, and nothing else is, unless a problem is listed.
@@ -117,26 +165,31 @@ finish, and trust the standard library, including its calendar.
 A failed check stops the program or the key that was pressed, rather than give a wrong amount.
 
 - No amount overflows, and every record that's referred to exists.
+- Each rule totals 100%, and a category's rules are in order of their years.
 - Each stay in the books belongs to a listed household, which the sum of a year's bills relies on.
 
 ## What's only tested
 Most of these tests make up cooperatives of up to five apartments, with handovers, vacancies,
-estimates, credit notes, invoices over several years and amounts as large as the files allow. They
-write each one's files, and compare the program with a model that goes a day and a cent at a time,
-and shares no code with it.
+estimates, credit notes, invoices over several years, groups, rules of up to four rows that change
+from year to year, and amounts as large as the files allow. They write each one's files, and compare
+the program with a model that goes a day and a cent at a time, and shares no code with it.
 
 - Reading the files: that each row's names, dates and figures become the right record, whatever the
-  order of the rows and columns, and that the stages of loading are joined up rightly.
+  order of the rows and columns, that rows are gathered into the right rules and groups, and that
+  the stages of loading are joined up rightly.
+- That the mistakes in percentages, years and groups are each listed at the right line.
 - That good records are accepted, and that no bill is shown if some are incomplete or clash, if a
   name that refers to another file is misspelled, or if stray quotes have joined two rows.
 - That each missing reading is listed, and only once, and that a period of more than ten calendar
   years is refused.
 - That a stay is one share, and isn't cut into several.
-- What's on the pages: every share and total, how a part follows from its invoice, and each line of a
-  charge's working, down to what it says of the leftover cent. Two tests open every page, and check
-  that each total is the sum of its rows and agrees with the page behind it.
+- What's on the pages: every share and total, each year's rule, how a part follows from its invoice
+  and a piece from its part, and each line of a charge's working, down to what it says of the
+  leftover cent. Two tests open every page, and check that each total is the sum of its rows and
+  agrees with the page behind it.
 - That no table runs off a screen of 40 columns or more.
 - The year that it opens at, the keys, the layout and the wording of a change's causes, mostly on
   fixed examples.
-- The built program, on the sample and on 1,000 apartments with 5,000 invoices. That many take about
-  a second to load, and 660 MB. Each year's part of an invoice costs as much as an invoice does.
+- The built program, on the sample and on 1,000 apartments with 5,000 invoices. That many take a
+  second or two to load, and 660 MB. Each piece of each year's part costs up to as much as an
+  invoice does.

@@ -1,5 +1,6 @@
 // Types into the built program, PROGRAM, on a terminal of its own, and checks what it draws. It
-// runs once on the sample, and once on a cooperative with five million shares.
+// runs once on the sample, and then on a cooperative with five million shares, without bylaws and
+// with them.
 import exec
 import io
 import net
@@ -79,6 +80,28 @@ fn save_large_cooperative() {
   io.save("large/invoices.csv", invoices)
 }
 
+// From 2026, Heating has three pieces, and one of them spares every tenth apartment.
+fn add_bylaws_to_large_cooperative() {
+  var apartments = "apartment,area,groups\n"
+  for id in 0..1000 {
+    apartments.add("A{id},{30 + id % 90}.25,{if id % 10 == 1 { "" } else { "lift" }}\n")
+  }
+
+  io.save("large/apartments.csv", apartments)
+  io.save(
+    "large/rules.csv",
+    """
+      category,shared_by,percent,among,from_year
+      Heating,area,,,
+      Cleaning,equal,,,
+      Water,water,,,
+      Heating,area,30,,2026
+      Heating,equal,20,lift,2026
+      Heating,area,50,lift,2026
+      """,
+  )
+}
+
 fn main() {
   io.make_folders("sample")
   for (name, contents) in sample { io.save("sample/{name}", contents) }
@@ -95,5 +118,13 @@ fn main() {
     ("/cooperative\r\r", "The cooperative › 2026 › Heating"),
     ("s", "100.0000%  1,234.56"),
     ("i/lease\rnn", "The 2028 part, 1 Jan–31 Dec, has 366 of the 3,652 days"),
+  ])
+
+  add_bylaws_to_large_cooperative()
+  explore("large", [
+    ("", "1,234,925.00  1,234,925.00"),
+    ("/cooperative\r\r", "In 2025 it was shared by floor area."),
+    ("i/4002\r", "Pieces: 370.37; 246.91; 617.28."),
+    ("\x1b[F", "Piece 3, 50% by floor area among lift: 617.28"),
   ])
 }
