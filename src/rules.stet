@@ -29,6 +29,13 @@ pub fn Rule.begins_before(self, other: Rule) -> Bool {
 pub fn Category.rule_in(self, year: Int) -> read Rule? {
   claim (result is none) == @rules.all(rule => not rule.has_begun_by(year))
 
+  // A rule applies in its from_year, and never before it.
+  claim every rule in @rules {
+    if rule.from_year == year { result == rule }
+  }
+
+  claim if result is some(rule) and rule.from_year is some(first) { first <= year }
+
   // A rule applies until the next one begins.
   claim if result is some(rule) {
     @rules.has(rule) and rule.has_begun_by(year) and every other in @rules {

@@ -27,6 +27,9 @@ pub type Basis = equally | by_area | by_meter(Text)
 pub data Measure { basis: Basis, among: Text? = none }
 
 pub fn Measure.covers(self, apartment: Apartment) -> Bool {
+  // Nobody is spared a cost of the whole building, or of a group that they're in.
+  claim if @among is none or apartment.groups.any(group => @among == group) { result }
+
   @among is not some(group) or apartment.groups.has(group)
 }
 
