@@ -1,9 +1,10 @@
 # Notes
 
 ## Open questions
-- Does a meter row that's left out of a part, because it counted nothing, need readings at the
-  handovers in those days? For now it doesn't, since it neither divides nor shares them. It still
-  needs readings that reach over them, to show that it counted nothing.
+- Who pays an invoice that's charged to one apartment, if that changes hands or stands empty in its
+  period? The ticket has "the household that lives there" pay all of it, but rules 3 and 4 come
+  first. So for now each household pays for its own days, and the cooperative for the empty ones. To
+  charge just one household, date the invoice within its stay.
 
 ## Rules that must always hold
 1. An invoice's shares, over all its years and pieces, add up to it exactly, and a year's bills add
@@ -21,6 +22,8 @@
 8. A year's bill charges me only for days in that year.
 9. I never pay any of a piece for an apartment outside its group.
 10. Adding a rule from a later year never changes an earlier year's bills.
+11. I never pay any of an invoice that's charged to an apartment that I never had.
+12. Adding an invoice that's charged to one apartment changes no share of any other invoice.
 
 ## Other rules
 - A household pays for the day it moves in and the day it moves out.
@@ -30,6 +33,8 @@
   (the whole period) or shares (a part's). Each of them, even an empty one, needs a reading before
   those days and one on or after the last. Every handover between the nearest two needs a reading,
   dated the outgoing payer's last day. Other handovers need none.
+- A meter row that's left out of a part needs no readings at the handovers in those days. It still
+  needs readings that reach over them, to show that it counted nothing.
 - A missing reading is listed once, at the line of the first invoice that needs it.
 - A category's rows with the same from_year are one rule, wherever they're listed. It applies from
   1 January of that year until the next. An invoice that starts before the first rule is refused.
@@ -43,6 +48,9 @@
   left out, and the others divide the whole part. If none is left, the invoice is refused.
 - A piece is shared as an invoice of that amount would be in a building of only its row's
   apartments. The others have no share of it, not even 0.00.
+- An invoice that names an apartment is charged to it alone, and no other has a share, not even
+  0.00. Its category needs a rule for its first day, but no percentages, groups or readings apply.
+  It's divided by days, first between its years and then among those who had the apartment.
 - A rule whose percentages don't total 100 is listed once, at its first row. Its total isn't judged
   while a row of that category is refused.
 - A from_year has four digits, so that 26 can't pass for 2026.
@@ -78,10 +86,17 @@
   year with the one before only if that has an invoice or a part of one too.
 - The list of households shows the apartments that each had in that year or the year before.
 - A category's change is explained in two parts: what the building's new cost would have done at
-  last year's share, and the rest, which is put down to the change in share.
+  last year's share, and the rest, which is put down to the change in share. Both leave out what's
+  charged to one apartment. If the payer has any of that in either year, its change is a third part.
+- If the building's cost is nothing in either year, or credit notes leave the share without a
+  meaning, the first two parts aren't told apart. Beside a third, they're then given as one amount.
+- A category's page lists what's charged to one apartment last, under a title for each apartment,
+  and gives the rule as that of the other invoices. If it lists no others, it leaves the rule out,
+  unless that differs from the year before's. A bill gives the category's rule in any case.
 - If a table is too wide for the screen, its names are shortened, and if that isn't enough, its
   widest columns are left out. The first column and the amount that a row comes to always stay.
 - Going to another part of an invoice keeps the same payer selected, if it has a share there.
 - A page's notes are cut off at a third of the screen. On the page of who shared, and on the pages
-  of a category with groups or several rows, they can grow until the table is down to three rows.
+  of a category with groups or several rows, they can grow until the table is down to three rows. So
+  can those that tell of a charge to one apartment.
 - While a search hides some rows, their total is hidden too, and so are the pieces'.
