@@ -79,7 +79,7 @@ pub fn short_rule(how: Rule) -> Text {
       :by_meter(name) => "by {name}"
     }
 
-    group = row.measure.among.map(name => " ({name})") else ""
+    group = row.measure.group().map(name => " ({name})") else ""
     "{percentage(row.percent)}% {basis}{group}"
   })
 
@@ -99,7 +99,7 @@ fn measure(how: Measure) -> Text {
     :by_meter(name) => "by {name} used"
   }
 
-  if how.among is some(group) { "{basis} among {group}" } else { basis }
+  if how.group() is some(group) { "{basis} among {group}" } else { basis }
 }
 
 // Leaves out the year, since a part's days are all in the one that its page is about.

@@ -229,7 +229,7 @@ fn part_text(books: Books, invoice: Invoice, part: Part) -> Text {
 fn use_text(row: RuleRow, part: Part) -> Text {
   is_plain = part.rule.rows.all(each => each.measure.basis == row.measure.basis)
   meter = if is_plain { "" } else { " of {row.meter_name()}" }
-  users = row.measure.among.map(group => "the group {group}") else "the building"
+  users = row.measure.group().map(group => "the group {group}") else "the building"
   "{row.unit}{meter} that {users} used".trim()
 }
 
@@ -262,7 +262,7 @@ fn left_out(part: Part) -> List<Text> {
 }
 
 fn no_use_text(row: RuleRow) -> Text {
-  users = row.measure.among.map(group => " by the group {group}") else ""
+  users = row.measure.group().map(group => " by the group {group}") else ""
   "no {row.meter_name()} was used{users}"
 }
 
@@ -328,7 +328,7 @@ fn weight_steps(books: Books, piece: Piece, at: Size, share: Share) -> List<Step
 
 fn comparing(own: Str, whole: Str, measure: Measure) -> List<Step> {
   // A group's name goes in the text, since a label has no room for a long one.
-  total = if measure.among is some(group) {
+  total = if measure.among is :group(group) {
     Step { label: "Whole group", text: "{group}: {whole}" }
   } else {
     Step { label: "Whole building", text: whole }

@@ -301,7 +301,7 @@ pub proof fn nobody_pays_outside_the_group(
     and charge.apartment < books.apartments.size
     and answers_for(payer, share.period, books.occupancies[charge.apartment].stays)
     and (books.invoices[charge.invoice].parts[charge.part].pieces[charge.piece].row.measure.among
-        is not some(group)
+        is not :group(group)
       or books.apartments[charge.apartment].groups.has(group))
 
   prove belongs_on((payer, year, category), charge, books.invoices)

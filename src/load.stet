@@ -8,7 +8,7 @@ import ./occupancy { Occupancy, Stay }
 import ./parts { Unshared }
 import ./pieces { NoRowLeft }
 import ./rules { Category, Rule, RuleRow, hundred_percent }
-import ./sharing { Apartment, Area, Basis, Cost, Measure, counted_nothing }
+import ./sharing { Among, Apartment, Area, Basis, Cost, Measure, counted_nothing }
 import ./sheet { Problem, Row, each_row }
 
 // While all the invoices together stay below this, no total or difference of totals can overflow.
@@ -361,11 +361,12 @@ fn read_basis(row: Row, apartments: [Apartment]) -> Basis {
 }
 
 // `groups` has each group's name, by its `name_key`.
-fn read_among(row: Row, groups: Map<Text, Text>) -> Text? {
+fn read_among(row: Row, groups: Map<Text, Text>) -> Among {
   name = row.optional_text("among")
-  if name.is_empty() { return none }
-  groups.get(name_key(name))
+  if name.is_empty() { return :everyone }
+  group = groups.get(name_key(name))
     else fail row.problem("among is \"{name}\", which isn't a group in apartments.csv")
+  :group(group)
 }
 
 // A meter that no rule names may be a slip for one that a rule does. The bills would then have an
@@ -388,7 +389,7 @@ fn refuse_unused_groups(
   measures: [Measure],
   edit problems: List<Problem>,
 ) {
-  named = Set.of(measures.filter_map(measure => measure.among))
+  named = Set.of(measures.filter_map(measure => measure.group()))
   for each in memberships {
     if named.has(each.group) { continue }
     message = "group {each.group} isn't the among of any row in rules.csv"

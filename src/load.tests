@@ -190,7 +190,8 @@ fn row_for(clause: generated.Clause) -> RuleRow {
     :meter(at) => :by_meter(meter_names[at])
   }
 
-  measure = Measure { basis, among: clause.group.map(at => group_names[at]) }
+  among: Among = if clause.group is some(at) { :group(group_names[at]) } else { :everyone }
+  measure = Measure { basis, among }
   RuleRow { measure, percent: clause.percent, unit: clause.unit }
 }
 
@@ -447,7 +448,7 @@ test "groups match whatever their capitals and spaces" {
   books = load(fixture.with_bylaws("Lift,equal,,,LIFT,\nStairs,area,,, STAIR  B,", "", groups))
   expect books.apartments.map(each => each.groups.join("|"))
     == ["Stair B", "", "lift|Stair B", "", "", ""]
-  expect books.categories[5..].map(each => each.rules[0].rows[0].measure.among else "")
+  expect books.categories[5..].map(each => each.rules[0].rows[0].measure.group() else "")
     == ["lift", "Stair B"]
 }
 

@@ -4,7 +4,7 @@ import ./sharing { Measure }
 
 const by_area = Measure { basis: :by_area }
 const by_heat = Measure { basis: :by_meter("heat") }
-const by_heat_in_shop = Measure { ..by_heat, among: "shop" }
+const by_heat_in_shop = Measure { ..by_heat, among: :group("shop") }
 
 fn heated(used: Size, take groups: List<Text> = []) -> Apartment {
   var meter = Meter.new()

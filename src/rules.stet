@@ -63,7 +63,7 @@ pub proof fn later_rules_never_apply(one: Category, other: Category, last: Int, 
 
 // Whether it takes just a word or two to say how it's shared, in any year.
 pub fn Category.is_plain(self) -> Bool {
-  @rules is [rule] and rule.rows is [row] and row.measure.among is none
+  @rules is [rule] and rule.rows is [row] and row.measure.among is :everyone
 }
 
 // A unit is only a label, so it makes no difference.

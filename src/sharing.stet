@@ -23,14 +23,29 @@ pub data Apartment {
 
 pub type Basis = equally | by_area | by_meter(Text)
 
-// Which apartments share a cost, and what they count for. `among` is a group, or none for them all.
-pub data Measure { basis: Basis, among: Text? = none }
+// A group or an apartment is known by its name.
+pub type Among = everyone | group(Text) | apartment(Text)
+
+// Which apartments share a cost, and what they count for.
+pub data Measure { basis: Basis, among: Among = :everyone }
+
+pub fn Measure.group(self) -> Text? {
+  :group(name) = @among else return none
+  name
+}
 
 pub fn Measure.covers(self, apartment: Apartment) -> Bool {
   // Nobody is spared a cost of the whole building, or of a group that they're in.
-  claim if @among is none or apartment.groups.any(group => @among == group) { result }
+  claim if @among is :everyone or apartment.groups.any(group => @among == :group(group)) { result }
 
-  @among is not some(group) or apartment.groups.has(group)
+  // A cost of one apartment's falls on it, and on no other.
+  claim if @among is :apartment(name) { result == (apartment.name == name) }
+
+  match @among {
+    :everyone => true
+    :group(name) => apartment.groups.has(name)
+    :apartment(name) => apartment.name == name
+  }
 }
 
 pub data Cost { amount: Cents, period: Period }
@@ -38,7 +53,8 @@ pub data Cost { amount: Cents, period: Period }
 // What one payer is charged for a run of days in one apartment.
 pub data Share { payer: Payer, period: Period, weight: Size, cents: Cents }
 
-// What falls on one apartment. Outside the measure's group that's nothing, and there are no shares.
+// What falls on one apartment. If the measure doesn't cover it, that's nothing, and there are no
+// shares.
 pub data Portion { weight: Size, cents: Cents, shares: List<Share> }
 
 // There's a portion for each apartment, in their order. A share's fraction is its weight over
@@ -49,7 +65,7 @@ pub type Unshareable = lacks_readings(apartment: Size) | nothing_used | too_larg
 
 // Returns how much the apartment counts for over the period: its days, its area times its days, or
 // what its meter measured. It's none if the meter's readings don't reach over the period. An
-// apartment outside the group counts for nothing, and needs no readings.
+// apartment that the measure doesn't cover counts for nothing, and needs no readings.
 pub fn weight_of(measure: Measure, apartment: Apartment, period: Period) -> Int? {
   claim match measure.basis {
     _ if not measure.covers(apartment) => result == 0

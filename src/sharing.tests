@@ -46,6 +46,19 @@ test "the empty days of an apartment fall to the cooperative" {
     == [(:household(0), 300), (:cooperative, 500), (:household(1), 200), (:household(2), 1000)]
 }
 
+test "a cost of one apartment's falls on those who had it, and no other has a share" {
+  apartments = [
+    Apartment { name: "1A", area: 1, groups: ["1B"] },
+    Apartment { name: "1B", area: 1 },
+  ]
+  occupancies = [lived_in([(0, 0, none)]), lived_in([(1, 0, 3)])]
+  measure = Measure { basis: :equally, among: :apartment("1B") }
+  portions =
+    split(Cost { amount: 1001, period: ten_days }, measure, apartments, occupancies).portions
+  expect portions.map(portion => portion.shares.map(share => (share.payer, share.cents)))
+    == [[], [(:household(1), 300), (:cooperative, 701)]]
+}
+
 test "a reading on the day of a move divides the water exactly" {
   apartments = [metered([(0, 0), (5, 900), (10, 1000)]), metered([(0, 500), (20, 2500)])]
   occupancies = [lived_in([(0, 0, 5)]), lived_in([(1, 0, none)])]

@@ -20,7 +20,7 @@ pub spec fn is_divider(
   if metered is some(row) and not is_idle(row.measure, apartments, period) {
     measure == row.measure
   } else {
-    measure == Measure { basis: :equally, among: none }
+    measure == Measure { basis: :equally, among: :everyone }
   }
 }
 
