@@ -13,8 +13,15 @@ import ./years { all_have_weights, are_parts_of, is_divider }
 // Two households can have the same name, so it's the member number that tells them apart.
 pub data Household { member: Text, name: Text }
 
-// What's written on an invoice, apart from its cost.
-pub data Heading { number: Text, supplier: Text, description: Text, category: Size }
+// What's written on an invoice, apart from its cost. If it's charged to one apartment alone,
+// `apartment` is that one's name, as the list of apartments spells it.
+pub data Heading {
+  number: Text,
+  supplier: Text,
+  description: Text,
+  category: Size,
+  apartment: Text?,
+}
 
 // An invoice starts before its category's first rule.
 pub data BeforeFirstRule {}
@@ -53,8 +60,10 @@ pub type Books {
   // Each invoice is divided between its years as the rule for its first day says.
   claim every invoice in @invoices {
     invoice.heading.category < @categories.size
-      and @categories[invoice.heading.category].rule_in(invoice.cost.period.first_year())
-        is some(rule)
+      and @categories[invoice.heading.category].rule_for(
+        invoice.heading.apartment,
+        invoice.cost.period.first_year(),
+      ) is some(rule)
       and is_divider(invoice.divided_by, rule, @apartments, invoice.cost.period)
       and invoice.cost.period.by_year() returns _
       and are_parts_of(
@@ -69,7 +78,8 @@ pub type Books {
   // Each part is shared by its own year's rule, among these apartments and those who had them.
   claim every invoice in @invoices {
     invoice.heading.category < @categories.size and every part in invoice.parts {
-      @categories[invoice.heading.category].rule_in(part.year()) == part.rule
+      @categories[invoice.heading.category].rule_for(invoice.heading.apartment, part.year())
+        == part.rule
     }
   }
 
@@ -118,15 +128,16 @@ pub fn Books.new(
 pub spec fn can_be_added(
   cost: Cost,
   category: Category,
+  charged_to: Text?,
   divided_by: Measure,
   apartments: [Apartment],
   occupancies: [Occupancy],
 ) -> Bool {
   years.divide(cost, divided_by, apartments) returns by_year
     and is_read_at_handovers(divided_by, cost.period, apartments, occupancies)
-    and are_parts_read(by_year, category, divided_by, apartments, occupancies)
+    and are_parts_read(by_year, category, charged_to, divided_by, apartments, occupancies)
     and every each in by_year {
-      category.rule_in(each.period.last_year()) is some(rule)
+      category.rule_for(charged_to, each.period.last_year()) is some(rule)
         and can_be_cut_and_shared(each, rule, apartments)
     }
 }
@@ -134,12 +145,13 @@ pub spec fn can_be_added(
 pub spec fn are_parts_read(
   by_year: [Cost],
   category: Category,
+  charged_to: Text?,
   divided_by: Measure,
   apartments: [Apartment],
   occupancies: [Occupancy],
 ) -> Bool {
   every each in by_year {
-    category.rule_in(each.period.last_year()) is some(rule)
+    category.rule_for(charged_to, each.period.last_year()) is some(rule)
       and are_rows_read(rule, divided_by, each.period, apartments, occupancies)
   }
 }
@@ -148,11 +160,13 @@ pub fn Books.add_invoice(edit self, take heading: Heading, amount: Cents, period
   require heading.category < @categories.size
   spec wanted = Cost { amount, period }
   spec category = (old @categories)[(old heading).category]
+  spec charged_to = (old heading).apartment
   claim succeeds
-    == (category.rule_in(period.first_year()) is some(first)
+    == (category.rule_for(charged_to, period.first_year()) is some(first)
       and can_be_added(
         wanted,
         category,
+        charged_to,
         years.divider(first, @apartments, period),
         @apartments,
         @occupancies,
@@ -167,7 +181,7 @@ pub fn Books.add_invoice(edit self, take heading: Heading, amount: Cents, period
   }
 
   cost = Cost { amount, period }
-  first_rule = @categories[heading.category].rule_in(period.first_year())
+  first_rule = @categories[heading.category].rule_for(heading.apartment, period.first_year())
     else fail BeforeFirstRule {}
   divided_by = years.divider(first_rule, @apartments, period)
   by_year = years.divide(cost, divided_by, @apartments) catch reason {
@@ -179,22 +193,23 @@ pub fn Books.add_invoice(edit self, take heading: Heading, amount: Cents, period
     invariant parts.map(part => part.cost) == by_year[..at]
     invariant parts.sum(part => part.charged()) == by_year[..at].sum(one => one.amount)
     invariant every one in by_year[..at] {
-      category.rule_in(one.period.last_year()) is some(rule)
-        and can_be_cut_and_shared(one, rule, @apartments)
+      category.rule_for(charged_to, one.period.last_year()) is some(own)
+        and can_be_cut_and_shared(one, own, @apartments)
     }
 
-    invariant every part in parts { category.rule_in(part.year()) == part.rule }
+    invariant every part in parts { category.rule_for(charged_to, part.year()) == part.rule }
     invariant every part in parts { is_cut_and_shared(part, @apartments, @occupancies) }
     invariant every part in parts { is_as_worked_out(part, @apartments, @occupancies) }
 
-    parts.push(Part(each, rule_for(each, @categories[heading.category]), @apartments, @occupancies))
+    rule = rule_of_part(each, @categories[heading.category], heading.apartment)
+    parts.push(Part(each, rule, @apartments, @occupancies))
   }
 
   prove every at, part in parts { part.cost.period == by_year.map(each => each.period)[at] } by {
     prove parts.map(each => each.cost)[at] == by_year[at]
   }
 
-  missing = @missing_for_parts(heading.category, period, divided_by, by_year)
+  missing = @missing_for_parts(heading, period, divided_by, by_year)
   if not missing.is_empty() { fail UnreadHandover {} }
   added = Invoice { heading, cost, divided_by, parts }
   prove every part in added.parts { is_cut_and_shared(part, @apartments, @occupancies) }
@@ -202,7 +217,7 @@ pub fn Books.add_invoice(edit self, take heading: Heading, amount: Cents, period
     are_rows_read(part.rule, added.divided_by, part.cost.period, @apartments, @occupancies)
   } by {
     prove added.parts.map(each => each.cost)[at] == by_year[at]
-    prove category.rule_in(by_year[at].period.last_year()) == part.rule
+    prove category.rule_for(charged_to, by_year[at].period.last_year()) == part.rule
   }
 
   spec earlier = @invoices
@@ -227,30 +242,38 @@ pub fn Books.add_invoice(edit self, take heading: Heading, amount: Cents, period
 }
 
 // Returns the readings at handovers that such an invoice needs and lacks, some perhaps twice.
-pub fn Books.missing_readings(self, category: Size, cost: Cost) -> List<MissingReading> {
-  first_rule = @categories[category].rule_in(cost.period.first_year()) else return []
+pub fn Books.missing_readings(self, heading: Heading, cost: Cost) -> List<MissingReading> {
+  first_rule = @categories[heading.category].rule_for(heading.apartment, cost.period.first_year())
+    else return []
   divided_by = years.divider(first_rule, @apartments, cost.period)
 
   // Until it can be divided, there's no telling which days its rows will share.
   by_year = years.divide(cost, divided_by, @apartments) catch _ { [] }
-  @missing_for_parts(category, cost.period, divided_by, by_year)
+  @missing_for_parts(heading, cost.period, divided_by, by_year)
 }
 
 fn Books.missing_for_parts(
   self,
-  category: Size,
+  heading: Heading,
   period: Period,
   divided_by: Measure,
   by_year: [Cost],
 ) -> List<MissingReading> {
-  require category < @categories.size
+  require heading.category < @categories.size
   claim result.is_empty()
     == (is_read_at_handovers(divided_by, period, @apartments, @occupancies)
-      and are_parts_read(by_year, @categories[category], divided_by, @apartments, @occupancies))
+      and are_parts_read(
+        by_year,
+        @categories[heading.category],
+        heading.apartment,
+        divided_by,
+        @apartments,
+        @occupancies,
+      ))
 
   var missing = handover.missing_readings(divided_by, period, @apartments, @occupancies)
   for each in by_year {
-    rule = rule_for(each, @categories[category])
+    rule = rule_of_part(each, @categories[heading.category], heading.apartment)
     missing.append(
       handover.missing_for_rows(rule, divided_by, each.period, @apartments, @occupancies)
     )
@@ -259,8 +282,8 @@ fn Books.missing_for_parts(
   missing
 }
 
-fn rule_for(part: Cost, category: Category) -> read Rule {
-  category.rule_in(part.period.last_year())
+fn rule_of_part(part: Cost, category: Category, charged_to: Text?) -> Rule {
+  category.rule_for(charged_to, part.period.last_year())
     else panic("there's a rule from the invoice's first day on")
 }
 

@@ -130,3 +130,15 @@ pub fn read_all(edit files: Files, date: Str, level: Str? = none) {
     files.readings += "{meter},{date},{level else latest}\n"
   }
 }
+
+// Gives the invoices a column for the apartment, and adds these rows, which end with it.
+pub fn with_charges(rows: Str, take files: Files = sample()) -> Files {
+  lines = files.invoices.lines()
+  files.invoices = "{lines[0]},apartment\n" + lines[1..].map(row => "{row},\n").join("") + rows
+  files
+}
+
+pub const sink = "412,Lund Plumbing,Repairs,2026-03-10,2026-03-10,240.00,Blocked sink,1B\n"
+
+// No meter has been read in 2027.
+pub const leak = "X,Waterworks,Water,2027-01-04,2027-01-05,85.00,,3A\n"

@@ -135,3 +135,57 @@ test "if the dividing meter counted nothing in the whole period, it goes by days
   fixture.read_all(edit files, "2028-01-31")
   expect pieces_of(files, "X", 2027).0 == [2500] and pieces_of(files, "X", 2028).0 == [7500]
 }
+
+const repairs = 3
+const cleaning = 4
+const ingrid = Payer.household(0)
+
+// Returns the bills of the sample's seven households, and then the cooperative's.
+fn bills_of(ledger: Ledger, year: Int) -> List<Int?> {
+  payers = List.filled_by(7, id => Payer.household(id)) + [Payer.cooperative]
+  payers.map(payer => ledger.bill_total(payer, year))
+}
+
+test "an invoice that names an apartment is on that household's bill, and on no other" {
+  ledger = Ledger.new(load(fixture.with_charges(fixture.sink)))
+  expect ledger.category_total(okafors, 2026, repairs) == 50_529
+  var expected = bills_of(Ledger.new(load(fixture.sample())), 2026)
+  expected[1] = 325_499
+  expect bills_of(ledger, 2026) == expected and total_of(expected) == 1_453_511
+}
+
+test "so is a credit note, however it writes the apartment's name" {
+  credit = "413,Lund Plumbing,Repairs,2026-03-20,2026-03-20,-40.00,,{each("1b", " 1B ")}"
+  ledger = Ledger.new(load(fixture.with_charges(fixture.sink + credit)))
+  expect ledger.category_total(okafors, 2026, repairs) == 46_529
+  expect ledger.bill_total(okafors, 2026) == 321_499
+}
+
+test "one apartment's invoice needs no readings, and isn't cut into pieces" {
+  files = fixture.with_charges(fixture.leak, fixture.with_bylaws(each("", fixture.new_water_rule)))
+  expect bills_of(Ledger.new(load(files)), 2027) == [none, none, none, none, 8500, none, none, none]
+  expect pieces_of(files, "X", 2027, hanna) == ([8500], [8500])
+}
+
+test "an apartment can be charged in a category whose group it isn't in" {
+  files = fixture.with_charges("X,Lifts Ltd,Lift,2026-05-04,2026-05-04,60,,1B", fixture.with_lift())
+  expect pieces_of(files, "X", 2026) == ([6000], [6000])
+}
+
+test "one apartment's invoice is divided between its years by days, whatever its category" {
+  row = "X,Bright Stairs,Cleaning,2025-12-01,2026-01-30,100.00,,1A"
+  files = fixture.with_charges(row.replace("Cleaning", each("Cleaning", "Water")))
+  expect pieces_of(files, "X", 2025, ingrid) == ([5082], [5082])
+  expect pieces_of(files, "X", 2026, ingrid) == ([4918], [4918])
+  ledger = Ledger.new(load(fixture.with_charges(row)))
+  expect [2025, 2026].map(year => ledger.category_total(ingrid, year, cleaning)) == [35_416, 34_252]
+}
+
+test "if the apartment changes hands, each payer has its own days, and needs no reading" {
+  files = fixture.with_charges(
+    "X,Waterworks,Water,2026-03-22,2026-06-29,100.00,,2A",
+    fixture.sample(without: ["2A,water,2026-03-31", "2A,water,2026-05-31", "W-8"]),
+  )
+  payers = [Payer.household(2), :cooperative, :household(6)]
+  expect payers.map(payer => pieces_of(files, "X", 2026, payer).1) == [[1000], [6100], [2900]]
+}

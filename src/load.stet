@@ -42,7 +42,7 @@ pub fn load(files: Files) -> Books {
   refuse_unused_groups(memberships, measures, edit problems)
   reject_if_any(problems)
   var books = Books(apartments, occupancies, households, categories)
-  add_invoices(edit books, files.invoices, edit problems)
+  add_invoices(edit books, files.invoices, apartment_ids, edit problems)
   reject_if_any(problems)
   books
 }
@@ -397,7 +397,7 @@ fn refuse_unused_groups(
   }
 }
 
-fn add_invoices(edit books: Books, text: Str, edit problems: List<Problem>) {
+fn add_invoices(edit books: Books, text: Str, apartment_ids: Ids, edit problems: List<Problem>) {
   var category_ids = Ids()
   for id, each in books.categories { category_ids[name_key(each.name)] = id }
   columns = ["invoice", "supplier", "category", "from", "to", "amount"]
@@ -411,6 +411,11 @@ fn add_invoices(edit books: Books, text: Str, edit problems: List<Problem>) {
       supplier: row.text("supplier"),
       description: row.optional_text("description"),
       category: look_up(category_ids, row, "category", "rules.csv"),
+      apartment: if row.optional_text("apartment").is_empty() {
+        none
+      } else {
+        some(books.apartments[look_up(apartment_ids, row, "apartment", "apartments.csv")].name)
+      },
     }
 
     period = read_period(row)
@@ -426,7 +431,7 @@ fn add_invoices(edit books: Books, text: Str, edit problems: List<Problem>) {
     turnover += amount.abs()
     category = heading.category
     books.add_invoice(heading, amount, period) catch refusal {
-      for missing in books.missing_readings(category, Cost { amount, period }) {
+      for missing in books.missing_readings(heading, Cost { amount, period }) {
         _ = needed.get_or_insert(missing, row.line)
       }
 

@@ -565,3 +565,17 @@ test "a row that's left out needs no reading at a handover, and one that shares 
     "invoices.csv, line 20: apartment 2B needs a water reading on 2027-01-15, the last day before it changed hands",
   ]
 }
+
+test "an invoice's apartment has to be one that's listed" {
+  name = each("4C", "1A + 1B")
+  expect problems_in(fixture.with_charges(fixture.sink.replace("1B", name)))
+    == ["invoices.csv, line 20: apartment {name} isn't in apartments.csv"]
+}
+
+test "one apartment's invoice still needs a category that has a rule for its first day" {
+  rows = "K-1,Locks Ltd,Keys,2025-12-31,2026-01-01,30,,1B\nK-2,Locks Ltd,Kyes,2026-01-01,2026-01-01,30,,1B"
+  expect problems_in(fixture.with_charges(rows, fixture.with_bylaws("Keys,water,,,,2026"))) == [
+    "invoices.csv, line 20: it starts on 2025-12-31, before the first rule for Keys",
+    "invoices.csv, line 21: category Kyes isn't in rules.csv",
+  ]
+}

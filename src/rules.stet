@@ -46,6 +46,14 @@ pub fn Category.rule_in(self, year: Int) -> read Rule? {
   @rules.last_where(rule => rule.has_begun_by(year))
 }
 
+// Returns what shares an invoice of this category in that year. If it's charged to one `apartment`,
+// the category's rule only has to exist, and those who had the apartment pay by their days.
+pub fn Category.rule_for(self, apartment: Text?, year: Int) -> Rule? {
+  rule = try @rule_in(year)
+  name = apartment else return rule
+  Rule { rows: [RuleRow { measure: Measure { basis: :equally, among: :apartment(name) } }] }
+}
+
 // Whether they have the same rules, apart from any that begin after that year.
 pub spec fn Category.is_same_until(self, year: Int, other: Category) -> Bool {
   (every rule in @rules {
