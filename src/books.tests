@@ -65,7 +65,7 @@ fn modeled(made: generated.Cooperative) -> List<Seen> {
 }
 
 test "the shares of generated books match a model that goes day by day" (seed: u64) {
-  made = generated.cooperative(seed, has_bylaws: each(false, true))
+  made = generated.cooperative(seed, has_bylaws: each(false, true), has_charges: each(false, true))
   expect shares_in(load(made.files(seed))) == modeled(made)
 }
 
@@ -102,7 +102,8 @@ test "when an apartment stands empty, the cooperative pays for it and nobody els
   seed: u64,
   choice: u8,
 ) {
-  var made = generated.cooperative(seed, has_bylaws: each(false, true))
+  var made =
+    generated.cooperative(seed, has_bylaws: each(false, true), has_charges: each(false, true))
   before = shares_in(load(made.files(seed)))
   emptied = Int(choice) % made.flats.size
   made.flats[emptied].tenancies.clear()
@@ -170,7 +171,7 @@ test "leaving out the rules from later years changes no share of an earlier one"
   choice: u8,
 ) {
   year = 2023 + Int(choice) % 4
-  var made = generated.cooperative(seed, has_bylaws: true)
+  var made = generated.cooperative(seed, has_bylaws: true, has_charges: each(false, true))
   var earlier = copy made
   for edit topic in earlier.topics {
     topic.bylaws.retain(each => (each.from_year else year) <= year)
@@ -230,5 +231,59 @@ test "generated bylaws have the cases that are hard to share" {
     "a row left out, and two kept",
     "an outsider",
     "days divide in place of a meter",
+  ]
+}
+
+test "invoices for one flat change no other share, and fall only on those who had that flat" (
+  seed: u64,
+) {
+  made = generated.cooperative(seed, has_bylaws: each(false, true), has_charges: true)
+  shares = shares_in(load(made.files(seed)))
+  without = generated.Cooperative {
+    ..made,
+    papers: made.papers.filter(paper => paper.flat is none),
+  }
+
+  expect shares.filter(each => made.papers[each.invoice].flat is none).map(each => Seen {
+    ..each,
+    invoice: made.papers[..each.invoice].count(paper => paper.flat is none),
+  }) == shares_in(load(without.files(seed)))
+
+  for share in shares {
+    flat = made.papers[share.invoice].flat else continue
+    expect share.apartment == flat
+    expect share.member is none
+      or made.flats[flat].tenancies.any(each => share.member == made.members[each.member].number)
+  }
+}
+
+test "generated invoices for one flat have the cases that are hard to share" {
+  var met = Set<Text>()
+  for seed in 0..40 {
+    made = generated.cooperative(u64(seed), has_bylaws: true, has_charges: true)
+    for line in model.lines(made) {
+      paper = made.papers[line.paper]
+      if paper.flat is none { continue }
+      clauses = made.topics[paper.topic].clauses_in(line.part.year)
+      if clauses.all(clause => not clause.takes_in(made.flats[line.flat])) {
+        _ = met.add("a flat outside the group")
+      }
+
+      if paper.crosses_new_year() and clauses.any(clause => clause.basis is :meter(_)) {
+        _ = met.add("New Year under a meter")
+      }
+
+      if line.rounded.has_cent { _ = met.add("a leftover cent at a move") }
+      if line.member is none { _ = met.add("a vacancy") }
+      if paper.cents < 0 { _ = met.add("a credit") }
+    }
+  }
+
+  expect met.keys().sorted() == [
+    "New Year under a meter",
+    "a credit",
+    "a flat outside the group",
+    "a leftover cent at a move",
+    "a vacancy",
   ]
 }

@@ -52,6 +52,7 @@ pub fn Topic.clauses_in(self, year: Int) -> List<Clause> {
   found
 }
 
+// If it has a `flat`, it's charged to that one alone.
 pub data Paper {
   number: Text,
   supplier: Text,
@@ -60,6 +61,7 @@ pub data Paper {
   first: Int,
   last: Int,
   cents: Int,
+  flat: Int? = none,
 }
 
 pub fn Paper.crosses_new_year(self) -> Bool { date_of(@first).year != date_of(@last).year }
@@ -207,9 +209,18 @@ fn Cooperative.add_bylaws(edit self, edit rng: Rng) {
   }
 }
 
+// Adds some papers for one flat each, anywhere among the others.
+fn Cooperative.add_charges(edit self, edit rng: Rng) {
+  for _ in 0..rng.between(1, 4) {
+    paper = make_paper(edit rng, @papers.size, @topics.size)
+    at = rng.between(0, @papers.size)
+    @papers.insert(at, Paper { ..paper, flat: rng.below(@flats.size) })
+  }
+}
+
 // Its records are complete and agree with each other, so the program has to accept them. Without
 // bylaws, each topic has one clause, for all flats and years.
-pub fn cooperative(seed: u64, has_bylaws: Bool = false) -> Cooperative {
+pub fn cooperative(seed: u64, has_bylaws: Bool = false, has_charges: Bool = false) -> Cooperative {
   var rng = random.new(seed)
   members = List.filled_by(rng.between(1, 5), at => Member {
     number: "{90 + 7 * at}",
@@ -237,6 +248,7 @@ pub fn cooperative(seed: u64, has_bylaws: Bool = false) -> Cooperative {
   papers = List.filled_by(rng.between(1, 8), number => make_paper(edit rng, number, topics.size))
   var made = Cooperative { flats, members, topics, papers }
   if has_bylaws { made.add_bylaws(edit rng) }
+  if has_charges { made.add_charges(edit rng) }
   made.read_at_handovers(seed)
   made
 }
@@ -430,6 +442,7 @@ pub fn Cooperative.files(self, seed: u64) -> Files {
       "{date_of(paper.last)}",
       scribe.number(paper.cents, 2),
       paper.description,
+      if paper.flat is some(at) { scribe.name(@flats[at].name) } else { "" },
     ])
   }
 
@@ -442,7 +455,11 @@ pub fn Cooperative.files(self, seed: u64) -> Files {
     readings: scribe.file(["apartment", "meter", "date", "reading"], readings),
     rules: scribe.file(without_unused(rule_titles, rules, 3), rules),
     invoices: scribe.file(
-      ["invoice", "supplier", "category", "from", "to", "amount", "description"],
+      without_unused(
+        ["invoice", "supplier", "category", "from", "to", "amount", "description", "apartment"],
+        invoices,
+        7,
+      ),
       invoices,
     ),
   }

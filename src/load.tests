@@ -196,7 +196,7 @@ fn row_for(clause: generated.Clause) -> RuleRow {
 }
 
 test "every row reaches its own record, with its own dates and figures" (seed: u64, style: u64) {
-  made = generated.cooperative(seed, has_bylaws: each(false, true))
+  made = generated.cooperative(seed, has_bylaws: each(false, true), has_charges: each(false, true))
   books = load(made.files(style))
   expect books.apartments.size == made.flats.size
   for at, flat in made.flats {
@@ -239,6 +239,7 @@ test "every row reaches its own record, with its own dates and figures" (seed: u
     first: invoice.cost.period.first,
     last: invoice.cost.period.last,
     cents: invoice.cost.amount,
+    flat: made.flats.find_where(flat => invoice.heading.apartment == flat.name),
   })
 }
 
@@ -319,7 +320,9 @@ test "whichever readings are left out, just those that a handover needs are aske
   seed: u64,
   lost: u8,
 ) {
-  var made = generated.cooperative(seed, has_bylaws: each(false, true)), rng = random.new(seed)
+  var made =
+    generated.cooperative(seed, has_bylaws: each(false, true), has_charges: each(false, true))
+  var rng = random.new(seed)
   for edit flat in made.flats {
     for edit marks in flat.meters {
       marks.retain(
@@ -372,8 +375,10 @@ test "a name that refers to another file is refused at its line if it's misspell
     ("readings", "meter"),
     ("rules", "shared_by"),
     ("invoices", "category"),
+    ("invoices", "apartment"),
   )
-  var files = generated.cooperative(seed).files(seed)
+  var files = generated.cooperative(seed, has_charges: (name, column) is ("invoices", "apartment"))
+    .files(seed)
   edit text = text_of(edit files, name)
   separator = csv.guess_separator(text)
   var rows = csv.rows(text, separator)

@@ -61,9 +61,14 @@ pub fn is_idle(made: Cooperative, clause: Clause, first: Int, last: Int) -> Bool
   })
 }
 
+// The bylaws play no part in one flat's paper, where each day counts the same.
+pub fn clauses_for(made: Cooperative, paper: Paper, year: Int) -> List<Clause> {
+  if paper.flat is not none { return [Clause { basis: :equal }] }
+  made.topics[paper.topic].clauses_in(year)
+}
+
 pub fn first_meter_clause(made: Cooperative, paper: Paper) -> Clause? {
-  made.topics[paper.topic].clauses_in(date_of(paper.first).year)
-    .first_where(each => each.basis is :meter(_))
+  clauses_for(made, paper, date_of(paper.first).year).first_where(each => each.basis is :meter(_))
 }
 
 // It's none if the paper is divided by days.
@@ -81,7 +86,7 @@ pub fn days_by_clause(made: Cooperative, paper: Paper) -> List<(Clause, Int, Int
     first = max(paper.first, time.Date { year, month: 1, day: 1 }.day_number())
     last = min(paper.last, time.Date { year, month: 12, day: 31 }.day_number())
     if dividing is some(clause) and is_idle(made, clause, first, last) { continue }
-    for clause in made.topics[paper.topic].clauses_in(year) {
+    for clause in clauses_for(made, paper, year) {
       if not is_idle(made, clause, first, last) { found.push((clause, first, last)) }
     }
   }
@@ -123,7 +128,7 @@ fn counts_for(flat: Flat, clause: Clause, day: Int) -> Int {
 }
 
 pub fn pieces(made: Cooperative, paper: Paper, part: Part) -> List<Piece> {
-  var clauses = made.topics[paper.topic].clauses_in(part.year)
+  var clauses = clauses_for(made, paper, part.year)
   clauses.retain(clause => not is_idle(made, clause, part.first, part.last))
   percents = clauses.map(clause => clause.percent)
   amounts = hand_out(part.cents, part.cents, percents, percents.sum())
@@ -197,11 +202,15 @@ pub fn lines(made: Cooperative) -> List<Line> {
   all
 }
 
-// Shares the piece in a building of only its clause's flats.
+// Shares the piece in a building of only its clause's flats, or of only its paper's.
 fn lines_of(made: Cooperative, id: Int, part: Part, piece: Piece) -> List<Line> {
   var all = List<Line>()
-  flats =
+  flats: List<Int> = if made.papers[id].flat is some(only) {
+    [only]
+  } else {
     List.filled_by(made.flats.size, at => at).filter(at => piece.clause.takes_in(made.flats[at]))
+  }
+
   by_flat = flats.map(at => runs(piece.clause, part, made.flats[at]))
   weights = by_flat.map(own => own.sum(run => run.weight))
   whole = weights.sum()
