@@ -86,6 +86,9 @@ pub fn short_rule(how: Rule) -> Text {
   rows.join(", ")
 }
 
+// These words follow "charged".
+pub fn alone(apartment: Str) -> Text { "to apartment {apartment} alone" }
+
 pub fn rule_row(row: RuleRow) -> Text { "{percentage(row.percent)}% {measure(row.measure)}" }
 
 pub fn percentage(hundredths: Int) -> Text {

@@ -96,7 +96,13 @@ pub fn sharers(books: Books, id: Size, year: Int) -> Page {
   }
 
   if part.pieces.any(piece => piece.split.portions.any(portion => portion.shares.size > 1)) {
-    notes.push("Leftover cents go first among the apartments, and then within each.")
+    notes.push(
+      if invoice.heading.apartment is none {
+        "Leftover cents go first among the apartments, and then within each."
+      } else {
+        "It's divided by days among those who had the apartment."
+      }
+    )
   }
 
   Page {
@@ -163,7 +169,7 @@ pub fn charge(ledger: Ledger, line: Charge) -> Page {
   })
 
   steps.push(Step { label: "Exact share", text: product_text(piece, share.weight) })
-  if portion.shares.size > 1 {
+  if portion.shares.size > 1 and invoice.heading.apartment is none {
     text = "{product_text(piece, portion.weight)}, charged as {money(portion.cents)}"
     steps.push(Step { label: "All of {apartment}", text })
   }
@@ -178,7 +184,8 @@ pub fn charge(ledger: Ledger, line: Charge) -> Page {
       invoice.heading.number,
     ],
     notes: describe(books, invoice, part),
-    notes_can_grow: not books.categories[invoice.heading.category].is_plain(),
+    notes_can_grow: invoice.heading.apartment is not none
+      or not books.categories[invoice.heading.category].is_plain(),
     body: :steps(steps),
   }
 }
@@ -191,11 +198,17 @@ fn describe(books: Books, invoice: Invoice, part: Part) -> List<Text> {
   has_one_rule = invoice.parts.all(each => each.rule.shares_like(part.rule))
   when = if has_one_rule { "" } else { "in {part.year()} " }
 
-  // Several rows could fill the notes, so each is given below, with its piece.
-  rule = if part.rule.rows.size == 1 { ", {when}shared {display.rule(part.rule)}" } else { "" }
+  reason = if heading.apartment is some(name) {
+    ", charged {display.alone(name)}"
+  } else if part.rule.rows.size == 1 {
+    ", {when}shared {display.rule(part.rule)}"
+  } else {
+    ""  // Several rows could fill the notes, so each is given below, with its piece.
+  }
+
   var notes: List<Text> = [
     "{kind} {heading.number} from {heading.supplier}{detail}",
-    "{money(cost.amount)} for {cost.period}{rule}",
+    "{money(cost.amount)} for {cost.period}{reason}",
   ]
   if invoice.crosses_new_year() { notes.push(part_text(books, invoice, part)) }
   notes
@@ -206,8 +219,10 @@ fn part_text(books: Books, invoice: Invoice, part: Part) -> Text {
   amount = invoice.cost.amount
   weight = year_weight(books, invoice, part)
   whole = Size(invoice.parts.sum(each => year_weight(books, invoice, each)))
-  first_rule = books.categories[invoice.heading.category].rule_in(invoice.cost.period.first_year())
-    else panic("an invoice has a rule for its first day")
+  first_rule = books.categories[invoice.heading.category].rule_for(
+    invoice.heading.apartment,
+    invoice.cost.period.first_year(),
+  ) else panic("an invoice has a rule for its first day")
   meter_row = first_rule.first_meter_row()
   (own, all, measure) = if meter_row is some(row) and row.measure == invoice.divided_by {
     (display.metered(weight), display.metered(whole), use_text(row, part))
@@ -301,6 +316,8 @@ fn weight_steps(books: Books, piece: Piece, at: Size, share: Share) -> List<Step
   all_days = piece.cost.period.days().with_noun("day")
   sharing = books.apartments.filter(each => piece.row.measure.covers(each))
   match basis {
+    :equally if piece.row.measure.among is :apartment(_) =>
+      comparing(own_days, all_days, piece.row.measure)
     :equally => comparing(
       own_days,
       "{sharing.size.with_noun("apartment")} × {all_days} = {whole}",
@@ -327,11 +344,11 @@ fn weight_steps(books: Books, piece: Piece, at: Size, share: Share) -> List<Step
 }
 
 fn comparing(own: Str, whole: Str, measure: Measure) -> List<Step> {
-  // A group's name goes in the text, since a label has no room for a long one.
-  total = if measure.among is :group(group) {
-    Step { label: "Whole group", text: "{group}: {whole}" }
-  } else {
-    Step { label: "Whole building", text: whole }
+  // A name goes in the text, since a label has no room for a long one.
+  total = match measure.among {
+    :everyone => Step { label: "Whole building", text: whole }
+    :group(name) => Step { label: "Whole group", text: "{name}: {whole}" }
+    :apartment(name) => Step { label: "Whole apartment", text: "{name} alone: {whole}" }
   }
 
   [Step { label: "This share", text: own }, total]

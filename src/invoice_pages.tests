@@ -55,6 +55,10 @@ fn expected_weights(made: Cooperative, line: Line) -> List<Text> {
   flat = made.flats[line.flat]
   own_days = counted(line.last - line.first + 1, "day")
   all_days = counted(line.part.last - line.part.first + 1, "day")
+  if made.papers[line.paper].flat is not none {
+    return ["This share: {own_days}", "Whole apartment: {flat.name} alone: {all_days}"]
+  }
+
   own = trimmed(line.weight, weight_places(line))
   whole = trimmed(line.whole, weight_places(line))
   sharing = made.flats.filter(each => line.piece.clause.takes_in(each))
@@ -113,7 +117,7 @@ fn expected_division(amount: Int, weight: Int, whole: Int, places: Int, cents: I
 }
 
 fn clauses_of(made: Cooperative, line: Line) -> List<Clause> {
-  made.topics[made.papers[line.paper].topic].clauses_in(line.part.year)
+  model.clauses_for(made, made.papers[line.paper], line.part.year)
 }
 
 fn expected_no_use(clause: Clause) -> Text {
@@ -169,7 +173,7 @@ fn expected_steps(made: Cooperative, line: Line) -> List<Text> {
   fraction = "{trimmed(line.weight, places)} / {trimmed(line.whole, places)}"
   steps.push("Fraction: {fraction} = {percent_text(line.weight, line.whole)}")
   steps.push("Exact share: {expected_product(amount, line.weight, line.whole, places)}")
-  if not is_whole_flat {
+  if not is_whole_flat and made.papers[line.paper].flat is none {
     product = expected_product(amount, line.flat_weight, line.whole, places)
     steps.push("All of {flat}: {product}, charged as {cents_text(line.flat_rounded.cents(amount))}")
   }
@@ -185,7 +189,9 @@ fn expected_notes(made: Cooperative, line: Line) -> List<Text> {
   part = line.part
   rule = rule_text(clauses_of(made, line))
   var whole = "{cents_text(paper.cents)} for {date_of(paper.first)} – {date_of(paper.last)}"
-  if clauses_of(made, line).size == 1 {
+  if paper.flat is some(at) {
+    whole.add(", charged to apartment {made.flats[at].name} alone")
+  } else if clauses_of(made, line).size == 1 {
     rules = model.parts(made, paper)
       .map(each => rule_text(made.topics[paper.topic].clauses_in(each.year)))
     whole.add(
@@ -229,7 +235,7 @@ fn expected_other_years(all: [Line], paper: generated.Paper, line: Line) -> Text
 }
 
 test "a charge's page works out the model's fraction, exact share and leftover cent" (seed: u64) {
-  made = generated.cooperative(seed, has_bylaws: each(false, true))
+  made = generated.cooperative(seed, has_bylaws: each(false, true), has_charges: each(false, true))
   ledger = Ledger(load(made.files(seed)))
   charges = all_charges(ledger.books)
   for at, line in model.lines(made) {
@@ -250,7 +256,7 @@ test "a charge's page works out the model's fraction, exact share and leftover c
 test "an invoice's page lists the model's shares, and stars those with a leftover cent" (
   seed: u64,
 ) {
-  made = generated.cooperative(seed, has_bylaws: each(false, true))
+  made = generated.cooperative(seed, has_bylaws: each(false, true), has_charges: each(false, true))
   books = load(made.files(seed))
   all_lines = model.lines(made)
   for lines in all_lines.chunks_by(line => (line.paper, line.part.year)) {
@@ -297,7 +303,13 @@ test "an invoice's page lists the model's shares, and stars those with a leftove
     }
 
     if lines.any(line => line.first > part.first) {
-      notes.push("Leftover cents go first among the apartments, and then within each.")
+      notes.push(
+        if paper.flat is none {
+          "Leftover cents go first among the apartments, and then within each."
+        } else {
+          "It's divided by days among those who had the apartment."
+        }
+      )
     }
 
     expect page.notes[1..] == notes
@@ -305,7 +317,7 @@ test "an invoice's page lists the model's shares, and stars those with a leftove
 }
 
 test "a year lists each of its invoices once, with that year's days and amount" (seed: u64) {
-  made = generated.cooperative(seed, has_bylaws: each(false, true))
+  made = generated.cooperative(seed, has_bylaws: each(false, true), has_charges: each(false, true))
   books = load(made.files(seed))
   all_lines = model.lines(made)
   for (id, part) in [2023, 2024, 2025, 2026, 2027].flat_map(

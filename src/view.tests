@@ -710,3 +710,51 @@ test "a part of four rows, with two left out, has all its notes on 80 by 24" {
   expect words.contains("Piece 1, 12.5% by floor area among stair A: 208.33")
     and words.ends_with("Total 500.00")
 }
+
+test "who shared one apartment's invoice has just that apartment, and says why" {
+  expect screen_after("i/412\r", fixture.with_charges(fixture.sink)) == """
+    Invoices 2026 › Repairs › 412
+    Invoice 412 from Lund Plumbing: Blocked sink
+    240.00 for 2026-03-10 – 2026-03-10, charged to apartment 1B alone
+    Paid by      Apt  Days    Day count   Fraction  Charged
+    The Okafors  1B   10 Mar          1  100.0000%   240.00
+    Total                             1  100.0000%   240.00
+    """
+}
+
+test "the working of one apartment's invoice goes by days, and says nothing of its category's rule" {
+  files = fixture.with_charges(
+    "X,Waterworks,Water,2025-12-01,2026-04-30,100.00,,2A",
+    fixture.with_bylaws(each("", fixture.new_water_rule)),
+  )
+  expect screen_after("i/x\r\r", files) == """
+    Tomás Reyes › 2026 › Water › X
+    Invoice X from Waterworks
+    100.00 for 2025-12-01 – 2026-04-30, charged to apartment 2A alone
+    The 2026 part, 1 Jan–30 Apr, has 120 of the 151 days: 100.00 × 120 / 151 =
+    79.470198…, or 79.47 in whole cents.
+    Days            Apartment 2A was lived in 2026-01-01 – 2026-03-31
+    This share      90 days
+    Whole apartment 2A alone: 120 days
+    Fraction        90 / 120 = 75.0000%
+    Exact share     79.47 × 90 / 120 = 59.6025
+    Rounding        In whole cents it's 59.60. That leaves 1 cent over among this
+    apartment's shares, for the largest remainders, or the first
+    of equal ones. This share got none.
+    Charged         59.60
+    """
+  expect screen_after("i/x\r", files).ends_with("""
+    Other years: 20.53 in 2025.
+    A * marks a share that got a leftover cent.
+    It's divided by days among those who had the apartment.
+    Paid by          Apt  Days          Day count   Fraction  Charged
+    Tomás Reyes      2A   1 Jan–31 Mar         90   75.0000%    59.60
+    The cooperative  2A   1 Apr–30 Apr         30   25.0000%    19.87  *
+    Total                                     120  100.0000%    79.47
+    """)
+}
+
+test "a long description leaves room to say that it's one apartment's invoice" {
+  files = fixture.with_charges(fixture.sink.replace("Blocked sink", "Blocked sink. ".repeat(50)))
+  expect words_after("i/lund\r{each("", "\r")}", files).contains("charged to apartment 1B alone")
+}
