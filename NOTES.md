@@ -91,8 +91,8 @@
 - If the building's cost is nothing in either year, or credit notes leave the share without a
   meaning, the first two parts aren't told apart. Beside a third, they're then given as one amount.
 - A category's page lists what's charged to one apartment last, under a title for each apartment,
-  and gives the rule as that of the other invoices. If it lists no others, it leaves the rule out,
-  unless that differs from the year before's. A bill gives the category's rule in any case.
+  and gives the rule as that of the rest. If it lists nothing else, it leaves the rule out, unless
+  that differs from the year before's. A bill gives the category's rule in any case.
 - If a table is too wide for the screen, its names are shortened, and if that isn't enough, its
   widest columns are left out. The first column and the amount that a row comes to always stay.
 - Going to another part of an invoice keeps the same payer selected, if it has a share there.

@@ -3,7 +3,7 @@ import ./calendar { date }
 import ./causes
 import ./display { money, money_if_any, percent, short_period, signed_money }
 import ./grid { Column }
-import ./ledger { Ledger, total_of }
+import ./ledger { Charge, Ledger, total_of }
 import ./occupancy { Payer }
 import ./page { Page, Place, Row, Section, Table, without_accents }
 import ./rules { Category }
@@ -155,11 +155,25 @@ fn describe_payer(ledger: Ledger, payer: Payer) -> Text {
   "Member {ledger.books.households[id].member}, in {homes}."
 }
 
+// How many of a page's charges are to one apartment alone.
+type Alone = no_charge | some_charges | all_charges
+
+fn alone_among(ledger: Ledger, charges: [Charge]) -> Alone {
+  count = charges.count(charge => ledger.charged_to(charge) is not none)
+  if count == 0 { :no_charge } else if count < charges.size { :some_charges } else { :all_charges }
+}
+
 pub fn category(ledger: Ledger, payer: Payer, year: Int, id: Size) -> Page {
   books = ledger.books
-  has_pieces = books.categories[id].rule_in(year) is some(rule) and rule.rows.size > 1
+  alone = alone_among(ledger, ledger.charges(payer, year, id))
+  has_pieces = alone is not :all_charges
+    and books.categories[id].rule_in(year) is some(rule)
+    and rule.rows.size > 1
+
+  // The shared ones come first, by their pieces, and then each apartment's own.
   charges = ledger.charges(payer, year, id).sorted_by(
     charge => (
+      if ledger.charged_to(charge) is none { -1 } else { charge.apartment },
       ledger.part(charge).rule.rows.find(ledger.piece(charge).row)
         else panic("it's a row of that rule"),
       ledger.share(charge).period.first,
@@ -178,7 +192,16 @@ pub fn category(ledger: Ledger, payer: Payer, year: Int, id: Size) -> Page {
       percent(share.weight, piece.split.whole),
       money(share.cents),
     ]
-    section = if has_pieces { some(Section { title: display.rule_row(piece.row) }) } else { none }
+    section: Section? = if invoice.heading.apartment is some(name) {
+      Section { title: "Charged {display.alone(name)}" }
+    } else if has_pieces {
+      Section { title: display.rule_row(piece.row) }
+    } else if alone is :some_charges {
+      Section { title: "Shared {display.rule(ledger.part(charge).rule)}" }
+    } else {
+      none
+    }
+
     Row { cells, link: :charge(charge), section }
   })
 
@@ -194,25 +217,37 @@ pub fn category(ledger: Ledger, payer: Payer, year: Int, id: Size) -> Page {
   total = money_if_any(ledger.category_total(payer, year, id))
   Page {
     path: [books.payer_name(payer), "{year}", books.categories[id].name],
-    notes: explain_category(ledger, payer, year, id),
-    notes_can_grow: not books.categories[id].is_plain(),
+    notes: explain_category(ledger, payer, year, id, alone),
+    notes_can_grow: alone is not :no_charge or not books.categories[id].is_plain(),
     body: :table(Table(columns, rows, ["Total", "", "", "", "", "", total])),
   }
 }
 
-// Gives the year's rule, and then the year before's if that differs.
-fn describe_rules(category: Category, year: Int) -> List<Text> {
+// Gives the year's rule, and then the year before's if that differs. A page with no shared invoice
+// has them only for that difference, which may be why it has none.
+fn describe_rules(category: Category, year: Int, alone: Alone) -> List<Text> {
   rule = category.rule_in(year) else return ["There's no rule for {year}."]
-  var notes: List<Text> = ["Shared {display.rule(rule)}."]
+  var notes: List<Text> = [
+    match alone {
+      :no_charge => "Shared {display.rule(rule)}."
+      :some_charges =>
+        "Partly charged to the apartment alone, and otherwise shared {display.rule(rule)}."
+      :all_charges => "Charged to the apartment alone."
+    },
+  ]
   if category.rule_in(year - 1) is some(earlier) and not earlier.shares_like(rule) {
+    if alone is :all_charges {
+      notes.push("The rest of {category.name} is shared {display.rule(rule)}.")
+    }
+
     notes.push("In {year - 1} it was shared {display.rule(earlier)}.")
   }
 
   notes
 }
 
-fn explain_category(ledger: Ledger, payer: Payer, year: Int, id: Size) -> List<Text> {
-  var notes = describe_rules(ledger.books.categories[id], year)
+fn explain_category(ledger: Ledger, payer: Payer, year: Int, id: Size, alone: Alone) -> List<Text> {
+  var notes = describe_rules(ledger.books.categories[id], year, alone)
   if not ledger.years.has(year - 1) { return notes }
   totals = category_totals(ledger, payer, year, id)
   before = causes.Year {

@@ -10,7 +10,7 @@ import ./written {
 data Case { made: Cooperative, lines: List<model.Line>, ledger: Ledger }
 
 fn case_for(seed: u64) -> Case {
-  made = generated.cooperative(seed, has_bylaws: each(false, true))
+  made = generated.cooperative(seed, has_bylaws: each(false, true), has_charges: each(false, true))
   Case { lines: model.lines(made), ledger: Ledger(load(made.files(seed))), made }
 }
 
@@ -33,6 +33,8 @@ fn Case.billed(self, payer: Payer, year: Int, topic: Int? = none) -> List<model.
       and (topic is none or topic == paper.topic)
   })
 }
+
+fn Case.is_alone(self, line: model.Line) -> Bool { @made.papers[line.paper].flat is not none }
 
 fn Case.has_invoices(self, year: Int) -> Bool { @lines.any(line => line.part.year == year) }
 
@@ -135,11 +137,18 @@ test "a category has the payer's own shares, and is explained from both years' i
       for id in 0..case.made.topics.size {
         page = category(case.ledger, payer, year, id)
         clauses = case.made.topics[id].clauses_in(year)
-        lines = case.billed(payer, year, id)
-          .sorted_by(line => (clauses.find(line.piece.clause) else 0, line.first))
+        billed = case.billed(payer, year, id)
+        shared = billed.filter(line => not case.is_alone(line))
+        alone = billed.filter(line => case.is_alone(line))
+        lines = shared.sorted_by(line => (clauses.find(line.piece.clause) else 0, line.first))
+          + alone.sorted_by(line => (line.flat, line.first))
         expect table_on(page).rows.map(row => Text(row.section?.title else ""))
-          == lines.map(line => if clauses.size > 1 {
+          == lines.map(line => if case.is_alone(line) {
+            "Charged to apartment {case.made.flats[line.flat].name} alone"
+          } else if clauses.size > 1 {
             clause_text(line.piece.clause)
+          } else if not alone.is_empty() {
+            "Shared {rule_text(clauses)}"
           } else {
             Text()
           })
@@ -147,7 +156,7 @@ test "a category has the payer's own shares, and is explained from both years' i
         expect table_on(page).rows.map(row => row.cells)
           == lines.map(line => category_row(case.made, line, year))
         expect table_on(page).totals.last() == total_text(lines)
-        var rules = rule_notes(case.made.topics[id], year)
+        var rules = rule_notes(case.made.topics[id], year, shared.size, alone.size)
         if not case.has_invoices(year - 1) {
           expect page.notes == rules
           continue
@@ -163,11 +172,21 @@ test "a category has the payer's own shares, and is explained from both years' i
   }
 }
 
-fn rule_notes(topic: generated.Topic, year: Int) -> List<Text> {
+fn rule_notes(topic: generated.Topic, year: Int, shared: Int, alone: Int) -> List<Text> {
   now = rule_text(topic.clauses_in(year))
   before = rule_text(topic.clauses_in(year - 1))
-  if before == now or before.is_empty() { return ["Shared {now}."] }
-  ["Shared {now}.", "In {year - 1} it was shared {before}."]
+  var earlier = List<Text>()
+  if before != now and not before.is_empty() {
+    earlier.push("In {year - 1} it was shared {before}.")
+  }
+
+  if alone == 0 { return ["Shared {now}."] + earlier }
+  if shared > 0 {
+    return ["Partly charged to the apartment alone, and otherwise shared {now}."] + earlier
+  }
+
+  if earlier.is_empty() { return ["Charged to the apartment alone."] }
+  ["Charged to the apartment alone.", "The rest of {topic.name} is shared {now}.", earlier[0]]
 }
 
 fn category_row(made: Cooperative, line: model.Line, year: Int) -> List<Text> {

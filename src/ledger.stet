@@ -160,6 +160,11 @@ pub fn Ledger.new(take books: Books) -> Ledger {
   Ledger { books, years: years.keys().sorted(), bills }
 }
 
+// The apartment that the charge's invoice is charged to alone, or none if that's shared.
+pub fn Ledger.charged_to(self, charge: Charge) -> read Text? {
+  @books.invoices[charge.invoice].heading.apartment
+}
+
 pub fn Ledger.part(self, charge: Charge) -> read Part {
   @books.invoices[charge.invoice].parts[charge.part]
 }

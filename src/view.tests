@@ -758,3 +758,32 @@ test "a long description leaves room to say that it's one apartment's invoice" {
   files = fixture.with_charges(fixture.sink.replace("Blocked sink", "Blocked sink. ".repeat(50)))
   expect words_after("i/lund\r{each("", "\r")}", files).contains("charged to apartment 1B alone")
 }
+
+test "a category lists what's charged to the apartment alone apart from what's shared" {
+  screen = screen_after("/okafor\r/repairs\r", fixture.with_charges(fixture.sink))
+  expect screen.starts_with("""
+    The Okafors › 2026 › Repairs
+    Partly charged to the apartment alone, and otherwise shared by floor area. Up
+    435.06 on 2025.
+    """)
+  expect screen.ends_with("""
+    Invoice  Supplier       Apt  Days             Amount   Fraction  Charged
+    Shared by floor area
+    R-58     Top Roofing    1B   13 Apr–24 Apr  1,460.00   18.1703%   265.29
+    Charged to apartment 1B alone
+    412      Lund Plumbing  1B   10 Mar           240.00  100.0000%   240.00
+    Total                                                             505.29
+    """)
+}
+
+test "a category with nothing else on its page doesn't give its rule" {
+  files = fixture.with_charges(fixture.leak, fixture.with_bylaws(each("", fixture.new_water_rule)))
+  screen = screen_after("/hanna\r/water\r", files)
+  expect screen.starts_with("Hanna Müller › 2027 › Water\nCharged to the apartment alone. Down ")
+  expect not screen.contains("used") and screen.ends_with("""
+    Invoice  Supplier    Apt  Days         Amount   Fraction  Charged
+    Charged to apartment 3A alone
+    X        Waterworks  3A   4 Jan–5 Jan   85.00  100.0000%    85.00
+    Total                                                       85.00
+    """)
+}
