@@ -218,7 +218,9 @@ pub fn category(ledger: Ledger, payer: Payer, year: Int, id: Size) -> Page {
   Page {
     path: [books.payer_name(payer), "{year}", books.categories[id].name],
     notes: explain_category(ledger, payer, year, id, alone),
-    notes_can_grow: alone is not :no_charge or not books.categories[id].is_plain(),
+    notes_can_grow: alone is not :no_charge
+      or ledger.alone_total(payer, year - 1, id) is not none
+      or not books.categories[id].is_plain(),
     body: :table(Table(columns, rows, ["Total", "", "", "", "", "", total])),
   }
 }
@@ -249,13 +251,16 @@ fn describe_rules(category: Category, year: Int, alone: Alone) -> List<Text> {
 fn explain_category(ledger: Ledger, payer: Payer, year: Int, id: Size, alone: Alone) -> List<Text> {
   var notes = describe_rules(ledger.books.categories[id], year, alone)
   if not ledger.years.has(year - 1) { return notes }
-  totals = category_totals(ledger, payer, year, id)
-  before = causes.Year {
-    building: ledger.building_total(year - 1, id) else 0,
-    charged: totals.before else 0,
-  }
-
-  now = causes.Year { building: ledger.building_total(year, id) else 0, charged: totals.now else 0 }
-  notes[0].add(" {causes.headline(totals.change(), year - 1)}.")
+  before = category_year(ledger, payer, year - 1, id)
+  now = category_year(ledger, payer, year, id)
+  notes[0].add(" {causes.headline(now.charged - before.charged, year - 1)}.")
   notes + causes.explain(before, now)
+}
+
+fn category_year(ledger: Ledger, payer: Payer, year: Int, id: Size) -> causes.Year {
+  causes.Year {
+    building: ledger.building_total(year, id) else 0,
+    charged: ledger.category_total(payer, year, id) else 0,
+    alone: ledger.alone_total(payer, year, id),
+  }
 }

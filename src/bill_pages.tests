@@ -203,10 +203,13 @@ fn category_row(made: Cooperative, line: model.Line, year: Int) -> List<Text> {
 }
 
 fn Case.year_of(self, payer: Payer, year: Int, topic: Int) -> causes.Year {
-  parts = model.parts_in(@lines, year).filter(((id, _)) => @made.papers[id].topic == topic)
+  parts = model.parts_in(@lines, year)
+    .filter(((id, _)) => @made.papers[id].topic == topic and @made.papers[id].flat is none)
+  alone = @billed(payer, year, topic).filter(line => @is_alone(line))
   causes.Year {
     building: parts.sum(((_, part)) => part.cents),
     charged: total(@billed(payer, year, topic)),
+    alone: if alone.is_empty() { none } else { some(total(alone)) },
   }
 }
 

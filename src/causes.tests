@@ -28,3 +28,53 @@ test "a share that moved by less than is shown isn't said to have stayed" {
   expect explain(before, Year { ..before, charged: 10_000_001 })[1]
     == "The share of it barely moved from 10.0000%, which adds 0.01."
 }
+
+test "charges to the apartment alone are a third cause, even if they stayed or came to nothing" {
+  before = Year { building: 100_000, charged: 210_000, alone: 200_000 }
+  expect explain(before, Year { building: 120_000, charged: 18_000 }) == [
+    "The building's cost went from 1,000.00 to 1,200.00, which adds 20.00.",
+    "The share of it went from 10.0000% to 15.0000%, which adds 60.00.",
+    "Charges to the apartment alone went from 2,000.00 to 0.00, which takes off 2,000.00.",
+  ]
+  expect explain(before, before)[2] == "Charges to the apartment alone stayed at 2,000.00."
+  plain = Year { building: 100, charged: 10 }
+  expect explain(plain, Year { ..plain, alone: 0 })[2]
+    == "Charges to the apartment alone stayed at 0.00."
+}
+
+test "beside a third cause, a cost that's new still says what it adds" {
+  expect explain(
+    Year { building: 0, charged: 0 },
+    Year { building: 5000, charged: 3100, alone: 3000 },
+  )
+    == [
+      "The building's cost went from 0.00 to 50.00.",
+      "The charge for it went from 0.00 to 1.00, which adds 1.00.",
+      "Charges to the apartment alone went from 0.00 to 30.00, which adds 30.00.",
+    ]
+}
+
+// What a line says that it adds, in cents.
+fn effect_in(line: Str) -> Int {
+  (_, some(words)) = line.cut_text(", which ") else return 0
+  digits = words.words().last() else panic("it ends with an amount")
+  cents = digits.replace(",", "").replace(".", "").to_int() else panic("that's a number")
+  if words.starts_with("adds") { cents } else { -cents }
+}
+
+test "with a third cause, the lines add up to the change" (
+  buildings: [i16; 2],
+  shares: [i16; 2],
+  earlier: i32?,
+  later: i32,
+) {
+  one = Year {
+    building: buildings[0],
+    charged: Int(shares[0]) + (earlier else 0),
+    alone: earlier.map(cents => Int(cents)),
+  }
+
+  other = Year { building: buildings[1], charged: Int(shares[1]) + later, alone: Int(later) }
+  (before, now) = each((one, other), (other, one))
+  expect explain(before, now).sum(line => effect_in(line)) == now.charged - before.charged
+}

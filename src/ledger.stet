@@ -62,6 +62,14 @@ spec fn cents_of(charge: Charge, invoices: [Invoice]) -> Int {
   if share_of(charge, invoices) is some(share) { share.cents } else { 0 }
 }
 
+spec fn is_alone(charge: Charge, invoices: [Invoice]) -> Bool {
+  invoices.get(charge.invoice) is some(invoice) and invoice.heading.apartment is not none
+}
+
+spec fn is_shared_in(category: Size, invoice: Invoice) -> Bool {
+  invoice.heading.category == category and invoice.heading.apartment is none
+}
+
 spec fn listed_total(
   bills: Map<Account, List<Charge>>,
   account: Account,
@@ -198,6 +206,20 @@ pub fn Ledger.category_total(self, payer: Payer, year: Int, category: Size) -> C
   charges.sum(charge => @share(charge).cents)
 }
 
+// How much of that total is charged to one apartment alone. It's none if no invoice is.
+pub fn Ledger.alone_total(self, payer: Payer, year: Int, category: Size) -> Cents? {
+  spec own = @charges(payer, year, category)
+  claim (result is not none) == own.any(each => is_alone(each, @books.invoices))
+  claim (result else 0) == own.sum(each => if is_alone(each, @books.invoices) {
+    cents_of(each, @books.invoices)
+  } else {
+    0
+  })
+
+  total_of(@charges(payer, year, category)
+    .map(charge => if @charged_to(charge) is none { none } else { some(@share(charge).cents) }))
+}
+
 // It's none if the payer has no bill for that year.
 pub fn Ledger.bill_total(self, payer: Payer, year: Int) -> Cents? {
   spec count = @books.categories.size
@@ -209,21 +231,26 @@ pub fn Ledger.bill_total(self, payer: Payer, year: Int) -> Cents? {
   total_of(List.filled_by(@books.categories.size, id => @category_total(payer, year, id)))
 }
 
-// What the whole building was invoiced for that year, or none if no invoice has such a part.
+// What the whole building was invoiced for that year, or none if no invoice has such a part. It
+// leaves out those that are charged to one apartment.
 pub fn Ledger.building_total(self, year: Int, category: Size) -> Cents? {
   claim (result is not none)
-    == @books.invoices.any(each => each.heading.category == category and has_year(each.parts, year))
-  claim (result else 0) == @books.invoices.sum(each => if each.heading.category == category {
+    == @books.invoices.any(each => is_shared_in(category, each) and has_year(each.parts, year))
+  claim (result else 0) == @books.invoices.sum(each => if is_shared_in(category, each) {
     amount_in(year, each.parts)
   } else {
     0
   })
 
-  total_of(@books.invoices.map(invoice => if invoice.heading.category == category {
-    year_total(invoice, year)
-  } else {
-    none
-  }))
+  total_of(
+    @books.invoices.map(
+      invoice => if invoice.heading.category == category and invoice.heading.apartment is none {
+        year_total(invoice, year)
+      } else {
+        none
+      }
+    )
+  )
 }
 
 fn year_total(invoice: Invoice, year: Int) -> Cents? {

@@ -663,7 +663,9 @@ test "under any bylaws and on 40 columns or more, every row can be reached, and 
   seed: u64,
   extra_columns: u8,
 ) {
-  ledger = Ledger(load(generated.cooperative(seed, has_bylaws: true).files(seed)))
+  ledger = Ledger(
+    load(generated.cooperative(seed, has_bylaws: true, has_charges: each(false, true)).files(seed))
+  )
   var app = App(ledger), session = ui.Session.new((40 + extra_columns % 80, 24))
   :households(year) = copy app.visit.place else panic("it starts at the households")
   _ = render(edit session, edit app)
@@ -760,20 +762,20 @@ test "a long description leaves room to say that it's one apartment's invoice" {
 }
 
 test "a category lists what's charged to the apartment alone apart from what's shared" {
-  screen = screen_after("/okafor\r/repairs\r", fixture.with_charges(fixture.sink))
-  expect screen.starts_with("""
+  expect screen_after("/okafor\r/repairs\r", fixture.with_charges(fixture.sink)) == """
     The Okafors › 2026 › Repairs
     Partly charged to the apartment alone, and otherwise shared by floor area. Up
     435.06 on 2025.
-    """)
-  expect screen.ends_with("""
+    The building's cost went from 386.50 to 1,460.00, which adds 195.06.
+    The share of it went from 18.1708% to 18.1705%.
+    Charges to the apartment alone went from 0.00 to 240.00, which adds 240.00.
     Invoice  Supplier       Apt  Days             Amount   Fraction  Charged
     Shared by floor area
     R-58     Top Roofing    1B   13 Apr–24 Apr  1,460.00   18.1703%   265.29
     Charged to apartment 1B alone
     412      Lund Plumbing  1B   10 Mar           240.00  100.0000%   240.00
     Total                                                             505.29
-    """)
+    """
 }
 
 test "a category with nothing else on its page doesn't give its rule" {
@@ -786,4 +788,45 @@ test "a category with nothing else on its page doesn't give its rule" {
     X        Waterworks  3A   4 Jan–5 Jan   85.00  100.0000%    85.00
     Total                                                       85.00
     """)
+}
+
+test "a neighbor's bill and category are just as they are without one apartment's invoice" {
+  files = fixture.with_charges(fixture.sink)
+  keys = "/ingrid\r{each("", "/repairs\r")}"
+  expect frame_after(keys, files).text() == frame_after(keys, fixture.sample()).text()
+  expect totals_after("", files).contains(" 14,535.11 ") and totals_after("i", files) == "14,535.11"
+}
+
+test "the third cause is the change in the charges to the apartment alone" {
+  files = fixture.with_charges(
+    fixture.sink + "350,Lund Plumbing,Repairs,2025-05-05,2025-05-05,300.00,,1B"
+  )
+  expect words_after("/okafor\r", files).contains("Repairs by floor area 370.23 505.29 +135.06")
+  expect words_after("/okafor\r/repairs\r", files).contains(
+    "Up 135.06 on 2025. The building's cost went from 386.50 to 1,460.00, which adds 195.06. "
+      + "The share of it went from 18.1708% to 18.1705%. "
+      + "Charges to the apartment alone went from 300.00 to 240.00, which takes off 60.00."
+  )
+}
+
+test "two long rules, three causes and a charge to the apartment alone all fit on 80 by 24" {
+  rows = [
+    "area,,12.5,stair A",
+    "area,,17.5,stair B",
+    "equal,,33.33,stair A",
+    "water,m³,36.67,stair B",
+  ]
+  rules =
+    rows.map(row => "Repairs,{row},2026\n") + rows.reversed().map(row => "Repairs,{row},2025\n")
+  files = fixture.with_charges(
+    fixture.sink + "350,Lund Plumbing,Repairs,2025-05-05,2025-05-05,123456.78,,1B",
+    fixture.with_bylaws(rules.join(""), "", [
+      ("1A", "stair A"),
+      ("1B", "stair B"),
+      ("2B", "stair B"),
+    ]),
+  )
+  words = words_after("/okafor\r/repairs\r\x1b[F", files)
+  expect words.contains("from 123,456.78 to 240.00, which takes off 123,216.78.")
+  expect words.contains("Charged to apartment 1B alone 412 Lund Plumbing")
 }
