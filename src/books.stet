@@ -357,6 +357,33 @@ pub proof fn payers_answer_for_their_shares(
   }
 }
 
+// An invoice that names an apartment is divided by days, and each part is one piece. In that
+// apartment a share counts for its days, and no other apartment has one.
+pub proof fn only_its_apartment_is_charged(
+  books: Books,
+  id: Size,
+  which: Size,
+  nth: Size,
+  at: Size,
+) {
+  require books.has_piece(id, which, nth), at < books.apartments.size
+
+  spec invoice = books.invoices[id]
+  spec part = invoice.parts[which]
+  spec piece = part.pieces[nth]
+  claim if invoice.heading.apartment is some(name) {
+    invoice.divided_by.basis is :equally
+      and part.pieces.size == 1
+      and piece.row.measure.basis is :equally
+      and piece.split.portions.size == books.apartments.size
+      and piece.split.portions[at].shares.is_empty() == (books.apartments[at].name != name)
+  }
+
+  prove is_cut_and_shared(part, books.apartments, books.occupancies)
+  portion_keeps_the_rules(part, nth, at, books.apartments, books.occupancies)
+  payers_answer_for_their_shares(books, id, which, nth, at)
+}
+
 // Take any day of a part's period, any of its pieces, and any apartment in that piece's group. One
 // share has that day, and no other does. It's the share of whoever lived there then, and the
 // cooperative's if nobody did.

@@ -1,7 +1,10 @@
 // Gathers the invoices' shares into a bill for each payer and year.
 part proofs/ledger
 
-import ./books { Books, Invoice, part_keeps_to_its_year, payers_answer_for_their_shares }
+import ./books {
+  Books, Invoice, only_its_apartment_is_charged, part_keeps_to_its_year,
+  payers_answer_for_their_shares,
+}
 import ./calendar { Day, date }
 import ./occupancy { Payer, answers_for }
 import ./parts { Part, Piece }
@@ -340,6 +343,62 @@ pub proof fn nobody_pays_outside_the_group(
   payers_answer_for_their_shares(books, charge.invoice, charge.part, charge.piece, charge.apartment)
 }
 
+// If a bill has any of an invoice that's charged to one apartment, that's for days on which its
+// payer had that very apartment.
+pub proof fn nobody_pays_for_anothers_apartment(
+  ledger: Ledger,
+  payer: Payer,
+  year: Int,
+  category: Size,
+  charge: Charge,
+) {
+  require ledger.charges(payer, year, category).has(charge)
+
+  spec books = ledger.books
+  claim share_of(charge, books.invoices) is some(share)
+    and charge.apartment < books.apartments.size
+    and answers_for(payer, share.period, books.occupancies[charge.apartment].stays)
+    and (books.invoices[charge.invoice].heading.apartment is not some(name)
+      or books.apartments[charge.apartment].name == name)
+
+  prove belongs_on((payer, year, category), charge, books.invoices)
+  payers_answer_for_their_shares(books, charge.invoice, charge.part, charge.piece, charge.apartment)
+  only_its_apartment_is_charged(books, charge.invoice, charge.part, charge.piece, charge.apartment)
+}
+
+// An invoice has the same parts, pieces and shares, wherever it's listed and whatever other
+// invoices there are.
+pub proof fn other_invoices_never_change_a_share(
+  one: Books,
+  other: Books,
+  at: Size,
+  other_at: Size,
+) {
+  require identical(one.apartments, other.apartments)
+  require one.occupancies == other.occupancies, one.categories == other.categories
+  require at < one.invoices.size, other_at < other.invoices.size
+  require one.invoices[at].heading == other.invoices[other_at].heading
+  require one.invoices[at].cost == other.invoices[other_at].cost
+  require sharing_finishes(one), sharing_finishes(other)
+
+  spec parts = one.invoices[at].parts
+  spec other_parts = other.invoices[other_at].parts
+  claim parts == other_parts
+
+  // The same rule divides it by the same measure, which gives the same parts.
+  prove one.invoices[at].divided_by == other.invoices[other_at].divided_by
+  prove parts.map(part => part.cost) == other_parts.map(part => part.cost)
+  prove every which in 0..parts.size { parts[which] == other_parts[which] } by {
+    prove parts[which].cost == other_parts[which].cost
+    prove parts[which].rule == other_parts[which].rule
+    prove parts[which].pieces.map(piece => piece.cut())
+      == other_parts[which].pieces.map(piece => piece.cut())
+    prove every nth in 0..parts[which].pieces.size {
+      parts[which].pieces[nth] == other_parts[which].pieces[nth]
+    }
+  }
+}
+
 // A household's bill stays the same, to the cent, whoever moves in or out of the apartments that
 // it never had.
 pub proof fn neighbors_never_change_a_bill(one: Ledger, other: Ledger, id: Size, year: Int) {
@@ -378,6 +437,7 @@ pub spec fn have_same_invoices(one: Books, other: Books) -> Bool {
     and every at, invoice in one.invoices {
       invoice.cost == other.invoices[at].cost
         and invoice.heading.category == other.invoices[at].heading.category
+        and invoice.heading.apartment == other.invoices[at].heading.apartment
     }
 }
 

@@ -117,6 +117,7 @@ pub proof fn portion_keeps_the_rules(
   spec piece = part.pieces[nth]
   spec measure = piece.row.measure
   claim part.rule.rows.has(piece.row) and not is_idle(measure, apartments, part.cost.period)
+  claim part.pieces.size <= part.rule.rows.size
   claim piece.cost.period == part.cost.period
     and piece.split.portions.size == apartments.size
     and occupancies.size == apartments.size

@@ -49,6 +49,12 @@ pub fn Category.rule_in(self, year: Int) -> read Rule? {
 // Returns what shares an invoice of this category in that year. If it's charged to one `apartment`,
 // the category's rule only has to exist, and those who had the apartment pay by their days.
 pub fn Category.rule_for(self, apartment: Text?, year: Int) -> Rule? {
+  claim (result is none) == (@rule_in(year) is none)
+  claim if apartment is none { result == @rule_in(year) }
+  claim if apartment is some(name) and result is some(own) {
+    own.rows is [row] and row.measure.basis is :equally and row.measure.among == :apartment(name)
+  }
+
   rule = try @rule_in(year)
   name = apartment else return rule
   Rule { rows: [RuleRow { measure: Measure { basis: :equally, among: :apartment(name) } }] }
