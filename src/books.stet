@@ -379,7 +379,6 @@ pub proof fn only_its_apartment_is_charged(
       and piece.split.portions[at].shares.is_empty() == (books.apartments[at].name != name)
   }
 
-  prove is_cut_and_shared(part, books.apartments, books.occupancies)
   portion_keeps_the_rules(part, nth, at, books.apartments, books.occupancies)
   payers_answer_for_their_shares(books, id, which, nth, at)
 }

@@ -129,9 +129,6 @@ pub proof fn portion_keeps_the_rules(
   }
 
   prove part.pieces.map(each => each.cut())[nth] == piece.cut()
-  prove part.rule.rows
-    .filter(row => not is_idle(row.measure, apartments, part.cost.period))
-    .has(piece.row)
 }
 
 // The year whose bills have this part.

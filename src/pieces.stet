@@ -38,7 +38,6 @@ pub fn divide(part: Cost, rule: Rule, apartments: [Apartment]) -> List<Cut> {
     cost: Cost { ..part, amount: amounts[at] },
   })
 
-  prove cuts.map(cut => cut.row) == rows
   prove cuts.map(cut => cut.cost.amount) == amounts
   prove cuts.map(cut => cut.row.percent) == percents
   cuts
