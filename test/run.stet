@@ -1,6 +1,6 @@
 // Types into the built program, PROGRAM, on a terminal of its own, and checks what it draws. It
-// runs once on the sample, and then on a cooperative with five million shares, without bylaws and
-// with them.
+// runs once on the sample, and then on a cooperative with five million shares: without bylaws, with
+// them, and with invoices for single apartments too.
 import exec
 import io
 import net
@@ -102,6 +102,18 @@ fn add_bylaws_to_large_cooperative() {
   )
 }
 
+// In each of the five years, each apartment is charged 10.00 for three days around a move.
+fn add_charges_to_large_cooperative() {
+  rows = io.read_text("large/invoices.csv").lines().map(row => Text(row))
+  var invoices = "{rows[0]},apartment\n" + rows[1..].map(row => "{row},\n").join("")
+  for id in 0..5000 {
+    year = 2022 + id / 1000
+    invoices.add("K{id},Locks,Water,{year}-03-14,{year}-03-16,10.00,a{id % 1000}\n")
+  }
+
+  io.save("large/invoices.csv", invoices)
+}
+
 fn main() {
   io.make_folders("sample")
   for (name, contents) in sample { io.save("sample/{name}", contents) }
@@ -126,5 +138,13 @@ fn main() {
     ("/cooperative\r\r", "In 2025 it was shared by floor area."),
     ("i/4002\r", "Pieces: 370.37; 246.91; 617.28."),
     ("\x1b[F", "Piece 3, 50% by floor area among lift: 617.28"),
+  ])
+
+  add_charges_to_large_cooperative()
+  explore("large", [
+    ("", "1,244,925.00  1,244,925.00"),
+    ("/cooperative\r/water\r", "Charges to the apartment alone went from 0.00 to 666.00"),
+    ("\x1b[F", "Charged to apartment A995 alone"),
+    ("s", "10.00 for 2026-03-14 – 2026-03-16, charged to apartment A995 alone"),
   ])
 }
