@@ -67,7 +67,8 @@
   of the top rows stays in sight. Who shared then totals only the cents.
 - A bill gives a rule of several rows in fewer words. If that doesn't fit, it goes on below.
 - A category's page gives the year before's rule if it differs, even if that year has no invoices.
-- Where an apartment has several shares, the page of who shared tells of the two rounds of cents.
+- Where an apartment has several shares, the page of who shared tells of the two rounds of cents,
+  or, if the invoice is charged to that apartment alone, says that it's divided by days.
 - Of equal remainders, the apartment that's listed first gets the cent, and within an apartment, the
   earlier days do.
 - A credit note is shared just as an invoice of the same size would be, with the sign turned round.

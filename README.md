@@ -49,7 +49,7 @@ order, and the ones in brackets can be left out.
 | moves.csv | member, name, apartment, moved_in, moved_out | A row for each stay. Leave moved_out blank while it lasts. |
 | readings.csv | apartment, meter, date, reading | A reading counts as taken at the end of its day. Each meter has to be named in rules.csv. |
 | rules.csv | category, shared_by, [unit], [percent], [among], [from_year] | shared_by is `area`, `equal` or a meter's name, such as `water`. See below for the last three. |
-| invoices.csv | invoice, supplier, category, from, to, amount, [description] | The period includes both days, and can touch up to ten calendar years. A credit note has a negative amount. |
+| invoices.csv | invoice, supplier, category, from, to, amount, [description], [apartment] | The period includes both days, and can touch up to ten calendar years. A credit note has a negative amount. See below for apartment. |
 
 Dates are written 2026-12-31, and numbers 1234.50, or 1234,50 in a file with semicolons. If the
 files have mistakes, the program lists them by line, and shows no bills until they're mended. It
@@ -107,8 +107,42 @@ past bills. Each group has to have an apartment, and be named by a rule.
 
 A meter row needs readings only from its own apartments, for the days that it divides or shares.
 
+## Charging an invoice to one apartment
+Name the apartment in invoices.csv, or leave the cell blank to share the invoice as usual:
+
+    invoice,supplier,category,from,to,amount,description,apartment
+    R-58,Top Roofing,Repairs,2026-04-13,2026-04-24,1460.00,Gutters after the storm,
+    412,Lund Plumbing,Repairs,2026-03-10,2026-03-10,240.00,Blocked sink,1B
+
+The household that lives there pays all of it, or gets all of a credit note. With that sink added to
+the sample, the Okafors' Repairs reads:
+
+    The Okafors › 2026 › Repairs
+    ────────────────────────────────────────────────────────────────────────────
+    Partly charged to the apartment alone, and otherwise shared by floor area. Up
+    435.06 on 2025.
+    The building's cost went from 386.50 to 1,460.00, which adds 195.06.
+    The share of it went from 18.1708% to 18.1705%.
+    Charges to the apartment alone went from 0.00 to 240.00, which adds 240.00.
+
+    Invoice  Supplier       Apt  Days             Amount   Fraction  Charged
+    Shared by floor area
+    R-58     Top Roofing    1B   13 Apr–24 Apr  1,460.00   18.1703%   265.29
+    Charged to apartment 1B alone
+    412      Lund Plumbing  1B   10 Mar           240.00  100.0000%   240.00
+    Total                                                             505.29
+
+The invoice needs a category that has a rule for its first day, and counts in that category's total
+and the year's. But no percentages, groups or readings apply, and it isn't in "the building's cost".
+If it crosses New Year, it's divided between its years by days.
+
+**The dates decide who pays.** If the apartment changes hands in the invoice's period, each
+household pays for its own days, and the cooperative for any empty ones. So to charge a key to a
+household that has left, date it within their stay.
+
 ## What's proved
-For every invoice in the books, whatever the apartments, moves and readings:
+For every invoice in the books, whatever the apartments, moves and readings (if it's charged to one
+apartment, its rule here is a single `equal` row whose group is just that apartment):
 
 - Its shares, over all its years and pieces, add up to it exactly.
 - It's divided between its years by the first meter row of its first day's rule, or by days if
@@ -128,6 +162,9 @@ For every invoice in the books, whatever the apartments, moves and readings:
   That's the share of the household that lived there on that day, or the cooperative's if nobody
   did.
 - Who lives in the other apartments, or whether anyone does, never changes an apartment's shares.
+- If it's charged to one apartment, it goes by days whatever its category's rule, and only the
+  apartment of that name has shares.
+- Its shares are the same whatever other invoices there are, so adding one changes no other.
 
 For the bills:
 
@@ -135,14 +172,20 @@ For the bills:
   category. Nothing else is on a bill.
 - A year's bill charges only for days in that year.
 - Nobody pays any of a piece for an apartment outside its group.
+- Nobody pays any of an invoice that's charged to one apartment, except for days on which they had
+  that apartment.
 - With the same apartments, moves, readings and invoices, a category's rules from later years never
   change what anyone is billed for an earlier year, in that category or in all.
 - A category's total is the sum of its shares, and a bill's is the sum of its categories.
 - A year's bills, with the cooperative's, add up to that year's invoices and parts.
 - A household's total stays the same, to the cent, whoever moves in or out of the apartments that it
   never had.
-- Where a category's change is put down to two causes, they add up to it. The first is last year's
-  share of the change in the building's cost, to the nearest cent.
+- The building's cost in a category leaves out the invoices that are charged to one apartment, and a
+  payer's total of those is the sum of its shares of them.
+- Where a category's change is put down to the building's cost, the share of it and the charges to
+  the apartment alone, those add up to it. The first is last year's share of the change in the
+  building's cost, to the nearest cent, and the last is the change in those charges. That they're
+  worked out from the right totals is only tested.
 
 For the meters and the files:
 
@@ -171,8 +214,9 @@ A failed check stops the program or the key that was pressed, rather than give a
 ## What's only tested
 Most of these tests make up cooperatives of up to five apartments, with handovers, vacancies,
 estimates, credit notes, invoices over several years, groups, rules of up to four rows that change
-from year to year, and amounts as large as the files allow. They write each one's files, and compare
-the program with a model that goes a day and a cent at a time, and shares no code with it.
+from year to year, invoices for one apartment, and amounts as large as the files allow. They write
+each one's files, and compare the program with a model that goes a day and a cent at a time, and
+shares no code with it.
 
 - Reading the files: that each row's names, dates and figures become the right record, whatever the
   order of the rows and columns, that rows are gathered into the right rules and groups, and that
@@ -182,6 +226,9 @@ the program with a model that goes a day and a cent at a time, and shares no cod
   name that refers to another file is misspelled, or if stray quotes have joined two rows.
 - That each missing reading is listed, and only once, and that a period of more than ten calendar
   years is refused.
+- That an invoice's apartment is matched with the one listed apartment of that name, and that such
+  an invoice is accepted with no readings.
+- That the causes still add up where the first two can't be told apart, and are given as one.
 - That a stay is one share, and isn't cut into several.
 - What's on the pages: every share and total, each year's rule, how a part follows from its invoice
   and a piece from its part, and each line of a charge's working, down to what it says of the
@@ -192,4 +239,4 @@ the program with a model that goes a day and a cent at a time, and shares no cod
   fixed examples.
 - The built program, on the sample and on 1,000 apartments with 5,000 invoices. That many take a
   second or two to load, and 660 MB. Each piece of each year's part costs up to as much as an
-  invoice does.
+  invoice does, and so does an invoice for one apartment.
