@@ -141,8 +141,10 @@ household pays for its own days, and the cooperative for any empty ones. So to c
 household that has left, date it within their stay.
 
 ## What's proved
-For every invoice in the books, whatever the apartments, moves and readings (if it's charged to one
-apartment, its rule here is a single `equal` row whose group is just that apartment):
+An invoice has a *part* for each year, and a part has a *piece* for each row of that year's rule. A
+*share* is what one household, or the cooperative, pays of a piece for its days in one apartment.
+
+For every invoice that the program accepts:
 
 - Its shares, over all its years and pieces, add up to it exactly.
 - It's divided between its years by the first meter row of its first day's rule, or by days if
@@ -161,9 +163,10 @@ apartment, its rule here is a single `equal` row whose group is just that apartm
 - For each piece and each apartment in its group, each day of the part is in exactly one share.
   That's the share of the household that lived there on that day, or the cooperative's if nobody
   did.
-- Who lives in the other apartments, or whether anyone does, never changes an apartment's shares.
-- If it's charged to one apartment, it goes by days whatever its category's rule, and only the
-  apartment of that name has shares.
+- With the same readings, who lives in the other apartments, or whether anyone does, never changes
+  an apartment's shares.
+- If it's charged to one apartment, only that apartment has shares, and its category's rule plays no
+  part. It's divided by days, between its years and then among those who had the apartment.
 - Its shares are the same whatever other invoices there are, so adding one changes no other.
 
 For the bills:
@@ -178,14 +181,14 @@ For the bills:
   change what anyone is billed for an earlier year, in that category or in all.
 - A category's total is the sum of its shares, and a bill's is the sum of its categories.
 - A year's bills, with the cooperative's, add up to that year's invoices and parts.
-- A household's total stays the same, to the cent, whoever moves in or out of the apartments that it
-  never had.
-- The building's cost in a category leaves out the invoices that are charged to one apartment, and a
-  payer's total of those is the sum of its shares of them.
-- Where a category's change is put down to the building's cost, the share of it and the charges to
-  the apartment alone, those add up to it. The first is last year's share of the change in the
-  building's cost, to the nearest cent, and the last is the change in those charges. That they're
-  worked out from the right totals is only tested.
+- With the same readings, a household's total stays the same, to the cent, whoever moves in or out
+  of the apartments that it never had.
+- "The building's cost" leaves out the invoices that are charged to one apartment. "Charges to the
+  apartment alone" is the sum of the payer's shares of those.
+- Where a category's change is put down to the building's cost and the share of it, its causes add
+  up to it. The first is last year's share of the change in that cost, to the nearest cent. Any
+  third is the change in charges to the apartment alone, and the second is the rest. That they start
+  from the right totals is only tested.
 
 For the meters and the files:
 
@@ -194,15 +197,22 @@ For the meters and the files:
 - If a meter was read at both ends of a share's days, the share counts for just the difference.
 - No share counts use from a day when another payer had the apartment. A real reading comes between
   that day and the share's days, and no estimate reaches past it.
-- The readings that a meter row is found to lack for some days are just those of its own apartments'
-  handovers, between the last reading before those days and the first on or after the last. An
-  invoice is refused if a row lacks one for days that it divides or shares.
+- An invoice is refused if a meter that divides or shares it wasn't read when one of that row's
+  apartments changed hands. That goes for every handover between the nearest readings around the
+  days that it divides or shares, and no other handover needs a reading.
 - The books never have two stays in one apartment on one day, or a meter that runs backward.
 - Once the rows of moves.csv and readings.csv have been read, each is put with its own apartment and
   meter, and nothing else is, unless a problem is listed.
 
-The proofs start at rows that have been read, and stop at amounts in cents. They're about calls that
-finish, and trust the standard library, including its calendar.
+The proofs leave these out:
+
+- **Reading the files and drawing the pages,** which are only tested. That includes finding which
+  apartment an invoice names. A column with an unknown name is ignored, so if `apartment` is
+  misspelled in the first row of invoices.csv, everyone shares those invoices, without a warning.
+- **A change in the readings.** A neighbor's move brings a new reading, and an empty apartment uses
+  less. Either can change what everyone else pays of a cost that's shared by a meter.
+
+The proofs are about calls that finish, and trust the standard library, including its calendar.
 
 ## What's checked as it runs
 A failed check stops the program or the key that was pressed, rather than give a wrong amount.
@@ -228,7 +238,8 @@ shares no code with it.
   years is refused.
 - That an invoice's apartment is matched with the one listed apartment of that name, and that such
   an invoice is accepted with no readings.
-- That the causes still add up where the first two can't be told apart, and are given as one.
+- That a change's causes still add up where the first two are given as one amount, as when the
+  building's cost was nothing in one of the years.
 - That a stay is one share, and isn't cut into several.
 - What's on the pages: every share and total, each year's rule, how a part follows from its invoice
   and a piece from its part, and each line of a charge's working, down to what it says of the
