@@ -50,3 +50,66 @@ and "the sink" is the ticket's invoice of 240.00 for 1B.
 8. **One early invoice makes the program open at a year that has hardly begun.** With the ticket's
    case 5, it opens at 2027, where every bill seems to have fallen by all or most of 2026's. Each
    spring, the clerk has to press `p` first.
+
+## 2027-01-07, a second review, at 2d23f35
+**One bug found.** It loses an invoice, but it takes two slips together in a file that's typed by hand.
+
+### Bug: ditto marks and a missing last comma make two invoices into one, without a word
+Add these lines to the sample's invoices.csv. Each has a ditto mark for the supplier. The first has
+no description, and lacks the comma that would come before it.
+
+    C-260,",Cleaning,2026-11-02,2026-11-02,500.00
+    C-261,",Cleaning,2026-12-01,2026-12-01,60.00,Windows
+
+- **The right answer** is a mistake at line 20, and no bills. Rule 6 in NOTES.md says that no row is
+  passed over without a word, and README.md that no bill is shown if stray quotes have joined two
+  rows. Typed in full, the two invoices bring 2026 to 14,855.11.
+- **The program** shows bills, and 2026 totals 14,355.11. There's no C-261, and C-260 has C-261's
+  day and its 60.00, so nobody pays the 500.00. The only sign is C-260's garbled supplier.
+
+It can also put an invoice on the wrong household. Give the sample's invoices a blank `apartment`
+column, and add these, where 413 lacks its last comma:
+
+    412,Lund Plumbing,Repairs,2026-03-10,2026-03-10,90.00,Blocked drain,
+    413,Lund Plumbing,Repairs,2026-03-11,2026-03-11,1000.00,"
+    414,Lund Plumbing,Repairs,2026-03-12,2026-03-12,240.00,",1B
+
+This should be refused too. Instead 414 is gone, and the building's 1,000.00 is charged to 1B alone.
+The Okafors' Repairs for 2026 is 1,281.64, where the rows typed in full give 703.34.
+
+Ditto marks alone are refused, and so is a short row alone. These files are valid CSV, and they pass
+the test that NOTES.md gives for quoted line breaks. I count it since rule 6 must always hold.
+
+### What else I tried
+I typed into the built program, where the first review hadn't looked, and found nothing else wrong.
+
+- Keys: several sent at once, a paste, a click, paging across pieces' titles, finding within pieces,
+  finding nothing, and scrolling a long working. Finding Søren, Wałęsa, Işık, Đức, Strauß, O’Brien
+  and 李小龙. Long names and invoice numbers on 80 × 24.
+- The files: blank columns and lines, separators in a description, no-break spaces, an accent typed
+  as two characters, no moves, no apartments, a move in on the day of a move out, and a stay that
+  ends in 9999. A linked folder, and a file emptied while the program runs.
+- Ctrl-C, SIGTERM, SIGHUP, and no terminal at all.
+- The cooperative's own pages, with 100 of 1,000 apartments empty and 5,000 invoices. Its category's
+  page, of 500,000 rows, opens in under a second, and a key takes up to 0.2 s while finding.
+
+### For the owner to decide
+These go on from the first review's eight. Each starts from the sample, and comes with no warning.
+
+9. **A credit note goes to whoever is there on its own dates.** Cancel R-58, of April, with a credit
+   of -1,460.00 dated 2026-10-01. The Haddads, who left in July, still pay 335.29, and Priya Nair,
+   who paid none of it, gets 178.70. The Haddads' page says that they're up 246.53 while the
+   building's cost fell to 0.00, and gives no cause. README.md doesn't say to give a credit note the
+   period of its invoice.
+10. **A slip in a date's year is believed.** With 1B's last reading dated 2062-12-31, its use is spread
+    over 37 years. The Okafors' Water for 2026 is 36.91, not 847.50, and the others pay the rest.
+    With R-58 dated 0026, its 1,460.00 leaves 2026 and falls to the cooperative in the year 26.
+    Should readings in the future, or a year far from all the others, be pointed out?
+11. **A thousands comma can pass for the end of the amount.** A hand-typed row that ends in
+    `1,460.00`, with no description, is an invoice of 1.00 that's described as "460.00".
+12. **The same record can be listed twice under names that look alike.** A copy of R-58 with a
+    zero-width space after its number is charged again. With `0104` in one of the Chens' rows, they
+    get two bills, of 1,728.75 and 1,009.25, and the first seems to have fallen.
+13. **A cent can go to a smaller remainder.** On W-8206, the cooperative's 1.844… gets a leftover
+    cent and Ingrid Åberg's 75.766… doesn't. That follows from the two rounds in NOTES.md, which keep
+    a neighbor's move from shifting a cent, and the page says so. SPEC.md tells of just one round.
