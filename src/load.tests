@@ -3,6 +3,7 @@ import random
 import ./books { Invoice }
 import ./fixture
 import ./generated { Mark, Paper, Tenancy, group_names, meter_names }
+import ./ledger { Ledger }
 import ./occupancy { Payer }
 
 // Returns the problems after these lines are added to the fixture's files.
@@ -583,4 +584,53 @@ test "one apartment's invoice still needs a category that has a rule for its fir
     "invoices.csv, line 20: it starts on 2025-12-31, before the first rule for Keys",
     "invoices.csv, line 21: category Kyes isn't in rules.csv",
   ]
+}
+
+// What all the bills for 2026 come to, in cents.
+fn total_for_2026(files: Files) -> Int {
+  ledger = Ledger(load(files))
+  payers = List.filled_by(ledger.books.households.size, id => Payer.household(id))
+  (payers + [Payer.cooperative]).sum(payer => ledger.bill_total(payer, 2026) else 0)
+}
+
+// What the sample's Okafors pay of a category for 2026, in cents.
+fn okafors_total(files: Files, category: Str) -> Int? {
+  ledger = Ledger(load(files))
+  household = try ledger.books.households.find_where(each => each.name == "The Okafors")
+  id = try ledger.books.categories.find_where(each => each.name == category)
+  ledger.category_total(:household(household), 2026, id)
+}
+
+const line_break = "a cell has a line break. Take it out, or the stray quote that caused it"
+
+test "ditto marks and a missing last comma don't lose an invoice" {
+  var files = fixture.sample()
+  files.invoices += """
+    C-260,",Cleaning,2026-11-02,2026-11-02,500.00
+    C-261,",Cleaning,2026-12-01,2026-12-01,60.00,Windows
+    """
+  expect problems_in(files) == ["invoices.csv, line 20: {line_break}"]
+  files.invoices = files.invoices.replace("\"", "Bright Stairs").replace(",500.00", ",500.00,")
+  expect total_for_2026(files) == 1_485_511
+}
+
+test "ditto marks don't charge the building's invoice to the next row's apartment" {
+  rows = """
+    412,Lund Plumbing,Repairs,2026-03-10,2026-03-10,90.00,Blocked drain,
+    413,Lund Plumbing,Repairs,2026-03-11,2026-03-11,1000.00,"
+    414,Lund Plumbing,Repairs,2026-03-12,2026-03-12,240.00,",1B
+    """
+  expect problems_in(fixture.with_charges(rows)) == ["invoices.csv, line 21: {line_break}"]
+  in_full = rows.replace("\"\n", "\",\n").replace("\"", "Blocked drain")
+  expect okafors_total(fixture.with_charges(in_full), "Repairs") == 70_334
+}
+
+test "a description in quotes can have commas and quotes, but no line break" {
+  ending = each("\n", "\r\n")
+  var files = fixture.sample()
+  invoices = files.invoices.replace("\n", ending)
+  files.invoices = invoices.replace("Gutters after the storm", "\"Gutters{ending}after the storm\"")
+  expect problems_in(files) == ["invoices.csv, line 17: {line_break}"]
+  files.invoices = invoices.replace("Gutters after the storm", `"Gutters, 5"" wide"`)
+  expect load(files).invoices[15].heading.description == `Gutters, 5" wide`
 }
