@@ -86,10 +86,48 @@ test "whatever quotes are typed, each line is read as a row or a problem is list
     if rng.chance(0.7) { row[at] = (try rng.choice(Typed.all)).text }
   }
 
+  // A later row may also lack its last cell, or have one too many.
+  for edit row in rows[1..] {
+    if rng.chance(0.2) { _ = row.pop() } else if rng.chance(0.1) { row.push("x") }
+  }
+
   var lines = List<Int>(), problems = List<Problem>()
   text = rows.map(row => row.join(separator)).join(each("\n", "\r\n"))
   each_row("a.csv", text, [], edit problems, row => lines.push(row.line))
-  expect not problems.is_empty() or lines == List.filled_by(rows.size - 1, at => at + 2)
+  filled = List.filled_by(rows.size - 1, at => at + 2).filter(line => rows[line - 1] != [""])
+  expect not problems.is_empty() or lines == filled
+}
+
+test "a row is refused just if a cell has a line break, once, at the line where it begins" (
+  seed: u64,
+) {
+  var rng = random.new(seed)
+  separator = each(",", ";")
+  ending = each("\n", "\r\n")
+  names = List.filled_by(rng.between(2, 5), at => "column {at}")
+  var text = ending.repeat(rng.below(3)) + names.join(separator) + ending
+  var whole = List<Int>(), broken = List<Int>()
+  for _ in 0..rng.between(1, 6) {
+    if rng.chance(0.2) { text.add(ending) }
+    line = text.count("\n") + 1
+    var cells = List.filled(names.size, Text(if rng.chance(0.5) { "x" } else { `"x, 5"""` }))
+    if rng.chance(0.5) {
+      whole.push(line)
+    } else {
+      broken.push(line)
+      cells = List.filled(rng.between(1, names.size + 1), Text(try rng.choice(["x", ""])))
+      for _ in 0..rng.between(1, 3) {
+        inside = try rng.choice(["\n", "\r", "a\r\nb", "a\n\nb", "a\n{names.join(separator)}\n"])
+        cells[rng.below(cells.size)] = "\"{inside}\""
+      }
+    }
+
+    text.add(cells.join(separator) + ending)
+  }
+
+  var lines = List<Int>(), problems = List<Problem>()
+  each_row("a.csv", text, [], edit problems, row => lines.push(row.line))
+  expect lines == whole and problems.map(problem => problem.line) == broken
 }
 
 test "a quote in the first row can't turn the second into names of columns" {
