@@ -24,6 +24,7 @@
 10. Adding a rule from a later year never changes an earlier year's bills.
 11. I never pay any of an invoice that's charged to an apartment that I never had.
 12. Adding an invoice that's charged to one apartment changes no share of any other invoice.
+13. No line that I typed is swallowed by another.
 
 ## Other rules
 - A household pays for the day it moves in and the day it moves out.
@@ -79,8 +80,8 @@
   give each row a number of its own.
 - A household is known by its member number, and has one bill for all of its apartments.
 - Names in the files match whatever their capitals and extra spaces. Finding also ignores accents.
-- A quoted cell may have line breaks. But it's refused if two of its row's lines each have as many
-  separators as the file's first line, since stray quotes may have joined them.
+- A line break is LF, CR LF or CR. A quote that's never closed is listed as that, and the rest of
+  its file isn't read.
 - Amounts and areas have at most two decimal places, and readings three. So that sums can't
   overflow, a number has at most 12 digits before its point, and an area 8.
 - The program starts at the latest year that holds some invoice's first or only part. It compares a

@@ -55,6 +55,12 @@ Dates are written 2026-12-31, and numbers 1234.50, or 1234,50 in a file with sem
 files have mistakes, the program lists them by line, and shows no bills until they're mended. It
 can't tell that a whole row is missing: without its row in moves.csv, a stay counts as empty.
 
+These slips in typing are refused too:
+
+- **A cell with a line break,** even in quotes, since two ditto marks (`"`) would otherwise make one
+  row of two. It's listed at the line where its row begins. A cell in quotes can still have commas,
+  and doubled quotes, as in `"Gutters, 5"" wide"`.
+
 Read the meters whenever an apartment changes hands, which includes falling empty and being let
 again. Date the reading on the outgoing payer's last day: the day that a household moves out, or the
 day before one moves into an empty apartment. If an invoice needs such a reading and it isn't there,
@@ -234,6 +240,7 @@ shares no code with it.
 - That the mistakes in percentages, years and groups are each listed at the right line.
 - That good records are accepted, and that no bill is shown if some are incomplete or clash, if a
   name that refers to another file is misspelled, or if stray quotes have joined two rows.
+- That a row is refused once, at its first line, if any of its cells has a line break.
 - That each missing reading is listed, and only once, and that a period of more than ten calendar
   years is refused.
 - That an invoice's apartment is matched with the one listed apartment of that name, and that such

@@ -128,9 +128,7 @@ test "an invoice isn't lost between two ditto marks" {
     A,City Heat,Heating,2026-01-01,2026-06-30,100,"
     B,City Heat,Heating,2026-07-01,2026-12-31,200,"
     """
-  expect problems_with(invoices: invoices) == [
-    "invoices.csv, line 8: a quote joins this row to the next. Take out the quote, or the cell's line breaks",
-  ]
+  expect problems_with(invoices: invoices) == ["invoices.csv, line 8: {line_break}"]
 }
 
 test "an empty apartment without readings doesn't pass its water to the neighbors" {

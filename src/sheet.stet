@@ -16,8 +16,7 @@ pub Problem is Shown {
 
 pub type Row { file: Text, pub readonly line: Int, cells: Map<Text, Text>, decimal_mark: Str }
 
-const joined_rows =
-  "a quote joins this row to the next. Take out the quote, or the cell's line breaks"
+const line_break = "a cell has a line break. Take it out, or the stray quote that caused it"
 
 // Calls `handle` with each row that isn't blank. It goes on after a row fails, so that the clerk
 // hears of all her mistakes at once, and stops only where the text isn't CSV.
@@ -29,30 +28,39 @@ pub fn each_row(
   handle: fn(Row) fails Problem,
 ) {
   separator = csv.guess_separator(text)
-  {
-    var reader = csv.named_reader(text, separator)
 
-    // The first row's quotes may be stray too, so only its first line says how long a row is.
-    width = line_widths(reader.names, separator)[0]
-    if has_several_rows(reader.names, width, separator) {
-      return problems.push(Problem { file, line: 1, message: joined_rows })
+  // A reader with names would stop at a row's length, before its line breaks were seen.
+  var reader = csv.reader(text, separator)
+  {
+    _ = reader.next()
+    if has_line_break(reader.row) {
+      return problems.push(Problem { file, line: reader.line, message: line_break })
     }
 
-    reader.rename_columns(name => unicode.name_key(name))
-    missing = columns.filter(column => not reader.names.has(column))
+    names = reader.row.map(heading => unicode.name_key(heading))
+    named = names.filter(name => not name.is_empty())
+    if Set.of(named).size < named.size {
+      fail csv.ParseError { line: reader.line, kind: :duplicate_column }
+    }
+
+    missing = columns.filter(column => not names.has(column))
     if not missing.is_empty() {
       message = "the first row has no column named {missing.join(" or ")}"
       return problems.push(Problem { file, line: 1, message })
     }
 
     while reader.next() {
-      if has_several_rows(reader.row, width, separator) {
-        problems.push(Problem { file, line: reader.line, message: joined_rows })
+      if has_line_break(reader.row) {
+        problems.push(Problem { file, line: reader.line, message: line_break })
         continue
       }
 
+      if reader.row.size != names.size {
+        fail csv.ParseError { line: reader.line, kind: :wrong_cell_count }
+      }
+
       var cells = Map<Text, Text>()
-      for at, name in reader.names { cells[name] = unicode.words(reader.row[at]).join(" ") }
+      for at, name in names { cells[name] = unicode.words(reader.row[at]).join(" ") }
       if cells.all((_, cell) => cell.is_empty()) { continue }
 
       // Spreadsheets use semicolons where a comma is the decimal mark.
@@ -62,20 +70,15 @@ pub fn each_row(
       }
     }
   } catch e {
-    problems.push(Problem { file, line: e.line, message: "{e.kind.message()}" })
+    // Only a line break in a cell can take a row past the line where it began.
+    message = if e.line > reader.line { Text(line_break) } else { "{e.kind.message()}" }
+    problems.push(Problem { file, line: reader.line, message })
   }
 }
 
-// Two stray quotes, such as ditto marks, make one cell of all the rows between them. A cell may
-// rightly have line breaks too, but then only one of the row's lines is `width` cells long.
-fn has_several_rows(cells: [Text], width: Size, separator: csv.Separator) -> Bool {
-  line_widths(cells, separator).count(each => each >= width) > 1
-}
-
-// How many cells each of the row's lines would have, if it had no quotes.
-fn line_widths(cells: [Text], separator: csv.Separator) -> List<Size> {
-  cells.join("{Char(separator)}").split('\n').map(line => line.split(separator).count())
-}
+// Two stray quotes, such as ditto marks, make one cell of all the rows between them. There's no
+// telling that from a line break that was meant, so none is allowed.
+fn has_line_break(cells: [Text]) -> Bool { cells.any(cell => cell.has('\n') or cell.has('\r')) }
 
 pub fn Row.problem(self, message: Str) -> Problem { Problem { file: @file, line: @line, message } }
 

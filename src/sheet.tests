@@ -131,16 +131,25 @@ test "a row is refused just if a cell has a line break, once, at the line where 
 }
 
 test "a quote in the first row can't turn the second into names of columns" {
-  expect read_amounts("name,amount,\"note\n12\",1,x\n").1 == ["a.csv, line 1: {joined_rows}"]
+  expect read_amounts("name,amount,\"note\n12\",1,x\n").1 == ["a.csv, line 1: {line_break}"]
 }
 
-test "a spreadsheet's cell may have line breaks, in any column" {
+test "a spreadsheet's cell can't have line breaks either, in any column" {
   note = "\"Pipes, taps\nand drains\n\nPaid, late\""
-  text = each(
-    "note,name,amount\n{note},a,1\n,b,2\n",
-    "name,note,amount\na,\"Pipes\nand taps, drains\",1\nb,,2\n",
-    "name,amount,note\na,1,{note}\nb,2,\n",
-    "name,amount,\"a\nnote\"\na,1,\nb,2,\n",
+  (text, line) = each(
+    ("note,name,amount\n{note},a,1\n,b,2\n", 2),
+    ("name,note,amount\na,\"Pipes\nand taps, drains\",1\nb,,2\n", 2),
+    ("name,amount,note\na,1,{note}\nb,2,\n", 2),
+    ("name,amount,\"a\nnote\"\na,1,\nb,2,\n", 1),
   )
-  expect read_amounts(text) == ([100, 200], [])
+  expect read_amounts(text).1 == ["a.csv, line {line}: {line_break}"]
+}
+
+test "a stray quote is listed at its own row, and not at a later quote that it runs into" {
+  (text, line) = each(
+    ("name,amount\n\",1\nb,2\n\"c, d\",3\n", 2),
+    ("\nname,amount,\"\na,1,\"b, c\"\n", 2),
+    ("name,amount\na,1\n\"b\nc\",\"\n", 3),
+  )
+  expect read_amounts(text).1 == ["a.csv, line {line}: {line_break}"]
 }
