@@ -632,3 +632,36 @@ test "a description in quotes can have commas and quotes, but no line break" {
   files.invoices = invoices.replace("Gutters after the storm", `"Gutters, 5"" wide"`)
   expect load(files).invoices[15].heading.description == `Gutters, 5" wide`
 }
+
+const invoice_headings = "The headings allowed are invoice, supplier, category, from, to, amount, "
+  + "description, apartment. To keep a column of your own, begin its heading with #"
+
+test "a misspelled or blank heading doesn't make the neighbors pay for the sink" {
+  (heading, mistake) = each(
+    ("appartment", `the heading "appartment" is unknown`),
+    ("Apt", `the heading "Apt" is unknown`),
+    ("", "column 8 has no heading, but isn't blank at line 20"),
+  )
+  var files = fixture.with_charges(fixture.sink)
+  invoices = files.invoices
+  files.invoices = invoices.replace(",apartment", ",{heading}")
+  expect problems_in(files) == ["invoices.csv, line 1: {mistake}. {invoice_headings}"]
+  files.invoices = invoices.replace(",apartment", ",Apartment")
+  expect okafors_total(files, "Repairs") == 50_529
+}
+
+test "the clerk's own column has to be marked with #" {
+  var files = fixture.sample()
+  invoices = files.invoices.replace("\n", ",paid\n")
+  files.invoices = invoices.replace("description,paid", "description,remarks")
+  expect problems_in(files)
+    == ["invoices.csv, line 1: the heading \"remarks\" is unknown. {invoice_headings}"]
+  files.invoices = invoices.replace("description,paid", "description,# remarks")
+  expect total_for_2026(files) == 1_429_511
+}
+
+test "columns that are wholly blank are accepted" {
+  var files = fixture.sample()
+  files.apartments = files.apartments.replace("\n", ",,\n")
+  expect total_for_2026(files) == 1_429_511
+}
