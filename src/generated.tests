@@ -338,12 +338,12 @@ fn Scribe.number(edit self, units: Int, places: Int) -> Text {
   "{whole}{if @separator == ';' { "," } else { "." }}{fraction}"
 }
 
-// Puts the columns in any order, adds one that means nothing, and scatters spaces and blank rows.
+// Puts the columns in any order, adds one of the clerk's own, and scatters spaces and blank rows.
 fn Scribe.file(edit self, titles: [Text], rows: [List<Text>]) -> Text {
   var order = List.filled_by(titles.size + 1, at => at)
   @rng.shuffle(edit order)
   var writer = csv.Writer.for_programs(@separator, pick(edit @rng, [csv.LineEnding.crlf, :lf]))
-  writer.write_row(order.map(at => @name(titles.get(at) else "remarks")))
+  writer.write_row(order.map(at => @name(titles.get(at) else "# remarks")))
   for row in rows {
     if @rng.chance(0.1) { writer.write_row(order.map(_ => Text())) }
     writer.write_row(order.map(at => {

@@ -386,11 +386,84 @@ test "a name that refers to another file is refused at its line if it's misspell
   if filled.is_empty() { return }  // Nobody ever lived there.
   row = filled[choice % filled.size]
   rows[row][at].add("x")
-  var writer = csv.Writer.for_programs(separator)
-  for cells in rows { writer.write_row(cells) }
-  text = writer.take_text()
+  text = csv_text(rows, separator)
   expect load(files) fails Rejected { problems }
     and problems.map(problem => (problem.file, problem.line)) == [("{name}.csv", row + 1)]
+}
+
+fn csv_text(rows: [List<Text>], separator: csv.Separator) -> Text {
+  var writer = csv.Writer.for_programs(separator)
+  for cells in rows { writer.write_row(cells) }
+  writer.take_text()
+}
+
+// Returns each file and line that has a problem, once.
+fn places_at_fault(files: Files) -> List<Text> {
+  _ = load(files) catch rejected {
+    return Set.of(rejected.problems.map(problem => "{problem.file}:{problem.line}")).keys()
+  }
+
+  []
+}
+
+test "whichever heading is misspelled, it's named, with those that are allowed" (
+  seed: u64,
+  choice: u8,
+) {
+  (name, allowed) = each(
+    ("apartments", "apartment, area, groups"),
+    ("moves", "member, name, apartment, moved_in, moved_out"),
+    ("readings", "apartment, meter, date, reading"),
+    ("rules", "category, shared_by, unit, percent, among, from_year"),
+    ("invoices", "invoice, supplier, category, from, to, amount, description, apartment"),
+  )
+  var files = generated.cooperative(seed, has_bylaws: true, has_charges: true).files(seed)
+  edit text = text_of(edit files, name)
+  separator = csv.guess_separator(text)
+  var rows = csv.rows(text, separator)
+  at = choice % rows[0].size
+  typed = Text(each("{rows[0][at]}s", rows[0][at][1..], "x{rows[0][at]}").trim())
+  if typed.starts_with("#") { return }  // It's still her own.
+  rows[0][at] = typed
+  text = csv_text(rows, separator)
+  expect places_at_fault(files) == ["{name}.csv:1"]
+  expect problems_in(files)
+      .count(problem => problem.contains("\"{typed}\"") and problem.contains(" are {allowed}. "))
+    == 1
+}
+
+test "more columns are accepted just if each is marked with # or is wholly blank" (seed: u64) {
+  name = each("apartments", "moves", "readings", "rules", "invoices")
+  var rng = random.new(seed)
+  var files = generated.cooperative(seed, has_bylaws: true, has_charges: true).files(seed)
+  total = total_for_2026(files)
+  edit text = text_of(edit files, name)
+  separator = csv.guess_separator(text)
+  var rows = csv.rows(text, separator), is_allowed = true
+  records = List.filled_by(rows.size, row => row).filter(row => rows[row].join("") != "")[1..]
+  for nth in 0..rng.between(1, 3) {
+    at = rng.between(0, rows[0].size)
+    for edit cells in rows { cells.insert(at, try rng.choice(["", " "])) }
+    heading = try rng.choice([Text(""), "", " ", "#{nth}", " # note {nth}", "note #{nth}"])
+    rows[0][at] = heading
+    if heading.starts_with("note") { is_allowed = false }
+    if rng.chance(0.5) { continue }
+
+    // A cell with no heading may even be alone in its row.
+    if heading.is_blank() and rows.size > 1 {
+      rows[rng.between(1, rows.size - 1)][at] = "paid"
+      is_allowed = false
+    } else if rng.choice(records) is some(row) {
+      rows[row][at] = "paid"
+    }
+  }
+
+  text = csv_text(rows, separator)
+  if is_allowed {
+    expect total_for_2026(files) == total
+  } else {
+    expect places_at_fault(files) == ["{name}.csv:1"]
+  }
 }
 
 fn text_of(edit files: Files, name: Str) -> edit Text {
