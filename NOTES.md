@@ -24,7 +24,8 @@
 10. Adding a rule from a later year never changes an earlier year's bills.
 11. I never pay any of an invoice that's charged to an apartment that I never had.
 12. Adding an invoice that's charged to one apartment changes no share of any other invoice.
-13. No line that I typed is swallowed by another.
+13. No line that I typed is swallowed by another, and no column that I filled in is passed over
+    unless I marked it with `#`.
 
 ## Other rules
 - A household pays for the day it moves in and the day it moves out.
@@ -80,6 +81,9 @@
   give each row a number of its own.
 - A household is known by its member number, and has one bill for all of its apartments.
 - Names in the files match whatever their capitals and extra spaces. Finding also ignores accents.
+- Each unknown heading is a mistake of its own, and its file's rows aren't read until it's mended. A
+  column with no heading is listed once, with the first line that fills it in.
+- No two columns can have the same heading, even if it begins with `#`.
 - A line break is LF, CR LF or CR. A quote that's never closed is listed as that, and the rest of
   its file isn't read.
 - Amounts and areas have at most two decimal places, and readings three. So that sums can't

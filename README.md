@@ -41,7 +41,8 @@ pages show how it follows from the whole invoice.
 
 ## The files
 The folder has five CSV files in UTF-8, as in sample/. Their first rows name these columns, in any
-order, and the ones in brackets can be left out.
+order, and the ones in brackets can be left out. To keep a column of your own, begin its heading with
+`#`, as in `# remarks`.
 
 | File | Columns | |
 |-|-|-|
@@ -60,6 +61,8 @@ These slips in typing are refused too:
 - **A cell with a line break,** even in quotes, since two ditto marks (`"`) would otherwise make one
   row of two. It's listed at the line where its row begins. A cell in quotes can still have commas,
   and doubled quotes, as in `"Gutters, 5"" wide"`.
+- **A heading that the file doesn't know,** such as `appartment`, unless it begins with `#`. A column
+  with a blank heading is refused too, unless all its cells are blank.
 
 Read the meters whenever an apartment changes hands, which includes falling empty and being let
 again. Date the reading on the outgoing payer's last day: the day that a household moves out, or the
@@ -213,8 +216,7 @@ For the meters and the files:
 The proofs leave these out:
 
 - **Reading the files and drawing the pages,** which are only tested. That includes finding which
-  apartment an invoice names. A column with an unknown name is ignored, so if `apartment` is
-  misspelled in the first row of invoices.csv, everyone shares those invoices, without a warning.
+  apartment an invoice names.
 - **A change in the readings.** A neighbor's move brings a new reading, and an empty apartment uses
   less. Either can change what everyone else pays of a cost that's shared by a meter.
 
@@ -241,6 +243,8 @@ shares no code with it.
 - That good records are accepted, and that no bill is shown if some are incomplete or clash, if a
   name that refers to another file is misspelled, or if stray quotes have joined two rows.
 - That a row is refused once, at its first line, if any of its cells has a line break.
+- That a misspelled heading is named, and that no column is passed over unless it's marked with `#`
+  or is wholly blank.
 - That each missing reading is listed, and only once, and that a period of more than ten calendar
   years is refused.
 - That an invoice's apartment is matched with the one listed apartment of that name, and that such

@@ -9,7 +9,7 @@ import ./parts { Unshared }
 import ./pieces { NoRowLeft }
 import ./rules { Category, Rule, RuleRow, hundred_percent }
 import ./sharing { Among, Apartment, Area, Basis, Cost, Measure, counted_nothing }
-import ./sheet { Problem, Row, each_row }
+import ./sheet { Columns, Problem, Row, each_row }
 
 // While all the invoices together stay below this, no total or difference of totals can overflow.
 const max_turnover_cents = 1_000_000_000_000_000_000
@@ -72,7 +72,8 @@ fn read_apartments(
 ) -> (List<Apartment>, Ids, List<Membership>) {
   var apartments = List<Apartment>(), ids = Ids(), memberships = List<Membership>()
   var spellings = Map<Text, Text>()
-  each_row("apartments.csv", text, ["apartment", "area"], edit problems, row => {
+  columns = Columns { needed: ["apartment", "area"], optional: ["groups"] }
+  each_row("apartments.csv", text, columns, edit problems, row => {
     name = row.text("apartment")
     area = Area.of(row.number("area", 2))
       else fail row.problem("area has to be above 0 and below 100 million")
@@ -114,7 +115,7 @@ fn read_moves(
   each_row(
     "moves.csv",
     text,
-    ["member", "name", "apartment", "moved_in", "moved_out"],
+    Columns { needed: ["member", "name", "apartment", "moved_in", "moved_out"] },
     edit problems,
     row => {
       household = find_or_add_household(edit households, edit ids, row)
@@ -198,7 +199,8 @@ fn read_readings(
   edit problems: List<Problem>,
 ) -> List<ListedReading> {
   var listed = List<ListedReading>()
-  each_row("readings.csv", text, ["apartment", "meter", "date", "reading"], edit problems, row => {
+  columns = Columns { needed: ["apartment", "meter", "date", "reading"] }
+  each_row("readings.csv", text, columns, edit problems, row => {
     apartment = look_up(apartment_ids, row, "apartment", "apartments.csv")
     meter = name_key(row.text("meter"))
     day = row.day("date")
@@ -286,7 +288,12 @@ fn read_rules(text: Str, apartments: [Apartment], edit problems: List<Problem>) 
   groups = Map.of(apartments.flat_map(each => each.groups), group => (name_key(group), group))
   var listed = List<ListedRow>(), refused = List<Text>()
   earlier_problems = problems.size
-  each_row("rules.csv", text, ["category", "shared_by"], edit problems, row => {
+  columns = Columns {
+    needed: ["category", "shared_by"],
+    optional: ["unit", "percent", "among", "from_year"],
+  }
+
+  each_row("rules.csv", text, columns, edit problems, row => {
     listed.push(read_rule_row(row, apartments, groups) catch problem {
       refused.push(name_key(row.optional_text("category")))
       fail problem
@@ -400,7 +407,11 @@ fn refuse_unused_groups(
 fn add_invoices(edit books: Books, text: Str, apartment_ids: Ids, edit problems: List<Problem>) {
   var category_ids = Ids()
   for id, each in books.categories { category_ids[name_key(each.name)] = id }
-  columns = ["invoice", "supplier", "category", "from", "to", "amount"]
+  columns = Columns {
+    needed: ["invoice", "supplier", "category", "from", "to", "amount"],
+    optional: ["description", "apartment"],
+  }
+
   var seen = Set<(Text, Text)>(), turnover = 0
 
   // Each missing reading, with the line of the first invoice that needs it.

@@ -18,12 +18,16 @@ pub type Row { file: Text, pub readonly line: Int, cells: Map<Text, Text>, decim
 
 const line_break = "a cell has a line break. Take it out, or the stray quote that caused it"
 
+// The headings that a file has to have, and those that it can leave out.
+pub data Columns { needed: List<Text>, optional: List<Text> = [] }
+
 // Calls `handle` with each row that isn't blank. It goes on after a row fails, so that the clerk
-// hears of all her mistakes at once, and stops only where the text isn't CSV.
+// hears of all her mistakes at once, and stops only where the headings are wrong or the text isn't
+// CSV.
 pub fn each_row(
   file: Str,
   text: Str,
-  columns: [Str],
+  columns: Columns,
   edit problems: List<Problem>,
   handle: fn(Row) fails Problem,
 ) {
@@ -33,22 +37,13 @@ pub fn each_row(
   var reader = csv.reader(text, separator)
   {
     _ = reader.next()
-    if has_line_break(reader.row) {
-      return problems.push(Problem { file, line: reader.line, message: line_break })
-    }
-
+    first_line = reader.line
+    mistakes = columns.mistakes_in(reader.row)
+    problems.append(mistakes.map(message => Problem { file, line: first_line, message }))
+    if not mistakes.is_empty() { return }
     names = reader.row.map(heading => unicode.name_key(heading))
-    named = names.filter(name => not name.is_empty())
-    if Set.of(named).size < named.size {
-      fail csv.ParseError { line: reader.line, kind: :duplicate_column }
-    }
-
-    missing = columns.filter(column => not names.has(column))
-    if not missing.is_empty() {
-      message = "the first row has no column named {missing.join(" or ")}"
-      return problems.push(Problem { file, line: 1, message })
-    }
-
+    unheaded = List.filled_by(names.size, at => at).filter(at => names[at].is_empty())
+    var reported = Set<Int>()
     while reader.next() {
       if has_line_break(reader.row) {
         problems.push(Problem { file, line: reader.line, message: line_break })
@@ -59,9 +54,16 @@ pub fn each_row(
         fail csv.ParseError { line: reader.line, kind: :wrong_cell_count }
       }
 
+      strays = unheaded.filter(at => not tidy(reader.row[at]).is_empty())
+      for at in strays {
+        if not reported.add(at) { continue }
+        mistake = "column {at + 1} has no heading, but isn't blank at line {reader.line}"
+        problems.push(Problem { file, line: first_line, message: columns.with_advice(mistake) })
+      }
+
       var cells = Map<Text, Text>()
-      for at, name in names { cells[name] = unicode.words(reader.row[at]).join(" ") }
-      if cells.all((_, cell) => cell.is_empty()) { continue }
+      for at, name in names { cells[name] = tidy(reader.row[at]) }
+      if not strays.is_empty() or cells.all((_, cell) => cell.is_empty()) { continue }
 
       // Spreadsheets use semicolons where a comma is the decimal mark.
       decimal_mark = if separator == ';' { "," } else { "." }
@@ -75,6 +77,36 @@ pub fn each_row(
     problems.push(Problem { file, line: reader.line, message })
   }
 }
+
+// Says what's wrong with a file's first row. A blank heading is judged by the cells below it.
+fn Columns.mistakes_in(self, headings: [Text]) -> List<Text> {
+  if has_line_break(headings) { return [line_break] }
+  var mistakes = List<Text>(), names = Set<Text>()
+  for heading in headings {
+    name = unicode.name_key(heading)
+    if name.is_empty() { continue }
+    if not names.add(name) { return ["{csv.ErrorKind.duplicate_column.message()}"] }
+    if not (@needed.has(name) or @optional.has(name) or is_clerks_own(name)) {
+      mistakes.push(@with_advice("the heading \"{tidy(heading)}\" is unknown"))
+    }
+  }
+
+  missing = @needed.filter(column => not names.has(column))
+  if not missing.is_empty() {
+    mistakes.push("the first row has no column named {missing.join(" or ")}")
+  }
+
+  mistakes
+}
+
+fn Columns.with_advice(self, mistake: Str) -> Text {
+  "{mistake}. The headings allowed are {(@needed + @optional).join(", ")}. "
+    + "To keep a column of your own, begin its heading with #"
+}
+
+fn is_clerks_own(column: Str) -> Bool { column.starts_with("#") }
+
+fn tidy(cell: Str) -> Text { unicode.words(cell).join(" ") }
 
 // Two stray quotes, such as ditto marks, make one cell of all the rows between them. There's no
 // telling that from a line break that was meant, so none is allowed.

@@ -6,7 +6,7 @@ fn read_amounts(text: Str) -> (List<Int>, List<Text>) {
   each_row(
     "a.csv",
     text,
-    ["name", "amount"],
+    Columns { needed: ["name", "amount"], optional: ["note"] },
     edit problems,
     row => amounts.push(row.number("amount", 2)),
   )
@@ -37,9 +37,22 @@ test "every bad row is reported with its line" {
   ]
 }
 
+const advice = "The headings allowed are name, amount, note. "
+  + "To keep a column of your own, begin its heading with #"
+
+test "each column that has cells but no heading is reported once, at the first row" {
+  expect read_amounts("\nname,,amount, , \na,,1,,\nb,x,2,,\n,,,y,\nc,x,3,y,\nd,,,,\n").1 == [
+    "a.csv, line 2: column 2 has no heading, but isn't blank at line 4. {advice}",
+    "a.csv, line 2: column 4 has no heading, but isn't blank at line 5. {advice}",
+    "a.csv, line 7: amount is blank",
+  ]
+}
+
 test "a missing column is reported once" {
-  expect read_amounts("name,amuont\na,1\nb,2\n").1
-    == ["a.csv, line 1: the first row has no column named amount"]
+  expect read_amounts("name,amuont\na,1\nb,2\n").1 == [
+    "a.csv, line 1: the heading \"amuont\" is unknown. {advice}",
+    "a.csv, line 1: the first row has no column named amount",
+  ]
   expect read_amounts("").1 == ["a.csv, line 1: the first row has no column named name or amount"]
 }
 
@@ -48,7 +61,7 @@ test "a date has to exist" {
   each_row(
     "a.csv",
     "on\n1970-01-03\n2026-02-29\n1/2/2026\n",
-    ["on"],
+    Columns { needed: ["on"] },
     edit problems,
     row => days.push(row.day("on")),
   )
@@ -93,7 +106,9 @@ test "whatever quotes are typed, each line is read as a row or a problem is list
 
   var lines = List<Int>(), problems = List<Problem>()
   text = rows.map(row => row.join(separator)).join(each("\n", "\r\n"))
-  each_row("a.csv", text, [], edit problems, row => lines.push(row.line))
+  optional = List.filled_by(width, at => "column {at}") + ["pipe"]
+  columns = Columns { needed: [], optional }
+  each_row("a.csv", text, columns, edit problems, row => lines.push(row.line))
   filled = List.filled_by(rows.size - 1, at => at + 2).filter(line => rows[line - 1] != [""])
   expect not problems.is_empty() or lines == filled
 }
@@ -126,7 +141,7 @@ test "a row is refused just if a cell has a line break, once, at the line where 
   }
 
   var lines = List<Int>(), problems = List<Problem>()
-  each_row("a.csv", text, [], edit problems, row => lines.push(row.line))
+  each_row("a.csv", text, Columns { needed: names }, edit problems, row => lines.push(row.line))
   expect lines == whole and problems.map(problem => problem.line) == broken
 }
 
