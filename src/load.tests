@@ -738,3 +738,31 @@ test "columns that are wholly blank are accepted" {
   files.apartments = files.apartments.replace("\n", ",,\n")
   expect total_for_2026(files) == 1_429_511
 }
+
+fn cut_short(line: Int, amount: Str, next: Str) -> Text {
+  "invoices.csv, line {line}: amount is \"{amount}\" and the next cell is \"{next}\", "
+    + "so a comma may have cut it short. Write the amount like 1460.00"
+}
+
+// The sample, with these as the last cells of R-58's row.
+fn with_roof(cells: Str) -> Files {
+  var files = fixture.sample()
+  files.invoices = files.invoices.replace("1460.00,Gutters after the storm", cells)
+  files
+}
+
+test "a comma doesn't cut an amount short" {
+  expect problems_in(with_roof("1,460.00")) == [cut_short(17, "1", "460.00")]
+  var files = fixture.sample()
+  files.invoices = files.invoices.replace("386.50,Burst pipe in the cellar", "386,50")
+  expect problems_in(files) == [cut_short(7, "386", "50")]
+}
+
+test "the comma is blamed, and not the description that it pushed into the apartment's column" {
+  files = fixture.with_charges("X,Top Roofing,Repairs,2026-04-13,2026-04-24,1,460.00,Gutters")
+  expect problems_in(files) == [cut_short(20, "1", "460.00")]
+}
+
+test "an amount needs no point before words, and one with a point can come before a number" {
+  expect total_for_2026(with_roof(each("1460,3 gutters", "1460.00,4471"))) == 1_429_511
+}
