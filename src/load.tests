@@ -5,6 +5,7 @@ import ./fixture
 import ./generated { Mark, Paper, Tenancy, group_names, meter_names }
 import ./ledger { Ledger }
 import ./occupancy { Payer }
+import ./written
 
 // Returns the problems after these lines are added to the fixture's files.
 fn problems_with(
@@ -765,4 +766,69 @@ test "the comma is blamed, and not the description that it pushed into the apart
 
 test "an amount needs no point before words, and one with a point can come before a number" {
   expect total_for_2026(with_roof(each("1460,3 gutters", "1460.00,4471"))) == 1_429_511
+}
+
+// The sample with just one invoice, which has `cells` under `headings`, among its other columns.
+fn with_one_invoice(seed: u64, separator: Str, headings: [Str], cells: Str) -> Files {
+  var rng = random.new(seed)
+  var columns: List<(Text, Text)> = [
+    ("invoice", "7"),
+    ("supplier", "8"),
+    ("category", "Repairs"),
+    ("from", "2026-04-13"),
+    ("to", "2026-04-24"),
+    (headings.join(separator), cells),
+  ]
+  rng.shuffle(edit columns)
+  rows = [columns.map(column => column.0), columns.map(column => column.1)]
+  Files { ..fixture.sample(), invoices: rows.map(row => row.join(separator)).join("\n") }
+}
+
+test "an amount that's typed with commas is billed in full or refused" (seed: u64, cents: i32) {
+  plain = written.cents_text(cents).replace(",", "")
+  typed = each(
+    written.cents_text(cents),
+    written.trimmed(cents, 2),
+    plain.replace(".", ","),
+    plain.replace(".", ", "),
+  )
+
+  // The cells after it are left off, so that its commas make the row the right length.
+  spare = each(["description"[..], "# a", "# b"], ["# a"[..], "#b", "description"])
+  headings = ["amount"[..]] + spare[..typed.count(",")]
+  files = with_one_invoice(seed, ",", headings, typed)
+  if typed.has(',') {
+    expect places_at_fault(files) == ["invoices.csv:2"]
+  } else {
+    expect total_for_2026(files) == cents
+  }
+}
+
+test "an amount needs a point just between commas, before a number that's only a remark" (
+  seed: u64,
+) {
+  var rng = random.new(seed)
+  separator = each(",", ";", "\t")
+  (heading, is_remark) = each(("Description", true), (" # paid", true), ("apartment", false))
+  (cell, is_number) = try rng.choice([
+    ("50", true),
+    (" 460.00 ", true),
+    ("0.125", true),
+    ("-5", true),
+    ("12345678901234567890", true),
+    ("3 gutters", false),
+    ("1.2.3", false),
+    ("2026-04-13", false),
+  ])
+  has_point = rng.chance(0.3)
+  sign = if rng.chance(0.3) { "-" } else { "" }
+  mark = if separator == ";" { "," } else { "." }
+  amount = "{sign}1460{if has_point { "{mark}0" } else { "" }}"
+  var files = with_one_invoice(seed, separator, ["amount", heading], "{amount}{separator}{cell}")
+  files.apartments += "{cell},50\n"
+  if separator == "," and is_remark and is_number and not has_point {
+    expect problems_in(files) == [cut_short(2, amount, cell.trim())]
+  } else {
+    expect total_for_2026(files) == if sign == "-" { -146_000 } else { 146_000 }
+  }
 }
