@@ -5,6 +5,9 @@
   period? The ticket has "the household that lives there" pay all of it, but rules 3 and 4 come
   first. So for now each household pays for its own days, and the cooperative for the empty ones. To
   charge just one household, date the invoice within its stay.
+- Should an area, a reading or a percentage need its point too, before a number in a `#` column? A
+  comma can cut those short as it does an amount, as in `1A,48,5`. But `1B,72,3` under `# floor` is
+  right as it is, and the ticket names only amounts, so for now both are accepted.
 
 ## Rules that must always hold
 1. An invoice's shares, over all its years and pieces, add up to it exactly, and a year's bills add
@@ -86,6 +89,7 @@
 - No two columns can have the same heading, even if it begins with `#`.
 - A line break is LF, CR LF or CR. A quote that's never closed is listed as that, and the rest of
   its file isn't read.
+- The number that makes an amount need its point can have a minus sign, and any number of digits.
 - Amounts and areas have at most two decimal places, and readings three. So that sums can't
   overflow, a number has at most 12 digits before its point, and an area 8.
 - The program starts at the latest year that holds some invoice's first or only part. It compares a

@@ -63,6 +63,10 @@ These slips in typing are refused too:
   and doubled quotes, as in `"Gutters, 5"" wide"`.
 - **A heading that the file doesn't know,** such as `appartment`, unless it begins with `#`. A column
   with a blank heading is refused too, unless all its cells are blank.
+- **An amount that a comma may have cut short.** In a file separated by commas, `1,460.00` is two
+  cells. So an amount with no decimal point is refused if the next cell is a description, or in a `#`
+  column, and holds just a number. Write it like `1460.00`. Other amounts need no point, and areas,
+  readings and percentages aren't checked in this way.
 
 Read the meters whenever an apartment changes hands, which includes falling empty and being let
 again. Date the reading on the outgoing payer's last day: the day that a household moves out, or the
@@ -245,6 +249,7 @@ shares no code with it.
 - That a row is refused once, at its first line, if any of its cells has a line break.
 - That a misspelled heading is named, and that no column is passed over unless it's marked with `#`
   or is wholly blank.
+- That an amount is refused if a comma may have cut it short, and otherwise needs no point.
 - That each missing reading is listed, and only once, and that a period of more than ten calendar
   years is refused.
 - That an invoice's apartment is matched with the one listed apartment of that name, and that such

@@ -342,12 +342,20 @@ fn Scribe.number(edit self, units: Int, places: Int) -> Text {
 fn Scribe.file(edit self, titles: [Text], rows: [List<Text>]) -> Text {
   var order = List.filled_by(titles.size + 1, at => at)
   @rng.shuffle(edit order)
+  before_own = order.get((order.find(titles.size) else panic("it's there")) - 1)
   var writer = csv.Writer.for_programs(@separator, pick(edit @rng, [csv.LineEnding.crlf, :lf]))
   writer.write_row(order.map(at => @name(titles.get(at) else "# remarks")))
   for row in rows {
     if @rng.chance(0.1) { writer.write_row(order.map(_ => Text())) }
+
+    // Just a number would look like the rest of an amount that a comma has cut short.
+    is_open = @separator == ','
+      and before_own is some(at)
+      and titles[at] == "amount"
+      and not row[at].has('.')
+    remark = if is_open { "7 days" } else { "7" }
     writer.write_row(order.map(at => {
-      cell = if at < titles.size { row[at][..] } else { "7" }
+      cell = if at < titles.size { row[at][..] } else { remark }
       if @rng.chance(0.1) { " {cell.replace(" ", "  ")} " } else { Text(cell) }
     }))
   }

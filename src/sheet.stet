@@ -14,7 +14,14 @@ pub Problem is Shown {
   fn text(self) -> Text { "{@file}, line {@line}: {@message}" }
 }
 
-pub type Row { file: Text, pub readonly line: Int, cells: Map<Text, Text>, decimal_mark: Str }
+// `names` has the columns in the file's order.
+pub type Row {
+  file: Text,
+  pub readonly line: Int,
+  names: [Text],
+  cells: Map<Text, Text>,
+  separator: csv.Separator,
+}
 
 const line_break = "a cell has a line break. Take it out, or the stray quote that caused it"
 
@@ -64,10 +71,7 @@ pub fn each_row(
       var cells = Map<Text, Text>()
       for at, name in names { cells[name] = tidy(reader.row[at]) }
       if not strays.is_empty() or cells.all((_, cell) => cell.is_empty()) { continue }
-
-      // Spreadsheets use semicolons where a comma is the decimal mark.
-      decimal_mark = if separator == ';' { "," } else { "." }
-      handle(Row { file, line: reader.line, cells, decimal_mark }) catch problem {
+      handle(Row { file, line: reader.line, names, cells, separator }) catch problem {
         problems.push(problem)
       }
     }
@@ -142,12 +146,11 @@ pub fn Row.year(self, column: Str) -> Int {
 // could then mean two things.
 pub fn Row.number(self, column: Str, places: Size) -> Int {
   cell = @text(column)
-  (whole, after_mark) = cell.trim_prefix("-").cut_text(@decimal_mark)
-  fraction = after_mark else "0"
-  if not is_digits(whole) or not is_digits(fraction) {
-    fail @problem("{column} is \"{cell}\", which isn't a number written like 1234{@decimal_mark}5")
-  }
 
+  // Spreadsheets use semicolons where a comma is the decimal mark.
+  mark = if @separator == ';' { "," } else { "." }
+  (whole, fraction) = split_number(cell, mark)
+    else fail @problem("{column} is \"{cell}\", which isn't a number written like 1234{mark}5")
   if fraction.size > places {
     fail @problem("{column} has more than {places} decimal places")
   }
@@ -155,6 +158,29 @@ pub fn Row.number(self, column: Str, places: Size) -> Int {
   if whole.size > max_whole_digits { fail @problem("{column} is too large") }
   units = "{whole}{fraction.pad_end(places, '0')}".to_int() else panic("these digits fit an Int")
   if cell.starts_with("-") { -units } else { units }
+}
+
+// Between commas, 1,460.00 is two cells, and nothing else would notice the second in a description
+// or in a column of the clerk's own.
+pub fn Row.refuse_amount_cut_short(self) {
+  amount = @optional_text("amount")
+  if @separator != ',' or not is_digits(amount.trim_prefix("-")) { return }
+  at = @names.find("amount") else panic("it has a cell")
+  next = @names.get(at + 1) else return
+  cell = @optional_text(next)
+  if (next == "description" or is_clerks_own(next)) and split_number(cell, ".") is not none {
+    fail @problem(
+      "amount is \"{amount}\" and the next cell is \"{cell}\", so a comma may have cut it short. "
+        + "Write the amount like 1460.00"
+    )
+  }
+}
+
+// Returns the digits before and after the decimal mark, or none if it isn't a number.
+fn split_number(cell: Str, mark: Str) -> (Str, Str)? {
+  (whole, after_mark) = cell.trim_prefix("-").cut_text(mark)
+  fraction = after_mark else "0"
+  if is_digits(whole) and is_digits(fraction) { (whole, fraction) } else { none }
 }
 
 fn is_digits(text: Str) -> Bool {
