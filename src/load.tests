@@ -832,3 +832,21 @@ test "an amount needs a point just between commas, before a number that's only a
     expect total_for_2026(files) == if sign == "-" { -146_000 } else { 146_000 }
   }
 }
+
+fn too_late(line: Int, date: Str, previous: Str) -> Text {
+  "readings.csv, line {line}: the year of {date} is more than 10 after that of this meter's "
+    + "previous reading, on {previous}. Check both dates"
+}
+
+// The sample, with 1B's last reading on another date.
+fn with_last_reading_on(date: Str) -> Files {
+  var files = fixture.sample()
+  files.readings = files.readings.replace("1B,water,2026-12-31", "1B,water,{date}")
+  files
+}
+
+test "a reading's year can be ten after the previous one's, and no more" {
+  date = each("2062-12-31", "2036-01-01")
+  expect problems_in(with_last_reading_on(date)) == [too_late(20, date, "2025-12-31")]
+  expect okafors_total(with_last_reading_on("2035-12-31"), "Water") == 13_055
+}
