@@ -1,5 +1,6 @@
 import csv
 import random
+import time
 import ./books { Invoice }
 import ./fixture
 import ./generated { Mark, Paper, Tenancy, group_names, meter_names }
@@ -849,4 +850,60 @@ test "a reading's year can be ten after the previous one's, and no more" {
   date = each("2062-12-31", "2036-01-01")
   expect problems_in(with_last_reading_on(date)) == [too_late(20, date, "2025-12-31")]
   expect okafors_total(with_last_reading_on("2035-12-31"), "Water") == 13_055
+}
+
+data Typed { meter: Text, date: time.Date, level: Text }
+
+test "just the readings that are over ten years after their meter's previous one are listed" (
+  seed: u64,
+) {
+  var rng = random.new(seed)
+  var typed = List<Typed>()
+  for meter in ["1A,heat", "1B,heat", "1A,power"] {
+    var year = try rng.choice([26, 1990, 2026]), dates = List<time.Date>()
+    for _ in 0..rng.between(1, 4) {
+      year += try rng.choice([0, 1, 9, 10, 10, 11, 36, 1800])
+      (month, day) = try rng.choice([(1, 1), (6, 30), (12, 31)])
+      dates.push_unique(time.Date { year, month, day })
+    }
+
+    // A reading that's refused for its level still has its date.
+    for date in dates {
+      level = if rng.chance(0.9) { "{date.year}" } else { try rng.choice([Text("0"), "?"]) }
+      typed.push(Typed { meter, date, level })
+    }
+  }
+
+  rng.shuffle(edit typed)
+  var files = fixture.files(), expected = List<Text>()
+  files.rules += "Heat,heat,\nPower,power,\n"
+  for one in typed {
+    line = files.readings.lines().size + 1
+    meter = if rng.chance(0.5) { one.meter.upper_ascii() } else { one.meter }
+    files.readings += "{meter},{one.date},{one.level}\n"
+    previous = typed
+        .filter(each => each.meter == one.meter and each.date < one.date)
+        .max_by(each => each.date)
+      else continue
+    if one.date.year > previous.date.year + 10 {
+      expected.push(too_late(line, "{one.date}", "{previous.date}"))
+    }
+  }
+
+  expect problems_in(files).filter(problem => problem.contains("previous reading")) == expected
+  if expected.is_empty() and typed.all(each => each.level == "{each.date.year}") {
+    expect load(files) succeeds
+  }
+}
+
+test "no bill is shown if any reading's year is typed a century out" (seed: u64, choice: u16) {
+  var files = generated.cooperative(seed, has_bylaws: each(false, true)).files(seed)
+  separator = csv.guess_separator(files.readings)
+  var rows = csv.rows(files.readings, separator)
+  at = try rows[0].find_where(title => title.lower_ascii() == "date")
+  filled = List.filled_by(rows.size, row => row).filter(row => row > 0 and rows[row][at] != "")
+  edit date = rows[filled[choice % filled.size]][at]
+  date = "{each("19", "21")}{date.trim()[2..]}"
+  files.readings = csv_text(rows, separator)
+  expect files_at_fault(files) == ["readings.csv"]
 }
