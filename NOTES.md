@@ -79,6 +79,8 @@
 - A credit note is shared just as an invoice of the same size would be, with the sign turned round.
 - A meter that no rule names is refused at its first reading, since it may be misspelled. To keep
   its readings, give it a category that has no invoices.
+- A reading that's refused for its level or its year still counts as the next one's previous reading,
+  when their years are compared.
 - No meter's level is estimated before its first reading or after its last.
 - A supplier's invoice number can be listed only once. To divide an invoice between categories,
   give each row a number of its own.

@@ -67,6 +67,9 @@ These slips in typing are refused too:
   cells. So an amount with no decimal point is refused if the next cell is a description, or in a `#`
   column, and holds just a number. Write it like `1460.00`. Other amounts need no point, and areas,
   readings and percentages aren't checked in this way.
+- **A reading whose year is more than ten after that of the same meter's previous reading,** by date,
+  such as 2062 for 2026. It's listed at the later reading's line, with both dates. A smaller slip, or
+  one in an invoice's or a move's year, can go unnoticed.
 
 Read the meters whenever an apartment changes hands, which includes falling empty and being let
 again. Date the reading on the outgoing payer's last day: the day that a household moves out, or the
@@ -250,6 +253,7 @@ shares no code with it.
 - That a misspelled heading is named, and that no column is passed over unless it's marked with `#`
   or is wholly blank.
 - That an amount is refused if a comma may have cut it short, and otherwise needs no point.
+- That a reading is refused if its year is more than ten after the previous one's.
 - That each missing reading is listed, and only once, and that a period of more than ten calendar
   years is refused.
 - That an invoice's apartment is matched with the one listed apartment of that name, and that such

@@ -1,7 +1,7 @@
 // Builds the books from the clerk's five files, or lists what's wrong with them.
 import unicode { name_key }
 import ./books { BeforeFirstRule, Books, Heading, Household, UnreadHandover }
-import ./calendar { Period, date }
+import ./calendar { Day, Period, date }
 import ./handover { MissingReading }
 import ./meter { Meter, Reading }
 import ./occupancy { Occupancy, Stay }
@@ -16,6 +16,9 @@ const max_turnover_cents = 1_000_000_000_000_000_000
 
 // An invoice's period that touches more calendar years than this is likely to be a slip.
 const max_years = 10
+
+// So is a reading whose year is further than this after that of its meter's previous reading.
+const max_years_between_readings = 10
 
 // The text of each file.
 pub data Files { apartments: Text, moves: Text, readings: Text, rules: Text, invoices: Text }
@@ -198,17 +201,35 @@ fn read_readings(
   apartment_ids: Ids,
   edit problems: List<Problem>,
 ) -> List<ListedReading> {
-  var listed = List<ListedReading>()
+  var listed = List<ListedReading>(), dates = Map<(Size, Text), List<ListedDate>>()
   columns = Columns { needed: ["apartment", "meter", "date", "reading"] }
   each_row("readings.csv", text, columns, edit problems, row => {
     apartment = look_up(apartment_ids, row, "apartment", "apartments.csv")
     meter = name_key(row.text("meter"))
     day = row.day("date")
+
+    // The date counts even if the level is refused, or the next reading could seem too late.
+    dates.get_or_insert((apartment, meter), []).push(ListedDate { line: row.line, day })
     level = Size.of(row.number("reading", 3)) else fail row.problem("reading is negative")
     listed.push(ListedReading { line: row.line, apartment, meter, reading: Reading { day, level } })
   })
 
+  for _, own in dates { refuse_late_readings(own, edit problems) }
   listed
+}
+
+data ListedDate { line: Int, day: Day }
+
+// `dates` are one meter's. A slip in a year would spread its use over years that have no invoices.
+fn refuse_late_readings(dates: [ListedDate], edit problems: List<Problem>) {
+  in_order = dates.sorted_by(each => each.day)
+  for at in 1..in_order.size {
+    (previous, later) = (date(in_order[at - 1].day), date(in_order[at].day))
+    if later.year - previous.year <= max_years_between_readings { continue }
+    message = "the year of {later} is more than {max_years_between_readings} after that of this "
+      + "meter's previous reading, on {previous}. Check both dates"
+    problems.push(Problem { file: "readings.csv", line: in_order[at].line, message })
+  }
 }
 
 fn first_line_of_each_meter(readings: [ListedReading]) -> Map<Text, Int> {
