@@ -830,3 +830,34 @@ test "two long rules, three causes and a charge to the apartment alone all fit o
   expect words.contains("from 123,456.78 to 240.00, which takes off 123,216.78.")
   expect words.contains("Charged to apartment 1B alone 412 Lund Plumbing")
 }
+
+// Cleaning is shared by 2B alone, apart from one invoice for 1A that ends on this day.
+fn with_cleaning_for_1a(last_day: Str) -> Files {
+  var files = fixture.with_bylaws("", "", [("2B", "garage")])
+  files.rules = files.rules.replace("Cleaning,equal,,,", "Cleaning,equal,,,garage")
+  fixture.with_charges("C-9,Bright Stairs,Cleaning,2025-12-01,{last_day},100.00,,1A", files)
+}
+
+test "a bill doesn't give a rule that played no part" {
+  files = with_cleaning_for_1a("2026-01-30")
+  expect words_after("/ingrid\r", files).contains("Cleaning apartment alone 50.82 49.18 -1.64")
+  expect words_after("/chen\r", files).contains("Cleaning equally among garage 1,820.00 1,176.52")
+}
+
+test "a bill goes by the year before if it has no shares of a category" {
+  expect words_after("/ingrid\r", with_cleaning_for_1a("2025-12-01"))
+    .contains("Cleaning apartment alone 100.00 – -100.00")
+}
+
+test "a bill adds to the rule if some of the payer's shares in its year are its apartment's alone" {
+  files = fixture.with_charges(fixture.sink)
+  expect screen_after("/okafor\r", files)
+    .contains("Repairs    by floor area + apartment alone     70.23    505.29  +435.06\n")
+  expect words_after("p/okafor\r", files).contains("Repairs by floor area 70.23")
+  expect words_after("/ingrid\r", files).contains("Repairs by floor area 47.31 178.70")
+
+  earlier = fixture.with_charges(fixture.sink.replace("2026-03-10", "2025-05-05"))
+  expect words_after("p/okafor\r", earlier)
+    .contains("Repairs by floor area + apartment alone 310.23")
+  expect words_after("/okafor\r", earlier).contains("Repairs by floor area 310.23 265.29")
+}
