@@ -60,6 +60,19 @@ fn Case.figures(self, payer: Payer, year: Int, topic: Int? = none) -> List<Text>
   [total_text(before), total_text(now), change]
 }
 
+// How a bill says that a topic was shared.
+fn Case.reason(self, payer: Payer, year: Int, topic: Int) -> Text {
+  now = @billed(payer, year, topic)
+  lines = if now.is_empty() { @billed(payer, year - 1, topic) } else { now }
+  var reasons = List<Text>()
+  if lines.any(line => not @is_alone(line)) {
+    reasons.push(written.short_rule_text(@made.topics[topic].clauses_in(year)))
+  }
+
+  if lines.any(line => @is_alone(line)) { reasons.push("apartment alone") }
+  reasons.join(" + ")
+}
+
 fn headline(change: Int, year: Int) -> Text {
   if change > 0 { return "Up {cents_text(change)} on {year - 1}" }
   if change < 0 { return "Down {cents_text(-change)} on {year - 1}" }
@@ -105,8 +118,7 @@ test "a bill has each category that the payer shared, and names the one that led
       expect table.rows.map(row => row.link) == topics.map(id => Place.category(payer, year, id))
       for at, id in topics {
         expect table.rows[at].cells[0] == case.made.topics[id].name
-        expect table.rows[at].cells[1]
-          == written.short_rule_text(case.made.topics[id].clauses_in(year))
+        expect table.rows[at].cells[1] == case.reason(payer, year, id)
         expect table.rows[at].cells[2..] == case.figures(payer, year, id)
       }
 

@@ -861,3 +861,31 @@ test "a bill adds to the rule if some of the payer's shares in its year are its 
     .contains("Repairs by floor area + apartment alone 310.23")
   expect words_after("/okafor\r", earlier).contains("Repairs by floor area 310.23 265.29")
 }
+
+test "on 40 columns or more, no bill gives only a rule for charges to the apartment alone" (
+  seed: u64,
+  extra_columns: u8,
+) {
+  made = generated.cooperative(seed, has_bylaws: each(false, true), has_charges: true)
+  ledger = Ledger(load(made.files(seed)))
+  var app = App(ledger), session = ui.Session.new((40 + extra_columns % 80, 24))
+  _ = render(edit session, edit app)
+  for nth in 0..=ledger.books.households.size {
+    session.send_keys("h\x1b[H{down.repeat(nth)}\r")
+    _ = render(edit session, edit app)
+    page = copy app.visit.page
+    :table(table) = page.body else panic("it's a table")
+    for row in table.rows {
+      :category(payer, year, id) = row.link else panic("it's a bill")
+      frame = render(edit session, edit app)
+
+      // A narrow screen may leave out the whole column.
+      if frame.text().contains(" Shared ") and ledger.alone_total(payer, year, id) is not none {
+        selected = ui.highlighted_text(frame)
+        expect selected.words().has("apartment") and selected.words().has("alone")
+      }
+
+      session.send_keys(down)
+    }
+  }
+}
