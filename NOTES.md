@@ -29,6 +29,7 @@
 12. Adding an invoice that's charged to one apartment changes no share of any other invoice.
 13. No line that I typed is swallowed by another, and no column that I filled in is passed over
     unless I marked it with `#`.
+14. My bill never gives a rule as the only reason for its year's charges to my apartment alone.
 
 ## Other rules
 - A household pays for the day it moves in and the day it moves out.
@@ -70,7 +71,8 @@
   "part", even if no other year has one. A category's page has the piece's amount instead.
 - Under a rule of several rows, tables list shares under the titles of their pieces, and the title
   of the top rows stays in sight. Who shared then totals only the cents.
-- A bill gives a rule of several rows in fewer words. If that doesn't fit, it goes on below.
+- A bill gives a rule of several rows in fewer words. If that doesn't fit, it goes on below, and so
+  does "apartment alone". Any rule that it gives is its own year's, even if it has no shares that year.
 - A category's page gives the year before's rule if it differs, even if that year has no invoices.
 - Where an apartment has several shares, the page of who shared tells of the two rounds of cents,
   or, if the invoice is charged to that apartment alone, says that it's divided by days.
@@ -104,7 +106,7 @@
   meaning, the first two parts aren't told apart. Beside a third, they're then given as one amount.
 - A category's page lists what's charged to one apartment last, under a title for each apartment,
   and gives the rule as that of the rest. If it lists nothing else, it leaves the rule out, unless
-  that differs from the year before's. A bill gives the category's rule in any case.
+  that differs from the year before's.
 - If a table is too wide for the screen, its names are shortened, and if that isn't enough, its
   widest columns are left out. The first column and the amount that a row comes to always stay.
 - Going to another part of an invoice keeps the same payer selected, if it has a share there.

@@ -152,6 +152,10 @@ The invoice needs a category that has a rule for its first day, and counts in th
 and the year's. But no percentages, groups or readings apply, and it isn't in "the building's cost".
 If it crosses New Year, it's divided between its years by days.
 
+A bill says "apartment alone" in place of the rule if all of the payer's shares in a category are
+charged that way. If only some are, it gives both, as in "by floor area + apartment alone". It goes by
+the shares in the bill's year, or by the year before's if there are none.
+
 **The dates decide who pays.** If the apartment changes hands in the invoice's period, each
 household pays for its own days, and the cooperative for any empty ones. So to charge a key to a
 household that has left, date it within their stay.
@@ -265,6 +269,7 @@ shares no code with it.
   and a piece from its part, and each line of a charge's working, down to what it says of the
   leftover cent. Two tests open every page, and check that each total is the sum of its rows and
   agrees with the page behind it.
+- That a bill says "apartment alone" just where it should, and never cuts that off a rule.
 - That no table runs off a screen of 40 columns or more.
 - The year that it opens at, the keys, the layout and the wording of a change's causes, mostly on
   fixed examples.

@@ -94,17 +94,25 @@ fn apartments_by_household(ledger: Ledger, year: Int) -> List<List<Text>> {
 }
 
 pub fn bill(ledger: Ledger, payer: Payer, year: Int) -> Page {
-  var lines = List<Line>()
+  var lines = List<Line>(), has_alone = false
   for id, each in ledger.books.categories {
     totals = category_totals(ledger, payer, year, id)
     if totals.before is none and totals.now is none { continue }
     rule = each.rule_in(year) else panic("there's a rule from a category's first charge on")
-    labels: List<Text> = [each.name, display.short_rule(rule)]
-    lines.push(Line { labels, totals, link: :category(payer, year, id) })
+    charged_in = if totals.now is none { year - 1 } else { year }
+    alone = alone_among(ledger, ledger.charges(payer, charged_in, id))
+    if alone is not :no_charge { has_alone = true }
+    reason: Text = match alone {
+      :no_charge => display.short_rule(rule)
+      :some_charges => "{display.short_rule(rule)} + apartment alone"
+      :all_charges => "apartment alone"
+    }
+
+    lines.push(Line { labels: [each.name, reason], totals, link: :category(payer, year, id) })
   }
 
-  // A plain rule is known by its first words, but others have to be read to their end.
-  is_plain = ledger.books.categories.all(each => each.is_plain())
+  // A plain rule is known by its first words, but other reasons have to be read to their end.
+  is_plain = not has_alone and ledger.books.categories.all(each => each.is_plain())
   columns = [
     Column { title: "Category", content: :name },
     Column { title: "Shared", content: if is_plain { :name } else { :phrase } },
@@ -155,7 +163,7 @@ fn describe_payer(ledger: Ledger, payer: Payer) -> Text {
   "Member {ledger.books.households[id].member}, in {homes}."
 }
 
-// How many of a page's charges are to one apartment alone.
+// How many of a payer's charges in a category are to one apartment alone.
 type Alone = no_charge | some_charges | all_charges
 
 fn alone_among(ledger: Ledger, charges: [Charge]) -> Alone {

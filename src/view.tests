@@ -801,7 +801,8 @@ test "the third cause is the change in the charges to the apartment alone" {
   files = fixture.with_charges(
     fixture.sink + "350,Lund Plumbing,Repairs,2025-05-05,2025-05-05,300.00,,1B"
   )
-  expect words_after("/okafor\r", files).contains("Repairs by floor area 370.23 505.29 +135.06")
+  expect words_after("/okafor\r", files)
+    .contains("Repairs by floor area + apartment alone 370.23 505.29 +135.06")
   expect words_after("/okafor\r/repairs\r", files).contains(
     "Up 135.06 on 2025. The building's cost went from 386.50 to 1,460.00, which adds 195.06. "
       + "The share of it went from 18.1708% to 18.1705%. "
