@@ -1,10 +1,6 @@
 # Notes
 
 ## Open questions
-- Who pays an invoice that's charged to one apartment, if that changes hands or stands empty in its
-  period? The ticket has "the household that lives there" pay all of it, but rules 3 and 4 come
-  first. So for now each household pays for its own days, and the cooperative for the empty ones. To
-  charge just one household, date the invoice within its stay.
 - Should an area, a reading or a percentage need its point too, before a number in a `#` column? A
   comma can cut those short as it does an amount, as in `1A,48,5`. But `1B,72,3` under `# floor` is
   right as it is, and the ticket names only amounts, so for now both are accepted.
@@ -15,8 +11,8 @@
 2. My share is my exact fraction of its piece of the invoice, rounded to the cent below or above,
    and leftover cents go to the largest remainders, first among the apartments and then within mine.
 3. I never pay for a day before I moved in or after I moved out.
-4. An empty apartment's share falls to the cooperative. My bill is the same, to the cent, whether or
-   not my neighbors' apartments are empty.
+4. An empty apartment's share falls to the cooperative. With the same readings, my bill is the same,
+   to the cent, whether or not my neighbors move or their apartments are empty.
 5. Every total that I'm shown is the sum of the lines below it, and an invoice shows the same share
    for me as my bill does.
 6. I'm never shown a bill made from records that contradict each other or lack a cell or a reading
@@ -56,7 +52,8 @@
   apartments. The others have no share of it, not even 0.00.
 - An invoice that names an apartment is charged to it alone, and no other has a share, not even
   0.00. Its category needs a rule for its first day, but no percentages, groups or readings apply.
-  It's divided by days, first between its years and then among those who had the apartment.
+  It's divided by days, first between its years and then among those who had the apartment. The
+  cooperative pays for the empty days.
 - A rule whose percentages don't total 100 is listed once, at its first row. Its total isn't judged
   while a row of that category is refused.
 - A from_year has four digits, so that 26 can't pass for 2026.

@@ -71,6 +71,9 @@ These slips in typing are refused too:
   such as 2062 for 2026. It's listed at the later reading's line, with both dates. A smaller slip, or
   one in an invoice's or a move's year, can go unnoticed.
 
+**Give a credit note the period of the invoice that it corrects.** It's shared by its own dates, so
+with other dates it can go to households that never paid that invoice.
+
 Read the meters whenever an apartment changes hands, which includes falling empty and being let
 again. Date the reading on the outgoing payer's last day: the day that a household moves out, or the
 day before one moves into an empty apartment. If an invoice needs such a reading and it isn't there,
