@@ -143,7 +143,8 @@ fn main() {
   add_charges_to_large_cooperative()
   explore("large", [
     ("", "1,244,925.00  1,244,925.00"),
-    ("/cooperative\r/water\r", "Charges to the apartment alone went from 0.00 to 666.00"),
+    ("/cooperative\r", "by water used + apartment alone"),
+    ("/water\r", "Charges to the apartment alone went from 0.00 to 666.00"),
     ("\x1b[F", "Charged to apartment A995 alone"),
     ("s", "10.00 for 2026-03-14 – 2026-03-16, charged to apartment A995 alone"),
   ])
