@@ -110,7 +110,11 @@ fn Columns.with_advice(self, mistake: Str) -> Text {
 
 fn is_clerks_own(column: Str) -> Bool { column.starts_with("#") }
 
-fn tidy(cell: Str) -> Text { unicode.words(cell).join(" ") }
+// Takes out extra spaces. Most cells have no space at all, and are much quicker to copy.
+fn tidy(cell: Str) -> Text {
+  if cell.bytes.all(byte => byte is '!'..='~') { return cell }
+  unicode.words(cell).join(" ")
+}
 
 // Two stray quotes, such as ditto marks, make one cell of all the rows between them. There's no
 // telling that from a line break that was meant, so none is allowed.
