@@ -69,7 +69,8 @@
 - Under a rule of several rows, tables list shares under the titles of their pieces, and the title
   of the top rows stays in sight. Who shared then totals only the cents.
 - A bill gives a rule of several rows in fewer words. If that doesn't fit, it goes on below, and so
-  does "apartment alone". Any rule that it gives is its own year's, even if it has no shares that year.
+  does "apartment alone".
+- Any rule on a bill is that of the bill's year, even if the payer has no shares that year.
 - A category's page gives the year before's rule if it differs, even if that year has no invoices.
 - Where an apartment has several shares, the page of who shared tells of the two rounds of cents,
   or, if the invoice is charged to that apartment alone, says that it's divided by days.
