@@ -1,10 +1,5 @@
 # Notes
 
-## Open questions
-- Should an area, a reading or a percentage need its point too, before a number in a `#` column? A
-  comma can cut those short as it does an amount, as in `1A,48,5`. But `1B,72,3` under `# floor` is
-  right as it is, and the ticket names only amounts, so for now both are accepted.
-
 ## Rules that must always hold
 1. An invoice's shares, over all its years and pieces, add up to it exactly, and a year's bills add
    up to that year's list of invoices.

@@ -65,8 +65,9 @@ These slips in typing are refused too:
   with a blank heading is refused too, unless all its cells are blank.
 - **An amount that a comma may have cut short.** In a file separated by commas, `1,460.00` is two
   cells. So an amount with no decimal point is refused if the next cell is a description, or in a `#`
-  column, and holds just a number. Write it like `1460.00`. Other amounts need no point, and areas,
-  readings and percentages aren't checked in this way.
+  column, and holds just a number. Write it like `1460.00`. Other amounts need no point. Nor do
+  areas, readings and percentages, so a comma can cut those short unnoticed: before a `#` column,
+  `1A,48,5` is an area of 48 m².
 - **A reading whose year is more than ten after that of the same meter's previous reading,** by date,
   such as 2062 for 2026. It's listed at the later reading's line, with both dates. A smaller slip, or
   one in an invoice's or a move's year, can go unnoticed.
