@@ -72,7 +72,7 @@ test "every total is the sum of what's below it, from the bills and from the inv
 }
 
 test "every page adds up, whatever the apartments, moves, readings and rules" (seed: u64) {
-  made = generated.cooperative(seed, has_bylaws: each(false, true), has_charges: each(false, true))
+  made = generated.of_each_kind(seed)
   ledger = Ledger(load(made.files(seed)))
   parts = made.papers.flat_map(paper => model.parts(made, paper))
   for year in ledger.years {

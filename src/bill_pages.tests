@@ -2,6 +2,7 @@
 import ./generated { Cooperative, date_of }
 import ./load { load }
 import ./model
+import ./records { all_payers }
 import ./written {
   cents_text, clause_text, days_text, payer_text, percent_text, rule_text, trimmed,
 }
@@ -10,12 +11,8 @@ import ./written {
 data Case { made: Cooperative, lines: List<model.Line>, ledger: Ledger }
 
 fn case_for(seed: u64) -> Case {
-  made = generated.cooperative(seed, has_bylaws: each(false, true), has_charges: each(false, true))
+  made = generated.of_each_kind(seed)
   Case { lines: model.lines(made), ledger: Ledger(load(made.files(seed))), made }
-}
-
-fn Case.payers(self) -> List<Payer> {
-  List.filled_by(@ledger.books.households.size, id => Payer.household(id)) + [Payer.cooperative]
 }
 
 fn Case.member(self, payer: Payer) -> Int? {
@@ -89,8 +86,8 @@ test "each payer is listed once, with the total of its own shares" (seed: u64) {
   expect case.ledger.years == [2023, 2024, 2025, 2026, 2027].filter(year => case.has_invoices(year))
   for year in case.ledger.years {
     rows = table_on(households(case.ledger, year)).rows
-    expect rows.size == case.payers().size
-    for payer in case.payers() {
+    expect rows.size == all_payers(case.ledger.books).size
+    for payer in all_payers(case.ledger.books) {
       member = case.member(payer)
       number = member.map(at => case.made.members[at].number) else ""
       expect rows.first_where(row => row.link == :bill(payer, year)) is some(row)
@@ -106,7 +103,7 @@ test "a bill has each category that the payer shared, and names the one that led
 ) {
   case = case_for(seed)
   for year in case.ledger.years {
-    for payer in case.payers() {
+    for payer in all_payers(case.ledger.books) {
       page = bill(case.ledger, payer, year)
       table = table_on(page)
       topics = List
@@ -145,7 +142,7 @@ test "a category has the payer's own shares, and is explained from both years' i
 ) {
   case = case_for(seed)
   for year in case.ledger.years {
-    for payer in case.payers() {
+    for payer in all_payers(case.ledger.books) {
       for id in 0..case.made.topics.size {
         page = category(case.ledger, payer, year, id)
         clauses = case.made.topics[id].clauses_in(year)
@@ -227,7 +224,7 @@ fn Case.year_of(self, payer: Payer, year: Int, topic: Int) -> causes.Year {
 
 test "a household is shown with its own apartments and dates" (seed: u64) {
   case = case_for(seed)
-  for payer in case.payers() {
+  for payer in all_payers(case.ledger.books) {
     member = case.member(payer) else continue
     var stays = List<(Int, Text)>()
     for flat in case.made.flats {

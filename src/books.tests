@@ -65,7 +65,7 @@ fn modeled(made: generated.Cooperative) -> List<Seen> {
 }
 
 test "the shares of generated books match a model that goes day by day" (seed: u64) {
-  made = generated.cooperative(seed, has_bylaws: each(false, true), has_charges: each(false, true))
+  made = generated.of_each_kind(seed)
   expect shares_in(load(made.files(seed))) == modeled(made)
 }
 
@@ -102,8 +102,7 @@ test "when an apartment stands empty, the cooperative pays for it and nobody els
   seed: u64,
   choice: u8,
 ) {
-  var made =
-    generated.cooperative(seed, has_bylaws: each(false, true), has_charges: each(false, true))
+  var made = generated.of_each_kind(seed)
   before = shares_in(load(made.files(seed)))
   emptied = Int(choice) % made.flats.size
   made.flats[emptied].tenancies.clear()

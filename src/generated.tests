@@ -253,6 +253,11 @@ pub fn cooperative(seed: u64, has_bylaws: Bool = false, has_charges: Bool = fals
   made
 }
 
+// The test that calls this runs four times: with and without bylaws, and with and without charges.
+pub fn of_each_kind(seed: u64) -> Cooperative {
+  cooperative(seed, has_bylaws: each(false, true), has_charges: each(false, true))
+}
+
 // A reading that's needed and isn't there.
 pub data Gap { flat: Int, meter: Int, day: Int }
 

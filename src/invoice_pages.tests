@@ -235,7 +235,7 @@ fn expected_other_years(all: [Line], paper: generated.Paper, line: Line) -> Text
 }
 
 test "a charge's page works out the model's fraction, exact share and leftover cent" (seed: u64) {
-  made = generated.cooperative(seed, has_bylaws: each(false, true), has_charges: each(false, true))
+  made = generated.of_each_kind(seed)
   ledger = Ledger(load(made.files(seed)))
   charges = all_charges(ledger.books)
   for at, line in model.lines(made) {
@@ -256,7 +256,7 @@ test "a charge's page works out the model's fraction, exact share and leftover c
 test "an invoice's page lists the model's shares, and stars those with a leftover cent" (
   seed: u64,
 ) {
-  made = generated.cooperative(seed, has_bylaws: each(false, true), has_charges: each(false, true))
+  made = generated.of_each_kind(seed)
   books = load(made.files(seed))
   all_lines = model.lines(made)
   for lines in all_lines.chunks_by(line => (line.paper, line.part.year)) {
@@ -317,7 +317,7 @@ test "an invoice's page lists the model's shares, and stars those with a leftove
 }
 
 test "a year lists each of its invoices once, with that year's days and amount" (seed: u64) {
-  made = generated.cooperative(seed, has_bylaws: each(false, true), has_charges: each(false, true))
+  made = generated.of_each_kind(seed)
   books = load(made.files(seed))
   all_lines = model.lines(made)
   for (id, part) in [2023, 2024, 2025, 2026, 2027].flat_map(

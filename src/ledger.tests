@@ -1,5 +1,6 @@
 import ./fixture
 import ./load { Files, load }
+import ./records { all_payers }
 
 const heating = 0
 const muller = Payer.household(1)
@@ -21,9 +22,8 @@ test "there's no bill for a year before moving in" {
 
 test "the bills of a year add up to its invoices" {
   ledger = Ledger.new(load(fixture.files()))
-  payers = List.filled_by(4, id => Payer.household(id)) + [Payer.cooperative]
-  expect total_of(payers.map(payer => ledger.bill_total(payer, 2025))) == 430_000
-  expect total_of(payers.map(payer => ledger.bill_total(payer, 2026))) == 550_000
+  expect total_of(bills_of(ledger, 2025)) == 430_000
+  expect total_of(bills_of(ledger, 2026)) == 550_000
   expect ledger.building_total(2026, heating) == 490_000
     and ledger.building_total(2024, heating) is none
 }
@@ -92,8 +92,7 @@ test "a new rule shares its own year by percentages, and leaves the year before 
   ledger = Ledger.new(load(files))
   expect ledger.category_total(okafors, 2026, water) == 70_430
   expect ledger.bill_total(okafors, 2026) == 287_179 and ledger.bill_total(okafors, 2025) == 230_651
-  payers = List.filled_by(7, id => Payer.household(id)) + [Payer.cooperative]
-  expect total_of(payers.map(payer => ledger.bill_total(payer, 2026))) == 1_429_511
+  expect total_of(bills_of(ledger, 2026)) == 1_429_511
 }
 
 test "a credit note's pieces each go to their own apartments" {
@@ -140,10 +139,9 @@ const repairs = 3
 const cleaning = 4
 const ingrid = Payer.household(0)
 
-// Returns the bills of the sample's seven households, and then the cooperative's.
+// Returns the households' bills in their order, and then the cooperative's.
 fn bills_of(ledger: Ledger, year: Int) -> List<Int?> {
-  payers = List.filled_by(7, id => Payer.household(id)) + [Payer.cooperative]
-  payers.map(payer => ledger.bill_total(payer, year))
+  all_payers(ledger.books).map(payer => ledger.bill_total(payer, year))
 }
 
 test "an invoice that names an apartment is on that household's bill, and on no other" {

@@ -6,6 +6,7 @@ import ./fixture
 import ./generated { Mark, Paper, Tenancy, group_names, meter_names }
 import ./ledger { Ledger }
 import ./occupancy { Payer }
+import ./records { all_payers }
 import ./written
 
 // Returns the problems after these lines are added to the fixture's files.
@@ -197,7 +198,7 @@ fn row_for(clause: generated.Clause) -> RuleRow {
 }
 
 test "every row reaches its own record, with its own dates and figures" (seed: u64, style: u64) {
-  made = generated.cooperative(seed, has_bylaws: each(false, true), has_charges: each(false, true))
+  made = generated.of_each_kind(seed)
   books = load(made.files(style))
   expect books.apartments.size == made.flats.size
   for at, flat in made.flats {
@@ -321,8 +322,7 @@ test "whichever readings are left out, just those that a handover needs are aske
   seed: u64,
   lost: u8,
 ) {
-  var made =
-    generated.cooperative(seed, has_bylaws: each(false, true), has_charges: each(false, true))
+  var made = generated.of_each_kind(seed)
   var rng = random.new(seed)
   for edit flat in made.flats {
     for edit marks in flat.meters {
@@ -662,8 +662,7 @@ test "one apartment's invoice still needs a category that has a rule for its fir
 // What all the bills for 2026 come to, in cents.
 fn total_for_2026(files: Files) -> Int {
   ledger = Ledger(load(files))
-  payers = List.filled_by(ledger.books.households.size, id => Payer.household(id))
-  (payers + [Payer.cooperative]).sum(payer => ledger.bill_total(payer, 2026) else 0)
+  all_payers(ledger.books).sum(payer => ledger.bill_total(payer, 2026) else 0)
 }
 
 // What the sample's Okafors pay of a category for 2026, in cents.

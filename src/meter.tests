@@ -1,8 +1,4 @@
-fn meter_of(readings: [(Day, Size)]) -> Meter {
-  var meter = Meter.new()
-  for (day, level) in readings { meter.add(Reading { day, level }) }
-  meter
-}
+import ./records { meter_of }
 
 test "use is spread evenly between the two nearest readings" {
   meter = meter_of([(0, 1000), (10, 2000), (13, 2100)])

@@ -1,4 +1,4 @@
-import ./meter { Meter, Reading }
+import ./records { metered }
 import ./rules { Percent }
 import ./sharing { Measure }
 
@@ -7,10 +7,7 @@ const by_heat = Measure { basis: :by_meter("heat") }
 const by_heat_in_shop = Measure { ..by_heat, among: :group("shop") }
 
 fn heated(used: Size, take groups: List<Text> = []) -> Apartment {
-  var meter = Meter.new()
-  meter.add(Reading { day: 0, level: 7 })
-  meter.add(Reading { day: 10, level: 7 + used })
-  Apartment { name: "", area: 1, groups, meters: Map.of_pairs([("heat", meter)]) }
+  Apartment { ..metered([(0, 7), (10, 7 + used)], "heat"), groups }
 }
 
 // Returns the percentage and the amount of each piece.

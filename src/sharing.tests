@@ -1,15 +1,10 @@
 import ./calendar { Day }
 import ./occupancy { Stay }
+import ./records { metered }
 
 const ten_days = Period { first: 1, last: 10 }
 
 fn plain(area: Area) -> Apartment { Apartment { name: "", area } }
-
-fn metered(readings: [(Day, Size)]) -> Apartment {
-  var meter = Meter.new()
-  for (day, level) in readings { meter.add(Reading { day, level }) }
-  Apartment { name: "", area: 1, meters: Map.of_pairs([("water", meter)]) }
-}
 
 fn lived_in(stays: [(Size, Day, Day?)]) -> Occupancy {
   var occupancy = Occupancy.new()

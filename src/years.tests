@@ -1,16 +1,10 @@
 import time
 import ./calendar { Day }
-import ./meter { Meter, Reading }
+import ./records { metered }
 import ./sharing { Basis }
 
 fn day(text: Str) -> Day {
   (time.Date.parse(text) else panic("it's a date")).day_number()
-}
-
-fn metered(readings: [(Str, Size)]) -> Apartment {
-  var meter = Meter.new()
-  for (text, level) in readings { meter.add(Reading { day: day(text), level }) }
-  Apartment { name: "", area: 1, meters: Map.of_pairs([("water", meter)]) }
 }
 
 // It goes by water if there are apartments, and otherwise by days.
@@ -41,8 +35,8 @@ test "the earlier year wins a tie for a cent, of a credit too" {
 
 test "a metered cost is divided by the building's use, with an estimate at New Year" {
   apartments = [
-    metered([("2025-12-30", 0), ("2026-01-03", 40)]),
-    metered([("2025-12-30", 0), ("2025-12-31", 60), ("2026-01-03", 60)]),
+    metered([(day("2025-12-30"), 0), (day("2026-01-03"), 40)]),
+    metered([(day("2025-12-30"), 0), (day("2025-12-31"), 60), (day("2026-01-03"), 60)]),
   ]
   expect parts(1000, "2025-12-31", "2026-01-03", apartments)
     == ["700 for 2025-12-31 – 2025-12-31", "300 for 2026-01-01 – 2026-01-03"]
@@ -50,7 +44,12 @@ test "a metered cost is divided by the building's use, with an estimate at New Y
 
 test "a year in which nothing was used has no part, but some year has to have one" {
   apartments = [
-    metered([("2024-12-30", 0), ("2024-12-31", 1), ("2026-12-31", 1), ("2027-01-01", 4)]),
+    metered([
+      (day("2024-12-30"), 0),
+      (day("2024-12-31"), 1),
+      (day("2026-12-31"), 1),
+      (day("2027-01-01"), 4),
+    ]),
   ]
   expect parts(100, "2024-12-31", "2027-01-01", apartments)
     == ["25 for 2024-12-31 – 2024-12-31", "75 for 2027-01-01 – 2027-01-01"]
@@ -61,8 +60,8 @@ test "a year in which nothing was used has no part, but some year has to have on
 test "years whose use is too large to add up are refused" {
   most = Size.largest()
   apartments = [
-    metered([("2025-12-30", 0), ("2025-12-31", most), ("2026-01-01", most)]),
-    metered([("2025-12-30", 0), ("2025-12-31", 0), ("2026-01-01", 1)]),
+    metered([(day("2025-12-30"), 0), (day("2025-12-31"), most), (day("2026-01-01"), most)]),
+    metered([(day("2025-12-30"), 0), (day("2025-12-31"), 0), (day("2026-01-01"), 1)]),
   ]
   expect parts(100, "2025-12-31", "2026-01-01", apartments) fails :too_large
 }
