@@ -1,4 +1,4 @@
-// The files that tests start from.
+// The files that tests start from, and the ways to edit them.
 import ./load { Files }
 
 const sample_folder = embed "../sample/"
@@ -70,6 +70,66 @@ pub fn files() -> Files {
   }
 }
 
+pub type File = apartments | moves | readings | rules | invoices
+
+pub fn text_of(files: Files, file: File) -> edit Text {
+  match file {
+    :apartments => files.apartments
+    :moves => files.moves
+    :readings => files.readings
+    :rules => files.rules
+    :invoices => files.invoices
+  }
+}
+
+pub fn with_text(take files: Files, file: File, text: Str) -> Files {
+  text_of(edit files, file) = text
+  files
+}
+
+// Adds rows to the ends of the files, just as they're written.
+pub fn adding(
+  files: Files,
+  apartments: Str = "",
+  moves: Str = "",
+  readings: Str = "",
+  rules: Str = "",
+  invoices: Str = "",
+) -> Files {
+  Files {
+    apartments: files.apartments + apartments,
+    moves: files.moves + moves,
+    readings: files.readings + readings,
+    rules: files.rules + rules,
+    invoices: files.invoices + invoices,
+  }
+}
+
+pub fn replacing(files: Files, file: File, before: Str, after: Str) -> Files {
+  text = text_of(files, file)
+  if not text.contains(before) { panic("{file.name}.csv has no {before}") }
+  with_text(files, file, text.replace(before, after))
+}
+
+// Gives that file a last column, with the same cell in each row.
+pub fn with_column(files: Files, file: File, heading: Str, cell: Str = "") -> Files {
+  lines = text_of(files, file).lines()
+  rows = lines[1..].map(row => "{row},{cell}\n")
+  with_text(files, file, "{lines[0]},{heading}\n{rows.join("")}")
+}
+
+// Returns rows that read each meter in the sample again. It's as it was at the end of 2026, unless
+// there's a `level`.
+pub fn all_read(date: Str, level: Str? = none) -> Text {
+  var rows = ""
+  for row in sample().readings.lines() {
+    (meter, some(latest)) = row.cut_text(",2026-12-31,") else continue
+    rows.add("{meter},{date},{level else latest}\n")
+  }
+
+  rows
+}
+
 // The sample with columns for groups and bylaws. `groups` has some apartments' cells, and the rows
 // of `rules` have category, shared_by, unit, percent, among and from_year.
 pub fn with_bylaws(
@@ -83,11 +143,8 @@ pub fn with_bylaws(
     + files.apartments.lines()[1..]
       .map(row => "{row},{groups.first_where(each => row.starts_with(each.0))?.1 else ""}\n")
       .join("")
-  files.rules = "category,shared_by,unit,percent,among,from_year\n"
-    + files.rules.lines()[1..].map(row => "{row},,,\n").join("")
-    + rules
-  files.invoices += invoices
-  files
+  for heading in ["percent", "among", "from_year"] { files = with_column(files, :rules, heading) }
+  adding(files, rules: rules, invoices: invoices)
 }
 
 pub const lift: List<(Str, Str)> = [("2A", "lift"), ("2B", "lift"), ("3A", "lift"), ("3B", "lift")]
@@ -100,14 +157,14 @@ pub fn with_lift(groups: [(Str, Str)] = lift) -> Files {
 // The garage is shared equally, and from 2026 by its own meters.
 pub fn with_garage(more_groups: [(Str, Str)] = []) -> Files {
   groups: List<(Str, Str)> = [("1B", "garage"), ("3A", "garage")]
-  var files = with_bylaws(
+  files = with_bylaws(
     "Garage,equal,,,garage,\nGarage,power,kWh,,garage,2026\n",
     "G-1,Grid,Garage,2025-07-01,2026-06-30,730.00,\n",
     groups + more_groups,
   )
-  files.readings += "1B,power,2025-12-31,0\n1B,power,2026-06-30,300\n"
-  files.readings += "3A,power,2025-12-31,0\n3A,power,2026-06-30,100\n"
-  files
+  readings = "1B,power,2025-12-31,0\n1B,power,2026-06-30,300\n"
+    + "3A,power,2025-12-31,0\n3A,power,2026-06-30,100\n"
+  adding(files, readings: readings)
 }
 
 // From 2026, Water is shared 30% equally and 70% by its meter.
@@ -122,20 +179,9 @@ pub fn with_lift_credit() -> Files {
   )
 }
 
-// Reads each meter in the sample again. It's as it was at the end of 2026, unless there's a
-// `level`.
-pub fn read_all(edit files: Files, date: Str, level: Str? = none) {
-  for row in sample().readings.lines() {
-    (meter, some(latest)) = row.cut_text(",2026-12-31,") else continue
-    files.readings += "{meter},{date},{level else latest}\n"
-  }
-}
-
 // Gives the invoices a column for the apartment, and adds these rows, which end with it.
-pub fn with_charges(rows: Str, take files: Files = sample()) -> Files {
-  lines = files.invoices.lines()
-  files.invoices = "{lines[0]},apartment\n" + lines[1..].map(row => "{row},\n").join("") + rows
-  files
+pub fn with_charges(rows: Str, files: Files = sample()) -> Files {
+  adding(with_column(files, :invoices, "apartment"), invoices: rows)
 }
 
 pub const sink = "412,Lund Plumbing,Repairs,2026-03-10,2026-03-10,240.00,Blocked sink,1B\n"

@@ -1,4 +1,4 @@
-import ./fixture
+import ./fixture { adding, all_read }
 import ./load { Files, load }
 import ./records { all_payers }
 
@@ -31,8 +31,7 @@ test "the bills of a year add up to its invoices" {
 // Adds an invoice to the sample. Returns each part's year and amount, and that member's share of
 // it.
 fn parts_of(row: Str, member: Str) -> List<(Int, Int, Int)> {
-  var files = fixture.sample()
-  files.invoices += "X,Supplier,{row},"
+  files = adding(fixture.sample(), invoices: "X,Supplier,{row},")
   ledger = Ledger.new(load(files))
   id = ledger.books.invoices.size - 1
   invoice = ledger.books.invoices[id]
@@ -117,11 +116,11 @@ test "a meter row divides an invoice between its years, even if it isn't the fir
 }
 
 test "if no water was used, the other row has the whole part" {
-  var files = fixture.with_bylaws(
-    fixture.new_water_rule,
-    "X,Waterworks,Water,2027-01-01,2027-01-31,100.00,\nY,Waterworks,Water,2026-12-01,2027-01-31,100.00,",
+  files = adding(
+    fixture.with_bylaws(fixture.new_water_rule),
+    readings: all_read("2027-01-31"),
+    invoices: "X,Waterworks,Water,2027-01-01,2027-01-31,100.00,\nY,Waterworks,Water,2026-12-01,2027-01-31,100.00,",
   )
-  fixture.read_all(edit files, "2027-01-31")
   expect pieces_of(files, "X", 2027) == ([10_000], [1667])
   expect pieces_of(files, "X", 2027, :cooperative).1 == [1667]
   expect pieces_of(files, "X", 2027, hanna).1 == [1666]
@@ -129,9 +128,11 @@ test "if no water was used, the other row has the whole part" {
 }
 
 test "if the dividing meter counted nothing in the whole period, it goes by days" {
-  var files =
-    fixture.with_bylaws(fixture.new_water_rule, "X,Waterworks,Water,2027-12-31,2028-01-03,100.00,")
-  fixture.read_all(edit files, "2028-01-31")
+  files = adding(
+    fixture.with_bylaws(fixture.new_water_rule),
+    readings: all_read("2028-01-31"),
+    invoices: "X,Waterworks,Water,2027-12-31,2028-01-03,100.00,",
+  )
   expect pieces_of(files, "X", 2027).0 == [2500] and pieces_of(files, "X", 2028).0 == [7500]
 }
 

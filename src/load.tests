@@ -2,29 +2,12 @@ import csv
 import random
 import time
 import ./books { Invoice }
-import ./fixture
+import ./fixture { adding, all_read, replacing, with_column }
 import ./generated { Mark, Paper, Tenancy, group_names, meter_names }
 import ./ledger { Ledger }
 import ./occupancy { Payer }
 import ./records { all_payers }
 import ./written
-
-// Returns the problems after these lines are added to the fixture's files.
-fn problems_with(
-  apartments: Str = "",
-  moves: Str = "",
-  readings: Str = "",
-  rules: Str = "",
-  invoices: Str = "",
-) -> List<Text> {
-  var files = fixture.files()
-  files.apartments += apartments
-  files.moves += moves
-  files.readings += readings
-  files.rules += rules
-  files.invoices += invoices
-  problems_in(files)
-}
 
 fn problems_in(files: Files) -> List<Text> {
   _ = load(files) catch rejected { return rejected.problems.map(problem => "{problem}") }
@@ -52,20 +35,21 @@ test "the files can be in any order, and each invoice is shared by its category'
 }
 
 test "an invoice is billed in each year that its period touches" {
-  var files = fixture.files()
-  files.invoices += "X,Fibernet,internet,2026-07-01,2027-06-30,10,"
+  files = adding(fixture.files(), invoices: "X,Fibernet,internet,2026-07-01,2027-06-30,10,")
   expect load(files).invoices.map(invoice => invoice.parts.map(part => "{part.year()}").join(" "))
     == ["2025", "2025", "2026", "2026", "2026", "2026", "2026 2027"]
 }
 
 test "households with the same name are told apart by their member numbers" {
-  var files = fixture.files()
-  files.moves += "105,Levi,1A,2010-01-01,2010-12-31\n104,LEVI,1a,2011-01-01,2011-12-31"
+  files = adding(
+    fixture.files(),
+    moves: "105,Levi,1A,2010-01-01,2010-12-31\n104,LEVI,1a,2011-01-01,2011-12-31",
+  )
   expect load(files).households.size == 5
 }
 
 test "bad apartments are refused" {
-  expect problems_with(apartments: "1a,40\n3A,0\n") == [
+  expect problems_in(adding(fixture.files(), apartments: "1a,40\n3A,0\n")) == [
     "apartments.csv, line 5: apartment 1a is listed twice",
     "apartments.csv, line 6: area has to be above 0 and below 100 million",
   ]
@@ -79,7 +63,7 @@ test "bad moves are refused" {
     101,Miller,1B,2026-05-10,2026-05-11
     108,Sato,2A,2030-01-01,
     """
-  expect problems_with(moves: moves) == [
+  expect problems_in(adding(fixture.files(), moves: moves)) == [
     "moves.csv, line 6: Okafor still has apartment 1B on 2026-03-31",
     "moves.csv, line 7: apartment 9Z isn't in apartments.csv",
     "moves.csv, line 8: moved_out is before moved_in",
@@ -89,23 +73,22 @@ test "bad moves are refused" {
 }
 
 test "bad readings are refused" {
-  expect problems_with(
-    readings: "1A,Water,2026-12-31,131\n1A,water,2026-06-30,99\n1A,heat,2026-06-30,-1"
-  )
-    == [
-      "readings.csv, line 10: this meter has two readings on 2026-12-31",
-      "readings.csv, line 11: reading is lower than this meter's on 2025-12-31",
-      "readings.csv, line 12: reading is negative",
-    ]
+  readings = "1A,Water,2026-12-31,131\n1A,water,2026-06-30,99\n1A,heat,2026-06-30,-1"
+  expect problems_in(adding(fixture.files(), readings: readings)) == [
+    "readings.csv, line 10: this meter has two readings on 2026-12-31",
+    "readings.csv, line 11: reading is lower than this meter's on 2025-12-31",
+    "readings.csv, line 12: reading is negative",
+  ]
 }
 
 test "a reading whose meter is misspelled isn't passed over for an estimate" {
-  expect problems_with(readings: "1B,watr,2026-05-31,211\n2A,Watr,2026-01-31,3")
+  files = adding(fixture.files(), readings: "1B,watr,2026-05-31,211\n2A,Watr,2026-01-31,3")
+  expect problems_in(files)
     == ["readings.csv, line 10: meter watr isn't the shared_by of any row in rules.csv"]
 }
 
 test "bad rules are refused" {
-  expect problems_with(rules: "water,area,\nLift,aera,") == [
+  expect problems_in(adding(fixture.files(), rules: "water,area,\nLift,aera,")) == [
     "rules.csv, line 3: the percentages of Water total 200, and not 100",
     `rules.csv, line 6: shared_by is "aera", which isn't area, equal or a meter in readings.csv`,
   ]
@@ -118,7 +101,7 @@ test "bad invoices are refused" {
     B,City Heat,Heating,2026-02-01,2026-01-31,1,
     C,Waterworks,Water,2025-12-31,2026-12-31,1,
     """
-  expect problems_with(invoices: invoices) == [
+  expect problems_in(adding(fixture.files(), invoices: invoices)) == [
     "invoices.csv, line 8: invoice h-26 from city heat is listed twice",
     "invoices.csv, line 9: category Garden isn't in rules.csv",
     "invoices.csv, line 10: to is before from",
@@ -131,11 +114,12 @@ test "an invoice isn't lost between two ditto marks" {
     A,City Heat,Heating,2026-01-01,2026-06-30,100,"
     B,City Heat,Heating,2026-07-01,2026-12-31,200,"
     """
-  expect problems_with(invoices: invoices) == ["invoices.csv, line 8: {line_break}"]
+  expect problems_in(adding(fixture.files(), invoices: invoices))
+    == ["invoices.csv, line 8: {line_break}"]
 }
 
 test "an empty apartment without readings doesn't pass its water to the neighbors" {
-  expect problems_with(apartments: "3A,40") == [
+  expect problems_in(adding(fixture.files(), apartments: "3A,40")) == [
     "invoices.csv, line 6: apartment 3A needs a water reading before 2026-01-01, and one on or after 2026-12-31",
   ]
 }
@@ -163,8 +147,10 @@ test "a move before an invoice's period needs a reading too, whatever else the i
 }
 
 test "back-to-back stays of one member need no reading between them" {
-  var files = fixture.sample(without: ["102,"])
-  files.moves += "102,The Okafors,1B,2018-03-01,2026-05-15\n102,The Okafors,1B,2026-05-16,"
+  files = adding(
+    fixture.sample(without: ["102,"]),
+    moves: "102,The Okafors,1B,2018-03-01,2026-05-15\n102,The Okafors,1B,2026-05-16,",
+  )
   expect load(files) succeeds
 }
 
@@ -179,7 +165,7 @@ test "invoices that couldn't be added up are refused" {
     invoices.add("{number},X,Internet,2026-01-01,2026-01-01,-999999999999.99,\n")
   }
 
-  expect problems_with(invoices: invoices) == [
+  expect problems_in(adding(fixture.files(), invoices: invoices)) == [
     "invoices.csv, line 10007: the invoices are too large to add up",
     "invoices.csv, line 10008: the invoices are too large to add up",
   ]
@@ -480,25 +466,29 @@ fn text_of(edit files: Files, name: Str) -> edit Text {
 
 test "an invoice that can't be shared by its meter says why" {
   readings = "1A,water,2027-12-31,130\n1B,water,2027-12-31,237.5\n2A,water,2027-12-31,32.5"
-  expect problems_with(readings: readings, invoices: "X,Waterworks,Water,2027-01-01,2027-12-31,1,")
+  files = adding(
+    fixture.files(),
+    readings: readings,
+    invoices: "X,Waterworks,Water,2027-01-01,2027-12-31,1,",
+  )
+  expect problems_in(files)
     == ["invoices.csv, line 8: nothing was used in this period, so there's nothing to share it by"]
 }
 
 test "a period can touch ten calendar years, and no more" {
-  var files = fixture.sample()
-  files.invoices += "A,Harbor Mutual,Insurance,2026-01-01,2035-12-31,2000.00,\n"
+  files =
+    adding(fixture.sample(), invoices: "A,Harbor Mutual,Insurance,2026-01-01,2035-12-31,2000.00,\n")
   expect load(files) succeeds
   period = each("2026-07-01,2062-06-30", "2026-12-31,2036-01-01", "0001-01-01,9999-12-31")
-  files.invoices += "B,Harbor Mutual,{each("Insurance", "Water")},{period},2000.00,"
-  expect problems_in(files)
+  row = "B,Harbor Mutual,{each("Insurance", "Water")},{period},2000.00,"
+  expect problems_in(adding(files, invoices: row))
     == ["invoices.csv, line 21: the period touches more than 10 calendar years. Check its dates"]
 }
 
 test "areas that couldn't be added up are refused" {
-  var files = fixture.files()
-  for number in 0..20_000 { files.apartments += "{number},99999999\n" }
-  files.invoices = "invoice,supplier,category,from,to,amount\n"
-  files.invoices += "X,City Heat,Heating,2026-01-01,2026-12-31,1"
+  apartments = List.filled_by(20_000, number => "{number},99999999\n").join("")
+  invoices = "invoice,supplier,category,from,to,amount\nX,City Heat,Heating,2026-01-01,2026-12-31,1"
+  files = adding(Files { ..fixture.files(), invoices }, apartments: apartments)
   expect problems_in(files)
     == ["invoices.csv, line 2: the areas or readings are too large to add up"]
 }
@@ -532,20 +522,21 @@ test "groups match whatever their capitals and spaces" {
 }
 
 test "a meter needs readings only from its own group" {
-  var files = fixture.with_bylaws(
+  garage = fixture.with_bylaws(
     "Garage,power,kWh,,garage,",
     "G-1,Grid,Garage,2026-01-01,2026-06-30,100,",
     [("1B", "garage"), ("3A", "garage")],
   )
 
   // 2A changes hands between its two readings.
-  files.readings += "2A,power,2025-12-31,0\n2A,power,2026-06-30,50\n"
-  files.readings += "1B,power,2025-12-31,0\n1B,power,2026-06-30,300\n3A,power,2025-12-31,0\n"
+  readings = "2A,power,2025-12-31,0\n2A,power,2026-06-30,50\n"
+    + "1B,power,2025-12-31,0\n1B,power,2026-06-30,300\n3A,power,2025-12-31,0\n"
+  files = adding(garage, readings: readings)
   expect problems_in(files) == [
     "invoices.csv, line 20: apartment 3A needs a power reading before 2026-01-01, and one on or after 2026-06-30",
   ]
-  files.readings += "3A,power,2026-06-30,100"
-  expect shares_of(load(files).invoices[18]) == [(:household(1), 7500), (:household(4), 2500)]
+  complete = adding(files, readings: "3A,power,2026-06-30,100")
+  expect shares_of(load(complete).invoices[18]) == [(:household(1), 7500), (:household(4), 2500)]
 }
 
 test "each part is shared by its own year's rule, which needs readings only for those days" {
@@ -556,8 +547,10 @@ test "each part is shared by its own year's rule, which needs readings only for 
 }
 
 test "a later rule's meter needs readings at its own apartments' handovers" {
-  var files = fixture.with_garage([("2A", "garage")])
-  files.readings += "2A,power,2025-12-31,0\n2A,power,2026-06-30,50\n"
+  files = adding(
+    fixture.with_garage([("2A", "garage")]),
+    readings: "2A,power,2025-12-31,0\n2A,power,2026-06-30,50\n",
+  )
   expect problems_in(files) == [
     "invoices.csv, line 20: apartment 2A needs a power reading on 2026-03-31, the last day before it changed hands",
     "invoices.csv, line 20: apartment 2A needs a power reading on 2026-05-31, the last day before it changed hands",
@@ -565,8 +558,8 @@ test "a later rule's meter needs readings at its own apartments' handovers" {
 }
 
 test "a part that can't be shared by its own year's meter is named" {
-  var files = fixture.with_garage()
-  files.readings = files.readings.replace("06-30,300", "06-30,0").replace("06-30,100", "06-30,0")
+  half_idle = replacing(fixture.with_garage(), :readings, "06-30,300", "06-30,0")
+  files = replacing(half_idle, :readings, "06-30,100", "06-30,0")
   expect problems_in(files) == [
     "invoices.csv, line 20: nothing was used in 2026-01-01 – 2026-06-30, so there's nothing to share its 2026 part by",
   ]
@@ -595,8 +588,12 @@ test "an invoice can't start before its category's first rule" {
 }
 
 test "rules can be listed in any order, and a later one doesn't move or rename its category" {
-  var files = fixture.with_bylaws("Water,area,,,,2026")
-  files.rules = files.rules.replace("Heating,", "WATER,equal,,,,2028\nHeating,")
+  files = replacing(
+    fixture.with_bylaws("Water,area,,,,2026"),
+    :rules,
+    "Heating,",
+    "WATER,equal,,,,2028\nHeating,",
+  )
   categories = load(files).categories
   expect categories.map(each => each.name)
     == load(fixture.sample()).categories.map(each => each.name)
@@ -634,13 +631,14 @@ test "no other mistake in a row raises a false alarm about its rule's total" {
 }
 
 test "a row that's left out needs no reading at a handover, and one that shares does" {
-  var files =
-    fixture.with_bylaws(fixture.new_water_rule, "X,Waterworks,Water,2027-01-01,2027-01-31,100.00,")
-  files.moves += "108,Park,2B,2027-01-16,"
-  fixture.read_all(edit files, "2027-01-31")
+  files = adding(
+    fixture.with_bylaws(fixture.new_water_rule),
+    moves: "108,Park,2B,2027-01-16,",
+    readings: all_read("2027-01-31"),
+    invoices: "X,Waterworks,Water,2027-01-01,2027-01-31,100.00,",
+  )
   expect load(files) succeeds
-  files.readings = files.readings.replace("2027-01-31,488.105", "2027-01-31,488.106")
-  expect problems_in(files) == [
+  expect problems_in(replacing(files, :readings, "2027-01-31,488.105", "2027-01-31,488.106")) == [
     "invoices.csv, line 20: apartment 2B needs a water reading on 2027-01-15, the last day before it changed hands",
   ]
 }
@@ -676,14 +674,14 @@ fn okafors_total(files: Files, category: Str) -> Int? {
 const line_break = "a cell has a line break. Take it out, or the stray quote that caused it"
 
 test "ditto marks and a missing last comma don't lose an invoice" {
-  var files = fixture.sample()
-  files.invoices += """
+  rows = """
     C-260,",Cleaning,2026-11-02,2026-11-02,500.00
     C-261,",Cleaning,2026-12-01,2026-12-01,60.00,Windows
     """
-  expect problems_in(files) == ["invoices.csv, line 20: {line_break}"]
-  files.invoices = files.invoices.replace("\"", "Bright Stairs").replace(",500.00", ",500.00,")
-  expect total_for_2026(files) == 1_485_511
+  expect problems_in(adding(fixture.sample(), invoices: rows))
+    == ["invoices.csv, line 20: {line_break}"]
+  in_full = rows.replace("\"", "Bright Stairs").replace(",500.00", ",500.00,")
+  expect total_for_2026(adding(fixture.sample(), invoices: in_full)) == 1_485_511
 }
 
 test "ditto marks don't charge the building's invoice to the next row's apartment" {
@@ -699,12 +697,12 @@ test "ditto marks don't charge the building's invoice to the next row's apartmen
 
 test "a description in quotes can have commas and quotes, but no line break" {
   ending = each("\n", "\r\n")
-  var files = fixture.sample()
-  invoices = files.invoices.replace("\n", ending)
-  files.invoices = invoices.replace("Gutters after the storm", "\"Gutters{ending}after the storm\"")
-  expect problems_in(files) == ["invoices.csv, line 17: {line_break}"]
-  files.invoices = invoices.replace("Gutters after the storm", `"Gutters, 5"" wide"`)
-  expect load(files).invoices[15].heading.description == `Gutters, 5" wide`
+  files = replacing(fixture.sample(), :invoices, "\n", ending)
+  broken =
+    replacing(files, :invoices, "Gutters after the storm", "\"Gutters{ending}after the storm\"")
+  expect problems_in(broken) == ["invoices.csv, line 17: {line_break}"]
+  quoted = replacing(files, :invoices, "Gutters after the storm", `"Gutters, 5"" wide"`)
+  expect load(quoted).invoices[15].heading.description == `Gutters, 5" wide`
 }
 
 const invoice_headings = "The headings allowed are invoice, supplier, category, from, to, amount, "
@@ -716,27 +714,20 @@ test "a misspelled or blank heading doesn't make the neighbors pay for the sink"
     ("Apt", `the heading "Apt" is unknown`),
     ("", "column 8 has no heading, but isn't blank at line 20"),
   )
-  var files = fixture.with_charges(fixture.sink)
-  invoices = files.invoices
-  files.invoices = invoices.replace(",apartment", ",{heading}")
-  expect problems_in(files) == ["invoices.csv, line 1: {mistake}. {invoice_headings}"]
-  files.invoices = invoices.replace(",apartment", ",Apartment")
-  expect okafors_total(files, "Repairs") == 50_529
+  files = fixture.with_charges(fixture.sink)
+  expect problems_in(replacing(files, :invoices, ",apartment", ",{heading}"))
+    == ["invoices.csv, line 1: {mistake}. {invoice_headings}"]
+  expect okafors_total(replacing(files, :invoices, ",apartment", ",Apartment"), "Repairs") == 50_529
 }
 
 test "the clerk's own column has to be marked with #" {
-  var files = fixture.sample()
-  invoices = files.invoices.replace("\n", ",paid\n")
-  files.invoices = invoices.replace("description,paid", "description,remarks")
-  expect problems_in(files)
+  expect problems_in(with_column(fixture.sample(), :invoices, "remarks", "paid"))
     == ["invoices.csv, line 1: the heading \"remarks\" is unknown. {invoice_headings}"]
-  files.invoices = invoices.replace("description,paid", "description,# remarks")
-  expect total_for_2026(files) == 1_429_511
+  expect total_for_2026(with_column(fixture.sample(), :invoices, "# remarks", "paid")) == 1_429_511
 }
 
 test "columns that are wholly blank are accepted" {
-  var files = fixture.sample()
-  files.apartments = files.apartments.replace("\n", ",,\n")
+  files = replacing(fixture.sample(), :apartments, "\n", ",,\n")
   expect total_for_2026(files) == 1_429_511
 }
 
@@ -745,18 +736,11 @@ fn cut_short(line: Int, amount: Str, next: Str) -> Text {
     + "so a comma may have cut it short. Write the amount like 1460.00"
 }
 
-// The sample, with these as the last cells of R-58's row.
-fn with_roof(cells: Str) -> Files {
-  var files = fixture.sample()
-  files.invoices = files.invoices.replace("1460.00,Gutters after the storm", cells)
-  files
-}
-
 test "a comma doesn't cut an amount short" {
-  expect problems_in(with_roof("1,460.00")) == [cut_short(17, "1", "460.00")]
-  var files = fixture.sample()
-  files.invoices = files.invoices.replace("386.50,Burst pipe in the cellar", "386,50")
-  expect problems_in(files) == [cut_short(7, "386", "50")]
+  roof = replacing(fixture.sample(), :invoices, "1460.00,Gutters after the storm", "1,460.00")
+  expect problems_in(roof) == [cut_short(17, "1", "460.00")]
+  pipe = replacing(fixture.sample(), :invoices, "386.50,Burst pipe in the cellar", "386,50")
+  expect problems_in(pipe) == [cut_short(7, "386", "50")]
 }
 
 test "the comma is blamed, and not the description that it pushed into the apartment's column" {
@@ -765,7 +749,9 @@ test "the comma is blamed, and not the description that it pushed into the apart
 }
 
 test "an amount needs no point before words, and one with a point can come before a number" {
-  expect total_for_2026(with_roof(each("1460,3 gutters", "1460.00,4471"))) == 1_429_511
+  cells = each("1460,3 gutters", "1460.00,4471")
+  files = replacing(fixture.sample(), :invoices, "1460.00,Gutters after the storm", cells)
+  expect total_for_2026(files) == 1_429_511
 }
 
 // The sample with just one invoice, which has `cells` under `headings`, among its other columns.
@@ -824,8 +810,8 @@ test "an amount needs a point just between commas, before a number that's only a
   sign = if rng.chance(0.3) { "-" } else { "" }
   mark = if separator == ";" { "," } else { "." }
   amount = "{sign}1460{if has_point { "{mark}0" } else { "" }}"
-  var files = with_one_invoice(seed, separator, ["amount", heading], "{amount}{separator}{cell}")
-  files.apartments += "{cell},50\n"
+  typed = with_one_invoice(seed, separator, ["amount", heading], "{amount}{separator}{cell}")
+  files = adding(typed, apartments: "{cell},50\n")
   if separator == "," and is_remark and is_number and not has_point {
     expect problems_in(files) == [cut_short(2, amount, cell.trim())]
   } else {
@@ -838,17 +824,11 @@ fn too_late(line: Int, date: Str, previous: Str) -> Text {
     + "previous reading, on {previous}. Check both dates"
 }
 
-// The sample, with 1B's last reading on another date.
-fn with_last_reading_on(date: Str) -> Files {
-  var files = fixture.sample()
-  files.readings = files.readings.replace("1B,water,2026-12-31", "1B,water,{date}")
-  files
-}
-
 test "a reading's year can be ten after the previous one's, and no more" {
   date = each("2062-12-31", "2036-01-01")
-  expect problems_in(with_last_reading_on(date)) == [too_late(20, date, "2025-12-31")]
-  expect okafors_total(with_last_reading_on("2035-12-31"), "Water") == 13_055
+  late = replacing(fixture.sample(), :readings, "1B,water,2026-12-31", "1B,water,{date}")
+  expect problems_in(late) == [too_late(20, date, "2025-12-31")]
+  expect okafors_total(replacing(late, :readings, date, "2035-12-31"), "Water") == 13_055
 }
 
 data Typed { meter: Text, date: time.Date, level: Text }
@@ -874,8 +854,8 @@ test "just the readings that are over ten years after their meter's previous one
   }
 
   rng.shuffle(edit typed)
-  var files = fixture.files(), expected = List<Text>()
-  files.rules += "Heat,heat,\nPower,power,\n"
+  var files = adding(fixture.files(), rules: "Heat,heat,\nPower,power,\n")
+  var expected = List<Text>()
   for one in typed {
     line = files.readings.lines().size + 1
     meter = if rng.chance(0.5) { one.meter.upper_ascii() } else { one.meter }

@@ -1,5 +1,5 @@
 // A Session runs the view with no terminal.
-import ./fixture { read_all }
+import ./fixture { adding, all_read, replacing }
 import ./generated
 import ./ledger { Ledger }
 import ./load { Files, load }
@@ -92,8 +92,7 @@ test "a charge shows its fraction, down to the leftover cent" {
 }
 
 test "a metered charge says which levels were read, and which were estimated" {
-  var files = fixture.files()
-  files.invoices += "X,Waterworks,Water,2026-06-11,2026-12-31,553.32,"
+  files = adding(fixture.files(), invoices: "X,Waterworks,Water,2026-06-11,2026-12-31,553.32,")
   estimated = screen_after("\r{down}\r{down}\r", files)
   expect estimated.contains(
     "Meter before    217.1, estimated for 2026-06-10 between the readings of 216.1"
@@ -163,14 +162,13 @@ test "a name is found without its accents, even those that are a part of the let
     ("Đặng", "dang"),
     ("O’Brien", "o'brien"),
   )
-  var files = fixture.files()
-  files.moves = files.moves.replace("Levi", name)
+  files = replacing(fixture.files(), :moves, "Levi", name)
   expect screen_after("/{query}\r", files).starts_with("{name} › 2026")
 }
 
 test "a name's vowels aren't taken for accents" {
-  var files = fixture.files()
-  files.moves = files.moves.replace("Levi", "강문석").replace("Chen", "김민수")
+  with_kang = replacing(fixture.files(), :moves, "Levi", "강문석")
+  files = replacing(with_kang, :moves, "Chen", "김민수")
   expect screen_after("/김민수\r", files).starts_with("김민수 › 2026")
 }
 
@@ -238,9 +236,8 @@ test "no keys on a screen of any size lose the selection" (
 }
 
 test "what's charged is whole on 80 columns, beside a large invoice that crosses New Year" {
-  var files = fixture.files()
-  files.invoices += "2026-000417,City Heat,Heating,2025-07-15,2026-07-14,1843250.75,"
-  files.moves = files.moves.replace("2019-02-01,2026-03-31", "2019-02-01,2025-11-30")
+  moved = replacing(fixture.files(), :moves, "2019-02-01,2026-03-31", "2019-02-01,2025-11-30")
+  files = adding(moved, invoices: "2026-000417,City Heat,Heating,2025-07-15,2026-07-14,1843250.75,")
   expect screen_after("p/okafor\r\r", files).lines().last() is some(total)
     and total.ends_with(" 246,963.70")
   expect screen_after("pi/000417\r", files).contains(" 245,682.60")
@@ -273,24 +270,17 @@ test "on 40 columns or more, no row runs off the screen, and each shows what it 
 }
 
 test "a name can't send commands to the terminal" {
-  var files = fixture.files()
-  files.moves += "105,\x1b[2JPark,1A,2010-01-01,2010-12-31"
+  files = adding(fixture.files(), moves: "105,\x1b[2JPark,1A,2010-01-01,2010-12-31")
   expect screen_after("", files).contains("?[2JPark")
 }
 
 test "a household with very many stays still has its bill on the screen" {
-  var files = fixture.files()
-  for year in 1950..2000 { files.moves += "104,Levi,1A,{year}-06-01,{year}-08-31\n" }
-  screen = screen_after("/levi\r", files)
+  var moves = ""
+  for year in 1950..2000 { moves.add("104,Levi,1A,{year}-06-01,{year}-08-31\n") }
+  screen = screen_after("/levi\r", adding(fixture.files(), moves: moves))
   expect screen.contains("Up 455.83 on 2025")
     and screen.contains("Internet")
     and screen.contains("2,155.83")
-}
-
-fn sample_with(invoice: Str) -> Files {
-  var files = fixture.sample()
-  files.invoices += invoice
-  files
 }
 
 const premium = "P-27,Harbor Mutual,Insurance,2026-07-01,2027-06-30,2000.00,"
@@ -302,7 +292,7 @@ fn totals_after(keys: Str, files: Files) -> Text {
 }
 
 test "a premium that crosses New Year is on each year's bills for that year's days" {
-  files = sample_with(premium)
+  files = adding(fixture.sample(), invoices: premium)
   expect screen_after("", files).starts_with("Households 2026\n")
   expect totals_after("", files) == "11,818.95 15,303.33 +3,484.38"
   expect totals_after("i", files) == "15,303.33" and totals_after("in", files) == "991.78"
@@ -311,7 +301,7 @@ test "a premium that crosses New Year is on each year's bills for that year's da
 }
 
 test "a year's tables show its part of an invoice, marked as one" {
-  files = sample_with(premium)
+  files = adding(fixture.sample(), invoices: premium)
   expect screen_after("in", files) == """
     Invoices 2027
     Invoice  Supplier       Category   Period        Amount
@@ -333,19 +323,20 @@ fn words_after(keys: Str, files: Files) -> Text {
 
 test "who shared a part, and the working of a share, say how it follows from the whole invoice" {
   keys = "i/p-27\r{each("", "\r")}"
-  expect words_after(keys, sample_with(premium)).contains(
+  expect words_after(keys, adding(fixture.sample(), invoices: premium)).contains(
     "2,000.00 for 2026-07-01 – 2027-06-30, shared by floor area The 2026 part, 1 Jul–31 Dec, has "
       + "184 of the 365 days: 2,000.00 × 184 / 365 = 1,008.219178…, or 1,008.22 with a leftover cent."
   )
-  expect words_after(keys, sample_with("P-27,Waterworks,Water,2025-07-01,2026-06-30,1000.00,"))
-    .contains(
-      "has 278.125 of the 544.522 m³ that the building used: 1,000.00 × 278.125 / 544.522 = 510.769"
-    )
+  water = "P-27,Waterworks,Water,2025-07-01,2026-06-30,1000.00,"
+  expect words_after(keys, adding(fixture.sample(), invoices: water)).contains(
+    "has 278.125 of the 544.522 m³ that the building used: 1,000.00 × 278.125 / 544.522 = 510.769"
+  )
 }
 
 test "all nine other years of a long invoice are on the screen, with its shares" {
-  files = sample_with(
-    "L-1,Harbor Mutual,Insurance,2026-01-01,2035-12-31,3652000.01,{"Long lease. ".repeat(8)}"
+  files = adding(
+    fixture.sample(),
+    invoices: "L-1,Harbor Mutual,Insurance,2026-01-01,2035-12-31,3652000.01,{"Long lease. ".repeat(8)}",
   )
   words = words_after("i/l-1\r", files)
   expect words.contains("Other years: 365,000.00 in 2027; 366,000.01 in 2028; ")
@@ -356,9 +347,11 @@ test "all nine other years of a long invoice are on the screen, with its shares"
 
 // Nothing is used in January 2027.
 fn sample_with_idle_january() -> Files {
-  var files = sample_with("W-9,Waterworks,Water,2026-12-01,2027-01-31,100.00,")
-  read_all(edit files, "2027-01-31")
-  files
+  adding(
+    fixture.sample(),
+    readings: all_read("2027-01-31"),
+    invoices: "W-9,Waterworks,Water,2026-12-01,2027-01-31,100.00,",
+  )
 }
 
 test "there's no year for days in which nothing was used" {
@@ -373,14 +366,16 @@ test "an only part says why the other year has none" {
 }
 
 test "it opens at the year of an invoice's first part, even if the period begins before that" {
-  var files = sample_with("W-9,Waterworks,Water,2027-12-01,2029-01-31,100.00,")
-  read_all(edit files, "2027-12-31")
-  read_all(edit files, "2029-01-31", "9000")
+  files = adding(
+    fixture.sample(),
+    readings: all_read("2027-12-31") + all_read("2029-01-31", "9000"),
+    invoices: "W-9,Waterworks,Water,2027-12-01,2029-01-31,100.00,",
+  )
   expect screen_after("", files).starts_with("Households 2028\n")
 }
 
 test "p and n go between the parts of an invoice, and no further" {
-  files = sample_with(premium)
+  files = adding(fixture.sample(), invoices: premium)
   expect screen_after("i/p-27\r{each("n", "nn")}", files) == """
     Invoices 2027 › Insurance › P-27
     Invoice P-27 from Harbor Mutual
@@ -403,22 +398,26 @@ test "p and n go between the parts of an invoice, and no further" {
 }
 
 test "another part keeps the household selected, and leads to its bill for that year" {
-  files = sample_with(premium)
+  files = adding(fixture.sample(), invoices: premium)
   expect screen_after("i/p-27\r/chen{escape}nb", files).starts_with("Mei and Jun Chen › 2027\n")
   selected = ui.highlighted_text(frame_after("in\r/chen{escape}p", files))
   expect selected.contains("Chen") and selected.contains("3B")
 }
 
 test "n passes over a year in which an invoice has no part" {
-  var files = sample_with("W-9,Waterworks,Water,2026-12-01,2028-01-31,100.00,\n{premium}")
-  read_all(edit files, "2027-12-31")
-  read_all(edit files, "2028-01-31", "9000")
+  files = adding(
+    fixture.sample(),
+    readings: all_read("2027-12-31") + all_read("2028-01-31", "9000"),
+    invoices: "W-9,Waterworks,Water,2026-12-01,2028-01-31,100.00,\n{premium}",
+  )
   expect screen_after("i/w-9\rn", files).starts_with("Invoices 2028 › Water › W-9\n")
 }
 
 test "the working of a part's share can be read to its end" {
-  files =
-    sample_with("W-9,Waterworks,Water,2025-07-01,2026-06-30,1000.00,{"Long lease. ".repeat(20)}")
+  files = adding(
+    fixture.sample(),
+    invoices: "W-9,Waterworks,Water,2025-07-01,2026-06-30,1000.00,{"Long lease. ".repeat(20)}",
+  )
   keys = "i/w-9\r/nair\r{down.repeat(5)}"
   expect screen_after(keys, files).lines().last() is some(last) and last.starts_with("Charged")
 }
@@ -496,12 +495,9 @@ test "a part names the meter that divided it, if its own rule goes by something 
     .contains("278.125 of the 544.522 m³ of water that the building used")
 }
 
-fn with_new_water_rule(invoices: Str = "") -> Files {
-  fixture.with_bylaws(fixture.new_water_rule, invoices)
-}
-
 test "a working goes from the invoice to its part, its piece and the share" {
-  files = with_new_water_rule("X,Waterworks,Water,2025-07-01,2026-06-30,1000.00,")
+  files =
+    fixture.with_bylaws(fixture.new_water_rule, "X,Waterworks,Water,2025-07-01,2026-06-30,1000.00,")
   expect screen_after("i/x\rn/okafor{down}\r", files) == """
     The Okafors › 2026 › Water › X
     Invoice X from Waterworks
@@ -527,8 +523,11 @@ test "a working goes from the invoice to its part, its piece and the share" {
 }
 
 test "a working says which row was left out, and why" {
-  var files = with_new_water_rule("X,Waterworks,Water,2027-01-01,2027-01-31,100.00,")
-  read_all(edit files, "2027-01-31")
+  files = adding(
+    fixture.with_bylaws(fixture.new_water_rule),
+    readings: all_read("2027-01-31"),
+    invoices: "X,Waterworks,Water,2027-01-01,2027-01-31,100.00,",
+  )
   expect screen_after("/okafor\r/water\r\r", files) == """
     The Okafors › 2027 › Water › X
     Invoice X from Waterworks
@@ -551,15 +550,18 @@ test "a working says which row was left out, and why" {
 }
 
 test "a part says why its invoice wasn't divided by the meter" {
-  var files = with_new_water_rule("X,Waterworks,Water,2027-12-31,2028-01-03,100.00,")
-  read_all(edit files, "2028-01-31")
+  files = adding(
+    fixture.with_bylaws(fixture.new_water_rule),
+    readings: all_read("2028-01-31"),
+    invoices: "X,Waterworks,Water,2027-12-31,2028-01-03,100.00,",
+  )
   expect words_after("i\r\r", files).contains(
     "100.00 × 1 / 4 = 25.00. It goes by days, since no water was used in the whole period."
   )
 }
 
 test "a category lists each share under its piece" {
-  expect screen_after("/okafor\r/water\r", with_new_water_rule()) == """
+  expect screen_after("/okafor\r/water\r", fixture.with_bylaws(fixture.new_water_rule)) == """
     The Okafors › 2026 › Water
     Shared 30% equally and 70% by water used. Up 124.18 on 2025.
     In 2025 it was shared by water used.
@@ -615,7 +617,7 @@ test "a search keeps the pieces' titles, and hides their totals" {
 test "the arrows reach every share, and the title above the selected one is always its own" {
   // The second piece's title takes two lines.
   group = "those who use the lift in the east wing of the building"
-  var files = fixture.with_bylaws(
+  files = fixture.with_bylaws(
     "Lift,equal,,20,,\nLift,area,,50,{group},\nLift,water,m³,30,,",
     "L-1,Lifts Ltd,Lift,2026-01-01,2026-12-31,1000.00,",
     fixture.lift.map(((apartment, _)) => (apartment, group[..])),
@@ -694,13 +696,12 @@ test "a part of four rows, with two left out, has all its notes on 80 by 24" {
     "water,m³,33.33,stair A",
     "water,m³,36.67,stair B",
   ]
-  var files = fixture.with_bylaws(
+  stairs = fixture.with_bylaws(
     rows.map(row => "Heating,{row},2027\n").join(""),
     "X,City Heat,Heating,2026-12-01,2027-01-31,1000.01,",
     [("1A", "stair A"), ("2A", "stair A"), ("1B", "stair B"), ("2B", "stair B"), ("3B", "stair B")],
   )
-  files.moves += "108,Park,2B,2027-01-16,"
-  read_all(edit files, "2027-01-31")
+  files = adding(stairs, moves: "108,Park,2B,2027-01-16,", readings: all_read("2027-01-31"))
   words = words_after("ni\r", files)
   expect words.contains(
     "Other years: 500.01 in 2026. Pieces: 208.33; 291.67. "
@@ -834,8 +835,12 @@ test "two long rules, three causes and a charge to the apartment alone all fit o
 
 // Cleaning is shared by 2B alone, apart from one invoice for 1A that ends on this day.
 fn with_cleaning_for_1a(last_day: Str) -> Files {
-  var files = fixture.with_bylaws("", "", [("2B", "garage")])
-  files.rules = files.rules.replace("Cleaning,equal,,,", "Cleaning,equal,,,garage")
+  files = replacing(
+    fixture.with_bylaws("", "", [("2B", "garage")]),
+    :rules,
+    "Cleaning,equal,,,",
+    "Cleaning,equal,,,garage",
+  )
   fixture.with_charges("C-9,Bright Stairs,Cleaning,2025-12-01,{last_day},100.00,,1A", files)
 }
 
