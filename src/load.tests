@@ -2,16 +2,54 @@ import csv
 import random
 import time
 import ./books { Invoice }
-import ./fixture { adding, all_read, replacing, with_column }
+import ./fixture { File, adding, all_read, replacing, text_of, with_column, with_text }
 import ./generated { Mark, Paper, Tenancy, group_names, meter_names }
 import ./ledger { Ledger }
 import ./occupancy { Payer }
 import ./records { all_payers }
 import ./written
 
-fn problems_in(files: Files) -> List<Text> {
-  _ = load(files) catch rejected { return rejected.problems.map(problem => "{problem}") }
+// There are none if the files are accepted.
+fn problems_of(files: Files) -> List<Problem> {
+  _ = load(files) catch rejected { return rejected.problems }
   []
+}
+
+// The problems, as the clerk reads them.
+fn problems_in(files: Files) -> List<Text> { problems_of(files).map(problem => "{problem}") }
+
+// Each file that has a problem, once.
+fn files_at_fault(files: Files) -> List<Text> {
+  Set.of(problems_of(files).map(problem => problem.file)).keys()
+}
+
+// Each file and line that has a problem, once.
+fn places_at_fault(files: Files) -> List<Text> {
+  Set.of(problems_of(files).map(problem => "{problem.file}:{problem.line}")).keys()
+}
+
+// One of the files, opened so that a test can edit its cells. The first row has the headings.
+data Spreadsheet { files: Files, file: File, separator: csv.Separator, rows: List<List<Text>> }
+
+fn Spreadsheet.new(take files: Files, file: File) -> Spreadsheet {
+  separator = csv.guess_separator(text_of(files, file))
+  rows = csv.rows(text_of(files, file), separator)
+  Spreadsheet { files, file, separator, rows }
+}
+
+// Chooses a cell that's filled in under that heading, and returns its row and its column.
+fn Spreadsheet.filled_cell(self, heading: Str, choice: Int) -> (Int, Int)? {
+  column = @rows[0].find_where(each => each.lower_ascii() == heading) else panic("it's a heading")
+  filled =
+    List.filled_by(@rows.size, row => row).filter(row => row > 0 and @rows[row][column] != "")
+  if filled.is_empty() { none } else { (filled[choice % filled.size], column) }
+}
+
+// Returns all the files, with the edits to this one.
+fn Spreadsheet.saved(self) -> Files {
+  var writer = csv.Writer.for_programs(@separator)
+  for cells in @rows { writer.write_row(cells) }
+  with_text(@files, @file, writer.take_text())
 }
 
 fn shares_of(invoice: Invoice) -> List<(Payer, Int)> {
@@ -231,15 +269,6 @@ test "every row reaches its own record, with its own dates and figures" (seed: u
   })
 }
 
-// Returns the files that the problems are in, and none if the books are accepted.
-fn files_at_fault(files: Files) -> List<Text> {
-  _ = load(files) catch rejected {
-    return Set.of(rejected.problems.map(problem => problem.file)).keys()
-  }
-
-  []
-}
-
 // Chooses one of these numbers or its neighbor, since that's where a comparison would slip.
 fn near(numbers: [Int], choice: u8) -> Int { numbers[choice / 3 % numbers.size] + choice % 3 - 1 }
 
@@ -332,22 +361,19 @@ test "whichever readings are left out, just those that a handover needs are aske
 
 test "a cell that's blank or makes no sense is refused at its line, and never skipped" {
   spoiled = each("", "?")
-  name = each("apartments", "moves", "readings", "rules", "invoices")
-  var files = fixture.files()
-  rows = text_of(edit files, name).lines().map(line => line.split(',').map(cell => Text(cell)))
-  for row in 1..rows.size {
-    for column, title in rows[0] {
+  file = each(File.all)
+  good = Spreadsheet(fixture.files(), file)
+  for row in 1..good.rows.size {
+    for column, title in good.rows[0] {
       may_be_blank = title is "moved_out" | "unit" | "description"
       is_free_text = title is "member" | "name" | "invoice" | "supplier" | "unit" | "description"
-        or (name, title[..]) is ("apartments", "apartment") | ("rules", "category")
+        or (file, title[..]) is (:apartments, "apartment") | (:rules, "category")
       is_allowed = if spoiled.is_empty() { may_be_blank } else { is_free_text }
       if is_allowed { continue }
-      var changed = copy rows
-      changed[row][column] = spoiled
-      edit text = text_of(edit files, name)
-      text = changed.map(cells => cells.join(",")).join("\n")
-      expect load(files) fails Rejected { problems }
-        and problems.map(problem => (problem.file, problem.line)) == [("{name}.csv", row + 1)]
+      var opened = copy good
+      opened.rows[row][column] = spoiled
+      expect problems_of(opened.saved()).map(problem => (problem.file, problem.line))
+        == [("{file.name}.csv", row + 1)]
     }
   }
 }
@@ -356,78 +382,53 @@ test "a name that refers to another file is refused at its line if it's misspell
   seed: u64,
   choice: u16,
 ) {
-  (name, column) = each(
-    ("moves", "apartment"),
-    ("readings", "apartment"),
-    ("readings", "meter"),
-    ("rules", "shared_by"),
-    ("invoices", "category"),
-    ("invoices", "apartment"),
+  (file, heading) = each(
+    (File.moves, "apartment"),
+    (File.readings, "apartment"),
+    (File.readings, "meter"),
+    (File.rules, "shared_by"),
+    (File.invoices, "category"),
+    (File.invoices, "apartment"),
   )
-  var files = generated.cooperative(seed, has_charges: (name, column) is ("invoices", "apartment"))
-    .files(seed)
-  edit text = text_of(edit files, name)
-  separator = csv.guess_separator(text)
-  var rows = csv.rows(text, separator)
-  at = try rows[0].find_where(title => title.lower_ascii() == column)
-  filled = List.filled_by(rows.size, row => row).filter(row => row > 0 and rows[row][at] != "")
-  if filled.is_empty() { return }  // Nobody ever lived there.
-  row = filled[choice % filled.size]
-  rows[row][at].add("x")
-  text = csv_text(rows, separator)
-  expect load(files) fails Rejected { problems }
-    and problems.map(problem => (problem.file, problem.line)) == [("{name}.csv", row + 1)]
-}
-
-fn csv_text(rows: [List<Text>], separator: csv.Separator) -> Text {
-  var writer = csv.Writer.for_programs(separator)
-  for cells in rows { writer.write_row(cells) }
-  writer.take_text()
-}
-
-// Returns each file and line that has a problem, once.
-fn places_at_fault(files: Files) -> List<Text> {
-  _ = load(files) catch rejected {
-    return Set.of(rejected.problems.map(problem => "{problem.file}:{problem.line}")).keys()
-  }
-
-  []
+  made = generated.cooperative(seed, has_charges: (file, heading) is (:invoices, "apartment"))
+  var opened = Spreadsheet(made.files(seed), file)
+  (row, column) = opened.filled_cell(heading, choice) else return  // Nobody ever lived there.
+  opened.rows[row][column].add("x")
+  expect problems_of(opened.saved()).map(problem => (problem.file, problem.line))
+    == [("{file.name}.csv", row + 1)]
 }
 
 test "whichever heading is misspelled, it's named, with those that are allowed" (
   seed: u64,
   choice: u8,
 ) {
-  (name, allowed) = each(
-    ("apartments", "apartment, area, groups"),
-    ("moves", "member, name, apartment, moved_in, moved_out"),
-    ("readings", "apartment, meter, date, reading"),
-    ("rules", "category, shared_by, unit, percent, among, from_year"),
-    ("invoices", "invoice, supplier, category, from, to, amount, description, apartment"),
+  (file, allowed) = each(
+    (File.apartments, "apartment, area, groups"),
+    (File.moves, "member, name, apartment, moved_in, moved_out"),
+    (File.readings, "apartment, meter, date, reading"),
+    (File.rules, "category, shared_by, unit, percent, among, from_year"),
+    (File.invoices, "invoice, supplier, category, from, to, amount, description, apartment"),
   )
-  var files = generated.cooperative(seed, has_bylaws: true, has_charges: true).files(seed)
-  edit text = text_of(edit files, name)
-  separator = csv.guess_separator(text)
-  var rows = csv.rows(text, separator)
-  at = choice % rows[0].size
-  typed = Text(each("{rows[0][at]}s", rows[0][at][1..], "x{rows[0][at]}").trim())
+  made = generated.cooperative(seed, has_bylaws: true, has_charges: true)
+  var opened = Spreadsheet(made.files(seed), file)
+  column = choice % opened.rows[0].size
+  heading = copy opened.rows[0][column]
+  typed = Text(each("{heading}s", heading[1..], "x{heading}").trim())
   if typed.starts_with("#") { return }  // It's still her own.
-  rows[0][at] = typed
-  text = csv_text(rows, separator)
-  expect places_at_fault(files) == ["{name}.csv:1"]
+  opened.rows[0][column] = typed
+  files = opened.saved()
+  expect places_at_fault(files) == ["{file.name}.csv:1"]
   expect problems_in(files)
       .count(problem => problem.contains("\"{typed}\"") and problem.contains(" are {allowed}. "))
     == 1
 }
 
 test "more columns are accepted just if each is marked with # or is wholly blank" (seed: u64) {
-  name = each("apartments", "moves", "readings", "rules", "invoices")
+  file = each(File.all)
   var rng = random.new(seed)
-  var files = generated.cooperative(seed, has_bylaws: true, has_charges: true).files(seed)
-  total = total_for_2026(files)
-  edit text = text_of(edit files, name)
-  separator = csv.guess_separator(text)
-  var rows = csv.rows(text, separator), is_allowed = true
+  files = generated.cooperative(seed, has_bylaws: true, has_charges: true).files(seed)
+  var opened = Spreadsheet(files, file), is_allowed = true
+  edit rows = opened.rows
   records = List.filled_by(rows.size, row => row).filter(row => rows[row].join("") != "")[1..]
   for nth in 0..rng.between(1, 3) {
     at = rng.between(0, rows[0].size)
@@ -446,21 +447,10 @@ test "more columns are accepted just if each is marked with # or is wholly blank
     }
   }
 
-  text = csv_text(rows, separator)
   if is_allowed {
-    expect total_for_2026(files) == total
+    expect total_for_2026(opened.saved()) == total_for_2026(files)
   } else {
-    expect places_at_fault(files) == ["{name}.csv:1"]
-  }
-}
-
-fn text_of(edit files: Files, name: Str) -> edit Text {
-  match name {
-    "apartments" => files.apartments
-    "moves" => files.moves
-    "readings" => files.readings
-    "rules" => files.rules
-    else => files.invoices
+    expect places_at_fault(opened.saved()) == ["{file.name}.csv:1"]
   }
 }
 
@@ -876,13 +866,10 @@ test "just the readings that are over ten years after their meter's previous one
 }
 
 test "no bill is shown if any reading's year is typed a century out" (seed: u64, choice: u16) {
-  var files = generated.cooperative(seed, has_bylaws: each(false, true)).files(seed)
-  separator = csv.guess_separator(files.readings)
-  var rows = csv.rows(files.readings, separator)
-  at = try rows[0].find_where(title => title.lower_ascii() == "date")
-  filled = List.filled_by(rows.size, row => row).filter(row => row > 0 and rows[row][at] != "")
-  edit date = rows[filled[choice % filled.size]][at]
+  made = generated.cooperative(seed, has_bylaws: each(false, true))
+  var opened = Spreadsheet(made.files(seed), :readings)
+  (row, column) = try opened.filled_cell("date", choice)
+  edit date = opened.rows[row][column]
   date = "{each("19", "21")}{date.trim()[2..]}"
-  files.readings = csv_text(rows, separator)
-  expect files_at_fault(files) == ["readings.csv"]
+  expect files_at_fault(opened.saved()) == ["readings.csv"]
 }
