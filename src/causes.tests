@@ -42,7 +42,7 @@ test "charges to the apartment alone are a third cause, even if they stayed or c
     == "Charges to the apartment alone stayed at 0.00."
 }
 
-test "beside a third cause, a cost that's new still says what it adds" {
+test "beside charges to the apartment alone, a cost that's new says what it adds" {
   expect explain(
     Year { building: 0, charged: 0 },
     Year { building: 5000, charged: 3100, alone: 3000 },
@@ -62,7 +62,7 @@ fn effect_in(line: Str) -> Int {
   if words.starts_with("adds") { cents } else { -cents }
 }
 
-test "with a third cause, the lines add up to the change" (
+test "with charges to the apartment alone, the causes add up to the change" (
   buildings: [i16; 2],
   shares: [i16; 2],
   earlier: i32?,

@@ -56,7 +56,7 @@ test "water is divided between its years by the building's use" {
     == [(2025, 48_923, 13_095), (2026, 51_077, 17_183)]
 }
 
-test "a credit note is divided likewise, with its sign turned round" {
+test "a credit note is divided between its years as an invoice is, with its sign turned round" {
   expect parts_of("Cleaning,2025-12-31,2026-01-01,-100.01", "103")
     == [(2025, -5001, -834), (2026, -5000, -833)]
 }
@@ -115,7 +115,7 @@ test "a meter row divides an invoice between its years, even if it isn't the fir
   expect pieces_of(files, "X", 2026).0 == [15_323, 35_754]
 }
 
-test "if no water was used, the other row has the whole part" {
+test "if a rule's meter counted nothing, its other row has the whole part" {
   files = adding(
     fixture.with_bylaws(fixture.new_water_rule),
     readings: all_read("2027-01-31"),
@@ -127,7 +127,7 @@ test "if no water was used, the other row has the whole part" {
   expect pieces_of(files, "Y", 2026).0 == [3000, 7000] and pieces_of(files, "Y", 2027).0.is_empty()
 }
 
-test "if the dividing meter counted nothing in the whole period, it goes by days" {
+test "an invoice is divided by days if its meter counted nothing in the whole period" {
   files = adding(
     fixture.with_bylaws(fixture.new_water_rule),
     readings: all_read("2028-01-31"),
@@ -153,7 +153,7 @@ test "an invoice that names an apartment is on that household's bill, and on no 
   expect bills_of(ledger, 2026) == expected and total_of(expected) == 1_453_511
 }
 
-test "so is a credit note, however it writes the apartment's name" {
+test "a credit note that names an apartment goes to that household, whatever its capitals and spaces" {
   credit = "413,Lund Plumbing,Repairs,2026-03-20,2026-03-20,-40.00,,{each("1b", " 1B ")}"
   ledger = Ledger.new(load(fixture.with_charges(fixture.sink + credit)))
   expect ledger.category_total(okafors, 2026, repairs) == 46_529
@@ -180,7 +180,7 @@ test "one apartment's invoice is divided between its years by days, whatever its
   expect [2025, 2026].map(year => ledger.category_total(ingrid, year, cleaning)) == [35_416, 34_252]
 }
 
-test "if the apartment changes hands, each payer has its own days, and needs no reading" {
+test "if a charged apartment changes hands, each payer has its own days, and needs no reading" {
   files = fixture.with_charges(
     "X,Waterworks,Water,2026-03-22,2026-06-29,100.00,,2A",
     fixture.sample(without: ["2A,water,2026-03-31", "2A,water,2026-05-31", "W-8"]),

@@ -176,7 +176,7 @@ test "a move after an invoice's period needs a reading if the period's estimate 
   expect load(fixture.sample(without: ["3B,water,2026-07-31", "W-8619", "W-8206"])) succeeds
 }
 
-test "a move before an invoice's period needs a reading too, whatever else the invoice lacks" {
+test "a move just before an invoice's period needs a reading, whatever else the invoice lacks" {
   files = fixture.sample(without: ["2A,water,2026-05-31", "1A,water,2026-12-31", "W-8206"])
   expect problems_in(files) == [
     "invoices.csv, line 14: apartment 1A needs a water reading before 2026-07-01, and one on or after 2026-12-31",
@@ -558,7 +558,7 @@ test "a part that can't be shared by its own year's meter is named" {
   ]
 }
 
-test "a bad year is refused" {
+test "a from_year that isn't a year of four digits is refused" {
   year = each("next", "26", "20266", "2026.0", "-2026", "2026-01-01")
   expect problems_in(fixture.with_bylaws("Water,equal,,,,{year}"))
     == ["rules.csv, line 7: from_year is \"{year}\", which isn't a year written like 2026"]
@@ -609,7 +609,7 @@ test "a bad percentage is refused at its row, and its rule's total isn't judged"
     == ["rules.csv, line 8: {message}"]
 }
 
-test "no other mistake in a row raises a false alarm about its rule's total" {
+test "a row with a bad year, category, group or quote raises no false alarm about its rule's total" {
   row = each(
     "Water,water,,70,,next",
     ",water,,70,,2026",
@@ -639,7 +639,7 @@ test "an invoice's apartment has to be one that's listed" {
     == ["invoices.csv, line 20: apartment {name} isn't in apartments.csv"]
 }
 
-test "one apartment's invoice still needs a category that has a rule for its first day" {
+test "one apartment's invoice needs a category that has a rule for its first day" {
   rows = "K-1,Locks Ltd,Keys,2025-12-31,2026-01-01,30,,1B\nK-2,Locks Ltd,Kyes,2026-01-01,2026-01-01,30,,1B"
   expect problems_in(fixture.with_charges(rows, fixture.with_bylaws("Keys,water,,,,2026"))) == [
     "invoices.csv, line 20: it starts on 2025-12-31, before the first rule for Keys",
@@ -698,7 +698,7 @@ test "a description in quotes can have commas and quotes, but no line break" {
 const invoice_headings = "The headings allowed are invoice, supplier, category, from, to, amount, "
   + "description, apartment. To keep a column of your own, begin its heading with #"
 
-test "a misspelled or blank heading doesn't make the neighbors pay for the sink" {
+test "a misspelled or blank heading doesn't make the neighbors pay for one apartment's invoice" {
   (heading, mistake) = each(
     ("appartment", `the heading "appartment" is unknown`),
     ("Apt", `the heading "Apt" is unknown`),
@@ -733,7 +733,7 @@ test "a comma doesn't cut an amount short" {
   expect problems_in(pipe) == [cut_short(7, "386", "50")]
 }
 
-test "the comma is blamed, and not the description that it pushed into the apartment's column" {
+test "a comma in an amount is blamed, and not the description that it pushed into the next column" {
   files = fixture.with_charges("X,Top Roofing,Repairs,2026-04-13,2026-04-24,1,460.00,Gutters")
   expect problems_in(files) == [cut_short(20, "1", "460.00")]
 }

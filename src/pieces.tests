@@ -38,7 +38,7 @@ test "a meter that wasn't read isn't taken to have counted nothing" {
     == [(3000, 30), (7000, 70)]
 }
 
-test "some row has to be left" {
+test "a part is refused if every row's meter counted nothing" {
   expect cuts(
     100,
     [(5000, by_heat), (5000, by_heat_in_shop)],

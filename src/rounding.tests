@@ -30,7 +30,10 @@ test "a huge amount and huge weights don't overflow" {
 
 type Reference = Decimal(2)
 
-test "it agrees with the standard library's method" (amount: i32, small_weights: List<u8>) {
+test "the shares agree with the standard library's split by weights" (
+  amount: i32,
+  small_weights: List<u8>,
+) {
   weights = small_weights.map(weight => Size(weight))
   expected =
     Reference.units(amount).split_by_weights(weights.map(weight => Int(weight))) else return

@@ -149,7 +149,7 @@ test "a quote in the first row can't turn the second into names of columns" {
   expect read_amounts("name,amount,\"note\n12\",1,x\n").1 == ["a.csv, line 1: {line_break}"]
 }
 
-test "a spreadsheet's cell can't have line breaks either, in any column" {
+test "a cell in quotes can't have a line break, whichever column it's in" {
   note = "\"Pipes, taps\nand drains\n\nPaid, late\""
   (text, line) = each(
     ("note,name,amount\n{note},a,1\n,b,2\n", 2),

@@ -196,7 +196,7 @@ test "letters in a search aren't commands, and there's nothing to open if nothin
   expect screen_after("/qih\r").ends_with("0 of 5 found")
 }
 
-test "an invoice is found the same way" {
+test "an invoice is found by its supplier" {
   expect screen_after("i/waterworks\r").starts_with("Invoices 2026 › Water › W-26")
 }
 
@@ -211,7 +211,7 @@ test "the first year has nothing to be compared with" {
     """
 }
 
-test "another year keeps the selection, and there's none past the last" {
+test "changing the year keeps the selection, and stops at the first year and the last" {
   expect screen_after("{down}p\r").starts_with("Levi › 2025")
   expect screen_after("ppnn") == screen_after("")
 }
@@ -360,7 +360,7 @@ test "there's no year for days in which nothing was used" {
     and totals_after("i/w-9\r", files).ends_with(" 100.00")
 }
 
-test "an only part says why the other year has none" {
+test "an invoice says why one of its years has no part" {
   expect words_after("i/w-9\r", sample_with_idle_january())
     .contains("= 100.00. Other years: nothing was used in 2027.")
 }
@@ -397,7 +397,7 @@ test "p and n go between the parts of an invoice, and no further" {
   expect screen_after("i/w-8206\r{each("p", "n")}", files) == screen_after("i/w-8206\r", files)
 }
 
-test "another part keeps the household selected, and leads to its bill for that year" {
+test "going to an invoice's next part keeps the household selected, and leads to that year's bill" {
   files = adding(fixture.sample(), invoices: premium)
   expect screen_after("i/p-27\r/chen{escape}nb", files).starts_with("Mei and Jun Chen › 2027\n")
   selected = ui.highlighted_text(frame_after("in\r/chen{escape}p", files))
@@ -422,7 +422,7 @@ test "the working of a part's share can be read to its end" {
   expect screen_after(keys, files).lines().last() is some(last) and last.starts_with("Charged")
 }
 
-test "six stars beside a working of five cents are explained by the two rounds" {
+test "who shared tells of the two rounds, which can star more shares than a working has cents" {
   files = fixture.sample()
   expect words_after("i/w-8206\r/okafor\r", files)
     .contains("That leaves 5 cents over among the apartments")
@@ -779,7 +779,7 @@ test "a category lists what's charged to the apartment alone apart from what's s
     """
 }
 
-test "a category with nothing else on its page doesn't give its rule" {
+test "a category with only charges to the apartment alone doesn't give its rule" {
   files = fixture.with_charges(fixture.leak, fixture.with_bylaws(each("", fixture.new_water_rule)))
   screen = screen_after("/hanna\r/water\r", files)
   expect screen.starts_with("Hanna Müller › 2027 › Water\nCharged to the apartment alone. Down ")
@@ -798,7 +798,7 @@ test "a neighbor's bill and category are just as they are without one apartment'
   expect totals_after("", files).contains(" 14,535.11 ") and totals_after("i", files) == "14,535.11"
 }
 
-test "the third cause is the change in the charges to the apartment alone" {
+test "a category gives the change in its charges to the apartment alone as a cause" {
   files = fixture.with_charges(
     fixture.sink + "350,Lund Plumbing,Repairs,2025-05-05,2025-05-05,300.00,,1B"
   )
