@@ -1,4 +1,7 @@
-// Builds the books from the clerk's five files, or lists what's wrong with them.
+// Builds the books from the clerk's five files, or lists what's wrong with them. Each file is read
+// by its own part, which has that file's tests beside it.
+part load/apartments, load/moves
+
 import unicode { name_key }
 import ./books { BeforeFirstRule, Books, Heading, Household, UnreadHandover }
 import ./calendar { Day, Period, date }
@@ -64,134 +67,6 @@ type Ids = Map<Text, Size>
 fn look_up(ids: Ids, row: Row, column: Str, file: Str) -> Size {
   name = row.text(column)
   ids.get(name_key(name)) else fail row.problem("{column} {name} isn't in {file}")
-}
-
-// The apartment on this line is in this group.
-data Membership { line: Int, group: Text }
-
-fn read_apartments(
-  text: Str,
-  edit problems: List<Problem>,
-) -> (List<Apartment>, Ids, List<Membership>) {
-  var apartments = List<Apartment>(), ids = Ids(), memberships = List<Membership>()
-  var spellings = Map<Text, Text>()
-  columns = Columns { needed: ["apartment", "area"], optional: ["groups"] }
-  each_row("apartments.csv", text, columns, edit problems, row => {
-    name = row.text("apartment")
-    area = Area.of(row.number("area", 2))
-      else fail row.problem("area has to be above 0 and below 100 million")
-    if ids.has(name_key(name)) { fail row.problem("apartment {name} is listed twice") }
-    ids[name_key(name)] = apartments.size
-    groups = read_groups(row, edit spellings)
-    memberships.append(groups.map(group => Membership { line: row.line, group }))
-    apartments.push(Apartment { name, area, groups })
-  })
-
-  (apartments, ids, memberships)
-}
-
-// Each group keeps its first spelling, so that from here on its name can be compared as it is.
-fn read_groups(row: Row, edit spellings: Map<Text, Text>) -> List<Text> {
-  cell = row.optional_text("groups")
-  if cell.is_empty() { return [] }
-  var groups = List<Text>()
-  for written in cell.split('+') {
-    name = written.trim()
-    if name.is_empty() {
-      fail row.problem("groups has a + without a name on each side")
-    }
-
-    groups.push_unique(spellings.get_or_insert(name_key(name), name))
-  }
-
-  groups
-}
-
-data Move { line: Int, apartment: Size, stay: Stay }
-
-fn read_moves(
-  text: Str,
-  apartment_ids: Ids,
-  edit problems: List<Problem>,
-) -> (List<Household>, List<Move>) {
-  var households = List<Household>(), ids = Ids(), moves = List<Move>()
-  each_row(
-    "moves.csv",
-    text,
-    Columns { needed: ["member", "name", "apartment", "moved_in", "moved_out"] },
-    edit problems,
-    row => {
-      household = find_or_add_household(edit households, edit ids, row)
-      apartment = look_up(apartment_ids, row, "apartment", "apartments.csv")
-      moved_in = row.day("moved_in")
-      moved_out = if row.optional_text("moved_out").is_empty() {
-        none
-      } else {
-        some(row.day("moved_out"))
-      }
-
-      if moved_out is some(last) and last < moved_in {
-        fail row.problem("moved_out is before moved_in")
-      }
-
-      moves.push(Move { line: row.line, apartment, stay: Stay { household, moved_in, moved_out } })
-    },
-  )
-
-  (households, moves)
-}
-
-// Returns who lived in each of the apartments.
-fn place_moves(
-  moves: [Move],
-  apartments: [Apartment],
-  households: [Household],
-  edit problems: List<Problem>,
-) -> List<Occupancy> {
-  claim result.size == apartments.size and problems.size >= (old problems).size
-
-  // Unless a problem is listed, each move is a stay in its own apartment, and there's no other.
-  claim if problems.size == (old problems).size {
-    every at, occupancy in result {
-      every stay: Stay {
-        occupancy.stays.has(stay) == moves.any(move => move.apartment == at and move.stay == stay)
-      }
-    }
-  }
-
-  var occupancies = List.filled(apartments.size, Occupancy.new())
-  in_order = moves.sorted_by(each => each.stay.moved_in)
-  for done, move in in_order {
-    invariant if problems.size == (old problems).size {
-      every at, occupancy in occupancies {
-        every stay: Stay {
-          occupancy.stays.has(stay)
-            == in_order[..done].any(each => each.apartment == at and each.stay == stay)
-        }
-      }
-    }
-
-    occupancies[move.apartment].add(move.stay) catch overlap {
-      other = households[overlap.earlier.household].name
-      apartment = apartments[move.apartment].name
-      message = "{other} still has apartment {apartment} on {date(move.stay.moved_in)}"
-      problems.push(Problem { file: "moves.csv", line: move.line, message })
-    }
-  }
-
-  occupancies
-}
-
-fn find_or_add_household(edit households: List<Household>, edit ids: Ids, row: Row) -> Size {
-  member = row.text("member")
-  name = row.text("name")
-  id = ids.get_or_insert(name_key(member), households.size)
-  if id == households.size { households.push(Household { member, name }) }
-  if name_key(households[id].name) != name_key(name) {
-    fail row.problem("member {member} is named {households[id].name} in an earlier row")
-  }
-
-  id
 }
 
 data ListedReading { line: Int, apartment: Size, meter: Text, reading: Reading }
@@ -408,20 +283,6 @@ fn refuse_unused_meters(
     if measures.any(measure => measure.basis == :by_meter(meter)) { continue }
     message = "meter {meter} isn't the shared_by of any row in rules.csv"
     problems.push(Problem { file: "readings.csv", line, message })
-  }
-}
-
-// Likewise a misspelled group would spare its apartment a cost.
-fn refuse_unused_groups(
-  memberships: [Membership],
-  measures: [Measure],
-  edit problems: List<Problem>,
-) {
-  named = Set.of(measures.filter_map(measure => measure.group()))
-  for each in memberships {
-    if named.has(each.group) { continue }
-    message = "group {each.group} isn't the among of any row in rules.csv"
-    problems.push(Problem { file: "apartments.csv", line: each.line, message })
   }
 }
 

@@ -3,7 +3,7 @@ import random
 import time
 import ./books { Invoice }
 import ./fixture { File, adding, all_read, replacing, text_of, with_column, with_text }
-import ./generated { Mark, Paper, Tenancy, group_names, meter_names }
+import ./generated { Mark, Paper, group_names, meter_names }
 import ./ledger { Ledger }
 import ./occupancy { Payer }
 import ./records { all_payers }
@@ -76,38 +76,6 @@ test "an invoice is billed in each year that its period touches" {
   files = adding(fixture.files(), invoices: "X,Fibernet,internet,2026-07-01,2027-06-30,10,")
   expect load(files).invoices.map(invoice => invoice.parts.map(part => "{part.year()}").join(" "))
     == ["2025", "2025", "2026", "2026", "2026", "2026", "2026 2027"]
-}
-
-test "households with the same name are told apart by their member numbers" {
-  files = adding(
-    fixture.files(),
-    moves: "105,Levi,1A,2010-01-01,2010-12-31\n104,LEVI,1a,2011-01-01,2011-12-31",
-  )
-  expect load(files).households.size == 5
-}
-
-test "bad apartments are refused" {
-  expect problems_in(adding(fixture.files(), apartments: "1a,40\n3A,0\n")) == [
-    "apartments.csv, line 5: apartment 1a is listed twice",
-    "apartments.csv, line 6: area has to be above 0 and below 100 million",
-  ]
-}
-
-test "bad moves are refused" {
-  moves = """
-    105,Park,1B,2026-03-31,2026-04-30
-    106,Diaz,9Z,2026-01-01,
-    107,Roux,1B,2026-05-02,2026-05-01
-    101,Miller,1B,2026-05-10,2026-05-11
-    108,Sato,2A,2030-01-01,
-    """
-  expect problems_in(adding(fixture.files(), moves: moves)) == [
-    "moves.csv, line 6: Okafor still has apartment 1B on 2026-03-31",
-    "moves.csv, line 7: apartment 9Z isn't in apartments.csv",
-    "moves.csv, line 8: moved_out is before moved_in",
-    "moves.csv, line 9: member 101 is named Müller in an earlier row",
-    "moves.csv, line 10: Levi still has apartment 2A on 2030-01-01",
-  ]
 }
 
 test "bad readings are refused" {
@@ -271,25 +239,6 @@ test "every row reaches its own record, with its own dates and figures" (seed: u
 
 // Chooses one of these numbers or its neighbor, since that's where a comparison would slip.
 fn near(numbers: [Int], choice: u8) -> Int { numbers[choice / 3 % numbers.size] + choice % 3 - 1 }
-
-test "one more stay is refused just if it shares a day with another" (
-  seed: u64,
-  start: u8,
-  end: u8,
-  is_open: Bool,
-) {
-  var made = generated.cooperative(seed)
-  stays = copy made.flats[0].tenancies
-  edges = [generated.first_read] + stays.flat_map(each => [each.first, each.last else each.first])
-  days = [near(edges, start), near(edges, end)].sorted()
-  last = if is_open { none } else { some(days[1]) }
-  made.flats[0].tenancies.push(Tenancy { member: 0, first: days[0], last })
-  forever = Int.max_value()
-  clashes =
-    stays.any(each => max(each.first, days[0]) <= min(each.last else forever, last else forever))
-  made.read_at_handovers(seed)
-  expect files_at_fault(made.files(seed)).join(" ") == if clashes { "moves.csv" } else { "" }
-}
 
 test "one more reading is refused just if it contradicts another" (seed: u64, when: u8, level: u8) {
   var made = generated.cooperative(seed)
@@ -473,42 +422,6 @@ test "a period can touch ten calendar years, and no more" {
   row = "B,Harbor Mutual,{each("Insurance", "Water")},{period},2000.00,"
   expect problems_in(adding(files, invoices: row))
     == ["invoices.csv, line 21: the period touches more than 10 calendar years. Check its dates"]
-}
-
-test "areas that couldn't be added up are refused" {
-  apartments = List.filled_by(20_000, number => "{number},99999999\n").join("")
-  invoices = "invoice,supplier,category,from,to,amount\nX,City Heat,Heating,2026-01-01,2026-12-31,1"
-  files = adding(Files { ..fixture.files(), invoices }, apartments: apartments)
-  expect problems_in(files)
-    == ["invoices.csv, line 2: the areas or readings are too large to add up"]
-}
-
-test "a group that no rule names is refused at each apartment that has it" {
-  expect problems_in(fixture.with_lift([("3A", "lfit")] + fixture.lift))
-    == ["apartments.csv, line 6: group lfit isn't the among of any row in rules.csv"]
-  expect problems_in(fixture.with_lift([("1A", "Roof + roof"), ("1B", "ROOF+lift")])) == [
-    "apartments.csv, line 2: group Roof isn't the among of any row in rules.csv",
-    "apartments.csv, line 3: group Roof isn't the among of any row in rules.csv",
-  ]
-}
-
-test "a group that no apartment has is refused at its rule" {
-  expect problems_in(fixture.with_lift([]))
-    == [`rules.csv, line 7: among is "lift", which isn't a group in apartments.csv`]
-}
-
-test "a group's name can't be blank" {
-  expect problems_in(fixture.with_lift([("1A", each("lift +", "+", "lift + + lift"))]))
-    == ["apartments.csv, line 2: groups has a + without a name on each side"]
-}
-
-test "groups match whatever their capitals and spaces" {
-  groups = [("1A", "Stair B"), ("2A", " lift+stair   b ")]
-  books = load(fixture.with_bylaws("Lift,equal,,,LIFT,\nStairs,area,,, STAIR  B,", "", groups))
-  expect books.apartments.map(each => each.groups.join("|"))
-    == ["Stair B", "", "lift|Stair B", "", "", ""]
-  expect books.categories[5..].map(each => each.rules[0].rows[0].measure.group() else "")
-    == ["lift", "Stair B"]
 }
 
 test "a meter needs readings only from its own group" {
