@@ -1,6 +1,6 @@
 // Builds the books from the clerk's five files, or lists what's wrong with them. Each file is read
 // by its own part, which has that file's tests beside it.
-part load/apartments, load/moves, load/readings, load/rules
+part load/apartments, load/moves, load/readings, load/rules, load/invoices
 
 import unicode { name_key }
 import ./books { BeforeFirstRule, Books, Heading, Household, UnreadHandover }
@@ -13,12 +13,6 @@ import ./pieces { NoRowLeft }
 import ./rules { Category, Rule, RuleRow, hundred_percent }
 import ./sharing { Among, Apartment, Area, Basis, Cost, Measure, counted_nothing }
 import ./sheet { Columns, Problem, Row, each_row }
-
-// While all the invoices together stay below this, no total or difference of totals can overflow.
-const max_turnover_cents = 1_000_000_000_000_000_000
-
-// An invoice's period that touches more calendar years than this is likely to be a slip.
-const max_years = 10
 
 // The text of each file.
 pub data Files { apartments: Text, moves: Text, readings: Text, rules: Text, invoices: Text }
@@ -64,106 +58,4 @@ type Ids = Map<Text, Size>
 fn look_up(ids: Ids, row: Row, column: Str, file: Str) -> Size {
   name = row.text(column)
   ids.get(name_key(name)) else fail row.problem("{column} {name} isn't in {file}")
-}
-
-fn add_invoices(edit books: Books, text: Str, apartment_ids: Ids, edit problems: List<Problem>) {
-  var category_ids = Ids()
-  for id, each in books.categories { category_ids[name_key(each.name)] = id }
-  columns = Columns {
-    needed: ["invoice", "supplier", "category", "from", "to", "amount"],
-    optional: ["description", "apartment"],
-  }
-
-  var seen = Set<(Text, Text)>(), turnover = 0
-
-  // Each missing reading, with the line of the first invoice that needs it.
-  var needed = Map<MissingReading, Int>()
-  each_row("invoices.csv", text, columns, edit problems, row => {
-    // This comes first, since such a comma also puts the later cells in the wrong columns.
-    row.refuse_amount_cut_short()
-    heading = Heading {
-      number: row.text("invoice"),
-      supplier: row.text("supplier"),
-      description: row.optional_text("description"),
-      category: look_up(category_ids, row, "category", "rules.csv"),
-      apartment: if row.optional_text("apartment").is_empty() {
-        none
-      } else {
-        some(books.apartments[look_up(apartment_ids, row, "apartment", "apartments.csv")].name)
-      },
-    }
-
-    period = read_period(row)
-    amount = row.number("amount", 2)
-    if not seen.add((name_key(heading.supplier), name_key(heading.number))) {
-      fail row.problem("invoice {heading.number} from {heading.supplier} is listed twice")
-    }
-
-    if amount.abs() > max_turnover_cents - turnover {
-      fail row.problem("the invoices are too large to add up")
-    }
-
-    turnover += amount.abs()
-    category = heading.category
-    books.add_invoice(heading, amount, period) catch refusal {
-      for missing in books.missing_readings(heading, Cost { amount, period }) {
-        _ = needed.get_or_insert(missing, row.line)
-      }
-
-      match refusal {
-        Unshared(unshared) => fail row.problem(explain(unshared, books.apartments))
-        NoRowLeft(part) => fail row.problem(explain_idle(part.period, period, books, category))
-        BeforeFirstRule(_) => fail row.problem(
-          "it starts on {date(period.first)}, before the first rule for {books.categories[category].name}"
-        )
-        UnreadHandover(_) => {}  // Its readings are listed below.
-      }
-    }
-  })
-
-  for missing, line in needed {
-    message = "apartment {books.apartments[missing.apartment].name} needs a {missing.meter} "
-      + "reading on {date(missing.day)}, the last day before it changed hands"
-    problems.push(Problem { file: "invoices.csv", line, message })
-  }
-
-  if books.invoices.is_empty() and problems.is_empty() {
-    problems.push(Problem { file: "invoices.csv", line: 2, message: "there are no invoices" })
-  }
-}
-
-fn read_period(row: Row) -> Period {
-  first = row.day("from")
-  last = row.day("to")
-  if last < first { fail row.problem("to is before from") }
-  if date(last).year - date(first).year + 1 > max_years {
-    fail row.problem("the period touches more than {max_years} calendar years. Check its dates")
-  }
-
-  Period { first, last }
-}
-
-const nothing_used = "nothing was used in this period, so there's nothing to share it by"
-
-// Names the part, unless its rule counted nothing in the rest of the period either.
-fn explain_idle(part: Period, whole: Period, books: Books, category: Size) -> Text {
-  rule = books.categories[category].rule_in(part.last_year()) else panic("its rows were tried")
-  if rule.rows.all(row => counted_nothing(row.measure, books.apartments, whole)) {
-    return nothing_used
-  }
-
-  "nothing was used in {part}, so there's nothing to share its {part.last_year()} part by"
-}
-
-fn explain(unshared: Unshared, apartments: [Apartment]) -> Text {
-  Unshared { reason, measure, period } = unshared
-  match reason {
-    :lacks_readings(at) => {
-      :by_meter(meter) = measure.basis else panic("only a meter has readings")
-      "apartment {apartments[at].name} needs a {meter} reading before {date(period.first)}, "
-        + "and one on or after {date(period.last)}"
-    }
-    :nothing_used => nothing_used
-    :too_large => "the areas or readings are too large to add up"
-  }
 }
