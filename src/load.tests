@@ -1,3 +1,5 @@
+// The helpers for all the tests of loading, and the tests that aren't about just one file. Those
+// that are stand beside its code, in load/.
 import csv
 import random
 import ./books { Invoice }
@@ -6,6 +8,11 @@ import ./generated { Paper, group_names, meter_names }
 import ./ledger { Ledger }
 import ./occupancy { Payer }
 import ./records { all_payers }
+
+const line_break = "a cell has a line break. Take it out, or the stray quote that caused it"
+
+const invoice_headings = "The headings allowed are invoice, supplier, category, from, to, amount, "
+  + "description, apartment. To keep a column of your own, begin its heading with #"
 
 // There are none if the files are accepted.
 fn problems_of(files: Files) -> List<Problem> {
@@ -25,6 +32,29 @@ fn files_at_fault(files: Files) -> List<Text> {
 fn places_at_fault(files: Files) -> List<Text> {
   Set.of(problems_of(files).map(problem => "{problem.file}:{problem.line}")).keys()
 }
+
+fn shares_of(invoice: Invoice) -> List<(Payer, Int)> {
+  invoice.parts[0].pieces[0].split.portions.flat_map(
+    portion => portion.shares.map(share => (share.payer, share.cents))
+  )
+}
+
+// What all the bills for 2026 come to, in cents.
+fn total_for_2026(files: Files) -> Int {
+  ledger = Ledger(load(files))
+  all_payers(ledger.books).sum(payer => ledger.bill_total(payer, 2026) else 0)
+}
+
+// What the sample's Okafors pay of a category for 2026, in cents.
+fn okafors_total(files: Files, category: Str) -> Int? {
+  ledger = Ledger(load(files))
+  household = try ledger.books.households.find_where(each => each.name == "The Okafors")
+  id = try ledger.books.categories.find_where(each => each.name == category)
+  ledger.category_total(:household(household), 2026, id)
+}
+
+// Chooses one of these numbers or its neighbor, since that's where a comparison would slip.
+fn near(numbers: [Int], choice: u8) -> Int { numbers[choice / 3 % numbers.size] + choice % 3 - 1 }
 
 // One of the files, opened so that a test can edit its cells. The first row has the headings.
 data Spreadsheet { files: Files, file: File, separator: csv.Separator, rows: List<List<Text>> }
@@ -50,10 +80,18 @@ fn Spreadsheet.saved(self) -> Files {
   with_text(@files, @file, writer.take_text())
 }
 
-fn shares_of(invoice: Invoice) -> List<(Payer, Int)> {
-  invoice.parts[0].pieces[0].split.portions.flat_map(
-    portion => portion.shares.map(share => (share.payer, share.cents))
-  )
+// Good files
+
+fn row_for(clause: generated.Clause) -> RuleRow {
+  basis: Basis = match clause.basis {
+    :equal => :equally
+    :area => :by_area
+    :meter(at) => :by_meter(meter_names[at])
+  }
+
+  among: Among = if clause.group is some(at) { :group(group_names[at]) } else { :everyone }
+  measure = Measure { basis, among }
+  RuleRow { measure, percent: clause.percent, unit: clause.unit }
 }
 
 test "the files can be in any order, and each invoice is shared by its category's rule" {
@@ -68,27 +106,6 @@ test "the files can be in any order, and each invoice is shared by its category'
     (:household(2), 10_700),
     (:household(0), 16_250),
   ]
-}
-
-test "an invoice isn't lost between two ditto marks" {
-  invoices = """
-    A,City Heat,Heating,2026-01-01,2026-06-30,100,"
-    B,City Heat,Heating,2026-07-01,2026-12-31,200,"
-    """
-  expect problems_in(adding(fixture.files(), invoices: invoices))
-    == ["invoices.csv, line 8: {line_break}"]
-}
-
-fn row_for(clause: generated.Clause) -> RuleRow {
-  basis: Basis = match clause.basis {
-    :equal => :equally
-    :area => :by_area
-    :meter(at) => :by_meter(meter_names[at])
-  }
-
-  among: Among = if clause.group is some(at) { :group(group_names[at]) } else { :everyone }
-  measure = Measure { basis, among }
-  RuleRow { measure, percent: clause.percent, unit: clause.unit }
 }
 
 test "every row reaches its own record, with its own dates and figures" (seed: u64, style: u64) {
@@ -139,8 +156,7 @@ test "every row reaches its own record, with its own dates and figures" (seed: u
   })
 }
 
-// Chooses one of these numbers or its neighbor, since that's where a comparison would slip.
-fn near(numbers: [Int], choice: u8) -> Int { numbers[choice / 3 % numbers.size] + choice % 3 - 1 }
+// A bad cell in any file
 
 test "a cell that's blank or makes no sense is refused at its line, and never skipped" {
   spoiled = each("", "?")
@@ -181,77 +197,16 @@ test "a name that refers to another file is refused at its line if it's misspell
     == [("{file.name}.csv", row + 1)]
 }
 
-test "whichever heading is misspelled, it's named, with those that are allowed" (
-  seed: u64,
-  choice: u8,
-) {
-  (file, allowed) = each(
-    (File.apartments, "apartment, area, groups"),
-    (File.moves, "member, name, apartment, moved_in, moved_out"),
-    (File.readings, "apartment, meter, date, reading"),
-    (File.rules, "category, shared_by, unit, percent, among, from_year"),
-    (File.invoices, "invoice, supplier, category, from, to, amount, description, apartment"),
-  )
-  made = generated.cooperative(seed, has_bylaws: true, has_charges: true)
-  var opened = Spreadsheet(made.files(seed), file)
-  column = choice % opened.rows[0].size
-  heading = copy opened.rows[0][column]
-  typed = Text(each("{heading}s", heading[1..], "x{heading}").trim())
-  if typed.starts_with("#") { return }  // It's still her own.
-  opened.rows[0][column] = typed
-  files = opened.saved()
-  expect places_at_fault(files) == ["{file.name}.csv:1"]
-  expect problems_in(files)
-      .count(problem => problem.contains("\"{typed}\"") and problem.contains(" are {allowed}. "))
-    == 1
+// Ditto marks and other quotes
+
+test "an invoice isn't lost between two ditto marks" {
+  invoices = """
+    A,City Heat,Heating,2026-01-01,2026-06-30,100,"
+    B,City Heat,Heating,2026-07-01,2026-12-31,200,"
+    """
+  expect problems_in(adding(fixture.files(), invoices: invoices))
+    == ["invoices.csv, line 8: {line_break}"]
 }
-
-test "more columns are accepted just if each is marked with # or is wholly blank" (seed: u64) {
-  file = each(File.all)
-  var rng = random.new(seed)
-  files = generated.cooperative(seed, has_bylaws: true, has_charges: true).files(seed)
-  var opened = Spreadsheet(files, file), is_allowed = true
-  edit rows = opened.rows
-  records = List.filled_by(rows.size, row => row).filter(row => rows[row].join("") != "")[1..]
-  for nth in 0..rng.between(1, 3) {
-    at = rng.between(0, rows[0].size)
-    for edit cells in rows { cells.insert(at, try rng.choice(["", " "])) }
-    heading = try rng.choice([Text(""), "", " ", "#{nth}", " # note {nth}", "note #{nth}"])
-    rows[0][at] = heading
-    if heading.starts_with("note") { is_allowed = false }
-    if rng.chance(0.5) { continue }
-
-    // A cell with no heading may even be alone in its row.
-    if heading.is_blank() and rows.size > 1 {
-      rows[rng.between(1, rows.size - 1)][at] = "paid"
-      is_allowed = false
-    } else if rng.choice(records) is some(row) {
-      rows[row][at] = "paid"
-    }
-  }
-
-  if is_allowed {
-    expect total_for_2026(opened.saved()) == total_for_2026(files)
-  } else {
-    expect places_at_fault(opened.saved()) == ["{file.name}.csv:1"]
-  }
-}
-
-// What all the bills for 2026 come to, in cents.
-fn total_for_2026(files: Files) -> Int {
-  ledger = Ledger(load(files))
-  all_payers(ledger.books).sum(payer => ledger.bill_total(payer, 2026) else 0)
-}
-
-// What the sample's Okafors pay of a category for 2026, in cents.
-fn okafors_total(files: Files, category: Str) -> Int? {
-  ledger = Ledger(load(files))
-  household = try ledger.books.households.find_where(each => each.name == "The Okafors")
-  id = try ledger.books.categories.find_where(each => each.name == category)
-  ledger.category_total(:household(household), 2026, id)
-}
-
-const line_break = "a cell has a line break. Take it out, or the stray quote that caused it"
 
 test "ditto marks and a missing last comma don't lose an invoice" {
   rows = """
@@ -285,8 +240,7 @@ test "a description in quotes can have commas and quotes, but no line break" {
   expect load(quoted).invoices[15].heading.description == `Gutters, 5" wide`
 }
 
-const invoice_headings = "The headings allowed are invoice, supplier, category, from, to, amount, "
-  + "description, apartment. To keep a column of your own, begin its heading with #"
+// Headings
 
 test "a misspelled or blank heading doesn't make the neighbors pay for one apartment's invoice" {
   (heading, mistake) = each(
@@ -300,6 +254,31 @@ test "a misspelled or blank heading doesn't make the neighbors pay for one apart
   expect okafors_total(replacing(files, :invoices, ",apartment", ",Apartment"), "Repairs") == 50_529
 }
 
+test "whichever heading is misspelled, it's named, with those that are allowed" (
+  seed: u64,
+  choice: u8,
+) {
+  (file, allowed) = each(
+    (File.apartments, "apartment, area, groups"),
+    (File.moves, "member, name, apartment, moved_in, moved_out"),
+    (File.readings, "apartment, meter, date, reading"),
+    (File.rules, "category, shared_by, unit, percent, among, from_year"),
+    (File.invoices, "invoice, supplier, category, from, to, amount, description, apartment"),
+  )
+  made = generated.cooperative(seed, has_bylaws: true, has_charges: true)
+  var opened = Spreadsheet(made.files(seed), file)
+  column = choice % opened.rows[0].size
+  heading = copy opened.rows[0][column]
+  typed = Text(each("{heading}s", heading[1..], "x{heading}").trim())
+  if typed.starts_with("#") { return }  // It's still her own.
+  opened.rows[0][column] = typed
+  files = opened.saved()
+  expect places_at_fault(files) == ["{file.name}.csv:1"]
+  expect problems_in(files)
+      .count(problem => problem.contains("\"{typed}\"") and problem.contains(" are {allowed}. "))
+    == 1
+}
+
 test "the clerk's own column has to be marked with #" {
   expect problems_in(with_column(fixture.sample(), :invoices, "remarks", "paid"))
     == ["invoices.csv, line 1: the heading \"remarks\" is unknown. {invoice_headings}"]
@@ -309,4 +288,35 @@ test "the clerk's own column has to be marked with #" {
 test "columns that are wholly blank are accepted" {
   files = replacing(fixture.sample(), :apartments, "\n", ",,\n")
   expect total_for_2026(files) == 1_429_511
+}
+
+test "more columns are accepted just if each is marked with # or is wholly blank" (seed: u64) {
+  file = each(File.all)
+  var rng = random.new(seed)
+  files = generated.cooperative(seed, has_bylaws: true, has_charges: true).files(seed)
+  var opened = Spreadsheet(files, file), is_allowed = true
+  edit rows = opened.rows
+  records = List.filled_by(rows.size, row => row).filter(row => rows[row].join("") != "")[1..]
+  for nth in 0..rng.between(1, 3) {
+    at = rng.between(0, rows[0].size)
+    for edit cells in rows { cells.insert(at, try rng.choice(["", " "])) }
+    heading = try rng.choice([Text(""), "", " ", "#{nth}", " # note {nth}", "note #{nth}"])
+    rows[0][at] = heading
+    if heading.starts_with("note") { is_allowed = false }
+    if rng.chance(0.5) { continue }
+
+    // A cell with no heading may even be alone in its row.
+    if heading.is_blank() and rows.size > 1 {
+      rows[rng.between(1, rows.size - 1)][at] = "paid"
+      is_allowed = false
+    } else if rng.choice(records) is some(row) {
+      rows[row][at] = "paid"
+    }
+  }
+
+  if is_allowed {
+    expect total_for_2026(opened.saved()) == total_for_2026(files)
+  } else {
+    expect places_at_fault(opened.saved()) == ["{file.name}.csv:1"]
+  }
 }
