@@ -4,15 +4,15 @@ import ./generated
 import ./ledger { Ledger }
 import ./load { Files, load }
 
-const down = "\x1b[B"
-const up = "\x1b[A"
-const escape = "\x1b"
+pub const down = "\x1b[B"
+pub const up = "\x1b[A"
+pub const escape = "\x1b"
 
-fn render(edit session: ui.Session, edit app: App) -> tui.Frame {
+pub fn render(edit session: ui.Session, edit app: App) -> tui.Frame {
   session.render((edit provider) => with ui.View = edit provider { show(edit app) })
 }
 
-fn frame_after(keys: Str, files: Files = fixture.files()) -> tui.Frame {
+pub fn frame_after(keys: Str, files: Files = fixture.files()) -> tui.Frame {
   var app = App(Ledger(load(files))), session = ui.Session.new((80, 24))
   _ = render(edit session, edit app)
   session.send_keys(keys, uses_alt: false)
@@ -20,219 +20,22 @@ fn frame_after(keys: Str, files: Files = fixture.files()) -> tui.Frame {
 }
 
 // Returns what's on the screen after these keys, without its rule, its blank lines and its help.
-fn screen_after(keys: Str, files: Files = fixture.files()) -> Text {
+pub fn screen_after(keys: Str, files: Files = fixture.files()) -> Text {
   lines = frame_after(keys, files).text().lines().map(line => Text(line.trim()))
   lines[..lines.size - 2]
     .filter(line => not line.is_empty() and not line.starts_with("─"))
     .join("\n")
 }
 
-test "it starts with every household's bill for the latest year" {
-  expect screen_after("") == """
-    Households 2026
-    Household        Member  Apartment       2025      2026     Change
-    Chen             103     1B                 –  1,152.57  +1,152.57
-    Levi             104     2A          1,700.00  2,155.83    +455.83
-    Müller           101     1A          1,100.00  1,408.34    +308.34
-    Okafor           102     1B          1,500.00    454.73  -1,045.27
-    The cooperative          empty ones         –    328.53    +328.53
-    Total                                4,300.00  5,500.00  +1,200.00
-    """
+// The figures in the last row of the table that these keys lead to.
+pub fn totals_after(keys: Str, files: Files) -> Text {
+  row = screen_after(keys, files).lines().map(line => Text(line)).last() else panic("it's blank")
+  row.trim_prefix("Total").words().list().join(" ")
 }
 
-test "a household opens to its categories" {
-  expect screen_after("{down}{down}\r") == """
-    Müller › 2026
-    Up 308.34 on 2025, led by Heating (+225.00).
-    Member 101, in 1A (50 m²) since 2020-05-01.
-    Category  Shared             2025      2026   Change
-    Heating   by floor area  1,000.00  1,225.00  +225.00
-    Water     by water used         –    150.00  +150.00
-    Internet  equally          100.00     33.34   -66.66
-    Total                    1,100.00  1,408.34  +308.34
-    """
-}
-
-test "a category opens to its invoices, for just the days that the household lived there" {
-  expect screen_after("{down}{down}{down}\r\r") == """
-    Okafor › 2026 › Heating
-    Shared by floor area. Down 1,003.49 on 2025.
-    The building's cost went from 4,000.00 to 4,900.00, which adds 315.00.
-    The share of it went from 35.0000% to 8.0920%, which takes off 1,318.49.
-    Invoice  Supplier   Apt  Days            Amount  Fraction  Charged
-    H-26     City Heat  1B   1 Jan–31 Mar  5,000.00   8.6301%   431.51
-    H-26c    City Heat  1B   1 Jan–31 Jan   -100.00  35.0000%   -35.00
-    Total                                                       396.51
-    """
-}
-
-test "going back returns to the row that was opened" {
-  frame = frame_after("{down}{down}\r{down}\r\x7f{escape}")
-  expect ui.highlighted_text(frame).contains("Müller")
-}
-
-test "there's no going back from the first page" { expect screen_after(escape) == screen_after("") }
-
-test "a charge shows its fraction, down to the leftover cent" {
-  expect screen_after("{down}{down}{down}\r\r\r") == """
-    Okafor › 2026 › Heating › H-26
-    Invoice H-26 from City Heat: District heating
-    5,000.00 for 2026-01-01 – 2026-12-31, shared by floor area
-    Days            Apartment 1B was lived in 2026-01-01 – 2026-03-31
-    This share      70 m² × 90 days = 6,300
-    Whole building  200 m² × 365 days = 73,000
-    Fraction        6,300 / 73,000 = 8.6301%
-    Exact share     5,000.00 × 6,300 / 73,000 = 431.506849…
-    All of 1B       5,000.00 × 25,550 / 73,000 = 1,750.00, charged as 1,750.00
-    Rounding        In whole cents it's 431.50. That leaves 2 cents over among
-    this apartment's shares, for the largest remainders, or the
-    first of equal ones. This share got one.
-    Charged         431.51
-    """
-}
-
-test "a metered charge says which levels were read, and which were estimated" {
-  files = adding(fixture.files(), invoices: "X,Waterworks,Water,2026-06-11,2026-12-31,553.32,")
-  estimated = screen_after("\r{down}\r{down}\r", files)
-  expect estimated.contains(
-    "Meter before    217.1, estimated for 2026-06-10 between the readings of 216.1"
-  )
-  expect estimated.contains("on 2026-05-31 and 237.5 on 2026-12-31")
-  screen = screen_after("\r{down}\r\r", files)
-  expect screen.contains("Meter before    216.1, read on 2026-05-31")
-  expect screen.contains("Meter after     237.5, read on 2026-12-31")
-  expect screen.contains("This share      21.4 m³") and screen.contains("Whole building  100 m³")
-  expect screen.contains("None is needed.") and screen.contains("Charged         107.00")
-}
-
-test "an equal share says that it missed the leftover cent" {
-  screen = screen_after("{down}\r{down}{down}\r\r")
-  expect screen.contains("3 apartments × 365 days = 1,095")
-  expect screen.contains("That leaves 1 cent over") and screen.contains("got none")
-}
-
-test "an invoice turns around to everyone who shared it" {
-  keys = "{down}{down}{down}\r\r{each("s", "\rs")}"
-  expect screen_after(keys) == """
-    Invoices 2026 › Heating › H-26
-    Invoice H-26 from City Heat: District heating
-    5,000.00 for 2026-01-01 – 2026-12-31, shared by floor area
-    A * marks a share that got a leftover cent.
-    Leftover cents go first among the apartments, and then within each.
-    Paid by          Apt  Days          m² × days   Fraction   Charged
-    Müller           1A   1 Jan–31 Dec  18,250.00   25.0000%  1,250.00
-    Okafor           1B   1 Jan–31 Mar   6,300.00    8.6301%    431.51  *
-    The cooperative  1B   1 Apr–31 May   4,270.00    5.8493%    292.46
-    Chen             1B   1 Jun–31 Dec  14,980.00   20.5205%  1,026.03  *
-    Levi             2A   1 Jan–31 Dec  29,200.00   40.0000%  2,000.00
-    Total                               73,000.00  100.0000%  5,000.00
-    """
-  expect ui.highlighted_text(frame_after(keys)).contains("Okafor")
-}
-
-test "an invoice leads on to the charge and the bill of anyone who shared it" {
-  expect screen_after("i\r{down}{down}\r")
-    .contains("Apartment 1B was empty 2026-04-01 – 2026-05-31")
-  expect screen_after("i\r{down}{down}b").starts_with("The cooperative › 2026\n")
-  expect screen_after("i\rbh") == screen_after("")
-}
-
-test "the year's invoices add up to what the bills do" {
-  expect screen_after("i") == """
-    Invoices 2026
-    Invoice  Supplier    Category  Period          Amount
-    H-26     City Heat   Heating   1 Jan–31 Dec  5,000.00
-    H-26c    City Heat   Heating   1 Jan–31 Jan   -100.00
-    W-26     Waterworks  Water     1 Jan–31 Dec    500.00
-    N-26     Fibernet    Internet  1 Jan–31 Dec    100.00
-    Total                                        5,500.00
-    """
-}
-
-test "a household is found by its name, member number or apartment" {
-  query = each("muller", "MÜL", "101", "1a", "1A mü")
-  expect screen_after("/{query}\r").starts_with("Müller › 2026")
-}
-
-test "a name is found without its accents, even those that are a part of the letter" {
-  (name, query) = each(
-    ("Søren", "soren"),
-    ("Łukasz", "lukasz"),
-    ("Yılmaz", "YILMAZ"),
-    ("Đặng", "dang"),
-    ("O’Brien", "o'brien"),
-  )
-  files = replacing(fixture.files(), :moves, "Levi", name)
-  expect screen_after("/{query}\r", files).starts_with("{name} › 2026")
-}
-
-test "a name's vowels aren't taken for accents" {
-  with_kang = replacing(fixture.files(), :moves, "Levi", "강문석")
-  files = replacing(with_kang, :moves, "Chen", "김민수")
-  expect screen_after("/김민수\r", files).starts_with("김민수 › 2026")
-}
-
-test "a search hides the other rows, and the total that includes them" {
-  expect screen_after("/1b") == """
-    Households 2026
-    Household        Member  Apartment       2025      2026     Change
-    Chen             103     1B                 –  1,152.57  +1,152.57
-    Okafor           102     1B          1,500.00    454.73  -1,045.27
-    2 of 5 found
-    """
-}
-
-test "the arrows choose among the rows that were found" {
-  expect screen_after("/1b{down}\r").starts_with("Okafor › 2026")
-}
-
-test "after a search, every row is back and the one that was found is selected" {
-  keys = "/1b{down}{each("", "\r")}{escape}"
-  expect screen_after(keys) == screen_after("")
-  expect ui.highlighted_text(frame_after(keys)).contains("Okafor")
-}
-
-test "letters in a search aren't commands, and there's nothing to open if nothing is found" {
-  expect screen_after("/qih\r").ends_with("0 of 5 found")
-}
-
-test "an invoice is found by its supplier" {
-  expect screen_after("i/waterworks\r").starts_with("Invoices 2026 › Water › W-26")
-}
-
-test "the first year has nothing to be compared with" {
-  expect screen_after("/levi\rp") == """
-    Levi › 2025
-    Member 104, in 2A (80 m²) since 2021-01-01.
-    Category  Shared             2025
-    Heating   by floor area  1,600.00
-    Internet  equally          100.00
-    Total                    1,700.00
-    """
-}
-
-test "changing the year keeps the selection, and stops at the first year and the last" {
-  expect screen_after("{down}p\r").starts_with("Levi › 2025")
-  expect screen_after("ppnn") == screen_after("")
-}
-
-test "the year of an invoice goes along to the bills that it leads to" {
-  expect screen_after("ip\rb").starts_with("Müller › 2025")
-}
-
-test "no keys on a screen of any size lose the selection" (
-  choices: List<u8>,
-  columns: u8,
-  rows: u8,
-) {
-  var app = App(Ledger(load(fixture.files()))), session = ui.Session.new((Int(columns), Int(rows)))
-  _ = render(edit session, edit app)
-  for choice in choices.first_items(60) {
-    events = session.active_events().filter(event => event is not :key(:char('q'), _))
-    session.send_event(events[choice % events.size])
-    _ = render(edit session, edit app)
-    expect app.visit.selected < max(app.visit.shown.value.size, 1)
-  }
+// The screen's words, wherever its lines happen to break.
+pub fn words_after(keys: Str, files: Files) -> Text {
+  screen_after(keys, files).words().list().join(" ")
 }
 
 test "what's charged is whole on 80 columns, beside a large invoice that crosses New Year" {
@@ -285,12 +88,6 @@ test "a household with very many stays still has its bill on the screen" {
 
 const premium = "P-27,Harbor Mutual,Insurance,2026-07-01,2027-06-30,2000.00,"
 
-// The figures in the last row of the table that these keys lead to.
-fn totals_after(keys: Str, files: Files) -> Text {
-  row = screen_after(keys, files).lines().map(line => Text(line)).last() else panic("it's blank")
-  row.trim_prefix("Total").words().list().join(" ")
-}
-
 test "a premium that crosses New Year is on each year's bills for that year's days" {
   files = adding(fixture.sample(), invoices: premium)
   expect screen_after("", files).starts_with("Households 2026\n")
@@ -314,11 +111,6 @@ test "a year's tables show its part of an invoice, marked as one" {
     P-27     Harbor Mutual  1B   1 Jul–31 Dec  part 1,008.22  18.1703%   183.20
     Total                                                                542.06
     """)
-}
-
-// The screen's words, wherever its lines happen to break.
-fn words_after(keys: Str, files: Files) -> Text {
-  screen_after(keys, files).words().list().join(" ")
 }
 
 test "who shared a part, and the working of a share, say how it follows from the whole invoice" {
@@ -420,15 +212,6 @@ test "the working of a part's share can be read to its end" {
   )
   keys = "i/w-9\r/nair\r{down.repeat(5)}"
   expect screen_after(keys, files).lines().last() is some(last) and last.starts_with("Charged")
-}
-
-test "who shared tells of the two rounds, which can star more shares than a working has cents" {
-  files = fixture.sample()
-  expect words_after("i/w-8206\r/okafor\r", files)
-    .contains("That leaves 5 cents over among the apartments")
-  screen = screen_after("i/w-8206\r", files)
-  expect screen.lines().count(line => line.ends_with("*")) == 6
-  expect screen.contains("Leftover cents go first among the apartments, and then within each.")
 }
 
 test "only a group's apartments share its invoice" {
@@ -602,16 +385,6 @@ test "an invoice is one row of its year, and who shared it has each piece and th
     The Haddads       3B   1 Mar–31 Mar    2,821.00  33.0009%   -16.50
     Total                                                      -100.01
     """
-}
-
-test "a search keeps the pieces' titles, and hides their totals" {
-  expect screen_after("pi/l-2\r/haddad", fixture.with_lift_credit()).ends_with("""
-    Piece 1, 50% equally
-    The Haddads       3B   1 Mar–31 Mar          31  16.6667%    -8.33
-    Piece 2, 50% by floor area among lift
-    The Haddads       3B   1 Mar–31 Mar    2,821.00  33.0009%   -16.50
-    2 of 10 found
-    """)
 }
 
 test "the arrows reach every share, and the title above the selected one is always its own" {
