@@ -2,9 +2,63 @@ import ./fixture { adding, all_read }
 import ./load { Files, load }
 import ./records { all_payers }
 
+// Positions in the fixture's small building.
 const heating = 0
 const muller = Payer.household(1)
 const chen = Payer.household(2)
+
+// Positions in the sample.
+const water = 1
+const repairs = 3
+const cleaning = 4
+const ingrid = Payer.household(0)
+const okafors = Payer.household(1)
+const hanna = Payer.household(4)
+const haddads = Payer.household(5)
+
+const water_over_new_year = "X,Waterworks,Water,2025-07-01,2026-06-30,1000.00,"
+
+// Returns the households' bills in their order, and then the cooperative's.
+fn bills_of(ledger: Ledger, year: Int) -> List<Int?> {
+  all_payers(ledger.books).map(payer => ledger.bill_total(payer, year))
+}
+
+// Adds an invoice to the sample. Returns each part's year and amount, and that member's share of
+// it.
+fn parts_of(row: Str, member: Str) -> List<(Int, Int, Int)> {
+  files = adding(fixture.sample(), invoices: "X,Supplier,{row},")
+  ledger = Ledger.new(load(files))
+  id = ledger.books.invoices.size - 1
+  invoice = ledger.books.invoices[id]
+  household =
+    ledger.books.households.find_where(each => each.member == member) else panic("it's a member")
+  invoice.parts.map(part => {
+    charges = ledger.charges(:household(household), part.year(), invoice.heading.category)
+    own = charges.filter(charge => charge.invoice == id).sum(charge => ledger.share(charge).cents)
+    (part.year(), part.cost.amount, own)
+  })
+}
+
+// Returns the amounts of an invoice's pieces in that year, and then that payer's shares of them.
+fn pieces_of(
+  files: Files,
+  number: Str,
+  year: Int,
+  payer: Payer = okafors,
+) -> (List<Int>, List<Int>) {
+  ledger = Ledger.new(load(files))
+  id = ledger.books.invoices.find_where(each => each.heading.number == number)
+    else panic("it's listed")
+  invoice = ledger.books.invoices[id]
+  which = invoice.find_part(year) else return ([], [])
+  own = ledger.charges(payer, year, invoice.heading.category).filter(charge => charge.invoice == id)
+  (
+    invoice.parts[which].pieces.map(piece => piece.cost.amount),
+    own.map(charge => ledger.share(charge).cents),
+  )
+}
+
+// Totals
 
 test "a bill is the sum of its categories, and a category of its charges" {
   ledger = Ledger.new(load(fixture.files()))
@@ -28,21 +82,7 @@ test "the bills of a year add up to its invoices" {
     and ledger.building_total(2024, heating) is none
 }
 
-// Adds an invoice to the sample. Returns each part's year and amount, and that member's share of
-// it.
-fn parts_of(row: Str, member: Str) -> List<(Int, Int, Int)> {
-  files = adding(fixture.sample(), invoices: "X,Supplier,{row},")
-  ledger = Ledger.new(load(files))
-  id = ledger.books.invoices.size - 1
-  invoice = ledger.books.invoices[id]
-  household =
-    ledger.books.households.find_where(each => each.member == member) else panic("it's a member")
-  invoice.parts.map(part => {
-    charges = ledger.charges(:household(household), part.year(), invoice.heading.category)
-    own = charges.filter(charge => charge.invoice == id).sum(charge => ledger.share(charge).cents)
-    (part.year(), part.cost.amount, own)
-  })
-}
+// Invoices that cross New Year
 
 test "an invoice is divided between its years by days, and each part is on its own year's bills" {
   expect parts_of("Insurance,2026-07-01,2027-06-30,2000.00", "106")
@@ -61,29 +101,7 @@ test "a credit note is divided between its years as an invoice is, with its sign
     == [(2025, -5001, -834), (2026, -5000, -833)]
 }
 
-const water = 1
-const okafors = Payer.household(1)
-const hanna = Payer.household(4)
-const haddads = Payer.household(5)
-
-// Returns the amounts of an invoice's pieces in that year, and then that payer's shares of them.
-fn pieces_of(
-  files: Files,
-  number: Str,
-  year: Int,
-  payer: Payer = okafors,
-) -> (List<Int>, List<Int>) {
-  ledger = Ledger.new(load(files))
-  id = ledger.books.invoices.find_where(each => each.heading.number == number)
-    else panic("it's listed")
-  invoice = ledger.books.invoices[id]
-  which = invoice.find_part(year) else return ([], [])
-  own = ledger.charges(payer, year, invoice.heading.category).filter(charge => charge.invoice == id)
-  (
-    invoice.parts[which].pieces.map(piece => piece.cost.amount),
-    own.map(charge => ledger.share(charge).cents),
-  )
-}
+// Rules of several rows
 
 test "a new rule shares its own year by percentages, and leaves the year before as it was" {
   files = fixture.with_bylaws(fixture.new_water_rule)
@@ -99,8 +117,6 @@ test "a credit note's pieces each go to their own apartments" {
   expect pieces_of(files, "L-2", 2025) == ([-5001, -5000], [-834])
   expect pieces_of(files, "L-2", 2025, haddads).1 == [-833, -1650]
 }
-
-const water_over_new_year = "X,Waterworks,Water,2025-07-01,2026-06-30,1000.00,"
 
 test "the rule for an invoice's first day divides it, and each year's rule shares its part" {
   files = fixture.with_bylaws(fixture.new_water_rule, water_over_new_year)
@@ -136,14 +152,7 @@ test "an invoice is divided by days if its meter counted nothing in the whole pe
   expect pieces_of(files, "X", 2027).0 == [2500] and pieces_of(files, "X", 2028).0 == [7500]
 }
 
-const repairs = 3
-const cleaning = 4
-const ingrid = Payer.household(0)
-
-// Returns the households' bills in their order, and then the cooperative's.
-fn bills_of(ledger: Ledger, year: Int) -> List<Int?> {
-  all_payers(ledger.books).map(payer => ledger.bill_total(payer, year))
-}
+// Invoices for one apartment
 
 test "an invoice that names an apartment is on that household's bill, and on no other" {
   ledger = Ledger.new(load(fixture.with_charges(fixture.sink)))

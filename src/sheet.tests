@@ -1,5 +1,8 @@
 import random
 
+const advice = "The headings allowed are name, amount, note. "
+  + "To keep a column of your own, begin its heading with #"
+
 // Returns the amounts that were read, in cents, and the problems.
 fn read_amounts(text: Str) -> (List<Int>, List<Text>) {
   var amounts = List<Int>(), problems = List<Problem>()
@@ -29,6 +32,20 @@ test "a number that could be misread is refused" {
   expect amounts.is_empty() and problems.size == 1
 }
 
+test "a date has to exist" {
+  var days = List<Day>(), problems = List<Problem>()
+  each_row(
+    "a.csv",
+    "on\n1970-01-03\n2026-02-29\n1/2/2026\n",
+    Columns { needed: ["on"] },
+    edit problems,
+    row => days.push(row.day("on")),
+  )
+  expect days == [2] and problems.map(problem => problem.line) == [3, 4]
+}
+
+test "no cell causes a panic" (cell: Text) { _ = read_amounts("name,amount\na,{cell}\n") }
+
 test "every bad row is reported with its line" {
   expect read_amounts("name,amount\na,\nb,1\nc,0.001\nd,1,2\n").1 == [
     "a.csv, line 2: amount is blank",
@@ -36,9 +53,6 @@ test "every bad row is reported with its line" {
     "a.csv, line 5: a row has a different number of cells than the header",
   ]
 }
-
-const advice = "The headings allowed are name, amount, note. "
-  + "To keep a column of your own, begin its heading with #"
 
 test "each column that has cells but no heading is reported once, at the first row" {
   expect read_amounts("\nname,,amount, , \na,,1,,\nb,x,2,,\n,,,y,\nc,x,3,y,\nd,,,,\n").1 == [
@@ -55,20 +69,6 @@ test "a missing column is reported once" {
   ]
   expect read_amounts("").1 == ["a.csv, line 1: the first row has no column named name or amount"]
 }
-
-test "a date has to exist" {
-  var days = List<Day>(), problems = List<Problem>()
-  each_row(
-    "a.csv",
-    "on\n1970-01-03\n2026-02-29\n1/2/2026\n",
-    Columns { needed: ["on"] },
-    edit problems,
-    row => days.push(row.day("on")),
-  )
-  expect days == [2] and problems.map(problem => problem.line) == [3, 4]
-}
-
-test "no cell causes a panic" (cell: Text) { _ = read_amounts("name,amount\na,{cell}\n") }
 
 test "two columns with one name are refused, since they could disagree" {
   (amounts, problems) = read_amounts("name,amount,{each("amount", " Amount")}\na,1,2\n")
