@@ -39,10 +39,10 @@ fn shares_of(invoice: Invoice) -> List<(Payer, Int)> {
   )
 }
 
-// What all the bills for 2026 come to, in cents.
-fn total_for_2026(files: Files) -> Int {
+// What all the bills for that year come to, in cents.
+fn total_for(year: Int, files: Files) -> Int {
   ledger = Ledger(load(files))
-  all_payers(ledger.books).sum(payer => ledger.bill_total(payer, 2026) else 0)
+  all_payers(ledger.books).sum(payer => ledger.bill_total(payer, year) else 0)
 }
 
 // What the sample's Okafors pay of a category for 2026, in cents.
@@ -106,6 +106,12 @@ test "the files can be in any order, and each invoice is shared by its category'
     (:household(2), 10_700),
     (:household(0), 16_250),
   ]
+}
+
+test "the cells can be separated by tabs" {
+  var files = fixture.sample()
+  for file in File.all { files = replacing(files, file, ",", "\t") }
+  expect total_for(2025, files) == 1_181_895 and total_for(2026, files) == 1_429_511
 }
 
 test "every row reaches its own record, with its own dates and figures" (seed: u64, style: u64) {
@@ -216,7 +222,7 @@ test "ditto marks and a missing last comma don't lose an invoice" {
   expect problems_in(adding(fixture.sample(), invoices: rows))
     == ["invoices.csv, line 20: {line_break}"]
   in_full = rows.replace("\"", "Bright Stairs").replace(",500.00", ",500.00,")
-  expect total_for_2026(adding(fixture.sample(), invoices: in_full)) == 1_485_511
+  expect total_for(2026, adding(fixture.sample(), invoices: in_full)) == 1_485_511
 }
 
 test "ditto marks don't charge the building's invoice to the next row's apartment" {
@@ -238,6 +244,17 @@ test "a description in quotes can have commas and quotes, but no line break" {
   expect problems_in(broken) == ["invoices.csv, line 17: {line_break}"]
   quoted = replacing(files, :invoices, "Gutters after the storm", `"Gutters, 5"" wide"`)
   expect load(quoted).invoices[15].heading.description == `Gutters, 5" wide`
+}
+
+test "after a quote that isn't closed, the rest of its file isn't read" {
+  var files = replacing(fixture.sample(), :invoices, "Plumbing,Repairs", "Plumbing,Repiars")
+  files =
+    replacing(files, :invoices, "C-251,Bright Stairs,Cleaning", "C-251,Bright Stairs,Claening")
+  files = replacing(files, :invoices, "Gutters", "\"Gutters")
+  expect problems_in(files) == [
+    "invoices.csv, line 7: category Repiars isn't in rules.csv",
+    "invoices.csv, line 17: a quote isn't closed",
+  ]
 }
 
 // Headings
@@ -282,12 +299,18 @@ test "whichever heading is misspelled, it's named, with those that are allowed" 
 test "the clerk's own column has to be marked with #" {
   expect problems_in(with_column(fixture.sample(), :invoices, "remarks", "paid"))
     == ["invoices.csv, line 1: the heading \"remarks\" is unknown. {invoice_headings}"]
-  expect total_for_2026(with_column(fixture.sample(), :invoices, "# remarks", "paid")) == 1_429_511
+  expect total_for(2026, with_column(fixture.sample(), :invoices, "# remarks", "paid")) == 1_429_511
+}
+
+test "two of the clerk's own columns can't have the same heading" {
+  paid = with_column(fixture.sample(), :invoices, "# paid")
+  expect problems_in(with_column(paid, :invoices, "# Paid"))
+    == ["invoices.csv, line 1: two columns have the same name"]
 }
 
 test "columns that are wholly blank are accepted" {
   files = replacing(fixture.sample(), :apartments, "\n", ",,\n")
-  expect total_for_2026(files) == 1_429_511
+  expect total_for(2026, files) == 1_429_511
 }
 
 test "more columns are accepted just if each is marked with # or is wholly blank" (seed: u64) {
@@ -315,7 +338,7 @@ test "more columns are accepted just if each is marked with # or is wholly blank
   }
 
   if is_allowed {
-    expect total_for_2026(opened.saved()) == total_for_2026(files)
+    expect total_for(2026, opened.saved()) == total_for(2026, files)
   } else {
     expect places_at_fault(opened.saved()) == ["{file.name}.csv:1"]
   }

@@ -5,22 +5,24 @@ import ./load { Files, load }
 
 pub const down = "\x1b[B"
 pub const up = "\x1b[A"
+pub const left = "\x1b[D"
+pub const right = "\x1b[C"
 pub const escape = "\x1b"
 
 pub fn render(edit session: ui.Session, edit app: App) -> tui.Frame {
   session.render((edit provider) => with ui.View = edit provider { show(edit app) })
 }
 
-pub fn frame_after(keys: Str, files: Files = fixture.files()) -> tui.Frame {
-  var app = App(Ledger(load(files))), session = ui.Session.new((80, 24))
+pub fn frame_after(keys: Str, files: Files = fixture.files(), columns: Int = 80) -> tui.Frame {
+  var app = App(Ledger(load(files))), session = ui.Session.new((columns, 24))
   _ = render(edit session, edit app)
   session.send_keys(keys, uses_alt: false)
   render(edit session, edit app)
 }
 
 // Returns what's on the screen after these keys, without its rule, its blank lines and its help.
-pub fn screen_after(keys: Str, files: Files = fixture.files()) -> Text {
-  lines = frame_after(keys, files).text().lines().map(line => Text(line.trim()))
+pub fn screen_after(keys: Str, files: Files = fixture.files(), columns: Int = 80) -> Text {
+  lines = frame_after(keys, files, columns).text().lines().map(line => Text(line.trim()))
   lines[..lines.size - 2]
     .filter(line => not line.is_empty() and not line.starts_with("─"))
     .join("\n")

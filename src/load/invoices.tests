@@ -21,7 +21,9 @@ test "bad invoices are refused" {
 
 test "there has to be an invoice" {
   files = Files { ..fixture.files(), invoices: "invoice,supplier,category,from,to,amount\n" }
-  expect load(files) fails Rejected { .. }
+  expect problems_in(files) == ["invoices.csv, line 2: there are no invoices"]
+  emptied = Files { ..fixture.sample(), invoices: fixture.sample().invoices.lines()[0] }
+  expect problems_in(emptied) == ["invoices.csv, line 2: there are no invoices"]
 }
 
 test "invoices that couldn't be added up are refused" {
@@ -145,7 +147,7 @@ test "a comma in an amount is blamed, and not the description that it pushed int
 test "an amount needs no point before words, and one with a point can come before a number" {
   cells = each("1460,3 gutters", "1460.00,4471")
   files = replacing(fixture.sample(), :invoices, "1460.00,Gutters after the storm", cells)
-  expect total_for_2026(files) == 1_429_511
+  expect total_for(2026, files) == 1_429_511
 }
 
 test "an amount that's typed with commas is billed in full or refused" (seed: u64, cents: i32) {
@@ -164,7 +166,7 @@ test "an amount that's typed with commas is billed in full or refused" (seed: u6
   if typed.has(',') {
     expect places_at_fault(files) == ["invoices.csv:2"]
   } else {
-    expect total_for_2026(files) == cents
+    expect total_for(2026, files) == cents
   }
 }
 
@@ -193,6 +195,6 @@ test "an amount needs a point just between commas, before a number that's only a
   if separator == "," and is_remark and is_number and not has_point {
     expect problems_in(files) == [cut_short(2, amount, cell.trim())]
   } else {
-    expect total_for_2026(files) == if sign == "-" { -146_000 } else { 146_000 }
+    expect total_for(2026, files) == if sign == "-" { -146_000 } else { 146_000 }
   }
 }

@@ -4,9 +4,21 @@ import ../app { App }
 import ../fixture { replacing }
 import ../ledger { Ledger }
 import ../load { load }
-import ../view { down, escape, frame_after, render, screen_after }
+import ../view { down, escape, frame_after, left, render, right, screen_after }
 
 // Moving
+
+test "the right arrow goes down a page, and the left one goes back" {
+  keys = "{right}{down}{right}"
+  screen = screen_after(keys, fixture.sample())
+  expect screen.starts_with("Hanna Müller › 2026 › Water\n")
+  expect screen.lines()
+      .last_items(3)
+      .map(line => line.words().list())
+      .map(words => "{words[0]} {words[words.size - 1]}")
+    == ["W-8206 94.18", "W-8619 113.99", "Total 208.17"]
+  expect screen_after("{keys}{left}{left}", fixture.sample()).starts_with("Households 2026\n")
+}
 
 test "going back returns to the row that was opened" {
   frame = frame_after("{down}{down}\r{down}\r\x7f{escape}")

@@ -17,6 +17,14 @@ test "what's charged is whole on 80 columns, beside a large invoice that crosses
   expect screen_after("pi/000417\r", files).contains(" 245,682.60")
 }
 
+test "a narrow bill leaves out its whole Shared column, and keeps its figures" {
+  lines = screen_after("/okafor\r", fixture.with_charges(fixture.sink), 50)
+    .lines()
+    .map(line => line.words().list().join(" "))
+  expect lines.has("Category 2025 2026 Change") and lines.has("Repairs 70.23 505.29 +435.06")
+  expect lines.last() == "Total 2,306.51 3,254.99 +948.48"
+}
+
 test "on 40 columns or more, no row runs off the screen, and each shows what it comes to" (
   seed: u64,
   extra_columns: u8,

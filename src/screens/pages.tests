@@ -1,7 +1,7 @@
 // What each page shows under plain rules, from the list of households down to a share's working.
 import extra/term_ui as ui
-import ../fixture { adding }
-import ../view { down, frame_after, screen_after, words_after }
+import ../fixture { adding, replacing, with_column }
+import ../view { down, frame_after, screen_after, totals_after, words_after }
 
 test "it starts with every household's bill for the latest year" {
   expect screen_after("") == """
@@ -29,6 +29,27 @@ test "a household opens to its categories" {
     """
 }
 
+test "the cooperative's bill says what it pays for" {
+  expect screen_after("/cooperative\r", fixture.sample()) == """
+    The cooperative › 2026
+    The cooperative pays for the days when an apartment is empty.
+    Category   Shared         2025      2026     Change
+    Heating    by floor area     –    649.37    +649.37
+    Water      by water used     –      8.44      +8.44
+    Insurance  by floor area     –    198.87    +198.87
+    Repairs    by floor area     –    178.70    +178.70
+    Cleaning   equally           –    171.39    +171.39
+    Total                        –  1,206.77  +1,206.77
+    """
+}
+
+test "a bill shows an area as it was read, even if a comma cut it short before a # column" {
+  floors = with_column(fixture.sample(), :apartments, "# floor")
+  files = replacing(floors, :apartments, "1A,48.5,", "1A,48,5")
+  expect screen_after("/ingrid\r", files).contains("1A (48 m²)")
+  expect totals_after("/ingrid\r", files).words().get(1) == "1,711.81"
+}
+
 test "the first year has nothing to be compared with" {
   expect screen_after("/levi\rp") == """
     Levi › 2025
@@ -38,6 +59,17 @@ test "the first year has nothing to be compared with" {
     Internet  equally          100.00
     Total                    1,700.00
     """
+}
+
+test "a year with no invoices isn't compared with, and p passes over it" {
+  premium = "P-2028,Harbor Mutual,Insurance,2028-01-01,2028-12-31,2100.00,"
+  files = adding(fixture.sample(), invoices: premium)
+  words = words_after("", files)
+  expect words.starts_with("Households 2028 Household Member Apartment 2028 Hanna")
+  expect words.contains("The Okafors 102 1B 381.58 ")
+  expect words.ends_with("The cooperative empty ones 381.58 Total 2,100.00")
+  expect screen_after("p", files).starts_with("Households 2026\n")
+  expect totals_after("p", files) == "11,818.95 14,295.11 +2,476.16"
 }
 
 test "a category opens to its invoices, for just the days that the household lived there" {
