@@ -14,12 +14,12 @@ pub Problem is Shown {
   fn text(self) -> Text { "{@file}, line {@line}: {@message}" }
 }
 
-// `names` has the columns in the file's order.
+// `names` has the columns in the file's order, and there's a cell for each.
 pub type Row {
-  file: Text,
+  file: Str,
   pub readonly line: Int,
   names: [Text],
-  cells: Map<Text, Text>,
+  cells: List<Text>,
   separator: csv.Separator,
 }
 
@@ -38,48 +38,108 @@ pub fn each_row(
   edit problems: List<Problem>,
   handle: fn(Row) fails Problem,
 ) {
+  var sheet = Sheet(file, text, columns)
+  while sheet.next_cells() is some(cells) {
+    row = Row {
+      file,
+      line: sheet.reader.line,
+      names: sheet.names,
+      cells,
+      separator: sheet.separator,
+    }
+
+    handle(row) catch problem { sheet.problems.push(problem) }
+  }
+
+  problems.append(sheet.problems)
+}
+
+// A file that's being read, with its problems so far. It judges how the file is laid out, and knows
+// nothing of what the cells mean.
+type Sheet {
+  file: Str,
+  columns: read Columns,
+  separator: csv.Separator,
+  reader: csv.Reader,
+
+  // The first row's line, and the `name_key` of each of its headings.
+  headings_line: Int = 1,
+  names: List<Text> = [],
+
+  // The positions of the columns with no heading that have been listed as a problem.
+  listed_strays: Set<Int> = Set(),
+
+  problems: List<Problem> = [],
+  has_stopped: Bool = false,
+}
+
+// Reads as far as the headings.
+fn Sheet.new(file: Str, text: Str, columns: Columns) -> Sheet {
   separator = csv.guess_separator(text)
 
   // A reader with names would stop at a row's length, before its line breaks were seen.
-  var reader = csv.reader(text, separator)
-  {
-    _ = reader.next()
-    first_line = reader.line
-    mistakes = columns.mistakes_in(reader.row)
-    problems.append(mistakes.map(message => Problem { file, line: first_line, message }))
-    if not mistakes.is_empty() { return }
-    names = reader.row.map(heading => unicode.name_key(heading))
-    unheaded = List.filled_by(names.size, at => at).filter(at => names[at].is_empty())
-    var reported = Set<Int>()
-    while reader.next() {
-      if has_line_break(reader.row) {
-        problems.push(Problem { file, line: reader.line, message: line_break })
-        continue
-      }
+  var sheet = Sheet { file, columns, separator, reader: csv.reader(text, separator) }
+  sheet.read_headings()
+  sheet
+}
 
-      if reader.row.size != names.size {
-        fail csv.ParseError { line: reader.line, kind: :wrong_cell_count }
-      }
+fn Sheet.read_headings(edit self) {
+  _ = @advance()  // An empty file lacks every heading.
+  if @has_stopped { return }
+  @headings_line = @reader.line
+  @names = @reader.row.map(heading => unicode.name_key(heading))
+  for mistake in @columns.mistakes_in(@reader.row) { @stop(mistake) }
+}
 
-      strays = unheaded.filter(at => not tidy(reader.row[at]).is_empty())
-      for at in strays {
-        if not reported.add(at) { continue }
-        mistake = "column {at + 1} has no heading, but isn't blank at line {reader.line}"
-        problems.push(Problem { file, line: first_line, message: columns.with_advice(mistake) })
-      }
-
-      var cells = Map<Text, Text>()
-      for at, name in names { cells[name] = tidy(reader.row[at]) }
-      if not strays.is_empty() or cells.all((_, cell) => cell.is_empty()) { continue }
-      handle(Row { file, line: reader.line, names, cells, separator }) catch problem {
-        problems.push(problem)
-      }
+// Returns the cells of the next row that's well formed and isn't blank.
+fn Sheet.next_cells(edit self) -> List<Text>? {
+  while @advance() {
+    if has_line_break(@reader.row) {
+      @list(@reader.line, line_break)
+    } else if @reader.row.size != @names.size {
+      @stop("{csv.ErrorKind.wrong_cell_count.message()}")
+    } else {
+      cells = @reader.row.map(cell => tidy(cell))
+      if not @list_strays(cells) and cells.any(cell => not cell.is_empty()) { return cells }
     }
-  } catch e {
-    // Only a line break in a cell can take a row past the line where it began.
-    message = if e.line > reader.line { Text(line_break) } else { "{e.kind.message()}" }
-    problems.push(Problem { file, line: reader.line, message })
   }
+
+  none
+}
+
+// Moves the reader to the next row. Returns false if there's none, or if reading has stopped.
+fn Sheet.advance(edit self) -> Bool {
+  if @has_stopped { return false }
+  @reader.next() catch e {
+    // Only a line break in a cell can take a row past the line where it began.
+    @stop(if e.line > @reader.line { Text(line_break) } else { "{e.kind.message()}" })
+    false
+  }
+}
+
+// A stray is a cell that's filled in under a blank heading. Lists each column's first, and returns
+// whether this row has any.
+fn Sheet.list_strays(edit self, cells: [Text]) -> Bool {
+  var has_any = false
+  for at, cell in cells {
+    if cell.is_empty() or not @names[at].is_empty() { continue }
+    has_any = true
+    if not @listed_strays.add(at) { continue }
+    mistake = "column {at + 1} has no heading, but isn't blank at line {@reader.line}"
+    @list(@headings_line, @columns.with_advice(mistake))
+  }
+
+  has_any
+}
+
+fn Sheet.list(edit self, line: Int, message: Str) {
+  @problems.push(Problem { file: @file, line, message })
+}
+
+// Lists a problem at the reader's row, and leaves the rest of the file unread.
+fn Sheet.stop(edit self, message: Str) {
+  @list(@reader.line, message)
+  @has_stopped = true
 }
 
 // Says what's wrong with a file's first row. A blank heading is judged by the cells below it.
@@ -123,7 +183,10 @@ fn has_line_break(cells: [Text]) -> Bool { cells.any(cell => cell.has('\n') or c
 pub fn Row.problem(self, message: Str) -> Problem { Problem { file: @file, line: @line, message } }
 
 // Returns the cell, which is empty if the file has no such column.
-pub fn Row.optional_text(self, column: Str) -> Text { @cells.get(column) else "" }
+pub fn Row.optional_text(self, column: Str) -> Text {
+  at = @names.find(column) else return ""
+  @cells[at]
+}
 
 pub fn Row.text(self, column: Str) -> Text {
   cell = @optional_text(column)
