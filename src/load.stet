@@ -12,7 +12,7 @@ import ./parts { Unshared }
 import ./pieces { NoRowLeft }
 import ./rules { Category, Rule, RuleRow, hundred_percent }
 import ./sharing { Among, Apartment, Area, Basis, Cost, Measure, counted_nothing }
-import ./sheet { Columns, Problem, Row, each_row }
+import ./sheet { Columns, Problem, Row, each_row, is_clerks_own }
 
 // The text of each file.
 pub data Files { apartments: Text, moves: Text, readings: Text, rules: Text, invoices: Text }

@@ -168,7 +168,7 @@ fn Columns.with_advice(self, mistake: Str) -> Text {
     + "To keep a column of your own, begin its heading with #"
 }
 
-fn is_clerks_own(column: Str) -> Bool { column.starts_with("#") }
+pub fn is_clerks_own(column: Str) -> Bool { column.starts_with("#") }
 
 // Takes out extra spaces. Most cells have no space at all, and are much quicker to copy.
 fn tidy(cell: Str) -> Text {
@@ -227,20 +227,13 @@ pub fn Row.number(self, column: Str, places: Size) -> Int {
   if cell.starts_with("-") { -units } else { units }
 }
 
-// Between commas, 1,460.00 is two cells, and nothing else would notice the second in a description
-// or in a column of the clerk's own.
-pub fn Row.refuse_amount_cut_short(self) {
-  amount = @optional_text("amount")
-  if @separator != ',' or not is_digits(amount.trim_prefix("-")) { return }
-  at = @names.find("amount") else panic("it has a cell")
-  next = @names.get(at + 1) else return
-  cell = @optional_text(next)
-  if (next == "description" or is_clerks_own(next)) and split_number(cell, ".") is not none {
-    fail @problem(
-      "amount is \"{amount}\" and the next cell is \"{cell}\", so a comma may have cut it short. "
-        + "Write the amount like 1460.00"
-    )
-  }
+// Between commas, 1,460.00 is two cells. Returns the next column, if this one has a number with no
+// point, and that one has what could be the rest of it.
+pub fn Row.possible_spill(self, column: Str) -> Text? {
+  at = try @names.find(column)
+  if @separator != ',' or not is_digits(@cells[at].trim_prefix("-")) { return none }
+  next = try @cells.get(at + 1)
+  if split_number(next, ".") is none { none } else { @names[at + 1] }
 }
 
 // Returns the digits before and after the decimal mark, or none if it isn't a number.

@@ -21,7 +21,7 @@ fn add_invoices(edit books: Books, text: Str, apartment_ids: Ids, edit problems:
   var needed = Map<MissingReading, Int>()
   each_row("invoices.csv", text, columns, edit problems, row => {
     // This comes first, since such a comma also puts the later cells in the wrong columns.
-    row.refuse_amount_cut_short()
+    refuse_amount_cut_short(row)
     heading = Heading {
       number: row.text("invoice"),
       supplier: row.text("supplier"),
@@ -71,6 +71,17 @@ fn add_invoices(edit books: Books, text: Str, apartment_ids: Ids, edit problems:
   if books.invoices.is_empty() and problems.is_empty() {
     problems.push(Problem { file: "invoices.csv", line: 2, message: "there are no invoices" })
   }
+}
+
+// Nothing else would notice the rest of an amount in a description, or in a column of the clerk's
+// own.
+fn refuse_amount_cut_short(row: Row) {
+  next = row.possible_spill("amount") else return
+  if next != "description" and not is_clerks_own(next) { return }
+  fail row.problem(
+    "amount is \"{row.text("amount")}\" and the next cell is \"{row.text(next)}\", "
+      + "so a comma may have cut it short. Write the amount like 1460.00"
+  )
 }
 
 fn read_period(row: Row) -> Period {
