@@ -30,14 +30,14 @@ pub data Columns { needed: List<Text>, optional: List<Text> = [] }
 
 // Calls `handle` with each row that isn't blank. It goes on after a row fails, so that the clerk
 // hears of all her mistakes at once, and stops only where the headings are wrong or the text isn't
-// CSV.
+// CSV. Returns whether `handle` saw every row, which it didn't if one was badly laid out.
 pub fn each_row(
   file: Str,
   text: Str,
   columns: Columns,
   edit problems: List<Problem>,
   handle: fn(Row) fails Problem,
-) {
+) -> Bool {
   var sheet = Sheet(file, text, columns)
   while sheet.next_cells() is some(cells) {
     row = Row {
@@ -52,6 +52,7 @@ pub fn each_row(
   }
 
   problems.append(sheet.problems)
+  sheet.is_well_formed
 }
 
 // A file that's being read, with its problems so far. It judges how the file is laid out, and knows
@@ -70,6 +71,7 @@ type Sheet {
   listed_strays: Set<Int> = Set(),
 
   problems: List<Problem> = [],
+  is_well_formed: Bool = true,
   has_stopped: Bool = false,
 }
 
@@ -132,7 +134,9 @@ fn Sheet.list_strays(edit self, cells: [Text]) -> Bool {
   has_any
 }
 
+// Lists a problem in the layout, which keeps some row from being read.
 fn Sheet.list(edit self, line: Int, message: Str) {
+  @is_well_formed = false
   @problems.push(Problem { file: @file, line, message })
 }
 

@@ -6,7 +6,7 @@ const advice = "The headings allowed are name, amount, note. "
 // Returns the amounts that were read, in cents, and the problems.
 fn read_amounts(text: Str) -> (List<Int>, List<Text>) {
   var amounts = List<Int>(), problems = List<Problem>()
-  each_row(
+  _ = each_row(
     "a.csv",
     text,
     Columns { needed: ["name", "amount"], optional: ["note"] },
@@ -34,7 +34,7 @@ test "a number that could be misread is refused" {
 
 test "a date has to exist" {
   var days = List<Day>(), problems = List<Problem>()
-  each_row(
+  _ = each_row(
     "a.csv",
     "on\n1970-01-03\n2026-02-29\n1/2/2026\n",
     Columns { needed: ["on"] },
@@ -60,6 +60,23 @@ test "each column that has cells but no heading is reported once, at the first r
     "a.csv, line 2: column 4 has no heading, but isn't blank at line 5. {advice}",
     "a.csv, line 7: amount is blank",
   ]
+}
+
+test "it says whether every row was handled, whatever became of each" {
+  (rows, is_every_row) = each(
+    ("a,1,\n,,\nb,?,", true),
+    ("a,1,\nb,2,stray", false),
+    ("a,1,\n\"b\nc\",2,", false),
+    ("a,1,\nb,2", false),
+    ("a,1,\n\"b,2,", false),
+  )
+  var problems = List<Problem>()
+  columns = Columns { needed: ["name", "amount"] }
+  expect is_every_row == each_row("a.csv", "name,amount,\n{rows}", columns, edit problems, row => {
+    _ = row.number("amount", 2)
+  })
+
+  expect problems.size == 1
 }
 
 test "a missing column is reported once" {
@@ -108,7 +125,7 @@ test "whatever quotes are typed, each line is read as a row or a problem is list
   text = rows.map(row => row.join(separator)).join(each("\n", "\r\n"))
   optional = List.filled_by(width, at => "column {at}") + ["pipe"]
   columns = Columns { needed: [], optional }
-  each_row("a.csv", text, columns, edit problems, row => lines.push(row.line))
+  _ = each_row("a.csv", text, columns, edit problems, row => lines.push(row.line))
   filled = List.filled_by(rows.size - 1, at => at + 2).filter(line => rows[line - 1] != [""])
   expect not problems.is_empty() or lines == filled
 }
@@ -141,7 +158,7 @@ test "a row is refused just if a cell has a line break, once, at the line where 
   }
 
   var lines = List<Int>(), problems = List<Problem>()
-  each_row("a.csv", text, Columns { needed: names }, edit problems, row => lines.push(row.line))
+  _ = each_row("a.csv", text, Columns { needed: names }, edit problems, row => lines.push(row.line))
   expect lines == whole and problems.map(problem => problem.line) == broken
 }
 

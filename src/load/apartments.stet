@@ -11,7 +11,7 @@ fn read_apartments(
   var apartments = List<Apartment>(), ids = Ids(), memberships = List<Membership>()
   var spellings = Map<Text, Text>()
   columns = Columns { needed: ["apartment", "area"], optional: ["groups"] }
-  each_row("apartments.csv", text, columns, edit problems, row => {
+  _ = each_row("apartments.csv", text, columns, edit problems, row => {
     name = row.text("apartment")
     area = Area.of(row.number("area", 2))
       else fail row.problem("area has to be above 0 and below 100 million")

@@ -19,7 +19,7 @@ fn add_invoices(edit books: Books, text: Str, apartment_ids: Ids, edit problems:
 
   // Each missing reading, with the line of the first invoice that needs it.
   var needed = Map<MissingReading, Int>()
-  each_row("invoices.csv", text, columns, edit problems, row => {
+  _ = each_row("invoices.csv", text, columns, edit problems, row => {
     // This comes first, since such a comma also puts the later cells in the wrong columns.
     refuse_amount_cut_short(row)
     heading = Heading {

@@ -9,7 +9,7 @@ fn read_moves(
   edit problems: List<Problem>,
 ) -> (List<Household>, List<Move>) {
   var households = List<Household>(), ids = Ids(), moves = List<Move>()
-  each_row(
+  _ = each_row(
     "moves.csv",
     text,
     Columns { needed: ["member", "name", "apartment", "moved_in", "moved_out"] },

@@ -13,7 +13,7 @@ fn read_readings(
 ) -> List<ListedReading> {
   var listed = List<ListedReading>(), dates = Map<(Size, Text), List<ListedDate>>()
   columns = Columns { needed: ["apartment", "meter", "date", "reading"] }
-  each_row("readings.csv", text, columns, edit problems, row => {
+  _ = each_row("readings.csv", text, columns, edit problems, row => {
     apartment = look_up(apartment_ids, row, "apartment", "apartments.csv")
     meter = name_key(row.text("meter"))
     day = row.day("date")

@@ -14,13 +14,12 @@ data ListedRow {
 fn read_rules(text: Str, apartments: [Apartment], edit problems: List<Problem>) -> List<ListedRow> {
   groups = Map.of(apartments.flat_map(each => each.groups), group => (name_key(group), group))
   var listed = List<ListedRow>(), refused = List<Text>()
-  earlier_problems = problems.size
   columns = Columns {
     needed: ["category", "shared_by"],
     optional: ["unit", "percent", "among", "from_year"],
   }
 
-  each_row("rules.csv", text, columns, edit problems, row => {
+  saw_every_row = each_row("rules.csv", text, columns, edit problems, row => {
     listed.push(read_rule_row(row, apartments, groups) catch problem {
       refused.push(name_key(row.optional_text("category")))
       fail problem
@@ -29,7 +28,7 @@ fn read_rules(text: Str, apartments: [Apartment], edit problems: List<Problem>) 
 
   // Without a refused row, its rule's total would be a false alarm. So its category's other rows
   // are left out, and all rows are if there's no telling which category that was.
-  if refused.has("") or problems.size > earlier_problems + refused.size { return [] }
+  if not saw_every_row or refused.has("") { return [] }
   listed.filter(each => not refused.has(name_key(each.category)))
 }
 
