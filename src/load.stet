@@ -27,9 +27,7 @@ pub fn load(files: Files) -> Books {
   reject_if_any(problems)
   (households, moves) = read_moves(files.moves, apartment_ids, edit problems)
   occupancies = place_moves(moves, listed, households, edit problems)
-  readings = read_readings(files.readings, apartment_ids, edit problems)
-  meter_lines = first_line_of_each_meter(readings)
-  apartments = place_readings(readings, listed, edit problems)
+  (apartments, meter_lines) = read_meters(files.readings, listed, apartment_ids, edit problems)
   reject_if_any(problems)
   rule_rows = read_rules(files.rules, apartments, edit problems)
   categories = gather_categories(rule_rows, edit problems)

@@ -4,41 +4,59 @@ part of load
 // A reading whose year is further than this after its meter's previous one is likely to be a slip.
 const max_years_between_readings = 10
 
-data ListedReading { line: Int, apartment: Size, meter: Text, reading: Reading }
+// A row of readings.csv. `level` is none if that was refused.
+data ListedReading { line: Int, apartment: Size, meter: Text, day: Day, level: Size? }
+
+// Returns the apartments with their meters, and the first line that names each meter.
+fn read_meters(
+  text: Str,
+  take apartments: List<Apartment>,
+  apartment_ids: Ids,
+  edit problems: List<Problem>,
+) -> (List<Apartment>, Map<Text, Int>) {
+  var listed = read_readings(text, apartment_ids, edit problems)
+  meter_lines = first_line_of_each_meter(listed)
+  listed.sort_by_int(each => each.day)
+  refuse_late_readings(listed, edit problems)
+  (place_readings(listed, apartments, edit problems), meter_lines)
+}
 
 fn read_readings(
   text: Str,
   apartment_ids: Ids,
   edit problems: List<Problem>,
 ) -> List<ListedReading> {
-  var listed = List<ListedReading>(), dates = Map<(Size, Text), List<ListedDate>>()
+  var listed = List<ListedReading>()
   columns = Columns { needed: ["apartment", "meter", "date", "reading"] }
   _ = each_row("readings.csv", text, columns, edit problems, row => {
-    apartment = look_up(apartment_ids, row, "apartment", "apartments.csv")
-    meter = name_key(row.text("meter"))
-    day = row.day("date")
+    // It's kept even if its level is refused, or the meter's next reading could seem too late.
+    listed.push(ListedReading {
+      line: row.line,
+      apartment: look_up(apartment_ids, row, "apartment", "apartments.csv"),
+      meter: name_key(row.text("meter")),
+      day: row.day("date"),
+      level: none,
+    })
 
-    // The date counts even if the level is refused, or the next reading could seem too late.
-    dates.get_or_insert((apartment, meter), []).push(ListedDate { line: row.line, day })
     level = Size.of(row.number("reading", 3)) else fail row.problem("reading is negative")
-    listed.push(ListedReading { line: row.line, apartment, meter, reading: Reading { day, level } })
+    listed[listed.size - 1].level = level
   })
 
-  for _, own in dates { refuse_late_readings(own, edit problems) }
   listed
 }
 
-data ListedDate { line: Int, day: Day }
-
-// `dates` are one meter's. A slip in a year would spread its use over years that have no invoices.
-fn refuse_late_readings(dates: [ListedDate], edit problems: List<Problem>) {
-  in_order = dates.sorted_by(each => each.day)
-  for at in 1..in_order.size {
-    (previous, later) = (date(in_order[at - 1].day), date(in_order[at].day))
+// A slip in a year would spread a meter's use over years that have no invoices. `listed` is in
+// order of its days.
+fn refuse_late_readings(listed: [ListedReading], edit problems: List<Problem>) {
+  var latest = Map<(Size, Text), Day>()
+  for each in listed {
+    edit day = latest.get_or_insert((each.apartment, each.meter), each.day)
+    (previous, later) = (date(day), date(each.day))
+    day = each.day
     if later.year - previous.year <= max_years_between_readings { continue }
     message = "the year of {later} is more than {max_years_between_readings} after that of this "
       + "meter's previous reading, on {previous}. Check both dates"
-    problems.push(Problem { file: "readings.csv", line: in_order[at].line, message })
+    problems.push(Problem { file: "readings.csv", line: each.line, message })
   }
 }
 
@@ -49,16 +67,16 @@ fn first_line_of_each_meter(readings: [ListedReading]) -> Map<Text, Int> {
 }
 
 spec fn ListedReading.is_of(self, apartment: Int, meter: Text, reading: Reading) -> Bool {
-  @apartment == apartment and @meter == meter and @reading == reading
+  @apartment == apartment and @meter == meter and @day == reading.day and @level == reading.level
 }
 
 spec fn has_reading(apartment: Apartment, name: Text, reading: Reading) -> Bool {
   apartment.meters.get(name) is some(meter) and meter.readings.has(reading)
 }
 
-// Returns the apartments with their meters.
+// Returns the apartments with their meters. `listed` is in order of its days.
 fn place_readings(
-  take listed: List<ListedReading>,
+  listed: [ListedReading],
   take apartments: List<Apartment>,
   edit problems: List<Problem>,
 ) -> List<Apartment> {
@@ -74,12 +92,11 @@ fn place_readings(
       every name: Text, reading: Reading {
         has_reading(result[at], name, reading)
           == (has_reading((old apartments)[at], name, reading)
-            or (old listed).any(each => each.is_of(at, name, reading)))
+            or listed.any(each => each.is_of(at, name, reading)))
       }
     }
   }
 
-  listed.sort_by_int(each => each.reading.day)
   for done, each in listed {
     invariant if problems.size == (old problems).size {
       every at in 0..apartments.size {
@@ -91,10 +108,11 @@ fn place_readings(
       }
     }
 
+    level = each.level else continue
     edit meter = apartments[each.apartment].meters.get_or_insert(each.meter, Meter.new())
-    meter.add(each.reading) catch conflict {
+    meter.add(Reading { day: each.day, level }) catch conflict {
       message = match conflict {
-        :same_day => "this meter has two readings on {date(each.reading.day)}"
+        :same_day => "this meter has two readings on {date(each.day)}"
         :runs_backward(earlier) => "reading is lower than this meter's on {date(earlier.day)}"
       }
 
