@@ -192,15 +192,15 @@ pub fn category(ledger: Ledger, payer: Payer, year: Int, id: Size) -> Page {
     piece = ledger.piece(charge)
     share = ledger.share(charge)
     cells: List<Text> = [
-      invoice.heading.number,
-      invoice.heading.supplier,
+      invoice.details.number,
+      invoice.details.supplier,
       books.apartments[charge.apartment].name,
       short_period(share.period),
       "{display.part_mark(invoice)} {money(piece.cost.amount)}".trim(),
       percent(share.weight, piece.split.whole),
       money(share.cents),
     ]
-    section: Section? = if invoice.heading.apartment is some(name) {
+    section: Section? = if invoice.details.apartment is some(name) {
       Section { title: "Charged {display.alone(name)}" }
     } else if has_pieces {
       Section { title: display.rule_row(piece.row) }

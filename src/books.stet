@@ -15,7 +15,7 @@ pub data Household { member: Text, name: Text }
 
 // What's written on an invoice, apart from its cost. If it's charged to one apartment alone,
 // `apartment` is that one's name, as the list of apartments spells it.
-pub data Heading {
+pub data Details {
   number: Text,
   supplier: Text,
   description: Text,
@@ -32,7 +32,7 @@ pub data UnreadHandover {}
 // `cost` is the whole invoice's. The parts are in order of their years, and an invoice within one
 // year has just one. `divided_by` is what they were weighed by.
 pub type Invoice {
-  pub readonly heading: Heading,
+  pub readonly details: Details,
   pub readonly cost: Cost,
   pub readonly divided_by: Measure,
   pub readonly parts: List<Part>,
@@ -59,9 +59,9 @@ pub type Books {
 
   // Each invoice is divided between its years as the rule for its first day says.
   claim every invoice in @invoices {
-    invoice.heading.category < @categories.size
-      and @categories[invoice.heading.category].rule_for(
-        invoice.heading.apartment,
+    invoice.details.category < @categories.size
+      and @categories[invoice.details.category].rule_for(
+        invoice.details.apartment,
         invoice.cost.period.first_year(),
       ) is some(rule)
       and is_divider(invoice.divided_by, rule, @apartments, invoice.cost.period)
@@ -77,8 +77,8 @@ pub type Books {
 
   // Each part is shared by its own year's rule, among these apartments and those who had them.
   claim every invoice in @invoices {
-    invoice.heading.category < @categories.size and every part in invoice.parts {
-      @categories[invoice.heading.category].rule_for(invoice.heading.apartment, part.year())
+    invoice.details.category < @categories.size and every part in invoice.parts {
+      @categories[invoice.details.category].rule_for(invoice.details.apartment, part.year())
         == part.rule
     }
   }
@@ -156,11 +156,11 @@ pub spec fn are_parts_read(
   }
 }
 
-pub fn Books.add_invoice(edit self, take heading: Heading, amount: Cents, period: Period) {
-  require heading.category < @categories.size
+pub fn Books.add_invoice(edit self, take details: Details, amount: Cents, period: Period) {
+  require details.category < @categories.size
   spec wanted = Cost { amount, period }
-  spec category = (old @categories)[(old heading).category]
-  spec charged_to = (old heading).apartment
+  spec category = (old @categories)[(old details).category]
+  spec charged_to = (old details).apartment
   claim succeeds
     == (category.rule_for(charged_to, period.first_year()) is some(first)
       and can_be_added(
@@ -176,12 +176,12 @@ pub fn Books.add_invoice(edit self, take heading: Heading, amount: Cents, period
   claim if succeeds {
     @invoices.last() is some(last)
       and @invoices == old @invoices + [last]
-      and last.heading == old heading
+      and last.details == old details
       and last.cost == wanted
   }
 
   cost = Cost { amount, period }
-  first_rule = @categories[heading.category].rule_for(heading.apartment, period.first_year())
+  first_rule = @categories[details.category].rule_for(details.apartment, period.first_year())
     else fail BeforeFirstRule {}
   divided_by = years.divider(first_rule, @apartments, period)
   by_year = years.divide(cost, divided_by, @apartments) catch reason {
@@ -201,7 +201,7 @@ pub fn Books.add_invoice(edit self, take heading: Heading, amount: Cents, period
     invariant every part in parts { is_cut_and_shared(part, @apartments, @occupancies) }
     invariant every part in parts { is_as_worked_out(part, @apartments, @occupancies) }
 
-    rule = rule_of_part(each, @categories[heading.category], heading.apartment)
+    rule = rule_of_part(each, @categories[details.category], details.apartment)
     parts.push(Part(each, rule, @apartments, @occupancies))
   }
 
@@ -209,9 +209,9 @@ pub fn Books.add_invoice(edit self, take heading: Heading, amount: Cents, period
     prove parts.map(each => each.cost)[at] == by_year[at]
   }
 
-  missing = @missing_for_parts(heading, period, divided_by, by_year)
+  missing = @missing_for_parts(details, period, divided_by, by_year)
   if not missing.is_empty() { fail UnreadHandover {} }
-  added = Invoice { heading, cost, divided_by, parts }
+  added = Invoice { details: details, cost, divided_by, parts }
   prove every part in added.parts { is_cut_and_shared(part, @apartments, @occupancies) }
   prove every at, part in added.parts {
     are_rows_read(part.rule, added.divided_by, part.cost.period, @apartments, @occupancies)
@@ -242,30 +242,30 @@ pub fn Books.add_invoice(edit self, take heading: Heading, amount: Cents, period
 }
 
 // Returns the readings at handovers that such an invoice needs and lacks, some perhaps twice.
-pub fn Books.missing_readings(self, heading: Heading, cost: Cost) -> List<MissingReading> {
-  first_rule = @categories[heading.category].rule_for(heading.apartment, cost.period.first_year())
+pub fn Books.missing_readings(self, details: Details, cost: Cost) -> List<MissingReading> {
+  first_rule = @categories[details.category].rule_for(details.apartment, cost.period.first_year())
     else return []
   divided_by = years.divider(first_rule, @apartments, cost.period)
 
   // Until it can be divided, there's no telling which days its rows will share.
   by_year = years.divide(cost, divided_by, @apartments) catch _ { [] }
-  @missing_for_parts(heading, cost.period, divided_by, by_year)
+  @missing_for_parts(details, cost.period, divided_by, by_year)
 }
 
 fn Books.missing_for_parts(
   self,
-  heading: Heading,
+  details: Details,
   period: Period,
   divided_by: Measure,
   by_year: [Cost],
 ) -> List<MissingReading> {
-  require heading.category < @categories.size
+  require details.category < @categories.size
   claim result.is_empty()
     == (is_read_at_handovers(divided_by, period, @apartments, @occupancies)
       and are_parts_read(
         by_year,
-        @categories[heading.category],
-        heading.apartment,
+        @categories[details.category],
+        details.apartment,
         divided_by,
         @apartments,
         @occupancies,
@@ -273,7 +273,7 @@ fn Books.missing_for_parts(
 
   var missing = handover.missing_readings(divided_by, period, @apartments, @occupancies)
   for each in by_year {
-    rule = rule_of_part(each, @categories[heading.category], heading.apartment)
+    rule = rule_of_part(each, @categories[details.category], details.apartment)
     missing.append(
       handover.missing_for_rows(rule, divided_by, each.period, @apartments, @occupancies)
     )
@@ -371,7 +371,7 @@ pub proof fn only_its_apartment_is_charged(
   spec invoice = books.invoices[id]
   spec part = invoice.parts[which]
   spec piece = part.pieces[nth]
-  claim if invoice.heading.apartment is some(name) {
+  claim if invoice.details.apartment is some(name) {
     invoice.divided_by.basis is :equally
       and part.pieces.size == 1
       and piece.row.measure.basis is :equally

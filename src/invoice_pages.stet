@@ -17,13 +17,13 @@ pub fn invoices(books: Books, year: Int) -> Page {
     if invoice.find_part(year) is some(which) { listed.push((id, invoice.parts[which].cost)) }
   }
 
-  listed.sort_by(((id, cost)) => (books.invoices[id].heading.category, cost.period.first))
+  listed.sort_by(((id, cost)) => (books.invoices[id].details.category, cost.period.first))
   rows = listed.map(((id, cost)) => {
     each = books.invoices[id]
     cells: List<Text> = [
-      each.heading.number,
-      each.heading.supplier,
-      books.categories[each.heading.category].name,
+      each.details.number,
+      each.details.supplier,
+      books.categories[each.details.category].name,
       short_period(cost.period),
       money(cost.amount),
       display.part_mark(each),
@@ -71,7 +71,7 @@ pub fn sharers(books: Books, id: Size, year: Int) -> Page {
     }
   }
 
-  category = books.categories[invoice.heading.category]
+  category = books.categories[invoice.details.category]
   columns = [
     Column { title: "Paid by", content: :name, is_essential: true },
     Column { title: "Apt", content: :name },
@@ -97,7 +97,7 @@ pub fn sharers(books: Books, id: Size, year: Int) -> Page {
 
   if part.pieces.any(piece => piece.split.portions.any(portion => portion.shares.size > 1)) {
     notes.push(
-      if invoice.heading.apartment is none {
+      if invoice.details.apartment is none {
         "Leftover cents go first among the apartments, and then within each."
       } else {
         "It's divided by days among those who had the apartment."
@@ -106,7 +106,7 @@ pub fn sharers(books: Books, id: Size, year: Int) -> Page {
   }
 
   Page {
-    path: ["Invoices {year}", category.name, invoice.heading.number],
+    path: ["Invoices {year}", category.name, invoice.details.number],
     notes,
     notes_can_grow: true,  // They may list ten years' amounts.
     body: :table(Table(columns, rows, sharers_totals(part))),
@@ -169,7 +169,7 @@ pub fn charge(ledger: Ledger, line: Charge) -> Page {
   })
 
   steps.push(Step { label: "Exact share", text: product_text(piece, share.weight) })
-  if portion.shares.size > 1 and invoice.heading.apartment is none {
+  if portion.shares.size > 1 and invoice.details.apartment is none {
     text = "{product_text(piece, portion.weight)}, charged as {money(portion.cents)}"
     steps.push(Step { label: "All of {apartment}", text })
   }
@@ -180,25 +180,25 @@ pub fn charge(ledger: Ledger, line: Charge) -> Page {
     path: [
       books.payer_name(share.payer),
       "{part.year()}",
-      books.categories[invoice.heading.category].name,
-      invoice.heading.number,
+      books.categories[invoice.details.category].name,
+      invoice.details.number,
     ],
     notes: describe(books, invoice, part),
-    notes_can_grow: invoice.heading.apartment is not none
-      or not books.categories[invoice.heading.category].is_plain(),
+    notes_can_grow: invoice.details.apartment is not none
+      or not books.categories[invoice.details.category].is_plain(),
     body: :steps(steps),
   }
 }
 
 fn describe(books: Books, invoice: Invoice, part: Part) -> List<Text> {
-  heading = invoice.heading
+  details = invoice.details
   cost = invoice.cost
   kind = if cost.amount < 0 { "Credit note" } else { "Invoice" }
-  detail = if heading.description.is_empty() { "" } else { ": {heading.description}" }
+  detail = if details.description.is_empty() { "" } else { ": {details.description}" }
   has_one_rule = invoice.parts.all(each => each.rule.shares_like(part.rule))
   when = if has_one_rule { "" } else { "in {part.year()} " }
 
-  reason = if heading.apartment is some(name) {
+  reason = if details.apartment is some(name) {
     ", charged {display.alone(name)}"
   } else if part.rule.rows.size == 1 {
     ", {when}shared {display.rule(part.rule)}"
@@ -207,7 +207,7 @@ fn describe(books: Books, invoice: Invoice, part: Part) -> List<Text> {
   }
 
   var notes: List<Text> = [
-    "{kind} {heading.number} from {heading.supplier}{detail}",
+    "{kind} {details.number} from {details.supplier}{detail}",
     "{money(cost.amount)} for {cost.period}{reason}",
   ]
   if invoice.crosses_new_year() { notes.push(part_text(books, invoice, part)) }
@@ -219,8 +219,8 @@ fn part_text(books: Books, invoice: Invoice, part: Part) -> Text {
   amount = invoice.cost.amount
   weight = year_weight(books, invoice, part)
   whole = Size(invoice.parts.sum(each => year_weight(books, invoice, each)))
-  first_rule = books.categories[invoice.heading.category].rule_for(
-    invoice.heading.apartment,
+  first_rule = books.categories[invoice.details.category].rule_for(
+    invoice.details.apartment,
     invoice.cost.period.first_year(),
   ) else panic("an invoice has a rule for its first day")
   meter_row = first_rule.first_meter_row()

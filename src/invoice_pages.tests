@@ -183,7 +183,7 @@ fn expected_steps(made: Cooperative, line: Line) -> List<Text> {
   steps
 }
 
-// All that a page says of the whole paper and of this part, after its heading.
+// All that a page says of the whole paper and of this part, after its first note.
 fn expected_notes(made: Cooperative, line: Line) -> List<Text> {
   paper = made.papers[line.paper]
   part = line.part

@@ -66,11 +66,11 @@ spec fn cents_of(charge: Charge, invoices: [Invoice]) -> Int {
 }
 
 spec fn is_alone(charge: Charge, invoices: [Invoice]) -> Bool {
-  invoices.get(charge.invoice) is some(invoice) and invoice.heading.apartment is not none
+  invoices.get(charge.invoice) is some(invoice) and invoice.details.apartment is not none
 }
 
 spec fn is_shared_in(category: Size, invoice: Invoice) -> Bool {
-  invoice.heading.category == category and invoice.heading.apartment is none
+  invoice.details.category == category and invoice.details.apartment is none
 }
 
 spec fn listed_total(
@@ -86,7 +86,7 @@ spec fn belongs_on(account: Account, charge: Charge, invoices: [Invoice]) -> Boo
   share_of(charge, invoices) is some(share)
     and share.payer == account.0
     and year_of(invoices[charge.invoice].parts[charge.part]) == account.1
-    and invoices[charge.invoice].heading.category == account.2
+    and invoices[charge.invoice].details.category == account.2
 }
 
 // These say what a payer owes, straight from the invoices' splits.
@@ -107,7 +107,7 @@ pub spec fn owed_in_parts(payer: Payer, year: Int, parts: [Part]) -> Int {
 }
 
 spec fn owed_on(account: Account, invoices: [Invoice]) -> Int {
-  invoices.sum(invoice => if invoice.heading.category == account.2 {
+  invoices.sum(invoice => if invoice.details.category == account.2 {
     owed_in_parts(account.0, account.1, invoice.parts)
   } else {
     0
@@ -154,7 +154,7 @@ pub fn Ledger.new(take books: Books) -> Ledger {
             invariant is_gathered(bills, books.invoices, id, which, nth, apartment, at)
 
             proof one_more_share(books.invoices, id, which, nth, apartment, at)
-            edit charges = bills.get_or_insert((share.payer, year, invoice.heading.category), [])
+            edit charges = bills.get_or_insert((share.payer, year, invoice.details.category), [])
             charges.push(Charge {
               invoice: id,
               part: u32(which),
@@ -173,7 +173,7 @@ pub fn Ledger.new(take books: Books) -> Ledger {
 
 // The apartment that the charge's invoice is charged to alone, or none if that's shared.
 pub fn Ledger.charged_to(self, charge: Charge) -> read Text? {
-  @books.invoices[charge.invoice].heading.apartment
+  @books.invoices[charge.invoice].details.apartment
 }
 
 pub fn Ledger.part(self, charge: Charge) -> read Part {
@@ -247,7 +247,7 @@ pub fn Ledger.building_total(self, year: Int, category: Size) -> Cents? {
 
   total_of(
     @books.invoices.map(
-      invoice => if invoice.heading.category == category and invoice.heading.apartment is none {
+      invoice => if invoice.details.category == category and invoice.details.apartment is none {
         year_total(invoice, year)
       } else {
         none
@@ -358,7 +358,7 @@ pub proof fn nobody_pays_for_anothers_apartment(
   claim share_of(charge, books.invoices) is some(share)
     and charge.apartment < books.apartments.size
     and answers_for(payer, share.period, books.occupancies[charge.apartment].stays)
-    and (books.invoices[charge.invoice].heading.apartment is not some(name)
+    and (books.invoices[charge.invoice].details.apartment is not some(name)
       or books.apartments[charge.apartment].name == name)
 
   prove belongs_on((payer, year, category), charge, books.invoices)
@@ -377,7 +377,7 @@ pub proof fn other_invoices_never_change_a_share(
   require identical(one.apartments, other.apartments)
   require one.occupancies == other.occupancies, one.categories == other.categories
   require at < one.invoices.size, other_at < other.invoices.size
-  require one.invoices[at].heading == other.invoices[other_at].heading
+  require one.invoices[at].details == other.invoices[other_at].details
   require one.invoices[at].cost == other.invoices[other_at].cost
   require sharing_finishes(one), sharing_finishes(other)
 
@@ -436,8 +436,8 @@ pub spec fn have_same_invoices(one: Books, other: Books) -> Bool {
     and one.invoices.size == other.invoices.size
     and every at, invoice in one.invoices {
       invoice.cost == other.invoices[at].cost
-        and invoice.heading.category == other.invoices[at].heading.category
-        and invoice.heading.apartment == other.invoices[at].heading.apartment
+        and invoice.details.category == other.invoices[at].details.category
+        and invoice.details.apartment == other.invoices[at].details.apartment
     }
 }
 

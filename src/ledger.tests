@@ -33,7 +33,7 @@ fn parts_of(row: Str, member: Str) -> List<(Int, Int, Int)> {
   household =
     ledger.books.households.find_where(each => each.member == member) else panic("it's a member")
   invoice.parts.map(part => {
-    charges = ledger.charges(:household(household), part.year(), invoice.heading.category)
+    charges = ledger.charges(:household(household), part.year(), invoice.details.category)
     own = charges.filter(charge => charge.invoice == id).sum(charge => ledger.share(charge).cents)
     (part.year(), part.cost.amount, own)
   })
@@ -47,11 +47,11 @@ fn pieces_of(
   payer: Payer = okafors,
 ) -> (List<Int>, List<Int>) {
   ledger = Ledger.new(load(files))
-  id = ledger.books.invoices.find_where(each => each.heading.number == number)
+  id = ledger.books.invoices.find_where(each => each.details.number == number)
     else panic("it's listed")
   invoice = ledger.books.invoices[id]
   which = invoice.find_part(year) else return ([], [])
-  own = ledger.charges(payer, year, invoice.heading.category).filter(charge => charge.invoice == id)
+  own = ledger.charges(payer, year, invoice.details.category).filter(charge => charge.invoice == id)
   (
     invoice.parts[which].pieces.map(piece => piece.cost.amount),
     own.map(charge => ledger.share(charge).cents),

@@ -3,7 +3,7 @@
 part load/apartments, load/moves, load/readings, load/rules, load/invoices
 
 import unicode { name_key }
-import ./books { BeforeFirstRule, Books, Heading, Household, UnreadHandover }
+import ./books { BeforeFirstRule, Books, Details, Household, UnreadHandover }
 import ./calendar { Day, Period, date }
 import ./handover { MissingReading }
 import ./meter { Meter, Reading }

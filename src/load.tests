@@ -151,14 +151,14 @@ test "every row reaches its own record, with its own dates and figures" (seed: u
   })
 
   expect made.papers == books.invoices.map(invoice => Paper {
-    number: invoice.heading.number,
-    supplier: invoice.heading.supplier,
-    description: invoice.heading.description,
-    topic: invoice.heading.category,
+    number: invoice.details.number,
+    supplier: invoice.details.supplier,
+    description: invoice.details.description,
+    topic: invoice.details.category,
     first: invoice.cost.period.first,
     last: invoice.cost.period.last,
     cents: invoice.cost.amount,
-    flat: made.flats.find_where(flat => invoice.heading.apartment == flat.name),
+    flat: made.flats.find_where(flat => invoice.details.apartment == flat.name),
   })
 }
 
@@ -243,7 +243,7 @@ test "a description in quotes can have commas and quotes, but no line break" {
     replacing(files, :invoices, "Gutters after the storm", "\"Gutters{ending}after the storm\"")
   expect problems_in(broken) == ["invoices.csv, line 17: {line_break}"]
   quoted = replacing(files, :invoices, "Gutters after the storm", `"Gutters, 5"" wide"`)
-  expect load(quoted).invoices[15].heading.description == `Gutters, 5" wide`
+  expect load(quoted).invoices[15].details.description == `Gutters, 5" wide`
 }
 
 test "after a quote that isn't closed, the rest of its file isn't read" {

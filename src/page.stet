@@ -45,7 +45,7 @@ pub data Step { label: Text, text: Text }
 
 pub type Body = table(Table) | steps(List<Step>)
 
-// `path` leads from the widest heading down to this page, and `notes` are paragraphs at its top.
+// `path` leads from the widest title down to this page, and `notes` are paragraphs at its top.
 pub data Page { path: List<Text>, notes: List<Text> = [], notes_can_grow: Bool = false, body: Body }
 
 pub fn Table.new(columns: [Column], take rows: List<Row>, take totals: List<Text>) -> Table {

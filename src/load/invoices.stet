@@ -22,7 +22,7 @@ fn add_invoices(edit books: Books, text: Str, apartment_ids: Ids, edit problems:
   _ = each_row("invoices.csv", text, columns, edit problems, row => {
     // This comes first, since such a comma also puts the later cells in the wrong columns.
     refuse_amount_cut_short(row)
-    heading = Heading {
+    details = Details {
       number: row.text("invoice"),
       supplier: row.text("supplier"),
       description: row.optional_text("description"),
@@ -36,8 +36,8 @@ fn add_invoices(edit books: Books, text: Str, apartment_ids: Ids, edit problems:
 
     period = read_period(row)
     amount = row.number("amount", 2)
-    if not seen.add((name_key(heading.supplier), name_key(heading.number))) {
-      fail row.problem("invoice {heading.number} from {heading.supplier} is listed twice")
+    if not seen.add((name_key(details.supplier), name_key(details.number))) {
+      fail row.problem("invoice {details.number} from {details.supplier} is listed twice")
     }
 
     if amount.abs() > max_turnover_cents - turnover {
@@ -45,9 +45,9 @@ fn add_invoices(edit books: Books, text: Str, apartment_ids: Ids, edit problems:
     }
 
     turnover += amount.abs()
-    category = heading.category
-    books.add_invoice(heading, amount, period) catch refusal {
-      for missing in books.missing_readings(heading, Cost { amount, period }) {
+    category = details.category
+    books.add_invoice(details, amount, period) catch refusal {
+      for missing in books.missing_readings(details, Cost { amount, period }) {
         _ = needed.get_or_insert(missing, row.line)
       }
 

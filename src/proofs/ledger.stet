@@ -48,7 +48,7 @@ spec fn owed_so_far(
   at: Int,
 ) -> Int {
   invoice = invoices.get(id) else return 0
-  if invoice.heading.category != account.2 or which < 0 { return 0 }
+  if invoice.details.category != account.2 or which < 0 { return 0 }
   if which >= invoice.parts.size { return owed_in_parts(account.0, account.1, invoice.parts) }
   owed_in_parts(account.0, account.1, invoice.parts[..which])
     + owed_in_part_so_far(account, invoice.parts[which], nth, apartment, at)
@@ -95,7 +95,7 @@ proof fn one_more_share(
   claim every account: Account {
     owed_so_far(account, invoices, id, which, nth, apartment, at + 1)
       == owed_so_far(account, invoices, id, which, nth, apartment, at)
-        + if account == (share.payer, year_of(part), invoices[id].heading.category) {
+        + if account == (share.payer, year_of(part), invoices[id].details.category) {
           share.cents
         } else {
           0
@@ -105,7 +105,7 @@ proof fn one_more_share(
 
 proof fn categories_add_up(payer: Payer, year: Int, count: Size, invoices: [Invoice]) {
   claim owed_in_categories(payer, year, count, invoices)
-    == invoices.sum(invoice => if invoice.heading.category < count {
+    == invoices.sum(invoice => if invoice.details.category < count {
       owed_in_parts(payer, year, invoice.parts)
     } else {
       0
@@ -246,7 +246,7 @@ proof fn has_the_same_parts(one: Books, other: Books, year: Int, at: Size) {
   claim parts.size == other_parts.size
     and every which in 0..parts.size { parts[which].cost == other_parts[which].cost }
 
-  spec category = one.invoices[at].heading.category
+  spec category = one.invoices[at].details.category
   later_rules_never_apply(
     one.categories[category],
     other.categories[category],
@@ -269,7 +269,7 @@ proof fn owes_the_same_of_an_invoice(one: Books, other: Books, payer: Payer, yea
 
   has_the_same_parts(one, other, year, at)
 
-  spec category = one.invoices[at].heading.category
+  spec category = one.invoices[at].details.category
   later_rules_never_apply(one.categories[category], other.categories[category], year, year)
   prove every which in 0..parts.size {
     if year_of(parts[which]) == year {
