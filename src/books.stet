@@ -6,6 +6,7 @@ import ./parts {
   Part, Unshared, can_be_cut_and_shared, is_as_worked_out, is_cut_and_shared,
   portion_keeps_the_rules,
 }
+import ./pieces { NoRowLeft }
 import ./rules { Category, Rule }
 import ./sharing { Apartment, Cents, Cost, Measure, Share, is_shared }
 import ./years { all_have_weights, are_parts_of, is_divider }
@@ -23,11 +24,13 @@ pub data Details {
   apartment: Text?,
 }
 
-// An invoice starts before its category's first rule.
-pub data BeforeFirstRule {}
+// What keeps an invoice from being divided or shared.
+pub type Obstacle = before_first_rule | unshared(Unshared) | no_row_left(days: Period)
 
-// An invoice was refused because `Books.missing_readings` finds some.
-pub data UnreadHandover {}
+// Why an invoice wasn't added. `missing` has the readings at handovers that it needs and lacks,
+// some perhaps twice. They're given beside any obstacle, so that the clerk can mend both at once.
+pub data Refusal { obstacle: Obstacle?, missing: List<MissingReading> = [] }
+  where obstacle is not none or not missing.is_empty()
 
 // `cost` is the whole invoice's. The parts are in order of their years, and an invoice within one
 // year has just one. `divided_by` is what they were weighed by.
@@ -136,10 +139,19 @@ pub spec fn can_be_added(
   years.divide(cost, divided_by, apartments) returns by_year
     and is_read_at_handovers(divided_by, cost.period, apartments, occupancies)
     and are_parts_read(by_year, category, charged_to, divided_by, apartments, occupancies)
-    and every each in by_year {
-      category.rule_for(charged_to, each.period.last_year()) is some(rule)
-        and can_be_cut_and_shared(each, rule, apartments)
-    }
+    and can_share_parts(by_year, category, charged_to, apartments)
+}
+
+pub spec fn can_share_parts(
+  by_year: [Cost],
+  category: Category,
+  charged_to: Text?,
+  apartments: [Apartment],
+) -> Bool {
+  every each in by_year {
+    category.rule_for(charged_to, each.period.last_year()) is some(rule)
+      and can_be_cut_and_shared(each, rule, apartments)
+  }
 }
 
 pub spec fn are_parts_read(
@@ -182,35 +194,30 @@ pub fn Books.add_invoice(edit self, take details: Details, amount: Cents, period
 
   cost = Cost { amount, period }
   first_rule = @categories[details.category].rule_for(details.apartment, period.first_year())
-    else fail BeforeFirstRule {}
+    else fail Refusal { obstacle: :before_first_rule }
   divided_by = years.divider(first_rule, @apartments, period)
+  var missing = handover.missing_readings(divided_by, period, @apartments, @occupancies)
+
+  // Until it can be divided, there's no telling which days its rows will share.
   by_year = years.divide(cost, divided_by, @apartments) catch reason {
-    fail Unshared { reason, measure: divided_by, period }
+    fail Refusal { obstacle: :unshared(Unshared { reason, measure: divided_by, period }), missing }
   }
 
-  var parts = List<Part>()
-  for at, each in by_year {
-    invariant parts.map(part => part.cost) == by_year[..at]
-    invariant parts.sum(part => part.charged()) == by_year[..at].sum(one => one.amount)
-    invariant every one in by_year[..at] {
-      category.rule_for(charged_to, one.period.last_year()) is some(own)
-        and can_be_cut_and_shared(one, own, @apartments)
+  missing.append(@missing_for_parts(details, divided_by, by_year))
+  parts = @share_parts(details, by_year) catch e {
+    obstacle: Obstacle = match e {
+      Unshared(unshared) => :unshared(unshared)
+      NoRowLeft(part) => :no_row_left(part.period)
     }
 
-    invariant every part in parts { category.rule_for(charged_to, part.year()) == part.rule }
-    invariant every part in parts { is_cut_and_shared(part, @apartments, @occupancies) }
-    invariant every part in parts { is_as_worked_out(part, @apartments, @occupancies) }
-
-    rule = rule_of_part(each, @categories[details.category], details.apartment)
-    parts.push(Part(each, rule, @apartments, @occupancies))
+    fail Refusal { obstacle, missing }
   }
 
+  if not missing.is_empty() { fail Refusal { obstacle: none, missing } }
   prove every at, part in parts { part.cost.period == by_year.map(each => each.period)[at] } by {
     prove parts.map(each => each.cost)[at] == by_year[at]
   }
 
-  missing = @missing_for_parts(details, period, divided_by, by_year)
-  if not missing.is_empty() { fail UnreadHandover {} }
   added = Invoice { details: details, cost, divided_by, parts }
   prove every part in added.parts { is_cut_and_shared(part, @apartments, @occupancies) }
   prove every at, part in added.parts {
@@ -241,37 +248,24 @@ pub fn Books.add_invoice(edit self, take details: Details, amount: Cents, period
   }
 }
 
-// Returns the readings at handovers that such an invoice needs and lacks, some perhaps twice.
-pub fn Books.missing_readings(self, details: Details, cost: Cost) -> List<MissingReading> {
-  first_rule = @categories[details.category].rule_for(details.apartment, cost.period.first_year())
-    else return []
-  divided_by = years.divider(first_rule, @apartments, cost.period)
-
-  // Until it can be divided, there's no telling which days its rows will share.
-  by_year = years.divide(cost, divided_by, @apartments) catch _ { [] }
-  @missing_for_parts(details, cost.period, divided_by, by_year)
-}
-
+// Returns the readings that the parts' own rows still need, besides those of `divided_by`.
 fn Books.missing_for_parts(
   self,
   details: Details,
-  period: Period,
   divided_by: Measure,
   by_year: [Cost],
 ) -> List<MissingReading> {
   require details.category < @categories.size
-  claim result.is_empty()
-    == (is_read_at_handovers(divided_by, period, @apartments, @occupancies)
-      and are_parts_read(
-        by_year,
-        @categories[details.category],
-        details.apartment,
-        divided_by,
-        @apartments,
-        @occupancies,
-      ))
+  claim result.is_empty() == are_parts_read(
+    by_year,
+    @categories[details.category],
+    details.apartment,
+    divided_by,
+    @apartments,
+    @occupancies,
+  )
 
-  var missing = handover.missing_readings(divided_by, period, @apartments, @occupancies)
+  var missing = List<MissingReading>()
   for each in by_year {
     rule = rule_of_part(each, @categories[details.category], details.apartment)
     missing.append(
@@ -280,6 +274,43 @@ fn Books.missing_for_parts(
   }
 
   missing
+}
+
+// Shares each year's cost by that year's rule.
+fn Books.share_parts(self, details: Details, by_year: [Cost]) -> List<Part> {
+  require details.category < @categories.size
+  spec category = @categories[details.category]
+  claim succeeds == can_share_parts(by_year, category, details.apartment, @apartments)
+  claim if succeeds {
+    result.map(part => part.cost) == by_year
+      and result.sum(part => part.charged()) == by_year.sum(each => each.amount)
+  }
+
+  claim if succeeds {
+    every part in result {
+      category.rule_for(details.apartment, part.year()) == part.rule
+        and is_cut_and_shared(part, @apartments, @occupancies)
+        and is_as_worked_out(part, @apartments, @occupancies)
+    }
+  }
+
+  var parts = List<Part>()
+  for at, each in by_year {
+    invariant parts.map(part => part.cost) == by_year[..at]
+    invariant parts.sum(part => part.charged()) == by_year[..at].sum(one => one.amount)
+    invariant can_share_parts(by_year[..at], category, details.apartment, @apartments)
+    invariant every part in parts {
+      category.rule_for(details.apartment, part.year()) == part.rule
+    }
+
+    invariant every part in parts { is_cut_and_shared(part, @apartments, @occupancies) }
+    invariant every part in parts { is_as_worked_out(part, @apartments, @occupancies) }
+
+    rule = rule_of_part(each, @categories[details.category], details.apartment)
+    parts.push(Part(each, rule, @apartments, @occupancies))
+  }
+
+  parts
 }
 
 fn rule_of_part(part: Cost, category: Category, charged_to: Text?) -> Rule {

@@ -3,13 +3,12 @@
 part load/apartments, load/moves, load/readings, load/rules, load/invoices
 
 import unicode { name_key }
-import ./books { BeforeFirstRule, Books, Details, Household, UnreadHandover }
+import ./books { Books, Details, Household, Obstacle }
 import ./calendar { Day, Period, date }
 import ./handover { MissingReading }
 import ./meter { Meter, Reading }
 import ./occupancy { Occupancy, Stay }
 import ./parts { Unshared }
-import ./pieces { NoRowLeft }
 import ./rules { Category, Rule, RuleRow, hundred_percent }
 import ./sharing { Among, Apartment, Area, Basis, Cost, Measure, counted_nothing }
 import ./sheet { Columns, Problem, Row, each_row, is_clerks_own }

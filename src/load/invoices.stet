@@ -47,17 +47,9 @@ fn add_invoices(edit books: Books, text: Str, apartment_ids: Ids, edit problems:
     turnover += amount.abs()
     category = details.category
     books.add_invoice(details, amount, period) catch refusal {
-      for missing in books.missing_readings(details, Cost { amount, period }) {
-        _ = needed.get_or_insert(missing, row.line)
-      }
-
-      match refusal {
-        Unshared(unshared) => fail row.problem(explain(unshared, books.apartments))
-        NoRowLeft(part) => fail row.problem(explain_idle(part.period, period, books, category))
-        BeforeFirstRule(_) => fail row.problem(
-          "it starts on {date(period.first)}, before the first rule for {books.categories[category].name}"
-        )
-        UnreadHandover(_) => {}  // Its readings are listed below.
+      for missing in refusal.missing { _ = needed.get_or_insert(missing, row.line) }
+      if refusal.obstacle is some(obstacle) {
+        fail row.problem(explain_obstacle(obstacle, period, books, category))
       }
     }
   })
@@ -95,6 +87,14 @@ fn read_period(row: Row) -> Period {
   Period { first, last }
 }
 
+fn explain_obstacle(obstacle: Obstacle, period: Period, books: Books, category: Size) -> Text {
+  match obstacle {
+    :before_first_rule => "it starts on {date(period.first)}, before the first rule for {books.categories[category].name}"
+    :unshared(unshared) => explain_unshared(unshared, books.apartments)
+    :no_row_left(days) => explain_idle(days, period, books, category)
+  }
+}
+
 const nothing_used = "nothing was used in this period, so there's nothing to share it by"
 
 // Names the part, unless its rule counted nothing in the rest of the period either.
@@ -107,7 +107,7 @@ fn explain_idle(part: Period, whole: Period, books: Books, category: Size) -> Te
   "nothing was used in {part}, so there's nothing to share its {part.last_year()} part by"
 }
 
-fn explain(unshared: Unshared, apartments: [Apartment]) -> Text {
+fn explain_unshared(unshared: Unshared, apartments: [Apartment]) -> Text {
   Unshared { reason, measure, period } = unshared
   match reason {
     :lacks_readings(at) => {
