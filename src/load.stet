@@ -10,7 +10,7 @@ import ./meter { Meter, Reading }
 import ./occupancy { Occupancy, Stay }
 import ./parts { Unshared }
 import ./rules { Category, Rule, RuleRow, hundred_percent }
-import ./sharing { Among, Apartment, Area, Basis, Cost, Measure, counted_nothing }
+import ./sharing { Among, Apartment, Area, Basis, Cents, Measure, counted_nothing }
 import ./sheet { Columns, Problem, Row, each_row, is_clerks_own }
 
 // The text of each file.

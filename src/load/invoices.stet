@@ -7,6 +7,9 @@ const max_turnover_cents = 1_000_000_000_000_000_000
 // An invoice's period that touches more calendar years than this is likely to be a slip.
 const max_years = 10
 
+// A row of invoices.csv.
+data ListedInvoice { details: Details, amount: Cents, period: Period }
+
 fn add_invoices(edit books: Books, text: Str, apartment_ids: Ids, edit problems: List<Problem>) {
   var category_ids = Ids()
   for id, each in books.categories { category_ids[name_key(each.name)] = id }
@@ -15,54 +18,43 @@ fn add_invoices(edit books: Books, text: Str, apartment_ids: Ids, edit problems:
     optional: ["description", "apartment"],
   }
 
-  var seen = Set<(Text, Text)>(), turnover = 0
-
-  // Each missing reading, with the line of the first invoice that needs it.
-  var needed = Map<MissingReading, Int>()
+  var tally = Tally {}, needs = Needs {}
   _ = each_row("invoices.csv", text, columns, edit problems, row => {
-    // This comes first, since such a comma also puts the later cells in the wrong columns.
-    refuse_amount_cut_short(row)
-    details = Details {
-      number: row.text("invoice"),
-      supplier: row.text("supplier"),
-      description: row.optional_text("description"),
-      category: look_up(category_ids, row, "category", "rules.csv"),
-      apartment: if row.optional_text("apartment").is_empty() {
-        none
-      } else {
-        some(books.apartments[look_up(apartment_ids, row, "apartment", "apartments.csv")].name)
-      },
-    }
-
-    period = read_period(row)
-    amount = row.number("amount", 2)
-    if not seen.add((name_key(details.supplier), name_key(details.number))) {
-      fail row.problem("invoice {details.number} from {details.supplier} is listed twice")
-    }
-
-    if amount.abs() > max_turnover_cents - turnover {
-      fail row.problem("the invoices are too large to add up")
-    }
-
-    turnover += amount.abs()
-    category = details.category
-    books.add_invoice(details, amount, period) catch refusal {
-      for missing in refusal.missing { _ = needed.get_or_insert(missing, row.line) }
-      if refusal.obstacle is some(obstacle) {
-        fail row.problem(explain_obstacle(obstacle, period, books, category))
-      }
+    listed = read_invoice(row, books.apartments, apartment_ids, category_ids)
+    tally.count(listed, row)
+    books.add_invoice(listed.details, listed.amount, listed.period) catch refusal {
+      needs.add(refusal.missing, row.line)
+      if refusal.obstacle is some(obstacle) { fail row.problem(explain(obstacle, listed, books)) }
     }
   })
 
-  for missing, line in needed {
-    message = "apartment {books.apartments[missing.apartment].name} needs a {missing.meter} "
-      + "reading on {date(missing.day)}, the last day before it changed hands"
-    problems.push(Problem { file: "invoices.csv", line, message })
-  }
-
+  problems.append(needs.problems(books.apartments))
   if books.invoices.is_empty() and problems.is_empty() {
     problems.push(Problem { file: "invoices.csv", line: 2, message: "there are no invoices" })
   }
+}
+
+fn read_invoice(
+  row: Row,
+  apartments: [Apartment],
+  apartment_ids: Ids,
+  category_ids: Ids,
+) -> ListedInvoice {
+  // This comes first, since such a comma also puts the later cells in the wrong columns.
+  refuse_amount_cut_short(row)
+  details = Details {
+    number: row.text("invoice"),
+    supplier: row.text("supplier"),
+    description: row.optional_text("description"),
+    category: look_up(category_ids, row, "category", "rules.csv"),
+    apartment: if row.optional_text("apartment").is_empty() {
+      none
+    } else {
+      some(apartments[look_up(apartment_ids, row, "apartment", "apartments.csv")].name)
+    },
+  }
+
+  ListedInvoice { details, period: read_period(row), amount: row.number("amount", 2) }
 }
 
 // Nothing else would notice the rest of an amount in a description, or in a column of the clerk's
@@ -87,22 +79,55 @@ fn read_period(row: Row) -> Period {
   Period { first, last }
 }
 
-fn explain_obstacle(obstacle: Obstacle, period: Period, books: Books, category: Size) -> Text {
+// The suppliers and numbers of the rows so far, and the sum of their amounts without their signs.
+type Tally { seen: Set<(Text, Text)> = Set(), turnover: Cents = 0 }
+
+// Refuses an invoice that's listed twice, or that would make the turnover too large.
+fn Tally.count(edit self, listed: ListedInvoice, row: Row) {
+  Details { supplier, number, .. } = listed.details
+  if not @seen.add((name_key(supplier), name_key(number))) {
+    fail row.problem("invoice {number} from {supplier} is listed twice")
+  }
+
+  if listed.amount.abs() > max_turnover_cents - @turnover {
+    fail row.problem("the invoices are too large to add up")
+  }
+
+  @turnover += listed.amount.abs()
+}
+
+// Each missing reading, with the line of the first invoice that needs it.
+type Needs { first_lines: Map<MissingReading, Int> = Map() }
+
+fn Needs.add(edit self, missing: [MissingReading], line: Int) {
+  for each in missing { _ = @first_lines.get_or_insert(each, line) }
+}
+
+fn Needs.problems(self, apartments: [Apartment]) -> List<Problem> {
+  @first_lines.map((missing, line) => Problem {
+    file: "invoices.csv",
+    line,
+    message: "apartment {apartments[missing.apartment].name} needs a {missing.meter} "
+      + "reading on {date(missing.day)}, the last day before it changed hands",
+  })
+}
+
+fn explain(obstacle: Obstacle, listed: ListedInvoice, books: Books) -> Text {
+  category = books.categories[listed.details.category]
   match obstacle {
-    :before_first_rule => "it starts on {date(period.first)}, before the first rule for {books.categories[category].name}"
+    :before_first_rule =>
+      "it starts on {date(listed.period.first)}, before the first rule for {category.name}"
     :unshared(unshared) => explain_unshared(unshared, books.apartments)
-    :no_row_left(days) => explain_idle(days, period, books, category)
+    :no_row_left(days) => explain_idle(days, listed.period, category, books.apartments)
   }
 }
 
 const nothing_used = "nothing was used in this period, so there's nothing to share it by"
 
 // Names the part, unless its rule counted nothing in the rest of the period either.
-fn explain_idle(part: Period, whole: Period, books: Books, category: Size) -> Text {
-  rule = books.categories[category].rule_in(part.last_year()) else panic("its rows were tried")
-  if rule.rows.all(row => counted_nothing(row.measure, books.apartments, whole)) {
-    return nothing_used
-  }
+fn explain_idle(part: Period, whole: Period, category: Category, apartments: [Apartment]) -> Text {
+  rule = category.rule_in(part.last_year()) else panic("its rows were tried")
+  if rule.rows.all(row => counted_nothing(row.measure, apartments, whole)) { return nothing_used }
 
   "nothing was used in {part}, so there's nothing to share its {part.last_year()} part by"
 }
