@@ -9,7 +9,51 @@ import ./page { Page, Row, Section, Step, Table }
 import ./parts { Part, Piece }
 import ./rules { RuleRow }
 import ./years
-import ./sharing { Cents, Cost, Measure, Portion, Share }
+import ./sharing { Apartment, Cents, Cost, Measure, Portion, Share }
+
+// An invoice is either shared by its category's rule, or charged to one apartment alone. Wherever
+// the pages word the two differently, they do so by one of this type's methods.
+type Allocation = shared | alone(apartment: Text)
+
+fn allocation_of(invoice: Invoice) -> Allocation {
+  if invoice.details.apartment is some(name) { :alone(name) } else { :shared }
+}
+
+// These words follow the invoice's amount and period.
+fn Allocation.reason_text(self, invoice: Invoice, part: Part) -> Text {
+  match self {
+    :shared => shared_text(invoice, part)
+    :alone(apartment) => ", charged {display.alone(apartment)}"
+  }
+}
+
+// This is said if some apartment has several shares.
+fn Allocation.several_shares_text(self) -> Text {
+  match self {
+    :shared => "Leftover cents go first among the apartments, and then within each."
+    :alone(_) => "It's divided by days among those who had the apartment."
+  }
+}
+
+// An invoice for one apartment has no pieces to tell of, and no round of cents among apartments.
+fn Allocation.working(self, ledger: Ledger, line: Charge) -> List<Step> {
+  piece = ledger.piece(line)
+  portion = piece.split.portions[line.apartment]
+  share = ledger.share(line)
+  apartment = ledger.books.apartments[line.apartment]
+  match self {
+    :shared => piece_steps(ledger.part(line), piece)
+      + [days_step(apartment, share)]
+      + weight_steps(ledger.books, piece, apartment, share)
+      + fraction_steps(piece, share)
+      + portion_steps(piece, apartment, portion)
+      + rounding_steps(piece, portion, share)
+    :alone(_) => [days_step(apartment, share)]
+      + day_count_steps(piece, apartment, share)
+      + fraction_steps(piece, share)
+      + rounding_steps(piece, portion, share)
+  }
+}
 
 pub fn invoices(books: Books, year: Int) -> Page {
   var listed = List<(Size, Cost)>()
@@ -96,13 +140,7 @@ pub fn sharers(books: Books, id: Size, year: Int) -> Page {
   }
 
   if part.pieces.any(piece => piece.split.portions.any(portion => portion.shares.size > 1)) {
-    notes.push(
-      if invoice.details.apartment is none {
-        "Leftover cents go first among the apartments, and then within each."
-      } else {
-        "It's divided by days among those who had the apartment."
-      }
-    )
+    notes.push(allocation_of(invoice).several_shares_text())
   }
 
   Page {
@@ -152,41 +190,15 @@ fn weight_title(row: RuleRow) -> Text {
 pub fn charge(ledger: Ledger, line: Charge) -> Page {
   books = ledger.books
   invoice = books.invoices[line.invoice]
+  category = books.categories[invoice.details.category]
   part = ledger.part(line)
-  piece = ledger.piece(line)
-  portion = piece.split.portions[line.apartment]
-  share = ledger.share(line)
-  apartment = books.apartments[line.apartment].name
-  state = if share.payer is :cooperative { "was empty" } else { "was lived in" }
-  var steps = piece_steps(part, piece)
-  steps.push(Step { label: "Days", text: "Apartment {apartment} {state} {share.period}" })
-  steps.append(weight_steps(books, piece, line.apartment, share))
-
-  fraction = fraction_text(piece, share.weight)
-  steps.push(Step {
-    label: "Fraction",
-    text: "{fraction} = {percent(share.weight, piece.split.whole)}",
-  })
-
-  steps.push(Step { label: "Exact share", text: product_text(piece, share.weight) })
-  if portion.shares.size > 1 and invoice.details.apartment is none {
-    text = "{product_text(piece, portion.weight)}, charged as {money(portion.cents)}"
-    steps.push(Step { label: "All of {apartment}", text })
-  }
-
-  steps.push(Step { label: "Rounding", text: rounding_text(piece, portion, share) })
-  steps.push(Step { label: "Charged", text: money(share.cents) })
+  allocation = allocation_of(invoice)
+  payer = books.payer_name(ledger.share(line).payer)
   Page {
-    path: [
-      books.payer_name(share.payer),
-      "{part.year()}",
-      books.categories[invoice.details.category].name,
-      invoice.details.number,
-    ],
+    path: [payer, "{part.year()}", category.name, invoice.details.number],
     notes: describe(books, invoice, part),
-    notes_can_grow: invoice.details.apartment is not none
-      or not books.categories[invoice.details.category].is_plain(),
-    body: :steps(steps),
+    notes_can_grow: allocation is :alone(_) or not category.is_plain(),
+    body: :steps(allocation.working(ledger, line)),
   }
 }
 
@@ -194,24 +206,21 @@ fn describe(books: Books, invoice: Invoice, part: Part) -> List<Text> {
   details = invoice.details
   cost = invoice.cost
   kind = if cost.amount < 0 { "Credit note" } else { "Invoice" }
-  detail = if details.description.is_empty() { "" } else { ": {details.description}" }
-  has_one_rule = invoice.parts.all(each => each.rule.shares_like(part.rule))
-  when = if has_one_rule { "" } else { "in {part.year()} " }
-
-  reason = if details.apartment is some(name) {
-    ", charged {display.alone(name)}"
-  } else if part.rule.rows.size == 1 {
-    ", {when}shared {display.rule(part.rule)}"
-  } else {
-    ""  // Several rows could fill the notes, so each is given below, with its piece.
-  }
-
+  about = if details.description.is_empty() { "" } else { ": {details.description}" }
   var notes: List<Text> = [
-    "{kind} {details.number} from {details.supplier}{detail}",
-    "{money(cost.amount)} for {cost.period}{reason}",
+    "{kind} {details.number} from {details.supplier}{about}",
+    "{money(cost.amount)} for {cost.period}{allocation_of(invoice).reason_text(invoice, part)}",
   ]
   if invoice.crosses_new_year() { notes.push(part_text(books, invoice, part)) }
   notes
+}
+
+fn shared_text(invoice: Invoice, part: Part) -> Text {
+  // Several rows could fill the notes, so each is given below, with its piece.
+  if part.rule.rows.size > 1 { return "" }
+  has_one_rule = invoice.parts.all(each => each.rule.shares_like(part.rule))
+  when = if has_one_rule { "" } else { "in {part.year()} " }
+  ", {when}shared {display.rule(part.rule)}"
 }
 
 // Shows how the part follows from the whole invoice.
@@ -306,18 +315,29 @@ fn rounded_text(amount: Cents, weight: Size, whole: Size, cents: Cents) -> Text 
   "{exact}, or {money(cents)} {if error > 0 { "with a leftover cent" } else { "in whole cents" }}"
 }
 
-// Shows where the two numbers of the share's fraction come from.
-fn weight_steps(books: Books, piece: Piece, at: Size, share: Share) -> List<Step> {
+fn days_step(apartment: Apartment, share: Share) -> Step {
+  state = if share.payer is :cooperative { "was empty" } else { "was lived in" }
+  Step { label: "Days", text: "Apartment {apartment.name} {state} {share.period}" }
+}
+
+// Shows where the two numbers of the share's fraction come from, if only its apartment pays.
+fn day_count_steps(piece: Piece, apartment: Apartment, share: Share) -> List<Step> {
+  all_days = piece.cost.period.days().with_noun("day")
+  [
+    Step { label: "This share", text: share.period.days().with_noun("day") },
+    Step { label: "Whole apartment", text: "{apartment.name} alone: {all_days}" },
+  ]
+}
+
+// Shows where the two numbers of the share's fraction come from, if the piece is shared.
+fn weight_steps(books: Books, piece: Piece, apartment: Apartment, share: Share) -> List<Step> {
   basis = piece.row.measure.basis
-  apartment = books.apartments[at]
   own = display.weight(basis, share.weight)
   whole = display.weight(basis, piece.split.whole)
   own_days = share.period.days().with_noun("day")
   all_days = piece.cost.period.days().with_noun("day")
   sharing = books.apartments.filter(each => piece.row.measure.covers(each))
   match basis {
-    :equally if piece.row.measure.among is :apartment(_) =>
-      comparing(own_days, all_days, piece.row.measure)
     :equally => comparing(
       own_days,
       "{sharing.size.with_noun("apartment")} × {all_days} = {whole}",
@@ -345,10 +365,10 @@ fn weight_steps(books: Books, piece: Piece, at: Size, share: Share) -> List<Step
 
 fn comparing(own: Str, whole: Str, measure: Measure) -> List<Step> {
   // A name goes in the text, since a label has no room for a long one.
-  total = match measure.among {
-    :everyone => Step { label: "Whole building", text: whole }
-    :group(name) => Step { label: "Whole group", text: "{name}: {whole}" }
-    :apartment(name) => Step { label: "Whole apartment", text: "{name} alone: {whole}" }
+  total = if measure.group() is some(name) {
+    Step { label: "Whole group", text: "{name}: {whole}" }
+  } else {
+    Step { label: "Whole building", text: whole }
   }
 
   [Step { label: "This share", text: own }, total]
@@ -361,6 +381,28 @@ fn reading_text(meter: Meter, day: Int) -> Text {
   "{display.metered(level)}, estimated for {date(day)} between the readings of "
     + "{display.metered(before.level)} on {date(before.day)} and "
     + "{display.metered(after.level)} on {date(after.day)}"
+}
+
+fn fraction_steps(piece: Piece, share: Share) -> List<Step> {
+  fraction = "{fraction_text(piece, share.weight)} = {percent(share.weight, piece.split.whole)}"
+  [
+    Step { label: "Fraction", text: fraction },
+    Step { label: "Exact share", text: product_text(piece, share.weight) },
+  ]
+}
+
+// Shows what the first round of cents gave the apartment, if it's then divided again.
+fn portion_steps(piece: Piece, apartment: Apartment, portion: Portion) -> List<Step> {
+  if portion.shares.size == 1 { return [] }
+  text = "{product_text(piece, portion.weight)}, charged as {money(portion.cents)}"
+  [Step { label: "All of {apartment.name}", text }]
+}
+
+fn rounding_steps(piece: Piece, portion: Portion, share: Share) -> List<Step> {
+  [
+    Step { label: "Rounding", text: rounding_text(piece, portion, share) },
+    Step { label: "Charged", text: money(share.cents) },
+  ]
 }
 
 fn fraction_text(piece: Piece, weight: Size) -> Text {
