@@ -173,46 +173,14 @@ fn alone_among(ledger: Ledger, charges: [Charge]) -> Alone {
 
 pub fn category(ledger: Ledger, payer: Payer, year: Int, id: Size) -> Page {
   books = ledger.books
-  alone = alone_among(ledger, ledger.charges(payer, year, id))
+  charges = ledger.charges(payer, year, id)
+  alone = alone_among(ledger, charges)
   has_pieces = alone is not :all_charges
     and books.categories[id].rule_in(year) is some(rule)
     and rule.rows.size > 1
 
-  // The shared ones come first, by their pieces, and then each apartment's own.
-  charges = ledger.charges(payer, year, id).sorted_by(
-    charge => (
-      if ledger.charged_to(charge) is none { -1 } else { charge.apartment },
-      ledger.part(charge).rule.rows.find(ledger.piece(charge).row)
-        else panic("it's a row of that rule"),
-      ledger.share(charge).period.first,
-    )
-  )
-  rows = charges.map(charge => {
-    invoice = books.invoices[charge.invoice]
-    piece = ledger.piece(charge)
-    share = ledger.share(charge)
-    cells: List<Text> = [
-      invoice.details.number,
-      invoice.details.supplier,
-      books.apartments[charge.apartment].name,
-      short_period(share.period),
-      "{display.part_mark(invoice)} {money(piece.cost.amount)}".trim(),
-      percent(share.weight, piece.split.whole),
-      money(share.cents),
-    ]
-    section: Section? = if invoice.details.apartment is some(name) {
-      Section { title: "Charged {display.alone(name)}" }
-    } else if has_pieces {
-      Section { title: display.rule_row(piece.row) }
-    } else if alone is :some_charges {
-      Section { title: "Shared {display.rule(ledger.part(charge).rule)}" }
-    } else {
-      none
-    }
-
-    Row { cells, link: :charge(charge), section }
-  })
-
+  var rows = shared_rows(ledger, charges, alone)
+  rows.append(alone_rows(ledger, charges))
   columns = [
     Column { title: "Invoice", content: :name, is_essential: true },
     Column { title: "Supplier", content: :name },
@@ -231,6 +199,55 @@ pub fn category(ledger: Ledger, payer: Payer, year: Int, id: Size) -> Page {
       or not books.categories[id].is_plain(),
     body: :table(Table(columns, rows, ["Total", "", "", "", "", "", total])),
   }
+}
+
+// The rows of the invoices that are shared, in order of their rule's rows and then of their days.
+fn shared_rows(ledger: Ledger, charges: [Charge], alone: Alone) -> List<Row> {
+  charges
+    .filter(charge => ledger.charged_to(charge) is none)
+    .sorted_by(charge => (place_in_rule(ledger, charge), ledger.share(charge).period.first))
+    .map(charge => charge_row(ledger, charge, shared_section(ledger, charge, alone)))
+}
+
+fn place_in_rule(ledger: Ledger, charge: Charge) -> Size {
+  ledger.part(charge).rule.rows.find(ledger.piece(charge).row) else panic("it's a row of that rule")
+}
+
+// Each piece has a title. A rule of one row needs one only above charges to the apartment alone.
+fn shared_section(ledger: Ledger, charge: Charge, alone: Alone) -> Section? {
+  rule = ledger.part(charge).rule
+  if rule.rows.size > 1 {
+    return Section { title: display.rule_row(ledger.piece(charge).row) }
+  }
+
+  if alone is :no_charge { none } else { Section { title: "Shared {display.rule(rule)}" } }
+}
+
+// The rows of the invoices that are charged to one apartment, under a title for each apartment.
+fn alone_rows(ledger: Ledger, charges: [Charge]) -> List<Row> {
+  charges
+    .filter(charge => ledger.charged_to(charge) is not none)
+    .sorted_by(charge => (charge.apartment, ledger.share(charge).period.first))
+    .map(charge => {
+      title = "Charged {display.alone(ledger.books.apartments[charge.apartment].name)}"
+      charge_row(ledger, charge, Section { title })
+    })
+}
+
+fn charge_row(ledger: Ledger, charge: Charge, take section: Section?) -> Row {
+  invoice = ledger.books.invoices[charge.invoice]
+  piece = ledger.piece(charge)
+  share = ledger.share(charge)
+  cells: List<Text> = [
+    invoice.details.number,
+    invoice.details.supplier,
+    ledger.books.apartments[charge.apartment].name,
+    short_period(share.period),
+    "{display.part_mark(invoice)} {money(piece.cost.amount)}".trim(),
+    percent(share.weight, piece.split.whole),
+    money(share.cents),
+  ]
+  Row { cells, link: :charge(charge), section }
 }
 
 // Gives the year's rule, and then the year before's if that differs. A page with no shared invoice
