@@ -111,11 +111,11 @@ pub fn bill(ledger: Ledger, payer: Payer, year: Int) -> Page {
     lines.push(Line { labels: [each.name, reason], totals, link: :category(payer, year, id) })
   }
 
-  // A plain rule is known by its first words, but other reasons have to be read to their end.
-  is_plain = not has_alone and ledger.books.categories.all(each => each.is_plain())
+  // A brief reason is known by its first words, but longer ones have to be read to their end.
+  wraps = ledger.books.categories.any(each => display.needs_room(each, has_alone))
   columns = [
     Column { title: "Category", content: :name },
-    Column { title: "Shared", content: if is_plain { :name } else { :phrase } },
+    Column { title: "Shared", content: if wraps { :phrase } else { :name } },
   ]
   var notes: List<Text> = [describe_payer(ledger, payer)]
   if explain_bill(lines, year) is some(reason) { notes.insert(0, reason) }
@@ -191,12 +191,13 @@ pub fn category(ledger: Ledger, payer: Payer, year: Int, id: Size) -> Page {
     Column { title: "Charged", content: :number, is_essential: true },
   ]
   total = money_if_any(ledger.category_total(payer, year, id))
+
+  // The causes of a change tell of the year before's charges too.
+  tells_of_alone = alone is not :no_charge or ledger.alone_total(payer, year - 1, id) is not none
   Page {
     path: [books.payer_name(payer), "{year}", books.categories[id].name],
     notes: explain_category(ledger, payer, year, id, alone),
-    notes_can_grow: alone is not :no_charge
-      or ledger.alone_total(payer, year - 1, id) is not none
-      or not books.categories[id].is_plain(),
+    notes_can_grow: display.needs_room(books.categories[id], tells_of_alone),
     body: :table(Table(columns, rows, ["Total", "", "", "", "", "", total])),
   }
 }

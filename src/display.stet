@@ -2,7 +2,7 @@
 import zone
 import ./books { Invoice }
 import ./calendar { Day, Period, date }
-import ./rules { Rule, RuleRow }
+import ./rules { Category, Rule, RuleRow }
 import ./sharing { Basis, Cents, Measure }
 
 type TwoPlaces = Decimal(2)
@@ -84,6 +84,14 @@ pub fn short_rule(how: Rule) -> Text {
   })
 
   rows.join(", ")
+}
+
+// Whether a page may need more than its usual room to say who pays for this category. That takes
+// only a word or two if the whole building has always shared it in one way, unless the page also
+// tells of a charge to one apartment alone.
+pub fn needs_room(category: Category, tells_of_alone: Bool) -> Bool {
+  is_brief = category.rules is [only] and only.rows is [row] and row.measure.among is :everyone
+  tells_of_alone or not is_brief
 }
 
 // These words follow "charged".

@@ -197,7 +197,7 @@ pub fn charge(ledger: Ledger, line: Charge) -> Page {
   Page {
     path: [payer, "{part.year()}", category.name, invoice.details.number],
     notes: describe(books, invoice, part),
-    notes_can_grow: allocation is :alone(_) or not category.is_plain(),
+    notes_can_grow: display.needs_room(category, allocation is :alone(_)),
     body: :steps(allocation.working(ledger, line)),
   }
 }
@@ -251,8 +251,8 @@ fn part_text(books: Books, invoice: Invoice, part: Part) -> Text {
 // These words follow what the row's meter counted. They name the meter, unless it's the only thing
 // that the part is shared by.
 fn use_text(row: RuleRow, part: Part) -> Text {
-  is_plain = part.rule.rows.all(each => each.measure.basis == row.measure.basis)
-  meter = if is_plain { "" } else { " of {row.meter_name()}" }
+  is_only_basis = part.rule.rows.all(each => each.measure.basis == row.measure.basis)
+  meter = if is_only_basis { "" } else { " of {row.meter_name()}" }
   users = row.measure.group().map(group => "the group {group}") else "the building"
   "{row.unit}{meter} that {users} used".trim()
 }

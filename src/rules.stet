@@ -75,11 +75,6 @@ pub proof fn later_rules_never_apply(one: Category, other: Category, last: Int, 
   claim one.rule_in(year) == other.rule_in(year)
 }
 
-// Whether it takes just a word or two to say how it's shared, in any year.
-pub fn Category.is_plain(self) -> Bool {
-  @rules is [rule] and rule.rows is [row] and row.measure.among is :everyone
-}
-
 // A unit is only a label, so it makes no difference.
 pub fn Rule.shares_like(self, other: Rule) -> Bool {
   @rows.map(row => (row.measure, row.percent)) == other.rows.map(row => (row.measure, row.percent))
