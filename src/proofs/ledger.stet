@@ -1,4 +1,5 @@
-// The terms and lemmas that the ledger's proofs work with.
+// The terms and lemmas that only the prover needs, to reach the claims in ledger.stet and
+// promises/ledger.stet.
 part of ledger
 
 // Whether the bills have all the shares before this one, and no others.
