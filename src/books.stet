@@ -175,17 +175,19 @@ pub fn Books.add_invoice(edit self, take details: Details, amount: Cents, period
   }
 
   if not missing.is_empty() { fail Refusal { obstacle: none, missing } }
-  prove every at, part in parts { part.cost.period == by_year.map(each => each.period)[at] } by {
-    prove parts.map(each => each.cost)[at] == by_year[at]
+  prove every part_at, part in parts {
+    part.cost.period == by_year.map(each => each.period)[part_at]
+  } by {
+    prove parts.map(each => each.cost)[part_at] == by_year[part_at]
   }
 
-  added = Invoice { details: details, cost, divided_by, parts }
+  added = Invoice { details, cost, divided_by, parts }
   prove every part in added.parts { is_cut_and_shared(part, @apartments, @occupancies) }
-  prove every at, part in added.parts {
+  prove every part_at, part in added.parts {
     are_rows_read(part.rule, added.divided_by, part.cost.period, @apartments, @occupancies)
   } by {
-    prove added.parts.map(each => each.cost)[at] == by_year[at]
-    prove category.rule_for(charged_to, by_year[at].period.last_year()) == part.rule
+    prove added.parts.map(each => each.cost)[part_at] == by_year[part_at]
+    prove category.rule_for(charged_to, by_year[part_at].period.last_year()) == part.rule
   }
 
   spec earlier = @invoices
@@ -194,18 +196,18 @@ pub fn Books.add_invoice(edit self, take details: Details, amount: Cents, period
   }
 
   @invoices.push(added)
-  prove every at, invoice in @invoices {
+  prove every invoice_at, invoice in @invoices {
     every part in invoice.parts { is_cut_and_shared(part, @apartments, @occupancies) }
   } by {
-    cases at < earlier.size
+    cases invoice_at < earlier.size
   }
 
-  prove every at, invoice in @invoices {
+  prove every invoice_at, invoice in @invoices {
     every part in invoice.parts {
       are_rows_read(part.rule, invoice.divided_by, part.cost.period, @apartments, @occupancies)
     }
   } by {
-    cases at < earlier.size
+    cases invoice_at < earlier.size
   }
 }
 
@@ -256,10 +258,10 @@ fn Books.share_parts(self, details: Details, by_year: [Cost]) -> List<Part> {
   }
 
   var parts = List<Part>()
-  for at, each in by_year {
-    invariant parts.map(part => part.cost) == by_year[..at]
-    invariant parts.sum(part => part.charged()) == by_year[..at].sum(one => one.amount)
-    invariant can_share_parts(by_year[..at], category, details.apartment, @apartments)
+  for part_at, each in by_year {
+    invariant parts.map(part => part.cost) == by_year[..part_at]
+    invariant parts.sum(part => part.charged()) == by_year[..part_at].sum(one => one.amount)
+    invariant can_share_parts(by_year[..part_at], category, details.apartment, @apartments)
     invariant every part in parts {
       category.rule_for(details.apartment, part.year()) == part.rule
     }
@@ -288,7 +290,7 @@ pub fn Invoice.find_part(self, year: Int) -> Size? {
 
 pub fn Books.payer_name(self, payer: Payer) -> Text {
   match payer {
-    :household(id) => @households[id].name
+    :household(household) => @households[household].name
     :cooperative => "The cooperative"
   }
 }

@@ -47,41 +47,53 @@ pub fn Ledger.new(take books: Books) -> Ledger {
   claim identical(result.books, old books)
 
   var bills = Map<Account, List<Charge>>(), years = Set<Int>()
-  for id, invoice in books.invoices {
+  for invoice_at, invoice in books.invoices {
     invariant every each: Int {
-      years.has(each) == books.invoices[..id].any(one => has_year(one.parts, each))
+      years.has(each) == books.invoices[..invoice_at].any(one => has_year(one.parts, each))
     }
 
-    invariant is_gathered(bills, books.invoices, id, 0, 0, 0, 0)
+    invariant is_gathered(bills, books.invoices, invoice_at, 0, 0, 0, 0)
 
-    for which, part in invoice.parts {
+    for part_at, part in invoice.parts {
       invariant every each: Int {
         years.has(each)
-          == (books.invoices[..id].any(one => has_year(one.parts, each))
-            or has_year(invoice.parts[..which], each))
+          == (books.invoices[..invoice_at].any(one => has_year(one.parts, each))
+            or has_year(invoice.parts[..part_at], each))
       }
 
-      invariant is_gathered(bills, books.invoices, id, which, 0, 0, 0)
+      invariant is_gathered(bills, books.invoices, invoice_at, part_at, 0, 0, 0)
 
       year = part.year()
       _ = years.add(year)
-      for nth, piece in part.pieces {
-        invariant is_gathered(bills, books.invoices, id, which, nth, 0, 0)
+      for piece_at, piece in part.pieces {
+        invariant is_gathered(bills, books.invoices, invoice_at, part_at, piece_at, 0, 0)
 
-        for apartment, portion in piece.split.portions {
-          invariant is_gathered(bills, books.invoices, id, which, nth, apartment, 0)
+        for apartment_at, portion in piece.split.portions {
+          invariant is_gathered(
+            bills,
+            books.invoices,
+            invoice_at,
+            part_at,
+            piece_at,
+            apartment_at,
+            0,
+          )
 
-          for at, share in portion.shares {
-            invariant is_gathered(bills, books.invoices, id, which, nth, apartment, at)
+          for share_at, share in portion.shares {
+            invariant is_gathered(
+              bills, books.invoices, invoice_at, part_at, piece_at, apartment_at, share_at,
+            )
 
-            proof one_more_share(books.invoices, id, which, nth, apartment, at)
+            proof one_more_share(
+              books.invoices, invoice_at, part_at, piece_at, apartment_at, share_at,
+            )
             edit charges = bills.get_or_insert((share.payer, year, invoice.details.category), [])
             charges.push(Charge {
-              invoice: id,
-              part: u32(which),
-              piece: u32(nth),
-              apartment,
-              share: at,
+              invoice: invoice_at,
+              part: u32(part_at),
+              piece: u32(piece_at),
+              apartment: apartment_at,
+              share: share_at,
             })
           }
         }
@@ -147,12 +159,15 @@ pub fn Ledger.alone_total(self, payer: Payer, year: Int, category: Size) -> Cent
 // It's none if the payer has no bill for that year.
 pub fn Ledger.bill_total(self, payer: Payer, year: Int) -> Cents? {
   spec count = @books.categories.size
-  claim (result is none) == every id in 0..count { @charges(payer, year, id).is_empty() }
+  claim (result is none)
+    == every category in 0..count { @charges(payer, year, category).is_empty() }
   claim (result else 0) == owed_in_categories(payer, year, count, @books.invoices)
   claim (result else 0) == owed_for_year(payer, year, @books.invoices)
 
   proof categories_add_up(payer, year, count, @books.invoices)
-  total_of(List.filled_by(@books.categories.size, id => @category_total(payer, year, id)))
+  total_of(
+    List.filled_by(@books.categories.size, category => @category_total(payer, year, category))
+  )
 }
 
 // What the whole building was invoiced for that year, or none if no invoice has such a part. It

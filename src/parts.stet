@@ -105,30 +105,35 @@ pub fn Part.new(cost: Cost, rule: Rule, apartments: [Apartment], occupancies: [O
 // What `is_cut_and_shared` comes to for one apartment's portion of one piece.
 pub proof fn portion_keeps_the_rules(
   part: Part,
-  nth: Size,
-  at: Size,
+  piece_at: Size,
+  apartment_at: Size,
   apartments: [Apartment],
   occupancies: [Occupancy],
 ) {
   require is_cut_and_shared(part, apartments, occupancies),
-    nth < part.pieces.size,
-    at < apartments.size
+    piece_at < part.pieces.size,
+    apartment_at < apartments.size
 
-  spec piece = part.pieces[nth]
+  spec piece = part.pieces[piece_at]
   spec measure = piece.row.measure
   claim part.rule.rows.has(piece.row) and not is_idle(measure, apartments, part.cost.period)
   claim part.pieces.size <= part.rule.rows.size
   claim piece.cost.period == part.cost.period
     and piece.split.portions.size == apartments.size
     and occupancies.size == apartments.size
-  claim weight_of(measure, apartments[at], part.cost.period) is not none
-  claim if measure.covers(apartments[at]) {
-    is_divided(piece.split.portions[at], piece.cost, piece.split.whole, occupancies[at])
+  claim weight_of(measure, apartments[apartment_at], part.cost.period) is not none
+  claim if measure.covers(apartments[apartment_at]) {
+    is_divided(
+      piece.split.portions[apartment_at],
+      piece.cost,
+      piece.split.whole,
+      occupancies[apartment_at],
+    )
   } else {
-    piece.split.portions[at].shares.is_empty()
+    piece.split.portions[apartment_at].shares.is_empty()
   }
 
-  prove part.pieces.map(each => each.cut())[nth] == piece.cut()
+  prove part.pieces.map(each => each.cut())[piece_at] == piece.cut()
 }
 
 // The year whose bills have this part.

@@ -46,24 +46,25 @@ pub spec fn are_parts_read(
 }
 
 // Takes the positions of an invoice, one of its parts, and one of that part's pieces.
-pub spec fn Books.has_piece(self, id: Size, which: Size, nth: Size) -> Bool {
-  id < @invoices.size
-    and which < @invoices[id].parts.size
-    and nth < @invoices[id].parts[which].pieces.size
+pub spec fn Books.has_piece(self, invoice_at: Size, part_at: Size, piece_at: Size) -> Bool {
+  invoice_at < @invoices.size
+    and part_at < @invoices[invoice_at].parts.size
+    and piece_at < @invoices[invoice_at].parts[part_at].pieces.size
 }
 
 // The promises
 
 // A part's days are days of its invoice, and are all in its own year.
-pub proof fn part_keeps_to_its_year(books: Books, id: Size, which: Size) {
-  require id < books.invoices.size and which < books.invoices[id].parts.size
+pub proof fn part_keeps_to_its_year(books: Books, invoice_at: Size, part_at: Size) {
+  require invoice_at < books.invoices.size and part_at < books.invoices[invoice_at].parts.size
 
-  spec whole = books.invoices[id].cost.period
-  spec days = books.invoices[id].parts[which].cost.period
+  spec whole = books.invoices[invoice_at].cost.period
+  spec days = books.invoices[invoice_at].parts[part_at].cost.period
   claim whole.first <= days.first and days.last <= whole.last
   claim calendar.date(days.first).year == calendar.date(days.last).year
 
-  prove books.invoices[id].parts.map(part => part.cost).map(cost => cost.period)[which] == days
+  prove books.invoices[invoice_at].parts.map(part => part.cost).map(cost => cost.period)[part_at]
+    == days
   prove whole.by_year().has(days)
   calendar.tiles_are_inside(whole.by_year(), whole)
 }
@@ -72,34 +73,34 @@ pub proof fn part_keeps_to_its_year(books: Books, id: Size, which: Size) {
 // and each payer answers for its own.
 pub proof fn payers_answer_for_their_shares(
   books: Books,
-  id: Size,
-  which: Size,
-  nth: Size,
-  at: Size,
+  invoice_at: Size,
+  part_at: Size,
+  piece_at: Size,
+  apartment_at: Size,
 ) {
-  require books.has_piece(id, which, nth)
+  require books.has_piece(invoice_at, part_at, piece_at)
 
-  spec part = books.invoices[id].parts[which]
-  spec piece = part.pieces[nth]
+  spec part = books.invoices[invoice_at].parts[part_at]
+  spec piece = part.pieces[piece_at]
   claim piece.split.portions.size == books.apartments.size
-  claim if at < books.apartments.size {
-    if piece.row.measure.covers(books.apartments[at]) {
-      tile(piece.split.portions[at].shares.map(share => share.period), part.cost.period)
+  claim if apartment_at < books.apartments.size {
+    if piece.row.measure.covers(books.apartments[apartment_at]) {
+      tile(piece.split.portions[apartment_at].shares.map(share => share.period), part.cost.period)
     } else {
-      piece.split.portions[at].shares.is_empty()
+      piece.split.portions[apartment_at].shares.is_empty()
     }
   }
 
-  claim if at < books.apartments.size {
-    every share in piece.split.portions[at].shares {
-      occupancy.answers_for(share.payer, share.period, books.occupancies[at].stays)
+  claim if apartment_at < books.apartments.size {
+    every share in piece.split.portions[apartment_at].shares {
+      occupancy.answers_for(share.payer, share.period, books.occupancies[apartment_at].stays)
     }
   }
 
   // The books claim this of each part, and the lemma spells it out for one portion.
   prove is_cut_and_shared(part, books.apartments, books.occupancies)
-  if at < books.apartments.size {
-    portion_keeps_the_rules(part, nth, at, books.apartments, books.occupancies)
+  if apartment_at < books.apartments.size {
+    portion_keeps_the_rules(part, piece_at, apartment_at, books.apartments, books.occupancies)
   }
 }
 
@@ -107,26 +108,27 @@ pub proof fn payers_answer_for_their_shares(
 // apartment a share counts for its days, and no other apartment has one.
 pub proof fn only_its_apartment_is_charged(
   books: Books,
-  id: Size,
-  which: Size,
-  nth: Size,
-  at: Size,
+  invoice_at: Size,
+  part_at: Size,
+  piece_at: Size,
+  apartment_at: Size,
 ) {
-  require books.has_piece(id, which, nth), at < books.apartments.size
+  require books.has_piece(invoice_at, part_at, piece_at), apartment_at < books.apartments.size
 
-  spec invoice = books.invoices[id]
-  spec part = invoice.parts[which]
-  spec piece = part.pieces[nth]
+  spec invoice = books.invoices[invoice_at]
+  spec part = invoice.parts[part_at]
+  spec piece = part.pieces[piece_at]
   claim if invoice.details.apartment is some(name) {
     invoice.divided_by.basis is :equally
       and part.pieces.size == 1
       and piece.row.measure.basis is :equally
       and piece.split.portions.size == books.apartments.size
-      and piece.split.portions[at].shares.is_empty() == (books.apartments[at].name != name)
+      and piece.split.portions[apartment_at].shares.is_empty()
+        == (books.apartments[apartment_at].name != name)
   }
 
-  portion_keeps_the_rules(part, nth, at, books.apartments, books.occupancies)
-  payers_answer_for_their_shares(books, id, which, nth, at)
+  portion_keeps_the_rules(part, piece_at, apartment_at, books.apartments, books.occupancies)
+  payers_answer_for_their_shares(books, invoice_at, part_at, piece_at, apartment_at)
 }
 
 // Take any day of a part's period, any of its pieces, and any apartment in that piece's group. One
@@ -134,18 +136,18 @@ pub proof fn only_its_apartment_is_charged(
 // cooperative's if nobody did.
 pub proof fn each_day_falls_to_whoever_lived_there(
   books: Books,
-  id: Size,
-  which: Size,
-  nth: Size,
-  at: Size,
+  invoice_at: Size,
+  part_at: Size,
+  piece_at: Size,
+  apartment_at: Size,
   day: Int,
 ) {
-  require books.has_piece(id, which, nth), at < books.apartments.size
+  require books.has_piece(invoice_at, part_at, piece_at), apartment_at < books.apartments.size
 
-  spec part = books.invoices[id].parts[which]
-  spec is_in_group = part.pieces[nth].row.measure.covers(books.apartments[at])
-  spec shares = part.pieces[nth].split.portions[at].shares
-  spec stays = books.occupancies[at].stays
+  spec part = books.invoices[invoice_at].parts[part_at]
+  spec is_in_group = part.pieces[piece_at].row.measure.covers(books.apartments[apartment_at])
+  spec shares = part.pieces[piece_at].split.portions[apartment_at].shares
+  spec stays = books.occupancies[apartment_at].stays
   claim shares.count(share => share.period.includes(day))
     == if is_in_group and part.cost.period.includes(day) { 1 } else { 0 }
   claim every share in shares {
@@ -157,53 +159,57 @@ pub proof fn each_day_falls_to_whoever_lived_there(
     }
   }
 
-  payers_answer_for_their_shares(books, id, which, nth, at)
+  payers_answer_for_their_shares(books, invoice_at, part_at, piece_at, apartment_at)
   if is_in_group {
     calendar.each_day_is_in_one_tile(shares.map(share => share.period), part.cost.period, day)
   }
 
   // No other stay has that day.
-  occupancy.one_stay_at_a_time(books.occupancies[at], day)
+  occupancy.one_stay_at_a_time(books.occupancies[apartment_at], day)
 }
 
 // Take any share by a meter, and any day on which another payer had that apartment. A real reading
 // comes between that day and the share's days, and the share counts nothing from beyond it.
 pub proof fn nobody_pays_for_anothers_use(
   books: Books,
-  id: Size,
-  which: Size,
-  nth: Size,
-  at: Size,
+  invoice_at: Size,
+  part_at: Size,
+  piece_at: Size,
+  apartment_at: Size,
   share: Share,
   day: Day,
 ) {
-  require books.has_piece(id, which, nth), at < books.apartments.size
-  require books.invoices[id].parts[which].pieces[nth].split.portions[at].shares.has(share)
-  require books.occupancies[at].payer_on(day) != share.payer
+  require books.has_piece(invoice_at, part_at, piece_at), apartment_at < books.apartments.size
+  require books.invoices[invoice_at].parts[part_at].pieces[piece_at].split.portions[apartment_at].shares.has(
+    share
+  )
+  require books.occupancies[apartment_at].payer_on(day) != share.payer
 
-  spec invoice = books.invoices[id]
-  spec measure = invoice.parts[which].pieces[nth].row.measure
+  spec invoice = books.invoices[invoice_at]
+  spec measure = invoice.parts[part_at].pieces[piece_at].row.measure
   claim if measure.basis is :by_meter(name) {
-    books.apartments[at].meters.get(name) is some(meter) and meter.keeps_apart(share.period, day)
+    books.apartments[apartment_at].meters.get(name) is some(meter)
+      and meter.keeps_apart(share.period, day)
   }
 
   // The meter was read at the handovers of these days, which include the share's.
-  spec days = invoice.parts[which].cost.period
+  spec days = invoice.parts[part_at].cost.period
   spec period = if measure == invoice.divided_by { invoice.cost.period } else { days }
-  spec shares = invoice.parts[which].pieces[nth].split.portions[at].shares
-  spec occupancy = books.occupancies[at]
-  part_keeps_to_its_year(books, id, which)
-  payers_answer_for_their_shares(books, id, which, nth, at)
-  piece_is_read(books, id, which, nth, at)
+  spec shares = invoice.parts[part_at].pieces[piece_at].split.portions[apartment_at].shares
+  spec occupancy = books.occupancies[apartment_at]
+  part_keeps_to_its_year(books, invoice_at, part_at)
+  payers_answer_for_their_shares(books, invoice_at, part_at, piece_at, apartment_at)
+  piece_is_read(books, invoice_at, part_at, piece_at, apartment_at)
   calendar.tiles_are_inside(shares.map(each => each.period), days)
 
   // The share's days are all its payer's, so `day` is before or after them.
   answers_for_own_days(occupancy, share.payer, share.period)
 
-  if measure.basis is :by_meter(name) and books.apartments[at].meters.get(name) is some(meter) {
+  if measure.basis is :by_meter(name)
+      and books.apartments[apartment_at].meters.get(name) is some(meter) {
     prove every each: Day { not handover.lacks_reading(meter, occupancy, period, each) } by {
       prove not handover.is_missing(
-        MissingReading { apartment: at, meter: name, day: each },
+        MissingReading { apartment: apartment_at, meter: name, day: each },
         measure,
         period,
         books.apartments,

@@ -75,7 +75,7 @@ spec fn owed_on(account: Account, invoices: [Invoice]) -> Int {
 }
 
 spec fn owed_in_categories(payer: Payer, year: Int, count: Size, invoices: [Invoice]) -> Int {
-  range_list(0, count).sum(id => owed_on((payer, year, id), invoices))
+  range_list(0, count).sum(category => owed_on((payer, year, category), invoices))
 }
 
 pub spec fn owed_for_year(payer: Payer, year: Int, invoices: [Invoice]) -> Int {
@@ -86,24 +86,27 @@ pub spec fn owed_for_year(payer: Payer, year: Int, invoices: [Invoice]) -> Int {
 pub spec fn have_same_invoices(one: Books, other: Books) -> Bool {
   identical(one.apartments, other.apartments)
     and one.invoices.size == other.invoices.size
-    and every at, invoice in one.invoices {
-      invoice.cost == other.invoices[at].cost
-        and invoice.details.category == other.invoices[at].details.category
-        and invoice.details.apartment == other.invoices[at].details.apartment
+    and every invoice_at, invoice in one.invoices {
+      invoice.cost == other.invoices[invoice_at].cost
+        and invoice.details.category == other.invoices[invoice_at].details.category
+        and invoice.details.apartment == other.invoices[invoice_at].details.apartment
     }
 }
 
 pub spec fn have_same_rules_until(year: Int, one: Books, other: Books) -> Bool {
-  one.categories.size == other.categories.size
-    and every at, category in one.categories { category.is_same_until(year, other.categories[at]) }
+  one.categories.size == other.categories.size and every category_at, category in one.categories {
+    category.is_same_until(year, other.categories[category_at])
+  }
 }
 
-pub spec fn differ_only_in_neighbors(one: Books, other: Books, id: Size) -> Bool {
+pub spec fn differ_only_in_neighbors(one: Books, other: Books, household: Size) -> Bool {
   have_same_invoices(one, other)
     and one.categories == other.categories
-    and every at, occupancy in one.occupancies {
-      occupancy == other.occupancies[at]
-        or (occupancy.stays + other.occupancies[at].stays).all(stay => stay.household != id)
+    and every apartment_at, occupancy in one.occupancies {
+      occupancy == other.occupancies[apartment_at]
+        or (occupancy.stays + other.occupancies[apartment_at].stays).all(
+          stay => stay.household != household
+        )
     }
 }
 
@@ -128,21 +131,21 @@ pub spec fn sharing_finishes(books: Books) -> Bool {
 // `owed_for_year` is what `bill_total` returns.
 pub proof fn bills_add_up_to_invoices(books: Books, year: Int) {
   claim range_list(0, books.households.size)
-        .sum(id => owed_for_year(:household(id), year, books.invoices))
+        .sum(household => owed_for_year(:household(household), year, books.invoices))
       + owed_for_year(:cooperative, year, books.invoices)
     == books.invoices.sum(each => amount_in(year, each.parts))
 
   invoices_add_up(books.households.size, year, books.invoices)
-  prove every at, invoice in books.invoices {
+  prove every invoice_at, invoice in books.invoices {
     parts_of_first(books.households.size, year, invoice.parts) == amount_in(year, invoice.parts)
   } by {
-    prove every which, part in invoice.parts {
+    prove every part_at, part in invoice.parts {
       pieces_of_first(books.households.size, part.pieces) == part.cost.amount
     } by {
-      prove every nth, piece in part.pieces {
+      prove every piece_at, piece in part.pieces {
         owed_by_first(books.households.size, piece.split.portions) == piece.charged()
       } by {
-        every_payer_is_listed(books, at, which, nth)
+        every_payer_is_listed(books, invoice_at, part_at, piece_at)
       }
     }
   }
@@ -223,43 +226,43 @@ pub proof fn nobody_pays_for_anothers_apartment(
 pub proof fn other_invoices_never_change_a_share(
   one: Books,
   other: Books,
-  at: Size,
-  other_at: Size,
+  invoice_at: Size,
+  other_invoice_at: Size,
 ) {
   require identical(one.apartments, other.apartments)
   require one.occupancies == other.occupancies, one.categories == other.categories
-  require at < one.invoices.size, other_at < other.invoices.size
-  require one.invoices[at].details == other.invoices[other_at].details
-  require one.invoices[at].cost == other.invoices[other_at].cost
+  require invoice_at < one.invoices.size, other_invoice_at < other.invoices.size
+  require one.invoices[invoice_at].details == other.invoices[other_invoice_at].details
+  require one.invoices[invoice_at].cost == other.invoices[other_invoice_at].cost
   require sharing_finishes(one), sharing_finishes(other)
 
-  spec parts = one.invoices[at].parts
-  spec other_parts = other.invoices[other_at].parts
+  spec parts = one.invoices[invoice_at].parts
+  spec other_parts = other.invoices[other_invoice_at].parts
   claim parts == other_parts
 
   // The same rule divides it by the same measure, which gives the same parts.
-  prove one.invoices[at].divided_by == other.invoices[other_at].divided_by
+  prove one.invoices[invoice_at].divided_by == other.invoices[other_invoice_at].divided_by
   prove parts.map(part => part.cost) == other_parts.map(part => part.cost)
-  prove every which in 0..parts.size { parts[which] == other_parts[which] } by {
-    prove parts[which].cost == other_parts[which].cost
-    prove parts[which].rule == other_parts[which].rule
-    prove parts[which].pieces.map(piece => piece.cut())
-      == other_parts[which].pieces.map(piece => piece.cut())
-    prove every nth in 0..parts[which].pieces.size {
-      parts[which].pieces[nth] == other_parts[which].pieces[nth]
+  prove every part_at in 0..parts.size { parts[part_at] == other_parts[part_at] } by {
+    prove parts[part_at].cost == other_parts[part_at].cost
+    prove parts[part_at].rule == other_parts[part_at].rule
+    prove parts[part_at].pieces.map(piece => piece.cut())
+      == other_parts[part_at].pieces.map(piece => piece.cut())
+    prove every piece_at in 0..parts[part_at].pieces.size {
+      parts[part_at].pieces[piece_at] == other_parts[part_at].pieces[piece_at]
     }
   }
 }
 
 // A household's bill stays the same, to the cent, whoever moves in or out of the apartments that
 // it never had.
-pub proof fn neighbors_never_change_a_bill(one: Ledger, other: Ledger, id: Size, year: Int) {
-  require differ_only_in_neighbors(one.books, other.books, id)
+pub proof fn neighbors_never_change_a_bill(one: Ledger, other: Ledger, household: Size, year: Int) {
+  require differ_only_in_neighbors(one.books, other.books, household)
   require sharing_finishes(one.books), sharing_finishes(other.books)
-  claim (one.bill_total(:household(id), year) else 0)
-    == (other.bill_total(:household(id), year) else 0)
+  claim (one.bill_total(:household(household), year) else 0)
+    == (other.bill_total(:household(household), year) else 0)
 
-  owes_the_same(one.books, other.books, :household(id), year)
+  owes_the_same(one.books, other.books, :household(household), year)
 }
 
 // A year's bills stay the same, to the cent and in each category, whatever rules there are from

@@ -6,18 +6,18 @@ part of ledger
 spec fn is_gathered(
   bills: Map<Account, List<Charge>>,
   invoices: [Invoice],
-  id: Int,
-  which: Int,
-  nth: Int,
-  apartment: Int,
-  at: Int,
+  invoice_at: Int,
+  part_at: Int,
+  piece_at: Int,
+  apartment_at: Int,
+  share_at: Int,
 ) -> Bool {
-  0 <= id <= invoices.size
+  0 <= invoice_at <= invoices.size
     and (every _, charges in bills { not charges.is_empty() })
     and (every account: Account, charge: Charge {
       (bills.get(account) else []).count_of(charge)
         == if belongs_on(account, charge, invoices)
-            and is_before(charge, id, which, nth, apartment, at) {
+            and is_before(charge, invoice_at, part_at, piece_at, apartment_at, share_at) {
               1
             } else {
               0
@@ -25,78 +25,86 @@ spec fn is_gathered(
     })
     and every account: Account {
       listed_total(bills, account, invoices)
-        == owed_on(account, invoices[..id])
-          + owed_so_far(account, invoices, id, which, nth, apartment, at)
+        == owed_on(account, invoices[..invoice_at])
+          + owed_so_far(account, invoices, invoice_at, part_at, piece_at, apartment_at, share_at)
     }
 }
 
-spec fn is_before(charge: Charge, id: Int, which: Int, nth: Int, apartment: Int, at: Int) -> Bool {
-  if charge.invoice != id { return charge.invoice < id }
-  if charge.part != which { return charge.part < which }
-  if charge.piece != nth { return charge.piece < nth }
-  if charge.apartment != apartment { return charge.apartment < apartment }
-  charge.share < at
+spec fn is_before(
+  charge: Charge,
+  invoice_at: Int,
+  part_at: Int,
+  piece_at: Int,
+  apartment_at: Int,
+  share_at: Int,
+) -> Bool {
+  if charge.invoice != invoice_at { return charge.invoice < invoice_at }
+  if charge.part != part_at { return charge.part < part_at }
+  if charge.piece != piece_at { return charge.piece < piece_at }
+  if charge.apartment != apartment_at { return charge.apartment < apartment_at }
+  charge.share < share_at
 }
 
 // What's owed in the shares of one invoice that come before this one.
 spec fn owed_so_far(
   account: Account,
   invoices: [Invoice],
-  id: Int,
-  which: Int,
-  nth: Int,
-  apartment: Int,
-  at: Int,
+  invoice_at: Int,
+  part_at: Int,
+  piece_at: Int,
+  apartment_at: Int,
+  share_at: Int,
 ) -> Int {
-  invoice = invoices.get(id) else return 0
-  if invoice.details.category != account.2 or which < 0 { return 0 }
-  if which >= invoice.parts.size { return owed_in_parts(account.0, account.1, invoice.parts) }
-  owed_in_parts(account.0, account.1, invoice.parts[..which])
-    + owed_in_part_so_far(account, invoice.parts[which], nth, apartment, at)
+  invoice = invoices.get(invoice_at) else return 0
+  if invoice.details.category != account.2 or part_at < 0 { return 0 }
+  if part_at >= invoice.parts.size { return owed_in_parts(account.0, account.1, invoice.parts) }
+  owed_in_parts(account.0, account.1, invoice.parts[..part_at])
+    + owed_in_part_so_far(account, invoice.parts[part_at], piece_at, apartment_at, share_at)
 }
 
 spec fn owed_in_part_so_far(
   account: Account,
   part: Part,
-  nth: Int,
-  apartment: Int,
-  at: Int,
+  piece_at: Int,
+  apartment_at: Int,
+  share_at: Int,
 ) -> Int {
-  if year_of(part) != account.1 or nth < 0 { return 0 }
-  if nth >= part.pieces.size { return owed_in_pieces(account.0, part.pieces) }
-  owed_in_pieces(account.0, part.pieces[..nth])
-    + owed_in_piece_so_far(account.0, part.pieces[nth], apartment, at)
+  if year_of(part) != account.1 or piece_at < 0 { return 0 }
+  if piece_at >= part.pieces.size { return owed_in_pieces(account.0, part.pieces) }
+  owed_in_pieces(account.0, part.pieces[..piece_at])
+    + owed_in_piece_so_far(account.0, part.pieces[piece_at], apartment_at, share_at)
 }
 
-spec fn owed_in_piece_so_far(payer: Payer, piece: Piece, apartment: Int, at: Int) -> Int {
+spec fn owed_in_piece_so_far(payer: Payer, piece: Piece, apartment_at: Int, share_at: Int) -> Int {
   portions = piece.split.portions
-  if apartment < 0 { return 0 }
-  if apartment >= portions.size { return owed_in_portions(payer, portions) }
-  if not (0 <= at <= portions[apartment].shares.size) { return 0 }
-  owed_in_portions(payer, portions[..apartment])
-    + owed_in_shares(payer, portions[apartment].shares[..at])
+  if apartment_at < 0 { return 0 }
+  if apartment_at >= portions.size { return owed_in_portions(payer, portions) }
+  if not (0 <= share_at <= portions[apartment_at].shares.size) { return 0 }
+  owed_in_portions(payer, portions[..apartment_at])
+    + owed_in_shares(payer, portions[apartment_at].shares[..share_at])
 }
 
 // Going past a share adds its cents to its own account, and to no other.
 proof fn one_more_share(
   invoices: [Invoice],
-  id: Size,
-  which: Size,
-  nth: Size,
-  apartment: Size,
-  at: Size,
+  invoice_at: Size,
+  part_at: Size,
+  piece_at: Size,
+  apartment_at: Size,
+  share_at: Size,
 ) {
-  require id < invoices.size and which < invoices[id].parts.size
-  require nth < invoices[id].parts[which].pieces.size
-  require apartment < invoices[id].parts[which].pieces[nth].split.portions.size
-  require at < invoices[id].parts[which].pieces[nth].split.portions[apartment].shares.size
+  require invoice_at < invoices.size and part_at < invoices[invoice_at].parts.size
+  require piece_at < invoices[invoice_at].parts[part_at].pieces.size
+  require apartment_at < invoices[invoice_at].parts[part_at].pieces[piece_at].split.portions.size
+  require share_at
+    < invoices[invoice_at].parts[part_at].pieces[piece_at].split.portions[apartment_at].shares.size
 
-  spec part = invoices[id].parts[which]
-  spec share = part.pieces[nth].split.portions[apartment].shares[at]
+  spec part = invoices[invoice_at].parts[part_at]
+  spec share = part.pieces[piece_at].split.portions[apartment_at].shares[share_at]
   claim every account: Account {
-    owed_so_far(account, invoices, id, which, nth, apartment, at + 1)
-      == owed_so_far(account, invoices, id, which, nth, apartment, at)
-        + if account == (share.payer, year_of(part), invoices[id].details.category) {
+    owed_so_far(account, invoices, invoice_at, part_at, piece_at, apartment_at, share_at + 1)
+      == owed_so_far(account, invoices, invoice_at, part_at, piece_at, apartment_at, share_at)
+        + if account == (share.payer, year_of(part), invoices[invoice_at].details.category) {
           share.cents
         } else {
           0
@@ -116,10 +124,12 @@ proof fn categories_add_up(payer: Payer, year: Int, count: Size, invoices: [Invo
 }
 
 // Whether the payer is the cooperative or one of the first `count` households.
-spec fn is_among(payer: Payer, count: Int) -> Bool { payer is not :household(id) or id < count }
+spec fn is_among(payer: Payer, count: Int) -> Bool {
+  payer is not :household(household) or household < count
+}
 
 proof fn invoices_add_up(count: Size, year: Int, invoices: [Invoice]) {
-  claim range_list(0, count).sum(id => owed_for_year(:household(id), year, invoices))
+  claim range_list(0, count).sum(household => owed_for_year(:household(household), year, invoices))
       + owed_for_year(:cooperative, year, invoices)
     == invoices.sum(each => parts_of_first(count, year, each.parts))
 
@@ -154,29 +164,29 @@ proof fn invoices_add_up(count: Size, year: Int, invoices: [Invoice]) {
   }
 }
 
-proof fn one_more_household_in_pieces(id: Size, pieces: [Piece]) {
-  claim pieces_of_first(id + 1, pieces)
-    == pieces_of_first(id, pieces) + owed_in_pieces(:household(id), pieces)
+proof fn one_more_household_in_pieces(household: Size, pieces: [Piece]) {
+  claim pieces_of_first(household + 1, pieces)
+    == pieces_of_first(household, pieces) + owed_in_pieces(:household(household), pieces)
 
   prove every piece in pieces {
-    owed_by_first(id + 1, piece.split.portions)
-      == owed_by_first(id, piece.split.portions)
-        + owed_in_portions(:household(id), piece.split.portions)
+    owed_by_first(household + 1, piece.split.portions)
+      == owed_by_first(household, piece.split.portions)
+        + owed_in_portions(:household(household), piece.split.portions)
   }
 }
 
-proof fn every_payer_is_listed(books: Books, at: Size, which: Size, nth: Size) {
-  require books.has_piece(at, which, nth)
+proof fn every_payer_is_listed(books: Books, invoice_at: Size, part_at: Size, piece_at: Size) {
+  require books.has_piece(invoice_at, part_at, piece_at)
 
-  spec piece = books.invoices[at].parts[which].pieces[nth]
+  spec piece = books.invoices[invoice_at].parts[part_at].pieces[piece_at]
   spec count = books.households.size
   claim owed_by_first(count, piece.split.portions) == piece.charged()
 
-  prove every i, portion in piece.split.portions {
+  prove every apartment_at, portion in piece.split.portions {
     shares_of_first(count, portion.shares) == portion.shares.sum(share => share.cents)
   } by {
     // A share's payer had a stay there, and each stay's household is listed.
-    payers_answer_for_their_shares(books, at, which, nth, i)
+    payers_answer_for_their_shares(books, invoice_at, part_at, piece_at, apartment_at)
     prove every share in portion.shares { is_among(share.payer, count) }
   }
 }
@@ -204,82 +214,92 @@ spec fn are_alike_for(payer: Payer, year: Int, one: Books, other: Books) -> Bool
     and have_same_rules_until(year, one, other)
     and sharing_finishes(one)
     and sharing_finishes(other)
-    and every at, occupancy in one.occupancies {
-      occupancy == other.occupancies[at]
-        or (payer is :household(id)
-          and (occupancy.stays + other.occupancies[at].stays).all(stay => stay.household != id))
+    and every apartment_at, occupancy in one.occupancies {
+      occupancy == other.occupancies[apartment_at]
+        or (payer is :household(household)
+          and (occupancy.stays + other.occupancies[apartment_at].stays).all(
+            stay => stay.household != household
+          ))
     }
 }
 
 proof fn owes_the_same(one: Books, other: Books, payer: Payer, year: Int) {
   require are_alike_for(payer, year, one, other)
-  claim every at in 0..one.invoices.size {
-    owed_in_parts(payer, year, one.invoices[at].parts)
-      == owed_in_parts(payer, year, other.invoices[at].parts)
+  claim every invoice_at in 0..one.invoices.size {
+    owed_in_parts(payer, year, one.invoices[invoice_at].parts)
+      == owed_in_parts(payer, year, other.invoices[invoice_at].parts)
   } by {
-    if one.invoices[at].cost.period.first_year() <= year {
-      owes_the_same_of_an_invoice(one, other, payer, year, at)
+    if one.invoices[invoice_at].cost.period.first_year() <= year {
+      owes_the_same_of_an_invoice(one, other, payer, year, invoice_at)
     } else {
       // A later rule may divide it otherwise, but neither has a part in this year.
-      owes_nothing_before_an_invoice(one, payer, year, at)
-      owes_nothing_before_an_invoice(other, payer, year, at)
+      owes_nothing_before_an_invoice(one, payer, year, invoice_at)
+      owes_nothing_before_an_invoice(other, payer, year, invoice_at)
     }
   }
 }
 
-proof fn owes_nothing_before_an_invoice(books: Books, payer: Payer, year: Int, at: Size) {
-  require at < books.invoices.size, year < books.invoices[at].cost.period.first_year()
-  claim owed_in_parts(payer, year, books.invoices[at].parts) == 0
+proof fn owes_nothing_before_an_invoice(books: Books, payer: Payer, year: Int, invoice_at: Size) {
+  require invoice_at < books.invoices.size,
+    year < books.invoices[invoice_at].cost.period.first_year()
+  claim owed_in_parts(payer, year, books.invoices[invoice_at].parts) == 0
 
-  prove every which, part in books.invoices[at].parts { year_of(part) != year } by {
-    part_keeps_to_its_year(books, at, which)
+  prove every part_at, part in books.invoices[invoice_at].parts { year_of(part) != year } by {
+    part_keeps_to_its_year(books, invoice_at, part_at)
   }
 }
 
 // The rule for its first day is the same in both, and so its parts are too.
-proof fn has_the_same_parts(one: Books, other: Books, year: Int, at: Size) {
+proof fn has_the_same_parts(one: Books, other: Books, year: Int, invoice_at: Size) {
   require have_same_invoices(one, other), have_same_rules_until(year, one, other)
   require sharing_finishes(one), sharing_finishes(other)
-  require at < one.invoices.size, one.invoices[at].cost.period.first_year() <= year
+  require invoice_at < one.invoices.size, one.invoices[invoice_at].cost.period.first_year() <= year
 
-  spec parts = one.invoices[at].parts
-  spec other_parts = other.invoices[at].parts
+  spec parts = one.invoices[invoice_at].parts
+  spec other_parts = other.invoices[invoice_at].parts
   claim parts.size == other_parts.size
-    and every which in 0..parts.size { parts[which].cost == other_parts[which].cost }
+    and every part_at in 0..parts.size { parts[part_at].cost == other_parts[part_at].cost }
 
-  spec category = one.invoices[at].details.category
+  spec category = one.invoices[invoice_at].details.category
   later_rules_never_apply(
     one.categories[category],
     other.categories[category],
     year,
-    one.invoices[at].cost.period.first_year(),
+    one.invoices[invoice_at].cost.period.first_year(),
   )
 
   // The same rule divides it by the same measure, which gives the same parts.
-  prove one.invoices[at].divided_by == other.invoices[at].divided_by
+  prove one.invoices[invoice_at].divided_by == other.invoices[invoice_at].divided_by
   prove parts.map(part => part.cost) == other_parts.map(part => part.cost)
 }
 
-proof fn owes_the_same_of_an_invoice(one: Books, other: Books, payer: Payer, year: Int, at: Size) {
+proof fn owes_the_same_of_an_invoice(
+  one: Books,
+  other: Books,
+  payer: Payer,
+  year: Int,
+  invoice_at: Size,
+) {
   require are_alike_for(payer, year, one, other)
-  require at < one.invoices.size, one.invoices[at].cost.period.first_year() <= year
+  require invoice_at < one.invoices.size, one.invoices[invoice_at].cost.period.first_year() <= year
 
-  spec parts = one.invoices[at].parts
-  spec other_parts = other.invoices[at].parts
+  spec parts = one.invoices[invoice_at].parts
+  spec other_parts = other.invoices[invoice_at].parts
   claim owed_in_parts(payer, year, parts) == owed_in_parts(payer, year, other_parts)
 
-  has_the_same_parts(one, other, year, at)
+  has_the_same_parts(one, other, year, invoice_at)
 
-  spec category = one.invoices[at].details.category
+  spec category = one.invoices[invoice_at].details.category
   later_rules_never_apply(one.categories[category], other.categories[category], year, year)
-  prove every which in 0..parts.size {
-    if year_of(parts[which]) == year {
-      owed_in_pieces(payer, parts[which].pieces) == owed_in_pieces(payer, other_parts[which].pieces)
+  prove every part_at in 0..parts.size {
+    if year_of(parts[part_at]) == year {
+      owed_in_pieces(payer, parts[part_at].pieces)
+        == owed_in_pieces(payer, other_parts[part_at].pieces)
     }
   } by {
-    if year_of(parts[which]) == year {
-      prove parts[which].rule == other_parts[which].rule
-      owes_the_same_of_a_part(one, other, payer, year, at, which)
+    if year_of(parts[part_at]) == year {
+      prove parts[part_at].rule == other_parts[part_at].rule
+      owes_the_same_of_a_part(one, other, payer, year, invoice_at, part_at)
     }
   }
 }
@@ -289,24 +309,27 @@ proof fn owes_the_same_of_a_part(
   other: Books,
   payer: Payer,
   year: Int,
-  at: Size,
-  which: Size,
+  invoice_at: Size,
+  part_at: Size,
 ) {
-  require are_alike_for(payer, year, one, other), at < one.invoices.size
-  require which < one.invoices[at].parts.size and which < other.invoices[at].parts.size
-  require one.invoices[at].parts[which].cost == other.invoices[at].parts[which].cost
-  require one.invoices[at].parts[which].rule == other.invoices[at].parts[which].rule
+  require are_alike_for(payer, year, one, other), invoice_at < one.invoices.size
+  require part_at < one.invoices[invoice_at].parts.size
+    and part_at < other.invoices[invoice_at].parts.size
+  require one.invoices[invoice_at].parts[part_at].cost
+    == other.invoices[invoice_at].parts[part_at].cost
+  require one.invoices[invoice_at].parts[part_at].rule
+    == other.invoices[invoice_at].parts[part_at].rule
 
-  spec own = one.invoices[at].parts[which].pieces
-  spec others = other.invoices[at].parts[which].pieces
+  spec own = one.invoices[invoice_at].parts[part_at].pieces
+  spec others = other.invoices[invoice_at].parts[part_at].pieces
   claim owed_in_pieces(payer, own) == owed_in_pieces(payer, others)
 
   prove own.map(piece => piece.cut()) == others.map(piece => piece.cut())
-  prove every nth in 0..own.size {
-    owed_in_portions(payer, own[nth].split.portions)
-      == owed_in_portions(payer, others[nth].split.portions)
+  prove every piece_at in 0..own.size {
+    owed_in_portions(payer, own[piece_at].split.portions)
+      == owed_in_portions(payer, others[piece_at].split.portions)
   } by {
-    owes_the_same_of_a_piece(one, other, payer, year, at, which, nth)
+    owes_the_same_of_a_piece(one, other, payer, year, invoice_at, part_at, piece_at)
   }
 }
 
@@ -315,53 +338,56 @@ proof fn owes_the_same_of_a_piece(
   other: Books,
   payer: Payer,
   year: Int,
-  at: Size,
-  which: Size,
-  nth: Size,
+  invoice_at: Size,
+  part_at: Size,
+  piece_at: Size,
 ) {
   require are_alike_for(payer, year, one, other)
-  require one.has_piece(at, which, nth), other.has_piece(at, which, nth)
-  require one.invoices[at].parts[which].pieces[nth].cut()
-    == other.invoices[at].parts[which].pieces[nth].cut()
+  require one.has_piece(invoice_at, part_at, piece_at),
+    other.has_piece(invoice_at, part_at, piece_at)
+  require one.invoices[invoice_at].parts[part_at].pieces[piece_at].cut()
+    == other.invoices[invoice_at].parts[part_at].pieces[piece_at].cut()
 
-  spec piece = one.invoices[at].parts[which].pieces[nth]
+  spec piece = one.invoices[invoice_at].parts[part_at].pieces[piece_at]
   spec portions = piece.split.portions
-  spec other_portions = other.invoices[at].parts[which].pieces[nth].split.portions
+  spec other_portions = other.invoices[invoice_at].parts[part_at].pieces[piece_at].split.portions
   claim owed_in_portions(payer, portions) == owed_in_portions(payer, other_portions)
 
   spec measure = piece.row.measure
   prove sharing.split(piece.cost, measure, one.apartments, one.occupancies) returns _
   prove sharing.split(piece.cost, measure, one.apartments, other.occupancies) returns _
-  prove every i in 0..portions.size {
-    owed_in_shares(payer, portions[i].shares) == owed_in_shares(payer, other_portions[i].shares)
+  prove every apartment_at in 0..portions.size {
+    owed_in_shares(payer, portions[apartment_at].shares)
+      == owed_in_shares(payer, other_portions[apartment_at].shares)
   } by {
-    if one.occupancies[i] == other.occupancies[i] {
+    if one.occupancies[apartment_at] == other.occupancies[apartment_at] {
       // The same stays give the same portion.
       sharing.neighbors_never_matter(
-        piece.cost, measure, one.apartments, one.occupancies, other.occupancies, i,
+        piece.cost, measure, one.apartments, one.occupancies, other.occupancies, apartment_at,
       )
-      prove portions[i] == other_portions[i]
-    } else if payer is :household(id) {
+      prove portions[apartment_at] == other_portions[apartment_at]
+    } else if payer is :household(household) {
       // The household never had this apartment, in either of the books.
-      stranger_owes_nothing(other, id, at, which, nth, i)
-      stranger_owes_nothing(one, id, at, which, nth, i)
+      stranger_owes_nothing(other, household, invoice_at, part_at, piece_at, apartment_at)
+      stranger_owes_nothing(one, household, invoice_at, part_at, piece_at, apartment_at)
     }
   }
 }
 
 proof fn stranger_owes_nothing(
   books: Books,
-  id: Size,
-  at: Size,
-  which: Size,
-  nth: Size,
-  apartment: Size,
+  household: Size,
+  invoice_at: Size,
+  part_at: Size,
+  piece_at: Size,
+  apartment_at: Size,
 ) {
-  require books.has_piece(at, which, nth), apartment < books.apartments.size
-  require books.occupancies[apartment].stays.all(stay => stay.household != id)
+  require books.has_piece(invoice_at, part_at, piece_at), apartment_at < books.apartments.size
+  require books.occupancies[apartment_at].stays.all(stay => stay.household != household)
 
-  spec shares = books.invoices[at].parts[which].pieces[nth].split.portions[apartment].shares
-  claim owed_in_shares(:household(id), shares) == 0
+  spec shares =
+    books.invoices[invoice_at].parts[part_at].pieces[piece_at].split.portions[apartment_at].shares
+  claim owed_in_shares(:household(household), shares) == 0
 
-  payers_answer_for_their_shares(books, at, which, nth, apartment)
+  payers_answer_for_their_shares(books, invoice_at, part_at, piece_at, apartment_at)
 }
