@@ -57,13 +57,17 @@ fn Allocation.working(self, ledger: Ledger, line: Charge) -> List<Step> {
 
 pub fn invoices(books: Books, year: Int) -> Page {
   var listed = List<(Size, Cost)>()
-  for id, invoice in books.invoices {
-    if invoice.find_part(year) is some(which) { listed.push((id, invoice.parts[which].cost)) }
+  for invoice_at, invoice in books.invoices {
+    if invoice.find_part(year) is some(part_at) {
+      listed.push((invoice_at, invoice.parts[part_at].cost))
+    }
   }
 
-  listed.sort_by(((id, cost)) => (books.invoices[id].details.category, cost.period.first))
-  rows = listed.map(((id, cost)) => {
-    each = books.invoices[id]
+  listed.sort_by(
+    ((invoice_at, cost)) => (books.invoices[invoice_at].details.category, cost.period.first)
+  )
+  rows = listed.map(((invoice_at, cost)) => {
+    each = books.invoices[invoice_at]
     cells: List<Text> = [
       each.details.number,
       each.details.supplier,
@@ -72,7 +76,7 @@ pub fn invoices(books: Books, year: Int) -> Page {
       money(cost.amount),
       display.part_mark(each),
     ]
-    Row { cells, link: :invoice(id, year) }
+    Row { cells, link: :invoice(invoice_at, year) }
   })
 
   columns = [
@@ -91,25 +95,32 @@ pub fn invoices(books: Books, year: Int) -> Page {
 }
 
 // Lists everyone who shared that year's part of the invoice.
-pub fn sharers(books: Books, id: Size, year: Int) -> Page {
-  invoice = books.invoices[id]
-  which = invoice.find_part(year) else panic("only a year that has a part leads here")
-  part = invoice.parts[which]
+pub fn sharers(books: Books, invoice_at: Size, year: Int) -> Page {
+  invoice = books.invoices[invoice_at]
+  part_at = invoice.find_part(year) else panic("only a year that has a part leads here")
+  part = invoice.parts[part_at]
   var rows = List<Row>()
-  for nth, piece in part.pieces {
-    section = piece_section(part, nth)
-    for apartment, portion in piece.split.portions {
-      for at, share in portion.shares {
+  for piece_at, piece in part.pieces {
+    section = piece_section(part, piece_at)
+    for apartment_at, portion in piece.split.portions {
+      for share_at, share in portion.shares {
         cells: List<Text> = [
           books.payer_name(share.payer),
-          books.apartments[apartment].name,
+          books.apartments[apartment_at].name,
           short_period(share.period),
           display.weight_in_column(piece.row.measure.basis, share.weight),
           percent(share.weight, piece.split.whole),
           money(share.cents),
           if piece.has_leftover_cent(share.weight, share.cents) { "*" } else { "" },
         ]
-        line = Charge { invoice: id, part: u32(which), piece: u32(nth), apartment, share: at }
+        line = Charge {
+          invoice: invoice_at,
+          part: u32(part_at),
+          piece: u32(piece_at),
+          apartment: apartment_at,
+          share: share_at,
+        }
+
         rows.push(Row { cells, link: :charge(line), section })
       }
     }
@@ -152,9 +163,9 @@ pub fn sharers(books: Books, id: Size, year: Int) -> Page {
 }
 
 // It's none if the rule has just one row.
-fn piece_section(part: Part, nth: Size) -> Section? {
+fn piece_section(part: Part, piece_at: Size) -> Section? {
   if part.rule.rows.size == 1 { return none }
-  piece = part.pieces[nth]
+  piece = part.pieces[piece_at]
   basis = piece.row.measure.basis
   unit: Text = match basis {
     :equally => "days"
@@ -163,7 +174,7 @@ fn piece_section(part: Part, nth: Size) -> Section? {
   }
 
   Section {
-    title: "Piece {nth + 1}, {display.rule_row(piece.row)}",
+    title: "Piece {piece_at + 1}, {display.rule_row(piece.row)}",
     total: "{money(piece.cost.amount)} for {display.weight(basis, piece.split.whole)} {unit}".trim(),
   }
 }
@@ -267,8 +278,8 @@ fn year_weight(books: Books, invoice: Invoice, part: Part) -> Size {
 fn other_years_text(invoice: Invoice, year: Int) -> Text {
   others =
     invoice.cost.period.by_year().map(days => date(days.last).year).filter(each => each != year)
-  amounts = others.map(other => if invoice.find_part(other) is some(which) {
-    "{money(invoice.parts[which].cost.amount)} in {other}"
+  amounts = others.map(other => if invoice.find_part(other) is some(part_at) {
+    "{money(invoice.parts[part_at].cost.amount)} in {other}"
   } else {
     "nothing was used in {other}"
   })
