@@ -128,7 +128,6 @@ pub proof fn only_its_apartment_is_charged(
   }
 
   portion_keeps_the_rules(part, piece_at, apartment_at, books.apartments, books.occupancies)
-  payers_answer_for_their_shares(books, invoice_at, part_at, piece_at, apartment_at)
 }
 
 // Take any day of a part's period, any of its pieces, and any apartment in that piece's group. One

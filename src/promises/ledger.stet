@@ -240,8 +240,10 @@ pub proof fn other_invoices_never_change_a_share(
   spec other_parts = other.invoices[other_invoice_at].parts
   claim parts == other_parts
 
-  // The same rule divides it by the same measure, which gives the same parts.
+  // The same rule divides it by the same measure.
   prove one.invoices[invoice_at].divided_by == other.invoices[other_invoice_at].divided_by
+
+  // That gives the same parts.
   prove parts.map(part => part.cost) == other_parts.map(part => part.cost)
   prove every part_at in 0..parts.size { parts[part_at] == other_parts[part_at] } by {
     prove parts[part_at].cost == other_parts[part_at].cost

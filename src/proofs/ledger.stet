@@ -268,8 +268,10 @@ proof fn has_the_same_parts(one: Books, other: Books, year: Int, invoice_at: Siz
     one.invoices[invoice_at].cost.period.first_year(),
   )
 
-  // The same rule divides it by the same measure, which gives the same parts.
+  // The same rule divides it by the same measure.
   prove one.invoices[invoice_at].divided_by == other.invoices[invoice_at].divided_by
+
+  // That gives the same parts.
   prove parts.map(part => part.cost) == other_parts.map(part => part.cost)
 }
 
