@@ -180,7 +180,7 @@ pub fn category(ledger: Ledger, payer: Payer, year: Int, id: Size) -> Page {
     and rule.rows.size > 1
 
   var rows = shared_rows(ledger, charges, alone)
-  rows.append(alone_rows(ledger, charges))
+  if alone is not :no_charge { rows.append(alone_rows(ledger, charges)) }
   columns = [
     Column { title: "Invoice", content: :name, is_essential: true },
     Column { title: "Supplier", content: :name },
@@ -204,10 +204,9 @@ pub fn category(ledger: Ledger, payer: Payer, year: Int, id: Size) -> Page {
 
 // The rows of the invoices that are shared, in order of their rule's rows and then of their days.
 fn shared_rows(ledger: Ledger, charges: [Charge], alone: Alone) -> List<Row> {
-  charges
-    .filter(charge => ledger.charged_to(charge) is none)
-    .sorted_by(charge => (place_in_rule(ledger, charge), ledger.share(charge).period.first))
-    .map(charge => charge_row(ledger, charge, shared_section(ledger, charge, alone)))
+  var shared = charges.filter(charge => ledger.charged_to(charge) is none)
+  shared.sort_by(charge => (place_in_rule(ledger, charge), ledger.share(charge).period.first))
+  shared.map(charge => charge_row(ledger, charge, shared_section(ledger, charge, alone)))
 }
 
 fn place_in_rule(ledger: Ledger, charge: Charge) -> Size {
@@ -239,12 +238,13 @@ fn charge_row(ledger: Ledger, charge: Charge, take section: Section?) -> Row {
   invoice = ledger.books.invoices[charge.invoice]
   piece = ledger.piece(charge)
   share = ledger.share(charge)
+  mark = display.part_mark(invoice)
   cells: List<Text> = [
     invoice.details.number,
     invoice.details.supplier,
     ledger.books.apartments[charge.apartment].name,
     short_period(share.period),
-    "{display.part_mark(invoice)} {money(piece.cost.amount)}".trim(),
+    if mark.is_empty() { money(piece.cost.amount) } else { "{mark} {money(piece.cost.amount)}" },
     percent(share.weight, piece.split.whole),
     money(share.cents),
   ]
