@@ -1,5 +1,5 @@
-// Works out every share of a generated cooperative, a day and a cent at a time. It follows SPEC.md
-// and NOTES.md, and calls none of the program's code.
+// Works out every share of a generated cooperative, a day and a cent at a time. It follows SPEC.md,
+// README.md and NOTES.md, and calls none of the program's code.
 import time
 import ./generated { Clause, Cooperative, Flat, Mark, Paper, date_of }
 
