@@ -47,8 +47,8 @@ These are the ones that neither SPEC.md nor README.md gives.
 - Each unknown heading is a mistake of its own, and its file's rows aren't read until it's mended.
 - A line break is LF, CR LF or CR. A quote that's never closed is listed as that, and the rest of
   its file isn't read.
-- A reading that's refused for its level or its year still counts as the next one's previous reading,
-  when their years are compared.
+- A reading that's refused for its level or its year still counts as the next one's previous
+  reading, when their years are compared.
 - The number that makes an amount need its point can have a minus sign, and any number of digits.
 
 ### The pages

@@ -113,9 +113,9 @@ Each file also has refusals of its own:
 | rules.csv | A rule's percentages don't total 100. |
 | invoices.csv | There are no invoices, or a supplier's number is listed twice. To divide an invoice between categories, give each row a number of its own. A period ends before it begins, touches more than ten calendar years, or starts before its category's first rule. A reading that it needs is missing, or every row of a part's rule goes by a meter that counted nothing. The amounts, areas or readings are too large to add up. |
 
-In a file separated by commas, `1,460.00` is two cells. So an amount with no decimal point is refused
-if the next cell is a description, or in a `#` column, and holds just a number. Write it like
-`1460.00`. Other amounts need no point.
+In a file separated by commas, `1,460.00` is two cells. So an amount with no decimal point is
+refused if the next cell is a description, or in a `#` column, and holds just a number. Write it
+like `1460.00`. Other amounts need no point.
 
 ### What can go unnoticed
 - **A comma can cut an area, a reading or a percentage short.** Those need no point, even before a
@@ -185,8 +185,8 @@ and the year's. But no percentages, groups or readings apply, and it isn't in "t
 If it crosses New Year, it's divided between its years by days.
 
 A bill says "apartment alone" in place of the rule if all of the payer's shares in a category are
-charged that way. If only some are, it gives both, as in "by floor area + apartment alone". It goes by
-the shares in the bill's year, or by the year before's if there are none.
+charged that way. If only some are, it gives both, as in "by floor area + apartment alone". It goes
+by the shares in the bill's year, or by the year before's if there are none.
 
 **The dates decide who pays.** If the apartment changes hands in the invoice's period, each
 household pays for its own days, and the cooperative for any empty ones. So to charge a key to a
@@ -198,8 +198,8 @@ The compiler proves the following for all records, once they've been read from t
 **Each invoice is shared as described above.** Every accepted invoice follows the three steps and
 their rounding, and its shares add up to it exactly. For each piece and each apartment in its group,
 each day of the part is in exactly one share: that of the household that lived there, or the
-cooperative's if nobody did. An invoice for one apartment is divided by days, and only that
-apartment has shares. Adding an invoice changes no share of any other.
+cooperative's if nobody did. An invoice for one apartment goes by days in place of its category's
+rule, and only that apartment has shares. Adding an invoice changes no share of any other.
 
 **The bills add up.** Each share is on exactly one bill, which is its own payer's for its part's
 year, under its invoice's category, and nothing else is on a bill. A category's total is the sum of
@@ -218,11 +218,11 @@ everyone pays of a metered cost. With the same other records, a category's rules
 never change what anyone is billed for an earlier year, in that category or in all.
 
 **Nobody pays for another's use.** No share counts use from a day when another payer had the
-apartment, since an invoice is refused unless its meters were read at just the changes of hands that
-are described above. If a meter was read at both ends of a share's days, the share counts for just
-the difference. An estimated level is on the straight line between the readings on either side,
-rounded down to a thousandth. It never falls from one day to the next, and none is made outside the
-readings.
+apartment, since an invoice is refused if it lacks a reading at one of the changes of hands
+described above. No other change of hands needs one. If a meter was read at both ends of a share's
+days, the share counts for just the difference. An estimated level is on the straight line between
+the readings on either side, rounded down to a thousandth. It never falls from one day to the next,
+and none is made outside the readings.
 
 **The records agree with each other.** The books never have two stays in one apartment on one day,
 or a meter that runs backward. Unless a problem is listed, each stay and reading that was read is
