@@ -179,13 +179,14 @@ pub proof fn nobody_pays_for_anothers_use(
   day: Day,
 ) {
   require books.has_piece(invoice_at, part_at, piece_at), apartment_at < books.apartments.size
-  require books.invoices[invoice_at].parts[part_at].pieces[piece_at].split.portions[apartment_at].shares.has(
-    share
-  )
-  require books.occupancies[apartment_at].payer_on(day) != share.payer
 
   spec invoice = books.invoices[invoice_at]
-  spec measure = invoice.parts[part_at].pieces[piece_at].row.measure
+  spec piece = invoice.parts[part_at].pieces[piece_at]
+
+  require piece.split.portions[apartment_at].shares.has(share)
+  require books.occupancies[apartment_at].payer_on(day) != share.payer
+
+  spec measure = piece.row.measure
   claim if measure.basis is :by_meter(name) {
     books.apartments[apartment_at].meters.get(name) is some(meter)
       and meter.keeps_apart(share.period, day)
@@ -194,7 +195,7 @@ pub proof fn nobody_pays_for_anothers_use(
   // The meter was read at the handovers of these days, which include the share's.
   spec days = invoice.parts[part_at].cost.period
   spec period = if measure == invoice.divided_by { invoice.cost.period } else { days }
-  spec shares = invoice.parts[part_at].pieces[piece_at].split.portions[apartment_at].shares
+  spec shares = piece.split.portions[apartment_at].shares
   spec occupancy = books.occupancies[apartment_at]
   part_keeps_to_its_year(books, invoice_at, part_at)
   payers_answer_for_their_shares(books, invoice_at, part_at, piece_at, apartment_at)
