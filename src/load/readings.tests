@@ -198,6 +198,16 @@ test "a later rule's meter needs readings at its own apartments' handovers" {
   ]
 }
 
+test "a handover's reading is asked for even if another apartment keeps the part from being shared" {
+  garage = fixture.with_garage([("1A", "garage"), ("2A", "garage")])
+  files =
+    adding(garage, readings: "2A,power,2025-12-31,0\n2A,power,2026-03-31,9\n2A,power,2026-06-30,50")
+  expect problems_in(files) == [
+    "invoices.csv, line 20: apartment 1A needs a power reading before 2026-01-01, and one on or after 2026-06-30",
+    "invoices.csv, line 20: apartment 2A needs a power reading on 2026-05-31, the last day before it changed hands",
+  ]
+}
+
 test "a row that's left out needs no reading at a handover, and one that shares does" {
   files = adding(
     fixture.with_bylaws(fixture.new_water_rule),
